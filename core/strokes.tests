@@ -1,0 +1,92 @@
+import ./units { Torque }
+
+// Feeds points to a Strokes at 200 a second, and keeps what comes out.
+type Ride {
+  strokes: Strokes = Strokes.new(),
+  reported: List<Stroke> = [],
+  time: Micros = 0,
+  angle: Int = 0,
+}
+
+fn Ride.new(angle: Int = 0, torque: Torque = 0) -> Ride {
+  var ride = Ride { angle }
+  ride.send(torque)
+  ride
+}
+
+fn Ride.send(edit self, torque: Torque) {
+  point = Point { time: @time, angle: u16.wrap(@angle), torque }
+  if @strokes.add(point) is some(stroke) { @reported.push(stroke) }
+}
+
+// A step of 512 is 93.75 rpm, and 128 of them make a turn.
+fn Ride.pedal(edit self, steps: Int, step: Int, torque: Torque) {
+  for _ in 0..steps {
+    @time += 5000
+    @angle += step
+    @send(torque)
+  }
+}
+
+fn Ride.finish(edit self) -> Session {
+  (last, session) = @strokes.finish()
+  if last is some(stroke) { @reported.push(stroke) }
+  session
+}
+
+test "each turn at a steady torque has the same power" {
+  var ride = Ride(angle: 60_000, torque: 50_000)
+  ride.pedal(1000, 700, 50_000)
+  expect ride.reported.size == 10
+  for stroke in ride.reported {
+    // 50 N·m at 128.17 rpm is 671.12 W.
+    expect (stroke.milliwatts() - 671_117).abs() <= 2 and stroke.millirpm() / 10 == 12_817
+    expect stroke.angle == full_turn and stroke.ending == :full_turn
+  }
+
+  for i in 1..10 {
+    expect ride.reported[i].started_at == ride.reported[i - 1].ended_at
+  }
+}
+
+test "holding the bike back is negative work" {
+  var ride = Ride(torque: -20_000)
+  ride.pedal(128, 512, -20_000)
+  expect ride.reported.map(stroke => stroke.milliwatts()) == [-196_349]
+  expect ride.finish() == Session { microjoules: -125_663_616, strokes: 1 }
+}
+
+test "a turn backward is a stroke too" {
+  var ride = Ride(torque: -20_000)
+  ride.pedal(130, -512, -20_000)
+  expect ride.reported.map(stroke => (stroke.angle, stroke.millirpm())) == [(-full_turn, -93_750)]
+  expect ride.reported[0].milliwatts() == 196_349
+}
+
+test "a session that ends mid-turn reports that part, and the next one carries on" {
+  var ride = Ride(torque: 20_000)
+  ride.pedal(64, 512, 20_000)
+  expect ride.finish() == Session { microjoules: 62_831_808, strokes: 1 }
+  expect ride.finish() == Session {}
+  ride.pedal(128, 512, 20_000)
+  expect ride.reported.map(stroke => (stroke.started_at, stroke.angle, stroke.ending))
+    == [(0, 32_768, :session_ended), (320_000, full_turn, :full_turn)]
+}
+
+data Burst { steps: u8, step: Int where 400 <= it <= 3000, torque: Torque }
+
+test "the strokes add up to the work of the whole ride, uncut" (bursts: List<Burst>) {
+  var ride = Ride(), uncut = 0, last = Point { time: 0, angle: 0, torque: 0 }
+  for burst in bursts {
+    for _ in 0..burst.steps {
+      ride.pedal(1, burst.step, burst.torque)
+      point = Point { time: ride.time, angle: u16.wrap(ride.angle), torque: burst.torque }
+      uncut += work.between(replace(edit last, point), point)
+    }
+  }
+
+  session = ride.finish()
+  expect session.microjoules == uncut and session.strokes == ride.reported.size
+  expect ride.reported.sum(stroke => stroke.microjoules) == uncut
+  expect ride.reported.sum(stroke => stroke.angle) == ride.angle
+}
