@@ -6,6 +6,7 @@ type Ride {
   reported: List<Stroke> = [],
   time: Micros = 0,
   angle: Int = 0,
+  has_lost: Bool = false,
 }
 
 fn Ride.new(angle: Int = 0, torque: Torque = 0) -> Ride {
@@ -16,7 +17,7 @@ fn Ride.new(angle: Int = 0, torque: Torque = 0) -> Ride {
 
 fn Ride.send(edit self, torque: Torque) {
   point = Point { time: @time, angle: u16.wrap(@angle), torque }
-  if @strokes.add(point) is some(stroke) { @reported.push(stroke) }
+  if @strokes.add(point, replace(edit @has_lost, false)) is some(stroke) { @reported.push(stroke) }
 }
 
 // A step of 512 is 93.75 rpm, and 128 of them make a turn.
@@ -28,8 +29,15 @@ fn Ride.pedal(edit self, steps: Int, step: Int, torque: Torque) {
   }
 }
 
+// The crank turns, but the points never arrive.
+fn Ride.lose(edit self, steps: Int, step: Int) {
+  @time += 5000 * steps
+  @angle += step * steps
+  @has_lost = true
+}
+
 fn Ride.finish(edit self) -> Session {
-  (last, session) = @strokes.finish()
+  (last, session) = @strokes.finish(@time)
   if last is some(stroke) { @reported.push(stroke) }
   session
 }
@@ -89,4 +97,49 @@ test "the strokes add up to the work of the whole ride, uncut" (bursts: List<Bur
   expect session.microjoules == uncut and session.strokes == ride.reported.size
   expect ride.reported.sum(stroke => stroke.microjoules) == uncut
   expect ride.reported.sum(stroke => stroke.angle) == ride.angle
+}
+
+test "a short gap is bridged, and marks only its own stroke" {
+  var ride = Ride(torque: 20_000)
+  ride.pedal(150, 512, 20_000)
+  ride.lose(7, 512)
+  ride.pedal(227, 512, 20_000)
+  expect ride.reported.map(stroke => stroke.is_complete) == [true, false, true]
+  expect ride.reported.all(stroke => stroke.milliwatts() == 196_349)
+  expect ride.finish().incomplete_strokes == 1
+}
+
+test "a gap where two strokes meet marks both" {
+  var ride = Ride()
+  ride.pedal(126, 512, 20_000)
+  ride.lose(3, 512)
+  ride.pedal(255, 512, 20_000)
+  expect ride.reported.map(stroke => stroke.is_complete) == [false, false, true]
+}
+
+test "a long gap ends its stroke, and no work is made up for it" {
+  var ride = Ride(torque: 20_000)
+  ride.pedal(64, 512, 20_000)
+  ride.lose(each(8, 127, 10_000), 512)
+  ride.pedal(257, 512, 20_000)
+  expect ride.reported.map(stroke => (stroke.microjoules, stroke.ending, stroke.is_complete)) == [
+    (62_831_808, :signal_lost, false),
+    (125_663_616, :full_turn, false),
+    (125_663_616, :full_turn, true),
+  ]
+}
+
+test "a jump in angle that no rider could make does no work" {
+  var ride = Ride(torque: 20_000)
+  ride.pedal(64, 512, 20_000)
+  ride.pedal(1, 20_000, 20_000)
+  expect ride.finish() == Session { microjoules: 62_831_808, strokes: 1, incomplete_strokes: 1 }
+}
+
+test "a last stroke is incomplete if the points stopped before the session did" {
+  var ride = Ride()
+  ride.pedal(64, 512, 20_000)
+  ride.lose(100, 512)
+  expect ride.finish().incomplete_strokes == 1
+  expect ride.reported[0].ending == :signal_lost
 }
