@@ -1,5 +1,5 @@
 // Cuts a stream of points into strokes, and keeps the session's total.
-import ./units { Micros, Point, full_turn, turned }
+import ./units { Angle, Micros, Point, full_turn, turned }
 import ./work
 
 // At 600 rpm, the crank takes longer than this to go half a turn. Over a longer gap, there would be
@@ -7,7 +7,17 @@ import ./work
 const longest_step = 40_000
 const fastest_rpm = 600
 
-pub type Ending = full_turn | signal_lost | session_ended
+// The crank is at rest once it has stayed within 3 degrees for half a second. That leaves room for
+// the chain's slack, and for the frame to flex as a rider loads the pedals at the gate.
+const rest_angle = 3 * full_turn / 360
+const rest_time = 500_000
+
+// A crank at rest may be setting off for as long as it gains three of the sensor's steps, which is
+// more than its noise, in every 50 ms.
+const headway_angle = 12
+const headway_time = 50_000
+
+pub type Ending = full_turn | stopped | signal_lost | session_ended
 
 // One turn of the crank, or the part of one that was made before `ending` cut it short.
 pub data Stroke {
@@ -16,7 +26,8 @@ pub data Stroke {
   microjoules: Int,
   angle: Int,  // how far the crank turned, in 65,536ths of a turn. Backward is negative.
   ending: Ending,
-  is_complete: Bool,  // false if samples were missing, so that its work is only an estimate
+  is_complete: Bool,        // false if samples were missing, so that its work is only an estimate
+  is_standing_start: Bool,  // the crank was seen to be at rest just before it
 } where started_at < ended_at and -full_turn <= angle <= full_turn
 
 // The stroke's mean power.
@@ -56,14 +67,15 @@ type Open {
   last: Point,
   microjoules: Int = 0,
   angle: Int = 0,
-  is_complete: Bool,
+  is_complete: Bool = true,
+  is_standing_start: Bool = false,
 }
   where started_at <= last.time
     and -full_turn < angle < full_turn
     and (started_at < last.time or (microjoules == 0 and angle == 0))
 
-fn Open.at(point: Point, is_complete: Bool) -> Open {
-  Open { started_at: point.time, last: point, is_complete }
+fn Open.at(point: Point, is_standing_start: Bool = false) -> Open {
+  Open { started_at: point.time, last: point, is_standing_start }
 }
 
 // Extends the stroke to a later point. If that finishes a turn, it's returned, and the rest of the
@@ -93,6 +105,7 @@ fn Open.extend(edit self, point: Point, follows_loss: Bool) -> Stroke? {
     angle: turn,
     ending: :full_turn,
     is_complete: @is_complete,
+    is_standing_start: @is_standing_start,
   }
 
   self = Open {
@@ -116,27 +129,90 @@ fn Open.so_far(self, ending: Ending) -> Stroke? {
     angle: @angle,
     ending,
     is_complete: @is_complete and ending != :signal_lost,
+    is_standing_start: @is_standing_start,
   }
 }
 
-pub type Strokes { open: Open? = none, pub readonly session: Session = Session {} }
+// Where the crank was at some moment.
+data Mark { time: Micros, angle: Angle }
+
+fn Mark.at(point: Point) -> Mark { Mark { time: point.time, angle: point.angle } }
+
+// Follows the crank as it starts and stops. A start can only be told from a wobble once the crank
+// has gone some way. So until it `is_turning`, the open stroke is only a candidate, which is thrown
+// away whenever the crank stops making headway.
+type Tracker {
+  open: Open,
+  is_turning: Bool = false,
+  lingering: Mark,  // it has been within `rest_angle` of here ever since
+  headway: Mark,    // where the candidate last made headway
+}
+
+fn Tracker.at(point: Point, is_standing_start: Bool = false) -> Tracker {
+  Tracker {
+    open: Open.at(point, is_standing_start),
+    lingering: Mark.at(point),
+    headway: Mark.at(point),
+  }
+}
+
+fn Tracker.add(edit self, point: Point, follows_loss: Bool) -> Stroke? {
+  if not can_join(@open.last, point) {
+    stroke = if @is_turning { @open.so_far(:signal_lost) } else { none }
+    self = Tracker.at(point)
+    @open.is_complete = false
+    return stroke
+  }
+
+  whole_turn = @open.extend(point, follows_loss)
+  if whole_turn is not none or turned(@lingering.angle, point.angle).abs() > rest_angle {
+    @is_turning = true
+    @lingering = Mark.at(point)
+    return whole_turn
+  }
+
+  is_at_rest = point.time - @lingering.time >= rest_time
+  if not @is_turning {
+    @watch_for_start(point, is_at_rest)
+    return none
+  }
+
+  if not is_at_rest { return none }
+  stroke = @open.so_far(:stopped)
+  self = Tracker.at(point, is_standing_start: true)
+  stroke
+}
+
+fn Tracker.watch_for_start(edit self, point: Point, is_at_rest: Bool) {
+  if is_at_rest { @open.is_standing_start = true }
+  if turned(@headway.angle, point.angle) >= headway_angle {
+    @headway = Mark.at(point)
+  } else if point.time - @headway.time >= headway_time {
+    @open = Open.at(point, @open.is_standing_start)
+    @headway = Mark.at(point)
+  }
+}
+
+// Ends the stroke that's under way, if there is one, and begins the next at the same point.
+fn Tracker.cut(edit self, now: Micros) -> Stroke? {
+  if not @is_turning { return none }
+  ending: Ending = if now - @open.last.time > longest_step { :signal_lost } else { :session_ended }
+  replace(edit @open, Open.at(@open.last)).so_far(ending)
+}
+
+pub type Strokes { tracker: Tracker? = none, pub readonly session: Session = Session {} }
 
 pub fn Strokes.new() -> Strokes { Strokes {} }
 
 // Takes the next point, and returns the stroke that it ends, if any. `follows_loss` says that
 // samples have gone missing since the previous point.
 pub fn Strokes.add(edit self, point: Point, follows_loss: Bool) -> Stroke? {
-  edit open = @open else {
-    @open = Open.at(point, true)
+  edit tracker = @tracker else {
+    @tracker = Tracker.at(point)
     return none
   }
 
-  stroke = try if can_join(open.last, point) {
-    open.extend(point, follows_loss)
-  } else {
-    replace(edit open, Open.at(point, false)).so_far(:signal_lost)
-  }
-
+  stroke = try tracker.add(point, follows_loss)
   @session.count(stroke)
   stroke
 }
@@ -145,12 +221,7 @@ pub fn Strokes.add(edit self, point: Point, follows_loss: Bool) -> Stroke? {
 // starts from the same point, so no work falls between the two. `now` shows whether points had
 // stopped coming before the end.
 pub fn Strokes.finish(edit self, now: Micros) -> (Stroke?, Session) {
-  var stroke: Stroke? = none
-  if edit @open is some(open) {
-    ending: Ending = if now - open.last.time > longest_step { :signal_lost } else { :session_ended }
-    stroke = replace(edit open, Open.at(open.last, true)).so_far(ending)
-  }
-
+  stroke = if edit @tracker is some(tracker) { tracker.cut(now) } else { none }
   if stroke is some(last) { @session.count(last) }
   (stroke, replace(edit @session, Session {}))
 }

@@ -94,6 +94,11 @@ test "the strokes add up to the work of the whole ride, uncut" (bursts: List<Bur
   }
 
   session = ride.finish()
+  if ride.angle * 360 <= 3 * full_turn {
+    expect session == Session {} and ride.reported.is_empty()  // That was only a wobble.
+    return
+  }
+
   expect session.microjoules == uncut and session.strokes == ride.reported.size
   expect ride.reported.sum(stroke => stroke.microjoules) == uncut
   expect ride.reported.sum(stroke => stroke.angle) == ride.angle
@@ -142,4 +147,67 @@ test "a last stroke is incomplete if the points stopped before the session did" 
   ride.lose(100, 512)
   expect ride.finish().incomplete_strokes == 1
   expect ride.reported[0].ending == :signal_lost
+}
+
+// Accelerates evenly from rest, so that the first turn takes 3 seconds.
+fn Ride.launch(edit self, steps: Int) {
+  gate = @angle
+  for n in 1..=steps {
+    @pedal(1, gate + full_turn * n * n / 360_000 - @angle, 250_000)
+  }
+}
+
+test "a standing start is timed from when the crank moves, however long the wait" {
+  var ride = Ride(angle: 9000)
+  ride.pedal(each(100, 103, 107, 12_000), 0, 250_000)
+  gun = ride.time
+  ride.launch(900)
+  [first, second] = ride.reported else panic("the crank made two turns")
+  expect first.is_standing_start and first.is_complete and not second.is_standing_start
+  expect (first.started_at - gun).abs() <= 50_000
+
+  // 250 N·m for a turn is 1,571 J, which is 524 W over 3 seconds.
+  expect first.microjoules / 1_000_000 == 1570 and (first.milliwatts() - 523_600).abs() < 9000
+}
+
+test "rocking at the gate makes no stroke, and isn't part of the start" {
+  var ride = Ride()
+  for _ in 0..20 {
+    ride.pedal(50, 6, 200_000)
+    ride.pedal(50, -6, 100_000)
+  }
+
+  expect ride.reported.is_empty()
+  gun = ride.time
+  ride.launch(700)
+  expect ride.reported.size == 1 and (ride.reported[0].started_at - gun).abs() <= 50_000
+  expect ride.reported[0].microjoules / 1_000_000 == 1570
+}
+
+test "stopping ends the stroke, and the next one is a standing start" {
+  var ride = Ride(torque: -20_000)
+  ride.pedal(64, 1024, -20_000)
+  ride.pedal(32, 1024, -20_000)
+  ride.pedal(1000, 0, 0)
+  ride.launch(700)
+  expect ride.reported.map(stroke => (stroke.angle, stroke.ending, stroke.is_standing_start))
+    == [(full_turn, :full_turn, false), (32_768, :stopped, false), (full_turn, :full_turn, true)]
+  expect ride.reported[1].ended_at - ride.reported[1].started_at == 160_000 + 500_000
+}
+
+test "samples that are lost while waiting don't mark the start, but those lost in it do" {
+  var ride = Ride()
+  ride.lose(each(2, 500), 0)
+  ride.pedal(200, 0, 250_000)
+  is_lost_in_start = each(false, true)
+  ride.pedal(5, 20, 250_000)
+  if is_lost_in_start { ride.lose(1, 20) }
+  ride.pedal(128, 512, 250_000)
+  expect ride.reported.map(stroke => stroke.is_complete) == [not is_lost_in_start]
+}
+
+test "a session spent at rest has no strokes" {
+  var ride = Ride()
+  ride.pedal(1000, 0, 250_000)
+  expect ride.finish() == Session {} and ride.reported.is_empty()
 }
