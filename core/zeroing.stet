@@ -1,0 +1,86 @@
+// Decides when it's safe to zero, and learns what the gauge reads with no load on it.
+//
+// A track bike can't coast, so there's no unloaded moment while it's moving. Nor is it enough that
+// the crank is still, since that's how a rider waits at the gate with all their weight on it.
+import ./units { Angle, Micros, turned }
+
+// What the gauge reads, in millinewton-meters from its factory zero, with no correction.
+pub type RawTorque = i32 where -20_000_000 <= it <= 20_000_000
+
+// What both sensors said at one moment.
+pub data Reading {
+  time: Micros,
+  angle: Angle,
+  raw_torque: RawTorque,
+  axial_force: i16,    // along the crank, in tenths of a newton
+  follows_loss: Bool,  // samples have gone missing since the previous reading
+}
+
+// The gauge's zero never strays further than this from the factory's, at any temperature. The limit
+// isn't measured from the learned zero, or a slowly growing load could drag that along with it.
+const max_drift = 5000
+
+// When the crank points straight up or down, a rider's weight hardly bends it, but shows up here.
+const max_axial_force = 150
+
+// A rest is 4 seconds of readings in which the crank stays within a quarter of a degree of where it
+// began, and the torque varies by less than a foot's tremor.
+const rest_readings = 800
+const still_angle = 45
+const steady_torque = 200
+
+pub type Drift = i32 where -max_drift <= it <= max_drift
+
+// What the gauge read with no load, and when.
+pub data Zero { time: Micros, raw_torque: Drift }
+
+fn could_be_unloaded(reading: Reading) -> Bool {
+  -max_drift <= reading.raw_torque <= max_drift
+    and -max_axial_force <= reading.axial_force <= max_axial_force
+}
+
+// The latest readings that may yet make up a rest.
+type Lull { readings: i32, angle: Angle, lowest: Drift, highest: Drift, torque_sum: i32 }
+  where 1 <= readings <= rest_readings
+
+fn Lull.of(reading: Reading) -> Lull? {
+  if not could_be_unloaded(reading) { return none }
+  torque = reading.raw_torque
+  Lull { readings: 1, angle: reading.angle, lowest: torque, highest: torque, torque_sum: torque }
+}
+
+// Returns the lull with one more reading, or none if that reading breaks it.
+fn Lull.extended_by(self, reading: Reading) -> Lull? {
+  // A rider could have pressed during a gap.
+  if @readings == rest_readings or reading.follows_loss { return none }
+  if not could_be_unloaded(reading) { return none }
+  if turned(@angle, reading.angle).abs() > still_angle { return none }
+
+  lowest = min(@lowest, reading.raw_torque)
+  highest = max(@highest, reading.raw_torque)
+  if highest - lowest > steady_torque { return none }
+  Lull {
+    readings: @readings + 1,
+    angle: @angle,
+    lowest,
+    highest,
+    torque_sum: @torque_sum + reading.raw_torque,
+  }
+}
+
+pub type Zeroing { lull: Lull? = none, pub readonly zero: Zero? = none }
+
+pub fn Zeroing.new() -> Zeroing { Zeroing {} }
+
+// Takes the next reading, and learns a new zero if that finishes a rest.
+pub fn Zeroing.observe(edit self, reading: Reading) {
+  @lull = @lull?.extended_by(reading) else Lull.of(reading)
+  if @lull is some(lull) and lull.readings == rest_readings {
+    @zero = Zero { time: reading.time, raw_torque: lull.torque_sum / rest_readings }
+  }
+}
+
+// The torque on the crank. Until there has been a rest, it goes by the factory's zero.
+pub fn Zeroing.torque(self, reading: Reading) -> units.Torque {
+  reading.raw_torque - (@zero?.raw_torque else 0)
+}

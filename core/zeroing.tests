@@ -1,0 +1,87 @@
+// Feeds readings to a Zeroing at 200 a second.
+type Bench { zeroing: Zeroing = Zeroing.new(), time: Micros = 0 }
+
+fn unloaded(raw_torque: RawTorque) -> Reading {
+  Reading { time: 0, angle: 12_000, raw_torque, axial_force: 0, follows_loss: false }
+}
+
+fn Bench.hold(edit self, readings: Int, reading: Reading) {
+  for _ in 0..readings {
+    @time += 5000
+    @zeroing.observe(Reading { ..reading, time: @time })
+  }
+}
+
+fn Bench.zero(self) -> Drift? { @zeroing.zero?.raw_torque }
+
+test "four seconds of rest give a zero, which is their mean" {
+  var bench = Bench {}
+  bench.hold(400, unloaded(1900))
+  bench.hold(399, unloaded(2100))
+  expect bench.zero() is none and bench.zeroing.torque(unloaded(12_000)) == 12_000
+  bench.hold(1, unloaded(2100))
+  expect bench.zero() == 2000 and bench.zeroing.torque(unloaded(12_000)) == 10_000
+}
+
+test "a perfectly steady press at the gate never zeroes it" {
+  var bench = Bench {}
+  bench.hold(12_000, unloaded(each(5001, -5001, 20_000, 250_000, -250_000)))
+  expect bench.zero() is none
+}
+
+test "nor does standing on a crank that points straight up or down" {
+  var bench = Bench {}
+  bench.hold(12_000, Reading { ..unloaded(300), axial_force: each(151, -151, 7000, -7000) })
+  expect bench.zero() is none
+}
+
+test "nor does a light touch that trembles" {
+  var bench = Bench {}
+  for _ in 0..100 {
+    bench.hold(60, unloaded(2000))
+    bench.hold(60, unloaded(2201))
+  }
+
+  expect bench.zero() is none
+}
+
+test "nor does a crank that creeps round with no load" {
+  var bench = Bench {}
+  for angle in 0..1000 { bench.hold(16, Reading { ..unloaded(0), angle: u16(angle) }) }
+  expect bench.zero() is none
+}
+
+test "one bad moment starts the wait again" {
+  var bench = Bench {}
+  bench.hold(799, unloaded(1000))
+  bench.hold(
+    1,
+    each(
+      unloaded(90_000),
+      unloaded(1201),
+      Reading { ..unloaded(1000), angle: 12_046 },
+      Reading { ..unloaded(1000), axial_force: 151 },
+      Reading { ..unloaded(1000), follows_loss: true },
+    ),
+  )
+  bench.hold(798, unloaded(1000))
+  expect bench.zero() is none
+  bench.hold(2, unloaded(1000))
+  expect bench.zero() == 1000
+}
+
+test "a crank that rests across the top of the turn is still" {
+  var bench = Bench {}
+  for _ in 0..400 {
+    bench.hold(1, Reading { ..unloaded(-5000), angle: 65_532 })
+    bench.hold(1, Reading { ..unloaded(-5000), angle: 4 })
+  }
+
+  expect bench.zero() == -5000
+}
+
+test "a load that grows slowly can't drag the zero past what the gauge can drift" {
+  var bench = Bench {}
+  for load in 0..2000 { bench.hold(100, unloaded(i32(load) * 10)) }
+  expect bench.zero() is some(zero) and zero <= 5000
+}
