@@ -2,7 +2,8 @@
 //
 // A track bike can't coast, so there's no unloaded moment while it's moving. Nor is it enough that
 // the crank is still, since that's how a rider waits at the gate with all their weight on it.
-import ./units { Angle, Micros, turned }
+import ./drift { Correction, Drift, Slope, Temperature, Zero, max_drift }
+import ./units { Angle, Micros, Torque, turned }
 
 // What the gauge reads, in millinewton-meters from its factory zero, with no correction.
 pub type RawTorque = i32 where -20_000_000 <= it <= 20_000_000
@@ -12,13 +13,10 @@ pub data Reading {
   time: Micros,
   angle: Angle,
   raw_torque: RawTorque,
-  axial_force: i16,    // along the crank, in tenths of a newton
+  axial_force: i16,  // along the crank, in tenths of a newton
+  temperature: Temperature,
   follows_loss: Bool,  // samples have gone missing since the previous reading
 }
-
-// The gauge's zero never strays further than this from the factory's, at any temperature. The limit
-// isn't measured from the learned zero, or a slowly growing load could drag that along with it.
-const max_drift = 5000
 
 // When the crank points straight up or down, a rider's weight hardly bends it, but shows up here.
 const max_axial_force = 150
@@ -29,24 +27,34 @@ const rest_readings = 800
 const still_angle = 45
 const steady_torque = 200
 
-pub type Drift = i32 where -max_drift <= it <= max_drift
-
-// What the gauge read with no load, and when.
-pub data Zero { time: Micros, raw_torque: Drift }
-
+// The limit on torque is from the factory's zero. If it were from the learned one, a slowly growing
+// load could drag that along with it.
 fn could_be_unloaded(reading: Reading) -> Bool {
   -max_drift <= reading.raw_torque <= max_drift
     and -max_axial_force <= reading.axial_force <= max_axial_force
 }
 
 // The latest readings that may yet make up a rest.
-type Lull { readings: i32, angle: Angle, lowest: Drift, highest: Drift, torque_sum: i32 }
-  where 1 <= readings <= rest_readings
+type Lull {
+  readings: i32,
+  angle: Angle,
+  lowest: Drift,
+  highest: Drift,
+  torque_sum: i32,
+  temperature_sum: i32,
+} where 1 <= readings <= rest_readings
 
 fn Lull.of(reading: Reading) -> Lull? {
   if not could_be_unloaded(reading) { return none }
   torque = reading.raw_torque
-  Lull { readings: 1, angle: reading.angle, lowest: torque, highest: torque, torque_sum: torque }
+  Lull {
+    readings: 1,
+    angle: reading.angle,
+    lowest: torque,
+    highest: torque,
+    torque_sum: torque,
+    temperature_sum: reading.temperature,
+  }
 }
 
 // Returns the lull with one more reading, or none if that reading breaks it.
@@ -65,22 +73,27 @@ fn Lull.extended_by(self, reading: Reading) -> Lull? {
     lowest,
     highest,
     torque_sum: @torque_sum + reading.raw_torque,
+    temperature_sum: @temperature_sum + reading.temperature,
   }
 }
 
-pub type Zeroing { lull: Lull? = none, pub readonly zero: Zero? = none }
+pub type Zeroing { lull: Lull? = none, pub readonly correction: Correction }
 
-pub fn Zeroing.new() -> Zeroing { Zeroing {} }
+pub fn Zeroing.new(slope: Slope) -> Zeroing { Zeroing { correction: Correction(slope) } }
 
-// Takes the next reading, and learns a new zero if that finishes a rest.
+// Takes the next reading, and learns from the rest that it finishes, if any.
 pub fn Zeroing.observe(edit self, reading: Reading) {
   @lull = @lull?.extended_by(reading) else Lull.of(reading)
   if @lull is some(lull) and lull.readings == rest_readings {
-    @zero = Zero { time: reading.time, raw_torque: lull.torque_sum / rest_readings }
+    @correction.learn(Zero {
+      time: reading.time,
+      raw_torque: lull.torque_sum / rest_readings,
+      temperature: i16(lull.temperature_sum / rest_readings),
+    })
   }
 }
 
-// The torque on the crank. Until there has been a rest, it goes by the factory's zero.
-pub fn Zeroing.torque(self, reading: Reading) -> units.Torque {
-  reading.raw_torque - (@zero?.raw_torque else 0)
+// The torque on the crank, corrected for the gauge's zero at the reading's temperature.
+pub fn Zeroing.torque(self, reading: Reading) -> Torque {
+  i32(reading.raw_torque - @correction.offset_at(reading.temperature))
 }

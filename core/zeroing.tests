@@ -1,8 +1,15 @@
 // Feeds readings to a Zeroing at 200 a second.
-type Bench { zeroing: Zeroing = Zeroing.new(), time: Micros = 0 }
+type Bench { zeroing: Zeroing = Zeroing(0), time: Micros = 0 }
 
 fn unloaded(raw_torque: RawTorque) -> Reading {
-  Reading { time: 0, angle: 12_000, raw_torque, axial_force: 0, follows_loss: false }
+  Reading {
+    time: 0,
+    angle: 12_000,
+    raw_torque,
+    axial_force: 0,
+    temperature: 2000,
+    follows_loss: false,
+  }
 }
 
 fn Bench.hold(edit self, readings: Int, reading: Reading) {
@@ -12,7 +19,7 @@ fn Bench.hold(edit self, readings: Int, reading: Reading) {
   }
 }
 
-fn Bench.zero(self) -> Drift? { @zeroing.zero?.raw_torque }
+fn Bench.zero(self) -> Drift? { @zeroing.correction.zero()?.raw_torque }
 
 test "four seconds of rest give a zero, which is their mean" {
   var bench = Bench {}
@@ -84,4 +91,22 @@ test "a load that grows slowly can't drag the zero past what the gauge can drift
   var bench = Bench {}
   for load in 0..2000 { bench.hold(100, unloaded(i32(load) * 10)) }
   expect bench.zero() is some(zero) and zero <= 5000
+}
+
+test "rests at two temperatures correct the torque at a third" {
+  var bench = Bench {}
+  bench.hold(800, Reading { ..unloaded(1000), temperature: 1500 })
+  bench.hold(800, Reading { ..unloaded(1800), temperature: 2500 })
+  expect bench.zeroing.torque(Reading { ..unloaded(52_600), temperature: 3500 }) == 50_000
+}
+
+test "warming up under load teaches it nothing" {
+  var bench = Bench {}
+  bench.hold(800, unloaded(1000))
+  before = bench.zeroing.correction
+  for degrees in 20..40 {
+    bench.hold(800, Reading { ..unloaded(9000), temperature: i16(degrees * 100) })
+  }
+
+  expect bench.zeroing.correction == before
 }

@@ -1,0 +1,52 @@
+fn rest(minute: Int, raw_torque: Drift, degrees: Int) -> Zero {
+  Zero { time: minute * 60_000_000, raw_torque, temperature: i16(degrees * 100) }
+}
+
+test "before any rest, a saved slope is applied to the factory zero" {
+  expect Correction(0).offset_at(3000) == 0
+  expect Correction(40_000).offset_at(3000) == 400 and Correction(40_000).offset_at(1500) == -200
+}
+
+test "rests five degrees apart give the slope" {
+  var correction = Correction(0)
+  correction.learn(rest(0, 1000, 15))
+  correction.learn(rest(5, 760, 19))
+  expect correction.slope == 0 and correction.offset_at(3000) == 760
+  correction.learn(rest(10, 700, 20))
+  expect correction.slope == -60_000
+  expect correction.offset_at(2000) == 700 and correction.offset_at(3000) == 100
+}
+
+test "the slope is from the coldest and warmest rests, and the zero from the latest" {
+  var correction = Correction(0)
+  for zero in [rest(0, 0, 20), rest(10, 500, 30), rest(20, -500, 10), rest(30, 150, 21)] {
+    correction.learn(zero)
+  }
+
+  expect correction.slope == 50_000 and correction.offset_at(2300) == 250
+}
+
+test "a slope that no gauge could have is refused, and a later one is still learned" {
+  var correction = Correction(10_000)
+  correction.learn(rest(0, 0, 20))
+  correction.learn(rest(60, 2000, 25))
+  expect correction.slope == 10_000 and correction.offset_at(2500) == 2000
+  correction.learn(rest(70, 2100, 30))
+  expect correction.slope == 20_000
+}
+
+test "a light, steady load isn't taken for drift soon after a real zero" {
+  var correction = Correction(0)
+  correction.learn(rest(0, 1000, 20))
+  correction.learn(rest(2, each(1701, 299), 21))
+  expect correction.zero() == rest(0, 1000, 20)
+  correction.learn(rest(2, 1700, 21))
+  expect correction.zero() == rest(2, 1700, 21)
+}
+
+test "a wrong first zero gives way in the end" {
+  var correction = Correction(0)
+  correction.learn(rest(0, 3000, 20))
+  for minute in 1..=50 { correction.learn(rest(minute, 0, 20)) }
+  expect correction.offset_at(2000) == 0
+}
