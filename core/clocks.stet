@@ -1,0 +1,63 @@
+// Puts each chip's samples on the host's clock.
+//
+// A chip stamps its samples with its own timer, which runs a little fast or slow. At each poll,
+// both timers are latched at a moment that the host knows. A sample is then placed in proportion
+// between the latches on either side of it, so there's no rate to estimate, and no error can build
+// up.
+import ./units { Micros }
+
+// The rates are nominal. They give 200 strain samples and 256 angle samples a second.
+pub table Chip | ticks_per_second: u16 | ticks_per_sample: u16 {
+  strain       | 51_200                | 256
+  angle        | 32_768                | 128
+}
+
+// Both queues overflowed long before this, so little is lost by not placing what's in them.
+const longest_window = 10_000_000
+
+// A chip's timer is within 2% of its rate, and the host may be slow to read its own clock. This
+// allows about three times as much, and another millisecond.
+const rate_tolerance = 16
+const latch_jitter = 1000
+
+// The time from one latch to the next, on both clocks.
+pub type Window { start: Micros, end: Micros, start_tick: u32, ticks: u32, ticks_placed: u32 = 0 }
+  where 0 <= end - start <= longest_window
+
+// Returns when a sample was taken, or none if that wasn't in the window and after the previous one.
+fn Window.place(edit self, stamp: u32) -> Micros? {
+  offset = stamp -% @start_tick
+  if not (@ticks_placed < offset <= @ticks) { return none }
+  @ticks_placed = offset
+  @start + (@end - @start) * offset / @ticks
+}
+
+pub data Timing {
+  time: Micros,
+  follows_loss: Bool,  // the chip's previous sample never arrived
+}
+
+pub type ChipClock { latched_at: Micros, timer: u32, next_stamp: u32? = none }
+
+pub fn ChipClock.new(now: Micros, timer: u32) -> ChipClock { ChipClock { latched_at: now, timer } }
+
+// Moves on to a new latch, and returns the window that it closes. Returns none if the two clocks
+// don't agree on how long that was, as when the chip has been reset.
+pub fn ChipClock.advance(edit self, chip: Chip, now: Micros, timer: u32) -> Window? {
+  before = replace(edit self, ChipClock(now, timer))
+  elapsed = now - before.latched_at
+  ticks = timer -% before.timer
+  nominal = Int(ticks) * 1_000_000 / chip.ticks_per_second
+  if not (0 <= elapsed <= longest_window) { return none }
+  if (nominal - elapsed).abs() > elapsed / rate_tolerance + latch_jitter { return none }
+
+  @next_stamp = before.next_stamp
+  Window { start: before.latched_at, end: now, start_tick: before.timer, ticks }
+}
+
+// Returns when the chip's next sample was taken, or none if its stamp makes no sense.
+pub fn ChipClock.place(edit self, chip: Chip, edit window: Window, stamp: u32) -> Timing? {
+  time = try window.place(stamp)
+  expected = replace(edit @next_stamp, stamp +% u32(chip.ticks_per_sample))
+  Timing { time, follows_loss: expected != stamp }
+}
