@@ -1,0 +1,65 @@
+// Reads the samples that a chip had queued at the latest latch.
+import ../board { Board }
+import ./clocks { Chip, ChipClock, Timing, Window }
+import ./frames { AngleFrame, Queued, Status, StrainFrame }
+import ./units { Micros }
+
+// Returns none if the chip didn't answer, or its answer was damaged.
+pub fn read_status(chip: Chip) -> Status? {
+  var frame = [u8(0); frames.status_size]
+  if Board.read(chip, :status, edit frame) is :done { frames.status(frame) } else { none }
+}
+
+// A sample that can't be read, decoded or placed is dropped. The stamp of the next good one then
+// shows that something is missing, just as it would if the chip's queue had overflowed.
+pub type Batch {
+  chip: Chip,
+  pub readonly clock: ChipClock,
+  pub readonly window: Window?,
+  pub readonly unread: Queued,
+  pub readonly dropped: Queued = 0,
+} where unread + dropped <= frames.queue_size
+
+// `previous` is the chip's clock as the last batch left it. With none, nothing can be placed yet.
+pub fn Batch.new(chip: Chip, previous: ChipClock?, now: Micros, status: Status) -> Batch {
+  var clock = previous else ChipClock(now, status.timer)
+  window = clock.advance(chip, now, status.timer)
+  Batch { chip, clock, window, unread: status.queued }
+}
+
+fn Batch.place(edit self, stamp: u32) -> Timing? {
+  edit window = try @window
+  @clock.place(@chip, edit window, stamp)
+}
+
+pub fn Batch.next_strain(edit self) -> (Timing, StrainFrame)? {
+  while @unread > 0 {
+    @unread -= 1
+    var bytes = [u8(0); frames.strain_size]
+    if Board.read(@chip, :sample, edit bytes) is :done
+        and frames.strain(bytes) is some(frame)
+        and @place(frame.stamp) is some(timing) {
+      return (timing, frame)
+    }
+
+    @dropped += 1
+  }
+
+  none
+}
+
+pub fn Batch.next_angle(edit self) -> (Timing, AngleFrame)? {
+  while @unread > 0 {
+    @unread -= 1
+    var bytes = [u8(0); frames.angle_size]
+    if Board.read(@chip, :sample, edit bytes) is :done
+        and frames.angle(bytes) is some(frame)
+        and @place(frame.stamp) is some(timing) {
+      return (timing, frame)
+    }
+
+    @dropped += 1
+  }
+
+  none
+}
