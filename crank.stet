@@ -13,14 +13,12 @@ import ./core/strokes { Strokes }
 import ./core/units { Angle, Point }
 import ./core/zeroing { Zeroing }
 
-pub type Temperature = drift.Temperature
-
-pub type Drift = drift.Drift
-
 pub type Stroke = strokes.Stroke
 pub type Ending = strokes.Ending
 pub type Session = strokes.Session
 pub type Zero = drift.Zero
+pub type Drift = drift.Drift
+pub type Temperature = drift.Temperature
 pub type Slope = drift.Slope
 pub type Counts = frames.Counts
 pub type Sensitivity = u16 where 1 <= it <= 1000

@@ -87,3 +87,168 @@ test "samples from before the first poll are cleared without a fault" {
   expect rig.strokes.size == 2 and rig.faults.is_empty() and rig.meter.dropped_samples == 0
   expect rig.strokes.all(stroke => stroke.is_complete and is_sprint_power(stroke))
 }
+
+// The bike rests for 6 seconds. The rider then presses at the gate, and sets off at 20 seconds.
+fn gate_start(seconds: F64, pressing: Truth) -> Truth {
+  if seconds < 6.0 { return Truth { turns: pressing.turns } }
+  if seconds < 20.0 { return pressing }
+  Truth { turns: pressing.turns + ((seconds - 20.0) / 3.0).powi(2), torque: 250.0 }
+}
+
+test "no press at the gate zeroes it, and the start that follows is measured" {
+  pressing = each(
+    Truth { turns: 0.15, torque: 180.0, axial_force: 600.0 },
+    Truth { turns: 0.15, torque: -30.0 },
+    Truth { turns: 0.25, torque: -2.0 },
+    Truth { turns: 0.5, torque: 0.3, axial_force: -700.0 },
+  )
+
+  var rig = Rig(Flaws { zero_error: 3.0 })
+  rig.run_until(6.0, seconds => gate_start(seconds, pressing))
+  zero = rig.meter.zero() else panic("the bike has rested")
+  expect (zero.raw_torque - 3000).abs() <= 3
+  rig.run_until(23.1, seconds => gate_start(seconds, pressing))
+  expect rig.meter.zero() == zero
+
+  // 250 N·m for a turn is 1,571 J, which is 524 W over 3 seconds.
+  [start] = rig.strokes else panic("the crank made one turn")
+  expect start.is_standing_start and start.is_complete
+  expect (start.started_at - 20_000_000).abs() < 60_000
+  expect (start.microjoules - 1_570_796_000).abs() < 1_000_000
+  expect (start.milliwatts() - 523_600).abs() < 11_000
+}
+
+test "a meter that's switched on at the gate doesn't zero, and nor does one on a rolling bike" {
+  var rig = Rig(Flaws { torque_noise: 0.0, angle_noise: 0.0 })
+  rig.run_until(10.0, _ => Truth { torque: 120.0 })
+  rig.run_until(20.0, seconds => Truth { turns: (seconds - 10.0) / 10.0 })
+  expect rig.meter.zero() is none
+}
+
+test "two rests teach it the drift, so power stays right as the crank warms" {
+  flaws = Flaws { zero_error: -1.0, zero_slope: 0.08 }
+  var rig = Rig(flaws)
+  rig.run_until(5.0, _ => Truth { celsius: 12.0 })
+  rig.run_until(10.0, seconds => Truth {
+    turns: 0.001,
+    celsius: 22.0,
+    torque: if seconds < 5.5 { 40.0 } else { 0.0 },
+  })
+
+  expect (rig.meter.slope() - 80_000).abs() <= 300
+
+  // Uncorrected, the next 15 degrees would add 15 W. A new meter can be handed the slope.
+  if each(false, true) {
+    rig.meter = Meter(label, rig.meter.slope())
+    rig.run_until(15.0, _ => Truth { celsius: 22.0 })
+  }
+
+  rig.run_until(18.0, seconds => Truth { ..sprint(seconds), celsius: 37.0 })
+  expect rig.strokes.size >= 5 and rig.strokes[2..].all(is_sprint_power)
+}
+
+test "one lost or damaged sample marks its stroke, and no other" {
+  var rig = Rig()
+  rig.run_until(0.75, sprint)
+  rig.crank.spoil_next_sample(each(Chip.all), each(Mishap.read_and_lost, :bit_flipped))
+  rig.run_until(1.6, sprint)
+  expect rig.strokes.map(stroke => stroke.is_complete) == [true, false, true]
+  expect rig.strokes.all(is_sprint_power)
+  expect rig.meter.dropped_samples == 1 and rig.faults.is_empty()
+}
+
+test "a read that never reaches the chip leaves it a sample behind for only one poll" {
+  var rig = Rig()
+  rig.run_until(0.75, sprint)
+  rig.crank.spoil_next_sample(each(Chip.all), :never_read)
+  rig.run_until(1.6, sprint)
+  expect rig.strokes.map(stroke => stroke.is_complete) == [true, false, true]
+}
+
+test "an overloaded gauge marks its stroke" {
+  var rig = Rig()
+  rig.run_until(1.6, seconds => Truth {
+    ..sprint(seconds),
+    torque: if 0.7 < seconds < 0.72 { 900.0 } else { 50.0 },
+  })
+
+  expect rig.strokes.map(stroke => stroke.is_complete) == [true, false, true]
+}
+
+test "a poll that gets no status fails, and the next one loses nothing" {
+  chip = each(Chip.all)
+  var rig = Rig()
+  rig.run_until(0.7, sprint)
+  rig.crank.set_connected(chip, false)
+  rig.run_until(0.8, sprint)
+  rig.crank.set_connected(chip, true)
+  rig.run_until(1.6, sprint)
+  expect rig.faults == [:no_status(chip), :no_status(chip)]
+  expect rig.strokes.size == 3
+  expect rig.strokes.all(stroke => stroke.is_complete and is_sprint_power(stroke))
+}
+
+test "a chip that never comes back leaves the last stroke incomplete" {
+  var rig = Rig()
+  rig.run_until(0.7, sprint)
+  rig.crank.set_connected(each(Chip.all), false)
+  rig.run_until(1.6, sprint)
+  expect rig.finish().incomplete_strokes == 1
+  expect rig.strokes.map(stroke => stroke.ending) == [:full_turn, :signal_lost]
+}
+
+test "a chip's reset is reported, and the meter carries on" {
+  chip = each(Chip.all)
+  var rig = Rig()
+  rig.run_until(0.7, sprint)
+  rig.crank.reset(chip)
+  rig.run_until(2.0, sprint)
+  expect rig.faults == [:out_of_step(chip)]
+  expect "{rig.faults[0]}" == "the {chip.name} chip's timer was out of step with the host's clock"
+  expect rig.strokes.map(stroke => stroke.is_complete) == [true, false, false, true]
+  expect is_sprint_power(rig.strokes[3])
+}
+
+test "polling too late overflows the queues, which marks the strokes on both sides" {
+  var rig = Rig()
+  rig.run_until(0.5, sprint)
+  rig.run_until(1.5, sprint, interval: 1_000_000)
+  rig.run_until(2.7, sprint)
+  expect rig.strokes.map(stroke => (stroke.ending, stroke.is_complete))
+    == [(:full_turn, true), (:signal_lost, false), (:full_turn, false), (:full_turn, true)]
+}
+
+type Event =
+  | poll_after(Interval)
+  | wait(Interval)
+  | spoil(Chip, Mishap)
+  | reset(Chip)
+  | connect(Chip, Bool)
+  | finish
+
+type Events = List<Event> where it.size <= 30
+
+test "whatever goes wrong, the totals add up and a complete turn has the right power" (
+  events: Events,
+) {
+  var rig = Rig(), total = 0
+  for event in events + [:connect(:strain, true), :connect(:angle, true)] {
+    match event {
+      :poll_after(interval) => rig.run_until(F64(rig.crank.now + 200_000) / 1e6, sprint, interval)
+      :wait(interval) => rig.crank.run(2 * interval, sprint)
+      :spoil(chip, mishap) => rig.crank.spoil_next_sample(chip, mishap)
+      :reset(chip) => rig.crank.reset(chip)
+      :connect(chip, is_connected) => rig.crank.set_connected(chip, is_connected)
+      :finish => total += rig.finish().microjoules
+    }
+  }
+
+  rig.run_until(F64(rig.crank.now) / 1e6 + 1.4, sprint)
+  expect rig.strokes.last()?.is_complete == true
+  total += rig.finish().microjoules
+  expect total == rig.strokes.sum(stroke => stroke.microjoules)
+  for i, stroke in rig.strokes {
+    if stroke.is_complete and stroke.ending == :full_turn { expect is_sprint_power(stroke) }
+    if i > 0 { expect rig.strokes[i - 1].ended_at <= stroke.started_at }
+  }
+}
