@@ -77,12 +77,28 @@ fn Lull.extended_by(self, reading: Reading) -> Lull? {
   }
 }
 
-pub type Zeroing { lull: Lull? = none, pub readonly correction: Correction }
+pub type Zeroing {
+  lull: Lull? = none,
+  pub readonly correction: Correction,
+  history: ProofOnly<List<Reading>> = proof_only([]),  // every reading so far, which isn't stored
+}
+  claim if @lull is some(lull) { describes(lull, @history) }
 
 pub fn Zeroing.new(slope: Slope) -> Zeroing { Zeroing { correction: Correction(slope) } }
 
 // Takes the next reading, and learns from the rest that it finishes, if any.
 pub fn Zeroing.observe(edit self, reading: Reading) {
+  claim @history == old @history + [reading]
+
+  // Neither the zero nor the slope changes, except at the end of a rest.
+  claim @correction == old @correction or ends_in_rest(@history)
+
+  // A press of over 5 N·m, or of over 15 N along the crank, rules that out for 4 seconds.
+  claim every at in max(0, @history.size - 800)..@history.size {
+    if is_pressed(@history[at]) { @correction == old @correction }
+  }
+
+  @history = proof_only(@history + [reading])
   @lull = @lull?.extended_by(reading) else Lull.of(reading)
   if @lull is some(lull) and lull.readings == rest_readings {
     @correction.learn(Zero {
@@ -96,4 +112,37 @@ pub fn Zeroing.observe(edit self, reading: Reading) {
 // The torque on the crank, corrected for the gauge's zero at the reading's temperature.
 pub fn Zeroing.torque(self, reading: Reading) -> Torque {
   i32(reading.raw_torque - @correction.offset_at(reading.temperature))
+}
+
+// The claims above are written in these terms. They have their own numbers, so that a slip in the
+// code's constants can't change them.
+
+spec fn is_pressed(reading: Reading) -> Bool {
+  reading.raw_torque.abs() > 5000 or Int(reading.axial_force).abs() > 150
+}
+
+// The last 800 readings had no gaps between them, and were unloaded, still and steady.
+spec fn ends_in_rest(history: [Reading]) -> Bool {
+  first = history.size - 800
+  first >= 0 and every at in first..history.size {
+    not is_pressed(history[at])
+      and (at == first or not history[at].follows_loss)
+      and turned(history[first].angle, history[at].angle).abs() <= 45
+      and every other in first..history.size {
+        history[at].raw_torque - history[other].raw_torque <= 200
+      }
+  }
+}
+
+spec fn describes(lull: Lull, history: [Reading]) -> Bool {
+  first = history.size - lull.readings
+  first >= 0
+    and lull.angle == history[first].angle
+    and lull.highest - lull.lowest <= 200
+    and every at in first..history.size {
+      not is_pressed(history[at])
+        and (at == first or not history[at].follows_loss)
+        and turned(lull.angle, history[at].angle).abs() <= 45
+        and lull.lowest <= history[at].raw_torque <= lull.highest
+    }
 }
