@@ -46,7 +46,7 @@ pub fn Correction.offset_at(self, temperature: Temperature) -> Int {
 // shut the right ones out for good.
 fn could_drift(from: Zero, to: Zero) -> Bool {
   by_warming = (Int(to.temperature) - from.temperature).abs() * max_slope / 100_000
-  by_creep = (to.time - from.time) / creep_time
+  by_creep = max(to.time - from.time, 0) / creep_time  // The host's clock may have been set back.
   (to.raw_torque - from.raw_torque).abs() <= max_scatter + by_warming + by_creep
 }
 

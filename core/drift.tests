@@ -50,3 +50,10 @@ test "a wrong first zero gives way in the end" {
   for minute in 1..=50 { correction.learn(rest(minute, 0, 20)) }
   expect correction.offset_at(2000) == 0
 }
+
+test "a host clock that has gone back doesn't shut out new zeros" {
+  var correction = Correction(0)
+  correction.learn(rest(70, 1000, 20))
+  correction.learn(rest(1, 1100, 20))
+  expect correction.zero() == rest(1, 1100, 20)
+}
