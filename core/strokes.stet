@@ -207,6 +207,16 @@ pub fn Strokes.new() -> Strokes { Strokes {} }
 // Takes the next point, and returns the stroke that it ends, if any. `follows_loss` says that
 // samples have gone missing since the previous point.
 pub fn Strokes.add(edit self, point: Point, follows_loss: Bool) -> Stroke? {
+  claim @session.microjoules == old @session.microjoules + work_in(result)
+  claim @latest() == point
+
+  // While the crank is turning, each step's work is either reported or kept for the next stroke.
+  claim if (old self).is_turning() and (old self).latest() is some(last) {
+    work_in(result) + @unreported_work()
+      == (old self).unreported_work()
+        + if can_join(last, point) { work.between(last, point) } else { 0 }
+  }
+
   edit tracker = @tracker else {
     @tracker = Tracker.at(point)
     return none
@@ -221,7 +231,41 @@ pub fn Strokes.add(edit self, point: Point, follows_loss: Bool) -> Stroke? {
 // starts from the same point, so no work falls between the two. `now` shows whether points had
 // stopped coming before the end.
 pub fn Strokes.finish(edit self, now: Micros) -> (Stroke?, Session) {
+  claim work_in(result.0) == (old self).unreported_work() and @unreported_work() == 0
+  claim result.1.microjoules == old @session.microjoules + work_in(result.0)
+  claim @session == Session {}
+
   stroke = if edit @tracker is some(tracker) { tracker.cut(now) } else { none }
   if stroke is some(last) { @session.count(last) }
   (stroke, replace(edit @session, Session {}))
+}
+
+// The claims here and in proved.stet are written in these terms, which are never compiled.
+
+spec fn work_in(stroke: Stroke?) -> Int {
+  if stroke is some(found) { found.microjoules } else { 0 }
+}
+
+pub spec fn Strokes.latest(self) -> Point? { @tracker?.open.last }
+
+pub spec fn Strokes.is_turning(self) -> Bool { @tracker is some(tracker) and tracker.is_turning }
+
+spec fn Strokes.unreported_work(self) -> Int {
+  if @is_turning() { @open_work() } else { 0 }
+}
+
+pub spec fn Strokes.open_work(self) -> Int { @tracker?.open.microjoules else 0 }
+
+pub spec fn Strokes.open_since(self) -> Int { @tracker?.open.started_at else 0 }
+
+pub spec fn Strokes.is_open_complete(self) -> Bool { @tracker?.open.is_complete else true }
+
+// The crank hasn't left this angle, and the candidate stroke is less than 50 ms old.
+pub spec fn Strokes.is_waiting_at(self, angle: Angle) -> Bool {
+  @tracker is some(tracker)
+    and not tracker.is_turning
+    and tracker.open.angle == 0
+    and tracker.lingering.angle == angle
+    and tracker.headway == Mark { time: tracker.open.started_at, angle }
+    and tracker.open.last.time - tracker.open.started_at < 50_000
 }

@@ -1,0 +1,120 @@
+// This file is only here for its proofs. Each function makes a whole series of calls to the real
+// code, and claims something about all that comes out.
+import ./board { Board }
+import ./core/strokes { Stroke, Strokes }
+import ./core/units { Point, turned }
+import ./crank { Meter }
+
+pub data Sample { point: Point, follows_loss: Bool }
+
+spec fn is_in_order(samples: [Sample]) -> Bool {
+  every i in 0..samples.size {
+    every j in 0..i { samples[j].point.time < samples[i].point.time }
+  }
+}
+
+// Samples were reported missing just before this one, or it came over 40 ms after the last.
+spec fn ends_gap(samples: [Sample], i: Int) -> Bool {
+  0 < i < samples.size
+    and (samples[i].follows_loss or samples[i].point.time - samples[i - 1].point.time > 40_000)
+}
+
+// No part of a gap falls inside a stroke that's called complete.
+pub fn gaps_are_marked(samples: [Sample]) -> List<Stroke> {
+  proved require is_in_order(samples)
+
+  claim every stroke in result { is_marked(stroke, samples) }
+
+  var strokes = Strokes(), reported = List<Stroke>()
+  for at, sample in samples {
+    invariant strokes.latest() == if at == 0 { none } else { samples[at - 1].point }
+    invariant every stroke in reported { is_marked(stroke, samples) }
+    invariant if strokes.is_open_complete() {
+      every i in 0..at {
+        if ends_gap(samples, i) { samples[i].point.time <= strokes.open_since() }
+      }
+    }
+
+    if strokes.add(sample.point, sample.follows_loss) is some(stroke) { reported.push(stroke) }
+  }
+
+  if samples.last() is some(last) and strokes.finish(last.point.time).0 is some(stroke) {
+    reported.push(stroke)
+  }
+
+  reported
+}
+
+spec fn is_marked(stroke: Stroke, samples: [Sample]) -> Bool {
+  every i in 1..samples.size {
+    if ends_gap(samples, i) and stroke.is_complete {
+      samples[i].point.time <= stroke.started_at or stroke.ended_at <= samples[i - 1].point.time
+    }
+  }
+}
+
+// A rider who only holds the bike back is never credited with work.
+pub fn braking_earns_nothing(samples: [Sample]) -> List<Stroke> {
+  proved require every sample in samples { sample.point.torque <= 0 }
+  proved require every i in 1..samples.size {
+    turned(samples[i - 1].point.angle, samples[i].point.angle) >= 0
+  }
+
+  claim every stroke in result { stroke.microjoules <= 0 }
+
+  var strokes = Strokes(), reported = List<Stroke>()
+  for at, sample in samples {
+    invariant strokes.latest() == if at == 0 { none } else { samples[at - 1].point }
+    invariant strokes.open_work() <= 0 and every stroke in reported { stroke.microjoules <= 0 }
+
+    if strokes.add(sample.point, sample.follows_loss) is some(stroke) { reported.push(stroke) }
+  }
+
+  if samples.last() is some(last) and strokes.finish(last.point.time).0 is some(stroke) {
+    reported.push(stroke)
+  }
+
+  reported
+}
+
+// If the crank is held still up to sample `gun`, under any load and for any time, then no stroke
+// takes in as much as 50 ms of that wait.
+pub fn waiting_is_not_timed(samples: [Sample], gun: Size) -> List<Stroke> {
+  proved require is_in_order(samples) and gun < samples.size
+  proved require every i in 0..=gun { samples[i].point.angle == samples[0].point.angle }
+
+  spec earliest = samples[gun].point.time - 50_000
+
+  claim every stroke in result { stroke.started_at > earliest }
+
+  var strokes = Strokes(), reported = List<Stroke>()
+  for at, sample in samples {
+    invariant strokes.latest() == if at == 0 { none } else { samples[at - 1].point }
+    invariant if 0 < at <= gun { strokes.is_waiting_at(samples[0].point.angle) }
+    invariant if at > gun { strokes.open_since() > earliest }
+    invariant every stroke in reported { stroke.started_at > earliest }
+
+    if strokes.add(sample.point, sample.follows_loss) is some(stroke) { reported.push(stroke) }
+  }
+
+  reported
+}
+
+// Whatever the chips send, and whichever polls fail, the strokes that a new meter hands out add up
+// to the total that it finishes with.
+pub fn strokes_add_up(
+  calibration: crank.Calibration,
+  polls: Size,
+) -> (List<Stroke>, crank.Session) {
+  claim result.0.sum(stroke => stroke.microjoules) == result.1.microjoules
+
+  var meter = Meter(calibration), reported = List<Stroke>()
+  for _ in 0..polls {
+    invariant reported.sum(stroke => stroke.microjoules) == meter.session().microjoules
+
+    meter.poll(stroke => reported.push(stroke)) catch _ {}
+  }
+
+  session = meter.finish(stroke => reported.push(stroke))
+  (reported, session)
+}
