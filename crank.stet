@@ -3,6 +3,9 @@
 
 pub module
 
+// No bytes from a chip may crash the firmware that this runs in.
+must only panic explicitly
+
 import ./board { Board, Chip, Micros }
 import ./core/batches { Batch }
 import ./core/clocks { ChipClock, Timing }
@@ -65,7 +68,7 @@ pub type Meter {
   strokes: Strokes = Strokes(),
 
   // How many samples the chips have offered that were unreadable, damaged or out of range.
-  pub readonly dropped_samples: Size = 0,
+  pub readonly dropped_samples: Int = 0,
 }
 
 // Pass the `slope` that an earlier meter learned on this crank, to start with its correction.
@@ -86,6 +89,11 @@ pub fn Meter.poll(edit self, on_stroke: fn(Stroke)) fails Fault uses board.Board
   // The two queues are merged by time, so only one sample from each is ever held.
   var next_strain = strains.next_strain(), next_angle = angles.next_angle()
   loop {
+    decreases strains.unread
+      + angles.unread
+      + Int(next_strain is not none)
+      + Int(next_angle is not none)
+
     if next_strain is some((timing, frame))
         and not (next_angle is some((rival, _)) and rival.time < timing.time) {
       @pairing.add_strain(timing, @calibration.convert(frame))
@@ -98,7 +106,10 @@ pub fn Meter.poll(edit self, on_stroke: fn(Stroke)) fails Fault uses board.Board
     }
   }
 
-  if @strain_clock is not none { @dropped_samples += strains.dropped + angles.dropped }
+  if @strain_clock is not none {
+    @dropped_samples.add_capped(strains.dropped + angles.dropped)
+  }
+
   @strain_clock = strains.clock
   @angle_clock = angles.clock
   if strains.window is none { fail :out_of_step(:strain) }

@@ -1,6 +1,6 @@
 // This file is only here for its proofs. Each function makes a whole series of calls to the real
 // code, and claims something about all that comes out.
-import ./board { Board }
+import ./board { Board, Chip, Micros, Register }
 import ./core/strokes { Stroke, Strokes }
 import ./core/units { Point, turned }
 import ./crank { Meter }
@@ -117,4 +117,32 @@ pub fn strokes_add_up(
 
   session = meter.finish(stroke => reported.push(stroke))
   (reported, session)
+}
+
+// A board that answers each read with whatever bytes it's been given.
+pub data Replay { now: Micros, bytes: [u8; 1024], next: u16 }
+
+Replay is Board {
+  fn latch(self) -> Micros { @now }
+
+  fn read(edit self, _chip: Chip, _register: Register, edit frame: [u8]) -> Board.read {
+    for edit byte in frame {
+      byte = @bytes[@next % 1024]
+      @next = @next +% 1
+    }
+
+    :done
+  }
+}
+
+// These claims would cover the user's own board and closure too, if they were on the methods.
+pub fn stays_off_the_heap(edit meter: Meter, edit replay: Replay) {
+  claim never allocates
+  claim terminates
+
+  with Board = edit replay {
+    meter.poll(_ => {}) catch _ {}
+  }
+
+  _ = meter.finish(_ => {})
 }

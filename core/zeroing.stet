@@ -42,7 +42,10 @@ type Lull {
   highest: Drift,
   torque_sum: i32,
   temperature_sum: i32,
-} where 1 <= readings <= rest_readings
+}
+  where 1 <= readings <= rest_readings
+    and -max_drift * readings <= torque_sum <= max_drift * readings
+    and -4000 * readings <= temperature_sum <= 12_500 * readings
 
 fn Lull.of(reading: Reading) -> Lull? {
   if not could_be_unloaded(reading) { return none }
