@@ -1,3 +1,4 @@
+import bytes
 import math { tau }
 import ./simulator { Crank, Flaws, Mishap, Truth }
 
@@ -251,4 +252,12 @@ test "whatever goes wrong, the totals add up and a complete turn has the right p
     if stroke.is_complete and stroke.ending == :full_turn { expect is_sprint_power(stroke) }
     if i > 0 { expect rig.strokes[i - 1].ended_at <= stroke.started_at }
   }
+}
+
+test "the meter's state is a few hundred bytes, and doesn't grow" {
+  var rig = Rig()
+  size = bytes.memory_size(rig.meter) else panic("a meter is plain data")
+  rig.run_until(5.0, _ => Truth {})
+  rig.run_until(7.0, sprint)
+  expect size <= 400 and bytes.memory_size(rig.meter) == size
 }
