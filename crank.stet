@@ -3,7 +3,7 @@
 
 pub module
 
-// No bytes from a chip may crash the firmware that this runs in.
+// A panic would stop the firmware, so every index and sum on a chip's bytes has to be proved.
 must only panic explicitly
 
 import ./board { Board, Chip, Micros }
@@ -78,7 +78,7 @@ pub fn Meter.new(calibration: Calibration, slope: Slope = 0) -> Meter {
 
 // Reads what both chips have queued, and calls `on_stroke` with each stroke that has ended. Call it
 // at least every 200 ms, or the queues will overflow. The first call only lines up the clocks.
-pub fn Meter.poll(edit self, on_stroke: fn(Stroke)) fails Fault uses board.Board {
+pub fn Meter.poll(edit self, on_stroke: fn(Stroke)) fails Fault uses Board {
   now = Board.latch()
   @polled_at = now
   strain_status = batches.read_status(:strain) else fail :no_status(:strain)

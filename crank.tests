@@ -1,5 +1,6 @@
 import bytes
 import math { tau }
+import random
 import ./simulator { Crank, Flaws, Mishap, Truth }
 
 const label = Calibration {
@@ -78,6 +79,32 @@ test "nothing drifts or is lost as both chips' timers wrap" {
   session = rig.finish()
   expect session.strokes == 61 and rig.meter.session() == Session {}
   expect session.microjoules == rig.strokes.sum(stroke => stroke.microjoules)
+}
+
+// A host that's late to read its clock after a latch.
+type LateClock { delay: Micros }
+
+LateClock is Board {
+  forward read
+
+  fn latch(self) -> Micros { Board.latch() + @delay }
+}
+
+test "a host that reads its clock up to half a millisecond late loses no samples" (seed: Int) {
+  var rig = Rig(), rng = random.new(seed)
+  for _ in 0..22 {
+    rig.crank.run(50_000, sprint)
+    delay = rng.below(501)
+    with Board = edit rig.crank {
+      with Board = (LateClock { delay }) { rig.meter.poll(stroke => rig.strokes.push(stroke)) }
+    }
+  }
+
+  // Both chips' samples move together, so the work is right though the times are a little off.
+  expect rig.strokes.size == 2
+  for stroke in rig.strokes {
+    expect stroke.is_complete and (stroke.microjoules - 322_055_000).abs() < 200_000
+  }
 }
 
 test "samples from before the first poll are cleared without a fault" {
@@ -185,6 +212,7 @@ test "a poll that gets no status fails, and the next one loses nothing" {
   rig.crank.set_connected(chip, true)
   rig.run_until(1.6, sprint)
   expect rig.faults == [:no_status(chip), :no_status(chip)]
+  expect "{rig.faults[0]}" == "the {chip.name} chip's status couldn't be read"
   expect rig.strokes.size == 3
   expect rig.strokes.all(stroke => stroke.is_complete and is_sprint_power(stroke))
 }

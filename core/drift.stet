@@ -36,6 +36,9 @@ pub fn Correction.zero(self) -> Zero? { @rests?.latest }
 // What the gauge would read with no load. Until there has been a rest, it goes by the factory zero.
 pub fn Correction.offset_at(self, temperature: Temperature) -> Int {
   claim -21_500 <= result <= 21_500
+  claim if @zero() is some(latest) and latest.temperature == temperature {
+    result == latest.raw_torque
+  }
 
   zero = @zero() else Zero { time: 0, raw_torque: 0, temperature: factory_temperature }
   zero.raw_torque + Int(@slope) * (Int(temperature) - zero.temperature) / 100_000
@@ -52,6 +55,17 @@ fn could_drift(from: Zero, to: Zero) -> Bool {
 
 // Takes a rest's reading as the new zero, unless the gauge couldn't have drifted that far.
 pub fn Correction.learn(edit self, zero: Zero) {
+  claim @zero() == zero or self == old self
+  claim if (old self).zero() is none { @zero() == zero }
+
+  // Something that's put on the pedal within a minute of a zero, and weighs on it by 0.55 N·m more
+  // than the temperature could explain, changes nothing.
+  claim if (old self).zero() is some(last) and zero.time - last.time <= 60_000_000 {
+    (zero.raw_torque - last.raw_torque).abs()
+        <= 550 + (Int(zero.temperature) - last.temperature).abs()
+      or self == old self
+  }
+
   var rests = @rests else Rests { latest: zero, coldest: zero, warmest: zero }
   if not could_drift(rests.latest, zero) { return }
 

@@ -23,6 +23,16 @@ test "a strain sample with no angle before it is dropped" {
   expect pairing.add_angle(at(2000), 0) is none
 }
 
+test "nor is an angle guessed between samples that are out of order, at one moment or far apart" {
+  (before, strain, after) = each((4000, 3000, 8000), (4000, 4000, 4000), (4000, 5000, 14_001))
+  var pairing = Pairing()
+  _ = pairing.add_angle(at(before), 0)
+  pairing.add_strain(at(strain), some_strain)
+  expect pairing.add_angle(at(after), 400) is none
+  pairing.add_strain(at(after + 1000), some_strain)
+  expect pairing.add_angle(at(after + 4000), 800)?.follows_loss == true
+}
+
 type Millisecond = Int where 1 <= it <= 100
 
 fn is_among(ms: Int, lost: [Millisecond]) -> Bool { lost.any(each_lost => each_lost == ms) }
