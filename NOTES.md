@@ -13,3 +13,16 @@
 5. A revolution with missing samples is marked incomplete.
 6. A standing start is timed from when the crank moves, and not from when the rider began to wait.
 7. The meter's state is a few hundred bytes, however long the session is.
+
+## Other rules
+- The crank is at rest once it has stayed within 3° for half a second. Movement inside that is a wobble: it makes no stroke, and its work is in no total.
+- A stroke that ends in a stop includes the half second that it took to be sure of the stop.
+- A stroke is a standing start only if the meter saw the crank at rest for half a second before it.
+- A whole turn backward is a stroke too, with a negative angle and cadence.
+- A gap of up to 40 ms is bridged by a straight line, and its stroke is incomplete but still counts in the total.
+- A longer gap, or a jump that would take over 600 rpm, gets no work. It ends the stroke, and the strokes on both sides are incomplete. Turns that fall wholly inside it aren't reported.
+- A sample from an overloaded gauge, or from a chip that's outside its temperature range, counts as missing.
+- Until the first rest, power goes by the factory's zero.
+- A new zero is refused if it's further from the last than 0.5 N·m, plus 0.1 N·m a degree, plus 3 N·m an hour. So a wrong zero can take up to about three hours to give way, though a new meter forgets it at once.
+- The slope comes from the coldest and the warmest rests. One that's steeper than the chip can be is refused, and the search starts again.
+- The pedal's own weight isn't corrected for, and nor is any change in the gauge's sensitivity with temperature.
