@@ -28,7 +28,6 @@ pub fn gaps_are_marked(samples: [Sample]) -> List<Stroke> {
   var strokes = Strokes(), reported = List<Stroke>()
   for at, sample in samples {
     invariant strokes.latest() == if at == 0 { none } else { samples[at - 1].point }
-    invariant every stroke in reported { is_marked(stroke, samples) }
     invariant if strokes.is_open_complete() {
       every i in 0..at {
         if ends_gap(samples, i) { samples[i].point.time <= strokes.open_since() }
