@@ -62,10 +62,10 @@ Forward is positive for both bending and angle. The strain chip works from -40 t
 These hold for every input. A *reading* is a strain sample that has been decoded and paired with its angle.
 - **Pressing at the gate never zeroes it.** A reading over 5 N·m from the factory zero, or with over 15 N along the crank, rules out any learning for 800 readings, which is 4 seconds. Within a minute of a zero, no new one is taken that differs by more than 0.55 N·m, plus 0.1 N·m for each degree of temperature change.
 - **It learns only at rest.** The zero and the slope change only after 800 readings with no loss reported between them, within a quarter of a degree of the first and 0.2 N·m of each other.
-- **The strokes add up.** Whatever the chips send, the strokes that `poll` and `finish` hand over add up exactly to the session's total. While the crank is turning, each step's work goes into the strokes exactly once.
+- **The strokes add up.** Whatever the chips send, the strokes that `poll` and `finish` hand over add up exactly to the session's total. While the crank is turning, each step's work goes into the strokes exactly once, unless the step is too long or too fast to bridge. Telling which those are is only tested.
 - **Backward pressure is negative.** A step forward against a mean of over 0.01 N·m is negative work, and a rider who only holds the bike back never gets a stroke with positive work.
 - **Gaps are marked.** A stroke that's called complete never overlaps a reported loss, or over 40 ms without a reading, as long as the readings' times keep rising.
-- **Waiting isn't timed.** If the crank is at one exact angle from the first reading on, less than 50 ms of that wait is in any stroke that `poll` reports.
+- **Waiting isn't timed.** If the crank is at one exact angle from the first reading on, and the times keep rising, less than 50 ms of that wait is in any stroke that `poll` reports.
 - `poll` and `finish` end and don't allocate, given a board and a closure that do the same. No index or sum in the meter can fail, apart from the counts of strokes. It panics on purpose if a total passes 9 TJ, or a stroke's power doesn't fit in an Int.
 
 ## What's only tested
