@@ -41,9 +41,11 @@ It prints `628 W` for each of three turns and for the part of a fourth, and then
 | `slope()` | The temperature correction that it has learned. |
 | `dropped_samples` | How many samples were unreadable, damaged or out of range. |
 
-A `Stroke` is one whole turn from wherever the crank set off, unless its `ending` says that it was cut short. It has `microjoules`, `milliwatts()`, `millirpm()`, its times on the host's clock, `is_standing_start` and `is_complete`.
+A `Stroke` is one whole turn from wherever the crank set off, unless its `ending` says that it was cut short. It has `microjoules`, `milliwatts()`, `millirpm()`, its times on the host's clock, `is_standing_start` and `is_complete`. Its work is torque times the angle turned, as the one gauge measures it, and isn't doubled for the other leg.
 
 To zero the meter, leave the bike still for 4 seconds with nothing on the pedals. Two such rests at least 5 °C apart teach it the temperature correction.
+
+**A light, perfectly steady load may be taken for drift,** since no gauge can tell the two apart. If it's within the 5 N·m that the chip can drift from its factory zero, and is held for 4 seconds without a tremor, it may become the zero. Just after a real zero, only about 0.5 N·m can.
 
 demo/main.stet rides a whole effort, from the gate to a stop: `stet build demo/main.stet -o tmp/demo && tmp/demo`. bench/main.stet, built in the same way, puts three hours of riding (4.9 million samples) through the meter, which took 0.2 seconds on one x86-64 core.
 
@@ -75,4 +77,4 @@ All that turns frames into readings is only tested: decoding, lining up the cloc
 - the size of the state
 - accuracy. On the simulator, a 644 W sprint is read to within 0.4 W at any clock error, and a noisy standing start's power to about 2%
 
-It has never been run on real hardware. NOTES.md has the open questions, including the lightest press that can be told from drift.
+It has never been run on real hardware. NOTES.md has the rest of its rules.
