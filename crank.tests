@@ -146,6 +146,47 @@ test "no press at the gate zeroes it, and the start that follows is measured" {
   expect (start.milliwatts() - 523_600).abs() < 11_000
 }
 
+// The crank turns this far between two moments, at an even speed.
+data Move { degrees: F64, from: F64, until: F64 }
+
+// An effort at 250 N·m throughout. From the gun, the crank speeds up evenly.
+data Effort { moves: List<Move>, gun: F64 = 8.0, first_turn: F64 = 2.5, position: F64 = 0.0 }
+
+fn Effort.truth(self, seconds: F64) -> Truth {
+  var turns = @position + (max(seconds - @gun, 0.0) / @first_turn).powi(2)
+  for move in @moves {
+    share = (seconds - move.from) / (move.until - move.from)
+    turns += move.degrees / 360.0 * share.clamp(0.0, 1.0)
+  }
+
+  Truth { turns, torque: 250.0 }
+}
+
+fn Rig.ride_until(edit self, seconds: F64, effort: Effort) {
+  @run_until(seconds, moment => effort.truth(moment))
+}
+
+// Whether a stroke is the standing start of an effort with the usual gun and first turn.
+fn is_right_start(stroke: Stroke) -> Bool {
+  stroke.is_standing_start
+    and stroke.ending == :full_turn
+    and stroke.angle == 65_536
+    and 7_930_000 <= stroke.started_at <= 8_070_000
+    and (stroke.microjoules - 1_571_000_000).abs() <= 1_000_000
+    and 610_000 <= stroke.milliwatts() <= 647_000
+}
+
+test "a brief halt is either a stop before the right start, or neither a stop nor a start" {
+  var rig = Rig()
+  rig.ride_until(10.7, Effort { moves: [Move { degrees: 90.0 * 7.6, from: 0.0, until: 7.6 }] })
+  if rig.strokes.any(stroke => stroke.is_standing_start or stroke.ending == :stopped) {
+    [_, stop, start] = rig.strokes else panic("there's a whole turn on each side of the stop")
+    expect stop.ending == :stopped and is_right_start(start) and start.is_complete
+  }
+
+  expect rig.strokes.size >= 2
+}
+
 test "a meter that's switched on at the gate doesn't zero, and nor does one on a rolling bike" {
   var rig = Rig(Flaws { torque_noise: 0.0, angle_noise: 0.0 })
   rig.run_until(10.0, _ => Truth { torque: 120.0 })
