@@ -187,6 +187,42 @@ test "a brief halt is either a stop before the right start, or neither a stop no
   expect rig.strokes.size >= 2
 }
 
+// In milliseconds. The slowest is the least brisk start that README.md gives a limit for.
+type FirstTurn = Int where 600 <= it <= 2500
+
+// Rides an effort to just past its first turn, and ends the session.
+fn Rig.ride(edit self, effort: Effort) -> Session {
+  @ride_until(effort.gun + effort.first_turn * 1.1, effort)
+  @finish()
+}
+
+fn Effort.is_at_gun(self, time: Micros) -> Bool { (F64(time) / 1e6 - @gun).abs() <= 0.07 }
+
+type DegreesPerSecond = Int where 3 <= it <= 720
+type Halt = Int where 0 <= it <= 1200
+
+test "after any riding and any halt, a standing start is timed from the gun" (
+  speed: DegreesPerSecond,
+  is_backward: Bool,
+  halt: Halt,
+  first_turn: FirstTurn,
+  seed: Int,
+) {
+  degrees = F64(if is_backward { -2 * speed } else { 2 * speed })
+  effort = Effort {
+    moves: [Move { degrees, from: 0.0, until: 2.0 }],
+    gun: 2.0 + F64(halt) / 1e3,
+    first_turn: F64(first_turn) / 1e3,
+  }
+
+  var rig = Rig(seed: seed)
+  _ = rig.ride(effort)
+  starts = rig.strokes.filter(stroke => stroke.is_standing_start)
+  expect starts.all(start => effort.is_at_gun(start.started_at))
+  expect starts.size == rig.strokes.count(stroke => stroke.ending == :stopped)
+  if halt > 1050 { expect starts.size == 1 }
+}
+
 test "a meter that's switched on at the gate doesn't zero, and nor does one on a rolling bike" {
   var rig = Rig(Flaws { torque_noise: 0.0, angle_noise: 0.0 })
   rig.run_until(10.0, _ => Truth { torque: 120.0 })
