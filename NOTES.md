@@ -9,13 +9,14 @@ None.
 3. The strokes' work adds up exactly to the session's total, and none is lost or counted twice where two strokes meet.
 4. Work is torque times the angle turned. So backward pressure on a crank that's going forward is negative work, and on one that really turns backward it's positive.
 5. A revolution with missing samples is marked incomplete.
-6. A standing start is timed from when the crank moves, and not from when the rider began to wait.
+6. A standing start is timed from when the crank sets off, neither from the wait before nor from partway through.
 7. The meter's state is a few hundred bytes, however long the session is.
 8. A stroke is a whole turn, unless it's cut short. It has what the one gauge measures, and isn't doubled for the other leg.
 
 ## Other rules
 - The crank is at rest once it has stayed within 3° for half a second. Movement inside that is a wobble: it makes no stroke, and its work is in no total.
 - A stroke that ends in a stop includes the half second that it took to be sure of the stop.
+- A stop is only called when the crank is still or turning back. So a halt of under half a second may be no stop, and a steady crawl never is. Under about 2° a second counts as still.
 - A stroke is a standing start only if the meter saw the crank at rest for half a second before it.
 - A whole turn backward is a stroke too, with a negative angle and cadence.
 - A gap of up to 40 ms is bridged by a straight line, and its stroke is incomplete but still counts in the total.

@@ -179,12 +179,12 @@ fn is_right_start(stroke: Stroke) -> Bool {
 test "a brief halt is either a stop before the right start, or neither a stop nor a start" {
   var rig = Rig()
   rig.ride_until(10.7, Effort { moves: [Move { degrees: 90.0 * 7.6, from: 0.0, until: 7.6 }] })
-  if rig.strokes.any(stroke => stroke.is_standing_start or stroke.ending == :stopped) {
-    [_, stop, start] = rig.strokes else panic("there's a whole turn on each side of the stop")
-    expect stop.ending == :stopped and is_right_start(start) and start.is_complete
-  }
-
   expect rig.strokes.size >= 2
+  expect rig.strokes.all(stroke => not stroke.is_standing_start and stroke.ending != :stopped)
+    or (rig.strokes is [_, stop, start]
+      and stop.ending == :stopped
+      and is_right_start(start)
+      and start.is_complete)
 }
 
 // In milliseconds. The slowest is the least brisk start that README.md gives a limit for.

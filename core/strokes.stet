@@ -1,4 +1,5 @@
 // Cuts a stream of points into strokes, and keeps the session's total.
+import ./headway { Headway, Mark }
 import ./units { Angle, Micros, Point, full_turn, turned }
 import ./work
 
@@ -11,11 +12,6 @@ const fastest_rpm = 600
 // the chain's slack, and for the frame to flex as a rider loads the pedals at the gate.
 const rest_angle = 3 * full_turn / 360
 const rest_time = 500_000
-
-// A crank at rest may be setting off for as long as it gains three of the sensor's steps, which is
-// more than its noise, in every 50 ms.
-const headway_angle = 12
-const headway_time = 50_000
 
 pub type Ending = full_turn | stopped | signal_lost | session_ended
 
@@ -133,26 +129,21 @@ fn Open.so_far(self, ending: Ending) -> Stroke? {
   }
 }
 
-// Where the crank was at some moment.
-data Mark { time: Micros, angle: Angle }
-
-fn Mark.at(point: Point) -> Mark { Mark { time: point.time, angle: point.angle } }
-
 // Follows the crank as it starts and stops. A start can only be told from a wobble once the crank
 // has gone some way. So until it `is_turning`, the open stroke is only a candidate, which is thrown
-// away whenever the crank stops making headway.
+// away whenever the crank halts or turns back.
 type Tracker {
   open: Open,
   is_turning: Bool = false,
   lingering: Mark,  // it has been within `rest_angle` of here ever since
-  headway: Mark,    // where the candidate last made headway
+  headway: Headway,
 }
 
 fn Tracker.at(point: Point, is_standing_start: Bool = false) -> Tracker {
   Tracker {
     open: Open.at(point, is_standing_start),
     lingering: Mark.at(point),
-    headway: Mark.at(point),
+    headway: Headway.at(point),
   }
 }
 
@@ -164,33 +155,49 @@ fn Tracker.add(edit self, point: Point, follows_loss: Bool) -> Stroke? {
     return stroke
   }
 
+  // The step that shows a reversal belongs to the next run. It's too short to end another stroke.
+  stopped = if @headway.is_reversed_by(point) { @end_run() } else { none }
+  ended = @advance(point, follows_loss)
+  prove stopped is none or ended is none
+  stopped else ended
+}
+
+fn Tracker.advance(edit self, point: Point, follows_loss: Bool) -> Stroke? {
+  require 0 < point.time - @open.last.time <= longest_step
+
+  has_halted = @headway.follow(point)
   whole_turn = @open.extend(point, follows_loss)
-  if whole_turn is not none or turned(@lingering.angle, point.angle).abs() > rest_angle {
+  if whole_turn is not none or @lingering.distance_to(point) > rest_angle {
     @is_turning = true
     @lingering = Mark.at(point)
     return whole_turn
   }
 
-  is_at_rest = point.time - @lingering.time >= rest_time
+  // A stop is never called while the crank makes headway, since that may be a start under way.
+  has_stopped = @is_turning and @has_lingered() and @headway.heading == :still
+  stopped = if has_halted or has_stopped { @end_run() } else { none }
+
+  // A crank that has crawled along ever since it was first seen hasn't rested.
+  if not @is_turning and @has_lingered() and @open.started_at > @lingering.time {
+    @open.is_standing_start = true
+  }
+
+  stopped
+}
+
+fn Tracker.has_lingered(self) -> Bool { @open.last.time - @lingering.time >= rest_time }
+
+// The crank has halted or turned back at the latest point, so a start could begin there.
+fn Tracker.end_run(edit self) -> Stroke? {
   if not @is_turning {
-    @watch_for_start(point, is_at_rest)
+    @open = Open.at(@open.last, @open.is_standing_start)
     return none
   }
 
-  if not is_at_rest { return none }
+  if not @has_lingered() { return none }
   stroke = @open.so_far(:stopped)
-  self = Tracker.at(point, is_standing_start: true)
+  self = Tracker.at(@open.last, is_standing_start: true)
   stroke
-}
-
-fn Tracker.watch_for_start(edit self, point: Point, is_at_rest: Bool) {
-  if is_at_rest { @open.is_standing_start = true }
-  if turned(@headway.angle, point.angle) >= headway_angle {
-    @headway = Mark.at(point)
-  } else if point.time - @headway.time >= headway_time {
-    @open = Open.at(point, @open.is_standing_start)
-    @headway = Mark.at(point)
-  }
 }
 
 // Ends the stroke that's under way, if there is one, and begins the next at the same point.
@@ -266,6 +273,6 @@ pub spec fn Strokes.is_waiting_at(self, angle: Angle) -> Bool {
     and not tracker.is_turning
     and tracker.open.angle == 0
     and tracker.lingering.angle == angle
-    and tracker.headway == Mark { time: tracker.open.started_at, angle }
+    and tracker.headway.mark == Mark { time: tracker.open.started_at, angle }
     and tracker.open.last.time - tracker.open.started_at < 50_000
 }

@@ -1,0 +1,41 @@
+// Tells when the crank halts or turns back. What it does between two such moments is called a run.
+import ./units { Angle, Micros, Point, turned }
+
+// The crank is moving for as long as it gains three of the sensor's steps, which is more than its
+// noise, in every 50 ms.
+pub const headway_angle = 12
+const headway_time = 50_000
+
+// Where the crank was at some moment.
+pub data Mark { time: Micros, angle: Angle }
+
+pub fn Mark.at(point: Point) -> Mark { Mark { time: point.time, angle: point.angle } }
+
+pub fn Mark.distance_to(self, point: Point) -> Int { turned(@angle, point.angle).abs() }
+
+pub type Heading = still | forward | backward
+
+pub type Headway {
+  pub readonly mark: Mark,  // where the crank last made headway, or was last found to have halted
+  pub readonly heading: Heading = :still,
+}
+
+pub fn Headway.at(point: Point) -> Headway { Headway { mark: Mark.at(point) } }
+
+fn Headway.heading_to(self, point: Point) -> Heading {
+  gain = turned(@mark.angle, point.angle)
+  if gain >= headway_angle { :forward } else if gain <= -headway_angle { :backward } else { :still }
+}
+
+pub fn Headway.is_reversed_by(self, point: Point) -> Bool {
+  (@heading, @heading_to(point)) is (:forward, :backward) | (:backward, :forward)
+}
+
+// Takes the next point, and returns whether the crank has halted. While it's still, that's true
+// again every 50 ms.
+pub fn Headway.follow(edit self, point: Point) -> Bool {
+  heading = @heading_to(point)
+  if heading == :still and point.time - @mark.time < headway_time { return false }
+  self = Headway { mark: Mark.at(point), heading }
+  heading == :still
+}
