@@ -176,6 +176,47 @@ fn is_right_start(stroke: Stroke) -> Bool {
     and 610_000 <= stroke.milliwatts() <= 647_000
 }
 
+// An effort with one rock before it, which takes 0.2 seconds.
+fn after_rock(degrees: F64, until: F64) -> Effort {
+  Effort { moves: [Move { degrees, from: until - 0.2, until }] }
+}
+
+// Whether a stroke is a rock with the work of this many degrees at 250 N·m, to within a joule.
+fn is_rock_of(stroke: Stroke, degrees: F64) -> Bool {
+  stroke.ending == :stopped
+    and not stroke.is_standing_start
+    and (F64(stroke.microjoules) / 1e6 - 250.0 * degrees.to_radians()).abs() <= 1.0
+}
+
+test "a rock before the gun is a stroke of its own, and the right start follows" {
+  (degrees, until) = each((-6.0, 7.9), (6.0, 7.8), (4.0, 7.7), (-6.0, 8.0))
+  var rig = Rig()
+  rig.ride_until(10.7, after_rock(degrees, until))
+  expect rig.strokes.size == 2
+  rock = rig.strokes[0]
+  start = rig.strokes[1]
+  expect is_rock_of(rock, degrees) and rock.is_complete
+  expect is_right_start(start) and start.is_complete
+  expect rock.ended_at == start.started_at
+  expect rig.meter.session().microjoules == rock.microjoules + start.microjoules
+}
+
+test "a wobble before the gun makes no stroke" {
+  var rig = Rig()
+  rig.ride_until(10.7, after_rock(-2.0, 7.8))
+  expect rig.strokes is [start] and is_right_start(start) and start.is_complete
+}
+
+test "a damaged sample marks the rock or the start, whichever it fell in" {
+  damaged_at = each(8.15, 7.75)
+  var rig = Rig()
+  rig.ride_until(damaged_at, after_rock(-6.0, 7.8))
+  rig.crank.spoil_next_sample(:strain, :bit_flipped)
+  rig.ride_until(10.7, after_rock(-6.0, 7.8))
+  expect rig.strokes.map(stroke => stroke.is_complete) == [damaged_at > 8.0, damaged_at < 8.0]
+  expect is_rock_of(rig.strokes[0], -6.0) and is_right_start(rig.strokes[1])
+}
+
 test "a brief halt is either a stop before the right start, or neither a stop nor a start" {
   var rig = Rig()
   rig.ride_until(10.7, Effort { moves: [Move { degrees: 90.0 * 7.6, from: 0.0, until: 7.6 }] })
