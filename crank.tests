@@ -264,6 +264,99 @@ test "after any riding and any halt, a standing start is timed from the gun" (
   if halt > 1050 { expect starts.size == 1 }
 }
 
+// Whether a stroke is the first turn of this effort, timed from its gun.
+fn Effort.starts_with(self, stroke: Stroke) -> Bool {
+  stroke.is_standing_start
+    and @is_at_gun(stroke.started_at)
+    and (F64(stroke.ended_at) / 1e6 - @gun - @first_turn).abs() <= 0.005
+    and stroke.angle == 65_536
+    and (stroke.microjoules - 1_571_000_000).abs() <= 1_000_000
+}
+
+// Angles are in tenths of a degree, and times in milliseconds.
+type RockAngle = Int where -100 <= it <= 100
+type Tenths = Int where 0 <= it <= 100
+type RockTime = Int where 50 <= it <= 1500
+type Pause = Int where 0 <= it <= 1200
+type Damage = Int where -1000 <= it <= 1000
+
+// Puts the gun this long after the last move, or 0.15 seconds longer if that went forward.
+fn effort_after(take moves: List<Move>, pause: Pause, first_turn: FirstTurn, at: u16) -> Effort {
+  last = moves.last() else panic("an effort has a move")
+  gun = last.until + F64(pause) / 1e3 + if last.degrees <= -0.2 { 0.0 } else { 0.15 }
+  Effort { moves, gun, first_turn: F64(first_turn) / 1e3, position: F64(at) / 65_536.0 }
+}
+
+test "any one rock has its own work and its own damage, and the start is timed from the gun" (
+  angle: RockAngle,
+  time: RockTime,
+  pause: Pause,
+  first_turn: FirstTurn,
+  position: u16,
+  damage: Damage,
+  chip: Chip,
+  seed: Int,
+) {
+  degrees = F64(angle) / 10.0
+  move = Move { degrees, from: 1.0, until: 1.0 + F64(time) / 1e3 }
+  effort = effort_after([move], pause, first_turn, position)
+
+  var rig = Rig(seed: seed)
+  damaged_after = effort.gun + effort.first_turn * F64(damage) / 2500.0
+  rig.run_until(damaged_after, seconds => effort.truth(seconds), interval: 7000)
+  damaged_at = rig.crank.now
+  rig.crank.spoil_next_sample(chip, :bit_flipped)
+  session = rig.ride(effort)
+  expect session.microjoules == rig.strokes.sum(stroke => stroke.microjoules)
+
+  // The last stroke is the part of the second turn. At 3 degrees, the sensor's noise decides.
+  rocks = rig.strokes.size - 2
+  expect rocks == 0 or rocks == 1
+  if angle.abs() != 30 { expect rocks == Int(angle.abs() > 30) }
+  expect rig.strokes[..rocks].all(rock => is_rock_of(rock, degrees))
+  expect effort.starts_with(rig.strokes[rocks])
+
+  // The damaged sample was taken within 6 ms, and the readings beside it are 6 ms further out.
+  for stroke in rig.strokes {
+    if stroke.started_at <= damaged_at and damaged_at + 6000 <= stroke.ended_at {
+      expect not stroke.is_complete
+    } else if damaged_at + 18_000 < stroke.started_at or stroke.ended_at < damaged_at - 12_000 {
+      expect stroke.is_complete
+    }
+  }
+}
+
+data Sway { to: Tenths, time: RockTime, pause: Pause }
+type Sways = List<Sway> where 1 <= it.size <= 5
+
+// The crank stays in a band that's 10 degrees wide, so it's within 10 of anywhere that it rests.
+test "after any rocking to and fro, there's one standing start, timed from the gun" (
+  begins_at: Tenths,
+  sways: Sways,
+  first_turn: FirstTurn,
+  position: u16,
+  seed: Int,
+) {
+  var moves = List<Move>(), at: Int = begins_at, from = 1.0
+  for sway in sways {
+    until = from + F64(sway.time) / 1e3
+    moves.push(Move { degrees: F64(sway.to - at) / 10.0, from, until })
+    at = sway.to
+    from = until + F64(sway.pause) / 1e3
+  }
+
+  effort = effort_after(moves, sways[sways.size - 1].pause, first_turn, position)
+  var rig = Rig(seed: seed)
+  session = rig.ride(effort)
+  expect session.microjoules == rig.strokes.sum(stroke => stroke.microjoules)
+  rocks = rig.strokes.size - 2
+  expect rocks >= 0 and effort.starts_with(rig.strokes[rocks])
+  for i, rock in rig.strokes[..rocks] {
+    expect is_rock_of(rock, F64(rock.angle) * 360.0 / 65_536.0)
+    expect rock.ended_at <= rig.strokes[i + 1].started_at
+  }
+}
+
 test "a meter that's switched on at the gate doesn't zero, and nor does one on a rolling bike" {
   var rig = Rig(Flaws { torque_noise: 0.0, angle_noise: 0.0 })
   rig.run_until(10.0, _ => Truth { torque: 120.0 })
