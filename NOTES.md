@@ -6,18 +6,22 @@ None.
 ## Rules that must always hold
 1. Pressing on the pedals at the start gate never zeroes the meter. The one exception is a perfectly steady load within the chip's own drift, which may be taken for drift.
 2. The meter learns its zero and its temperature correction only while the crank is still and unloaded.
-3. The strokes' work adds up exactly to the session's total, and none is lost or counted twice where two strokes meet.
+3. The strokes' work adds up exactly to the session's total, and none is lost or counted twice where two strokes meet, as a rock and its start do.
 4. Work is torque times the angle turned. So backward pressure on a crank that's going forward is negative work, and on one that really turns backward it's positive.
-5. A revolution with missing samples is marked incomplete.
+5. A stroke with a missing sample is marked incomplete.
 6. A standing start is timed from when the crank sets off, neither from the wait before nor from partway through.
-7. The meter's state is a few hundred bytes, however long the session is.
+7. The meter's state is at most 512 bytes, however long the session is.
 8. A stroke is a whole turn, unless it's cut short. It has what the one gauge measures, and isn't doubled for the other leg.
 
 ## Other rules
-- The crank is at rest once it has stayed within 3° for half a second. Movement inside that is a wobble: it makes no stroke, and its work is in no total.
+- The crank is at rest once it has stayed within 3° for half a second. Movement inside that is a wobble: it makes no stroke, and its work is in no total, unless it leads on to a rock.
+- If a wobble leaves the crank still somewhere new for half a second, the 3° and the 10° are measured from there.
 - A stroke that ends in a stop includes the half second that it took to be sure of the stop.
 - A stop is only called when the crank is still or turning back. So a halt of under half a second may be no stop, and a steady crawl never is. Under about 2° a second counts as still.
-- A stroke is a standing start only if the meter saw the crank at rest for half a second before it.
+- A stroke is a standing start only if the meter saw the crank at rest for half a second before it, or before the rock that it follows.
+- All the rocking between a rest and a start is one stroke, pauses included, and it ends just where the start begins. If the crank comes to rest first, the rock ends there, and the wait that follows is in no stroke, like any other.
+- A crank that goes back beyond 10° has set off. That stroke is the standing start, timed from when it began to go back, even if the crank then goes forward.
+- If the session ends or the signal is lost after a rock, and before the crank is beyond 10°, then all that it did since it rested is one stroke with that ending, and isn't a standing start.
 - A whole turn backward is a stroke too, with a negative angle and cadence.
 - A gap of up to 40 ms is bridged by a straight line, and its stroke is incomplete but still counts in the total.
 - A longer gap, or a jump that would take over 600 rpm, gets no work. It ends the stroke, and the strokes on both sides are incomplete. Turns that fall wholly inside it aren't reported.

@@ -1,5 +1,5 @@
 # crank
-A power meter for a track bike's crank, as a Stet package. It reads a strain chip and an angle sensor that run on different clocks, pairs their samples, and reports the work and power of each stroke, including standing starts. A track bike can't coast, so it learns its zero and its temperature correction only while the crank is still and unloaded. It uses fixed point, no heap and under 400 bytes of state.
+A power meter for a track bike's crank, as a Stet package. It reads a strain chip and an angle sensor that run on different clocks, pairs their samples, and reports the work and power of each stroke, including standing starts. A track bike can't coast, so it learns its zero and its temperature correction only while the crank is still and unloaded. It uses fixed point, no heap and at most 512 bytes of state.
 
 ## Using it
 Add the package with `stet add PATH track/crank`. This program runs it on the simulated crank that comes with it:
@@ -48,6 +48,19 @@ To zero the meter, leave the bike still for 4 seconds with nothing on the pedals
 **A light, perfectly steady load may be taken for drift,** since no gauge can tell the two apart. If it's within the 5 N·m that the chip can drift from its factory zero, and is held for 4 seconds without a tremor, it may become the zero. Just after a real zero, only about 0.5 N·m can.
 
 demo/main.stet rides a whole effort, from the gate to a stop: `stet build demo/main.stet -o tmp/demo && tmp/demo`. bench/main.stet, built in the same way, puts three hours of riding (4.9 million samples) through the meter, which took 0.2 seconds on one x86-64 core.
+
+## Standing starts
+A standing start is timed from when the crank sets off forward for good. That's right to within 70 ms, if the start is at least as brisk as one that speeds up evenly and makes its first turn in 2.5 seconds. What comes before it depends on how far the crank goes from where it rested.
+
+| It goes | That's | It's reported |
+|-|-|-|
+| Up to 3° | a wobble | In no stroke. |
+| Over 3°, and up to 10° | a rock | In a stroke that ends as `stopped`, no later than the start begins. That stroke isn't a standing start, and its work counts in the total. |
+| Beyond 10° | riding | As the beginning of a standing start. |
+
+A wobble or a rock isn't part of the start if the crank then reverses to go forward, or is still for at least 0.15 s. After a shorter pause, a forward one may be. The sensor's noise blurs both angles by about 0.1°.
+
+A brief halt while riding may or may not be called a stop. If it is, the next start is timed in the same way.
 
 ## The chips
 Both are invented. Each has a 32-bit timer that's within 2% of its rate, and stamps its samples with it. Each queues 64 samples, and drops new ones when it's full. One shared line makes both latch their timer and the size of their queue. Numbers are little-endian, and every frame ends with its CRC-16/MODBUS.

@@ -1,5 +1,5 @@
 // Cuts a stream of points into strokes, and keeps the session's total.
-import ./headway { Headway, Mark }
+import ./headway { Headway, Mark, headway_angle }
 import ./units { Angle, Micros, Point, full_turn, turned }
 import ./work
 
@@ -13,6 +13,10 @@ const fastest_rpm = 600
 const rest_angle = 3 * full_turn / 360
 const rest_time = 500_000
 
+// Movement is a rock for as long as it stays within 10 degrees of where the crank rested, give or
+// take the sensor's noise.
+const rock_angle = 10 * full_turn / 360 + headway_angle
+
 pub type Ending = full_turn | stopped | signal_lost | session_ended
 
 // One turn of the crank, or the part of one that was made before `ending` cut it short.
@@ -23,7 +27,7 @@ pub data Stroke {
   angle: Int,  // how far the crank turned, in 65,536ths of a turn. Backward is negative.
   ending: Ending,
   is_complete: Bool,        // false if samples were missing, so that its work is only an estimate
-  is_standing_start: Bool,  // the crank was seen to be at rest just before it
+  is_standing_start: Bool,  // the crank set off from rest, or from a rock that followed a rest
 } where started_at < ended_at and -full_turn <= angle <= full_turn
 
 // The stroke's mean power.
@@ -129,28 +133,40 @@ fn Open.so_far(self, ending: Ending) -> Stroke? {
   }
 }
 
-// Follows the crank as it starts and stops. A start can only be told from a wobble once the crank
-// has gone some way. So until it `is_turning`, the open stroke is only a candidate, which is thrown
-// away whenever the crank halts or turns back.
+// How far the crank has gone since it rested.
+type Phase =
+  | unsure   // It hasn't yet been seen to rest, or to move.
+  | waiting  // It has stayed within `rest_angle`, so it has only wobbled.
+  | leaving  // This run has taken it further, and may turn out to be a rock or a start.
+  | rocking  // An earlier run took it further, so all before this run is a rock.
+  | riding   // It has gone beyond `rock_angle`.
+
+// Follows the crank as it starts and stops. A start can only be told from a rock once the crank has
+// gone some way. So until it's riding, the open stroke is just the latest run, which is set aside
+// whenever the crank halts or turns back.
 type Tracker {
   open: Open,
-  is_turning: Bool = false,
-  lingering: Mark,  // it has been within `rest_angle` of here ever since
+  phase: Phase,
+  set_aside: Stroke? = none,  // from where the crank rested to where the open stroke begins
+  lingering: Mark,            // it has been within `rest_angle` of here ever since
+  settled: Mark,              // it has been within the sensor's noise of here ever since
   headway: Headway,
 }
 
-fn Tracker.at(point: Point, is_standing_start: Bool = false) -> Tracker {
+fn Tracker.at(point: Point, phase: Phase) -> Tracker {
   Tracker {
-    open: Open.at(point, is_standing_start),
+    open: Open.at(point, is_standing_start: phase == :waiting),
+    phase,
     lingering: Mark.at(point),
+    settled: Mark.at(point),
     headway: Headway.at(point),
   }
 }
 
 fn Tracker.add(edit self, point: Point, follows_loss: Bool) -> Stroke? {
   if not can_join(@open.last, point) {
-    stroke = if @is_turning { @open.so_far(:signal_lost) } else { none }
-    self = Tracker.at(point)
+    stroke = @unreported(:signal_lost)
+    self = Tracker.at(point, :unsure)
     @open.is_complete = false
     return stroke
   }
@@ -167,44 +183,102 @@ fn Tracker.advance(edit self, point: Point, follows_loss: Bool) -> Stroke? {
 
   has_halted = @headway.follow(point)
   whole_turn = @open.extend(point, follows_loss)
+  if @settled.distance_to(point) >= headway_angle { @settled = Mark.at(point) }
   if whole_turn is not none or @lingering.distance_to(point) > rest_angle {
-    @is_turning = true
     @lingering = Mark.at(point)
-    return whole_turn
+    if @phase == :unsure { @phase = :riding }
+    if @phase == :waiting { @phase = :leaving }
   }
 
-  // A stop is never called while the crank makes headway, since that may be a start under way.
-  has_stopped = @is_turning and @has_lingered() and @headway.heading == :still
-  stopped = if has_halted or has_stopped { @end_run() } else { none }
+  if whole_turn is not none { return whole_turn }
 
   // A crank that has crawled along ever since it was first seen hasn't rested.
-  if not @is_turning and @has_lingered() and @open.started_at > @lingering.time {
+  if @phase == :unsure and @has_stayed_at(@lingering) and @open.started_at > @lingering.time {
+    @phase = :waiting
     @open.is_standing_start = true
   }
 
-  stopped
+  // A stop is never called while the crank makes headway, since that may be a start under way.
+  if @headway.heading != :still {
+    return if @has_outrun_rock() { @ride_off() } else { none }
+  }
+
+  if has_halted or @has_stopped() { @end_run() } else { none }
 }
 
-fn Tracker.has_lingered(self) -> Bool { @open.last.time - @lingering.time >= rest_time }
+fn Tracker.has_stayed_at(self, mark: Mark) -> Bool { @open.last.time - mark.time >= rest_time }
+
+fn Tracker.has_outrun_rock(self) -> Bool {
+  @phase != :riding and ((@set_aside?.angle else 0) + @open.angle).abs() > rock_angle
+}
+
+// A crank that creeps out of a rock's reach with no headway hasn't set off, so that's a stop too.
+fn Tracker.has_stopped(self) -> Bool {
+  (@is_turning() and @has_stayed_at(@lingering)) or @has_outrun_rock()
+}
+
+fn Tracker.is_turning(self) -> Bool { @phase is :leaving | :rocking | :riding }
+
+// The open stroke is a start. Returns the rock before it, unless that was only a wobble.
+fn Tracker.ride_off(edit self) -> Stroke? {
+  earlier = @set_aside.take()
+  if replace(edit @phase, :riding) == :rocking { earlier } else { none }
+}
 
 // The crank has halted or turned back at the latest point, so a start could begin there.
 fn Tracker.end_run(edit self) -> Stroke? {
-  if not @is_turning {
-    @open = Open.at(@open.last, @open.is_standing_start)
-    return none
+  if @phase == :leaving { @phase = :rocking }
+
+  // If a wobble has left the crank somewhere new, the next rock is measured from there.
+  if @has_stopped() or (@phase == :waiting and @has_stayed_at(@settled)) {
+    stroke = @unreported(:stopped)
+    self = Tracker.at(@open.last, :waiting)
+    return stroke
   }
 
-  if not @has_lingered() { return none }
-  stroke = @open.so_far(:stopped)
-  self = Tracker.at(@open.last, is_standing_start: true)
-  stroke
+  if @phase == :riding { return none }
+
+  // A wobble may be the first part of a rock, so it's kept until the crank is back where it rested.
+  is_away = @phase == :waiting and @lingering.distance_to(@open.last) >= headway_angle
+  @set_aside = if @phase == :rocking or is_away { @since_rest(:stopped) } else { none }
+  @open = Open.at(@open.last, is_standing_start: @phase != :unsure)
+  none
+}
+
+// What's been set aside and the open stroke, as one.
+fn Tracker.since_rest(self, ending: Ending) -> Stroke? {
+  var whole = Open { ..@open, is_standing_start: false }
+  if @set_aside is some(earlier) {
+    whole = Open {
+      started_at: earlier.started_at,
+      last: @open.last,
+      microjoules: add_work(earlier.microjoules, @open.microjoules),
+      angle: earlier.angle + @open.angle,
+      is_complete: earlier.is_complete and @open.is_complete,
+    }
+  }
+
+  whole.so_far(ending)
+}
+
+// The stroke to report if it ends at the latest point.
+fn Tracker.unreported(self, ending: Ending) -> Stroke? {
+  match @phase {
+    :unsure | :waiting => none
+    :leaving | :riding => @open.so_far(ending)
+    :rocking => @since_rest(ending)
+  }
 }
 
 // Ends the stroke that's under way, if there is one, and begins the next at the same point.
 fn Tracker.cut(edit self, now: Micros) -> Stroke? {
-  if not @is_turning { return none }
+  if not @is_turning() { return none }
   ending: Ending = if now - @open.last.time > longest_step { :signal_lost } else { :session_ended }
-  replace(edit @open, Open.at(@open.last)).so_far(ending)
+  stroke = @unreported(ending)
+  is_yet_to_start = @phase != :riding and @headway.heading == :still
+  @open = Open.at(@open.last, is_standing_start: is_yet_to_start)
+  @set_aside = none
+  stroke
 }
 
 pub type Strokes { tracker: Tracker? = none, pub readonly session: Session = Session {} }
@@ -225,7 +299,7 @@ pub fn Strokes.add(edit self, point: Point, follows_loss: Bool) -> Stroke? {
   }
 
   edit tracker = @tracker else {
-    @tracker = Tracker.at(point)
+    @tracker = Tracker.at(point, :unsure)
     return none
   }
 
@@ -255,7 +329,7 @@ spec fn work_in(stroke: Stroke?) -> Int {
 
 pub spec fn Strokes.latest(self) -> Point? { @tracker?.open.last }
 
-pub spec fn Strokes.is_turning(self) -> Bool { @tracker is some(tracker) and tracker.is_turning }
+pub spec fn Strokes.is_turning(self) -> Bool { @tracker is some(tracker) and tracker.is_turning() }
 
 spec fn Strokes.unreported_work(self) -> Int {
   if @is_turning() { @open_work() } else { 0 }
@@ -270,7 +344,7 @@ pub spec fn Strokes.is_open_complete(self) -> Bool { @tracker?.open.is_complete 
 // The crank hasn't left this angle, and the candidate stroke is less than 50 ms old.
 pub spec fn Strokes.is_waiting_at(self, angle: Angle) -> Bool {
   @tracker is some(tracker)
-    and not tracker.is_turning
+    and not tracker.is_turning()
     and tracker.open.angle == 0
     and tracker.lingering.angle == angle
     and tracker.headway.mark == Mark { time: tracker.open.started_at, angle }

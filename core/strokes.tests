@@ -184,6 +184,119 @@ test "rocking at the gate makes no stroke, and isn't part of the start" {
   expect ride.reported[0].microjoules / 1_000_000 == 1570
 }
 
+// The crank has rested for a second at 250 N·m. A degree is 182 of its units.
+fn Ride.at_gate() -> Ride {
+  var ride = Ride(torque: 250_000)
+  ride.wait(200)
+  ride
+}
+
+fn Ride.wait(edit self, steps: Int) { @pedal(steps, 0, 250_000) }
+
+// Turns the crank this far in 0.2 seconds. It's a multiple of 40.
+fn Ride.rock(edit self, angle: Int) { @pedal(40, angle / 40, 250_000) }
+
+fn Ride.kinds(self) -> List<(Ending, Bool)> {
+  @reported.map(stroke => (stroke.ending, stroke.is_standing_start))
+}
+
+test "a rock and its start have exactly the work of the whole movement" {
+  var ride = Ride.at_gate(), uncut = 0, last = Point { time: 0, angle: 0, torque: 250_000 }
+  rocks = each([-1080], [-360, -360], [360, -1080], [-1640, 3280], [1080, -1080], [1800])
+  var steps = List<Int>()
+  for rock in rocks {
+    steps.grow_by(40, rock / 40)
+    steps.grow_by(30, 0)
+  }
+
+  for step in steps + List.filled_by(300, n => 2 * n) {
+    torque: Torque = i32(200_000 + ride.time / 5000 % 7 * 10_000)
+    ride.pedal(1, step, torque)
+    point = Point { time: ride.time, angle: u16.wrap(ride.angle), torque }
+    uncut += work.between(replace(edit last, point), point)
+  }
+
+  expect ride.finish().microjoules == uncut
+  expect ride.kinds() == [(:stopped, false), (:full_turn, true), (:session_ended, false)]
+  expect ride.reported[0].ended_at == ride.reported[1].started_at
+  expect ride.reported.sum(stroke => stroke.angle) == ride.angle
+}
+
+test "a rock is reported once the crank has rested, without waiting for a start" {
+  var ride = Ride.at_gate()
+  ride.rock(-1080)
+  ride.wait(100)
+  expect ride.kinds() == [(:stopped, false)] and ride.reported[0].angle == -1080
+}
+
+test "movement beyond 10 degrees is riding, so a start that follows at once is part of it" {
+  var ride = Ride.at_gate()
+  ride.rock(each(1840, -1840))
+  ride.wait(30)
+  ride.launch(700)
+  expect ride.kinds() == [(:full_turn, true)] and ride.reported[0].started_at == 1_000_000
+}
+
+test "a rock is measured from where a wobble left the crank resting" {
+  (rock, strokes_before) = each((1800, 1), (400, 0), (-720, 1))
+  var ride = Ride.at_gate()
+  ride.rock(400)
+  ride.wait(120)
+  ride.rock(rock)
+  ride.wait(30)
+  gun = ride.time
+  ride.launch(700)
+  expect ride.reported.size == strokes_before + 1
+  start = ride.reported[strokes_before]
+  expect start.is_standing_start and (start.started_at - gun).abs() <= 50_000
+}
+
+test "creeping with no headway counts toward a rock, even out of its reach" {
+  (rock, creep, reported_angle) = each((0, 600, 600), (1800, 50, 1833))
+  var ride = Ride.at_gate()
+  ride.rock(rock)
+  ride.pedal(creep, 1, 250_000)
+  gun = ride.time
+  ride.launch(700)
+  expect ride.kinds() == [(:stopped, false), (:full_turn, true)]
+  expect (ride.reported[0].angle - reported_angle).abs() <= 24
+  expect (ride.reported[1].started_at - gun).abs() <= 50_000
+}
+
+test "a gap just after a rock turns back is in the start, and doesn't make it late" {
+  var ride = Ride.at_gate()
+  ride.rock(-1080)
+  gun = ride.time
+  ride.lose(7, 10)
+  ride.launch(700)
+  expect ride.reported.map(stroke => (stroke.ended_at == gun, stroke.is_complete))
+    == [(true, true), (false, false)]
+}
+
+test "a session that ends between a rock and the gun has the rock, and the next has the start" {
+  var ride = Ride.at_gate()
+  ride.rock(-1080)
+  ride.wait(25)
+  expect ride.finish().microjoules / 1_000_000 == -25
+  ride.wait(5)
+  gun = ride.time
+  ride.launch(700)
+  expect ride.kinds() == [(:session_ended, false), (:stopped, false), (:full_turn, true)]
+  expect (ride.reported[2].started_at - gun).abs() <= 50_000
+}
+
+test "a start that's cut short within a rock's reach loses no work, and isn't mistimed" {
+  var ride = Ride.at_gate()
+  ride.rock(-1080)
+  ride.rock(1600)
+  ending = each(Ending.session_ended, :signal_lost)
+  if ending == :signal_lost { ride.lose(10, 40) } else { _ = ride.finish() }
+  ride.pedal(130, 512, 250_000)
+  expect ride.kinds() == [(ending, false), (:full_turn, false)]
+  expect ride.reported[0].angle == 520 and ride.reported[0].microjoules / 1_000_000 == 12
+  expect ride.reported.all(stroke => stroke.is_complete == (ending == :session_ended))
+}
+
 test "stopping ends the stroke, and the next one is a standing start" {
   var ride = Ride(torque: -20_000)
   ride.pedal(64, 1024, -20_000)
