@@ -3,6 +3,7 @@
 import ./board { Board, Chip, Micros, Register }
 import ./core/strokes { Stroke, Strokes }
 import ./core/units { Point, turned }
+import ./core/work
 import ./crank { Meter }
 
 pub data Sample { point: Point, follows_loss: Bool }
@@ -33,6 +34,8 @@ pub fn gaps_are_marked(samples: [Sample]) -> List<Stroke> {
         if ends_gap(samples, i) { samples[i].point.time <= strokes.open_since() }
       }
     }
+
+    invariant if strokes.set_aside() is some(earlier) { is_marked(earlier, samples) }
 
     if strokes.add(sample.point, sample.follows_loss) is some(stroke) { reported.push(stroke) }
   }
@@ -65,6 +68,9 @@ pub fn braking_earns_nothing(samples: [Sample]) -> List<Stroke> {
   for at, sample in samples {
     invariant strokes.latest() == if at == 0 { none } else { samples[at - 1].point }
     invariant strokes.open_work() <= 0 and every stroke in reported { stroke.microjoules <= 0 }
+    invariant if strokes.set_aside() is some(earlier) { earlier.microjoules <= 0 }
+
+    prove if strokes.latest() is some(last) { work.between(last, sample.point) <= 0 }
 
     if strokes.add(sample.point, sample.follows_loss) is some(stroke) { reported.push(stroke) }
   }
@@ -91,6 +97,7 @@ pub fn waiting_is_not_timed(samples: [Sample], gun: Size) -> List<Stroke> {
     invariant strokes.latest() == if at == 0 { none } else { samples[at - 1].point }
     invariant if 0 < at <= gun { strokes.is_waiting_at(samples[0].point.angle) }
     invariant if at > gun { strokes.open_since() > earliest }
+    invariant if strokes.set_aside() is some(earlier) { earlier.started_at > earliest }
     invariant every stroke in reported { stroke.started_at > earliest }
 
     if strokes.add(sample.point, sample.follows_loss) is some(stroke) { reported.push(stroke) }

@@ -164,6 +164,8 @@ fn Tracker.at(point: Point, phase: Phase) -> Tracker {
 }
 
 fn Tracker.add(edit self, point: Point, follows_loss: Bool) -> Stroke? {
+  proved require @is_sound()
+
   if not can_join(@open.last, point) {
     stroke = @unreported(:signal_lost)
     self = Tracker.at(point, :unsure)
@@ -180,6 +182,7 @@ fn Tracker.add(edit self, point: Point, follows_loss: Bool) -> Stroke? {
 
 fn Tracker.advance(edit self, point: Point, follows_loss: Bool) -> Stroke? {
   require 0 < point.time - @open.last.time <= longest_step
+  proved require @is_sound()
 
   has_halted = @headway.follow(point)
   whole_turn = @open.extend(point, follows_loss)
@@ -227,6 +230,8 @@ fn Tracker.ride_off(edit self) -> Stroke? {
 
 // The crank has halted or turned back at the latest point, so a start could begin there.
 fn Tracker.end_run(edit self) -> Stroke? {
+  proved require @is_one_movement()
+
   if @phase == :leaving { @phase = :rocking }
 
   // If a wobble has left the crank somewhere new, the next rock is measured from there.
@@ -247,6 +252,8 @@ fn Tracker.end_run(edit self) -> Stroke? {
 
 // What's been set aside and the open stroke, as one.
 fn Tracker.since_rest(self, ending: Ending) -> Stroke? {
+  proved require @is_one_movement()
+
   var whole = Open { ..@open, is_standing_start: false }
   if @set_aside is some(earlier) {
     whole = Open {
@@ -263,6 +270,8 @@ fn Tracker.since_rest(self, ending: Ending) -> Stroke? {
 
 // The stroke to report if it ends at the latest point.
 fn Tracker.unreported(self, ending: Ending) -> Stroke? {
+  proved require @is_one_movement()
+
   match @phase {
     :unsure | :waiting => none
     :leaving | :riding => @open.so_far(ending)
@@ -272,6 +281,8 @@ fn Tracker.unreported(self, ending: Ending) -> Stroke? {
 
 // Ends the stroke that's under way, if there is one, and begins the next at the same point.
 fn Tracker.cut(edit self, now: Micros) -> Stroke? {
+  proved require @is_one_movement()
+
   if not @is_turning() { return none }
   ending: Ending = if now - @open.last.time > longest_step { :signal_lost } else { :session_ended }
   stroke = @unreported(ending)
@@ -282,6 +293,7 @@ fn Tracker.cut(edit self, now: Micros) -> Stroke? {
 }
 
 pub type Strokes { tracker: Tracker? = none, pub readonly session: Session = Session {} }
+  claim if @tracker is some(tracker) { tracker.is_sound() }
 
 pub fn Strokes.new() -> Strokes { Strokes {} }
 
@@ -292,10 +304,16 @@ pub fn Strokes.add(edit self, point: Point, follows_loss: Bool) -> Stroke? {
   claim @latest() == point
 
   // While the crank is turning, each step's work is either reported or kept for the next stroke.
+  // Nothing else is added, except the wobble that led up to a rock, as it's found to be one.
   claim if (old self).is_turning() and (old self).latest() is some(last) {
-    work_in(result) + @unreported_work()
-      == (old self).unreported_work()
-        + if can_join(last, point) { work.between(last, point) } else { 0 }
+    step = if can_join(last, point) { work.between(last, point) } else { 0 }
+    lead_up = if @is_rocking() or result?.ending == :stopped { (old self).wobble_work() } else { 0 }
+    work_in(result) + @kept_work() == (old self).kept_work() + step + lead_up
+  }
+
+  // Unless the signal was lost, the next stroke begins just where this one ends.
+  claim if result is some(ended) and ended.ending != :signal_lost {
+    ended.ended_at == @open_since()
   }
 
   edit tracker = @tracker else {
@@ -323,6 +341,24 @@ pub fn Strokes.finish(edit self, now: Micros) -> (Stroke?, Session) {
 
 // The claims here and in proved.stet are written in these terms, which are never compiled.
 
+// What's been set aside leads up to the open stroke, and the two are less than a turn.
+spec fn Tracker.is_one_movement(self) -> Bool {
+  if @set_aside is some(earlier) {
+    earlier.ended_at == @open.started_at and (earlier.angle + @open.angle).abs() < full_turn
+  }
+}
+
+// This holds between points.
+spec fn Tracker.is_sound(self) -> Bool {
+  @is_one_movement()
+    and (@phase == :riding or ((@set_aside?.angle else 0) + @open.angle).abs() <= rock_angle)
+    and if @set_aside is some(earlier) {
+      @phase is :waiting | :leaving | :rocking
+        and earlier.angle.abs() <= rock_angle
+        and earlier.ending == :stopped
+    }
+}
+
 spec fn work_in(stroke: Stroke?) -> Int {
   if stroke is some(found) { found.microjoules } else { 0 }
 }
@@ -331,8 +367,20 @@ pub spec fn Strokes.latest(self) -> Point? { @tracker?.open.last }
 
 pub spec fn Strokes.is_turning(self) -> Bool { @tracker is some(tracker) and tracker.is_turning() }
 
+spec fn Strokes.is_rocking(self) -> Bool { @tracker?.phase == :rocking }
+
+pub spec fn Strokes.set_aside(self) -> Stroke? { @tracker?.set_aside }
+
+spec fn Strokes.wobble_work(self) -> Int {
+  if @is_rocking() { 0 } else { work_in(@set_aside()) }
+}
+
+spec fn Strokes.kept_work(self) -> Int {
+  @open_work() + if @is_rocking() { work_in(@set_aside()) } else { 0 }
+}
+
 spec fn Strokes.unreported_work(self) -> Int {
-  if @is_turning() { @open_work() } else { 0 }
+  if @is_turning() { @kept_work() } else { 0 }
 }
 
 pub spec fn Strokes.open_work(self) -> Int { @tracker?.open.microjoules else 0 }
@@ -345,7 +393,9 @@ pub spec fn Strokes.is_open_complete(self) -> Bool { @tracker?.open.is_complete 
 pub spec fn Strokes.is_waiting_at(self, angle: Angle) -> Bool {
   @tracker is some(tracker)
     and not tracker.is_turning()
+    and tracker.set_aside is none
     and tracker.open.angle == 0
+    and tracker.headway.heading == :still
     and tracker.lingering.angle == angle
     and tracker.headway.mark == Mark { time: tracker.open.started_at, angle }
     and tracker.open.last.time - tracker.open.started_at < 50_000
