@@ -106,6 +106,36 @@ pub fn waiting_is_not_timed(samples: [Sample], gun: Size) -> List<Stroke> {
   reported
 }
 
+// Whatever the crank has done short of riding, if it's then held still for 0.15 seconds up to
+// sample `gun`, no standing start takes in the rock before that pause, or as much as 50 ms of the
+// pause.
+pub fn rocking_is_not_timed(edit strokes: Strokes, samples: [Sample], gun: Size) -> List<Stroke> {
+  proved require is_in_order(samples) and gun < samples.size
+  proved require strokes.latest() == samples[0].point and not strokes.is_riding()
+  proved require every i in 0..=gun { samples[i].point.angle == samples[0].point.angle }
+  proved require every i in 1..=gun { samples[i].point.time - samples[i - 1].point.time <= 40_000 }
+  proved require samples[gun].point.time - samples[0].point.time >= 150_000
+
+  spec earliest = samples[gun].point.time - 50_000
+
+  claim every stroke in result { not stroke.is_standing_start or stroke.started_at > earliest }
+
+  var reported = List<Stroke>()
+  for at in 1..samples.size {
+    invariant strokes.latest() == samples[at - 1].point
+    invariant if at <= gun + 1 { strokes.is_paused_since(samples[0].point.time) }
+    invariant if at > gun { strokes.open_since() > earliest }
+    invariant every stroke in reported {
+      not stroke.is_standing_start or stroke.started_at > earliest
+    }
+
+    sample = samples[at]
+    if strokes.add(sample.point, sample.follows_loss) is some(stroke) { reported.push(stroke) }
+  }
+
+  reported
+}
+
 // Whatever the chips send, and whichever polls fail, the strokes that a new meter hands out add up
 // to the total that it finishes with.
 pub fn strokes_add_up(

@@ -351,11 +351,16 @@ spec fn Tracker.is_one_movement(self) -> Bool {
 // This holds between points.
 spec fn Tracker.is_sound(self) -> Bool {
   @is_one_movement()
+    and @lingering.distance_to(@open.last) <= rest_angle
+    and @headway.mark.distance_to(@open.last) < headway_angle
+    and 0 <= @open.last.time - @headway.mark.time < 50_000
+    and (@phase == :riding or @headway.heading != :still or @headway.mark.time <= @open.started_at)
     and (@phase == :riding or ((@set_aside?.angle else 0) + @open.angle).abs() <= rock_angle)
     and if @set_aside is some(earlier) {
       @phase is :waiting | :leaving | :rocking
         and earlier.angle.abs() <= rock_angle
         and earlier.ending == :stopped
+        and not earlier.is_standing_start
     }
 }
 
@@ -368,6 +373,8 @@ pub spec fn Strokes.latest(self) -> Point? { @tracker?.open.last }
 pub spec fn Strokes.is_turning(self) -> Bool { @tracker is some(tracker) and tracker.is_turning() }
 
 spec fn Strokes.is_rocking(self) -> Bool { @tracker?.phase == :rocking }
+
+pub spec fn Strokes.is_riding(self) -> Bool { @tracker?.phase == :riding }
 
 pub spec fn Strokes.set_aside(self) -> Stroke? { @tracker?.set_aside }
 
@@ -399,4 +406,11 @@ pub spec fn Strokes.is_waiting_at(self, angle: Angle) -> Bool {
     and tracker.lingering.angle == angle
     and tracker.headway.mark == Mark { time: tracker.open.started_at, angle }
     and tracker.open.last.time - tracker.open.started_at < 50_000
+}
+
+// The crank hasn't gone beyond a rock's reach, and has made no headway since this time.
+pub spec fn Strokes.is_paused_since(self, time: Micros) -> Bool {
+  @tracker is some(tracker)
+    and tracker.phase != :riding
+    and (tracker.headway.heading == :still or tracker.headway.mark.time <= time)
 }
