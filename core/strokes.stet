@@ -83,6 +83,11 @@ fn Open.at(point: Point, is_standing_start: Bool = false) -> Open {
 fn Open.extend(edit self, point: Point, follows_loss: Bool) -> Stroke? {
   require 0 < point.time - @last.time <= longest_step
 
+  // Sharing a step between two strokes never turns braking into work.
+  claim if old @microjoules <= 0 and work.between(old @last, point) <= 0 {
+    @microjoules <= 0 and work_in(result) <= 0
+  }
+
   if follows_loss { @is_complete = false }
   step = turned(@last.angle, point.angle)
   step_work = work.between(@last, point)
