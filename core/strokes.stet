@@ -178,9 +178,11 @@ fn Tracker.add(edit self, point: Point, follows_loss: Bool) -> Stroke? {
     return stroke
   }
 
-  // The step that shows a reversal belongs to the next run. It's too short to end another stroke.
+  // The step that shows a reversal belongs to the next run.
   stopped = if @headway.is_reversed_by(point) { @end_run() } else { none }
   ended = @advance(point, follows_loss)
+
+  // One step can't end a second stroke, so none is dropped here.
   prove stopped is none or ended is none
   stopped else ended
 }
