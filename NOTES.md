@@ -1,7 +1,7 @@
 # Notes
 
 ## Open questions
-None.
+- **Is a roll back of over 10° the beginning of the standing start?** Movement beyond 10° is riding, so here it is: that stroke is the standing start, timed from when the crank began to go back, even if it then goes forward. Such a start can't be compared with others. It could instead be reported as no standing start.
 
 ## Rules that must always hold
 1. Pressing on the pedals at the start gate never zeroes the meter. The one exception is a perfectly steady load within the chip's own drift, which may be taken for drift.
@@ -16,11 +16,10 @@ None.
 ## Other rules
 - The crank is at rest once it has stayed within 3° for half a second. Movement inside that is a wobble: it makes no stroke, and its work is in no total, unless it leads on to a rock.
 - If a wobble leaves the crank still somewhere new for half a second, the 3° and the 10° are measured from there.
-- A stroke that ends in a stop includes the half second that it took to be sure of the stop.
+- A stroke that ends with the crank at rest includes the half second that it took to be sure of that.
 - A stop is only called when the crank is still or turning back. So a halt of under half a second may be no stop, and a steady crawl never is. Under about 2° a second counts as still.
 - A stroke is a standing start only if the meter saw the crank at rest for half a second before it, or before the rock that it follows.
 - All the rocking between a rest and a start is one stroke, pauses included, and it ends just where the start begins. If the crank comes to rest first, the rock ends there, and the wait that follows is in no stroke, like any other.
-- A crank that goes back beyond 10° has set off. That stroke is the standing start, timed from when it began to go back, even if the crank then goes forward.
 - If the session ends or the signal is lost after a rock, and before the crank is beyond 10°, then all that it did since it rested is one stroke with that ending, and isn't a standing start.
 - A whole turn backward is a stroke too, with a negative angle and cadence.
 - A gap of up to 40 ms is bridged by a straight line, and its stroke is incomplete but still counts in the total.

@@ -77,16 +77,18 @@ Forward is positive for both bending and angle. The strain chip works from -40 t
 These hold for every input. A *reading* is a strain sample that has been decoded and paired with its angle.
 - **Pressing at the gate never zeroes it.** A reading over 5 N·m from the factory zero, or with over 15 N along the crank, rules out any learning for 800 readings, which is 4 seconds. Within a minute of a zero, no new one is taken that differs by more than 0.55 N·m, plus 0.1 N·m for each degree of temperature change.
 - **It learns only at rest.** The zero and the slope change only after 800 readings with no loss reported between them, within a quarter of a degree of the first and 0.2 N·m of each other.
-- **The strokes add up.** Whatever the chips send, the strokes that `poll` and `finish` hand over add up exactly to the session's total. While the crank is turning, each step's work goes into the strokes exactly once, unless the step is too long or too fast to bridge. Telling which those are is only tested.
+- **The strokes add up.** Whatever the chips send, the strokes that `poll` and `finish` hand over add up exactly to the session's total. From when the meter finds that the crank has left its rest until it calls a stop, each step's work goes into the strokes exactly once, through a rock and into its start, unless the step is too long or too fast to bridge. Telling which those are, and when the crank leaves or stops, is only tested.
 - **Backward pressure is negative.** A step forward against a mean of over 0.01 N·m is negative work, and a rider who only holds the bike back never gets a stroke with positive work.
 - **Gaps are marked.** A stroke that's called complete never overlaps a reported loss, or over 40 ms without a reading, as long as the readings' times keep rising.
 - **Waiting isn't timed.** If the crank is at one exact angle from the first reading on, and the times keep rising, less than 50 ms of that wait is in any stroke that `poll` reports.
+- **A rock that ends in a pause isn't timed.** If the meter hasn't yet taken the movement for riding, and the crank is then at one exact angle for 0.15 s with no gap of over 40 ms, no standing start that `poll` goes on to report includes the rock, or as much as 50 ms of the pause. The times have to keep rising here too.
 - `poll` and `finish` end and don't allocate, given a board and a closure that do the same. No index or sum in the meter can fail, apart from the counts of strokes. It panics on purpose if a total passes 9 TJ, or a stroke's power doesn't fit in an Int.
 
 ## What's only tested
 All that turns frames into readings is only tested: decoding, lining up the clocks, pairing, and noticing that a sample is missing. So is the rest of what a user relies on:
 - that a rest does give a zero, and that the zero and the slope are right
 - that strokes are found, and that those with no loss are called complete
+- the limits of 3°, 10° and 70 ms, with the sensor's noise. That includes a rock that reverses with no pause, and that a start is never timed from partway through
 - the size of the state
 - accuracy. On the simulator, a 644 W sprint is read to within 0.4 W at any clock error, and a noisy standing start's power to about 2%
 
