@@ -1,7 +1,7 @@
 import bytes
 import math { tau }
 import random
-import ./simulator { Crank, Flaws, Mishap, Truth }
+import ./simulator { Crank, Flaws, Gauge, Mishap, Truth }
 
 const label = Calibration {
   factory_zero: simulator.factory_zero,
@@ -16,8 +16,13 @@ type Rig {
   faults: List<Fault> = [],
 }
 
-fn Rig.new(flaws: Flaws = Flaws {}, seed: Int = 1) -> Rig {
-  var rig = Rig { crank: Crank(flaws, seed) }
+fn Rig.new(flaws: Flaws = Flaws {}, seed: Int = 1, calibration: Calibration = label) -> Rig {
+  gauge = Gauge {
+    factory_zero: calibration.factory_zero,
+    micronewton_meters_per_count: calibration.micronewton_meters_per_count,
+  }
+
+  var rig = Rig { crank: Crank(flaws, seed, gauge), meter: Meter(calibration) }
   rig.poll()
   rig
 }
@@ -67,6 +72,40 @@ test "power is right whatever the chips' clock errors, and however often it's po
     expect is_sprint_power(stroke) and (stroke.millirpm() - 120_000).abs() < 50
     expect stroke.is_complete and not stroke.is_standing_start
   }
+}
+
+// The torque, in newton-meters, at which a gauge with this label reads `bending`.
+fn Calibration.torque_at(self, bending: Counts) -> F64 {
+  F64(Int(bending) - @factory_zero) * F64(@micronewton_meters_per_count) / 1e6
+}
+
+test "with any label, a turn has the right work at any torque that the gauge can read" (
+  calibration: Calibration,
+  bending: Counts,
+) {
+  torque = calibration.torque_at(bending)
+  var rig = Rig(Flaws { torque_noise: 0.0 }, calibration: calibration)
+  rig.run_until(0.6, seconds => Truth { turns: 2.0 * seconds, torque })
+  expect rig.strokes.size == 1 and rig.strokes[0].is_complete
+
+  // Torque is kept to a millinewton-meter, and pi to seven digits.
+  error = F64(rig.strokes[0].microjoules) / 1e6 / tau - torque
+  expect error.abs() <= 0.0011 + torque.abs() * 1e-7
+}
+
+// The finest gauge, the coarsest, and one in between.
+const other_labels = [
+  Calibration { factory_zero: 2_000_000, micronewton_meters_per_count: 1 },
+  Calibration { factory_zero: -8_000_000, micronewton_meters_per_count: 1000 },
+  Calibration { factory_zero: 731_007, micronewton_meters_per_count: 237 },
+]
+
+test "with another label, it zeroes within 5 N·m of that label's zero, and nowhere else" {
+  (drift, zero) = each((4.998, 4998), (-4.998, -4998), (5.002, none), (-5.002, none))
+  flaws = Flaws { zero_error: drift, torque_noise: 0.0 }
+  var rig = Rig(flaws, calibration: each(other_labels))
+  rig.run_until(4.2, _ => Truth {})
+  expect rig.meter.zero()?.raw_torque == zero
 }
 
 test "nothing drifts or is lost as both chips' timers wrap" {

@@ -25,9 +25,15 @@ pub data Flaws {
   angle_noise: F64 = 1.0,    // steps of the sensor, either way
 }
 
-// The simulated gauge's calibration.
+// The simulated gauge's calibration, unless it's given another.
 pub const factory_zero = -41_250
 pub const micronewton_meters_per_count = 100
+
+// What the factory would print on this crank's label.
+pub data Gauge {
+  factory_zero: Int = factory_zero,
+  micronewton_meters_per_count: Int = micronewton_meters_per_count,
+}
 
 // What can happen to the next sample that's read from a chip.
 pub type Mishap = never_read | read_and_lost | bit_flipped
@@ -92,10 +98,16 @@ fn whole(x: F64) -> Int {
   x.round().to_int() else panic("the ride's numbers are finite")
 }
 
-pub type Crank { pub readonly now: Micros = 0, flaws: Flaws, rng: random.Rng, chips: [FakeChip; 2] }
+pub type Crank {
+  pub readonly now: Micros = 0,
+  flaws: Flaws,
+  gauge: Gauge,
+  rng: random.Rng,
+  chips: [FakeChip; 2],
+}
 
 // Both timers start a few seconds before they wrap.
-pub fn Crank.new(flaws: Flaws = Flaws {}, seed: Int = 1) -> Crank {
+pub fn Crank.new(flaws: Flaws = Flaws {}, seed: Int = 1, gauge: Gauge = Gauge {}) -> Crank {
   strain = FakeChip {
     ticks_per_micro: 0.0512 * (1.0 + flaws.strain_clock_error),
     ticks_per_sample: 256,
@@ -108,7 +120,7 @@ pub fn Crank.new(flaws: Flaws = Flaws {}, seed: Int = 1) -> Crank {
     first_tick: -500_000,
   }
 
-  Crank { flaws, rng: random.new(seed), chips: [strain, angle] }
+  Crank { flaws, gauge, rng: random.new(seed), chips: [strain, angle] }
 }
 
 // Lets time pass, while the chips sample `ride`, which is given the seconds since the start.
@@ -130,7 +142,7 @@ fn Crank.noise(edit self, size: F64) -> F64 { (@rng.float() * 2.0 - 1.0) * size 
 fn Crank.strain_frame(edit self, stamp: u32, truth: Truth) -> List<u8> {
   drift = @flaws.zero_error + @flaws.zero_slope * (truth.celsius - 20.0)
   felt = truth.torque + drift + @noise(@flaws.torque_noise)
-  counts = factory_zero + whole(felt * 1e6 / F64(micronewton_meters_per_count))
+  counts = @gauge.factory_zero + whole(felt * 1e6 / F64(@gauge.micronewton_meters_per_count))
 
   // Both gauges stick at the ends of their ranges.
   concat([
