@@ -365,6 +365,27 @@ test "any one rock has its own work and its own damage, and the start is timed f
   }
 }
 
+type Milliseconds = Int where 0 <= it <= 700
+
+test "wherever a session ends between a rock and the gun, the next has the right start" (
+  angle: RockAngle,
+  pause: Pause,
+  before_gun: Milliseconds,
+  first_turn: FirstTurn,
+  seed: Int,
+) {
+  move = Move { degrees: F64(angle) / 10.0, from: 1.0, until: 1.2 }
+  effort = effort_after([move], pause, first_turn, at: 0)
+  var rig = Rig(seed: seed)
+  ends_at = max(move.until, effort.gun - F64(before_gun) / 1e3)
+  rig.run_until(ends_at, seconds => effort.truth(seconds), interval: 2000)
+  first_session = rig.finish()
+  second_session = rig.ride(effort)
+  expect first_session.microjoules + second_session.microjoules
+    == rig.strokes.sum(stroke => stroke.microjoules)
+  expect rig.strokes is [.., start, _] and effort.starts_with(start)
+}
+
 data Sway { to: Tenths, time: RockTime, pause: Pause }
 type Sways = List<Sway> where 1 <= it.size <= 5
 

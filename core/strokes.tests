@@ -285,6 +285,22 @@ test "a session that ends between a rock and the gun has the rock, and the next 
   expect (ride.reported[2].started_at - gun).abs() <= 50_000
 }
 
+// The meter looks for a halt every 50 ms, which is 10 steps. One that it finds after the session's
+// end would mark the start again, so the ends just before the gun are the ones that matter.
+test "wherever a session ends in the pause after a rock, the next has the standing start" {
+  var ride = Ride.at_gate()
+  ride.rock(each(-1080, 1080))
+  ends_after = each(0..=40)
+  ride.wait(ends_after)
+  _ = ride.finish()
+  ride.wait(40 - ends_after)
+  gun = ride.time
+  ride.launch(700)
+  start = ride.reported.last() else panic("the crank made a turn")
+  expect start.is_standing_start and start.ending == :full_turn and start.is_complete
+  expect (start.started_at - gun).abs() <= 50_000
+}
+
 test "a start that's cut short within a rock's reach loses no work, and isn't mistimed" {
   var ride = Ride.at_gate()
   ride.rock(-1080)
