@@ -384,6 +384,7 @@ test "wherever a session ends between a rock and the gun, the next has the right
   expect first_session.microjoules + second_session.microjoules
     == rig.strokes.sum(stroke => stroke.microjoules)
   expect rig.strokes is [.., start, _] and effort.starts_with(start)
+  expect rig.strokes.count(stroke => stroke.is_standing_start) == 1
 }
 
 data Sway { to: Tenths, time: RockTime, pause: Pause }

@@ -275,14 +275,14 @@ fn Tracker.since_rest(self, ending: Ending) -> Stroke? {
   whole.so_far(ending)
 }
 
-// The stroke to report if it ends at the latest point.
+// The stroke to report if it ends at the latest point. Short of riding, it's a rock.
 fn Tracker.unreported(self, ending: Ending) -> Stroke? {
   proved require @is_one_movement()
 
   match @phase {
     :unsure | :waiting => none
-    :leaving | :riding => @open.so_far(ending)
-    :rocking => @since_rest(ending)
+    :leaving | :rocking => @since_rest(ending)
+    :riding => @open.so_far(ending)
   }
 }
 
@@ -314,9 +314,13 @@ pub fn Strokes.add(edit self, point: Point, follows_loss: Bool) -> Stroke? {
   // Nothing else is added, except the wobble that led up to a rock, as it's found to be one.
   claim if (old self).is_turning() and (old self).latest() is some(last) {
     step = if can_join(last, point) { work.between(last, point) } else { 0 }
-    lead_up = if @is_rocking() or result?.ending == :stopped { (old self).wobble_work() } else { 0 }
+    is_rock = @is_rocking() or (result is not none and not (old self).is_riding())
+    lead_up = if is_rock { (old self).wobble_work() } else { 0 }
     work_in(result) + @kept_work() == (old self).kept_work() + step + lead_up
   }
+
+  // Only riding is ever reported as a standing start.
+  claim if result?.is_standing_start == true { (old self).is_riding() }
 
   // Unless the signal was lost, the next stroke begins just where this one ends.
   claim if result is some(ended) and ended.ending != :signal_lost {
@@ -340,6 +344,7 @@ pub fn Strokes.finish(edit self, now: Micros) -> (Stroke?, Session) {
   claim work_in(result.0) == (old self).unreported_work() and @unreported_work() == 0
   claim result.1.microjoules == old @session.microjoules + work_in(result.0)
   claim @session == Session {}
+  claim if result.0?.is_standing_start == true { (old self).is_riding() }
 
   stroke = if edit @tracker is some(tracker) { tracker.cut(now) } else { none }
   if stroke is some(last) { @session.count(last) }
@@ -394,7 +399,7 @@ spec fn Strokes.kept_work(self) -> Int {
 }
 
 spec fn Strokes.unreported_work(self) -> Int {
-  if @is_turning() { @kept_work() } else { 0 }
+  if @is_turning() { @kept_work() + @wobble_work() } else { 0 }
 }
 
 pub spec fn Strokes.open_work(self) -> Int { @tracker?.open.microjoules else 0 }

@@ -301,6 +301,25 @@ test "wherever a session ends in the pause after a rock, the next has the standi
   expect (start.started_at - gun).abs() <= 50_000
 }
 
+test "a rock that's cut short is no standing start, even before its halt has been noticed" {
+  var ride = Ride.at_gate()
+  ride.rock(-360)
+  ride.wait(30)
+  rock = each(-720, 1440)
+  ride.rock(rock)
+  ride.wait(each(0, 5, 30))
+  ending = each(Ending.session_ended, :signal_lost)
+  if ending == :signal_lost {
+    ride.lose(10, 0)
+    ride.wait(1)
+  } else {
+    _ = ride.finish()
+  }
+
+  // The wobble that led up to it is part of it.
+  expect ride.kinds() == [(ending, false)] and ride.reported[0].angle == rock - 360
+}
+
 test "a start that's cut short within a rock's reach loses no work, and isn't mistimed" {
   var ride = Ride.at_gate()
   ride.rock(-1080)
