@@ -8,13 +8,12 @@ must only panic explicitly
 
 import ./board { Board, Chip, Micros }
 import ./core/batches { Batch }
-import ./core/clocks { ChipClock, Timing }
+import ./core/clocks { ChipClock }
 import ./core/drift
-import ./core/frames { StrainFrame }
-import ./core/pairing { Pairing, Strain }
-import ./core/strokes { Strokes }
-import ./core/units { Angle, Point }
-import ./core/zeroing { Zeroing }
+import ./core/frames
+import ./core/gauge
+import ./core/pipeline { Pipeline }
+import ./core/strokes
 
 pub type Stroke = strokes.Stroke
 pub type Ending = strokes.Ending
@@ -24,22 +23,8 @@ pub type Drift = drift.Drift
 pub type Temperature = drift.Temperature
 pub type Slope = drift.Slope
 pub type Counts = frames.Counts
-pub type Sensitivity = u16 where 1 <= it <= 1000
-
-// The numbers on the crank's factory label.
-pub data Calibration {
-  factory_zero: Counts,  // what the gauge read with no load, at 20 degrees Celsius
-  micronewton_meters_per_count: Sensitivity,
-}
-
-fn Calibration.convert(self, frame: StrainFrame) -> Strain {
-  counts = Int(frame.bending) - @factory_zero
-  Strain {
-    raw_torque: i32(counts * @micronewton_meters_per_count / 1000),
-    axial_force: frame.axial_force,
-    temperature: frame.temperature,
-  }
-}
+pub type Sensitivity = gauge.Sensitivity
+pub type Calibration = gauge.Calibration
 
 // Why a poll failed. After either, just go on polling.
 pub type Fault =
@@ -59,13 +44,10 @@ Fault is Shown {
 }
 
 pub type Meter {
-  calibration: Calibration,
   polled_at: Micros = 0,
   strain_clock: ChipClock? = none,
   angle_clock: ChipClock? = none,
-  pairing: Pairing = Pairing(),
-  zeroing: Zeroing,
-  strokes: Strokes = Strokes(),
+  pipeline: Pipeline,
 
   // How many samples the chips have offered that were unreadable, damaged or out of range.
   pub readonly dropped_samples: Int = 0,
@@ -73,7 +55,7 @@ pub type Meter {
 
 // Pass the `slope` that an earlier meter learned on this crank, to start with its correction.
 pub fn Meter.new(calibration: Calibration, slope: Slope = 0) -> Meter {
-  Meter { calibration, zeroing: Zeroing(slope) }
+  Meter { pipeline: Pipeline(calibration, slope) }
 }
 
 // Reads what both chips have queued, and calls `on_stroke` with each stroke that has ended. Call it
@@ -96,10 +78,10 @@ pub fn Meter.poll(edit self, on_stroke: fn(Stroke)) fails Fault uses Board {
 
     if next_strain is some((timing, frame))
         and not (next_angle is some((rival, _)) and rival.time < timing.time) {
-      @pairing.add_strain(timing, @calibration.convert(frame))
+      @pipeline.add_strain(timing, frame)
       next_strain = strains.next_strain()
     } else if next_angle is some((timing, frame)) {
-      if @add_angle(timing, frame.angle) is some(stroke) { on_stroke(stroke) }
+      if @pipeline.add_angle(timing, frame) is some(stroke) { on_stroke(stroke) }
       next_angle = angles.next_angle()
     } else {
       break
@@ -116,26 +98,19 @@ pub fn Meter.poll(edit self, on_stroke: fn(Stroke)) fails Fault uses Board {
   if angles.window is none { fail :out_of_step(:angle) }
 }
 
-fn Meter.add_angle(edit self, timing: Timing, angle: Angle) -> Stroke? {
-  reading = try @pairing.add_angle(timing, angle)
-  @zeroing.observe(reading)
-  point = Point { time: reading.time, angle: reading.angle, torque: @zeroing.torque(reading) }
-  @strokes.add(point, reading.follows_loss)
-}
-
 // Ends the session at the last poll, and returns its totals. If a stroke is under way, `on_stroke`
 // gets the part that's done. A new session begins there, and keeps what the meter has learned.
 pub fn Meter.finish(edit self, on_stroke: fn(Stroke)) -> Session {
-  (last, session) = @strokes.finish(@polled_at)
+  (last, session) = @pipeline.finish(@polled_at)
   if last is some(stroke) { on_stroke(stroke) }
   session
 }
 
 // The totals of this session's strokes so far.
-pub fn Meter.session(self) -> Session { @strokes.session }
+pub fn Meter.session(self) -> Session { @pipeline.strokes.session }
 
 // The latest zero, or none if there hasn't yet been a rest and the factory's is still in use.
-pub fn Meter.zero(self) -> Zero? { @zeroing.correction.zero() }
+pub fn Meter.zero(self) -> Zero? { @pipeline.zeroing.correction.zero() }
 
 // The temperature correction, in micronewton-meters per degree. Save it to pass to a new meter.
-pub fn Meter.slope(self) -> Slope { @zeroing.correction.slope }
+pub fn Meter.slope(self) -> Slope { @pipeline.zeroing.correction.slope }

@@ -75,15 +75,15 @@ test "power is right whatever the chips' clock errors, and however often it's po
 }
 
 // The torque, in newton-meters, at which a gauge with this label reads `bending`.
-fn Calibration.torque_at(self, bending: Counts) -> F64 {
-  F64(Int(bending) - @factory_zero) * F64(@micronewton_meters_per_count) / 1e6
+fn torque_at(calibration: Calibration, bending: Counts) -> F64 {
+  F64(Int(bending) - calibration.factory_zero) * F64(calibration.micronewton_meters_per_count) / 1e6
 }
 
 test "with any label, a turn has the right work at any torque that the gauge can read" (
   calibration: Calibration,
   bending: Counts,
 ) {
-  torque = calibration.torque_at(bending)
+  torque = torque_at(calibration, bending)
   var rig = Rig(Flaws { torque_noise: 0.0 }, calibration: calibration)
   rig.run_until(0.6, seconds => Truth { turns: 2.0 * seconds, torque })
   expect rig.strokes.size == 1 and rig.strokes[0].is_complete
