@@ -8,7 +8,7 @@ must only panic explicitly
 
 import ./board { Board, Chip, Micros }
 import ./core/batches { Batch }
-import ./core/clocks { ChipClock }
+import ./core/clocks { ChipClock, Timing }
 import ./core/drift
 import ./core/frames
 import ./core/gauge
@@ -52,6 +52,8 @@ pub type Meter {
   // How many samples the chips have offered that were unreadable, damaged or out of range.
   pub readonly dropped_samples: Int = 0,
 }
+  claim if @strain_clock is some(clock) { clock.expects_only(@pipeline.next_stamp(:strain)) }
+  claim if @angle_clock is some(clock) { clock.expects_only(@pipeline.next_stamp(:angle)) }
 
 // Pass the `slope` that an earlier meter learned on this crank, to start with its correction.
 pub fn Meter.new(calibration: Calibration, slope: Slope = 0) -> Meter {
@@ -75,6 +77,9 @@ pub fn Meter.poll(edit self, on_stroke: fn(Stroke)) fails Fault uses Board {
       + angles.unread
       + Int(next_strain is not none)
       + Int(next_angle is not none)
+
+    invariant is_up_to_date(@pipeline, :strain, strains, next_strain?.0, next_strain?.1.stamp)
+    invariant is_up_to_date(@pipeline, :angle, angles, next_angle?.0, next_angle?.1.stamp)
 
     if next_strain is some((timing, frame))
         and not (next_angle is some((rival, _)) and rival.time < timing.time) {
@@ -114,3 +119,20 @@ pub fn Meter.zero(self) -> Zero? { @pipeline.zeroing.correction.zero() }
 
 // The temperature correction, in micronewton-meters per degree. Save it to pass to a new meter.
 pub fn Meter.slope(self) -> Slope { @pipeline.zeroing.correction.slope }
+
+// The rest is for proofs, and is never compiled.
+
+// The pipeline has had each sample that the batch has placed, apart from the one that's in hand.
+spec fn is_up_to_date(
+  pipeline: Pipeline,
+  chip: Chip,
+  batch: Batch,
+  in_hand: Timing?,
+  stamp: u32?,
+) -> Bool {
+  batch.chip == chip and match (in_hand, stamp) {
+    (some(timing), some(held)) => (timing.follows_loss or held == pipeline.next_stamp(chip))
+      and batch.clock.expects_only(held +% u32(chip.ticks_per_sample))
+    else => batch.clock.expects_only(pipeline.next_stamp(chip))
+  }
+}

@@ -13,7 +13,7 @@ pub fn read_status(chip: Chip) -> Status? {
 // A sample that can't be read, decoded or placed is dropped. The stamp of the next good one then
 // shows that something is missing, just as it would if the chip's queue had overflowed.
 pub type Batch {
-  chip: Chip,
+  pub readonly chip: Chip,
   pub readonly clock: ChipClock,
   pub readonly window: Window?,
   pub readonly unread: Queued,
@@ -33,6 +33,12 @@ fn Batch.place(edit self, stamp: u32) -> Timing? {
 }
 
 pub fn Batch.next_strain(edit self) -> (Timing, StrainFrame)? {
+  claim if result is some((timing, frame)) {
+    @has_placed(old self, timing, frame.stamp)
+  } else {
+    @clock == old @clock and @window == old @window and @unread == 0
+  }
+
   while @unread > 0 {
     @unread -= 1
     var bytes = [u8(0); frames.strain_size]
@@ -49,6 +55,12 @@ pub fn Batch.next_strain(edit self) -> (Timing, StrainFrame)? {
 }
 
 pub fn Batch.next_angle(edit self) -> (Timing, AngleFrame)? {
+  claim if result is some((timing, frame)) {
+    @has_placed(old self, timing, frame.stamp)
+  } else {
+    @clock == old @clock and @window == old @window and @unread == 0
+  }
+
   while @unread > 0 {
     @unread -= 1
     var bytes = [u8(0); frames.angle_size]
@@ -62,4 +74,11 @@ pub fn Batch.next_angle(edit self) -> (Timing, AngleFrame)? {
   }
 
   none
+}
+
+// The batch has moved on from `before` by placing one more sample, which had this stamp.
+spec fn Batch.has_placed(self, before: Batch, timing: Timing, stamp: u32) -> Bool {
+  @unread < before.unread
+    and timing.follows_loss == (before.clock.next_stamp != stamp)
+    and @clock.next_stamp == stamp +% u32(@chip.ticks_per_sample)
 }

@@ -37,7 +37,7 @@ pub data Timing {
   follows_loss: Bool,  // the chip's previous sample never arrived
 }
 
-pub type ChipClock { latched_at: Micros, timer: u32, next_stamp: u32? = none }
+pub type ChipClock { latched_at: Micros, timer: u32, pub readonly next_stamp: u32? = none }
 
 pub fn ChipClock.new(now: Micros, timer: u32) -> ChipClock { ChipClock { latched_at: now, timer } }
 
@@ -60,4 +60,9 @@ pub fn ChipClock.place(edit self, chip: Chip, edit window: Window, stamp: u32) -
   time = try window.place(stamp)
   expected = replace(edit @next_stamp, stamp +% u32(chip.ticks_per_sample))
   Timing { time, follows_loss: expected != stamp }
+}
+
+// The clock would take any stamp but this one to follow a loss.
+pub spec fn ChipClock.expects_only(self, stamp: u32) -> Bool {
+  @next_stamp is none or @next_stamp == stamp
 }

@@ -12,7 +12,7 @@ const widest_spacing = 10_000
 
 pub data Strain { raw_torque: RawTorque, axial_force: i16, temperature: Temperature }
 
-data TimedStrain { time: Micros, strain: Strain }
+pub data TimedStrain { time: Micros, strain: Strain }
 data TimedAngle { time: Micros, angle: Angle }
 
 // Returns the angle at a moment between two samples, or none if it isn't between them.
@@ -23,9 +23,9 @@ fn angle_at(time: Micros, before: TimedAngle, after: TimedAngle) -> Angle? {
 }
 
 pub type Pairing {
-  waiting: TimedStrain? = none,
+  pub readonly waiting: TimedStrain? = none,
   last_angle: TimedAngle? = none,
-  has_lost: Bool = false,  // a sample has gone missing since the last reading
+  pub readonly has_lost: Bool = false,  // a sample has gone missing since the last reading
 }
 
 pub fn Pairing.new() -> Pairing { Pairing {} }

@@ -1,9 +1,10 @@
 // Takes both chips' samples in the order of their times, and passes them through pairing and
 // zeroing to make strokes.
-import ./clocks { Timing }
+import ./clocks { Chip, Timing }
 import ./drift { Slope }
 import ./frames { AngleFrame, StrainFrame }
 import ./gauge { Calibration }
+import ./history { Entry, are_apart, notices_losses }
 import ./pairing { Pairing }
 import ./strokes { Session, Stroke, Strokes }
 import ./units { Micros, Point }
@@ -14,22 +15,71 @@ pub type Pipeline {
   pairing: Pairing = Pairing(),
   pub readonly zeroing: Zeroing,
   pub readonly strokes: Strokes = Strokes(),
+
+  // These are only for proofs, and aren't stored.
+  pub readonly history: ProofOnly<List<Entry>> = proof_only([]),
+  arrivals: ProofOnly<Arrivals> = proof_only(Arrivals {}),
 }
+  claim notices_losses(@history)
+  claim @follows_stamps()
 
 pub fn Pipeline.new(calibration: Calibration, slope: Slope) -> Pipeline {
   Pipeline { calibration, zeroing: Zeroing(slope) }
 }
 
 pub fn Pipeline.add_strain(edit self, timing: Timing, frame: StrainFrame) {
+  proved require timing.follows_loss or frame.stamp == @next_stamp(:strain)
+
   @pairing.add_strain(timing, gauge.convert(@calibration, frame))
+  @arrivals = proof_only(Arrivals { ..@arrivals, strain: frame })
 }
 
 // Returns the stroke that this sample ends, if any.
 pub fn Pipeline.add_angle(edit self, timing: Timing, frame: AngleFrame) -> Stroke? {
+  proved require timing.follows_loss or frame.stamp == @next_stamp(:angle)
+
+  claim @next_stamp(:angle) == frame.stamp +% 128
+  claim @next_stamp(:strain) == (old self).next_stamp(:strain)
+  claim @strokes.session.microjoules
+    == old @strokes.session.microjoules + (result?.microjoules else 0)
+
+  @arrivals = proof_only(@arrivals.with_angle(frame))
   reading = try @pairing.add_angle(timing, frame.angle)
+  @history = proof_only(@history + [@arrivals.entry_for(reading)])
+  @arrivals = proof_only(Arrivals { ..@arrivals, angle_samples: 0 })
+
   @zeroing.observe(reading)
   point = Point { time: reading.time, angle: reading.angle, torque: @zeroing.torque(reading) }
   @strokes.add(point, reading.follows_loss)
 }
 
 pub fn Pipeline.finish(edit self, now: Micros) -> (Stroke?, Session) { @strokes.finish(now) }
+
+// The rest is for proofs, and is never compiled.
+
+// The latest frame from each chip, and how many angle samples have come since the last reading.
+spec data Arrivals {
+  strain: StrainFrame = StrainFrame { stamp: 0, bending: 0, axial_force: 0, temperature: 0 },
+  angle: AngleFrame = AngleFrame { stamp: 0, angle: 0 },
+  angle_samples: Int = 0,
+}
+
+spec fn Arrivals.with_angle(self, angle: AngleFrame) -> Arrivals {
+  Arrivals { ..self, angle, angle_samples: @angle_samples + 1 }
+}
+
+spec fn Arrivals.entry_for(self, reading: zeroing.Reading) -> Entry {
+  Entry { reading, strain: @strain, angle: @angle, angle_samples: @angle_samples }
+}
+
+pub spec fn Pipeline.next_stamp(self, chip: Chip) -> u32 {
+  if chip == :strain { @arrivals.strain.stamp +% 256 } else { @arrivals.angle.stamp +% 128 }
+}
+
+// Unless a loss has been noticed, all that the chips have taken since the last reading has arrived.
+spec fn Pipeline.follows_stamps(self) -> Bool {
+  if @history.last() is some(last) and not @pairing.has_lost {
+    are_apart(last.strain.stamp, @arrivals.strain.stamp, 256 * Int(@pairing.waiting is not none))
+      and are_apart(last.angle.stamp, @arrivals.angle.stamp, 128 * @arrivals.angle_samples)
+  }
+}
