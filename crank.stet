@@ -51,7 +51,14 @@ pub type Meter {
 
   // How many samples the chips have offered that were unreadable, damaged or out of range.
   pub readonly dropped_samples: Int = 0,
+
+  // This is only for proofs, and isn't stored.
+  pub readonly has_clock_gone_back: ProofOnly<Bool> = proof_only(false),
 }
+  claim if not @has_clock_gone_back {
+    until = @strain_clock?.latched_at else 0
+    until <= @polled_at and @pipeline.is_in_order_until(until)
+  }
   claim if @strain_clock is some(clock) { clock.expects_only(@pipeline.next_stamp(:strain)) }
   claim if @angle_clock is some(clock) { clock.expects_only(@pipeline.next_stamp(:angle)) }
 
@@ -63,7 +70,11 @@ pub fn Meter.new(calibration: Calibration, slope: Slope = 0) -> Meter {
 // Reads what both chips have queued, and calls `on_stroke` with each stroke that has ended. Call it
 // at least every 200 ms, or the queues will overflow. The first call only lines up the clocks.
 pub fn Meter.poll(edit self, on_stroke: fn(Stroke)) fails Fault uses Board {
+  claim last Board.latch returned now and now == @polled_at
+  claim @has_clock_gone_back == (old @has_clock_gone_back or @polled_at < old @polled_at)
+
   now = Board.latch()
+  @has_clock_gone_back = proof_only(@has_clock_gone_back or now < @polled_at)
   @polled_at = now
   strain_status = batches.read_status(:strain) else fail :no_status(:strain)
   angle_status = batches.read_status(:angle) else fail :no_status(:angle)
@@ -80,6 +91,9 @@ pub fn Meter.poll(edit self, on_stroke: fn(Stroke)) fails Fault uses Board {
 
     invariant is_up_to_date(@pipeline, :strain, strains, next_strain?.0, next_strain?.1.stamp)
     invariant is_up_to_date(@pipeline, :angle, angles, next_angle?.0, next_angle?.1.stamp)
+    invariant strains.clock.latched_at == now
+    invariant if next_strain is some((timing, _)) { timing.time == strains.placed_until() }
+    invariant if not @has_clock_gone_back { @pipeline.is_in_order_until(strains.placed_until()) }
 
     if next_strain is some((timing, frame))
         and not (next_angle is some((rival, _)) and rival.time < timing.time) {

@@ -19,6 +19,9 @@ pub type Batch {
   pub readonly unread: Queued,
   pub readonly dropped: Queued = 0,
 } where unread + dropped <= frames.queue_size
+  claim if @window is some(window) {
+    window.placed_until() <= window.end and window.end == @clock.latched_at
+  }
 
 // `previous` is the chip's clock as the last batch left it. With none, nothing can be placed yet.
 pub fn Batch.new(chip: Chip, previous: ChipClock?, now: Micros, status: Status) -> Batch {
@@ -81,4 +84,10 @@ spec fn Batch.has_placed(self, before: Batch, timing: Timing, stamp: u32) -> Boo
   @unread < before.unread
     and timing.follows_loss == (before.clock.next_stamp != stamp)
     and @clock.next_stamp == stamp +% u32(@chip.ticks_per_sample)
+    and before.placed_until() <= timing.time
+    and timing.time == @placed_until()
+    and @clock.latched_at == before.clock.latched_at
 }
+
+// No sample that's still to be placed will be any earlier than this.
+pub spec fn Batch.placed_until(self) -> Int { @window?.placed_until() else @clock.latched_at }

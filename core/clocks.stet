@@ -21,11 +21,22 @@ const rate_tolerance = 16
 const latch_jitter = 1000
 
 // The time from one latch to the next, on both clocks.
-pub type Window { start: Micros, end: Micros, start_tick: u32, ticks: u32, ticks_placed: u32 = 0 }
-  where 0 <= end - start <= longest_window
+pub type Window {
+  start: Micros,
+  pub readonly end: Micros,
+  start_tick: u32,
+  ticks: u32,
+  ticks_placed: u32 = 0,
+} where 0 <= end - start <= longest_window and ticks_placed <= ticks
 
 // Returns when a sample was taken, or none if that wasn't in the window and after the previous one.
 fn Window.place(edit self, stamp: u32) -> Micros? {
+  claim if result is some(time) {
+    (old self).placed_until() <= time and time == @placed_until() and time <= @end
+  } else {
+    self == old self
+  }
+
   offset = stamp -% @start_tick
   if not (@ticks_placed < offset <= @ticks) { return none }
   @ticks_placed = offset
@@ -37,7 +48,11 @@ pub data Timing {
   follows_loss: Bool,  // the chip's previous sample never arrived
 }
 
-pub type ChipClock { latched_at: Micros, timer: u32, pub readonly next_stamp: u32? = none }
+pub type ChipClock {
+  pub readonly latched_at: Micros,
+  timer: u32,
+  pub readonly next_stamp: u32? = none,
+}
 
 pub fn ChipClock.new(now: Micros, timer: u32) -> ChipClock { ChipClock { latched_at: now, timer } }
 
@@ -60,6 +75,11 @@ pub fn ChipClock.place(edit self, chip: Chip, edit window: Window, stamp: u32) -
   time = try window.place(stamp)
   expected = replace(edit @next_stamp, stamp +% u32(chip.ticks_per_sample))
   Timing { time, follows_loss: expected != stamp }
+}
+
+// The time of the latest sample in the window, or its start if there's none.
+pub spec fn Window.placed_until(self) -> Int {
+  if @ticks_placed == 0 { @start } else { @start + (@end - @start) * @ticks_placed / @ticks }
 }
 
 // The clock would take any stamp but this one to follow a loss.

@@ -28,3 +28,9 @@ pub spec fn notices_losses(history: [Entry]) -> Bool {
     history[i].reading.follows_loss or is_unbroken(history[i - 1], history[i])
   }
 }
+
+pub spec fn is_in_order(history: [Entry]) -> Bool {
+  every i in 0..history.size {
+    every j in 0..i { history[j].reading.time <= history[i].reading.time }
+  }
+}

@@ -4,7 +4,7 @@ import ./clocks { Chip, Timing }
 import ./drift { Slope }
 import ./frames { AngleFrame, StrainFrame }
 import ./gauge { Calibration }
-import ./history { Entry, are_apart, notices_losses }
+import ./history { Entry, are_apart, is_in_order, notices_losses }
 import ./pairing { Pairing }
 import ./strokes { Session, Stroke, Strokes }
 import ./units { Micros, Point }
@@ -30,6 +30,8 @@ pub fn Pipeline.new(calibration: Calibration, slope: Slope) -> Pipeline {
 pub fn Pipeline.add_strain(edit self, timing: Timing, frame: StrainFrame) {
   proved require timing.follows_loss or frame.stamp == @next_stamp(:strain)
 
+  claim if (old self).is_in_order_until(timing.time) { @is_in_order_until(timing.time) }
+
   @pairing.add_strain(timing, gauge.convert(@calibration, frame))
   @arrivals = proof_only(Arrivals { ..@arrivals, strain: frame })
 }
@@ -40,6 +42,10 @@ pub fn Pipeline.add_angle(edit self, timing: Timing, frame: AngleFrame) -> Strok
 
   claim @next_stamp(:angle) == frame.stamp +% 128
   claim @next_stamp(:strain) == (old self).next_stamp(:strain)
+  claim every time: Int {
+    if (old self).is_in_order_until(time) { @is_in_order_until(time) }
+  }
+
   claim @strokes.session.microjoules
     == old @strokes.session.microjoules + (result?.microjoules else 0)
 
@@ -74,6 +80,12 @@ spec fn Arrivals.entry_for(self, reading: zeroing.Reading) -> Entry {
 
 pub spec fn Pipeline.next_stamp(self, chip: Chip) -> u32 {
   if chip == :strain { @arrivals.strain.stamp +% 256 } else { @arrivals.angle.stamp +% 128 }
+}
+
+// The readings are in order, and so will the next be, if its strain sample is from this time on.
+pub spec fn Pipeline.is_in_order_until(self, time: Int) -> Bool {
+  next = @pairing.waiting?.time else time
+  next <= time and is_in_order(@history) and every entry in @history { entry.reading.time <= next }
 }
 
 // Unless a loss has been noticed, all that the chips have taken since the last reading has arrived.
