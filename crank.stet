@@ -12,8 +12,24 @@ import ./core/clocks { ChipClock, Timing }
 import ./core/drift
 import ./core/frames
 import ./core/gauge
+import ./core/history
 import ./core/pipeline { Pipeline }
 import ./core/strokes
+import ./core/zeroing
+
+pub type AngleFrame = frames.AngleFrame
+
+pub type StrainFrame = frames.StrainFrame
+
+pub type RawTorque = zeroing.RawTorque
+
+pub type Reading = zeroing.Reading
+
+pub type Entry = history.Entry
+
+pub type Correction = drift.Correction
+
+pub type History = history.History
 
 pub type Stroke = strokes.Stroke
 pub type Ending = strokes.Ending
@@ -70,6 +86,9 @@ pub fn Meter.new(calibration: Calibration, slope: Slope = 0) -> Meter {
 // Reads what both chips have queued, and calls `on_stroke` with each stroke that has ended. Call it
 // at least every 200 ms, or the queues will overflow. The first call only lines up the clocks.
 pub fn Meter.poll(edit self, on_stroke: fn(Stroke)) fails Fault uses Board {
+  claim @history().begins_like((old self).history())
+  claim before Pipeline.add_strain(_, _, frame) { last frames.strain returned some(frame) }
+  claim before Pipeline.add_angle(_, _, frame) { last frames.angle returned some(frame) }
   claim last Board.latch returned now and now == @polled_at
   claim @has_clock_gone_back == (old @has_clock_gone_back or @polled_at < old @polled_at)
 
@@ -91,6 +110,8 @@ pub fn Meter.poll(edit self, on_stroke: fn(Stroke)) fails Fault uses Board {
 
     invariant is_up_to_date(@pipeline, :strain, strains, next_strain?.0, next_strain?.1.stamp)
     invariant is_up_to_date(@pipeline, :angle, angles, next_angle?.0, next_angle?.1.stamp)
+    invariant if next_strain is some((_, frame)) { last frames.strain returned some(frame) }
+    invariant if next_angle is some((_, frame)) { last frames.angle returned some(frame) }
     invariant strains.clock.latched_at == now
     invariant if next_strain is some((timing, _)) { timing.time == strains.placed_until() }
     invariant if not @has_clock_gone_back { @pipeline.is_in_order_until(strains.placed_until()) }
@@ -135,6 +156,8 @@ pub fn Meter.zero(self) -> Zero? { @pipeline.zeroing.correction.zero() }
 pub fn Meter.slope(self) -> Slope { @pipeline.zeroing.correction.slope }
 
 // The rest is for proofs, and is never compiled.
+
+pub spec fn Meter.history(self) -> History { @pipeline.history }
 
 // The pipeline has had each sample that the batch has placed, apart from the one that's in hand.
 spec fn is_up_to_date(

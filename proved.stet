@@ -1,6 +1,7 @@
 // This file is only here for its proofs. Each function makes a whole series of calls to the real
 // code, and claims something about all that comes out.
 import ./board { Board, Chip, Micros, Register }
+import ./core/drift { Correction }
 import ./core/strokes { Stroke, Strokes }
 import ./core/units { Point, turned }
 import ./core/work
@@ -153,6 +154,30 @@ pub fn strokes_add_up(
 
   session = meter.finish(stroke => reported.push(stroke))
   (reported, session)
+}
+
+pub type Call = poll | finish
+
+// Uses a new meter in any way, whatever the chips send and whichever polls fail. Its history keeps
+// the rules that are claimed of a Pipeline, and the claims here tie that to what a caller sees.
+pub fn any_session(label: crank.Calibration, slope: crank.Slope, calls: [Call]) -> Meter {
+  spec history = result.history()
+  spec learned = history.learned_from(history.entries.size)
+
+  claim history.label == label and history.given.zero() is none and history.given.slope == slope
+  claim result.zero() == learned.zero() and result.slope() == learned.slope
+
+  var meter = Meter(label, slope)
+  for call in calls {
+    invariant meter.history().label == label and meter.history().given == Correction(slope)
+
+    match call {
+      :poll => meter.poll(_ => {}) catch _ {}
+      :finish => _ = meter.finish(_ => {})
+    }
+  }
+
+  meter
 }
 
 // A board that answers each read with whatever bytes it's been given.

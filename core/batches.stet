@@ -36,6 +36,7 @@ fn Batch.place(edit self, stamp: u32) -> Timing? {
 }
 
 pub fn Batch.next_strain(edit self) -> (Timing, StrainFrame)? {
+  claim if result is some((_, frame)) { last frames.strain returned some(frame) }
   claim if result is some((timing, frame)) {
     @has_placed(old self, timing, frame.stamp)
   } else {
@@ -58,6 +59,7 @@ pub fn Batch.next_strain(edit self) -> (Timing, StrainFrame)? {
 }
 
 pub fn Batch.next_angle(edit self) -> (Timing, AngleFrame)? {
+  claim if result is some((_, frame)) { last frames.angle returned some(frame) }
   claim if result is some((timing, frame)) {
     @has_placed(old self, timing, frame.stamp)
   } else {

@@ -1,14 +1,57 @@
-// The terms in which the meter's claims are written. None of this is compiled. The terms have their
-// own numbers, so that a slip in the code's constants can't change them.
+// All that a meter has been through, and the rules that it's proved to keep. None of this is
+// compiled. The rules have their own numbers, so that a slip in the code's can't change them.
+import ./drift { Correction }
 import ./frames { AngleFrame, StrainFrame }
+import ./gauge { Calibration }
+import ./units { turned }
 import ./zeroing { Reading }
 
 // A reading, with the frames that it was made from.
 pub spec data Entry {
   reading: Reading,
   strain: StrainFrame,
-  angle: AngleFrame,   // the first to arrive after the strain sample
-  angle_samples: Int,  // how many have arrived since the previous entry's
+  earlier_angle: AngleFrame,  // the last to arrive before the strain sample
+  angle: AngleFrame,          // the first to arrive after it
+  angle_samples: Int,         // how many have arrived since the previous entry's
+  learned: Correction,        // the zero and the slope, once it had taken this reading
+}
+
+pub spec data History { label: Calibration, given: Correction, entries: List<Entry> = [] }
+
+pub spec fn History.followed_by(self, entry: Entry) -> History {
+  History { ..self, entries: @entries + [entry] }
+}
+
+pub spec fn History.begins_like(self, other: History) -> Bool {
+  @label == other.label and @given == other.given
+}
+
+// What the meter knew once it had taken this many readings.
+pub spec fn History.learned_from(self, count: Int) -> Correction {
+  if 0 < count <= @entries.size { @entries[count - 1].learned } else { @given }
+}
+
+// How far the gauge was from its factory zero, in millinewton-meters.
+spec fn History.bending(self, strain: StrainFrame) -> Int {
+  (Int(strain.bending) - @label.factory_zero) * @label.micronewton_meters_per_count / 1000
+}
+
+// Each reading has what its strain sample said, by the label, and an angle between those beside it.
+pub spec fn History.is_true_to_frames(self) -> Bool {
+  every entry in @entries {
+    part = turned(entry.earlier_angle.angle, entry.reading.angle)
+    step = turned(entry.earlier_angle.angle, entry.angle.angle)
+    entry.reading.raw_torque == @bending(entry.strain)
+      and entry.reading.axial_force == entry.strain.axial_force
+      and entry.reading.temperature == entry.strain.temperature
+      and min(step, 0) <= part <= max(step, 0)
+  }
+}
+
+pub spec fn History.is_in_order(self) -> Bool {
+  every i in 0..@entries.size {
+    every j in 0..i { @entries[j].reading.time <= @entries[i].reading.time }
+  }
 }
 
 // Whether a chip's timer had counted this many ticks from one stamp to another.
@@ -23,14 +66,87 @@ pub spec fn is_unbroken(from: Entry, to: Entry) -> Bool {
     and are_apart(from.angle.stamp, to.angle.stamp, 128 * to.angle_samples)
 }
 
-pub spec fn notices_losses(history: [Entry]) -> Bool {
-  every i in 1..history.size {
-    history[i].reading.follows_loss or is_unbroken(history[i - 1], history[i])
+pub spec fn History.notices_losses(self) -> Bool {
+  every i in 1..@entries.size {
+    @entries[i].reading.follows_loss or is_unbroken(@entries[i - 1], @entries[i])
   }
 }
 
-pub spec fn is_in_order(history: [Entry]) -> Bool {
-  every i in 0..history.size {
-    every j in 0..i { history[j].reading.time <= history[i].reading.time }
+// Over 5 N·m from the factory zero, or over 15 N along the crank.
+spec fn History.is_pressed(self, strain: StrainFrame) -> Bool {
+  @bending(strain).abs() > 5000 or Int(strain.axial_force).abs() > 150
+}
+
+// The 800 readings up to this one are all that the strain chip took in that time, and they're
+// unloaded, still and steady.
+pub spec fn History.ends_rest(self, at: Int) -> Bool {
+  first = at - 799
+  0 <= first and at < @entries.size and every i in first..=at {
+    not @is_pressed(@entries[i].strain)
+      and (i == first or is_unbroken(@entries[i - 1], @entries[i]))
+      and turned(@entries[first].reading.angle, @entries[i].reading.angle).abs() <= 45
+      and every j in first..=at {
+        @entries[i].reading.raw_torque - @entries[j].reading.raw_torque <= 200
+      }
   }
+}
+
+pub spec fn History.learns_only_at_rest(self) -> Bool {
+  every at in 0..@entries.size { @learned_from(at + 1) == @learned_from(at) or @ends_rest(at) }
+}
+
+// Nothing is learned from a press, or for 4 seconds after it.
+pub spec fn History.is_never_zeroed_by_pressing(self) -> Bool {
+  every at in 0..@entries.size {
+    every i in max(at - 799, 0)..=at {
+      if @is_pressed(@entries[i].strain) { @learned_from(at + 1) == @learned_from(at) }
+    }
+  }
+}
+
+// Within a minute, the zero moves by at most 0.55 N·m, plus 0.1 N·m for each degree.
+pub spec fn History.refuses_sudden_loads(self) -> Bool {
+  every at in 0..@entries.size {
+    if @learned_from(at).zero() is some(before)
+        and @learned_from(at + 1).zero() is some(after)
+        and after.time - before.time <= 60_000_000 {
+      (after.raw_torque - before.raw_torque).abs()
+        <= 550 + (Int(after.temperature) - before.temperature).abs()
+    }
+  }
+}
+
+// A new zero is from the rest that has just ended, and is within 0.2 N·m of all its readings.
+pub spec fn History.takes_zero_from_rest(self) -> Bool {
+  every at in 0..@entries.size {
+    @learned_from(at + 1) == @learned_from(at)
+      or (@learned_from(at + 1).zero() is some(zero)
+        and zero.time == @entries[at].reading.time
+        and every i in max(at - 799, 0)..=at {
+          (zero.raw_torque - @entries[i].reading.raw_torque).abs() <= 200
+        })
+  }
+}
+
+// What a new entry has to meet, for the rules about learning to go on holding.
+pub proof fn keeps_learning_at_rest(history: History, entry: Entry, readings: [Reading]) {
+  spec later = history.followed_by(entry)
+
+  require history.learns_only_at_rest() and later.is_true_to_frames() and later.notices_losses()
+  require later.has_readings(readings)
+  require entry.learned == history.learned_from(history.entries.size)
+    or zeroing.ends_in_rest(readings)
+
+  claim later.learns_only_at_rest() and later.is_never_zeroed_by_pressing()
+
+  prove every at in 0..history.entries.size {
+    if history.ends_rest(at) { later.ends_rest(at) }
+  }
+
+  prove if zeroing.ends_in_rest(readings) { later.ends_rest(history.entries.size) }
+}
+
+pub spec fn History.has_readings(self, readings: [Reading]) -> Bool {
+  readings.size == @entries.size
+    and every i in 0..readings.size { readings[i] == @entries[i].reading }
 }

@@ -13,10 +13,14 @@ const widest_spacing = 10_000
 pub data Strain { raw_torque: RawTorque, axial_force: i16, temperature: Temperature }
 
 pub data TimedStrain { time: Micros, strain: Strain }
-data TimedAngle { time: Micros, angle: Angle }
+pub data TimedAngle { time: Micros, angle: Angle }
 
 // Returns the angle at a moment between two samples, or none if it isn't between them.
 fn angle_at(time: Micros, before: TimedAngle, after: TimedAngle) -> Angle? {
+  spec step = turned(before.angle, after.angle)
+
+  claim if result is some(angle) { min(step, 0) <= turned(before.angle, angle) <= max(step, 0) }
+
   spacing = after.time - before.time
   if not (before.time <= time <= after.time and 0 < spacing <= widest_spacing) { return none }
   before.angle +% u16.wrap(turned(before.angle, after.angle) * (time - before.time) / spacing)
@@ -24,7 +28,7 @@ fn angle_at(time: Micros, before: TimedAngle, after: TimedAngle) -> Angle? {
 
 pub type Pairing {
   pub readonly waiting: TimedStrain? = none,
-  last_angle: TimedAngle? = none,
+  pub readonly last_angle: TimedAngle? = none,
   pub readonly has_lost: Bool = false,  // a sample has gone missing since the last reading
 }
 

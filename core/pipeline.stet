@@ -1,14 +1,14 @@
 // Takes both chips' samples in the order of their times, and passes them through pairing and
 // zeroing to make strokes.
 import ./clocks { Chip, Timing }
-import ./drift { Slope }
+import ./drift { Correction, Slope }
 import ./frames { AngleFrame, StrainFrame }
 import ./gauge { Calibration }
-import ./history { Entry, are_apart, is_in_order, notices_losses }
+import ./history { Entry, History, are_apart }
 import ./pairing { Pairing }
 import ./strokes { Session, Stroke, Strokes }
 import ./units { Micros, Point }
-import ./zeroing { Zeroing }
+import ./zeroing { Reading, Zeroing }
 
 pub type Pipeline {
   pub readonly calibration: Calibration,
@@ -17,14 +17,24 @@ pub type Pipeline {
   pub readonly strokes: Strokes = Strokes(),
 
   // These are only for proofs, and aren't stored.
-  pub readonly history: ProofOnly<List<Entry>> = proof_only([]),
+  pub readonly history: ProofOnly<History>,
   arrivals: ProofOnly<Arrivals> = proof_only(Arrivals {}),
 }
-  claim notices_losses(@history)
+  claim @history.is_true_to_frames()
+  claim @history.notices_losses()
+  claim @history.is_never_zeroed_by_pressing()
+  claim @history.learns_only_at_rest()
+  claim @history.takes_zero_from_rest()
+  claim @history.refuses_sudden_loads()
+  claim @matches_history()
   claim @follows_stamps()
 
 pub fn Pipeline.new(calibration: Calibration, slope: Slope) -> Pipeline {
-  Pipeline { calibration, zeroing: Zeroing(slope) }
+  Pipeline {
+    calibration,
+    zeroing: Zeroing(slope),
+    history: proof_only(History { label: calibration, given: Correction(slope) }),
+  }
 }
 
 pub fn Pipeline.add_strain(edit self, timing: Timing, frame: StrainFrame) {
@@ -40,6 +50,7 @@ pub fn Pipeline.add_strain(edit self, timing: Timing, frame: StrainFrame) {
 pub fn Pipeline.add_angle(edit self, timing: Timing, frame: AngleFrame) -> Stroke? {
   proved require timing.follows_loss or frame.stamp == @next_stamp(:angle)
 
+  claim @history.begins_like(old @history)
   claim @next_stamp(:angle) == frame.stamp +% 128
   claim @next_stamp(:strain) == (old self).next_stamp(:strain)
   claim every time: Int {
@@ -51,10 +62,12 @@ pub fn Pipeline.add_angle(edit self, timing: Timing, frame: AngleFrame) -> Strok
 
   @arrivals = proof_only(@arrivals.with_angle(frame))
   reading = try @pairing.add_angle(timing, frame.angle)
-  @history = proof_only(@history + [@arrivals.entry_for(reading)])
+  @zeroing.observe(reading)
+  spec entry = @arrivals.entry_for(reading, @zeroing.correction)
+  proof history.keeps_learning_at_rest(@history, entry, @zeroing.history)
+  @history = proof_only(@history.followed_by(entry))
   @arrivals = proof_only(Arrivals { ..@arrivals, angle_samples: 0 })
 
-  @zeroing.observe(reading)
   point = Point { time: reading.time, angle: reading.angle, torque: @zeroing.torque(reading) }
   @strokes.add(point, reading.follows_loss)
 }
@@ -66,16 +79,24 @@ pub fn Pipeline.finish(edit self, now: Micros) -> (Stroke?, Session) { @strokes.
 // The latest frame from each chip, and how many angle samples have come since the last reading.
 spec data Arrivals {
   strain: StrainFrame = StrainFrame { stamp: 0, bending: 0, axial_force: 0, temperature: 0 },
+  earlier_angle: AngleFrame = AngleFrame { stamp: 0, angle: 0 },
   angle: AngleFrame = AngleFrame { stamp: 0, angle: 0 },
   angle_samples: Int = 0,
 }
 
 spec fn Arrivals.with_angle(self, angle: AngleFrame) -> Arrivals {
-  Arrivals { ..self, angle, angle_samples: @angle_samples + 1 }
+  Arrivals { ..self, earlier_angle: @angle, angle, angle_samples: @angle_samples + 1 }
 }
 
-spec fn Arrivals.entry_for(self, reading: zeroing.Reading) -> Entry {
-  Entry { reading, strain: @strain, angle: @angle, angle_samples: @angle_samples }
+spec fn Arrivals.entry_for(self, reading: Reading, learned: Correction) -> Entry {
+  Entry {
+    reading,
+    strain: @strain,
+    earlier_angle: @earlier_angle,
+    angle: @angle,
+    angle_samples: @angle_samples,
+    learned,
+  }
 }
 
 pub spec fn Pipeline.next_stamp(self, chip: Chip) -> u32 {
@@ -85,13 +106,26 @@ pub spec fn Pipeline.next_stamp(self, chip: Chip) -> u32 {
 // The readings are in order, and so will the next be, if its strain sample is from this time on.
 pub spec fn Pipeline.is_in_order_until(self, time: Int) -> Bool {
   next = @pairing.waiting?.time else time
-  next <= time and is_in_order(@history) and every entry in @history { entry.reading.time <= next }
+  next <= time
+    and @history.is_in_order()
+    and every entry in @history.entries { entry.reading.time <= next }
 }
 
 // Unless a loss has been noticed, all that the chips have taken since the last reading has arrived.
 spec fn Pipeline.follows_stamps(self) -> Bool {
-  if @history.last() is some(last) and not @pairing.has_lost {
+  if @history.entries.last() is some(last) and not @pairing.has_lost {
     are_apart(last.strain.stamp, @arrivals.strain.stamp, 256 * Int(@pairing.waiting is not none))
       and are_apart(last.angle.stamp, @arrivals.angle.stamp, 128 * @arrivals.angle_samples)
   }
+}
+
+// The history is of what the parts were really given.
+spec fn Pipeline.matches_history(self) -> Bool {
+  entries = @history.entries
+  @history.label == @calibration
+    and @history.learned_from(entries.size) == @zeroing.correction
+    and (@pairing.waiting is none
+      or @pairing.waiting?.strain == gauge.convert(@calibration, @arrivals.strain))
+    and (@pairing.last_angle is none or @pairing.last_angle?.angle == @arrivals.angle.angle)
+    and @history.has_readings(@zeroing.history)
 }

@@ -83,7 +83,8 @@ fn Lull.extended_by(self, reading: Reading) -> Lull? {
 pub type Zeroing {
   lull: Lull? = none,
   pub readonly correction: Correction,
-  history: ProofOnly<List<Reading>> = proof_only([]),  // every reading so far, which isn't stored
+  // every reading so far, which isn't stored
+  pub readonly history: ProofOnly<List<Reading>> = proof_only([]),
 }
   claim if @lull is some(lull) { describes(lull, @history) }
 
@@ -100,6 +101,14 @@ pub fn Zeroing.observe(edit self, reading: Reading) {
   claim every at in max(0, @history.size - 800)..@history.size {
     if is_pressed(@history[at]) { @correction == old @correction }
   }
+
+  // A new zero is from that rest.
+  claim @correction == old @correction
+    or (@correction.zero() is some(zero)
+      and zero.time == reading.time
+      and every at in max(0, @history.size - 800)..@history.size {
+        (zero.raw_torque - @history[at].raw_torque).abs() <= 200
+      })
 
   @history = proof_only(@history + [reading])
   @lull = @lull?.extended_by(reading) else Lull.of(reading)
@@ -125,7 +134,7 @@ spec fn is_pressed(reading: Reading) -> Bool {
 }
 
 // The last 800 readings had no gaps between them, and were unloaded, still and steady.
-spec fn ends_in_rest(history: [Reading]) -> Bool {
+pub spec fn ends_in_rest(history: [Reading]) -> Bool {
   first = history.size - 800
   first >= 0 and every at in first..history.size {
     not is_pressed(history[at])
@@ -142,6 +151,7 @@ spec fn describes(lull: Lull, history: [Reading]) -> Bool {
   first >= 0
     and lull.angle == history[first].angle
     and lull.highest - lull.lowest <= 200
+    and lull.lowest * lull.readings <= lull.torque_sum <= lull.highest * lull.readings
     and every at in first..history.size {
       not is_pressed(history[at])
         and (at == first or not history[at].follows_loss)
