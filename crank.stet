@@ -15,7 +15,17 @@ import ./core/gauge
 import ./core/history
 import ./core/pipeline { Pipeline }
 import ./core/strokes
+import ./core/tracks
 import ./core/zeroing
+import ./core/units
+
+pub type Torque = units.Torque
+
+pub type Point = units.Point
+
+pub type Sample = tracks.Sample
+
+pub type Track = tracks.Track
 
 pub type AngleFrame = frames.AngleFrame
 
@@ -158,6 +168,8 @@ pub fn Meter.slope(self) -> Slope { @pipeline.zeroing.correction.slope }
 // The rest is for proofs, and is never compiled.
 
 pub spec fn Meter.history(self) -> History { @pipeline.history }
+
+pub spec fn Meter.track(self) -> Track { @pipeline.strokes.track }
 
 // The pipeline has had each sample that the batch has placed, apart from the one that's in hand.
 spec fn is_up_to_date(

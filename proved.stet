@@ -2,57 +2,51 @@
 // code, and claims something about all that comes out.
 import ./board { Board, Chip, Micros, Register }
 import ./core/drift { Correction }
+import ./core/history { marks_gaps }
 import ./core/strokes { Stroke, Strokes }
 import ./core/units { Point, turned }
 import ./core/work
 import ./crank { Meter }
+
+pub type Call = poll | finish
+
+// Uses a new meter in any way, whatever the chips send and whichever polls fail, and returns it
+// with the strokes that it handed over. Its history also keeps the rules that are claimed of a
+// Pipeline.
+pub fn any_use(
+  label: crank.Calibration,
+  slope: crank.Slope,
+  calls: [Call],
+) -> (Meter, List<Stroke>) {
+  spec meter_after = result.0
+  spec history = meter_after.history()
+  spec learned = history.learned_from(history.entries.size)
+
+  claim history.label == label and history.given.zero() is none and history.given.slope == slope
+  claim meter_after.zero() == learned.zero() and meter_after.slope() == learned.slope
+  claim result.1 == meter_after.track().strokes
+  claim meter_after.has_clock_gone_back or history.has_gaps_marked_in(result.1)
+
+  var meter = Meter(label, slope), reported = List<Stroke>()
+  for call in calls {
+    invariant meter.history().label == label and meter.history().given == Correction(slope)
+    invariant reported == meter.track().strokes
+
+    match call {
+      :poll => meter.poll(stroke => reported.push(stroke)) catch _ {}
+      :finish => _ = meter.finish(stroke => reported.push(stroke))
+    }
+  }
+
+  proof if not meter.has_clock_gone_back { marks_gaps(meter.history(), meter.track()) }
+  (meter, reported)
+}
 
 pub data Sample { point: Point, follows_loss: Bool }
 
 spec fn is_in_order(samples: [Sample]) -> Bool {
   every i in 0..samples.size {
     every j in 0..i { samples[j].point.time < samples[i].point.time }
-  }
-}
-
-// Samples were reported missing just before this one, or it came over 40 ms after the last.
-spec fn ends_gap(samples: [Sample], i: Int) -> Bool {
-  0 < i < samples.size
-    and (samples[i].follows_loss or samples[i].point.time - samples[i - 1].point.time > 40_000)
-}
-
-// No part of a gap falls inside a stroke that's called complete.
-pub fn gaps_are_marked(samples: [Sample]) -> List<Stroke> {
-  proved require is_in_order(samples)
-
-  claim every stroke in result { is_marked(stroke, samples) }
-
-  var strokes = Strokes(), reported = List<Stroke>()
-  for at, sample in samples {
-    invariant strokes.latest() == if at == 0 { none } else { samples[at - 1].point }
-    invariant if strokes.is_open_complete() {
-      every i in 0..at {
-        if ends_gap(samples, i) { samples[i].point.time <= strokes.open_since() }
-      }
-    }
-
-    invariant if strokes.set_aside() is some(earlier) { is_marked(earlier, samples) }
-
-    if strokes.add(sample.point, sample.follows_loss) is some(stroke) { reported.push(stroke) }
-  }
-
-  if samples.last() is some(last) and strokes.finish(last.point.time).0 is some(stroke) {
-    reported.push(stroke)
-  }
-
-  reported
-}
-
-spec fn is_marked(stroke: Stroke, samples: [Sample]) -> Bool {
-  every i in 1..samples.size {
-    if ends_gap(samples, i) and stroke.is_complete {
-      samples[i].point.time <= stroke.started_at or stroke.ended_at <= samples[i - 1].point.time
-    }
   }
 }
 
@@ -154,30 +148,6 @@ pub fn strokes_add_up(
 
   session = meter.finish(stroke => reported.push(stroke))
   (reported, session)
-}
-
-pub type Call = poll | finish
-
-// Uses a new meter in any way, whatever the chips send and whichever polls fail. Its history keeps
-// the rules that are claimed of a Pipeline, and the claims here tie that to what a caller sees.
-pub fn any_session(label: crank.Calibration, slope: crank.Slope, calls: [Call]) -> Meter {
-  spec history = result.history()
-  spec learned = history.learned_from(history.entries.size)
-
-  claim history.label == label and history.given.zero() is none and history.given.slope == slope
-  claim result.zero() == learned.zero() and result.slope() == learned.slope
-
-  var meter = Meter(label, slope)
-  for call in calls {
-    invariant meter.history().label == label and meter.history().given == Correction(slope)
-
-    match call {
-      :poll => meter.poll(_ => {}) catch _ {}
-      :finish => _ = meter.finish(_ => {})
-    }
-  }
-
-  meter
 }
 
 // A board that answers each read with whatever bytes it's been given.

@@ -3,6 +3,8 @@
 import ./drift { Correction }
 import ./frames { AngleFrame, StrainFrame }
 import ./gauge { Calibration }
+import ./strokes { Stroke }
+import ./tracks { Track }
 import ./units { turned }
 import ./zeroing { Reading }
 
@@ -69,6 +71,29 @@ pub spec fn is_unbroken(from: Entry, to: Entry) -> Bool {
 pub spec fn History.notices_losses(self) -> Bool {
   every i in 1..@entries.size {
     @entries[i].reading.follows_loss or is_unbroken(@entries[i - 1], @entries[i])
+  }
+}
+
+// No stroke that's called complete overlaps a missing sample, or over 40 ms without a reading.
+pub spec fn History.has_gaps_marked_in(self, strokes: [Stroke]) -> Bool {
+  every i in 1..@entries.size {
+    from = @entries[i - 1].reading.time
+    to = @entries[i].reading.time
+    if to - from > 40_000 or not is_unbroken(@entries[i - 1], @entries[i]) {
+      every stroke in strokes { tracks.avoids(stroke, from, to) }
+    }
+  }
+}
+
+// The track has a point for each reading, with its torque corrected by what had been learned.
+pub spec fn History.is_tracked_by(self, track: Track) -> Bool {
+  track.samples.size == @entries.size and every i in 0..@entries.size {
+    reading = @entries[i].reading
+    point = track.samples[i].point
+    point.time == reading.time
+      and point.angle == reading.angle
+      and point.torque == reading.raw_torque - @entries[i].learned.offset_at(reading.temperature)
+      and track.samples[i].follows_loss == reading.follows_loss
   }
 }
 
@@ -149,4 +174,11 @@ pub proof fn keeps_learning_at_rest(history: History, entry: Entry, readings: [R
 pub spec fn History.has_readings(self, readings: [Reading]) -> Bool {
   readings.size == @entries.size
     and every i in 0..readings.size { readings[i] == @entries[i].reading }
+}
+
+pub proof fn marks_gaps(history: History, track: Track) {
+  require history.is_tracked_by(track) and history.is_in_order() and history.notices_losses()
+  require if track.is_in_order() { track.marks_gaps() }
+
+  claim track.is_in_order() and history.has_gaps_marked_in(track.strokes)
 }

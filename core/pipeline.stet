@@ -26,6 +26,7 @@ pub type Pipeline {
   claim @history.learns_only_at_rest()
   claim @history.takes_zero_from_rest()
   claim @history.refuses_sudden_loads()
+  claim @history.is_tracked_by(@strokes.track)
   claim @matches_history()
   claim @follows_stamps()
 
@@ -57,6 +58,7 @@ pub fn Pipeline.add_angle(edit self, timing: Timing, frame: AngleFrame) -> Strok
     if (old self).is_in_order_until(time) { @is_in_order_until(time) }
   }
 
+  claim @strokes.track.strokes == (old @strokes.track).with_stroke(result).strokes
   claim @strokes.session.microjoules
     == old @strokes.session.microjoules + (result?.microjoules else 0)
 

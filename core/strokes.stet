@@ -1,5 +1,8 @@
 // Cuts a stream of points into strokes, and keeps the session's total.
+part proofs/gaps
+
 import ./headway { Headway, Mark, headway_angle }
+import ./tracks { Sample, Track }
 import ./units { Angle, Micros, Point, full_turn, turned }
 import ./work
 
@@ -171,6 +174,9 @@ fn Tracker.at(point: Point, phase: Phase) -> Tracker {
 fn Tracker.add(edit self, point: Point, follows_loss: Bool) -> Stroke? {
   proved require @is_sound()
 
+  claim @is_sound() and @open.last == point
+  claim @steps_over_gaps(old self, follows_loss, result)
+
   if not can_join(@open.last, point) {
     stroke = @unreported(:signal_lost)
     self = Tracker.at(point, :unsure)
@@ -299,8 +305,16 @@ fn Tracker.cut(edit self, now: Micros) -> Stroke? {
   stroke
 }
 
-pub type Strokes { tracker: Tracker? = none, pub readonly session: Session = Session {} }
-  claim if @tracker is some(tracker) { tracker.is_sound() }
+pub type Strokes {
+  tracker: Tracker? = none,
+  pub readonly session: Session = Session {},
+  pub readonly track: ProofOnly<Track> = proof_only(Track {}),  // all so far, which isn't stored
+}
+  claim if @tracker is some(tracker) { tracker.is_sound() } else { @track.strokes.size == 0 }
+  claim @latest() == @track.samples.last()?.point
+  claim if @track.is_in_order() {
+    @track.marks_gaps() and if @tracker is some(tracker) { tracker.keeps_gaps_of(@track) }
+  }
 
 pub fn Strokes.new() -> Strokes { Strokes {} }
 
@@ -308,7 +322,7 @@ pub fn Strokes.new() -> Strokes { Strokes {} }
 // samples have gone missing since the previous point.
 pub fn Strokes.add(edit self, point: Point, follows_loss: Bool) -> Stroke? {
   claim @session.microjoules == old @session.microjoules + work_in(result)
-  claim @latest() == point
+  claim @track == (old @track).with_sample(Sample { point, follows_loss }).with_stroke(result)
 
   // While the crank is turning, each step's work is either reported or kept for the next stroke.
   // Nothing else is added, except the wobble that led up to a rock, as it's found to be one.
@@ -327,13 +341,19 @@ pub fn Strokes.add(edit self, point: Point, follows_loss: Bool) -> Stroke? {
     ended.ended_at == @open_since()
   }
 
+  spec sample = Sample { point, follows_loss }
   edit tracker = @tracker else {
     @tracker = Tracker.at(point, :unsure)
+    @track = proof_only(@track.with_sample(sample))
     return none
   }
 
-  stroke = try tracker.add(point, follows_loss)
-  @session.count(stroke)
+  spec before = tracker
+  stroke = tracker.add(point, follows_loss)
+  if stroke is some(ended) { @session.count(ended) }
+
+  proof step_keeps_gaps(@track, before, tracker, sample, stroke)
+  @track = proof_only(@track.with_sample(sample).with_stroke(stroke))
   stroke
 }
 
@@ -344,10 +364,12 @@ pub fn Strokes.finish(edit self, now: Micros) -> (Stroke?, Session) {
   claim work_in(result.0) == (old self).unreported_work() and @unreported_work() == 0
   claim result.1.microjoules == old @session.microjoules + work_in(result.0)
   claim @session == Session {}
+  claim @track == (old @track).with_stroke(result.0)
   claim if result.0?.is_standing_start == true { (old self).is_riding() }
 
   stroke = if edit @tracker is some(tracker) { tracker.cut(now) } else { none }
   if stroke is some(last) { @session.count(last) }
+  @track = proof_only(@track.with_stroke(stroke))
   (stroke, replace(edit @session, Session {}))
 }
 

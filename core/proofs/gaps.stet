@@ -1,0 +1,57 @@
+// Why a stroke with a gap in it is always marked.
+part of strokes
+
+// The strokes so far have all ended by the latest point, and those to come will avoid each gap.
+spec fn Tracker.keeps_gaps_of(self, track: Track) -> Bool {
+  (every stroke in track.strokes { stroke.ended_at <= @open.last.time })
+    and every at in 1..track.samples.size {
+      if track.ends_gap(at) { @avoids(track.time(at - 1), track.time(at)) }
+    }
+}
+
+// No stroke that's still to be reported will be called complete if it overlaps these times.
+spec fn Tracker.avoids(self, from: Int, to: Int) -> Bool {
+  (not @open.is_complete or to <= @open.started_at)
+    and if @set_aside is some(earlier) and earlier.is_complete {
+      to <= earlier.started_at or (earlier.ended_at <= from and not @open.is_complete)
+    }
+}
+
+// A step avoids the gaps that were behind it, and is itself avoided if it's one.
+spec fn Tracker.steps_over_gaps(self, before: Tracker, follows_loss: Bool, ended: Stroke?) -> Bool {
+  opaque
+  from = before.open.last.time
+  to = @open.last.time
+  if from <= to {
+    (ended is none or (ended?.ended_at else 0) <= to)
+      and (if follows_loss or to - from > 40_000 { @has_avoided(from, to, ended) })
+      and every start: Micros {
+        every end: Micros {
+          if end <= from and before.avoids(start, end) { @has_avoided(start, end, ended) }
+        }
+      }
+  }
+}
+
+spec fn Tracker.has_avoided(self, from: Int, to: Int, ended: Stroke?) -> Bool {
+  @avoids(from, to) and if ended is some(stroke) { tracks.avoids(stroke, from, to) }
+}
+
+proof fn step_keeps_gaps(
+  track: Track,
+  before: Tracker,
+  after: Tracker,
+  sample: Sample,
+  ended: Stroke?,
+) {
+  spec later = track.with_sample(sample).with_stroke(ended)
+
+  require track.samples.last()?.point == before.open.last and sample.point == after.open.last
+  require after.steps_over_gaps(before, sample.follows_loss, ended)
+  require if track.is_in_order() { track.marks_gaps() and before.keeps_gaps_of(track) }
+
+  claim if later.is_in_order() { later.marks_gaps() and after.keeps_gaps_of(later) }
+
+  prove every at in 0..track.samples.size { later.time(at) == track.time(at) }
+  prove if later.is_in_order() { track.is_in_order() }
+}
