@@ -4,6 +4,7 @@ import ./board { Board, Chip, Micros, Register }
 import ./core/drift { Correction }
 import ./core/history { marks_gaps }
 import ./core/strokes { Stroke, Strokes }
+import ./core/tracks { Track }
 import ./core/units { Point, turned }
 import ./core/work
 import ./crank { Meter }
@@ -20,12 +21,15 @@ pub fn any_use(
 ) -> (Meter, List<Stroke>) {
   spec meter_after = result.0
   spec history = meter_after.history()
+  spec track = Track { samples: meter_after.track().samples, strokes: result.1 }
   spec learned = history.learned_from(history.entries.size)
 
   claim history.label == label and history.given.zero() is none and history.given.slope == slope
   claim meter_after.zero() == learned.zero() and meter_after.slope() == learned.slope
   claim result.1 == meter_after.track().strokes
   claim meter_after.has_clock_gone_back or history.has_gaps_marked_in(result.1)
+  claim meter_after.has_clock_gone_back
+    or (track.leaves_out_first_wait() and track.leaves_out_pauses())
 
   var meter = Meter(label, slope), reported = List<Stroke>()
   for call in calls {
@@ -43,12 +47,6 @@ pub fn any_use(
 }
 
 pub data Sample { point: Point, follows_loss: Bool }
-
-spec fn is_in_order(samples: [Sample]) -> Bool {
-  every i in 0..samples.size {
-    every j in 0..i { samples[j].point.time < samples[i].point.time }
-  }
-}
 
 // A rider who only holds the bike back is never credited with work.
 pub fn braking_earns_nothing(samples: [Sample]) -> List<Stroke> {
@@ -72,60 +70,6 @@ pub fn braking_earns_nothing(samples: [Sample]) -> List<Stroke> {
 
   if samples.last() is some(last) and strokes.finish(last.point.time).0 is some(stroke) {
     reported.push(stroke)
-  }
-
-  reported
-}
-
-// If the crank is held still up to sample `gun`, under any load and for any time, then no stroke
-// takes in as much as 50 ms of that wait.
-pub fn waiting_is_not_timed(samples: [Sample], gun: Size) -> List<Stroke> {
-  proved require is_in_order(samples) and gun < samples.size
-  proved require every i in 0..=gun { samples[i].point.angle == samples[0].point.angle }
-
-  spec earliest = samples[gun].point.time - 50_000
-
-  claim every stroke in result { stroke.started_at > earliest }
-
-  var strokes = Strokes(), reported = List<Stroke>()
-  for at, sample in samples {
-    invariant strokes.latest() == if at == 0 { none } else { samples[at - 1].point }
-    invariant if 0 < at <= gun { strokes.is_waiting_at(samples[0].point.angle) }
-    invariant if at > gun { strokes.open_since() > earliest }
-    invariant if strokes.set_aside() is some(earlier) { earlier.started_at > earliest }
-    invariant every stroke in reported { stroke.started_at > earliest }
-
-    if strokes.add(sample.point, sample.follows_loss) is some(stroke) { reported.push(stroke) }
-  }
-
-  reported
-}
-
-// Whatever the crank has done short of riding, if it's then held still for 0.15 seconds up to
-// sample `gun`, no standing start takes in the rock before that pause, or as much as 50 ms of the
-// pause.
-pub fn rocking_is_not_timed(edit strokes: Strokes, samples: [Sample], gun: Size) -> List<Stroke> {
-  proved require is_in_order(samples) and gun < samples.size
-  proved require strokes.latest() == samples[0].point and not strokes.is_riding()
-  proved require every i in 0..=gun { samples[i].point.angle == samples[0].point.angle }
-  proved require every i in 1..=gun { samples[i].point.time - samples[i - 1].point.time <= 40_000 }
-  proved require samples[gun].point.time - samples[0].point.time >= 150_000
-
-  spec earliest = samples[gun].point.time - 50_000
-
-  claim every stroke in result { not stroke.is_standing_start or stroke.started_at > earliest }
-
-  var reported = List<Stroke>()
-  for at in 1..samples.size {
-    invariant strokes.latest() == samples[at - 1].point
-    invariant if at <= gun + 1 { strokes.is_paused_since(samples[0].point.time) }
-    invariant if at > gun { strokes.open_since() > earliest }
-    invariant every stroke in reported {
-      not stroke.is_standing_start or stroke.started_at > earliest
-    }
-
-    sample = samples[at]
-    if strokes.add(sample.point, sample.follows_loss) is some(stroke) { reported.push(stroke) }
   }
 
   reported

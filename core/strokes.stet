@@ -1,8 +1,8 @@
 // Cuts a stream of points into strokes, and keeps the session's total.
-part proofs/gaps
+part proofs/steps, proofs/gaps, proofs/waits
 
 import ./headway { Headway, Mark, headway_angle }
-import ./tracks { Sample, Track }
+import ./tracks { Sample, Track, is_at }
 import ./units { Angle, Micros, Point, full_turn, turned }
 import ./work
 
@@ -176,6 +176,9 @@ fn Tracker.add(edit self, point: Point, follows_loss: Bool) -> Stroke? {
 
   claim @is_sound() and @open.last == point
   claim @steps_over_gaps(old self, follows_loss, result)
+  claim @goes_on_noticing(old self)
+  claim @moves_on_from(old self, result)
+  claim @goes_on_waiting(old self, result)
 
   if not can_join(@open.last, point) {
     stroke = @unreported(:signal_lost)
@@ -310,10 +313,15 @@ pub type Strokes {
   pub readonly session: Session = Session {},
   pub readonly track: ProofOnly<Track> = proof_only(Track {}),  // all so far, which isn't stored
 }
-  claim if @tracker is some(tracker) { tracker.is_sound() } else { @track.strokes.size == 0 }
-  claim @latest() == @track.samples.last()?.point
+  claim @track.calls_stops()
   claim if @track.is_in_order() {
-    @track.marks_gaps() and if @tracker is some(tracker) { tracker.keeps_gaps_of(@track) }
+    @track.marks_gaps() and @track.leaves_out_pauses() and @track.leaves_out_first_wait()
+  }
+  claim @latest() == @track.samples.last()?.point
+  claim if @tracker is some(tracker) {
+    tracker.is_sound() and tracker.agrees_with(@track)
+  } else {
+    @track.strokes.size == 0
   }
 
 pub fn Strokes.new() -> Strokes { Strokes {} }
@@ -322,7 +330,9 @@ pub fn Strokes.new() -> Strokes { Strokes {} }
 // samples have gone missing since the previous point.
 pub fn Strokes.add(edit self, point: Point, follows_loss: Bool) -> Stroke? {
   claim @session.microjoules == old @session.microjoules + work_in(result)
-  claim @track == (old @track).with_sample(Sample { point, follows_loss }).with_stroke(result)
+  claim @track
+    == (old @track).with_sample(Sample { point, follows_loss, is_riding: @is_riding() })
+      .with_stroke(result)
 
   // While the crank is turning, each step's work is either reported or kept for the next stroke.
   // Nothing else is added, except the wobble that led up to a rock, as it's found to be one.
@@ -333,6 +343,9 @@ pub fn Strokes.add(edit self, point: Point, follows_loss: Bool) -> Stroke? {
     work_in(result) + @kept_work() == (old self).kept_work() + step + lead_up
   }
 
+  // Only movement begins riding.
+  claim if @is_riding() and not (old self).is_riding() { point.angle != (old self).latest()?.angle }
+
   // Only riding is ever reported as a standing start.
   claim if result?.is_standing_start == true { (old self).is_riding() }
 
@@ -341,10 +354,9 @@ pub fn Strokes.add(edit self, point: Point, follows_loss: Bool) -> Stroke? {
     ended.ended_at == @open_since()
   }
 
-  spec sample = Sample { point, follows_loss }
   edit tracker = @tracker else {
     @tracker = Tracker.at(point, :unsure)
-    @track = proof_only(@track.with_sample(sample))
+    @track = proof_only(@track.with_sample(Sample { point, follows_loss, is_riding: false }))
     return none
   }
 
@@ -352,8 +364,15 @@ pub fn Strokes.add(edit self, point: Point, follows_loss: Bool) -> Stroke? {
   stroke = tracker.add(point, follows_loss)
   if stroke is some(ended) { @session.count(ended) }
 
-  proof step_keeps_gaps(@track, before, tracker, sample, stroke)
-  @track = proof_only(@track.with_sample(sample).with_stroke(stroke))
+  spec step = Step { track: @track, before, after: tracker, follows_loss, ended: stroke }
+  proof {
+    keeps_gaps(step)
+    notices_stillness(step)
+    keeps_pauses(step)
+    keeps_first_wait(step)
+  }
+
+  @track = proof_only(step.later())
   stroke
 }
 
@@ -386,6 +405,8 @@ spec fn Tracker.is_one_movement(self) -> Bool {
 spec fn Tracker.is_sound(self) -> Bool {
   @is_one_movement()
     and @lingering.distance_to(@open.last) <= rest_angle
+    and @lingering.time <= @open.last.time
+    and (@phase != :riding or @headway.heading != :still or not @has_stayed_at(@lingering))
     and @headway.mark.distance_to(@open.last) < headway_angle
     and 0 <= @open.last.time - @headway.mark.time < 50_000
     and (@phase == :riding or @headway.heading != :still or @headway.mark.time <= @open.started_at)
@@ -404,11 +425,11 @@ spec fn work_in(stroke: Stroke?) -> Int {
 
 pub spec fn Strokes.latest(self) -> Point? { @tracker?.open.last }
 
-pub spec fn Strokes.is_turning(self) -> Bool { @tracker is some(tracker) and tracker.is_turning() }
+spec fn Strokes.is_turning(self) -> Bool { @tracker is some(tracker) and tracker.is_turning() }
 
 spec fn Strokes.is_rocking(self) -> Bool { @tracker?.phase == :rocking }
 
-pub spec fn Strokes.is_riding(self) -> Bool { @tracker?.phase == :riding }
+spec fn Strokes.is_riding(self) -> Bool { @tracker?.phase == :riding }
 
 pub spec fn Strokes.set_aside(self) -> Stroke? { @tracker?.set_aside }
 
@@ -426,25 +447,4 @@ spec fn Strokes.unreported_work(self) -> Int {
 
 pub spec fn Strokes.open_work(self) -> Int { @tracker?.open.microjoules else 0 }
 
-pub spec fn Strokes.open_since(self) -> Int { @tracker?.open.started_at else 0 }
-
-pub spec fn Strokes.is_open_complete(self) -> Bool { @tracker?.open.is_complete else true }
-
-// The crank hasn't left this angle, and the candidate stroke is less than 50 ms old.
-pub spec fn Strokes.is_waiting_at(self, angle: Angle) -> Bool {
-  @tracker is some(tracker)
-    and not tracker.is_turning()
-    and tracker.set_aside is none
-    and tracker.open.angle == 0
-    and tracker.headway.heading == :still
-    and tracker.lingering.angle == angle
-    and tracker.headway.mark == Mark { time: tracker.open.started_at, angle }
-    and tracker.open.last.time - tracker.open.started_at < 50_000
-}
-
-// The crank hasn't gone beyond a rock's reach, and has made no headway since this time.
-pub spec fn Strokes.is_paused_since(self, time: Micros) -> Bool {
-  @tracker is some(tracker)
-    and tracker.phase != :riding
-    and (tracker.headway.heading == :still or tracker.headway.mark.time <= time)
-}
+spec fn Strokes.open_since(self) -> Int { @tracker?.open.started_at else 0 }

@@ -1,9 +1,13 @@
 // The points that have been cut into strokes, and the rules that those strokes are proved to keep.
 // None of this is compiled. As in history.stet, the rules have their own numbers.
 import ./strokes { Stroke }
-import ./units { Point }
+import ./units { Angle, Point }
 
-pub spec data Sample { point: Point, follows_loss: Bool }
+pub spec data Sample {
+  point: Point,
+  follows_loss: Bool,
+  is_riding: Bool,  // the meter took the crank to be riding, once it had this point
+}
 
 pub spec data Track { samples: List<Sample> = [], strokes: List<Stroke> = [] }
 
@@ -37,6 +41,61 @@ pub spec fn Track.marks_gaps(self) -> Bool {
   every at in 1..@samples.size {
     if @ends_gap(at) {
       every stroke in @strokes { avoids(stroke, @time(at - 1), @time(at)) }
+    }
+  }
+}
+
+// A still crank's angles are spread by the sensor's noise, over less than three of its steps.
+pub spec fn is_at(spot: Angle, angle: Angle) -> Bool { angle -% spot < 12 }
+
+// The crank was at this spot in every sample from that time up to the last.
+pub spec fn Track.keeps_to(self, spot: Angle, since: Int, last: Int) -> Bool {
+  last < @samples.size and every i in 0..=last {
+    @samples[i].point.time < since or is_at(spot, @samples[i].point.angle)
+  }
+}
+
+pub spec fn Track.is_still_for(self, micros: Int, spot: Angle, last: Int) -> Bool {
+  0 <= last and @keeps_to(spot, @time(last) - micros, last)
+}
+
+// Whatever went before, a crank that has been still for 1.6 seconds isn't taken to be riding.
+pub spec fn Track.calls_stops(self) -> Bool {
+  every at in 0..@samples.size {
+    every spot: Angle {
+      if @is_still_for(1_600_000, spot, at) { not @samples[at].is_riding }
+    }
+  }
+}
+
+// The crank has been still for 0.15 seconds, and that isn't just a halt while riding.
+pub spec fn Track.ends_pause(self, gun: Int, spot: Angle) -> Bool {
+  @is_still_for(150_000, spot, gun) and not @samples[gun].is_riding
+}
+
+// A standing start that follows a pause has less than 50 ms of it, and nothing from before it.
+pub spec fn Track.leaves_out_pauses(self) -> Bool {
+  every gun in 0..@samples.size {
+    every spot: Angle {
+      if @ends_pause(gun, spot) {
+        every stroke in @strokes {
+          if stroke.is_standing_start and stroke.ended_at > @time(gun) {
+            stroke.started_at > @time(gun) - 50_000
+          }
+        }
+      }
+    }
+  }
+}
+
+// If the crank is still from the first sample on, less than 50 ms of that is in a stroke of any
+// kind.
+pub spec fn Track.leaves_out_first_wait(self) -> Bool {
+  every gun in 0..@samples.size {
+    every spot: Angle {
+      if @keeps_to(spot, 0, gun) {
+        every stroke in @strokes { stroke.started_at > @time(gun) - 50_000 }
+      }
     }
   }
 }

@@ -37,21 +37,15 @@ spec fn Tracker.has_avoided(self, from: Int, to: Int, ended: Stroke?) -> Bool {
   @avoids(from, to) and if ended is some(stroke) { tracks.avoids(stroke, from, to) }
 }
 
-proof fn step_keeps_gaps(
-  track: Track,
-  before: Tracker,
-  after: Tracker,
-  sample: Sample,
-  ended: Stroke?,
-) {
-  spec later = track.with_sample(sample).with_stroke(ended)
+proof fn keeps_gaps(step: Step) {
+  spec track = step.track
+  spec later = step.later()
 
-  require track.samples.last()?.point == before.open.last and sample.point == after.open.last
-  require after.steps_over_gaps(before, sample.follows_loss, ended)
-  require if track.is_in_order() { track.marks_gaps() and before.keeps_gaps_of(track) }
+  require step.continues_track()
+  require step.after.steps_over_gaps(step.before, step.follows_loss, step.ended)
+  require if track.is_in_order() { track.marks_gaps() and step.before.keeps_gaps_of(track) }
 
-  claim if later.is_in_order() { later.marks_gaps() and after.keeps_gaps_of(later) }
+  claim if later.is_in_order() { later.marks_gaps() and step.after.keeps_gaps_of(later) }
 
-  prove every at in 0..track.samples.size { later.time(at) == track.time(at) }
-  prove if later.is_in_order() { track.is_in_order() }
+  keeps_past(step)
 }

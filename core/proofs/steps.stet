@@ -1,0 +1,41 @@
+// Each rule of a Track is proved in the same way, by a file beside this one. That says what has to
+// be true of the tracker for the rule to go on holding, what one call of `Tracker.add` does to
+// that, and then why such a step keeps both.
+part of strokes
+
+// One call of `Tracker.add`, and the track that led up to it.
+spec data Step { track: Track, before: Tracker, after: Tracker, follows_loss: Bool, ended: Stroke? }
+
+// The track after the step.
+spec fn Step.later(self) -> Track {
+  @track.with_sample(@after.sample(@follows_loss)).with_stroke(@ended)
+}
+
+spec fn Step.continues_track(self) -> Bool { @track.samples.last()?.point == @before.open.last }
+
+spec fn Tracker.sample(self, follows_loss: Bool) -> Sample {
+  Sample { point: @open.last, follows_loss, is_riding: @phase == :riding }
+}
+
+spec fn Tracker.agrees_with(self, track: Track) -> Bool {
+  @notices_stillness_in(track)
+    and if track.is_in_order() {
+      @keeps_gaps_of(track) and @keeps_pauses_of(track) and @keeps_first_wait_of(track)
+    }
+}
+
+// A step changes nothing that the track already had.
+proof fn keeps_past(step: Step) {
+  spec track = step.track
+  spec later = step.later()
+
+  claim every at in 0..track.samples.size { later.time(at) == track.time(at) }
+  claim if later.is_in_order() { track.is_in_order() }
+  claim every at in 0..track.samples.size {
+    every spot: Angle {
+      every since: Int {
+        later.keeps_to(spot, since, at) == track.keeps_to(spot, since, at)
+      }
+    }
+  }
+}
