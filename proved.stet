@@ -21,12 +21,13 @@ pub fn any_use(
 ) -> (Meter, List<Stroke>) {
   spec meter_after = result.0
   spec history = meter_after.history()
-  spec track = Track { samples: meter_after.track().samples, strokes: result.1 }
+  spec track = Track { ..meter_after.track(), strokes: result.1 }
   spec learned = history.learned_from(history.entries.size)
 
   claim history.label == label and history.given.zero() is none and history.given.slope == slope
   claim meter_after.zero() == learned.zero() and meter_after.slope() == learned.slope
   claim result.1 == meter_after.track().strokes
+  claim track.reports_turns()
   claim meter_after.has_clock_gone_back or history.has_gaps_marked_in(result.1)
   claim meter_after.has_clock_gone_back
     or (track.leaves_out_first_wait() and track.leaves_out_pauses())

@@ -1,8 +1,8 @@
 // Cuts a stream of points into strokes, and keeps the session's total.
-part proofs/steps, proofs/gaps, proofs/waits
+part proofs/steps, proofs/gaps, proofs/waits, proofs/pedaling
 
 import ./headway { Headway, Mark, headway_angle }
-import ./tracks { Sample, Track, is_at }
+import ./tracks { Track, is_at }
 import ./units { Angle, Micros, Point, full_turn, turned }
 import ./work
 
@@ -179,6 +179,7 @@ fn Tracker.add(edit self, point: Point, follows_loss: Bool) -> Stroke? {
   claim @goes_on_noticing(old self)
   claim @moves_on_from(old self, result)
   claim @goes_on_waiting(old self, result)
+  claim @goes_on_pedaling(old self, result)
 
   if not can_join(@open.last, point) {
     stroke = @unreported(:signal_lost)
@@ -313,7 +314,7 @@ pub type Strokes {
   pub readonly session: Session = Session {},
   pub readonly track: ProofOnly<Track> = proof_only(Track {}),  // all so far, which isn't stored
 }
-  claim @track.calls_stops()
+  claim @track.calls_stops() and @track.reports_turns()
   claim if @track.is_in_order() {
     @track.marks_gaps() and @track.leaves_out_pauses() and @track.leaves_out_first_wait()
   }
@@ -330,9 +331,7 @@ pub fn Strokes.new() -> Strokes { Strokes {} }
 // samples have gone missing since the previous point.
 pub fn Strokes.add(edit self, point: Point, follows_loss: Bool) -> Stroke? {
   claim @session.microjoules == old @session.microjoules + work_in(result)
-  claim @track
-    == (old @track).with_sample(Sample { point, follows_loss, is_riding: @is_riding() })
-      .with_stroke(result)
+  claim @track == (old @track).with_point(point, follows_loss, @is_riding()).with_stroke(result)
 
   // While the crank is turning, each step's work is either reported or kept for the next stroke.
   // Nothing else is added, except the wobble that led up to a rock, as it's found to be one.
@@ -356,7 +355,7 @@ pub fn Strokes.add(edit self, point: Point, follows_loss: Bool) -> Stroke? {
 
   edit tracker = @tracker else {
     @tracker = Tracker.at(point, :unsure)
-    @track = proof_only(@track.with_sample(Sample { point, follows_loss, is_riding: false }))
+    @track = proof_only(@track.with_point(point, follows_loss, is_riding: false))
     return none
   }
 
@@ -370,6 +369,7 @@ pub fn Strokes.add(edit self, point: Point, follows_loss: Bool) -> Stroke? {
     notices_stillness(step)
     keeps_pauses(step)
     keeps_first_wait(step)
+    counts_turns(step)
   }
 
   @track = proof_only(step.later())
@@ -383,12 +383,12 @@ pub fn Strokes.finish(edit self, now: Micros) -> (Stroke?, Session) {
   claim work_in(result.0) == (old self).unreported_work() and @unreported_work() == 0
   claim result.1.microjoules == old @session.microjoules + work_in(result.0)
   claim @session == Session {}
-  claim @track == (old @track).with_stroke(result.0)
+  claim @track == (old @track).with_finish(result.0)
   claim if result.0?.is_standing_start == true { (old self).is_riding() }
 
   stroke = if edit @tracker is some(tracker) { tracker.cut(now) } else { none }
   if stroke is some(last) { @session.count(last) }
-  @track = proof_only(@track.with_stroke(stroke))
+  @track = proof_only(@track.with_finish(stroke))
   (stroke, replace(edit @session, Session {}))
 }
 

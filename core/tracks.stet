@@ -1,22 +1,39 @@
 // The points that have been cut into strokes, and the rules that those strokes are proved to keep.
 // None of this is compiled. As in history.stet, the rules have their own numbers.
 import ./strokes { Stroke }
-import ./units { Angle, Point }
+import ./units { Angle, Point, turned }
 
 pub spec data Sample {
   point: Point,
   follows_loss: Bool,
-  is_riding: Bool,  // the meter took the crank to be riding, once it had this point
+  is_riding: Bool,     // the meter took the crank to be riding, once it had this point
+  travel: Int,         // how far the crank had turned since the first sample
+  earlier_turns: Int,  // how many had been reported before this point
 }
 
-pub spec data Track { samples: List<Sample> = [], strokes: List<Stroke> = [] }
+pub spec data Track {
+  samples: List<Sample> = [],
+  strokes: List<Stroke> = [],
+  session_start: Int = 0,  // how many samples there were when the last session ended
+}
 
-pub spec fn Track.with_sample(self, sample: Sample) -> Track {
+pub spec fn Track.with_point(self, point: Point, follows_loss: Bool, is_riding: Bool) -> Track {
+  travel = if @samples.last() is some(last) {
+    last.travel + turned(last.point.angle, point.angle)
+  } else {
+    0
+  }
+
+  sample = Sample { point, follows_loss, is_riding, travel, earlier_turns: @turns() }
   Track { ..self, samples: @samples + [sample] }
 }
 
 pub spec fn Track.with_stroke(self, stroke: Stroke?) -> Track {
   if stroke is some(ended) { Track { ..self, strokes: @strokes + [ended] } } else { self }
+}
+
+pub spec fn Track.with_finish(self, stroke: Stroke?) -> Track {
+  Track { ..@with_stroke(stroke), session_start: @samples.size }
 }
 
 pub spec fn Track.time(self, at: Int) -> Int { @samples.get(at)?.point.time else 0 }
@@ -96,6 +113,49 @@ pub spec fn Track.leaves_out_first_wait(self) -> Bool {
       if @keeps_to(spot, 0, gun) {
         every stroke in @strokes { stroke.started_at > @time(gun) - 50_000 }
       }
+    }
+  }
+}
+
+// The step takes at most 40 ms, and is no faster than 600 rpm.
+pub spec fn is_joined(from: Point, to: Point) -> Bool {
+  micros = to.time - from.time
+  0 < micros <= 40_000 and turned(from.angle, to.angle).abs() * 100_000 <= micros * 65_536
+}
+
+// The crank also gains three of the sensor's steps. At 200 readings a second, that's 2.2 rpm.
+pub spec fn is_pedaled(from: Point, to: Point) -> Bool {
+  is_joined(from, to) and turned(from.angle, to.angle) >= 12
+}
+
+pub spec fn Track.is_pedaled_at(self, at: Int) -> Bool {
+  0 < at < @samples.size and is_pedaled(@samples[at - 1].point, @samples[at].point)
+}
+
+// The crank has been pedaled to this sample and each one since, all in the present session.
+pub spec fn Track.is_pedaled_from(self, first: Int) -> Bool {
+  @session_start <= first and every at in first..@samples.size { @is_pedaled_at(at) }
+}
+
+pub spec fn is_forward_turn(stroke: Stroke) -> Bool {
+  stroke.ending == :full_turn and stroke.angle == 65_536
+}
+
+pub spec fn Track.turns(self) -> Int { @strokes.count(stroke => is_forward_turn(stroke)) }
+
+pub spec fn Track.turns_from(self, first: Int) -> Int {
+  @turns() - (@samples.get(first)?.earlier_turns else 0)
+}
+
+pub spec fn Track.travel_from(self, first: Int) -> Int {
+  (@samples.last()?.travel else 0) - (@samples.get(first - 1)?.travel else 0)
+}
+
+// Whatever went before, pedaling has a stroke for each whole turn, give or take one in all.
+pub spec fn Track.reports_turns(self) -> Bool {
+  every first in 1..@samples.size {
+    if @is_pedaled_from(first) {
+      (@turns_from(first) - @travel_from(first) / 65_536).abs() <= 1
     }
   }
 }

@@ -8,17 +8,15 @@ spec data Step { track: Track, before: Tracker, after: Tracker, follows_loss: Bo
 
 // The track after the step.
 spec fn Step.later(self) -> Track {
-  @track.with_sample(@after.sample(@follows_loss)).with_stroke(@ended)
+  @track.with_point(@after.open.last, @follows_loss, @after.phase == :riding).with_stroke(@ended)
 }
 
 spec fn Step.continues_track(self) -> Bool { @track.samples.last()?.point == @before.open.last }
 
-spec fn Tracker.sample(self, follows_loss: Bool) -> Sample {
-  Sample { point: @open.last, follows_loss, is_riding: @phase == :riding }
-}
-
 spec fn Tracker.agrees_with(self, track: Track) -> Bool {
   @notices_stillness_in(track)
+    and @feels_pedaling_in(track)
+    and @counts_turns_of(track)
     and if track.is_in_order() {
       @keeps_gaps_of(track) and @keeps_pauses_of(track) and @keeps_first_wait_of(track)
     }
