@@ -31,6 +31,7 @@ pub fn any_use(
   claim meter_after.has_clock_gone_back or history.has_gaps_marked_in(result.1)
   claim meter_after.has_clock_gone_back
     or (track.leaves_out_first_wait() and track.leaves_out_pauses())
+  claim meter_after.has_clock_gone_back or (track.reports_starts() and track.never_starts_late())
 
   var meter = Meter(label, slope), reported = List<Stroke>()
   for call in calls {

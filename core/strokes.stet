@@ -1,5 +1,5 @@
 // Cuts a stream of points into strokes, and keeps the session's total.
-part proofs/steps, proofs/gaps, proofs/waits, proofs/pedaling
+part proofs/steps, proofs/gaps, proofs/waits, proofs/pedaling, proofs/starts
 
 import ./headway { Headway, Mark, headway_angle }
 import ./tracks { Track, is_at }
@@ -180,6 +180,7 @@ fn Tracker.add(edit self, point: Point, follows_loss: Bool) -> Stroke? {
   claim @moves_on_from(old self, result)
   claim @goes_on_waiting(old self, result)
   claim @goes_on_pedaling(old self, result)
+  claim @goes_on_starting(old self, result)
 
   if not can_join(@open.last, point) {
     stroke = @unreported(:signal_lost)
@@ -316,7 +317,11 @@ pub type Strokes {
 }
   claim @track.calls_stops() and @track.reports_turns()
   claim if @track.is_in_order() {
-    @track.marks_gaps() and @track.leaves_out_pauses() and @track.leaves_out_first_wait()
+    @track.marks_gaps()
+      and @track.leaves_out_pauses()
+      and @track.leaves_out_first_wait()
+      and @track.reports_starts()
+      and @track.never_starts_late()
   }
   claim @latest() == @track.samples.last()?.point
   claim if @tracker is some(tracker) {
@@ -370,6 +375,11 @@ pub fn Strokes.add(edit self, point: Point, follows_loss: Bool) -> Stroke? {
     keeps_pauses(step)
     keeps_first_wait(step)
     counts_turns(step)
+    if step.later().is_in_order() {
+      keeps_past(step)
+      reports_starts(step)
+      starts_early(step)
+    }
   }
 
   @track = proof_only(step.later())
@@ -406,6 +416,7 @@ spec fn Tracker.is_sound(self) -> Bool {
   @is_one_movement()
     and @lingering.distance_to(@open.last) <= rest_angle
     and @lingering.time <= @open.last.time
+    and (@phase is :unsure | :riding or @headway.heading != :still or @open.is_standing_start)
     and (@phase != :riding or @headway.heading != :still or not @has_stayed_at(@lingering))
     and @headway.mark.distance_to(@open.last) < headway_angle
     and 0 <= @open.last.time - @headway.mark.time < 50_000

@@ -6,9 +6,10 @@ import ./units { Angle, Point, turned }
 pub spec data Sample {
   point: Point,
   follows_loss: Bool,
-  is_riding: Bool,     // the meter took the crank to be riding, once it had this point
-  travel: Int,         // how far the crank had turned since the first sample
-  earlier_turns: Int,  // how many had been reported before this point
+  is_riding: Bool,      // the meter took the crank to be riding, once it had this point
+  travel: Int,          // how far the crank had turned since the first sample
+  earlier_turns: Int,   // how many had been reported before this point
+  earlier_starts: Int,  // and how many standing starts
 }
 
 pub spec data Track {
@@ -24,7 +25,15 @@ pub spec fn Track.with_point(self, point: Point, follows_loss: Bool, is_riding: 
     0
   }
 
-  sample = Sample { point, follows_loss, is_riding, travel, earlier_turns: @turns() }
+  sample = Sample {
+    point,
+    follows_loss,
+    is_riding,
+    travel,
+    earlier_turns: @turns(),
+    earlier_starts: @starts(),
+  }
+
   Track { ..self, samples: @samples + [sample] }
 }
 
@@ -156,6 +165,57 @@ pub spec fn Track.reports_turns(self) -> Bool {
   every first in 1..@samples.size {
     if @is_pedaled_from(first) {
       (@turns_from(first) - @travel_from(first) / 65_536).abs() <= 1
+    }
+  }
+}
+
+pub spec fn Track.starts(self) -> Int { @strokes.count(stroke => stroke.is_standing_start) }
+
+pub spec fn Track.starts_from(self, first: Int) -> Int {
+  @starts() - (@samples.get(first)?.earlier_starts else 0)
+}
+
+pub spec fn Track.has_signal_since(self, since: Int) -> Bool {
+  every at in 0..@samples.size {
+    @samples[at].point.time < since
+      or (at > 0 and is_joined(@samples[at - 1].point, @samples[at].point))
+  }
+}
+
+// The crank was still for 1.6 seconds before this sample. The signal has been kept from then on,
+// and this sample is in the present session.
+pub spec fn Track.follows_rest(self, first: Int, spot: Angle) -> Bool {
+  @is_still_for(1_600_000, spot, first - 1)
+    and @has_signal_since(@time(first - 1) - 1_600_000)
+    and @session_start <= first
+}
+
+// However it rocks after a rest, a standing start is reported no later than the first whole turn.
+pub spec fn Track.reports_starts(self) -> Bool {
+  every first in 1..@samples.size {
+    every spot: Angle {
+      if @follows_rest(first, spot) and @turns_from(first) > 0 { @starts_from(first) > 0 }
+    }
+  }
+}
+
+// The crank was pedaled for the two steps up to this sample, and for the next.
+pub spec fn Track.is_under_way_at(self, at: Int) -> Bool {
+  @is_pedaled_at(at - 1) and @is_pedaled_at(at) and @is_pedaled_at(at + 1)
+}
+
+// Whether a moment is in the step that begins at this sample.
+pub spec fn Track.is_during(self, moment: Int, at: Int) -> Bool {
+  @time(at) <= moment < @time(at + 1)
+}
+
+// No standing start is timed from partway through the pedaling.
+pub spec fn Track.never_starts_late(self) -> Bool {
+  every at in 0..@samples.size {
+    if @is_under_way_at(at) {
+      every stroke in @strokes {
+        not (stroke.is_standing_start and @is_during(stroke.started_at, at))
+      }
     }
   }
 }

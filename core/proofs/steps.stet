@@ -18,7 +18,11 @@ spec fn Tracker.agrees_with(self, track: Track) -> Bool {
     and @feels_pedaling_in(track)
     and @counts_turns_of(track)
     and if track.is_in_order() {
-      @keeps_gaps_of(track) and @keeps_pauses_of(track) and @keeps_first_wait_of(track)
+      @keeps_gaps_of(track)
+        and @keeps_pauses_of(track)
+        and @keeps_first_wait_of(track)
+        and @owes_starts_of(track)
+        and @has_early_start_in(track)
     }
 }
 
@@ -27,7 +31,10 @@ proof fn keeps_past(step: Step) {
   spec track = step.track
   spec later = step.later()
 
-  claim every at in 0..track.samples.size { later.time(at) == track.time(at) }
+  claim every at in 0..track.samples.size {
+    later.time(at) == track.time(at) and later.is_pedaled_at(at) == track.is_pedaled_at(at)
+  }
+
   claim if later.is_in_order() { track.is_in_order() }
   claim every at in 0..track.samples.size {
     every spot: Angle {
