@@ -90,6 +90,8 @@ pub type Meter {
 
 // Pass the `slope` that an earlier meter learned on this crank, to start with its correction.
 pub fn Meter.new(calibration: Calibration, slope: Slope = 0) -> Meter {
+  claim result.session() == Session {}
+
   Meter { pipeline: Pipeline(calibration, slope) }
 }
 

@@ -3,10 +3,8 @@
 import ./board { Board, Chip, Micros, Register }
 import ./core/drift { Correction }
 import ./core/history { marks_gaps }
-import ./core/strokes { Stroke, Strokes }
+import ./core/strokes { Stroke }
 import ./core/tracks { Track }
-import ./core/units { Point, turned }
-import ./core/work
 import ./crank { Meter }
 
 pub type Call = poll | finish
@@ -27,7 +25,7 @@ pub fn any_use(
   claim history.label == label and history.given.zero() is none and history.given.slope == slope
   claim meter_after.zero() == learned.zero() and meter_after.slope() == learned.slope
   claim result.1 == meter_after.track().strokes
-  claim track.reports_turns()
+  claim track.reports_turns() and track.earns_nothing_by_braking()
   claim meter_after.has_clock_gone_back or history.has_gaps_marked_in(result.1)
   claim meter_after.has_clock_gone_back
     or (track.leaves_out_first_wait() and track.leaves_out_pauses())
@@ -48,46 +46,17 @@ pub fn any_use(
   (meter, reported)
 }
 
-pub data Sample { point: Point, follows_loss: Bool }
+// Whatever the meter has done before, whatever the chips send and whichever polls fail, a session's
+// total grows by exactly the strokes that are handed over. The next session's starts from nothing.
+pub fn strokes_add_up(edit meter: Meter, polls: Size) -> (List<Stroke>, crank.Session) {
+  claim (old meter).session().microjoules + result.0.sum(stroke => stroke.microjoules)
+    == result.1.microjoules
+  claim meter.session() == crank.Session {}
 
-// A rider who only holds the bike back is never credited with work.
-pub fn braking_earns_nothing(samples: [Sample]) -> List<Stroke> {
-  proved require every sample in samples { sample.point.torque <= 0 }
-  proved require every i in 1..samples.size {
-    turned(samples[i - 1].point.angle, samples[i].point.angle) >= 0
-  }
-
-  claim every stroke in result { stroke.microjoules <= 0 }
-
-  var strokes = Strokes(), reported = List<Stroke>()
-  for at, sample in samples {
-    invariant strokes.latest() == if at == 0 { none } else { samples[at - 1].point }
-    invariant strokes.open_work() <= 0 and every stroke in reported { stroke.microjoules <= 0 }
-    invariant if strokes.set_aside() is some(earlier) { earlier.microjoules <= 0 }
-
-    prove if strokes.latest() is some(last) { work.between(last, sample.point) <= 0 }
-
-    if strokes.add(sample.point, sample.follows_loss) is some(stroke) { reported.push(stroke) }
-  }
-
-  if samples.last() is some(last) and strokes.finish(last.point.time).0 is some(stroke) {
-    reported.push(stroke)
-  }
-
-  reported
-}
-
-// Whatever the chips send, and whichever polls fail, the strokes that a new meter hands out add up
-// to the total that it finishes with.
-pub fn strokes_add_up(
-  calibration: crank.Calibration,
-  polls: Size,
-) -> (List<Stroke>, crank.Session) {
-  claim result.0.sum(stroke => stroke.microjoules) == result.1.microjoules
-
-  var meter = Meter(calibration), reported = List<Stroke>()
+  spec earlier = meter.session().microjoules
+  var reported = List<Stroke>()
   for _ in 0..polls {
-    invariant reported.sum(stroke => stroke.microjoules) == meter.session().microjoules
+    invariant earlier + reported.sum(stroke => stroke.microjoules) == meter.session().microjoules
 
     meter.poll(stroke => reported.push(stroke)) catch _ {}
   }

@@ -1,5 +1,5 @@
 // Cuts a stream of points into strokes, and keeps the session's total.
-part proofs/steps, proofs/gaps, proofs/waits, proofs/pedaling, proofs/starts
+part proofs/steps, proofs/gaps, proofs/waits, proofs/pedaling, proofs/starts, proofs/braking
 
 import ./headway { Headway, Mark, headway_angle }
 import ./tracks { Track, is_at }
@@ -181,6 +181,7 @@ fn Tracker.add(edit self, point: Point, follows_loss: Bool) -> Stroke? {
   claim @goes_on_waiting(old self, result)
   claim @goes_on_pedaling(old self, result)
   claim @goes_on_starting(old self, result)
+  claim @goes_on_braking(old self, result)
 
   if not can_join(@open.last, point) {
     stroke = @unreported(:signal_lost)
@@ -315,14 +316,14 @@ pub type Strokes {
   pub readonly session: Session = Session {},
   pub readonly track: ProofOnly<Track> = proof_only(Track {}),  // all so far, which isn't stored
 }
-  claim @track.calls_stops() and @track.reports_turns()
-  claim if @track.is_in_order() {
-    @track.marks_gaps()
-      and @track.leaves_out_pauses()
-      and @track.leaves_out_first_wait()
-      and @track.reports_starts()
-      and @track.never_starts_late()
-  }
+  claim @track.calls_stops()
+  claim @track.reports_turns()
+  claim @track.earns_nothing_by_braking()
+  claim if @track.is_in_order() { @track.marks_gaps() }
+  claim if @track.is_in_order() { @track.leaves_out_first_wait() }
+  claim if @track.is_in_order() { @track.leaves_out_pauses() }
+  claim if @track.is_in_order() { @track.reports_starts() }
+  claim if @track.is_in_order() { @track.never_starts_late() }
   claim @latest() == @track.samples.last()?.point
   claim if @tracker is some(tracker) {
     tracker.is_sound() and tracker.agrees_with(@track)
@@ -375,6 +376,7 @@ pub fn Strokes.add(edit self, point: Point, follows_loss: Bool) -> Stroke? {
     keeps_pauses(step)
     keeps_first_wait(step)
     counts_turns(step)
+    keeps_braking(step)
     if step.later().is_in_order() {
       keeps_past(step)
       reports_starts(step)
@@ -398,11 +400,14 @@ pub fn Strokes.finish(edit self, now: Micros) -> (Stroke?, Session) {
 
   stroke = if edit @tracker is some(tracker) { tracker.cut(now) } else { none }
   if stroke is some(last) { @session.count(last) }
+
+  // This makes the proof much quicker.
+  proof keeps_samples(@track, stroke)
   @track = proof_only(@track.with_finish(stroke))
   (stroke, replace(edit @session, Session {}))
 }
 
-// The claims here and in proved.stet are written in these terms, which are never compiled.
+// The claims here are written in these terms, which are never compiled.
 
 // What's been set aside leads up to the open stroke, and the two are less than a turn.
 spec fn Tracker.is_one_movement(self) -> Bool {
@@ -434,7 +439,7 @@ spec fn work_in(stroke: Stroke?) -> Int {
   if stroke is some(found) { found.microjoules } else { 0 }
 }
 
-pub spec fn Strokes.latest(self) -> Point? { @tracker?.open.last }
+spec fn Strokes.latest(self) -> Point? { @tracker?.open.last }
 
 spec fn Strokes.is_turning(self) -> Bool { @tracker is some(tracker) and tracker.is_turning() }
 
@@ -442,7 +447,7 @@ spec fn Strokes.is_rocking(self) -> Bool { @tracker?.phase == :rocking }
 
 spec fn Strokes.is_riding(self) -> Bool { @tracker?.phase == :riding }
 
-pub spec fn Strokes.set_aside(self) -> Stroke? { @tracker?.set_aside }
+spec fn Strokes.set_aside(self) -> Stroke? { @tracker?.set_aside }
 
 spec fn Strokes.wobble_work(self) -> Int {
   if @is_rocking() { 0 } else { work_in(@set_aside()) }
@@ -456,6 +461,6 @@ spec fn Strokes.unreported_work(self) -> Int {
   if @is_turning() { @kept_work() + @wobble_work() } else { 0 }
 }
 
-pub spec fn Strokes.open_work(self) -> Int { @tracker?.open.microjoules else 0 }
+spec fn Strokes.open_work(self) -> Int { @tracker?.open.microjoules else 0 }
 
 spec fn Strokes.open_since(self) -> Int { @tracker?.open.started_at else 0 }

@@ -219,3 +219,19 @@ pub spec fn Track.never_starts_late(self) -> Bool {
     }
   }
 }
+
+// The crank doesn't go backward in this step, and the torque is never forward.
+pub spec fn is_braked(from: Point, to: Point) -> Bool {
+  from.torque <= 0 and to.torque <= 0 and turned(from.angle, to.angle) >= 0
+}
+
+pub spec fn Track.is_all_braking(self) -> Bool {
+  every at in 1..@samples.size { is_braked(@samples[at - 1].point, @samples[at].point) }
+}
+
+// A rider who only holds the bike back is never credited with work.
+pub spec fn Track.earns_nothing_by_braking(self) -> Bool {
+  if @is_all_braking() {
+    every stroke in @strokes { stroke.microjoules <= 0 }
+  }
+}

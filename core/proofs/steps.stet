@@ -17,6 +17,7 @@ spec fn Tracker.agrees_with(self, track: Track) -> Bool {
   @notices_stillness_in(track)
     and @feels_pedaling_in(track)
     and @counts_turns_of(track)
+    and (not track.is_all_braking() or @has_earned_nothing())
     and if track.is_in_order() {
       @keeps_gaps_of(track)
         and @keeps_pauses_of(track)
@@ -42,5 +43,19 @@ proof fn keeps_past(step: Step) {
         later.keeps_to(spot, since, at) == track.keeps_to(spot, since, at)
       }
     }
+  }
+}
+
+// Ending a session changes no sample.
+proof fn keeps_samples(track: Track, ended: Stroke?) {
+  spec later = track.with_finish(ended)
+
+  claim later.is_in_order() == track.is_in_order()
+  claim every at: Int {
+    later.time(at) == track.time(at) and later.is_pedaled_at(at) == track.is_pedaled_at(at)
+  }
+
+  claim every gun in 0..track.samples.size {
+    every spot: Angle { later.ends_pause(gun, spot) == track.ends_pause(gun, spot) }
   }
 }
