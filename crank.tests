@@ -146,6 +146,33 @@ test "a host that reads its clock up to half a millisecond late loses no samples
   }
 }
 
+// In microseconds. Smaller jumps look like a host that's late to read its clock.
+type Jump = Int where 10_000 <= it <= 20_000_000
+
+test "a host clock that jumps either way is reported, and spoils only the strokes beside it" (
+  jump: Jump,
+  is_backward: Bool,
+) {
+  var rig = Rig { crank: Crank() }
+  for poll in 0..=50 {
+    delay = if (poll < 15) == is_backward { jump } else { 0 }
+    with Board = edit rig.crank {
+      with Board = (LateClock { delay }) {
+        rig.meter.poll(stroke => rig.strokes.push(stroke)) catch fault { rig.faults.push(fault) }
+      }
+    }
+
+    rig.crank.run(50_000, sprint)
+  }
+
+  expect rig.faults == [:out_of_step(:strain)]
+  expect rig.strokes.size >= 4 and not rig.strokes[1].is_complete
+  expect is_sprint_power(rig.strokes[0]) and rig.strokes[0].is_complete
+  expect rig.strokes[3..].all(stroke => stroke.is_complete and is_sprint_power(stroke))
+  expect rig.strokes.all(stroke => not stroke.is_complete or is_sprint_power(stroke))
+  expect rig.finish().microjoules == rig.strokes.sum(stroke => stroke.microjoules)
+}
+
 test "samples from before the first poll are cleared without a fault" {
   var rig = Rig { crank: Crank() }
   rig.crank.run(5_000_000, sprint)

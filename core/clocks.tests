@@ -49,3 +49,9 @@ test "a reset timer, a stuck one, a long sleep or a host clock that goes back co
   expect clock.advance(:strain, now, u32(timer)) is none
   expect clock.advance(:strain, now + 100_000, u32(timer + 5120)) is not none
 }
+
+test "polls may be 10 seconds apart, and no more" {
+  var clock = ChipClock(0, 0)
+  late = each(0, 1)
+  expect (clock.advance(:strain, 10_000_000 + late, 512_000) is none) == (late == 1)
+}

@@ -57,3 +57,26 @@ test "a host clock that has gone back doesn't shut out new zeros" {
   correction.learn(rest(1, 1100, 20))
   expect correction.zero() == rest(1, 1100, 20)
 }
+
+test "the zero may move by 0.1 N·m for each degree, whether the crank warms or cools" {
+  degrees = each(17, 23)
+  (rise, is_taken) = each((800, true), (-800, true), (801, false), (-801, false))
+  var correction = Correction(0)
+  correction.learn(rest(0, 0, 20))
+  correction.learn(rest(0, i32(rise), degrees))
+  expect (correction.zero()?.raw_torque == i32(rise)) == is_taken
+}
+
+test "a crank that only cools gives the slope too" {
+  var correction = Correction(0)
+  correction.learn(rest(0, 1000, 25))
+  correction.learn(rest(5, 300, 15))
+  expect correction.slope == 70_000
+}
+
+test "of two rests at the coldest or the warmest temperature, the later gives the slope" {
+  (again, slope) = each((rest(20, 100, 10), 40_000), (rest(20, 600, 20), 60_000))
+  var correction = Correction(0)
+  for zero in [rest(0, 0, 10), rest(10, 500, 20), again] { correction.learn(zero) }
+  expect correction.slope == slope
+}

@@ -33,6 +33,22 @@ test "nor is an angle guessed between samples that are out of order, at one mome
   expect pairing.add_angle(at(after + 4000), 800)?.follows_loss == true
 }
 
+test "a strain sample at the very moment of an angle sample gets that angle" {
+  (strain, expected) = each((4000, 100), (14_000, 500))
+  var pairing = Pairing()
+  _ = pairing.add_angle(at(4000), 100)
+  pairing.add_strain(at(strain), some_strain)
+  expect pairing.add_angle(at(14_000), 500)?.angle == u16(expected)
+}
+
+test "a lost angle sample marks the next reading, even if no strain sample was beside it" {
+  var pairing = Pairing()
+  _ = pairing.add_angle(at(0), 0)
+  _ = pairing.add_angle(at(8000, follows_loss: true), 800)
+  pairing.add_strain(at(9000), some_strain)
+  expect pairing.add_angle(at(12_000), 1200)?.follows_loss == true
+}
+
 type Millisecond = Int where 1 <= it <= 100
 
 fn is_among(ms: Int, lost: [Millisecond]) -> Bool { lost.any(each_lost => each_lost == ms) }

@@ -141,6 +141,26 @@ test "a jump in angle that no rider could make does no work" {
   expect ride.finish() == Session { microjoules: 62_831_808, strokes: 1, incomplete_strokes: 1 }
 }
 
+test "a step is work up to 600 rpm and no faster, in either direction" {
+  (step, is_joined) = each((3276, true), (-3276, true), (3277, false), (-3277, false))
+  var ride = Ride(torque: 20_000)
+  ride.pedal(64, 512, 20_000)
+  ride.pedal(1, step, 20_000)
+  _ = ride.finish()
+  expect ride.reported.map(stroke => (stroke.angle, stroke.is_complete))
+    == [(if is_joined { 32_768 + step } else { 32_768 }, is_joined)]
+}
+
+test "a point that's no later than the last is a loss of signal" {
+  var ride = Ride(torque: 20_000)
+  ride.pedal(64, 512, 20_000)
+  ride.time -= each(0, 1, 300_000)
+  ride.send(20_000)
+  ride.pedal(256, 512, 20_000)
+  expect ride.reported.map(stroke => (stroke.ending, stroke.is_complete))
+    == [(:signal_lost, false), (:full_turn, false), (:full_turn, true)]
+}
+
 test "a last stroke is incomplete if the points stopped before the session did" {
   var ride = Ride()
   ride.pedal(64, 512, 20_000)
@@ -271,6 +291,24 @@ test "a gap just after a rock turns back is in the start, and doesn't make it la
   ride.launch(700)
   expect ride.reported.map(stroke => (stroke.ended_at == gun, stroke.is_complete))
     == [(true, true), (false, false)]
+}
+
+test "a start's first 3 degrees go to the next session, and the start stays whole" {
+  var ride = Ride.at_gate()
+  gun = ride.time
+  ride.pedal(25, 20, 250_000)
+  expect ride.finish() == Session {}
+  ride.pedal(128, 512, 250_000)
+  expect ride.kinds() == [(:full_turn, true)] and ride.reported[0].started_at == gun
+}
+
+test "a start is a standing start once the meter has seen half a second of rest, and not before" {
+  wait = each(80, 98, 99, 100, 101)
+  var ride = Ride()
+  ride.wait(wait)
+  ride.pedal(1, 600, 250_000)
+  ride.pedal(128, 512, 250_000)
+  expect ride.kinds() == [(:full_turn, wait >= 100)]
 }
 
 test "a session that ends between a rock and the gun has the rock, and the next has the start" {

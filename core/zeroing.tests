@@ -67,6 +67,7 @@ test "one bad moment starts the wait again" {
       unloaded(90_000),
       unloaded(1201),
       Reading { ..unloaded(1000), angle: 12_046 },
+      Reading { ..unloaded(1000), angle: 11_954 },
       Reading { ..unloaded(1000), axial_force: 151 },
       Reading { ..unloaded(1000), follows_loss: true },
     ),
@@ -75,6 +76,15 @@ test "one bad moment starts the wait again" {
   expect bench.zero() is none
   bench.hold(2, unloaded(1000))
   expect bench.zero() == 1000
+}
+
+test "a rest may be at the very limit of each of its rules, in either direction" {
+  sign: i16 = each(1, -1)
+  first = Reading { ..unloaded(4800 * i32(sign)), axial_force: 150 * sign }
+  var bench = Bench {}
+  bench.hold(400, first)
+  bench.hold(400, Reading { ..first, raw_torque: 5000 * i32(sign), angle: u16(12_000 + 45 * sign) })
+  expect bench.zero() == 4900 * i32(sign)
 }
 
 test "a crank that rests across the top of the turn is still" {
