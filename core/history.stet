@@ -167,8 +167,6 @@ pub proof fn keeps_learning_at_rest(history: History, entry: Entry, readings: [R
   prove every at in 0..history.entries.size {
     if history.ends_rest(at) { later.ends_rest(at) }
   }
-
-  prove if zeroing.ends_in_rest(readings) { later.ends_rest(history.entries.size) }
 }
 
 pub spec fn History.has_readings(self, readings: [Reading]) -> Bool {

@@ -22,6 +22,4 @@ proof fn keeps_braking(step: Step) {
 
   claim later.earns_nothing_by_braking()
     and (not later.is_all_braking() or step.after.has_earned_nothing())
-
-  prove if later.is_all_braking() { track.is_all_braking() }
 }

@@ -54,7 +54,6 @@ proof fn counts_turns(step: Step) {
   claim step.after.feels_pedaling_in(later) and step.after.counts_turns_of(later)
   claim later.reports_turns()
 
-  keeps_past(step)
   prove every first in 1..track.samples.size {
     if later.is_pedaled_from(first) { track.is_pedaled_from(first) }
   }

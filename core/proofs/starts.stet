@@ -57,11 +57,6 @@ proof fn reports_starts(step: Step) {
 
   claim step.after.owes_starts_of(later) and later.reports_starts()
 
-  keeps_past(step)
-  prove every since: Int {
-    if later.has_signal_since(since) { track.has_signal_since(since) }
-  }
-
   prove every first in 1..later.samples.size {
     every spot: Angle {
       if later.follows_rest(first, spot) { step.after.owes_start(later, first) }

@@ -131,6 +131,4 @@ proof fn keeps_first_wait(step: Step) {
   claim if later.is_in_order() {
     later.leaves_out_first_wait() and step.after.keeps_first_wait_of(later)
   }
-
-  keeps_past(step)
 }
