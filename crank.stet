@@ -12,34 +12,10 @@ import ./core/clocks { ChipClock, Timing }
 import ./core/drift
 import ./core/frames
 import ./core/gauge
-import ./core/history
+import ./core/history { History }
 import ./core/pipeline { Pipeline }
 import ./core/strokes
-import ./core/tracks
-import ./core/zeroing
-import ./core/units
-
-pub type Torque = units.Torque
-
-pub type Point = units.Point
-
-pub type Sample = tracks.Sample
-
-pub type Track = tracks.Track
-
-pub type AngleFrame = frames.AngleFrame
-
-pub type StrainFrame = frames.StrainFrame
-
-pub type RawTorque = zeroing.RawTorque
-
-pub type Reading = zeroing.Reading
-
-pub type Entry = history.Entry
-
-pub type Correction = drift.Correction
-
-pub type History = history.History
+import ./core/tracks { Track }
 
 pub type Stroke = strokes.Stroke
 pub type Ending = strokes.Ending
@@ -79,7 +55,7 @@ pub type Meter {
   pub readonly dropped_samples: Int = 0,
 
   // This is only for proofs, and isn't stored.
-  pub readonly has_clock_gone_back: ProofOnly<Bool> = proof_only(false),
+  has_clock_gone_back: ProofOnly<Bool> = proof_only(false),
 }
   claim if not @has_clock_gone_back {
     until = @strain_clock?.latched_at else 0
@@ -169,9 +145,11 @@ pub fn Meter.slope(self) -> Slope { @pipeline.zeroing.correction.slope }
 
 // The rest is for proofs, and is never compiled.
 
-pub spec fn Meter.history(self) -> History { @pipeline.history }
+internal spec fn Meter.history(self) -> History { @pipeline.history }
 
-pub spec fn Meter.track(self) -> Track { @pipeline.strokes.track }
+internal spec fn Meter.track(self) -> Track { @pipeline.strokes.track }
+
+internal spec fn Meter.has_steady_clock(self) -> Bool { not @has_clock_gone_back }
 
 // The pipeline has had each sample that the batch has placed, apart from the one that's in hand.
 spec fn is_up_to_date(

@@ -26,10 +26,13 @@ pub fn any_use(
   claim meter_after.zero() == learned.zero() and meter_after.slope() == learned.slope
   claim result.1 == meter_after.track().strokes
   claim track.reports_turns() and track.earns_nothing_by_braking()
-  claim meter_after.has_clock_gone_back or history.has_gaps_marked_in(result.1)
-  claim meter_after.has_clock_gone_back
-    or (track.leaves_out_first_wait() and track.leaves_out_pauses())
-  claim meter_after.has_clock_gone_back or (track.reports_starts() and track.never_starts_late())
+  claim if meter_after.has_steady_clock() {
+    history.has_gaps_marked_in(result.1)
+      and track.leaves_out_first_wait()
+      and track.leaves_out_pauses()
+      and track.reports_starts()
+      and track.never_starts_late()
+  }
 
   var meter = Meter(label, slope), reported = List<Stroke>()
   for call in calls {
@@ -42,7 +45,7 @@ pub fn any_use(
     }
   }
 
-  proof if not meter.has_clock_gone_back { marks_gaps(meter.history(), meter.track()) }
+  proof if meter.has_steady_clock() { marks_gaps(meter.history(), meter.track()) }
   (meter, reported)
 }
 
