@@ -74,22 +74,39 @@ Both are invented. Each has a 32-bit timer that's within 2% of its rate, and sta
 Forward is positive for both bending and angle. The strain chip works from -40 to 125 °C. Its zero stays within 5 N·m of the factory's, and moves by at most 0.1 N·m a degree. The force along the crank is trimmed at the factory, and is only there to show a rider who stands on a vertical crank.
 
 ## What's proved
-These hold for every input. A *reading* is a strain sample that has been decoded and paired with its angle.
-- **Pressing at the gate never zeroes it.** A reading over 5 N·m from the factory zero, or with over 15 N along the crank, rules out any learning for 800 readings, which is 4 seconds. Within a minute of a zero, no new one is taken that differs by more than 0.55 N·m, plus 0.1 N·m for each degree of temperature change.
-- **It learns only at rest.** The zero and the slope change only after 800 readings with no loss reported between them, within a quarter of a degree of the first and 0.2 N·m of each other.
-- **The strokes add up.** Whatever the chips send, the strokes that `poll` and `finish` hand over add up exactly to the session's total. From when the meter finds that the crank has left its rest until it calls a stop, each step's work goes into the strokes exactly once, through a rock and into its start, unless the step is too long or too fast to bridge. Telling which those are, and when the crank leaves or stops, is only tested.
-- **Backward pressure is negative.** A step forward against a mean of over 0.01 N·m is negative work, and a rider who only holds the bike back never gets a stroke with positive work.
-- **Gaps are marked.** A stroke that's called complete never overlaps a reported loss, or over 40 ms without a reading, as long as the readings' times keep rising.
-- **Waiting isn't timed.** If the crank is at one exact angle from the first reading on, and the times keep rising, less than 50 ms of that wait is in any stroke that `poll` reports.
-- **A rock that ends in a pause isn't timed.** If the meter hasn't yet taken the movement for riding, and the crank is then at one exact angle for 0.15 s with no gap of over 40 ms, no standing start that `poll` goes on to report includes the rock, or as much as 50 ms of the pause. The times have to keep rising here too.
-- `poll` and `finish` end and don't allocate, given a board and a closure that do the same. No index or sum in the meter can fail, apart from the counts of strokes. It panics on purpose if a total passes 9 TJ, or a stroke's power doesn't fit in an Int.
+These hold of what `poll`, `finish`, `zero` and `slope` give you, with any label, whatever the chips send and whichever polls fail. A *reading* is a strain sample that has been decoded and paired with its angle. The crank is *still* while its readings stay within less than three of the sensor's steps (0.07°), which allows for noise. It's *pedaled* while each reading gains at least that much (2.2 rpm), at up to 600 rpm and with no gap of over 40 ms.
+
+- **Readings are what the chips sent.** Each has its strain sample's torque, converted by your label, and an angle between those of the angle samples beside it. Strokes are made from just those readings, corrected by the zero and the slope that had been learned by then.
+- **Pressing at the gate never zeroes it.** A reading over 5 N·m from the label's zero, or with over 15 N along the crank, rules out any learning for 800 readings, which is 4 seconds. Within a minute of a zero, the next differs by at most 0.55 N·m, plus 0.1 N·m for each degree of temperature change.
+- **It learns only at rest.** The zero and the slope change only after 800 readings within a quarter of a degree of the first and 0.2 N·m of each other, with no sample of either chip missing between them. The new zero is within 0.2 N·m of them all.
+- **The strokes add up.** The strokes that are handed over add up exactly to each session's total.
+- **Backward pressure is negative.** A rider who has only ever held the bike back never gets a stroke with positive work.
+- **Pedaling gives strokes.** Whatever went before, a spell of pedaling within one session has a whole-turn stroke for each turn, give or take one in all.
+
+The next four also need the host's clock never to have gone back. It's proved that the readings' times then never go back either.
+
+- **Gaps are marked.** A stroke that's called complete never overlaps a sample that's missing by either chip's own stamps, or over 40 ms without a reading.
+- **Waiting and rocking aren't timed.** If the crank is still for 0.15 s, and the meter doesn't take it to be riding, the standing start that follows has less than 50 ms of that pause and nothing from before it. After 1.6 s of stillness it's never taken to be riding. If it's still from the first reading on, less than 50 ms of that wait is in a stroke of any kind.
+- **A rest leads to a standing start.** After 1.6 s of stillness and any rocking, a standing start is reported no later than the first whole turn forward, unless the signal is lost or the session ends.
+- **A start isn't timed from mid-pedaling.** None begins once the crank has been pedaled for two readings, for as long as that goes on.
+
+These are proved of the inner parts:
+- A step forward against a mean of over 0.01 N·m is negative work.
+- From when the meter finds that the crank has left its rest until it calls a stop, each step's work goes into the strokes exactly once, through a rock and into its start, unless the step is too long or too fast to bridge. Only what it took for riding is reported as a standing start.
+
+`poll` and `finish` end and don't allocate, given a board and a closure that do the same. No index or sum in the meter can fail, apart from the counts of strokes. Two things are checked at run time: it panics on purpose if a total passes 9 TJ, or a stroke's power doesn't fit in an Int.
+
+The rules are written out in core/history.stet and core/tracks.stet, and proved.stet ties them to the meter's calls.
 
 ## What's only tested
-All that turns frames into readings is only tested: decoding, lining up the clocks, pairing, and noticing that a sample is missing. So is the rest of what a user relies on:
-- that a rest does give a zero, and that the zero and the slope are right
-- that strokes are found, and that those with no loss are called complete
-- the limits of 3°, 10° and 70 ms, with the sensor's noise. That includes a rock that reverses with no pause, and that a start is never timed from partway through
+The proofs begin with decoded frames, and don't say that any frame is accepted. So a meter that dropped every sample would keep all those rules. These are only tested:
+- decoding, and that good frames do become readings
+- that a sample's time on the host's clock is right, and so is its angle between the two beside it
+- that a rest does give a zero, that the slope is right, and the arithmetic that corrects for temperature
+- that strokes with no loss are called complete, and what happens once the host's clock has gone back
+- the limits of 3°, 10° and 70 ms, and so which movements are taken for riding. That includes a rock that reverses with no pause, and the first slow moments of a start
+- that a start is a standing start after a rest of under 1.6 s, or when a session ends just after a rock
 - the size of the state
-- accuracy. On the simulator, a 644 W sprint is read to within 0.4 W at any clock error, and a noisy standing start's power to about 2%
+- accuracy, including a step's work, `milliwatts` and `millirpm`. On the simulator, a 644 W sprint is read to within 0.4 W at any clock error, a steady torque to about 0.001 N·m with any label, and a noisy standing start's power to about 2%
 
 It has never been run on real hardware. NOTES.md has the rest of its rules.
