@@ -13,9 +13,9 @@ import ./core/drift
 import ./core/frames
 import ./core/gauge
 import ./core/history { History }
-import ./core/pipeline { Pipeline }
 import ./core/strokes
 import ./core/tracks { Track }
+import ./pipeline { Pipeline }
 
 pub type Stroke = strokes.Stroke
 pub type Ending = strokes.Ending

@@ -1,16 +1,19 @@
 // Takes both chips' samples in the order of their times, and passes them through pairing and
 // zeroing to make strokes.
-import ./clocks { Chip, Timing }
-import ./drift { Correction, Slope }
-import ./frames { AngleFrame, StrainFrame }
-import ./gauge { Calibration }
-import ./history { Entry, History, are_apart }
-import ./pairing { Pairing }
-import ./strokes { Session, Stroke, Strokes }
-import ./units { Micros, Point }
-import ./zeroing { Reading, Zeroing }
+//
+// This is beside crank.stet so that its methods can be `internal`. If they were `pub`, each program
+// that imports the package would have to prove their `proved require` lines again.
+import ./core/clocks { Chip, Timing }
+import ./core/drift { Correction, Slope }
+import ./core/frames { AngleFrame, StrainFrame }
+import ./core/gauge { Calibration }
+import ./core/history { Entry, History, are_apart }
+import ./core/pairing { Pairing }
+import ./core/strokes { Session, Stroke, Strokes }
+import ./core/units { Micros, Point }
+import ./core/zeroing { Reading, Zeroing }
 
-pub type Pipeline {
+internal type Pipeline {
   pub readonly calibration: Calibration,
   pairing: Pairing = Pairing(),
   pub readonly zeroing: Zeroing,
@@ -30,7 +33,7 @@ pub type Pipeline {
   claim @matches_history()
   claim @follows_stamps()
 
-pub fn Pipeline.new(calibration: Calibration, slope: Slope) -> Pipeline {
+internal fn Pipeline.new(calibration: Calibration, slope: Slope) -> Pipeline {
   Pipeline {
     calibration,
     zeroing: Zeroing(slope),
@@ -38,7 +41,7 @@ pub fn Pipeline.new(calibration: Calibration, slope: Slope) -> Pipeline {
   }
 }
 
-pub fn Pipeline.add_strain(edit self, timing: Timing, frame: StrainFrame) {
+internal fn Pipeline.add_strain(edit self, timing: Timing, frame: StrainFrame) {
   proved require timing.follows_loss or frame.stamp == @next_stamp(:strain)
 
   claim if (old self).is_in_order_until(timing.time) { @is_in_order_until(timing.time) }
@@ -48,7 +51,7 @@ pub fn Pipeline.add_strain(edit self, timing: Timing, frame: StrainFrame) {
 }
 
 // Returns the stroke that this sample ends, if any.
-pub fn Pipeline.add_angle(edit self, timing: Timing, frame: AngleFrame) -> Stroke? {
+internal fn Pipeline.add_angle(edit self, timing: Timing, frame: AngleFrame) -> Stroke? {
   proved require timing.follows_loss or frame.stamp == @next_stamp(:angle)
 
   claim @history.begins_like(old @history)
@@ -74,7 +77,7 @@ pub fn Pipeline.add_angle(edit self, timing: Timing, frame: AngleFrame) -> Strok
   @strokes.add(point, reading.follows_loss)
 }
 
-pub fn Pipeline.finish(edit self, now: Micros) -> (Stroke?, Session) { @strokes.finish(now) }
+internal fn Pipeline.finish(edit self, now: Micros) -> (Stroke?, Session) { @strokes.finish(now) }
 
 // The rest is for proofs, and is never compiled.
 
@@ -101,12 +104,12 @@ spec fn Arrivals.entry_for(self, reading: Reading, learned: Correction) -> Entry
   }
 }
 
-pub spec fn Pipeline.next_stamp(self, chip: Chip) -> u32 {
+internal spec fn Pipeline.next_stamp(self, chip: Chip) -> u32 {
   if chip == :strain { @arrivals.strain.stamp +% 256 } else { @arrivals.angle.stamp +% 128 }
 }
 
 // The readings are in order, and so will the next be, if its strain sample is from this time on.
-pub spec fn Pipeline.is_in_order_until(self, time: Int) -> Bool {
+internal spec fn Pipeline.is_in_order_until(self, time: Int) -> Bool {
   next = @pairing.waiting?.time else time
   next <= time
     and @history.is_in_order()
