@@ -212,6 +212,24 @@ test "no press at the gate zeroes it, and the start that follows is measured" {
   expect (start.milliwatts() - 523_600).abs() < 11_000
 }
 
+test "a press that grows little by little isn't followed, and the next real rest puts it right" {
+  is_in_steps = each(true, false)
+  var rig = Rig()
+  rig.run_until(5.0, _ => Truth {})
+  rig.run_until(50.0, seconds => Truth {
+    torque: if is_in_steps {
+      0.45 * ((seconds - 0.5) / 4.5).floor()
+    } else {
+      0.03 * (seconds - 5.0)
+    },
+  })
+
+  expect rig.meter.zero() is some(zero) and zero.raw_torque.abs() <= 550
+  rig.run_until(55.0, _ => Truth {})
+  rig.run_until(57.0, sprint)
+  expect rig.strokes.size >= 3 and rig.strokes[1..].all(is_sprint_power)
+}
+
 // The crank turns this far between two moments, at an even speed.
 data Move { degrees: F64, from: F64, until: F64 }
 
