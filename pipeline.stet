@@ -28,7 +28,7 @@ internal type Pipeline {
   claim @history.is_never_zeroed_by_pressing()
   claim @history.learns_only_at_rest()
   claim @history.takes_zero_from_rest()
-  claim @history.refuses_sudden_loads()
+  claim @history.refuses_light_loads()
   claim @history.is_tracked_by(@strokes.track)
   claim @matches_history()
   claim @follows_stamps()

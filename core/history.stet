@@ -1,6 +1,6 @@
 // All that a meter has been through, and the rules that it's proved to keep. None of this is
 // compiled. The rules have their own numbers, so that a slip in the code's can't change them.
-import ./drift { Correction }
+import ./drift { Correction, Zero }
 import ./frames { AngleFrame, StrainFrame }
 import ./gauge { Calibration }
 import ./strokes { Stroke }
@@ -16,12 +16,21 @@ pub spec data Entry {
   angle: AngleFrame,          // the first to arrive after it
   angle_samples: Int,         // how many have arrived since the previous entry's
   learned: Correction,        // the zero and the slope, once it had taken this reading
+  uptime: Int = 0,            // how long the meter had been running, in microseconds
+  warming: Int = 0,           // how far the temperature had risen and fallen, from zero to zero
 }
 
 pub spec data History { label: Calibration, given: Correction, entries: List<Entry> = [] }
 
 pub spec fn History.followed_by(self, entry: Entry) -> History {
-  History { ..self, entries: @entries + [entry] }
+  last = @entries.last() else entry
+  uptime = last.uptime + max(entry.reading.time - last.reading.time, 0)
+  warming = last.warming + match (last.learned.zero(), entry.learned.zero()) {
+    (some(from), some(to)) => (Int(to.temperature) - from.temperature).abs()
+    else => 0
+  }
+
+  History { ..self, entries: @entries + [Entry { ..entry, uptime, warming }] }
 }
 
 pub spec fn History.begins_like(self, other: History) -> Bool {
@@ -129,14 +138,23 @@ pub spec fn History.is_never_zeroed_by_pressing(self) -> Bool {
   }
 }
 
-// Within a minute, the zero moves by at most 0.55 N·m, plus 0.1 N·m for each degree.
-pub spec fn History.refuses_sudden_loads(self) -> Bool {
+// The zero that this reading gave, if it gave one.
+spec fn History.zero_taken_at(self, at: Int) -> Zero? {
+  if @learned_from(at + 1) == @learned_from(at) { none } else { @learned_from(at + 1).zero() }
+}
+
+// However many zeros come between, none is further from an earlier one than 0.5 N·m, plus 0.1 N·m
+// for each degree, plus 3 N·m an hour. So a press can't lead the zero away a little at a time.
+pub spec fn History.refuses_light_loads(self) -> Bool {
   every at in 0..@entries.size {
-    if @learned_from(at).zero() is some(before)
-        and @learned_from(at + 1).zero() is some(after)
-        and after.time - before.time <= 60_000_000 {
-      (after.raw_torque - before.raw_torque).abs()
-        <= 550 + (Int(after.temperature) - before.temperature).abs()
+    entry = @entries[at]
+    every i in 0..=at {
+      if @zero_taken_at(i) is some(earlier) and entry.learned.zero() is some(later) {
+        (later.raw_torque - earlier.raw_torque).abs()
+          <= 500
+            + (entry.warming - @entries[i].warming)
+            + (entry.uptime - @entries[i].uptime) / 1_200_000
+      }
     }
   }
 }
