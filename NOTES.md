@@ -27,6 +27,6 @@
 - A longer gap, or a jump that would take over 600 rpm, gets no work. It ends the stroke, and the strokes on both sides are incomplete. Turns that fall wholly inside it aren't reported.
 - A sample from an overloaded gauge, or from a chip that's outside its temperature range, counts as missing.
 - Until the first rest, power goes by the factory's zero.
-- A new zero is refused if it's further from the last than 0.5 N·m, plus 0.1 N·m a degree, plus 3 N·m an hour. So a wrong zero can take up to about three hours to give way, though a new meter forgets it at once.
+- A new zero is refused if it's further from any earlier one than 0.5 N·m, plus 0.1 N·m a degree, plus 3 N·m an hour. So a wrong zero can take up to about three hours to give way, though a new meter forgets it at once.
 - The slope comes from the coldest and the warmest rests. One that's steeper than the chip can be is refused, and the search starts again.
 - The pedal's own weight isn't corrected for, and nor is any change in the gauge's sensitivity with temperature.

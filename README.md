@@ -77,7 +77,7 @@ Forward is positive for both bending and angle. The strain chip works from -40 t
 These hold of what `poll`, `finish`, `zero` and `slope` give you, with any label, whatever the chips send and whichever polls fail. A *reading* is a strain sample that has been decoded and paired with its angle. The crank is *still* while its readings stay within less than three of the sensor's steps (0.07°), which allows for noise. It's *pedaled* while each reading gains at least that much (2.2 rpm), at up to 600 rpm and with no gap of over 40 ms.
 
 - **Readings are what the chips sent.** Each has its strain sample's torque, converted by your label, and an angle between those of the angle samples beside it. Strokes are made from just those readings, corrected by the zero and the slope that had been learned by then.
-- **Pressing at the gate never zeroes it.** A reading over 5 N·m from the label's zero, or with over 15 N along the crank, rules out any learning for 800 readings, which is 4 seconds. Within a minute of a zero, the next differs by at most 0.55 N·m, plus 0.1 N·m for each degree of temperature change.
+- **Pressing at the gate never zeroes it.** A reading over 5 N·m from the label's zero, or with over 15 N along the crank, rules out any learning for 800 readings, which is 4 seconds. A lighter press can't lead it away either: no zero is further from any earlier one than 0.5 N·m, plus 3 N·m an hour, plus 0.1 N·m for each degree that the temperature has risen or fallen from zero to zero.
 - **It learns only at rest.** The zero and the slope change only after 800 readings within a quarter of a degree of the first and 0.2 N·m of each other, with no sample of either chip missing between them. The new zero is within 0.2 N·m of them all.
 - **The strokes add up.** The strokes that are handed over add up exactly to each session's total.
 - **Backward pressure is negative.** A rider who has only ever held the bike back never gets a stroke with positive work.

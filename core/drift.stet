@@ -17,15 +17,22 @@ const factory_temperature = 2000
 // Over fewer degrees than this, a small error in a zero would make a large one in the slope.
 const least_span = 500
 
-// Temperature aside, the zero moves by no more than half a newton-meter between two rests, and by
-// another millinewton-meter every 1.2 seconds, which is 3 N·m an hour.
+// Temperature aside, the zero moves by no more than half a newton-meter between any two rests, and
+// by another millinewton-meter every 1.2 seconds, which is 3 N·m an hour.
 const max_scatter = 500
 const creep_time = 1_200_000
 
 // What the gauge read during a rest, in millinewton-meters from its factory zero.
 pub data Zero { time: Micros, raw_torque: Drift, temperature: Temperature }
 
-data Rests { latest: Zero, coldest: Zero, warmest: Zero }
+// The zeros that are close enough to every one so far, at the latest one's time and temperature.
+// Going by the latest alone would let a growing load lead the zero away, a step at a time.
+data Band { lowest: i16, highest: i16 }
+
+// A point on the line of the zero against temperature.
+data Extreme { raw_torque: Drift, temperature: Temperature }
+
+data Rests { latest: Zero, band: Band, coldest: Extreme, warmest: Extreme }
 
 pub type Correction { pub readonly slope: Slope, rests: Rests? = none }
 
@@ -44,34 +51,50 @@ pub fn Correction.offset_at(self, temperature: Temperature) -> Int {
   zero.raw_torque + Int(@slope) * (Int(temperature) - zero.temperature) / 100_000
 }
 
-// Whether the gauge could have got from one zero to the other by itself. If not, something light
-// and steady is pressing on the pedal. The allowance grows with time, so that a wrong zero can't
-// shut the right ones out for good.
-fn could_drift(from: Zero, to: Zero) -> Bool {
+// How far the gauge could have moved by itself from one rest to the next. This grows with time, so
+// that a wrong zero can't shut the right ones out for good.
+fn possible_drift(from: Zero, to: Zero) -> Size {
   by_warming = (Int(to.temperature) - from.temperature).abs() * max_slope / 100_000
   by_creep = max(to.time - from.time, 0) / creep_time  // The host's clock may have been set back.
-  (to.raw_torque - from.raw_torque).abs() <= max_scatter + by_warming + by_creep
+  by_warming + by_creep
+}
+
+fn Band.around(raw_torque: Drift) -> Band {
+  Band { lowest: i16(raw_torque - max_scatter), highest: i16(raw_torque + max_scatter) }
+}
+
+// Returns the band once it has one more zero, or none if the gauge couldn't have drifted to there.
+// In that case, something light and steady is pressing on the pedal.
+fn Band.narrowed_by(self, raw_torque: Drift, drift: Size) -> Band? {
+  lowest = max(@lowest - drift, raw_torque - max_scatter)
+  highest = min(@highest + drift, raw_torque + max_scatter)
+  if not (lowest <= raw_torque <= highest) { return none }
+  Band { lowest: i16(lowest), highest: i16(highest) }
 }
 
 // Takes a rest's reading as the new zero, unless the gauge couldn't have drifted that far.
 pub fn Correction.learn(edit self, zero: Zero) {
   claim @zero() == zero or self == old self
   claim if (old self).zero() is none { @zero() == zero }
+  claim @follows_from(old self)
 
-  // Something that's put on the pedal within a minute of a zero, and weighs on it by 0.55 N·m more
-  // than the temperature could explain, changes nothing.
-  claim if (old self).zero() is some(last) and zero.time - last.time <= 60_000_000 {
-    (zero.raw_torque - last.raw_torque).abs()
-        <= 550 + (Int(zero.temperature) - last.temperature).abs()
-      or self == old self
+  here = Extreme { raw_torque: zero.raw_torque, temperature: zero.temperature }
+  edit rests = @rests else {
+    @rests = Rests {
+      latest: zero,
+      band: Band.around(zero.raw_torque),
+      coldest: here,
+      warmest: here,
+    }
+
+    return
   }
 
-  var rests = @rests else Rests { latest: zero, coldest: zero, warmest: zero }
-  if not could_drift(rests.latest, zero) { return }
-
+  band = rests.band.narrowed_by(zero.raw_torque, possible_drift(rests.latest, zero)) else return
+  rests.band = band
   rests.latest = zero
-  if zero.temperature <= rests.coldest.temperature { rests.coldest = zero }
-  if zero.temperature >= rests.warmest.temperature { rests.warmest = zero }
+  if zero.temperature <= rests.coldest.temperature { rests.coldest = here }
+  if zero.temperature >= rests.warmest.temperature { rests.warmest = here }
 
   span = Int(rests.warmest.temperature) - rests.coldest.temperature
   if span >= least_span {
@@ -80,9 +103,31 @@ pub fn Correction.learn(edit self, zero: Zero) {
       @slope = slope
     } else {
       // No gauge is that steep, so one of the two was wrong. Start again from the newest.
-      rests = Rests { latest: zero, coldest: zero, warmest: zero }
+      rests.coldest = here
+      rests.warmest = here
     }
   }
+}
 
-  @rests = rests
+// The rest is for proofs, and is never compiled.
+
+// The latest zero and all that the band allows are within `reach` of this torque.
+pub spec fn Correction.is_held_to(self, raw_torque: Int, reach: Int) -> Bool {
+  @rests is some(rests)
+    and raw_torque - reach <= rests.band.lowest <= rests.latest.raw_torque
+    and rests.latest.raw_torque <= rests.band.highest <= raw_torque + reach
+}
+
+// A new zero holds the next to within 0.5 N·m, and each earlier zero's hold is loosened by no more
+// than 0.1 N·m a degree and 3 N·m an hour.
+pub spec fn Correction.follows_from(self, before: Correction) -> Bool {
+  if self == before { return true }
+  to = @zero() else return false
+  from = before.zero() else to
+  drift = (Int(to.temperature) - from.temperature).abs() + max(to.time - from.time, 0) / 1_200_000
+  @is_held_to(to.raw_torque, 500) and every torque: Int {
+    every reach: Int {
+      if before.is_held_to(torque, reach) { @is_held_to(torque, reach + drift) }
+    }
+  }
 }

@@ -44,6 +44,40 @@ test "a light, steady load isn't taken for drift soon after a real zero" {
   expect correction.zero() == rest(2, 1700, 21)
 }
 
+// Steps are in minutes, millinewton-meters and degrees, from the latest zero.
+data Step {
+  minutes: Int where 0 <= it <= 3,
+  rise: Int where -900 <= it <= 900,
+  warming: Int where -2 <= it <= 2,
+}
+
+type Steps = List<Step> where it.size <= 25
+
+test "a rest gives the zero exactly when the gauge could have got there from every earlier one" (
+  steps: Steps,
+) {
+  var correction = Correction(0), minute = 0
+  var zeros: List<Zero> = [rest(0, 0, 20)]
+  correction.learn(zeros[0])
+  for step in steps {
+    latest = zeros[zeros.size - 1]
+    minute += step.minutes
+    raw_torque = Drift.of(latest.raw_torque + step.rise) else continue
+    zeros.push(rest(minute, raw_torque, latest.temperature / 100 + step.warming))
+    correction.learn(zeros[zeros.size - 1])
+
+    var reach = 500, is_possible = true
+    for i in reverse 1..zeros.size {
+      reach += (zeros[i].temperature - zeros[i - 1].temperature).abs()
+      reach += (zeros[i].time - zeros[i - 1].time) / 60_000_000 * 50
+      if (raw_torque - zeros[i - 1].raw_torque).abs() > reach { is_possible = false }
+    }
+
+    if not is_possible { _ = zeros.pop() }
+    expect correction.zero() == zeros.last()
+  }
+}
+
 test "a wrong first zero gives way in the end" {
   var correction = Correction(0)
   correction.learn(rest(0, 3000, 20))

@@ -143,17 +143,20 @@ spec fn History.zero_taken_at(self, at: Int) -> Zero? {
   if @learned_from(at + 1) == @learned_from(at) { none } else { @learned_from(at + 1).zero() }
 }
 
-// However many zeros come between, none is further from an earlier one than 0.5 N·m, plus 0.1 N·m
-// for each degree, plus 3 N·m an hour. So a press can't lead the zero away a little at a time.
+// How far a zero may be from this reading's: 0.5 N·m, plus 0.1 N·m a degree, plus 3 N·m an hour.
+spec fn Entry.reach(self, warming: Int, uptime: Int) -> Int {
+  500 + (warming - @warming) + (uptime - @uptime) / 1_200_000
+}
+
+// Each zero is within reach of every earlier one, however many come between. So a press can't lead
+// the zero away a little at a time.
 pub spec fn History.refuses_light_loads(self) -> Bool {
   every at in 0..@entries.size {
     entry = @entries[at]
     every i in 0..=at {
       if @zero_taken_at(i) is some(earlier) and entry.learned.zero() is some(later) {
         (later.raw_torque - earlier.raw_torque).abs()
-          <= 500
-            + (entry.warming - @entries[i].warming)
-            + (entry.uptime - @entries[i].uptime) / 1_200_000
+          <= @entries[i].reach(entry.warming, entry.uptime)
       }
     }
   }
@@ -185,6 +188,30 @@ pub proof fn keeps_learning_at_rest(history: History, entry: Entry, readings: [R
   prove every at in 0..history.entries.size {
     if history.ends_rest(at) { later.ends_rest(at) }
   }
+}
+
+// The meter is held to each zero so far, by the reach that it had when the latest was taken.
+pub spec fn History.holds_next_zero(self) -> Bool {
+  if @entries.last() is some(last) {
+    taken_at = last.uptime - max(last.reading.time - (last.learned.zero()?.time else 0), 0)
+    every i in 0..@entries.size {
+      if @zero_taken_at(i) is some(earlier) {
+        @entries[i].uptime <= taken_at
+          and last.learned.is_held_to(earlier.raw_torque, @entries[i].reach(last.warming, taken_at))
+      }
+    }
+  }
+}
+
+pub proof fn keeps_refusing_loads(history: History, entry: Entry) {
+  spec later = history.followed_by(entry)
+  spec before = history.learned_from(history.entries.size)
+
+  require history.refuses_light_loads() and history.holds_next_zero()
+  require entry.learned.follows_from(before)
+  require entry.learned == before or entry.learned.zero()?.time == entry.reading.time
+
+  claim later.holds_next_zero() and later.refuses_light_loads()
 }
 
 pub spec fn History.has_readings(self, readings: [Reading]) -> Bool {

@@ -102,6 +102,8 @@ pub fn Zeroing.observe(edit self, reading: Reading) {
     if is_pressed(@history[at]) { @correction == old @correction }
   }
 
+  claim @correction.follows_from(old @correction)
+
   // A new zero is from that rest.
   claim @correction == old @correction
     or (@correction.zero() is some(zero)
