@@ -432,6 +432,17 @@ test "wherever a session ends between a rock and the gun, the next has the right
   expect rig.strokes.count(stroke => stroke.is_standing_start) == 1
 }
 
+test "a session that ends between two rocks leaves the second out of the start" {
+  back = Move { degrees: -8.0, from: 7.1, until: 7.3 }
+  effort = Effort { moves: [back, Move { degrees: 12.0, from: 7.5, until: 7.7 }] }
+  var rig = Rig()
+  rig.ride_until(7.4, effort)
+  _ = rig.finish()
+  rig.ride_until(10.7, effort)
+  expect rig.strokes is [.., start] and is_right_start(start) and start.is_complete
+  expect rig.strokes.size == 3 and is_rock_of(rig.strokes[1], 12.0)
+}
+
 data Sway { to: Tenths, time: RockTime, pause: Pause }
 type Sways = List<Sway> where 1 <= it.size <= 5
 
