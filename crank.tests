@@ -474,6 +474,45 @@ test "after any rocking to and fro, there's one standing start, timed from the g
   }
 }
 
+type Brief = Int where 50 <= it <= 350
+type Percent = Int where 0 <= it <= 100
+
+// The session ends this many percent of the way through the move and its pause, if it does.
+data Nudge { to: RockAngle, time: Brief, pause: Brief, ends_session: Percent? }
+type Nudges = List<Nudge> where 2 <= it.size <= 4
+
+// The crank may rest again on the way, so that a later move is riding. That has to be so in both.
+test "sessions that end while the crank is rocked don't change whether the gun is found" (
+  nudges: Nudges,
+  seed: Int,
+) {
+  var moves = List<Move>(), session_ends = List<F64>(), at = 0, from = 1.0
+  for nudge in nudges {
+    until = from + F64(nudge.time) / 1e3
+    next = until + F64(nudge.pause) / 1e3
+    moves.push(Move { degrees: F64(nudge.to - at) / 10.0, from, until })
+    if nudge.ends_session is some(share) {
+      session_ends.push(from + (next - from) * F64(share) / 100.0)
+    }
+
+    at = nudge.to
+    from = next
+  }
+
+  effort = Effort { moves, gun: from + 0.1, first_turn: 1.0 }
+  var whole = Rig(seed: seed), divided = Rig(seed: seed)
+  for end in session_ends {
+    whole.run_until(end, seconds => effort.truth(seconds), interval: 5000)
+    divided.run_until(end, seconds => effort.truth(seconds), interval: 5000)
+    _ = divided.finish()
+  }
+
+  _ = whole.ride(effort)
+  _ = divided.ride(effort)
+  expect divided.strokes.count(stroke => effort.starts_with(stroke))
+    == whole.strokes.count(stroke => effort.starts_with(stroke))
+}
+
 test "a meter that's switched on at the gate doesn't zero, and nor does one on a rolling bike" {
   var rig = Rig(Flaws { torque_noise: 0.0, angle_noise: 0.0 })
   rig.run_until(10.0, _ => Truth { torque: 120.0 })
