@@ -22,6 +22,7 @@
 - All the rocking between a rest and a start is one stroke, pauses included, and it ends just where the start begins. If the crank comes to rest first, the rock ends there, and the wait that follows is in no stroke, like any other.
 - If the session ends or the signal is lost after the crank has gone over 3°, and before it's beyond 10°, then all that it did since it rested is one stroke with that ending, and isn't a standing start. That's so even if it's still moving, since a start can't yet be told from a rock.
 - If the session ends before the crank has gone 3°, a start that has begun is wholly in the next session.
+- Ending a session doesn't change where the 10° are measured from.
 - A whole turn backward is a stroke too, with a negative angle and cadence.
 - A gap of up to 40 ms is bridged by a straight line, and its stroke is incomplete but still counts in the total.
 - A longer gap, or a jump that would take over 600 rpm, gets no work. It ends the stroke, and the strokes on both sides are incomplete. Turns that fall wholly inside it aren't reported.

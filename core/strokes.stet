@@ -155,7 +155,8 @@ type Phase =
 type Tracker {
   open: Open,
   phase: Phase,
-  set_aside: Stroke? = none,  // from where the crank rested to where the open stroke begins
+  set_aside: Stroke? = none,  // this session's movement from the rest up to the open stroke
+  reported_angle: i16 = 0,    // how much of its movement since the rest was in earlier sessions
   lingering: Mark,            // it has been within `rest_angle` of here ever since
   settled: Mark,              // it has been within the sensor's noise of here ever since
   headway: Headway,
@@ -230,8 +231,13 @@ fn Tracker.advance(edit self, point: Point, follows_loss: Bool) -> Stroke? {
 
 fn Tracker.has_stayed_at(self, mark: Mark) -> Bool { @open.last.time - mark.time >= rest_time }
 
+// How far the crank is from where it rested. This means nothing once it's riding.
+fn Tracker.angle_from_rest(self) -> Int {
+  @reported_angle + (@set_aside?.angle else 0) + @open.angle
+}
+
 fn Tracker.has_outrun_rock(self) -> Bool {
-  @phase != :riding and ((@set_aside?.angle else 0) + @open.angle).abs() > rock_angle
+  @phase != :riding and @angle_from_rest().abs() > rock_angle
 }
 
 // A crank that creeps out of a rock's reach with no headway hasn't set off, so that's a stop too.
@@ -300,11 +306,12 @@ fn Tracker.unreported(self, ending: Ending) -> Stroke? {
 
 // Ends the stroke that's under way, if there is one, and begins the next at the same point.
 fn Tracker.cut(edit self, now: Micros) -> Stroke? {
-  proved require @is_one_movement()
+  proved require @is_sound()
 
   if not @is_turning() { return none }
   ending: Ending = if now - @open.last.time > longest_step { :signal_lost } else { :session_ended }
   stroke = @unreported(ending)
+  if @phase != :riding { @reported_angle = i16(@angle_from_rest()) }
   is_yet_to_start = @phase != :riding and @headway.heading == :still
   @open = Open.at(@open.last, is_standing_start: is_yet_to_start)
   @set_aside = none
@@ -426,10 +433,11 @@ spec fn Tracker.is_sound(self) -> Bool {
     and @headway.mark.distance_to(@open.last) < headway_angle
     and 0 <= @open.last.time - @headway.mark.time < 50_000
     and (@phase == :riding or @headway.heading != :still or @headway.mark.time <= @open.started_at)
-    and (@phase == :riding or ((@set_aside?.angle else 0) + @open.angle).abs() <= rock_angle)
+    and (@phase == :riding or @angle_from_rest().abs() <= rock_angle)
+    and Int(@reported_angle).abs() <= rock_angle
     and if @set_aside is some(earlier) {
       @phase is :waiting | :leaving | :rocking
-        and earlier.angle.abs() <= rock_angle
+        and earlier.angle.abs() <= 2 * rock_angle
         and earlier.ending == :stopped
         and not earlier.is_standing_start
     }
