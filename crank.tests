@@ -173,6 +173,29 @@ test "a host clock that jumps either way is reported, and spoils only the stroke
   expect rig.finish().microjoules == rig.strokes.sum(stroke => stroke.microjoules)
 }
 
+// The host's clock is `ahead` of the crank's.
+fn Rig.run_ahead_until(edit self, seconds: F64, ahead: Micros, ride: fn(F64) -> Truth) {
+  while F64(@crank.now) < seconds * 1e6 {
+    @crank.run(200_000, ride)
+    with Board = edit @crank {
+      with Board = (LateClock { delay: ahead }) {
+        @meter.poll(stroke => @strokes.push(stroke)) catch fault { @faults.push(fault) }
+      }
+    }
+  }
+}
+
+// The load is 0.1 N·m more than can be taken back at once, and that much takes 2 minutes.
+test "a wrong zero gives way just as soon after the host's clock has been set back a day" {
+  ahead = each(0, 86_400_000_000)
+  var rig = Rig { crank: Crank() }
+  rig.run_ahead_until(5.0, ahead, _ => Truth { torque: 0.6 })
+  rig.run_ahead_until(115.0, 0, _ => Truth {})
+  expect rig.meter.zero() is some(wrong) and (wrong.raw_torque - 600).abs() <= 3
+  rig.run_ahead_until(140.0, 0, _ => Truth {})
+  expect rig.meter.zero() is some(right) and right.raw_torque.abs() <= 3
+}
+
 test "samples from before the first poll are cleared without a fault" {
   var rig = Rig { crank: Crank() }
   rig.crank.run(5_000_000, sprint)
