@@ -103,6 +103,38 @@ test "a load that grows slowly can't drag the zero past what the gauge can drift
   expect bench.zero() is some(zero) and zero <= 5000
 }
 
+// After this many readings, the host's clock is set to any time in a day.
+data Setting { after: Int where 0 <= it <= 2000, time: Int where 0 <= it <= 86_400_000_000 }
+type Settings = List<Setting> where it.size <= 4
+type Excess = Int where 1 <= it <= 50
+
+test "a wrong zero gives way at 3 N·m an hour, however the host's clock is set meanwhile" (
+  first_time: u32,
+  excess: Excess,
+  settings: Settings,
+) {
+  var bench = Bench { time: first_time }, readings = 0, has_gone_forward = false
+  bench.hold(800, unloaded(i32(500 + excess)))
+  for setting in settings {
+    bench.hold(setting.after, unloaded(0))
+    readings += setting.after
+    if setting.time > bench.time { has_gone_forward = true }
+    bench.time = setting.time
+  }
+
+  // Each millinewton-meter takes 240 readings. A clock that jumps forward looks like a long sleep.
+  due = 240 * excess
+  if readings < due and not has_gone_forward {
+    bench.hold(due - 1 - readings, unloaded(0))
+    readings = due - 1
+    expect bench.zero() == i32(500 + excess)
+  }
+
+  // The chip's timer may be 2% off, and the rest that's under way has to end.
+  bench.hold(max(due + due / 40 + 800 - readings, 0), unloaded(0))
+  expect bench.zero() == 0
+}
+
 test "rests at two temperatures correct the torque at a third" {
   var bench = Bench {}
   bench.hold(800, Reading { ..unloaded(1000), temperature: 1500 })
