@@ -30,7 +30,7 @@ internal type Pipeline {
   claim @history.takes_zero_from_rest()
   claim @history.refuses_light_loads()
   claim @history.is_tracked_by(@strokes.track)
-  claim @history.holds_next_zero()
+  claim @history.holds_next_zero(@zeroing.watched)
   claim @matches_history()
   claim @follows_stamps()
 
@@ -71,7 +71,7 @@ internal fn Pipeline.add_angle(edit self, timing: Timing, frame: AngleFrame) -> 
   @zeroing.observe(reading)
   spec entry = @arrivals.entry_for(reading, @zeroing.correction)
   proof history.keeps_learning_at_rest(@history, entry, @zeroing.history)
-  proof history.keeps_refusing_loads(@history, entry)
+  proof history.keeps_refusing_loads(@history, entry, old @zeroing.watched, @zeroing.watched)
   @history = proof_only(@history.followed_by(entry))
   @arrivals = proof_only(Arrivals { ..@arrivals, angle_samples: 0 })
 

@@ -53,9 +53,9 @@ pub fn Correction.offset_at(self, temperature: Temperature) -> Int {
 
 // How far the gauge could have moved by itself from one rest to the next. This grows with time, so
 // that a wrong zero can't shut the right ones out for good.
-fn possible_drift(from: Zero, to: Zero) -> Size {
+fn possible_drift(from: Zero, to: Zero, watched: Micros) -> Size {
   by_warming = (Int(to.temperature) - from.temperature).abs() * max_slope / 100_000
-  by_creep = max(to.time - from.time, 0) / creep_time  // The host's clock may have been set back.
+  by_creep = max(to.time - from.time, watched) / creep_time
   by_warming + by_creep
 }
 
@@ -72,11 +72,12 @@ fn Band.narrowed_by(self, raw_torque: Drift, drift: Size) -> Band? {
   Band { lowest: i16(lowest), highest: i16(highest) }
 }
 
-// Takes a rest's reading as the new zero, unless the gauge couldn't have drifted that far.
-pub fn Correction.learn(edit self, zero: Zero) {
+// Takes a rest's reading as the new zero, unless the gauge couldn't have drifted that far. At least
+// `watched` has passed since the last zero, even if the host's clock has been set back.
+pub fn Correction.learn(edit self, zero: Zero, watched: Micros = 0) {
   claim @zero() == zero or self == old self
   claim if (old self).zero() is none { @zero() == zero }
-  claim @follows_from(old self)
+  claim @follows_from(old self, watched)
 
   here = Extreme { raw_torque: zero.raw_torque, temperature: zero.temperature }
   edit rests = @rests else {
@@ -90,8 +91,8 @@ pub fn Correction.learn(edit self, zero: Zero) {
     return
   }
 
-  band = rests.band.narrowed_by(zero.raw_torque, possible_drift(rests.latest, zero)) else return
-  rests.band = band
+  drift = possible_drift(rests.latest, zero, watched)
+  rests.band = rests.band.narrowed_by(zero.raw_torque, drift) else return
   rests.latest = zero
   if zero.temperature <= rests.coldest.temperature { rests.coldest = here }
   if zero.temperature >= rests.warmest.temperature { rests.warmest = here }
@@ -120,11 +121,12 @@ pub spec fn Correction.is_held_to(self, raw_torque: Int, reach: Int) -> Bool {
 
 // A new zero holds the next to within 0.5 N·m, and each earlier zero's hold is loosened by no more
 // than 0.1 N·m a degree and 3 N·m an hour.
-pub spec fn Correction.follows_from(self, before: Correction) -> Bool {
+pub spec fn Correction.follows_from(self, before: Correction, watched: Int) -> Bool {
   if self == before { return true }
   to = @zero() else return false
   from = before.zero() else to
-  drift = (Int(to.temperature) - from.temperature).abs() + max(to.time - from.time, 0) / 1_200_000
+  elapsed = max(to.time - from.time, watched)
+  drift = (Int(to.temperature) - from.temperature).abs() + elapsed / 1_200_000
   @is_held_to(to.raw_torque, 500) and every torque: Int {
     every reach: Int {
       if before.is_held_to(torque, reach) { @is_held_to(torque, reach + drift) }

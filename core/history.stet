@@ -16,7 +16,7 @@ pub spec data Entry {
   angle: AngleFrame,          // the first to arrive after it
   angle_samples: Int,         // how many have arrived since the previous entry's
   learned: Correction,        // the zero and the slope, once it had taken this reading
-  uptime: Int = 0,            // how long the meter had been running, in microseconds
+  uptime: Int = 0,            // by the host's clock, but with at least 4.9 ms for each reading
   warming: Int = 0,           // how far the temperature had risen and fallen, from zero to zero
 }
 
@@ -24,7 +24,7 @@ pub spec data History { label: Calibration, given: Correction, entries: List<Ent
 
 pub spec fn History.followed_by(self, entry: Entry) -> History {
   last = @entries.last() else entry
-  uptime = last.uptime + max(entry.reading.time - last.reading.time, 0)
+  uptime = last.uptime + max(entry.reading.time - last.reading.time, 4900)
   warming = last.warming + match (last.learned.zero(), entry.learned.zero()) {
     (some(from), some(to)) => (Int(to.temperature) - from.temperature).abs()
     else => 0
@@ -191,9 +191,9 @@ pub proof fn keeps_learning_at_rest(history: History, entry: Entry, readings: [R
 }
 
 // The meter is held to each zero so far, by the reach that it had when the latest was taken.
-pub spec fn History.holds_next_zero(self) -> Bool {
+pub spec fn History.holds_next_zero(self, watched: Int) -> Bool {
   if @entries.last() is some(last) {
-    taken_at = last.uptime - max(last.reading.time - (last.learned.zero()?.time else 0), 0)
+    taken_at = last.uptime - max(last.reading.time - (last.learned.zero()?.time else 0), watched)
     every i in 0..@entries.size {
       if @zero_taken_at(i) is some(earlier) {
         @entries[i].uptime <= taken_at
@@ -203,15 +203,16 @@ pub spec fn History.holds_next_zero(self) -> Bool {
   }
 }
 
-pub proof fn keeps_refusing_loads(history: History, entry: Entry) {
+pub proof fn keeps_refusing_loads(history: History, entry: Entry, watched: Int, now_watched: Int) {
   spec later = history.followed_by(entry)
   spec before = history.learned_from(history.entries.size)
 
-  require history.refuses_light_loads() and history.holds_next_zero()
-  require entry.learned.follows_from(before)
+  require history.refuses_light_loads() and history.holds_next_zero(watched)
+  require entry.learned.follows_from(before, watched + 4900)
+  require 0 <= watched and now_watched <= if entry.learned == before { watched + 4900 } else { 0 }
   require entry.learned == before or entry.learned.zero()?.time == entry.reading.time
 
-  claim later.holds_next_zero() and later.refuses_light_loads()
+  claim later.holds_next_zero(now_watched) and later.refuses_light_loads()
 }
 
 pub spec fn History.has_readings(self, readings: [Reading]) -> Bool {

@@ -27,6 +27,9 @@ const rest_readings = 800
 const still_angle = 45
 const steady_torque = 200
 
+// Readings are at least this many microseconds apart, even if the chip's timer is 2% fast.
+const reading_time = 4900
+
 // The limit on torque is from the factory's zero. If it were from the learned one, a slowly growing
 // load could drag that along with it.
 fn could_be_unloaded(reading: Reading) -> Bool {
@@ -83,6 +86,8 @@ fn Lull.extended_by(self, reading: Reading) -> Lull? {
 pub type Zeroing {
   lull: Lull? = none,
   pub readonly correction: Correction,
+  // the time since the latest zero, by the count of readings and not by the host's clock
+  pub readonly watched: Micros = 0,
   // every reading so far, which isn't stored
   pub readonly history: ProofOnly<List<Reading>> = proof_only([]),
 }
@@ -102,7 +107,8 @@ pub fn Zeroing.observe(edit self, reading: Reading) {
     if is_pressed(@history[at]) { @correction == old @correction }
   }
 
-  claim @correction.follows_from(old @correction)
+  claim @correction.follows_from(old @correction, old @watched + 4900)
+  claim @watched <= if @correction == old @correction { old @watched + 4900 } else { 0 }
 
   // A new zero is from that rest.
   claim @correction == old @correction
@@ -113,13 +119,17 @@ pub fn Zeroing.observe(edit self, reading: Reading) {
       })
 
   @history = proof_only(@history + [reading])
+  @watched = @watched.saturating_add(reading_time)
   @lull = @lull?.extended_by(reading) else Lull.of(reading)
   if @lull is some(lull) and lull.readings == rest_readings {
-    @correction.learn(Zero {
+    zero = Zero {
       time: reading.time,
       raw_torque: lull.torque_sum / rest_readings,
       temperature: i16(lull.temperature_sum / rest_readings),
-    })
+    }
+
+    @correction.learn(zero, @watched)
+    if @correction.zero() == zero { @watched = 0 }
   }
 }
 
