@@ -565,6 +565,13 @@ test "two rests teach it the drift, so power stays right as the crank warms" {
   expect rig.strokes.size >= 5 and rig.strokes[2..].all(is_sprint_power)
 }
 
+test "two rests teach it the drift of the steepest chip too" {
+  var rig = Rig(Flaws { zero_error: 2.0, zero_slope: 0.1 }, seed: each(1..=10))
+  rig.run_until(4.2, _ => Truth { celsius: 18.0 })
+  rig.run_until(8.4, _ => Truth { celsius: 24.0 })
+  expect (rig.meter.slope() - 100_000).abs() <= 1000
+}
+
 test "one lost or damaged sample marks its stroke, and no other" {
   var rig = Rig()
   rig.run_until(0.75, sprint)
