@@ -572,6 +572,28 @@ test "two rests teach it the drift of the steepest chip too" {
   expect (rig.meter.slope() - 100_000).abs() <= 1000
 }
 
+// These keep the zero within 4.9 N·m of the factory's. Temperatures are in hundredths of a degree.
+type ZeroError = Int where -900 <= it <= 900
+type FirstRest = Int where 1000 <= it <= 3000
+type Span = Int where 500 <= it <= 3000
+
+test "any two rests at least 5 degrees apart teach it the slope of any chip" (
+  slope: Slope,
+  zero_error: ZeroError,
+  first: FirstRest,
+  span: Span,
+  is_cooling: Bool,
+  seed: Int,
+) {
+  second = if is_cooling { first - span } else { first + span }
+  var rig = Rig(Flaws { zero_error: F64(zero_error) / 1e3, zero_slope: F64(slope) / 1e6 }, seed)
+  rig.run_until(4.2, _ => Truth { celsius: F64(first) / 100.0 })
+  rig.run_until(8.4, _ => Truth { turns: 0.002, celsius: F64(second) / 100.0 })
+
+  // From one rest to the other, the correction is right to 0.008 N·m.
+  expect (rig.meter.slope() - slope).abs() * span / 100_000 <= 8
+}
+
 test "one lost or damaged sample marks its stroke, and no other" {
   var rig = Rig()
   rig.run_until(0.75, sprint)
