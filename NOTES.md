@@ -30,5 +30,5 @@
 - Until the first rest, power goes by the factory's zero.
 - A new zero is refused if it's further from any earlier one than 0.5 N·m, plus 0.1 N·m a degree, plus 3 N·m an hour. So a wrong zero can take up to about three hours to give way, though a new meter forgets it at once.
 - That time is by the host's clock or by the count of readings, whichever is longer. So setting the clock back doesn't hold a wrong zero in place, and setting it forward counts as time that has passed.
-- The slope comes from the coldest and the warmest rests. One that's steeper than the chip can be is refused, and the search starts again.
+- The slope comes from the coldest and the warmest rests. One that's steeper than the chip can be is refused, and the search starts again. If the two zeros are only up to 0.01 N·m too far apart, that's noise, and the steepest slope is taken.
 - The pedal's own weight isn't corrected for, and nor is any change in the gauge's sensitivity with temperature.

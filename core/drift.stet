@@ -17,6 +17,9 @@ const factory_temperature = 2000
 // Over fewer degrees than this, a small error in a zero would make a large one in the slope.
 const least_span = 500
 
+// The chip's noise may add this many millinewton-meters to the difference between two zeros.
+const max_noise = 10
+
 // Temperature aside, the zero moves by no more than half a newton-meter between any two rests, and
 // by another millinewton-meter every 1.2 seconds, which is 3 N·m an hour.
 const max_scatter = 500
@@ -100,8 +103,8 @@ pub fn Correction.learn(edit self, zero: Zero, watched: Micros = 0) {
   span = Int(rests.warmest.temperature) - rests.coldest.temperature
   if span >= least_span {
     rise = Int(rests.warmest.raw_torque) - rests.coldest.raw_torque
-    if Slope.of(rise * 100_000 / span) is some(slope) {
-      @slope = slope
+    if rise.abs() <= span * max_slope / 100_000 + max_noise {
+      @slope = i32((rise * 100_000 / span).clamp(-max_slope, max_slope))
     } else {
       // No gauge is that steep, so one of the two was wrong. Start again from the newest.
       rests.coldest = here

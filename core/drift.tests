@@ -35,6 +35,14 @@ test "a slope that no gauge could have is refused, and a later one is still lear
   expect correction.slope == 20_000
 }
 
+test "a slope that only noise takes over the limit is taken as the limit" {
+  (rise, slope) = each((510, 100_000), (-510, -100_000), (511, 0), (-511, 0))
+  var correction = Correction(0)
+  correction.learn(rest(0, 0, 20))
+  correction.learn(rest(0, i32(rise), 25))
+  expect correction.slope == slope
+}
+
 test "a light, steady load isn't taken for drift soon after a real zero" {
   var correction = Correction(0)
   correction.learn(rest(0, 1000, 20))
