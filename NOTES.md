@@ -1,7 +1,11 @@
 # Notes
 
 ## Open questions
-- **Is a roll back of over 10° the beginning of the standing start?** Movement beyond 10° is riding, so here it is: that stroke is the standing start, timed from when the crank began to go back, even if it then goes forward. Such a start can't be compared with others. It could instead be reported as no standing start.
+- **Is a roll back of over 10° the beginning of the standing start?** Movement beyond 10° is riding, so here it is: that stroke is the standing start, timed from when the crank began to go back, even if it then goes forward. Such a start can't be compared with others: after a roll back of 12°, 628 W reads as 516 W. It could instead be reported as no standing start.
+- **Should a wrong zero shut out real ones?** The meter can't tell which of two rests had the load, and trusts the earlier. If it's switched on with 3 N·m on a pedal, it refuses real rests for 50 minutes, and 644 W reads as 606 W. There could instead be a call for a person to say that the pedals are free.
+- **Should the slope come only from rests at the same crank angle?** Here any two will do, so the pedal's weight can be learned as drift. With 0.22 N·m of it, rests 5 °C apart at opposite angles make 644 W read as 657 W, 10 degrees later. Matching the angles would avoid that, but the slope would be learned less often.
+- **Should a chip at the very edge of its drift be zeroed?** Any reading over 5 N·m counts as a press, so with its noise, a chip that has drifted 4.98 N·m never is. Allowing for the noise would let a slightly harder press through.
+- **Should a session show a gap that's in no stroke?** If the crank is at rest on both sides of a gap, the session has no sign of any turns inside it. If the cause was a poll that came up to 10 seconds late, there's no fault either. The session could count its gaps.
 
 ## Rules that must always hold
 1. Pressing on the pedals at the start gate never zeroes the meter. The one exception is a perfectly steady load within the chip's own drift, which may be taken for drift.
@@ -27,6 +31,8 @@
 - A gap of up to 40 ms is bridged by a straight line, and its stroke is incomplete but still counts in the total.
 - A longer gap, or a jump that would take over 600 rpm, gets no work. It ends the stroke, and the strokes on both sides are incomplete. Turns that fall wholly inside it aren't reported.
 - A sample from an overloaded gauge, or from a chip that's outside its temperature range, counts as missing.
+- A poll fails as `out_of_step` if a chip's timer and the host's clock differ by over 1 ms, plus a sixteenth of the time since the last poll.
+- A read that never reaches its chip adds two to `dropped_samples`: one for the read, and one for the stale sample that it leaves for the next poll. Samples that a full queue drops aren't counted.
 - Until the first rest, power goes by the factory's zero.
 - A new zero is refused if it's further from any earlier one than 0.5 N·m, plus 0.1 N·m a degree, plus 3 N·m an hour. So a wrong zero can take up to about three hours to give way, though a new meter forgets it at once.
 - That time is by the host's clock or by the count of readings, whichever is longer. So setting the clock back doesn't hold a wrong zero in place, and setting it forward counts as time that has passed.

@@ -29,7 +29,7 @@ fn print_power(stroke: crank.Stroke) {
 }
 ```
 
-It prints `628 W` for each of three turns and for the part of a fourth, and then `967 J`. On real hardware, provide the two operations of `Board` (board.stet) in place of the simulator.
+It prints `628 W` for each of three turns and for the part of a fourth, and then `967 J`. On real hardware, provide the two operations of `Board` (board.stet) in place of the simulator. The time that `latch` returns should be right to half a millisecond.
 
 | Call | What it does |
 |-|-|
@@ -43,9 +43,9 @@ It prints `628 W` for each of three turns and for the part of a fourth, and then
 
 A `Stroke` is one whole turn from wherever the crank set off, unless its `ending` says that it was cut short. It has `microjoules`, `milliwatts()`, `millirpm()`, its times on the host's clock, `is_standing_start` and `is_complete`. Its work is torque times the angle turned, as the one gauge measures it, and isn't doubled for the other leg.
 
-To zero the meter, leave the bike still for 4 seconds with nothing on the pedals. Two such rests at least 5 °C apart teach it the temperature correction.
+To zero the meter, leave the bike still with nothing on the pedals until `zero()` has a new time, which takes a little over 4 seconds. Two such rests at least 5 °C apart teach it the temperature correction.
 
-**A light, perfectly steady load may be taken for drift,** since no gauge can tell the two apart. If it's within the 5 N·m that the chip can drift from its factory zero, and is held for 4 seconds without a tremor, it may become the zero. Just after a real zero, only about 0.5 N·m can.
+**A light, perfectly steady load may be taken for drift,** since no gauge can tell the two apart. If it leaves the gauge within the 5 N·m that the chip can drift from its factory zero, and is held for 4 seconds without a tremor, it may become the zero. That's a load of up to 10 N·m on a chip that has drifted the other way. Just after a real zero, only about 0.5 N·m can. A wrong zero can shut out real ones for up to three hours, so if a rest gives no zero, make a new meter.
 
 demo/main.stet rides a whole effort, from the gate to a stop: `stet build demo/main.stet -o tmp/demo && tmp/demo`. bench/main.stet, built in the same way, puts three hours of riding (4.9 million samples) through the meter, which took 0.2 seconds on one x86-64 core.
 
@@ -79,8 +79,8 @@ These hold of what `poll`, `finish`, `zero` and `slope` give you, with any label
 - **Readings are what the chips sent.** Each has its strain sample's torque, converted by your label, and an angle between those of the angle samples beside it. Strokes are made from just those readings, corrected by the zero and the slope that had been learned by then.
 - **Pressing at the gate never zeroes it.** A reading over 5 N·m from the label's zero, or with over 15 N along the crank, rules out any learning for 800 readings, which is 4 seconds. A lighter press can't lead it away either: no zero is further from any earlier one than 0.5 N·m, plus 3 N·m an hour, plus 0.1 N·m for each degree that the temperature has risen or fallen from zero to zero.
 - **It learns only at rest.** The zero and the slope change only after 800 readings within a quarter of a degree of the first and 0.2 N·m of each other, with no sample of either chip missing between them. The new zero is within 0.2 N·m of them all.
-- **The strokes add up.** The strokes that are handed over add up exactly to each session's total.
-- **Backward pressure is negative.** A rider who has only ever held the bike back never gets a stroke with positive work.
+- **The strokes add up.** The work of the strokes that are handed over adds up exactly to each session's total.
+- **Backward pressure is negative.** If no reading has ever shown forward torque or a step backward, no stroke has positive work. The noise of a rest is enough to break that condition, so on a real ride it's the rule about each step, below, that applies.
 - **Pedaling gives strokes.** Whatever went before, a spell of pedaling within one session has a whole-turn stroke for each turn, give or take one in all.
 
 The next four also need the host's clock never to have gone back. It's proved that the readings' times then never go back either.
@@ -102,9 +102,9 @@ The rules are written out in core/history.stet and core/tracks.stet, and proved.
 The proofs begin with decoded frames, and don't say that any frame is accepted. So a meter that dropped every sample would keep all those rules. These are only tested:
 - decoding, and that good frames do become readings
 - that a sample's time on the host's clock is right, and so is its angle between the two beside it
-- that a rest does give a zero, that the slope is right, and the arithmetic that corrects for temperature
+- that a rest does give a zero, that a wrong zero gives way, that the slope is right, and the arithmetic that corrects for temperature
 - that strokes with no loss are called complete, and what happens once the host's clock has gone back
-- the limits of 3°, 10° and 70 ms, and so which movements are taken for riding. That includes a rock that reverses with no pause, and the first slow moments of a start
+- the limits of 3°, 10° and 70 ms, and so which movements are taken for riding. That includes a rock that reverses with no pause, one that spans two sessions, and the first slow moments of a start
 - that a start is a standing start after a rest of under 1.6 s, or when a session ends just after a rock
 - the size of the state
 - accuracy, including a step's work, `milliwatts` and `millirpm`. On the simulator, a 644 W sprint is read to within 0.4 W at any clock error, a steady torque to about 0.001 N·m with any label, and a noisy standing start's power to about 2%
