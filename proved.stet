@@ -36,6 +36,7 @@ pub fn any_use(
 
   var meter = Meter(label, slope), reported = List<Stroke>()
   for call in calls {
+    // The prover can find this one, but it shows that no call changes what the meter began with.
     invariant meter.history().label == label and meter.history().given == Correction(slope)
     invariant reported == meter.track().strokes
 

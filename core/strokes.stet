@@ -377,6 +377,8 @@ pub fn Strokes.add(edit self, point: Point, follows_loss: Bool) -> Stroke? {
   if stroke is some(ended) { @session.count(ended) }
 
   spec step = Step { track: @track, before, after: tracker, follows_loss, ended: stroke }
+
+  // The prover can do without some of these, but they show why each rule goes on holding.
   proof {
     keeps_gaps(step)
     notices_stillness(step)
