@@ -308,6 +308,34 @@ test "a rock before the gun is a stroke of its own, and the right start follows"
   expect rig.meter.session().microjoules == rock.microjoules + start.microjoules
 }
 
+test "a roll back is a stroke of its own, and the right start follows" {
+  (degrees, until, joules) = each((-15.0, 7.8, -65), (-60.0, 8.0, -262), (-15.0, 7.4, -65))
+  var rig = Rig()
+  rig.ride_until(10.7, after_rock(degrees, until))
+  expect rig.strokes.map(stroke => stroke.is_standing_start) == [false, true]
+  roll = rig.strokes[0]
+  start = rig.strokes[1]
+  expect roll.ending == :stopped and (roll.microjoules - joules * 1_000_000).abs() <= 2_000_000
+  expect is_right_start(start) and start.is_complete
+}
+
+test "a roll back of over 90 degrees is riding, and no standing start follows it" {
+  var rig = Rig()
+  rig.ride_until(11.0, after_rock(-120.0, 7.8))
+  expect rig.strokes.map(stroke => (stroke.ending, stroke.is_standing_start))
+    == [(:full_turn, false)]
+  expect (rig.strokes[0].started_at - 7_600_000).abs() <= 70_000
+  expect (rig.strokes[0].microjoules - 1_571_000_000).abs() <= 1_000_000
+}
+
+test "a crank that sets off forward and is then rolled back has made no standing start" {
+  forward = Move { degrees: 15.0, from: 7.3, until: 7.5 }
+  var rig = Rig()
+  rig.ride_until(10.7, Effort { moves: [forward, Move { degrees: -15.0, from: 7.6, until: 7.8 }] })
+  expect rig.strokes.map(stroke => (stroke.ending, stroke.is_standing_start))
+    == [(:full_turn, false)]
+}
+
 test "a wobble before the gun makes no stroke" {
   var rig = Rig()
   rig.ride_until(10.7, after_rock(-2.0, 7.8))
