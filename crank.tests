@@ -409,7 +409,7 @@ fn Effort.starts_with(self, stroke: Stroke) -> Bool {
 }
 
 // Angles are in tenths of a degree, and times in milliseconds.
-type RockAngle = Int where -100 <= it <= 100
+type RockAngle = Int where -900 <= it <= 100
 type Tenths = Int where 0 <= it <= 100
 type RockTime = Int where 50 <= it <= 1500
 type Pause = Int where 0 <= it <= 1200
@@ -562,6 +562,56 @@ test "sessions that end while the crank is rocked don't change whether the gun i
   _ = divided.ride(effort)
   expect divided.strokes.count(stroke => effort.starts_with(stroke))
     == whole.strokes.count(stroke => effort.starts_with(stroke))
+}
+
+// In tenths of a degree. This is past the sensor's noise, and up to two turns.
+type FarBack = Int where -7200 <= it <= -902
+
+test "after riding backward, there's a standing start only if the crank has rested again" (
+  angle: FarBack,
+  pause: Pause,
+  first_turn: FirstTurn,
+  position: u16,
+  seed: Int,
+) {
+  move = Move { degrees: F64(angle) / 10.0, from: 1.0, until: 2.0 }
+  effort = effort_after([move], pause, first_turn, position)
+  var rig = Rig(seed: seed)
+  _ = rig.ride(effort)
+  starts = rig.strokes.filter(stroke => stroke.is_standing_start)
+  expect starts.all(start => effort.starts_with(start))
+  if pause <= 400 { expect starts.is_empty() }
+  if pause >= 550 { expect starts.size == 1 }
+}
+
+data Shove { tenths: Int where -2000 <= it <= 2000, time: RockTime, pause: Pause }
+type Shoves = List<Shove> where 1 <= it.size <= 4
+
+test "however the crank is moved, a standing start goes forward and has no roll back in it" (
+  shoves: Shoves,
+  position: u16,
+  seed: Int,
+) {
+  var moves = List<Move>(), from = 1.0
+  for shove in shoves {
+    until = from + F64(shove.time) / 1e3
+    moves.push(Move { degrees: F64(shove.tenths) / 10.0, from, until })
+    from = until + F64(shove.pause) / 1e3
+  }
+
+  effort = effort_after(moves, shoves[shoves.size - 1].pause, 1000, position)
+  var rig = Rig(seed: seed)
+  _ = rig.ride(effort)
+  for start in rig.strokes.filter(stroke => stroke.is_standing_start) {
+    expect start.angle > 0
+    for move in effort.moves.filter(each_move => each_move.degrees < 0.0) {
+      // Under 2 degrees a second is still, and the crank may turn round between two readings.
+      overlap =
+        min(F64(start.ended_at) / 1e6, move.until) - max(F64(start.started_at) / 1e6, move.from)
+      speed = -move.degrees / (move.until - move.from)
+      expect overlap <= 0.006 or (speed - 2.0) * overlap <= 0.2
+    }
+  }
 }
 
 test "a meter that's switched on at the gate doesn't zero, and nor does one on a rolling bike" {

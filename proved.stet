@@ -32,6 +32,7 @@ pub fn any_use(
       and track.leaves_out_pauses()
       and track.reports_starts()
       and track.never_starts_late()
+      and track.leaves_out_roll_backs()
   }
 
   var meter = Meter(label, slope), reported = List<Stroke>()

@@ -331,6 +331,7 @@ pub type Strokes {
   claim if @track.is_in_order() { @track.leaves_out_pauses() }
   claim if @track.is_in_order() { @track.reports_starts() }
   claim if @track.is_in_order() { @track.never_starts_late() }
+  claim if @track.is_in_order() { @track.leaves_out_roll_backs() }
   claim @latest() == @track.samples.last()?.point
   claim if @tracker is some(tracker) {
     tracker.is_sound() and tracker.agrees_with(@track)

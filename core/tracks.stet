@@ -220,6 +220,30 @@ pub spec fn Track.never_starts_late(self) -> Bool {
   }
 }
 
+// The stroke has some of each step from the first of these samples to the last.
+pub spec fn Track.is_spanned_by(self, stroke: Stroke, first: Int, last: Int) -> Bool {
+  stroke.started_at < @time(first + 1) and @time(last - 1) < stroke.ended_at
+}
+
+// The crank lost more ground than a still one could, which is 0.2 degrees and 1.3 more a second.
+pub spec fn Track.rolls_back(self, first: Int, last: Int) -> Bool {
+  lost = (@samples.get(first)?.travel else 0) - (@samples.get(last)?.travel else 0)
+  (lost - 36) * 1_000_000 > 236 * (@time(last) - @time(first))
+}
+
+// No part of a standing start is a roll back, from its first step to its last.
+pub spec fn Track.leaves_out_roll_backs(self) -> Bool {
+  every last in 0..@samples.size {
+    every first in 0..last {
+      if @rolls_back(first, last) {
+        every stroke in @strokes {
+          not (stroke.is_standing_start and @is_spanned_by(stroke, first, last))
+        }
+      }
+    }
+  }
+}
+
 // The crank doesn't go backward in this step, and the torque is never forward.
 pub spec fn is_braked(from: Point, to: Point) -> Bool {
   from.torque <= 0 and to.torque <= 0 and turned(from.angle, to.angle) >= 0
