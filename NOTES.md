@@ -1,7 +1,7 @@
 # Notes
 
 ## Open questions
-- **Is a roll back of over 10° the beginning of the standing start?** Movement beyond 10° is riding, so here it is: that stroke is the standing start, timed from when the crank began to go back, even if it then goes forward. Such a start can't be compared with others: after a roll back of 12°, 628 W reads as 516 W. It could instead be reported as no standing start.
+- **Is it still a standing start if the crank goes over 10° forward, and then turns back?** Here it isn't, even if it goes back only 0.1°, since a standing start has no part of a roll back in it. The stroke and its work are still reported. A slip of up to 3°, as from a slack chain, could instead be allowed.
 - **Should a wrong zero shut out real ones?** The meter can't tell which of two rests had the load, and trusts the earlier. If it's switched on with 3 N·m on a pedal, it refuses real rests for 50 minutes, and 644 W reads as 606 W. There could instead be a call for a person to say that the pedals are free.
 - **Should the slope come only from rests at the same crank angle?** Here any two will do, so the pedal's weight can be learned as drift. With 0.22 N·m of it, rests 5 °C apart at opposite angles make 644 W read as 657 W, 10 degrees later. Matching the angles would avoid that, but the slope would be learned less often.
 - **Should a chip at the very edge of its drift be zeroed?** Any reading over 5 N·m counts as a press, so with its noise, a chip that has drifted 4.98 N·m never is. Allowing for the noise would let a slightly harder press through.
@@ -13,20 +13,21 @@
 3. The strokes' work adds up exactly to the session's total, and none is lost or counted twice where two strokes meet, as a rock and its start do.
 4. Work is torque times the angle turned. So backward pressure on a crank that's going forward is negative work, and on one that really turns backward it's positive.
 5. A stroke with a missing sample is marked incomplete.
-6. A standing start is timed from when the crank sets off, neither from the wait before nor from partway through.
+6. A standing start begins with the crank setting off forward, and has no part of a roll back in it. It's timed from then, neither from the wait before nor from partway through.
 7. The meter's state is at most 512 bytes, however long the session is.
 8. A stroke is a whole turn, unless it's cut short. It has what the one gauge measures, and isn't doubled for the other leg.
 
 ## Other rules
 - The crank is at rest once it has stayed within 3° for half a second. Movement inside that is a wobble: it makes no stroke, and its work is in no total, unless it leads on to a rock.
-- If a wobble leaves the crank still somewhere new for half a second, the 3° and the 10° are measured from there.
+- If a wobble leaves the crank still somewhere new for half a second, the 3° and a rock's reach are measured from there. That reach is 10° forward and 90° back.
+- A crank that creeps out of a rock's reach, so slowly that it counts as still, has rested there and isn't riding.
 - A stroke that ends with the crank at rest includes the half second that it took to be sure of that.
 - A stop is only called when the crank is still or turning back. So a halt of under half a second may be no stop, and a steady crawl never is. Under about 2° a second counts as still.
 - A stroke is a standing start only if the meter saw the crank at rest for half a second before it, or before the rock that it follows.
 - All the rocking between a rest and a start is one stroke, pauses included, and it ends just where the start begins. If the crank comes to rest first, the rock ends there, and the wait that follows is in no stroke, like any other.
-- If the session ends or the signal is lost after the crank has gone over 3°, and before it's beyond 10°, then all that it did since it rested is one stroke with that ending, and isn't a standing start. That's so even if it's still moving, since a start can't yet be told from a rock.
+- If the session ends or the signal is lost after the crank has gone over 3°, and before it's out of a rock's reach, then all that it did since it rested is one stroke with that ending, and isn't a standing start. That's so even if it's still moving, since a start can't yet be told from a rock. After a roll back of 60°, that covers the start's first 70°.
 - If the session ends before the crank has gone 3°, a start that has begun is wholly in the next session.
-- Ending a session doesn't change where the 10° are measured from.
+- Ending a session doesn't change where a rock's reach is measured from.
 - A whole turn backward is a stroke too, with a negative angle and cadence.
 - A gap of up to 40 ms is bridged by a straight line, and its stroke is incomplete but still counts in the total.
 - A longer gap, or a jump that would take over 600 rpm, gets no work. It ends the stroke, and the strokes on both sides are incomplete. Turns that fall wholly inside it aren't reported.

@@ -55,10 +55,11 @@ A standing start is timed from when the crank sets off forward for good. That's 
 | It goes | That's | It's reported |
 |-|-|-|
 | Up to 3° | a wobble | In no stroke. |
-| Over 3°, and up to 10° | a rock | In a stroke that ends as `stopped`, no later than the start begins. That stroke isn't a standing start, and its work counts in the total. |
-| Beyond 10° | riding | As the beginning of a standing start. |
+| Over 3°, and up to 10° forward or 90° back | a rock | In a stroke that ends as `stopped`, no later than the start begins. That stroke isn't a standing start, and its work counts in the total. |
+| Beyond 10° forward | riding | As the beginning of a standing start, unless the crank then turns back before that stroke ends. |
+| Beyond 90° back | riding | In ordinary strokes. There's no standing start until the crank has rested again. |
 
-A wobble or a rock isn't part of the start if the crank then reverses to go forward, or is still for at least 0.15 s. After a shorter pause, a forward one may be. The sensor's noise blurs both angles by about 0.1°.
+A wobble or a rock isn't part of the start if the crank then reverses to go forward, or is still for at least 0.15 s. After a shorter pause, a forward one may be. The sensor's noise blurs these angles by about 0.1°.
 
 A brief halt while riding may or may not be called a stop. If it is, the next start is timed in the same way.
 
@@ -83,11 +84,12 @@ These hold of what `poll`, `finish`, `zero` and `slope` give you, with any label
 - **Backward pressure is negative.** If no reading has ever shown forward torque or a step backward, no stroke has positive work. The noise of a rest is enough to break that condition, so on a real ride it's the rule about each step, below, that applies.
 - **Pedaling gives strokes.** Whatever went before, a spell of pedaling within one session has a whole-turn stroke for each turn, give or take one in all.
 
-The next four also need the host's clock never to have gone back. It's proved that the readings' times then never go back either.
+The next five also need the host's clock never to have gone back. It's proved that the readings' times then never go back either.
 
 - **Gaps are marked.** A stroke that's called complete never overlaps a sample that's missing by either chip's own stamps, or over 40 ms without a reading.
 - **Waiting and rocking aren't timed.** If the crank is still for 0.15 s, and the meter doesn't take it to be riding, the standing start that follows has less than 50 ms of that pause and nothing from before it. After 1.6 s of stillness it's never taken to be riding. If it's still from the first reading on, less than 50 ms of that wait is in a stroke of any kind.
-- **A rest leads to a standing start.** After 1.6 s of stillness and any rocking, a standing start is reported no later than the first whole turn forward, unless the signal is lost or the session ends.
+- **A rest leads to a standing start.** After 1.6 s of stillness and any rocking, a standing start is reported no later than the first whole turn forward, unless the signal is lost, the session ends, or a reading steps backward while the meter takes the crank to be riding.
+- **A standing start has no roll back in it.** From any of its readings to a later one, the crank never goes back by more than 0.2°, plus 1.3° for each second between them. That leaves room for noise, and for a creep that counts as still.
 - **A start isn't timed from mid-pedaling.** None begins once the crank has been pedaled for two readings, for as long as that goes on.
 
 These are proved of the inner parts:
@@ -104,8 +106,9 @@ The proofs begin with decoded frames, and don't say that any frame is accepted. 
 - that a sample's time on the host's clock is right, and so is its angle between the two beside it
 - that a rest does give a zero, that a wrong zero gives way, that the slope is right, and the arithmetic that corrects for temperature
 - that strokes with no loss are called complete, and what happens once the host's clock has gone back
-- the limits of 3°, 10° and 70 ms, and so which movements are taken for riding. That includes a rock that reverses with no pause, one that spans two sessions, and the first slow moments of a start
-- that a start is a standing start after a rest of under 1.6 s, or when a session ends just after a rock
+- the limits of 3°, 10°, 90° and 70 ms, and so which movements are taken for riding. That includes a rock that reverses with no pause, one that spans two sessions, and the first slow moments of a start
+- that a start is a standing start after a rest of under 1.6 s, when a session ends just after a rock, or if it halts on the way
+- that no standing start follows riding backward until the crank has rested
 - the size of the state
 - accuracy, including a step's work, `milliwatts` and `millirpm`. On the simulator, a 644 W sprint is read to within 0.4 W at any clock error, a steady torque to about 0.001 N·m with any label, and a noisy standing start's power to about 2%
 

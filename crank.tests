@@ -336,6 +336,12 @@ test "a crank that sets off forward and is then rolled back has made no standing
     == [(:full_turn, false)]
 }
 
+test "the sensor's noise in a halt isn't a roll back, so the start stays a standing start" {
+  var rig = Rig(seed: each(1..=10))
+  rig.ride_until(10.7, after_rock(15.0, 7.7))
+  expect rig.strokes is [start] and start.is_standing_start and start.started_at < 7_570_000
+}
+
 test "a wobble before the gun makes no stroke" {
   var rig = Rig()
   rig.ride_until(10.7, after_rock(-2.0, 7.8))

@@ -1,5 +1,6 @@
 // Cuts a stream of points into strokes, and keeps the session's total.
 part proofs/steps, proofs/gaps, proofs/waits, proofs/pedaling, proofs/starts, proofs/braking
+part proofs/rolling
 
 import ./headway { Headway, Mark, headway_angle }
 import ./tracks { Track, is_at }
@@ -16,9 +17,12 @@ const fastest_rpm = 600
 const rest_angle = 3 * full_turn / 360
 const rest_time = 500_000
 
-// Movement is a rock for as long as it stays within 10 degrees of where the crank rested, give or
-// take the sensor's noise.
-const rock_angle = 10 * full_turn / 360 + headway_angle
+// Movement is a rock for as long as it stays within 10 degrees ahead of where the crank rested and
+// 90 behind, give or take the sensor's noise. A rider may roll back that far to set the pedals.
+const rock_ahead = 10 * full_turn / 360 + headway_angle
+const rock_behind = 90 * full_turn / 360 + headway_angle
+
+fn is_in_rock_reach(angle_from_rest: Int) -> Bool { -rock_behind <= angle_from_rest <= rock_ahead }
 
 pub type Ending = full_turn | stopped | signal_lost | session_ended
 
@@ -30,7 +34,7 @@ pub data Stroke {
   angle: Int,  // how far the crank turned, in 65,536ths of a turn. Backward is negative.
   ending: Ending,
   is_complete: Bool,        // false if samples were missing, so that its work is only an estimate
-  is_standing_start: Bool,  // the crank set off from rest, or from a rock that followed a rest
+  is_standing_start: Bool,  // it went forward from a rest, or from a rock that followed a rest
 } where started_at < ended_at and -full_turn <= angle <= full_turn
 
 // The stroke's mean power.
@@ -147,7 +151,7 @@ type Phase =
   | waiting  // It has stayed within `rest_angle`, so it has only wobbled.
   | leaving  // This run has taken it further, and may turn out to be a rock or a start.
   | rocking  // An earlier run took it further, so all before this run is a rock.
-  | riding   // It has gone beyond `rock_angle`.
+  | riding   // It has gone out of a rock's reach.
 
 // Follows the crank as it starts and stops. A start can only be told from a rock once the crank has
 // gone some way. So until it's riding, the open stroke is just the latest run, which is set aside
@@ -182,6 +186,7 @@ fn Tracker.add(edit self, point: Point, follows_loss: Bool) -> Stroke? {
   claim @goes_on_waiting(old self, result)
   claim @goes_on_pedaling(old self, result)
   claim @goes_on_starting(old self, result)
+  claim @goes_on_forward(old self, result)
   claim @goes_on_braking(old self, result)
 
   if not can_join(@open.last, point) {
@@ -205,6 +210,9 @@ fn Tracker.advance(edit self, point: Point, follows_loss: Bool) -> Stroke? {
   proved require @is_sound()
 
   has_halted = @headway.follow(point)
+
+  // A standing start only goes forward. Once the crank is riding, no other begins until it stops.
+  if @headway.heading == :backward { @open.is_standing_start = false }
   whole_turn = @open.extend(point, follows_loss)
   if @settled.distance_to(point) >= headway_angle { @settled = Mark.at(point) }
   if whole_turn is not none or @lingering.distance_to(point) > rest_angle {
@@ -218,7 +226,7 @@ fn Tracker.advance(edit self, point: Point, follows_loss: Bool) -> Stroke? {
   // A crank that has crawled along ever since it was first seen hasn't rested.
   if @phase == :unsure and @has_stayed_at(@lingering) and @open.started_at > @lingering.time {
     @phase = :waiting
-    @open.is_standing_start = true
+    @open.is_standing_start = @headway.heading != :backward
   }
 
   // A stop is never called while the crank makes headway, since that may be a start under way.
@@ -237,7 +245,7 @@ fn Tracker.angle_from_rest(self) -> Int {
 }
 
 fn Tracker.has_outrun_rock(self) -> Bool {
-  @phase != :riding and @angle_from_rest().abs() > rock_angle
+  @phase != :riding and not is_in_rock_reach(@angle_from_rest())
 }
 
 // A crank that creeps out of a rock's reach with no headway hasn't set off, so that's a stop too.
@@ -247,7 +255,7 @@ fn Tracker.has_stopped(self) -> Bool {
 
 fn Tracker.is_turning(self) -> Bool { @phase is :leaving | :rocking | :riding }
 
-// The open stroke is a start. Returns the rock before it, unless that was only a wobble.
+// The open stroke is riding. Returns the rock before it, unless that was only a wobble.
 fn Tracker.ride_off(edit self) -> Stroke? {
   earlier = @set_aside.take()
   if replace(edit @phase, :riding) == :rocking { earlier } else { none }
@@ -391,6 +399,7 @@ pub fn Strokes.add(edit self, point: Point, follows_loss: Bool) -> Stroke? {
       keeps_past(step)
       reports_starts(step)
       starts_early(step)
+      keeps_ground(step)
     }
   }
 
@@ -411,8 +420,14 @@ pub fn Strokes.finish(edit self, now: Micros) -> (Stroke?, Session) {
   stroke = if edit @tracker is some(tracker) { tracker.cut(now) } else { none }
   if stroke is some(last) { @session.count(last) }
 
-  // This makes the proof much quicker.
-  proof keeps_samples(@track, stroke)
+  // These make the proof much quicker.
+  proof {
+    keeps_samples(@track, stroke)
+    if @track.is_in_order() and old @tracker is some(before) and stroke is some(last) {
+      keeps_beginning(@track, before, last)
+    }
+  }
+
   @track = proof_only(@track.with_finish(stroke))
   (stroke, replace(edit @session, Session {}))
 }
@@ -426,6 +441,10 @@ spec fn Tracker.is_one_movement(self) -> Bool {
   }
 }
 
+// How far the headway's mark is from a rock's forward limit. A run that's going back is so far
+// short of it that it can't drift over without being seen to reverse.
+spec fn Tracker.room_ahead(self) -> Int { rock_ahead - @angle_from_rest() + @lead() }
+
 // This holds between points.
 spec fn Tracker.is_sound(self) -> Bool {
   @is_one_movement()
@@ -436,11 +455,13 @@ spec fn Tracker.is_sound(self) -> Bool {
     and @headway.mark.distance_to(@open.last) < headway_angle
     and 0 <= @open.last.time - @headway.mark.time < 50_000
     and (@phase == :riding or @headway.heading != :still or @headway.mark.time <= @open.started_at)
-    and (@phase == :riding or @angle_from_rest().abs() <= rock_angle)
-    and Int(@reported_angle).abs() <= rock_angle
+    and (@phase == :riding or is_in_rock_reach(@angle_from_rest()))
+    and (@phase == :riding or @room_ahead() >= if @headway.heading == :backward { 12 } else { 0 })
+    and is_in_rock_reach(@reported_angle)
+    and (@is_turning() or @reported_angle == 0)
     and if @set_aside is some(earlier) {
       @phase is :waiting | :leaving | :rocking
-        and earlier.angle.abs() <= 2 * rock_angle
+        and earlier.angle.abs() <= rock_ahead + rock_behind
         and earlier.ending == :stopped
         and not earlier.is_standing_start
     }

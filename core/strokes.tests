@@ -222,7 +222,16 @@ fn Ride.kinds(self) -> List<(Ending, Bool)> {
 
 test "a rock and its start have exactly the work of the whole movement" {
   var ride = Ride.at_gate(), uncut = 0, last = Point { time: 0, angle: 0, torque: 250_000 }
-  rocks = each([-1080], [-360, -360], [360, -1080], [-1640, 3280], [1080, -1080], [1800])
+  rocks = each(
+    [-1080],
+    [-360, -360],
+    [360, -1080],
+    [-1640, 3280],
+    [1080, -1080],
+    [1800],
+    [-16_360],
+    [-8000, 4000, -9000],
+  )
   var steps = List<Int>()
   for rock in rocks {
     steps.grow_by(40, rock / 40)
@@ -249,12 +258,37 @@ test "a rock is reported once the crank has rested, without waiting for a start"
   expect ride.kinds() == [(:stopped, false)] and ride.reported[0].angle == -1080
 }
 
-test "movement beyond 10 degrees is riding, so a start that follows at once is part of it" {
+test "beyond 10 degrees forward or 90 back is riding, so what follows at once is part of it" {
+  rock = each(1840, -16_400)
   var ride = Ride.at_gate()
-  ride.rock(each(1840, -1840))
+  ride.rock(rock)
   ride.wait(30)
   ride.launch(700)
-  expect ride.kinds() == [(:full_turn, true)] and ride.reported[0].started_at == 1_000_000
+  expect ride.kinds() == [(:full_turn, rock > 0)] and ride.reported[0].started_at == 1_000_000
+}
+
+test "both limits are from the rest, however the crank gets there and wherever a session ends" {
+  (second, is_rock) = each((-8360, true), (-8400, false), (9800, true), (9840, false))
+  var ride = Ride.at_gate()
+  ride.rock(-8000)
+  ride.wait(15)
+  if each(false, true) { _ = ride.finish() }
+  ride.wait(15)
+  ride.rock(second)
+  ride.wait(30)
+  gun = ride.time
+  ride.launch(700)
+  turn = ride.reported.last() else panic("the crank made a turn")
+  expect turn.ending == :full_turn and ((turn.started_at - gun).abs() <= 50_000) == is_rock
+  expect turn.is_standing_start == (second != -8400)
+}
+
+test "a roll back that begins just as the meter has seen a rest is no standing start" {
+  var ride = Ride()
+  ride.wait(each(90..=105))
+  ride.pedal(10, -20, 250_000)
+  ride.pedal(128, -512, 250_000)
+  expect ride.kinds() == [(:full_turn, false)]
 }
 
 test "a rock is measured from where a wobble left the crank resting" {
@@ -272,10 +306,10 @@ test "a rock is measured from where a wobble left the crank resting" {
 }
 
 test "creeping with no headway counts toward a rock, even out of its reach" {
-  (rock, creep, reported_angle) = each((0, 600, 600), (1800, 50, 1833))
+  (rock, creep, reported_angle) = each((0, 600, 600), (1800, 50, 1833), (-16_360, -50, -16_397))
   var ride = Ride.at_gate()
   ride.rock(rock)
-  ride.pedal(creep, 1, 250_000)
+  ride.pedal(creep.abs(), creep.sign(), 250_000)
   gun = ride.time
   ride.launch(700)
   expect ride.kinds() == [(:stopped, false), (:full_turn, true)]
@@ -327,7 +361,7 @@ test "a session that ends between a rock and the gun has the rock, and the next 
 // end would mark the start again, so the ends just before the gun are the ones that matter.
 test "wherever a session ends in the pause after a rock, the next has the standing start" {
   var ride = Ride.at_gate()
-  ride.rock(each(-1080, 1080))
+  ride.rock(each(-1080, 1080, -10_920))
   ends_after = each(0..=40)
   ride.wait(ends_after)
   _ = ride.finish()
@@ -343,7 +377,7 @@ test "a rock that's cut short is no standing start, even before its halt has bee
   var ride = Ride.at_gate()
   ride.rock(-360)
   ride.wait(30)
-  rock = each(-720, 1440)
+  rock = each(-720, 1440, -16_000)
   ride.rock(rock)
   ride.wait(each(0, 5, 30))
   ending = each(Ending.session_ended, :signal_lost)
@@ -360,8 +394,9 @@ test "a rock that's cut short is no standing start, even before its halt has bee
 
 test "a start that's cut short within a rock's reach loses no work, and isn't mistimed" {
   var ride = Ride.at_gate()
-  ride.rock(-1080)
-  ride.rock(1600)
+  back = each(1080, 10_920)
+  ride.rock(-back)
+  ride.rock(back + 520)
   ending = each(Ending.session_ended, :signal_lost)
   if ending == :signal_lost { ride.lose(10, 40) } else { _ = ride.finish() }
   ride.pedal(130, 512, 250_000)

@@ -190,11 +190,22 @@ pub spec fn Track.follows_rest(self, first: Int, spot: Angle) -> Bool {
     and @session_start <= first
 }
 
+// The crank stepped backward to this sample, and that wasn't just part of a rock.
+pub spec fn Track.is_riding_back_at(self, at: Int) -> Bool {
+  0 < at < @samples.size
+    and @samples[at].is_riding
+    and turned(@samples[at - 1].point.angle, @samples[at].point.angle) < 0
+}
+
+pub spec fn Track.is_due_start(self, first: Int, spot: Angle) -> Bool {
+  @follows_rest(first, spot) and every at in first..@samples.size { not @is_riding_back_at(at) }
+}
+
 // However it rocks after a rest, a standing start is reported no later than the first whole turn.
 pub spec fn Track.reports_starts(self) -> Bool {
   every first in 1..@samples.size {
     every spot: Angle {
-      if @follows_rest(first, spot) and @turns_from(first) > 0 { @starts_from(first) > 0 }
+      if @is_due_start(first, spot) and @turns_from(first) > 0 { @starts_from(first) > 0 }
     }
   }
 }

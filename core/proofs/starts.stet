@@ -1,7 +1,11 @@
 // Why a rest always leads to a standing start, and why one never begins while pedaling.
 part of strokes
 
-spec fn Tracker.holds_start(self) -> Bool { @phase != :unsure and @open.is_standing_start }
+// The open stroke is a standing start, or it's part of a rock that's going back, so the next is.
+spec fn Tracker.holds_start(self) -> Bool {
+  @phase != :unsure
+    and if @headway.heading == :backward { @phase != :riding } else { @open.is_standing_start }
+}
 
 // The open stroke is a standing start, or will be one if the crank turns out to have rested.
 spec fn Tracker.may_hold_start(self) -> Bool { @phase == :unsure or @open.is_standing_start }
@@ -10,7 +14,8 @@ spec fn Tracker.goes_on_starting(self, before: Tracker, ended: Stroke?) -> Bool 
   opaque
   is_start = ended?.is_standing_start == true
   is_same = before.may_hold_start() and @open.started_at == before.open.started_at
-  (not is_start or (before.holds_start() and ended?.started_at == before.open.started_at))
+  is_riding_back = @phase == :riding and turned(before.open.last.angle, @open.last.angle) < 0
+  (not is_start or (before.open.is_standing_start and ended?.started_at == before.open.started_at))
     and (not @may_hold_start()
       or is_same
       or @open.started_at >= before.open.last.time
@@ -19,6 +24,7 @@ spec fn Tracker.goes_on_starting(self, before: Tracker, ended: Stroke?) -> Bool 
       (@phase != :unsure or (before.phase == :unsure and @lingering == before.lingering))
         and (not before.holds_start()
           or is_start
+          or is_riding_back
           or (@holds_start() and ended?.ending != :full_turn))
     })
     and if tracks.is_pedaled(before.open.last, @open.last) and @may_hold_start() {
@@ -39,7 +45,7 @@ spec fn Tracker.owes_starts_of(self, track: Track) -> Bool {
     and (every sample in track.samples { sample.earlier_starts <= track.starts() })
     and every first in 1..track.samples.size {
       every spot: Angle {
-        if track.follows_rest(first, spot) { @owes_start(track, first) }
+        if track.is_due_start(first, spot) { @owes_start(track, first) }
       }
     }
 }
@@ -59,7 +65,7 @@ proof fn reports_starts(step: Step) {
 
   prove every first in 1..later.samples.size {
     every spot: Angle {
-      if later.follows_rest(first, spot) { step.after.owes_start(later, first) }
+      if later.is_due_start(first, spot) { step.after.owes_start(later, first) }
     }
   } by {
     keeps_start(step, first, spot)
@@ -74,7 +80,7 @@ proof fn keeps_start(step: Step, first: Int, spot: Angle) {
   require later.is_in_order() and step.continues_track() and step.before.is_sound()
   require step.after.goes_on_starting(step.before, step.ended)
   require step.before.notices_stillness_in(track) and step.before.owes_starts_of(track)
-  require 0 < first < later.samples.size and later.follows_rest(first, spot)
+  require 0 < first < later.samples.size and later.is_due_start(first, spot)
 
   claim step.after.owes_start(later, first)
 
@@ -86,7 +92,7 @@ proof fn keeps_start(step: Step, first: Int, spot: Angle) {
     prove step.before.has_noticed(spot, since)
     prove step.before.holds_start()
   } else {
-    prove track.follows_rest(first, spot)
+    prove track.is_due_start(first, spot)
     prove step.before.owes_start(track, first)
   }
 }

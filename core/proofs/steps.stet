@@ -24,6 +24,7 @@ spec fn Tracker.agrees_with(self, track: Track) -> Bool {
         and @keeps_first_wait_of(track)
         and @owes_starts_of(track)
         and @has_early_start_in(track)
+        and @keeps_ground_of(track)
     }
 }
 
@@ -58,4 +59,17 @@ proof fn keeps_samples(track: Track, ended: Stroke?) {
   claim every gun in 0..track.samples.size {
     every spot: Angle { later.ends_pause(gun, spot) == track.ends_pause(gun, spot) }
   }
+}
+
+// A stroke that's cut short begins where the tracker's would have, so it keeps the same rules.
+proof fn keeps_beginning(track: Track, before: Tracker, stroke: Stroke) {
+  spec later = track.with_finish(stroke)
+
+  require track.leaves_out_first_wait() and before.keeps_first_wait_of(track)
+  require track.leaves_out_roll_backs() and before.keeps_ground_of(track)
+  require before.earliest() <= stroke.started_at
+  require not stroke.is_standing_start
+    or (before.open.is_standing_start and stroke.started_at == before.open.started_at)
+
+  claim later.leaves_out_first_wait() and later.leaves_out_roll_backs()
 }
