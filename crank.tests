@@ -678,6 +678,31 @@ test "any two rests at least 5 degrees apart teach it the slope of any chip" (
   expect (rig.meter.slope() - slope).abs() * span / 100_000 <= 8
 }
 
+// The only load is the pedal's weight.
+fn parked(turns: F64, celsius: F64) -> Truth {
+  Truth { turns, torque: 0.22 * (tau * turns).sin(), celsius }
+}
+
+// The crank rests at 90 degrees, and from 10 to 12 seconds it turns to 270 and warms this much.
+fn half_turn(seconds: F64, warming: F64) -> Truth {
+  share = ((seconds - 10.0) / 2.0).clamp(0.0, 1.0)
+  parked(0.25 + 0.5 * share, 20.0 + warming * share)
+}
+
+test "the pedal's weight is in the zero, but isn't learned as drift" {
+  var rig = Rig()
+  rig.run_until(22.0, seconds => half_turn(seconds, 6.0))
+  expect rig.meter.zero() is some(zero) and (zero.raw_torque + 220).abs() <= 10
+  expect rig.meter.slope() == 0
+}
+
+test "a crank that's parked at a new angle learns its slope from the rests there" {
+  var rig = Rig(Flaws { zero_slope: 0.05 })
+  rig.run_until(22.0, seconds => half_turn(seconds, 1.0))
+  rig.run_until(92.0, seconds => parked(0.75, 21.0 + min(seconds - 22.0, 60.0) / 10.0))
+  expect (rig.meter.slope() - 50_000).abs() <= 2000
+}
+
 test "one lost or damaged sample marks its stroke, and no other" {
   var rig = Rig()
   rig.run_until(0.75, sprint)
