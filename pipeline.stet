@@ -29,6 +29,7 @@ internal type Pipeline {
   claim @history.learns_only_at_rest()
   claim @history.takes_zero_from_rest()
   claim @history.refuses_light_loads()
+  claim @history.learns_slope_at_one_angle()
   claim @history.is_tracked_by(@strokes.track)
   claim @history.holds_next_zero(@zeroing.watched)
   claim @matches_history()

@@ -5,7 +5,7 @@ import ./frames { AngleFrame, StrainFrame }
 import ./gauge { Calibration }
 import ./strokes { Stroke }
 import ./tracks { Track }
-import ./units { turned }
+import ./units { Angle, turned }
 import ./zeroing { Reading }
 
 // A reading, with the frames that it was made from.
@@ -171,6 +171,31 @@ pub spec fn History.takes_zero_from_rest(self) -> Bool {
         and every i in max(at - 799, 0)..=at {
           (zero.raw_torque - @entries[i].reading.raw_torque).abs() <= 200
         })
+  }
+}
+
+// These two readings gave zeros at least 5 °C apart, at crank angles within 10 degrees of each
+// other, and this is the slope between them, up to the steepest that a chip can have.
+spec fn History.makes_slope(self, cold: Int, warm: Int, slope: Int) -> Bool {
+  from = @zero_taken_at(cold) else return false
+  to = @zero_taken_at(warm) else return false
+  span = Int(to.temperature) - from.temperature
+  rise = Int(to.raw_torque) - from.raw_torque
+  span >= 500
+    and turned(@angle(cold), @angle(warm)).abs() * 360 <= 10 * 65_536
+    and slope == min(max(rise * 100_000 / span, -100_000), 100_000)
+}
+
+spec fn History.angle(self, at: Int) -> Angle { @entries.get(at)?.reading.angle else 0 }
+
+// The slope only ever changes to one between two such rests. So what a pedal's weight does from one
+// angle to another isn't taken for drift.
+pub spec fn History.learns_slope_at_one_angle(self) -> Bool {
+  every at in 0..@entries.size {
+    slope = @learned_from(at + 1).slope
+    slope == @learned_from(at).slope or any cold in 0..=at {
+      any warm in 0..=at { @makes_slope(cold, warm, slope) }
+    }
   }
 }
 

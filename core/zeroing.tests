@@ -142,6 +142,54 @@ test "rests at two temperatures correct the torque at a third" {
   expect bench.zeroing.torque(Reading { ..unloaded(52_600), temperature: 3500 }) == 50_000
 }
 
+// A rest, in half degrees from the one before. The temperature is in whole degrees.
+data Parking {
+  half_degrees: Int where -30 <= it <= 30,
+  is_opposite: Bool,
+  celsius: Int where 12 <= it <= 28,
+  error: Int where -20 <= it <= 20,
+}
+
+type Parkings = List<Parking> where it.size <= 8
+
+test "the slope is from the coldest and warmest rests of the latest search to span 5 degrees" (
+  saved: Slope,
+  position: Angle,
+  parkings: Parkings,
+) {
+  var bench = Bench { zeroing: Zeroing(saved) }, search = List<Reading>()
+  var angle = position, slope = Int(saved)
+  for parking in parkings {
+    angle = u16.wrap(angle + 91 * parking.half_degrees + 32_768 * Int(parking.is_opposite))
+    weight = if angle < 32_768 { 220 } else { -220 }
+    rest = Reading {
+      ..unloaded(i32(weight + 40 * parking.celsius + parking.error)),
+      angle,
+      temperature: i16(100 * parking.celsius),
+    }
+
+    bench.hold(800, rest)
+    expect bench.zero() == rest.raw_torque
+
+    if search.first() is some(first) and turned(first.angle, angle).abs() * 360 > 5 * 65_536 {
+      search.clear()
+    }
+
+    search.push(rest)
+    coldest = search.reversed().sorted_by(reading => reading.temperature)[0]
+    warmest = search.reversed().sorted_by(reading => -reading.temperature)[0]
+    span = Int(warmest.temperature) - coldest.temperature
+    rise = Int(warmest.raw_torque) - coldest.raw_torque
+    if span >= 500 and rise.abs() > span + 10 {
+      search = [rest]
+    } else if span >= 500 {
+      slope = (rise * 100_000 / span).clamp(-100_000, 100_000)
+    }
+
+    expect bench.zeroing.correction.slope == slope
+  }
+}
+
 test "warming up under load teaches it nothing" {
   var bench = Bench {}
   bench.hold(800, unloaded(1000))
