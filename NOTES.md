@@ -3,7 +3,6 @@
 ## Open questions
 - **Is it still a standing start if the crank goes over 10° forward, and then turns back?** Here it isn't, even if it goes back only 0.1°, since a standing start has no part of a roll back in it. The stroke and its work are still reported. A slip of up to 3°, as from a slack chain, could instead be allowed.
 - **Should a wrong zero shut out real ones?** The meter can't tell which of two rests had the load, and trusts the earlier. If it's switched on with 3 N·m on a pedal, it refuses real rests for 50 minutes, and 644 W reads as 606 W. There could instead be a call for a person to say that the pedals are free.
-- **Should the slope come only from rests at the same crank angle?** Here any two will do, so the pedal's weight can be learned as drift. With 0.22 N·m of it, rests 5 °C apart at opposite angles make 644 W read as 657 W, 10 degrees later. Matching the angles would avoid that, but the slope would be learned less often.
 - **Should a chip at the very edge of its drift be zeroed?** Any reading over 5 N·m counts as a press, so with its noise, a chip that has drifted 4.98 N·m never is. Allowing for the noise would let a slightly harder press through.
 - **Should a session show a gap that's in no stroke?** If the crank is at rest on both sides of a gap, the session has no sign of any turns inside it. If the cause was a poll that came up to 10 seconds late, there's no fault either. The session could count its gaps.
 
@@ -16,6 +15,7 @@
 6. A standing start begins with the crank setting off forward, and has no part of a roll back in it. It's timed from then, neither from the wait before nor from partway through.
 7. The meter's state is at most 512 bytes, however long the session is.
 8. A stroke is a whole turn, unless it's cut short. It has what the one gauge measures, and isn't doubled for the other leg.
+9. Rests at crank angles over 10° apart never make a slope between them.
 
 ## Other rules
 - The crank is at rest once it has stayed within 3° for half a second. Movement inside that is a wobble: it makes no stroke, and its work is in no total, unless it leads on to a rock.
@@ -37,5 +37,6 @@
 - Until the first rest, power goes by the factory's zero.
 - A new zero is refused if it's further from any earlier one than 0.5 N·m, plus 0.1 N·m a degree, plus 3 N·m an hour. So a wrong zero can take up to about three hours to give way, though a new meter forgets it at once.
 - That time is by the host's clock or by the count of readings, whichever is longer. So setting the clock back doesn't hold a wrong zero in place, and setting it forward counts as time that has passed.
-- The slope comes from the coldest and the warmest rests. One that's steeper than the chip can be is refused, and the search starts again. If the two zeros are only up to 0.01 N·m too far apart, that's noise, and the steepest slope is taken.
-- The pedal's own weight isn't corrected for, and nor is any change in the gauge's sensitivity with temperature.
+- The slope comes from the coldest and the warmest rests of one search. All its rests are within 5° of its first one's crank angle, whole turns aside, as read at the end of each rest. A zero at any other angle begins a new search, and a rest that gives no zero doesn't.
+- A slope that's steeper than the chip can be is refused, and a new search begins with the newest rest. If the two zeros are only up to 0.01 N·m too far apart, that's noise, and the steepest slope is taken.
+- The pedal's own weight isn't taken out of the zero, and any change in the gauge's sensitivity with temperature isn't corrected for.

@@ -43,7 +43,7 @@ It prints `628 W` for each of three turns and for the part of a fourth, and then
 
 A `Stroke` is one whole turn from wherever the crank set off, unless its `ending` says that it was cut short. It has `microjoules`, `milliwatts()`, `millirpm()`, its times on the host's clock, `is_standing_start` and `is_complete`. Its work is torque times the angle turned, as the one gauge measures it, and isn't doubled for the other leg.
 
-To zero the meter, leave the bike still with nothing on the pedals until `zero()` has a new time, which takes a little over 4 seconds. Two such rests at least 5 °C apart teach it the temperature correction.
+To zero the meter, leave the bike still with nothing on the pedals until `zero()` has a new time, which takes a little over 4 seconds. Two such rests at least 5 °C apart teach it the temperature correction, if the crank is within 5° of the same angle for both, and for any zero between them. The pedal's weight would otherwise pass for drift. Until then, it keeps the slope that it has.
 
 **A light, perfectly steady load may be taken for drift,** since no gauge can tell the two apart. If it leaves the gauge within the 5 N·m that the chip can drift from its factory zero, and is held for 4 seconds without a tremor, it may become the zero. That's a load of up to 10 N·m on a chip that has drifted the other way. Just after a real zero, only about 0.5 N·m can. A wrong zero can shut out real ones for up to three hours, so if a rest gives no zero, make a new meter.
 
@@ -80,6 +80,7 @@ These hold of what `poll`, `finish`, `zero` and `slope` give you, with any label
 - **Readings are what the chips sent.** Each has its strain sample's torque, converted by your label, and an angle between those of the angle samples beside it. Strokes are made from just those readings, corrected by the zero and the slope that had been learned by then.
 - **Pressing at the gate never zeroes it.** A reading over 5 N·m from the label's zero, or with over 15 N along the crank, rules out any learning for 800 readings, which is 4 seconds. A lighter press can't lead it away either: no zero is further from any earlier one than 0.5 N·m, plus 3 N·m an hour, plus 0.1 N·m for each degree that the temperature has risen or fallen from zero to zero.
 - **It learns only at rest.** The zero and the slope change only after 800 readings within a quarter of a degree of the first and 0.2 N·m of each other, with no sample of either chip missing between them. The new zero is within 0.2 N·m of them all.
+- **Rests at different angles make no slope.** Whenever the slope changes, it's to the one between two zeros that were taken at least 5 °C apart, and at crank angles within 10° of each other. It's never steeper than the chip can be.
 - **The strokes add up.** The work of the strokes that are handed over adds up exactly to each session's total.
 - **Backward pressure is negative.** If no reading has ever shown forward torque or a step backward, no stroke has positive work. The noise of a rest is enough to break that condition, so on a real ride it's the rule about each step, below, that applies.
 - **Pedaling gives strokes.** Whatever went before, a spell of pedaling within one session has a whole-turn stroke for each turn, give or take one in all.
@@ -104,7 +105,7 @@ The rules are written out in core/history.stet and core/tracks.stet, and proved.
 The proofs begin with decoded frames, and don't say that any frame is accepted. So a meter that dropped every sample would keep all those rules. These are only tested:
 - decoding, and that good frames do become readings
 - that a sample's time on the host's clock is right, and so is its angle between the two beside it
-- that a rest does give a zero, that a wrong zero gives way, that the slope is right, and the arithmetic that corrects for temperature
+- that a rest does give a zero, that a wrong zero gives way, that a slope is learned, that it's from the coldest and warmest rests of a search, and the arithmetic that corrects for temperature
 - that strokes with no loss are called complete, and what happens once the host's clock has gone back
 - the limits of 3°, 10°, 90° and 70 ms, and so which movements are taken for riding. That includes a rock that reverses with no pause, one that spans two sessions, and the first slow moments of a start
 - that a start is a standing start after a rest of under 1.6 s, when a session ends just after a rock, or if it halts on the way

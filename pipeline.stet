@@ -32,6 +32,7 @@ internal type Pipeline {
   claim @history.learns_slope_at_one_angle()
   claim @history.is_tracked_by(@strokes.track)
   claim @history.holds_next_zero(@zeroing.watched)
+  claim @history.backs_search()
   claim @matches_history()
   claim @follows_stamps()
 
@@ -73,6 +74,7 @@ internal fn Pipeline.add_angle(edit self, timing: Timing, frame: AngleFrame) -> 
   spec entry = @arrivals.entry_for(reading, @zeroing.correction)
   proof history.keeps_learning_at_rest(@history, entry, @zeroing.history)
   proof history.keeps_refusing_loads(@history, entry, old @zeroing.watched, @zeroing.watched)
+  proof history.keeps_slope_to_one_angle(@history, entry)
   @history = proof_only(@history.followed_by(entry))
   @arrivals = proof_only(Arrivals { ..@arrivals, angle_samples: 0 })
 

@@ -1,5 +1,5 @@
 // What's known of the gauge's zero, and of how it moves with temperature.
-import ./units { Micros }
+import ./units { Angle, Micros, full_turn, turned }
 
 // The gauge's zero never strays further than this from the factory's, in millinewton-meters.
 pub const max_drift = 5000
@@ -17,6 +17,10 @@ const factory_temperature = 2000
 // Over fewer degrees than this, a small error in a zero would make a large one in the slope.
 const least_span = 500
 
+// The pedal's weight reads differently at each crank angle, and would pass for drift. So a slope is
+// only taken between rests that are this close to the angle of the first.
+const search_angle = 5 * full_turn / 360
+
 // The chip's noise may add this many millinewton-meters to the difference between two zeros.
 const max_noise = 10
 
@@ -33,9 +37,12 @@ pub data Zero { time: Micros, raw_torque: Drift, temperature: Temperature }
 data Band { lowest: i16, highest: i16 }
 
 // A point on the line of the zero against temperature.
-data Extreme { raw_torque: Drift, temperature: Temperature }
+pub data Extreme { raw_torque: Drift, temperature: Temperature }
 
-data Rests { latest: Zero, band: Band, coldest: Extreme, warmest: Extreme }
+// The coldest and warmest of a series of rests, and the crank's angle at the first of them.
+pub data Search { angle: Angle, coldest: Extreme, warmest: Extreme }
+
+data Rests { latest: Zero, band: Band, search: Search }
 
 pub type Correction { pub readonly slope: Slope, rests: Rests? = none }
 
@@ -75,40 +82,39 @@ fn Band.narrowed_by(self, raw_torque: Drift, drift: Size) -> Band? {
   Band { lowest: i16(lowest), highest: i16(highest) }
 }
 
-// Takes a rest's reading as the new zero, unless the gauge couldn't have drifted that far. At least
-// `watched` has passed since the last zero, even if the host's clock has been set back.
-pub fn Correction.learn(edit self, zero: Zero, watched: Micros = 0) {
+// Takes the reading of a rest at this crank angle as the new zero, unless the gauge couldn't have
+// drifted that far. At least `watched` has passed since the last zero, even if the host's clock has
+// been set back.
+pub fn Correction.learn(edit self, zero: Zero, watched: Micros = 0, angle: Angle = 0) {
   claim @zero() == zero or self == old self
   claim if (old self).zero() is none { @zero() == zero }
   claim @follows_from(old self, watched)
+  claim @searches_on_from(old self, angle)
 
   here = Extreme { raw_torque: zero.raw_torque, temperature: zero.temperature }
+  new_search = Search { angle, coldest: here, warmest: here }
   edit rests = @rests else {
-    @rests = Rests {
-      latest: zero,
-      band: Band.around(zero.raw_torque),
-      coldest: here,
-      warmest: here,
-    }
-
+    @rests = Rests { latest: zero, band: Band.around(zero.raw_torque), search: new_search }
     return
   }
 
   drift = possible_drift(rests.latest, zero, watched)
   rests.band = rests.band.narrowed_by(zero.raw_torque, drift) else return
   rests.latest = zero
-  if zero.temperature <= rests.coldest.temperature { rests.coldest = here }
-  if zero.temperature >= rests.warmest.temperature { rests.warmest = here }
 
-  span = Int(rests.warmest.temperature) - rests.coldest.temperature
+  edit search = rests.search
+  if turned(search.angle, angle).abs() > search_angle { search = new_search }
+  if zero.temperature <= search.coldest.temperature { search.coldest = here }
+  if zero.temperature >= search.warmest.temperature { search.warmest = here }
+
+  span = Int(search.warmest.temperature) - search.coldest.temperature
   if span >= least_span {
-    rise = Int(rests.warmest.raw_torque) - rests.coldest.raw_torque
+    rise = Int(search.warmest.raw_torque) - search.coldest.raw_torque
     if rise.abs() <= span * max_slope / 100_000 + max_noise {
       @slope = i32((rise * 100_000 / span).clamp(-max_slope, max_slope))
     } else {
       // No gauge is that steep, so one of the two was wrong. Start again from the newest.
-      rests.coldest = here
-      rests.warmest = here
+      search = new_search
     }
   }
 }
@@ -135,4 +141,27 @@ pub spec fn Correction.follows_from(self, before: Correction, watched: Int) -> B
       if before.is_held_to(torque, reach) { @is_held_to(torque, reach + drift) }
     }
   }
+}
+
+pub spec fn Correction.search(self) -> Search? { @rests?.search }
+
+pub spec fn Extreme.is_from(self, zero: Zero?) -> Bool {
+  zero?.raw_torque == @raw_torque and zero?.temperature == @temperature
+}
+
+// Each end of the search is the new zero, if that's within 5 degrees of where the search began, or
+// else it's as it was. A new slope is between those ends.
+pub spec fn Correction.searches_on_from(self, before: Correction, angle: Angle) -> Bool {
+  if self == before { return true }
+  search = @search() else return false
+  is_same = before.search()?.angle == search.angle
+  span = Int(search.warmest.temperature) - search.coldest.temperature
+  rise = Int(search.warmest.raw_torque) - search.coldest.raw_torque
+  turned(search.angle, angle).abs() <= 910
+    and (search.coldest.is_from(@zero())
+      or (is_same and before.search()?.coldest == search.coldest))
+    and (search.warmest.is_from(@zero())
+      or (is_same and before.search()?.warmest == search.warmest))
+    and (@slope == before.slope
+      or (span >= 500 and @slope == min(max(rise * 100_000 / span, -100_000), 100_000)))
 }

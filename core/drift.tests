@@ -122,3 +122,39 @@ test "of two rests at the coldest or the warmest temperature, the later gives th
   for zero in [rest(0, 0, 10), rest(10, 500, 20), again] { correction.learn(zero) }
   expect correction.slope == slope
 }
+
+// A degree is 182 of an angle's units.
+test "a search takes rests within 5 degrees of its first, even across the top of the turn" {
+  first: Angle = each(0, 300, 32_768, 65_535)
+  (away, slope) = each((910, 40_000), (-910, 40_000), (911, 10_000), (-911, 10_000))
+  var correction = Correction(10_000)
+  correction.learn(rest(0, 0, 20), angle: first)
+  correction.learn(rest(1, 200, 25), angle: u16.wrap(first + away))
+  expect correction.slope == slope and correction.zero() == rest(1, 200, 25)
+}
+
+test "a search can't be led round the crank a little at a time" {
+  var correction = Correction(0)
+  for step in 0..10 {
+    correction.learn(rest(step, i32(20 * step), 20 + 2 * step), angle: u16(600 * step))
+  }
+
+  expect correction.slope == 0
+}
+
+test "a rest that gives no zero doesn't end the search" {
+  var correction = Correction(0)
+  correction.learn(rest(0, 0, 20))
+  correction.learn(rest(1, 3000, 20), angle: 32_768)
+  correction.learn(rest(2, 200, 25))
+  expect correction.slope == 40_000
+}
+
+test "after a slope that's too steep, the new search is at the newest rest's angle" {
+  (angle, slope) = each((1800, 20_000), (-900, 0))
+  var correction = Correction(0)
+  correction.learn(rest(0, 0, 20))
+  correction.learn(rest(60, 2000, 25), angle: 900)
+  correction.learn(rest(70, 2100, 30), angle: u16.wrap(angle))
+  expect correction.slope == slope
+}

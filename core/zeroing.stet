@@ -108,6 +108,7 @@ pub fn Zeroing.observe(edit self, reading: Reading) {
   }
 
   claim @correction.follows_from(old @correction, old @watched + 4900)
+  claim @correction.searches_on_from(old @correction, reading.angle)
   claim @watched <= if @correction == old @correction { old @watched + 4900 } else { 0 }
 
   // A new zero is from that rest.
@@ -128,7 +129,7 @@ pub fn Zeroing.observe(edit self, reading: Reading) {
       temperature: i16(lull.temperature_sum / rest_readings),
     }
 
-    @correction.learn(zero, @watched)
+    @correction.learn(zero, @watched, reading.angle)
     if @correction.zero() == zero { @watched = 0 }
   }
 }
