@@ -775,6 +775,31 @@ test "polling too late overflows the queues, which marks the strokes on both sid
     == [(:full_turn, true), (:signal_lost, false), (:full_turn, false), (:full_turn, true)]
 }
 
+// The crank rests until 6 seconds, makes ten turns at 120 rpm and 50 N·m, and rests again.
+fn ten_turns(seconds: F64) -> Truth {
+  Truth {
+    turns: 2.0 * (seconds - 6.0).clamp(0.0, 5.0),
+    torque: if 6.0 <= seconds < 11.0 { 50.0 } else { 0.0 },
+  }
+}
+
+// Every strain sample is damaged until this moment, and so is the next one.
+fn Rig.run_unreadable_until(edit self, seconds: F64, ride: fn(F64) -> Truth) {
+  while F64(@crank.now) < seconds * 1e6 {
+    @crank.spoil_next_sample(:strain, :bit_flipped)
+    @crank.run(2000, ride)
+    @poll()
+  }
+}
+
+test "riding that falls wholly inside a gap doesn't look like a session at rest" {
+  var rig = Rig()
+  rig.run_until(5.9, ten_turns)
+  rig.run_unreadable_until(11.2, ten_turns)
+  rig.run_until(14.0, ten_turns)
+  expect rig.finish() != Session {} and rig.strokes.is_empty()
+}
+
 type Event =
   | poll_after(Interval)
   | wait(Interval)
