@@ -129,6 +129,8 @@ pub fn Meter.poll(edit self, on_stroke: fn(Stroke)) fails Fault uses Board {
 // Ends the session at the last poll, and returns its totals. If a stroke is under way, `on_stroke`
 // gets the part that's done. A new session begins there, and keeps what the meter has learned.
 pub fn Meter.finish(edit self, on_stroke: fn(Stroke)) -> Session {
+  claim if result.gaps == 0 { (old self).track().is_session_unbroken_until(@polled_at) }
+
   (last, session) = @pipeline.finish(@polled_at)
   if last is some(stroke) { on_stroke(stroke) }
   session

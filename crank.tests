@@ -174,9 +174,15 @@ test "a host clock that jumps either way is reported, and spoils only the stroke
 }
 
 // The host's clock is `ahead` of the crank's.
-fn Rig.run_ahead_until(edit self, seconds: F64, ahead: Micros, ride: fn(F64) -> Truth) {
+fn Rig.run_ahead_until(
+  edit self,
+  seconds: F64,
+  ahead: Micros,
+  ride: fn(F64) -> Truth,
+  interval: Micros = 200_000,
+) {
   while F64(@crank.now) < seconds * 1e6 {
-    @crank.run(200_000, ride)
+    @crank.run(interval, ride)
     with Board = edit @crank {
       with Board = (LateClock { delay: ahead }) {
         @meter.poll(stroke => @strokes.push(stroke)) catch fault { @faults.push(fault) }
@@ -795,9 +801,64 @@ fn Rig.run_unreadable_until(edit self, seconds: F64, ride: fn(F64) -> Truth) {
 test "riding that falls wholly inside a gap doesn't look like a session at rest" {
   var rig = Rig()
   rig.run_until(5.9, ten_turns)
+  rig.run_unreadable_until(8.0, ten_turns)
+  if each(false, true) { expect rig.finish() == Session { gaps: 1 } }
   rig.run_unreadable_until(11.2, ten_turns)
   rig.run_until(14.0, ten_turns)
-  expect rig.finish() != Session {} and rig.strokes.is_empty()
+  expect rig.finish() == Session { gaps: 1 } and rig.strokes.is_empty()
+}
+
+test "a long loss is a gap and a short one isn't, though both mark their strokes" {
+  (losses, gaps, incomplete) = each((2, 1, 3), (0, 0, 0))
+  var rig = Rig()
+  for (from, until) in [(7.2, 7.22), (9.1, 9.3)][..losses] {
+    rig.run_until(from, ten_turns, interval: 10_000)
+    rig.run_unreadable_until(until, ten_turns)
+  }
+
+  rig.run_until(14.0, ten_turns)
+  session = rig.finish()
+  expect session.gaps == gaps and session.incomplete_strokes == incomplete
+  if losses > 0 { expect session.strokes == 11 }
+}
+
+test "the time before the first reading is no gap" {
+  var rig = Rig()
+  rig.run_unreadable_until(1.0, sprint)
+  expect rig.finish() == Session {}
+  rig.run_until(2.0, sprint)
+  expect rig.finish().gaps == 0
+}
+
+// In microseconds. A smaller step may pass for a host that's late to read its clock.
+type SetBack = Int where 20_000 <= it <= 300_000
+type Upset = reset(Chip) | set_back(SetBack) | set_back_far(Jump)
+
+// The samples of the poll that fails are dropped, so the readings stop for up to 15 ms over that.
+test "samples that are dropped as out of step are a gap by how long they really took" (
+  upset: Upset,
+  interval: Interval,
+  is_ended_at_once: Bool,
+  seed: Int,
+) {
+  var rig = Rig { crank: Crank(seed: seed) }, ahead: Micros = 30_000_000
+  rig.run_ahead_until(0.5, ahead, _ => Truth {}, interval)
+  match upset {
+    :reset(chip) => rig.crank.reset(chip)
+    :set_back(micros) => ahead -= micros
+    :set_back_far(micros) => ahead -= 20_000 + micros
+  }
+
+  rig.run_ahead_until(F64(rig.crank.now + 1) / 1e6, ahead, _ => Truth {}, interval)
+  expect rig.faults is [:out_of_step(_)]
+  var sessions = List<Session>()
+  if is_ended_at_once { sessions.push(rig.finish()) }
+  rig.run_ahead_until(1.2, ahead, _ => Truth {}, interval)
+  sessions.push(rig.finish())
+  for session in sessions {
+    if interval > 41_000 { expect session == Session { gaps: 1 } }
+    if interval < 24_000 { expect session == Session {} }
+  }
 }
 
 type Event =

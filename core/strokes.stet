@@ -48,8 +48,13 @@ pub fn Stroke.millirpm(self) -> Int {
   @angle * 60_000_000_000 / full_turn / (@ended_at - @started_at)
 }
 
-// The totals of the strokes that have been reported.
-pub data Session { microjoules: Int = 0, strokes: Size = 0, incomplete_strokes: Size = 0 }
+// The totals of the strokes that have been reported, and of the gaps that may have hidden others.
+pub data Session {
+  microjoules: Int = 0,
+  strokes: Size = 0,
+  incomplete_strokes: Size = 0,
+  gaps: Size = 0,  // how often there was no reading for over 40 ms, even with the crank at rest
+}
 
 fn Session.count(edit self, stroke: Stroke) {
   @microjoules = add_work(@microjoules, stroke.microjoules)
@@ -340,6 +345,7 @@ pub type Strokes {
   claim if @track.is_in_order() { @track.reports_starts() }
   claim if @track.is_in_order() { @track.never_starts_late() }
   claim if @track.is_in_order() { @track.leaves_out_roll_backs() }
+  claim if @session.gaps == 0 { @track.is_session_unbroken() }
   claim @latest() == @track.samples.last()?.point
   claim if @tracker is some(tracker) {
     tracker.is_sound() and tracker.agrees_with(@track)
@@ -413,6 +419,7 @@ pub fn Strokes.add(edit self, point: Point, follows_loss: Bool) -> Stroke? {
 pub fn Strokes.finish(edit self, now: Micros) -> (Stroke?, Session) {
   claim work_in(result.0) == (old self).unreported_work() and @unreported_work() == 0
   claim result.1.microjoules == old @session.microjoules + work_in(result.0)
+  claim if result.1.gaps == 0 { (old @track).is_session_unbroken_until(now) }
   claim @session == Session {}
   claim @track == (old @track).with_finish(result.0)
   claim if result.0?.is_standing_start == true { (old self).is_riding() }

@@ -432,3 +432,40 @@ test "a session spent at rest has no strokes" {
   ride.pedal(1000, 0, 250_000)
   expect ride.finish() == Session {} and ride.reported.is_empty()
 }
+
+// This many microseconds pass, and then there's a point or else the session ends.
+type Wait = Int where 0 <= it <= 60_000
+type Beat = point(Wait, i16) | finish(Wait)
+
+test "a gap counts where the points resume, and in each session that ends over 40 ms into it" (
+  beats: List<Beat>,
+) {
+  var ride = Ride {}, heard_at: Micros? = none, gaps = 0
+  for beat in beats + [:finish(0)] {
+    ride.time += match beat {
+      :point(wait, _) | :finish(wait) => wait
+    }
+
+    if heard_at is some(time) and ride.time - time > 40_000 { gaps += 1 }
+    match beat {
+      :point(_, step) => {
+        ride.angle += step
+        ride.send(20_000)
+        heard_at = ride.time
+      }
+      :finish(_) => expect ride.finish().gaps == replace(edit gaps, 0)
+    }
+
+    expect ride.strokes.session.gaps == gaps
+  }
+}
+
+test "a gap is over 40 ms, and no less" {
+  (micros, gaps) = each((40_000, 0), (40_001, 1))
+  var ride = Ride.at_gate()
+  ride.time += micros
+  expect ride.finish() == Session { gaps }
+  ride.send(0)
+  expect ride.finish() == Session { gaps }
+  expect ride.finish() == Session {}
+}

@@ -71,6 +71,16 @@ pub spec fn Track.marks_gaps(self) -> Bool {
   }
 }
 
+// Each of this session's samples came within 40 ms of the one before, unless it's the very first.
+pub spec fn Track.is_session_unbroken(self) -> Bool {
+  every at in max(@session_start, 1)..@samples.size { @time(at) - @time(at - 1) <= 40_000 }
+}
+
+// And nor has it been over 40 ms since the last.
+pub spec fn Track.is_session_unbroken_until(self, now: Int) -> Bool {
+  @is_session_unbroken() and if @samples.last() is some(last) { now - last.point.time <= 40_000 }
+}
+
 // A still crank's angles are spread by the sensor's noise, over less than three of its steps.
 pub spec fn is_at(spot: Angle, angle: Angle) -> Bool { angle -% spot < 12 }
 
