@@ -4,7 +4,6 @@
 - **Is it still a standing start if the crank goes over 10° forward, and then turns back?** Here it isn't, even if it goes back only 0.1°, since a standing start has no part of a roll back in it. The stroke and its work are still reported. A slip of up to 3°, as from a slack chain, could instead be allowed.
 - **Should a wrong zero shut out real ones?** The meter can't tell which of two rests had the load, and trusts the earlier. If it's switched on with 3 N·m on a pedal, it refuses real rests for 50 minutes, and 644 W reads as 606 W. There could instead be a call for a person to say that the pedals are free.
 - **Should a chip at the very edge of its drift be zeroed?** Any reading over 5 N·m counts as a press, so with its noise, a chip that has drifted 4.98 N·m never is. Allowing for the noise would let a slightly harder press through.
-- **Should a session show a gap that's in no stroke?** If the crank is at rest on both sides of a gap, the session has no sign of any turns inside it. If the cause was a poll that came up to 10 seconds late, there's no fault either. The session could count its gaps.
 
 ## Rules that must always hold
 1. Pressing on the pedals at the start gate never zeroes the meter. The one exception is a perfectly steady load within the chip's own drift, which may be taken for drift.
@@ -13,9 +12,10 @@
 4. Work is torque times the angle turned. So backward pressure on a crank that's going forward is negative work, and on one that really turns backward it's positive.
 5. A stroke with a missing sample is marked incomplete.
 6. A standing start begins with the crank setting off forward, and has no part of a roll back in it. It's timed from then, neither from the wait before nor from partway through.
-7. The meter's state is at most 512 bytes, however long the session is.
+7. The meter's state is at most 576 bytes, however long the session is.
 8. A stroke is a whole turn, unless it's cut short. It has what the one gauge measures, and isn't doubled for the other leg.
 9. Rests at crank angles over 10° apart never make a slope between them.
+10. A session that reports no gaps has had no stretch of over 40 ms without a reading, since the meter's first.
 
 ## Other rules
 - The crank is at rest once it has stayed within 3° for half a second. Movement inside that is a wobble: it makes no stroke, and its work is in no total, unless it leads on to a rock.
@@ -29,8 +29,10 @@
 - If the session ends before the crank has gone 3°, a start that has begun is wholly in the next session.
 - Ending a session doesn't change where a rock's reach is measured from.
 - A whole turn backward is a stroke too, with a negative angle and cadence.
-- A gap of up to 40 ms is bridged by a straight line, and its stroke is incomplete but still counts in the total.
-- A longer gap, or a jump that would take over 600 rpm, gets no work. It ends the stroke, and the strokes on both sides are incomplete. Turns that fall wholly inside it aren't reported.
+- A loss of up to 40 ms is bridged by a straight line, and its stroke is incomplete but still counts in the total.
+- A longer one is a gap. A gap, or a jump that would take over 600 rpm, gets no work. It ends the stroke, and the strokes on both sides are incomplete. Turns that fall wholly inside it aren't reported. A jump alone isn't counted in `gaps`.
+- A session that ends over 40 ms after its last reading has a gap, even if the samples were only held up by a failed poll, and reach the next session.
+- If the host's clock is set back, the chips' timers say how long the readings stopped for. If it's set forward, that counts as time with no reading. Where there's no telling, a gap is counted: if both chips are reset at once, or a session ends with the clock earlier than the last reading and no status read since.
 - A sample from an overloaded gauge, or from a chip that's outside its temperature range, counts as missing.
 - A poll fails as `out_of_step` if a chip's timer and the host's clock differ by over 1 ms, plus a sixteenth of the time since the last poll.
 - A read that never reaches its chip adds two to `dropped_samples`: one for the read, and one for the stale sample that it leaves for the next poll. Samples that a full queue drops aren't counted.

@@ -1,5 +1,5 @@
 # crank
-A power meter for a track bike's crank, as a Stet package. It reads a strain chip and an angle sensor that run on different clocks, pairs their samples, and reports the work and power of each stroke, including standing starts. A track bike can't coast, so it learns its zero and its temperature correction only while the crank is still and unloaded. It uses fixed point, no heap and at most 512 bytes of state.
+A power meter for a track bike's crank, as a Stet package. It reads a strain chip and an angle sensor that run on different clocks, pairs their samples, and reports the work and power of each stroke, including standing starts. A track bike can't coast, so it learns its zero and its temperature correction only while the crank is still and unloaded. It uses fixed point, no heap and at most 576 bytes of state.
 
 ## Using it
 Add the package with `stet add PATH track/crank`. This program runs it on the simulated crank that comes with it:
@@ -36,12 +36,14 @@ It prints `628 W` for each of three turns and for the part of a fourth, and then
 | `Meter(calibration, slope = 0)` | Makes a meter from the numbers on the crank's label, and any slope that you saved. |
 | `poll(on_stroke)` | Reads both chips, and hands over each stroke that has ended. Call it at least every 200 ms. If it fails, go on polling. |
 | `finish(on_stroke)` | Hands over the unfinished stroke, returns the session's totals and begins a new session. |
-| `session()` | The totals so far. |
+| `session()` | The totals so far, without a stroke or a gap that's still under way. |
 | `zero()` | The latest zero, or none while the factory's is still in use. |
 | `slope()` | The temperature correction that it has learned. |
 | `dropped_samples` | How many samples were unreadable, damaged or out of range. |
 
 A `Stroke` is one whole turn from wherever the crank set off, unless its `ending` says that it was cut short. It has `microjoules`, `milliwatts()`, `millirpm()`, its times on the host's clock, `is_standing_start` and `is_complete`. Its work is torque times the angle turned, as the one gauge measures it, and isn't doubled for the other leg.
+
+A `Session` has `microjoules`, and counts its `strokes`, `incomplete_strokes` and `gaps`. A gap is over 40 ms with no reading, for any cause, whether the crank was moving or at rest. Whole turns can be lost in one with no stroke to show for them, so **a total is only whole if `gaps` and `incomplete_strokes` are both 0.** A gap counts once in the session where readings resume, and once in each that ends when it has already lasted over 40 ms. A session ends at its last poll, and the time before the meter's first reading is no gap.
 
 To zero the meter, leave the bike still with nothing on the pedals until `zero()` has a new time, which takes a little over 4 seconds. Two such rests at least 5 °C apart teach it the temperature correction, if the crank is within 5° of the same angle for both, and for any zero between them. The pedal's weight would otherwise pass for drift. Until then, it keeps the slope that it has.
 
@@ -82,6 +84,7 @@ These hold of what `poll`, `finish`, `zero` and `slope` give you, with any label
 - **It learns only at rest.** The zero and the slope change only after 800 readings within a quarter of a degree of the first and 0.2 N·m of each other, with no sample of either chip missing between them. The new zero is within 0.2 N·m of them all.
 - **Rests at different angles make no slope.** Whenever the slope changes, it's to the one between two zeros that were taken at least 5 °C apart, and at crank angles within 10° of each other. It's never steeper than the chip can be.
 - **The strokes add up.** The work of the strokes that are handed over adds up exactly to each session's total.
+- **A session with no gaps was read throughout.** If `finish` reports none, then by the host's clock each of the session's readings came within 40 ms of the one before, and its last poll within 40 ms of the latest.
 - **Backward pressure is negative.** If no reading has ever shown forward torque or a step backward, no stroke has positive work. The noise of a rest is enough to break that condition, so on a real ride it's the rule about each step, below, that applies.
 - **Pedaling gives strokes.** Whatever went before, a spell of pedaling within one session has a whole-turn stroke for each turn, give or take one in all.
 
@@ -97,7 +100,7 @@ These are proved of the inner parts:
 - A step forward against a mean of over 0.01 N·m is negative work.
 - From when the meter finds that the crank has left its rest until it calls a stop, each step's work goes into the strokes exactly once, through a rock and into its start, unless the step is too long or too fast to bridge. Only what it took for riding is reported as a standing start.
 
-`poll` and `finish` end and don't allocate, given a board and a closure that do the same. No index or sum in the meter can fail, apart from the counts of strokes. Two things are checked at run time: it panics on purpose if a total passes 9 TJ, or a stroke's power doesn't fit in an Int.
+`poll` and `finish` end and don't allocate, given a board and a closure that do the same. No index or sum in the meter can fail, apart from the counts of strokes and gaps. Two things are checked at run time: it panics on purpose if a total passes 9 TJ, or a stroke's power doesn't fit in an Int.
 
 The rules are written out in core/history.stet and core/tracks.stet, and proved.stet ties them to the meter's calls.
 
@@ -106,7 +109,8 @@ The proofs begin with decoded frames, and don't say that any frame is accepted. 
 - decoding, and that good frames do become readings
 - that a sample's time on the host's clock is right, and so is its angle between the two beside it
 - that a rest does give a zero, that a wrong zero gives way, that a slope is learned, that it's from the coldest and warmest rests of a search, and the arithmetic that corrects for temperature
-- that strokes with no loss are called complete, and what happens once the host's clock has gone back
+- that strokes with no loss are called complete, and that each gap is counted just once and nothing else is
+- what happens once the host's clock has gone back, including the gap that this can hide. One can still be missed if the clock is set back while no status can be read, and the session ends before one can
 - the limits of 3°, 10°, 90° and 70 ms, and so which movements are taken for riding. That includes a rock that reverses with no pause, one that spans two sessions, and the first slow moments of a start
 - that a start is a standing start after a rest of under 1.6 s, when a session ends just after a rock, or if it halts on the way
 - that no standing start follows riding backward until the crank has rested

@@ -120,6 +120,15 @@ pub fn Meter.poll(edit self, on_stroke: fn(Stroke)) fails Fault uses Board {
     @dropped_samples.add_capped(strains.dropped + angles.dropped)
   }
 
+  // A chip that's reset loses only its own count. Time that both timers saw and the host's clock
+  // didn't has really passed, and with no readings, since a queue has just been dropped.
+  if (strains.window is none or angles.window is none)
+      and (@strain_clock, @angle_clock) is (some(strain_before), some(angle_before)) {
+    strain_lag = strains.clock.host_lag_since(strain_before, :strain)
+    angle_lag = angles.clock.host_lag_since(angle_before, :angle)
+    @pipeline.allow_for_set_back(min(strain_lag, angle_lag))
+  }
+
   @strain_clock = strains.clock
   @angle_clock = angles.clock
   if strains.window is none { fail :out_of_step(:strain) }
@@ -136,7 +145,7 @@ pub fn Meter.finish(edit self, on_stroke: fn(Stroke)) -> Session {
   session
 }
 
-// The totals of this session's strokes so far.
+// This session's totals so far. They leave out a stroke or a gap that's still under way.
 pub fn Meter.session(self) -> Session { @pipeline.strokes.session }
 
 // The latest zero, or none if there hasn't yet been a rest and the factory's is still in use.

@@ -170,7 +170,8 @@ test "a host clock that jumps either way is reported, and spoils only the stroke
   expect is_sprint_power(rig.strokes[0]) and rig.strokes[0].is_complete
   expect rig.strokes[3..].all(stroke => stroke.is_complete and is_sprint_power(stroke))
   expect rig.strokes.all(stroke => not stroke.is_complete or is_sprint_power(stroke))
-  expect rig.finish().microjoules == rig.strokes.sum(stroke => stroke.microjoules)
+  session = rig.finish()
+  expect session.microjoules == rig.strokes.sum(stroke => stroke.microjoules) and session.gaps == 1
 }
 
 // The host's clock is `ahead` of the crank's.
@@ -747,7 +748,7 @@ test "a poll that gets no status fails, and the next one loses nothing" {
   rig.run_until(1.6, sprint)
   expect rig.faults == [:no_status(chip), :no_status(chip)]
   expect "{rig.faults[0]}" == "the {chip.name} chip's status couldn't be read"
-  expect rig.strokes.size == 3
+  expect rig.strokes.size == 3 and rig.meter.session().gaps == 0
   expect rig.strokes.all(stroke => stroke.is_complete and is_sprint_power(stroke))
 }
 
@@ -779,6 +780,7 @@ test "polling too late overflows the queues, which marks the strokes on both sid
   rig.run_until(2.7, sprint)
   expect rig.strokes.map(stroke => (stroke.ending, stroke.is_complete))
     == [(:full_turn, true), (:signal_lost, false), (:full_turn, false), (:full_turn, true)]
+  expect rig.finish().gaps == 1
 }
 
 // The crank rests until 6 seconds, makes ten turns at 120 rpm and 50 N·m, and rests again.
@@ -861,6 +863,21 @@ test "samples that are dropped as out of step are a gap by how long they really 
   }
 }
 
+test "a session that ends with no status is short of readings, even if the clock has gone back" {
+  var rig = Rig { crank: Crank() }
+  rig.run_ahead_until(1.0, each(0, 30_000_000), _ => Truth {})
+  rig.crank.set_connected(each(Chip.all), false)
+  rig.run_ahead_until(1.2, 0, _ => Truth {})
+  expect rig.finish() == Session { gaps: 1 }
+}
+
+test "a step back that leaves the readings' times looking unbroken still counts as one gap" {
+  var rig = Rig { crank: Crank() }
+  rig.run_ahead_until(1.0, each(170_000, 200_000), _ => Truth {})
+  rig.run_ahead_until(2.0, 0, _ => Truth {})
+  expect rig.finish() == Session { gaps: 1 }
+}
+
 type Event =
   | poll_after(Interval)
   | wait(Interval)
@@ -901,5 +918,5 @@ test "the meter's state is a few hundred bytes, and doesn't grow" {
   size = bytes.memory_size(rig.meter) else panic("a meter is plain data")
   rig.run_until(5.0, _ => Truth {})
   rig.run_until(7.0, sprint)
-  expect size <= 512 and bytes.memory_size(rig.meter) == size
+  expect size <= 576 and bytes.memory_size(rig.meter) == size
 }

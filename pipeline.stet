@@ -82,6 +82,10 @@ internal fn Pipeline.add_angle(edit self, timing: Timing, frame: AngleFrame) -> 
   @strokes.add(point, reading.follows_loss)
 }
 
+internal fn Pipeline.allow_for_set_back(edit self, micros: Micros) {
+  @strokes.allow_for_set_back(micros)
+}
+
 internal fn Pipeline.finish(edit self, now: Micros) -> (Stroke?, Session) { @strokes.finish(now) }
 
 // The rest is for proofs, and is never compiled.

@@ -12,6 +12,8 @@ pub table Chip | ticks_per_second: u16 | ticks_per_sample: u16 {
   angle        | 32_768                | 128
 }
 
+fn Chip.nominal_micros(self, ticks: u32) -> Int { Int(ticks) * 1_000_000 / @ticks_per_second }
+
 // Both queues overflowed long before this, so little is lost by not placing what's in them.
 const longest_window = 10_000_000
 
@@ -62,12 +64,18 @@ pub fn ChipClock.advance(edit self, chip: Chip, now: Micros, timer: u32) -> Wind
   before = replace(edit self, ChipClock(now, timer))
   elapsed = now - before.latched_at
   ticks = timer -% before.timer
-  nominal = Int(ticks) * 1_000_000 / chip.ticks_per_second
+  nominal = chip.nominal_micros(ticks)
   if not (0 <= elapsed <= longest_window) { return none }
   if (nominal - elapsed).abs() > elapsed / rate_tolerance + latch_jitter { return none }
 
   @next_stamp = before.next_stamp
   Window { start: before.latched_at, end: now, start_tick: before.timer, ticks }
+}
+
+// How far the host's clock fell behind this timer from an earlier latch to the latest, if it did.
+pub fn ChipClock.host_lag_since(self, before: ChipClock, chip: Chip) -> Micros {
+  counted = chip.nominal_micros(@timer -% before.timer)
+  max(counted.saturating_sub(@latched_at - before.latched_at), 0)
 }
 
 // Returns when the chip's next sample was taken, or none if its stamp makes no sense.

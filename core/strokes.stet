@@ -333,6 +333,7 @@ fn Tracker.cut(edit self, now: Micros) -> Stroke? {
 
 pub type Strokes {
   tracker: Tracker? = none,
+  heard_at: Int = 0,  // when the latest point was, by the host's clock as it's now set
   pub readonly session: Session = Session {},
   pub readonly track: ProofOnly<Track> = proof_only(Track {}),  // all so far, which isn't stored
 }
@@ -346,6 +347,7 @@ pub type Strokes {
   claim if @track.is_in_order() { @track.never_starts_late() }
   claim if @track.is_in_order() { @track.leaves_out_roll_backs() }
   claim if @session.gaps == 0 { @track.is_session_unbroken() }
+  claim if @latest() is some(last) { @heard_at <= last.time }
   claim @latest() == @track.samples.last()?.point
   claim if @tracker is some(tracker) {
     tracker.is_sound() and tracker.agrees_with(@track)
@@ -354,6 +356,13 @@ pub type Strokes {
   }
 
 pub fn Strokes.new() -> Strokes { Strokes {} }
+
+// Notes that the host's clock has been set back, which would make a gap look shorter than it is.
+pub fn Strokes.allow_for_set_back(edit self, micros: Micros) {
+  @heard_at = @heard_at.saturating_sub(micros)
+}
+
+fn is_gap(from: Int, to: Micros) -> Bool { from < to - longest_step }
 
 // Takes the next point, and returns the stroke that it ends, if any. `follows_loss` says that
 // samples have gone missing since the previous point.
@@ -381,11 +390,14 @@ pub fn Strokes.add(edit self, point: Point, follows_loss: Bool) -> Stroke? {
     ended.ended_at == @open_since()
   }
 
+  previous = replace(edit @heard_at, point.time)
   edit tracker = @tracker else {
     @tracker = Tracker.at(point, :unsure)
     @track = proof_only(@track.with_point(point, follows_loss, is_riding: false))
     return none
   }
+
+  if is_gap(previous, point.time) { @session.gaps += 1 }
 
   spec before = tracker
   stroke = tracker.add(point, follows_loss)
@@ -423,6 +435,9 @@ pub fn Strokes.finish(edit self, now: Micros) -> (Stroke?, Session) {
   claim @session == Session {}
   claim @track == (old @track).with_finish(result.0)
   claim if result.0?.is_standing_start == true { (old self).is_riding() }
+
+  // If the clock has gone back by more than is known, there's no telling how long it has been.
+  if @tracker is not none and (is_gap(@heard_at, now) or now < @heard_at) { @session.gaps += 1 }
 
   stroke = if edit @tracker is some(tracker) { tracker.cut(now) } else { none }
   if stroke is some(last) { @session.count(last) }
