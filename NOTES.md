@@ -2,8 +2,6 @@
 
 ## Open questions
 - **Is it still a standing start if the crank goes over 10° forward, and then turns back?** Here it isn't, even if it goes back only 0.1°, since a standing start has no part of a roll back in it. The stroke and its work are still reported. A slip of up to 3°, as from a slack chain, could instead be allowed.
-- **Should a wrong zero shut out real ones?** The meter can't tell which of two rests had the load, and trusts the earlier. If it's switched on with 3 N·m on a pedal, it refuses real rests for 50 minutes, and 644 W reads as 606 W. There could instead be a call for a person to say that the pedals are free.
-- **Should a chip at the very edge of its drift be zeroed?** Any reading over 5 N·m counts as a press, so with its noise, a chip that has drifted 4.98 N·m never is. Allowing for the noise would let a slightly harder press through.
 
 ## Rules that must always hold
 1. Pressing on the pedals at the start gate never zeroes the meter. The one exception is a perfectly steady load within the chip's own drift, which may be taken for drift.
@@ -37,7 +35,8 @@
 - A poll fails as `out_of_step` if a chip's timer and the host's clock differ by over 1 ms, plus a sixteenth of the time since the last poll.
 - A read that never reaches its chip adds two to `dropped_samples`: one for the read, and one for the stale sample that it leaves for the next poll. Samples that a full queue drops aren't counted.
 - Until the first rest, power goes by the factory's zero.
-- A new zero is refused if it's further from any earlier one than 0.5 N·m, plus 0.1 N·m a degree, plus 3 N·m an hour. So a wrong zero can take up to about three hours to give way, though a new meter forgets it at once.
+- Any reading over 5 N·m from the label's zero is a press, with no allowance for noise.
+- Of two zeros that disagree, the meter trusts the earlier. A new one is refused if it's further from any earlier one than 0.5 N·m, plus 0.1 N·m a degree, plus 3 N·m an hour. So a wrong zero can take up to about three hours to give way, though a new meter forgets it at once.
 - That time is by the host's clock or by the count of readings, whichever is longer. So setting the clock back doesn't hold a wrong zero in place, and setting it forward counts as time that has passed.
 - The slope comes from the coldest and the warmest rests of one search. All its rests are within 5° of its first one's crank angle, whole turns aside, as read at the end of each rest. A zero at any other angle begins a new search, and a rest that gives no zero doesn't.
 - A slope that's steeper than the chip can be is refused, and a new search begins with the newest rest. If the two zeros are only up to 0.01 N·m too far apart, that's noise, and the steepest slope is taken.

@@ -47,7 +47,11 @@ A `Session` has `microjoules`, and counts its `strokes`, `incomplete_strokes` an
 
 To zero the meter, leave the bike still with nothing on the pedals until `zero()` has a new time, which takes a little over 4 seconds. Two such rests at least 5 °C apart teach it the temperature correction, if the crank is within 5° of the same angle for both, and for any zero between them. The pedal's weight would otherwise pass for drift. Until then, it keeps the slope that it has.
 
-**A light, perfectly steady load may be taken for drift,** since no gauge can tell the two apart. If it leaves the gauge within the 5 N·m that the chip can drift from its factory zero, and is held for 4 seconds without a tremor, it may become the zero. That's a load of up to 10 N·m on a chip that has drifted the other way. Just after a real zero, only about 0.5 N·m can. A wrong zero can shut out real ones for up to three hours, so if a rest gives no zero, make a new meter.
+**A light, perfectly steady load may be taken for drift,** since no gauge can tell the two apart. If it leaves the gauge within the 5 N·m that the chip can drift from its factory zero, and is held for 4 seconds without a tremor, it may become the zero. That's a load of up to 10 N·m on a chip that has drifted the other way. Just after a real zero, only about 0.5 N·m can.
+
+Two rules can keep a real rest from giving a zero, with no warning:
+- **Of two zeros that disagree, the meter trusts the earlier.** So a wrong one shuts out real ones for 20 minutes for each N·m that it's out by, beyond the first 0.5, and for less if the temperature changes. That's 50 minutes for a load of 3 N·m at switch-on, in which 644 W reads as 606 W, and a little over three hours at worst. A new meter forgets it at once, so make one if a rest gives no zero.
+- **Any reading over 5 N·m from the label's zero is a press.** So a chip that has drifted to within its noise of that limit may never zero, and its power stays out by that drift. With the simulator's 0.03 N·m of noise, one at 4.96 N·m zeroes and one at 4.98 doesn't.
 
 demo/main.stet rides a whole effort, from the gate to a stop: `stet build demo/main.stet -o tmp/demo && tmp/demo`. bench/main.stet, built in the same way, puts three hours of riding (4.9 million samples) through the meter, which took 0.2 seconds on one x86-64 core.
 

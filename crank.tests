@@ -108,6 +108,13 @@ test "with another label, it zeroes within 5 N·m of that label's zero, and nowh
   expect rig.meter.zero()?.raw_torque == zero
 }
 
+test "a chip that's within its noise of 5 N·m may never zero" {
+  (drift, is_zeroed) = each((4.96, true), (-4.96, true), (4.98, false), (-4.98, false))
+  var rig = Rig(Flaws { zero_error: drift })
+  rig.run_until(30.0, _ => Truth {})
+  expect (rig.meter.zero() is not none) == is_zeroed
+}
+
 test "nothing drifts or is lost as both chips' timers wrap" {
   var rig = Rig()
   rig.run_until(30.2, sprint)

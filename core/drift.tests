@@ -86,10 +86,12 @@ test "a rest gives the zero exactly when the gauge could have got there from eve
   }
 }
 
-test "a wrong first zero gives way in the end" {
+test "a first zero that's 3 N·m out is trusted for 50 minutes, and then gives way" {
   var correction = Correction(0)
   correction.learn(rest(0, 3000, 20))
-  for minute in 1..=50 { correction.learn(rest(minute, 0, 20)) }
+  for minute in 1..50 { correction.learn(rest(minute, 0, 20)) }
+  expect correction.offset_at(2000) == 3000
+  correction.learn(rest(50, 0, 20))
   expect correction.offset_at(2000) == 0
 }
 
