@@ -30,7 +30,7 @@
 - A loss of up to 40 ms is bridged by a straight line, and its stroke is incomplete but still counts in the total.
 - A longer one is a gap. A gap, or a jump that would take over 600 rpm, gets no work. It ends the stroke, and the strokes on both sides are incomplete. Turns that fall wholly inside it aren't reported. A jump alone isn't counted in `gaps`.
 - A session that ends over 40 ms after its last reading has a gap, even if the samples were only held up by a failed poll, and reach the next session.
-- If the host's clock is set back, the chips' timers say how long the readings stopped for. If it's set forward, that counts as time with no reading. Where there's no telling, a gap is counted: if both chips are reset at once, or a session ends with the clock earlier than the last reading and no status read since.
+- If the host's clock is set back, the chips' timers say how long the readings stopped for. If it's set forward, that counts as time with no reading. Where there's no telling, a gap is counted: if both chips are reset at once, or if a session ends when the clock has been seen to go back and no status has been read since.
 - A sample from an overloaded gauge, or from a chip that's outside its temperature range, counts as missing.
 - A poll fails as `out_of_step` if a chip's timer and the host's clock differ by over 1 ms, plus a sixteenth of the time since the last poll.
 - A read that never reaches its chip adds two to `dropped_samples`: one for the read, and one for the stale sample that it leaves for the next poll. Samples that a full queue drops aren't counted.

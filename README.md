@@ -114,7 +114,7 @@ The proofs begin with decoded frames, and don't say that any frame is accepted. 
 - that a sample's time on the host's clock is right, and so is its angle between the two beside it
 - that a rest does give a zero, that a wrong zero gives way, that a slope is learned, that it's from the coldest and warmest rests of a search, and the arithmetic that corrects for temperature
 - that strokes with no loss are called complete, and that each gap is counted just once and nothing else is
-- what happens once the host's clock has gone back, including the gap that this can hide. One can still be missed if the clock is set back while no status can be read, and the session ends before one can
+- what happens once the host's clock has gone back, including the gap that this can hide. If a session ends while no status can be read, a step back that's shorter than the time between polls can't be seen, and may hide one
 - the limits of 3°, 10°, 90° and 70 ms, and so which movements are taken for riding. That includes a rock that reverses with no pause, one that spans two sessions, and the first slow moments of a start
 - that a start is a standing start after a rest of under 1.6 s, when a session ends just after a rock, or if it halts on the way
 - that no standing start follows riding backward until the crank has rested

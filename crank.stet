@@ -47,6 +47,7 @@ Fault is Shown {
 
 pub type Meter {
   polled_at: Micros = 0,
+  is_time_unknown: Bool = false,  // the clock has gone back, and the timers haven't been read since
   strain_clock: ChipClock? = none,
   angle_clock: ChipClock? = none,
   pipeline: Pipeline,
@@ -82,6 +83,7 @@ pub fn Meter.poll(edit self, on_stroke: fn(Stroke)) fails Fault uses Board {
 
   now = Board.latch()
   @has_clock_gone_back = proof_only(@has_clock_gone_back or now < @polled_at)
+  if now < @polled_at { @is_time_unknown = true }
   @polled_at = now
   strain_status = batches.read_status(:strain) else fail :no_status(:strain)
   angle_status = batches.read_status(:angle) else fail :no_status(:angle)
@@ -129,6 +131,7 @@ pub fn Meter.poll(edit self, on_stroke: fn(Stroke)) fails Fault uses Board {
     @pipeline.allow_for_set_back(min(strain_lag, angle_lag))
   }
 
+  @is_time_unknown = false
   @strain_clock = strains.clock
   @angle_clock = angles.clock
   if strains.window is none { fail :out_of_step(:strain) }
@@ -140,7 +143,7 @@ pub fn Meter.poll(edit self, on_stroke: fn(Stroke)) fails Fault uses Board {
 pub fn Meter.finish(edit self, on_stroke: fn(Stroke)) -> Session {
   claim if result.gaps == 0 { (old self).track().is_session_unbroken_until(@polled_at) }
 
-  (last, session) = @pipeline.finish(@polled_at)
+  (last, session) = @pipeline.finish(@polled_at, @is_time_unknown)
   if last is some(stroke) { on_stroke(stroke) }
   session
 }

@@ -872,10 +872,14 @@ test "samples that are dropped as out of step are a gap by how long they really 
 
 test "a session that ends with no status is short of readings, even if the clock has gone back" {
   var rig = Rig { crank: Crank() }
-  rig.run_ahead_until(1.0, each(0, 30_000_000), _ => Truth {})
+  ahead = each(0, 600_000, 1_000_000, 30_000_000)
+  rig.run_ahead_until(1.0, ahead, _ => Truth {})
   rig.crank.set_connected(each(Chip.all), false)
-  rig.run_ahead_until(1.2, 0, _ => Truth {})
-  expect rig.finish() == Session { gaps: 1 }
+  rig.run_ahead_until(1.4, ahead, _ => Truth {})
+  for seconds in [1.6, 1.8, 2.0] {
+    rig.run_ahead_until(seconds, 0, _ => Truth {})
+    expect rig.finish() == Session { gaps: 1 }
+  }
 }
 
 test "a step back that leaves the readings' times looking unbroken still counts as one gap" {

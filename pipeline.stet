@@ -86,7 +86,9 @@ internal fn Pipeline.allow_for_set_back(edit self, micros: Micros) {
   @strokes.allow_for_set_back(micros)
 }
 
-internal fn Pipeline.finish(edit self, now: Micros) -> (Stroke?, Session) { @strokes.finish(now) }
+internal fn Pipeline.finish(edit self, now: Micros, is_time_unknown: Bool) -> (Stroke?, Session) {
+  @strokes.finish(now, is_time_unknown)
+}
 
 // The rest is for proofs, and is never compiled.
 

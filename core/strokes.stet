@@ -427,8 +427,8 @@ pub fn Strokes.add(edit self, point: Point, follows_loss: Bool) -> Stroke? {
 
 // Ends the session, and returns its unfinished stroke, if any, and its totals. The next session
 // starts from the same point, so no work falls between the two. `now` shows whether points had
-// stopped coming before the end.
-pub fn Strokes.finish(edit self, now: Micros) -> (Stroke?, Session) {
+// stopped coming before the end. If there's no telling how long it has been, that counts as a gap.
+pub fn Strokes.finish(edit self, now: Micros, is_time_unknown: Bool = false) -> (Stroke?, Session) {
   claim work_in(result.0) == (old self).unreported_work() and @unreported_work() == 0
   claim result.1.microjoules == old @session.microjoules + work_in(result.0)
   claim if result.1.gaps == 0 { (old @track).is_session_unbroken_until(now) }
@@ -436,17 +436,16 @@ pub fn Strokes.finish(edit self, now: Micros) -> (Stroke?, Session) {
   claim @track == (old @track).with_finish(result.0)
   claim if result.0?.is_standing_start == true { (old self).is_riding() }
 
-  // If the clock has gone back by more than is known, there's no telling how long it has been.
-  if @tracker is not none and (is_gap(@heard_at, now) or now < @heard_at) { @session.gaps += 1 }
-
+  if @tracker is not none and (is_time_unknown or is_gap(@heard_at, now)) { @session.gaps += 1 }
   stroke = if edit @tracker is some(tracker) { tracker.cut(now) } else { none }
   if stroke is some(last) { @session.count(last) }
 
   // These make the proof much quicker.
   proof {
     keeps_samples(@track, stroke)
-    if @track.is_in_order() and old @tracker is some(before) and stroke is some(last) {
-      keeps_beginning(@track, before, last)
+    if @track.is_in_order() and old @tracker is some(before) and @tracker is some(after) {
+      if stroke is some(last) { keeps_beginning(@track, before, last) }
+      if before.is_turning() { begins_afresh(@track, before, after, stroke) }
     }
   }
 

@@ -73,3 +73,17 @@ proof fn keeps_beginning(track: Track, before: Tracker, stroke: Stroke) {
 
   claim later.leaves_out_first_wait() and later.leaves_out_roll_backs()
 }
+
+// The stroke after a cut begins at the latest point, so it has nothing from before the cut.
+proof fn begins_afresh(track: Track, before: Tracker, after: Tracker, ended: Stroke?) {
+  spec later = track.with_finish(ended)
+
+  require track.is_in_order() and track.samples.last()?.point == after.open.last
+  require before.keeps_first_wait_of(track) and before.is_turning()
+  require before.earliest() <= after.earliest() and after.open.started_at == after.open.last.time
+  require before.feels_pedaling_in(track)
+  require not after.may_hold_start() or before.headway.heading == :still
+
+  claim after.keeps_first_wait_of(later) and after.has_early_start_in(later)
+  claim after.keeps_ground_of(later)
+}
