@@ -167,7 +167,7 @@ type Tracker {
   set_aside: Stroke? = none,  // this session's movement from the rest up to the open stroke
   reported_angle: i16 = 0,    // how much of its movement since the rest was in earlier sessions
   lingering: Mark,            // it has been within `rest_angle` of here ever since
-  settled: Mark,              // it has been within the sensor's noise of here ever since
+  settled: Mark,              // unless it's riding, it has been within noise of here ever since
   headway: Headway,
 }
 
@@ -219,7 +219,10 @@ fn Tracker.advance(edit self, point: Point, follows_loss: Bool) -> Stroke? {
   // A standing start only goes forward. Once the crank is riding, no other begins until it stops.
   if @headway.heading == :backward { @open.is_standing_start = false }
   whole_turn = @open.extend(point, follows_loss)
-  if @settled.distance_to(point) >= headway_angle { @settled = Mark.at(point) }
+  if @phase != :riding and @settled.distance_to(point) >= headway_angle {
+    @settled = Mark.at(point)
+  }
+
   if whole_turn is not none or @lingering.distance_to(point) > rest_angle {
     @lingering = Mark.at(point)
     if @phase == :unsure { @phase = :riding }
