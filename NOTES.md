@@ -1,7 +1,7 @@
 # Notes
 
 ## Open questions
-- **Is it still a standing start if the crank goes over 10° forward, and then turns back?** Here it isn't, even if it goes back only 0.1°, since a standing start has no part of a roll back in it. The stroke and its work are still reported. A slip of up to 3°, as from a slack chain, could instead be allowed.
+None.
 
 ## Rules that must always hold
 1. Pressing on the pedals at the start gate never zeroes the meter. The one exception is a perfectly steady load within the chip's own drift, which may be taken for drift.
@@ -10,10 +10,14 @@
 4. Work is torque times the angle turned. So backward pressure on a crank that's going forward is negative work, and on one that really turns backward it's positive.
 5. A stroke with a missing sample is marked incomplete.
 6. A standing start begins with the crank setting off forward, and has no part of a roll back in it. It's timed from then, neither from the wait before nor from partway through.
-7. The meter's state is at most 576 bytes, however long the session is.
+7. The meter's state is at most 768 bytes, however long the session is.
 8. A stroke is a whole turn, unless it's cut short. It has what the one gauge measures, and isn't doubled for the other leg.
 9. Rests at crank angles over 10° apart never make a slope between them.
 10. A session that reports no gaps has had no stretch of over 40 ms without a reading, since the meter's first.
+11. An effort's splits follow each other with no time or work lost or counted twice, and add up exactly to it. One that's cut short has exactly the work of its strokes.
+12. No split or effort that's called complete has a missing sample.
+13. A course never changes a stroke, a session's totals, the zero or the slope.
+14. Each standing start begins an effort, if a course is set when that stroke is handed over. Nothing else begins one.
 
 ## Other rules
 - The crank is at rest once it has stayed within 3° for half a second. Movement inside that is a wobble: it makes no stroke, and its work is in no total, unless it leads on to a rock.
@@ -22,6 +26,7 @@
 - A stroke that ends with the crank at rest includes the half second that it took to be sure of that.
 - A stop is only called when the crank is still or turning back. So a halt of under half a second may be no stop, and a steady crawl never is. Under about 2° a second counts as still.
 - A stroke is a standing start only if the meter saw the crank at rest for half a second before it, or before the rock that it follows.
+- A crank that goes over 10° forward and then turns back within that stroke, by any more than the sensor's noise, has made no standing start. The stroke and its work are still reported.
 - All the rocking between a rest and a start is one stroke, pauses included, and it ends just where the start begins. If the crank comes to rest first, the rock ends there, and the wait that follows is in no stroke, like any other.
 - If the session ends or the signal is lost after the crank has gone over 3°, and before it's out of a rock's reach, then all that it did since it rested is one stroke with that ending, and isn't a standing start. That's so even if it's still moving, since a start can't yet be told from a rock. After a roll back of 60°, that covers the start's first 70°.
 - If the session ends before the crank has gone 3°, a start that has begun is wholly in the next session.
@@ -41,3 +46,10 @@
 - The slope comes from the coldest and the warmest rests of one search. All its rests are within 5° of its first one's crank angle, whole turns aside, as read at the end of each rest. A zero at any other angle begins a new search, and a rest that gives no zero doesn't.
 - A slope that's steeper than the chip can be is refused, and a new search begins with the newest rest. If the two zeros are only up to 0.01 N·m too far apart, that's noise, and the steepest slope is taken.
 - The pedal's own weight isn't taken out of the zero, and any change in the gauge's sensitivity with temperature isn't corrected for.
+- A line's angle is worked out from the effort's start, and rounded up to a 65,536th of a turn. The step that reaches it is shared between two splits in proportion to its angle, as it is between two strokes.
+- A loss touches all the time between the readings on either side of it. So if a line falls between those two, both splits are incomplete.
+- A reading that's exactly on a line counts toward the peak torque of both splits.
+- A split that's cut short has its distance rounded down. That's negative if the crank ended up behind the line where the split began.
+- An effort that ends as stopped includes the half second that it took to be sure of that, as its last stroke does.
+- If an effort is cut short exactly on a line, its last split is a finished one, and only the effort has the other ending.
+- An effort's strokes are compared by `milliwatts()` and `millirpm()`, so two with the same figure are a tie.
