@@ -96,7 +96,7 @@ The next five also need the host's clock never to have gone back. It's proved th
 
 - **Gaps are marked.** A stroke that's called complete never overlaps a sample that's missing by either chip's own stamps, or over 40 ms without a reading.
 - **Waiting and rocking aren't timed.** If the crank is still for 0.15 s, and the meter doesn't take it to be riding, the standing start that follows has less than 50 ms of that pause and nothing from before it. After 1.6 s of stillness it's never taken to be riding. If it's still from the first reading on, less than 50 ms of that wait is in a stroke of any kind.
-- **A rest leads to a standing start.** After 1.6 s of stillness and any rocking, a standing start is reported no later than the first whole turn forward, unless the signal is lost, the session ends, or a reading steps backward while the meter takes the crank to be riding.
+- **A rest leads to a standing start.** After 1.6 s of stillness and any rocking, a standing start is reported no later than the first whole turn forward, even through the sensor's noise in a halt. That's unless the signal is lost, the session ends, or the crank goes back by more than noise: either it loses three of the sensor's steps while the meter takes it to be riding, or that riding begins with a step backward, over 90° behind where the crank has been.
 - **A standing start has no roll back in it.** From any of its readings to a later one, the crank never goes back by more than 0.2°, plus 1.3° for each second between them. That leaves room for noise, and for a creep that counts as still.
 - **A start isn't timed from mid-pedaling.** None begins once the crank has been pedaled for two readings, for as long as that goes on.
 
@@ -116,7 +116,7 @@ The proofs begin with decoded frames, and don't say that any frame is accepted. 
 - that strokes with no loss are called complete, and that each gap is counted just once and nothing else is
 - what happens once the host's clock has gone back, including the gap that this can hide. If a session ends while no status can be read, a step back that's shorter than the time between polls can't be seen, and may hide one
 - the limits of 3°, 10°, 90° and 70 ms, and so which movements are taken for riding. That includes a rock that reverses with no pause, one that spans two sessions, and the first slow moments of a start
-- that a start is a standing start after a rest of under 1.6 s, when a session ends just after a rock, or if it halts on the way
+- that a start is a standing start after a rest of under 1.6 s, or when a session ends just after a rock
 - that no standing start follows riding backward until the crank has rested
 - the size of the state
 - accuracy, including a step's work, `milliwatts` and `millirpm`. On the simulator, a 644 W sprint is read to within 0.4 W at any clock error, a steady torque to about 0.001 N·m with any label, and a noisy standing start's power to about 2%

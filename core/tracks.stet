@@ -8,6 +8,8 @@ pub spec data Sample {
   follows_loss: Bool,
   is_riding: Bool,      // the meter took the crank to be riding, once it had this point
   travel: Int,          // how far the crank had turned since the first sample
+  setback: Int,         // how far it was behind the furthest that it had ever been
+  riding_setback: Int,  // and behind the furthest in this spell of riding
   earlier_turns: Int,   // how many had been reported before this point
   earlier_starts: Int,  // and how many standing starts
 }
@@ -19,17 +21,16 @@ pub spec data Track {
 }
 
 pub spec fn Track.with_point(self, point: Point, follows_loss: Bool, is_riding: Bool) -> Track {
-  travel = if @samples.last() is some(last) {
-    last.travel + turned(last.point.angle, point.angle)
-  } else {
-    0
-  }
-
+  last = @samples.last()
+  step = turned(last?.point.angle else point.angle, point.angle)
+  rides_on = is_riding and last?.is_riding == true
   sample = Sample {
     point,
     follows_loss,
     is_riding,
-    travel,
+    travel: (last?.travel else 0) + step,
+    setback: max((last?.setback else 0) - step, 0),
+    riding_setback: if rides_on { max((last?.riding_setback else 0) - step, 0) } else { 0 },
     earlier_turns: @turns(),
     earlier_starts: @starts(),
   }
@@ -200,11 +201,12 @@ pub spec fn Track.follows_rest(self, first: Int, spot: Angle) -> Bool {
     and @session_start <= first
 }
 
-// The crank stepped backward to this sample, and that wasn't just part of a rock.
+// The crank has gone back by more than noise while riding, or began riding by going over 90° back.
 pub spec fn Track.is_riding_back_at(self, at: Int) -> Bool {
-  0 < at < @samples.size
-    and @samples[at].is_riding
-    and turned(@samples[at - 1].point.angle, @samples[at].point.angle) < 0
+  last = @samples.get(at - 1) else return false
+  sample = @samples.get(at) else return false
+  sets_off_backward = not last.is_riding and sample.travel < last.travel and sample.setback > 16_384
+  sample.is_riding and (sample.riding_setback >= 12 or sets_off_backward)
 }
 
 pub spec fn Track.is_due_start(self, first: Int, spot: Angle) -> Bool {

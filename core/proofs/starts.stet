@@ -14,18 +14,31 @@ spec fn Tracker.goes_on_starting(self, before: Tracker, ended: Stroke?) -> Bool 
   opaque
   is_start = ended?.is_standing_start == true
   is_same = before.may_hold_start() and @open.started_at == before.open.started_at
-  is_riding_back = @phase == :riding and turned(before.open.last.angle, @open.last.angle) < 0
+  step = turned(before.open.last.angle, @open.last.angle)
+  is_riding_back = @phase == :riding
+    and if before.phase == :riding {
+      before.lead() + step <= -12
+    } else {
+      step < 0 and min(before.angle_from_rest(), 0) + step < -16_384
+    }
+
+  least_lead = if before.phase == :riding { min(before.lead() + step, 0) } else { 0 }
   (not is_start or (before.open.is_standing_start and ended?.started_at == before.open.started_at))
     and (not @may_hold_start()
       or is_same
       or @open.started_at >= before.open.last.time
       or @open.last.time < before.open.last.time)
+    and (@phase == :riding
+      or @angle_from_rest() >= min(step, 0)
+      or (before.phase != :riding and @angle_from_rest() == before.angle_from_rest() + step))
     and (if tracks.is_joined(before.open.last, @open.last) {
       (@phase != :unsure or (before.phase == :unsure and @lingering == before.lingering))
         and (not before.holds_start()
           or is_start
           or is_riding_back
-          or (@holds_start() and ended?.ending != :full_turn))
+          or (@holds_start()
+            and ended?.ending != :full_turn
+            and (@phase != :riding or @lead() >= least_lead)))
     })
     and if tracks.is_pedaled(before.open.last, @open.last) and @may_hold_start() {
       (not before.is_gaining() or @open.started_at < @open.last.time)
@@ -34,14 +47,24 @@ spec fn Tracker.goes_on_starting(self, before: Tracker, ended: Stroke?) -> Bool 
 }
 
 // The standing start has been reported since this sample, or else it's open and no turn has been.
+// Noise can't then pass for turning back, since headway is measured from a place it has ridden to.
 spec fn Tracker.owes_start(self, track: Track, first: Int) -> Bool {
-  track.starts_from(first) > 0 or (@holds_start() and track.turns_from(first) == 0)
+  track.starts_from(first) > 0
+    or (@holds_start()
+      and track.turns_from(first) == 0
+      and (@phase != :riding or @lead() + (track.samples.last()?.riding_setback else 0) >= 0))
 }
 
 spec fn Tracker.owes_starts_of(self, track: Track) -> Bool {
   (every since: Int {
     if track.has_signal_since(since) and @phase == :unsure { @lingering.time < since }
   })
+    and (if track.samples.last() is some(last) {
+      last.is_riding == (@phase == :riding)
+        and last.setback >= 0
+        and last.riding_setback >= 0
+        and (@phase == :riding or last.setback + @angle_from_rest() >= 0)
+    })
     and (every sample in track.samples { sample.earlier_starts <= track.starts() })
     and every first in 1..track.samples.size {
       every spot: Angle {
