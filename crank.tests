@@ -270,10 +270,10 @@ test "a press that grows little by little isn't followed, and the next real rest
 // The crank turns this far between two moments, at an even speed.
 data Move { degrees: F64, from: F64, until: F64 }
 
-// An effort at 250 N·m throughout. From the gun, the crank speeds up evenly.
-data Effort { moves: List<Move>, gun: F64 = 8.0, first_turn: F64 = 2.5, position: F64 = 0.0 }
+// A launch at 250 N·m throughout. From the gun, the crank speeds up evenly.
+data Launch { moves: List<Move>, gun: F64 = 8.0, first_turn: F64 = 2.5, position: F64 = 0.0 }
 
-fn Effort.truth(self, seconds: F64) -> Truth {
+fn Launch.truth(self, seconds: F64) -> Truth {
   var turns = @position + (max(seconds - @gun, 0.0) / @first_turn).powi(2)
   for move in @moves {
     share = (seconds - move.from) / (move.until - move.from)
@@ -283,11 +283,11 @@ fn Effort.truth(self, seconds: F64) -> Truth {
   Truth { turns, torque: 250.0 }
 }
 
-fn Rig.ride_until(edit self, seconds: F64, effort: Effort) {
-  @run_until(seconds, moment => effort.truth(moment))
+fn Rig.ride_until(edit self, seconds: F64, launch: Launch) {
+  @run_until(seconds, moment => launch.truth(moment))
 }
 
-// Whether a stroke is the standing start of an effort with the usual gun and first turn.
+// Whether a stroke is the standing start of a launch with the usual gun and first turn.
 fn is_right_start(stroke: Stroke) -> Bool {
   stroke.is_standing_start
     and stroke.ending == :full_turn
@@ -297,9 +297,9 @@ fn is_right_start(stroke: Stroke) -> Bool {
     and 610_000 <= stroke.milliwatts() <= 647_000
 }
 
-// An effort with one rock before it, which takes 0.2 seconds.
-fn after_rock(degrees: F64, until: F64) -> Effort {
-  Effort { moves: [Move { degrees, from: until - 0.2, until }] }
+// A launch with one rock before it, which takes 0.2 seconds.
+fn after_rock(degrees: F64, until: F64) -> Launch {
+  Launch { moves: [Move { degrees, from: until - 0.2, until }] }
 }
 
 // Whether a stroke is a rock with the work of this many degrees at 250 N·m, to within a joule.
@@ -345,7 +345,7 @@ test "a roll back of over 90 degrees is riding, and no standing start follows it
 test "a crank that sets off forward and is then rolled back has made no standing start" {
   forward = Move { degrees: 15.0, from: 7.3, until: 7.5 }
   var rig = Rig()
-  rig.ride_until(10.7, Effort { moves: [forward, Move { degrees: -15.0, from: 7.6, until: 7.8 }] })
+  rig.ride_until(10.7, Launch { moves: [forward, Move { degrees: -15.0, from: 7.6, until: 7.8 }] })
   expect rig.strokes.map(stroke => (stroke.ending, stroke.is_standing_start))
     == [(:full_turn, false)]
 }
@@ -374,7 +374,7 @@ test "a damaged sample marks the rock or the start, whichever it fell in" {
 
 test "a brief halt is either a stop before the right start, or neither a stop nor a start" {
   var rig = Rig()
-  rig.ride_until(10.7, Effort { moves: [Move { degrees: 90.0 * 7.6, from: 0.0, until: 7.6 }] })
+  rig.ride_until(10.7, Launch { moves: [Move { degrees: 90.0 * 7.6, from: 0.0, until: 7.6 }] })
   expect rig.strokes.size >= 2
   expect rig.strokes.all(stroke => not stroke.is_standing_start and stroke.ending != :stopped)
     or (rig.strokes is [_, stop, start]
@@ -386,13 +386,13 @@ test "a brief halt is either a stop before the right start, or neither a stop no
 // In milliseconds. The slowest is the least brisk start that README.md gives a limit for.
 type FirstTurn = Int where 600 <= it <= 2500
 
-// Rides an effort to just past its first turn, and ends the session.
-fn Rig.ride(edit self, effort: Effort) -> Session {
-  @ride_until(effort.gun + effort.first_turn * 1.1, effort)
+// Rides a launch to just past its first turn, and ends the session.
+fn Rig.ride(edit self, launch: Launch) -> Session {
+  @ride_until(launch.gun + launch.first_turn * 1.1, launch)
   @finish()
 }
 
-fn Effort.is_at_gun(self, time: Micros) -> Bool { (F64(time) / 1e6 - @gun).abs() <= 0.07 }
+fn Launch.is_at_gun(self, time: Micros) -> Bool { (F64(time) / 1e6 - @gun).abs() <= 0.07 }
 
 type DegreesPerSecond = Int where 3 <= it <= 720
 type Halt = Int where 0 <= it <= 1200
@@ -405,22 +405,22 @@ test "after any riding and any halt, a standing start is timed from the gun" (
   seed: Int,
 ) {
   degrees = F64(if is_backward { -2 * speed } else { 2 * speed })
-  effort = Effort {
+  launch = Launch {
     moves: [Move { degrees, from: 0.0, until: 2.0 }],
     gun: 2.0 + F64(halt) / 1e3,
     first_turn: F64(first_turn) / 1e3,
   }
 
   var rig = Rig(seed: seed)
-  _ = rig.ride(effort)
+  _ = rig.ride(launch)
   starts = rig.strokes.filter(stroke => stroke.is_standing_start)
-  expect starts.all(start => effort.is_at_gun(start.started_at))
+  expect starts.all(start => launch.is_at_gun(start.started_at))
   expect starts.size == rig.strokes.count(stroke => stroke.ending == :stopped)
   if halt > 1050 { expect starts.size == 1 }
 }
 
-// Whether a stroke is the first turn of this effort, timed from its gun.
-fn Effort.starts_with(self, stroke: Stroke) -> Bool {
+// Whether a stroke is the first turn of this launch, timed from its gun.
+fn Launch.starts_with(self, stroke: Stroke) -> Bool {
   stroke.is_standing_start
     and @is_at_gun(stroke.started_at)
     and (F64(stroke.ended_at) / 1e6 - @gun - @first_turn).abs() <= 0.005
@@ -436,10 +436,10 @@ type Pause = Int where 0 <= it <= 1200
 type Damage = Int where -1000 <= it <= 1000
 
 // Puts the gun this long after the last move, or 0.15 seconds longer if that went forward.
-fn effort_after(take moves: List<Move>, pause: Pause, first_turn: FirstTurn, at: u16) -> Effort {
-  last = moves.last() else panic("an effort has a move")
+fn launch_after(take moves: List<Move>, pause: Pause, first_turn: FirstTurn, at: u16) -> Launch {
+  last = moves.last() else panic("a launch has a move")
   gun = last.until + F64(pause) / 1e3 + if last.degrees <= -0.2 { 0.0 } else { 0.15 }
-  Effort { moves, gun, first_turn: F64(first_turn) / 1e3, position: F64(at) / 65_536.0 }
+  Launch { moves, gun, first_turn: F64(first_turn) / 1e3, position: F64(at) / 65_536.0 }
 }
 
 test "any one rock has its own work and its own damage, and the start is timed from the gun" (
@@ -454,14 +454,14 @@ test "any one rock has its own work and its own damage, and the start is timed f
 ) {
   degrees = F64(angle) / 10.0
   move = Move { degrees, from: 1.0, until: 1.0 + F64(time) / 1e3 }
-  effort = effort_after([move], pause, first_turn, position)
+  launch = launch_after([move], pause, first_turn, position)
 
   var rig = Rig(seed: seed)
-  damaged_after = effort.gun + effort.first_turn * F64(damage) / 2500.0
-  rig.run_until(damaged_after, seconds => effort.truth(seconds), interval: 7000)
+  damaged_after = launch.gun + launch.first_turn * F64(damage) / 2500.0
+  rig.run_until(damaged_after, seconds => launch.truth(seconds), interval: 7000)
   damaged_at = rig.crank.now
   rig.crank.spoil_next_sample(chip, :bit_flipped)
-  session = rig.ride(effort)
+  session = rig.ride(launch)
   expect session.microjoules == rig.strokes.sum(stroke => stroke.microjoules)
 
   // The last stroke is the part of the second turn. At 3 degrees, the sensor's noise decides.
@@ -469,7 +469,7 @@ test "any one rock has its own work and its own damage, and the start is timed f
   expect rocks == 0 or rocks == 1
   if angle.abs() != 30 { expect rocks == Int(angle.abs() > 30) }
   expect rig.strokes[..rocks].all(rock => is_rock_of(rock, degrees))
-  expect effort.starts_with(rig.strokes[rocks])
+  expect launch.starts_with(rig.strokes[rocks])
 
   // The damaged sample was taken within 6 ms, and the readings beside it are 6 ms further out.
   for stroke in rig.strokes {
@@ -491,25 +491,25 @@ test "wherever a session ends between a rock and the gun, the next has the right
   seed: Int,
 ) {
   move = Move { degrees: F64(angle) / 10.0, from: 1.0, until: 1.2 }
-  effort = effort_after([move], pause, first_turn, at: 0)
+  launch = launch_after([move], pause, first_turn, at: 0)
   var rig = Rig(seed: seed)
-  ends_at = max(move.until, effort.gun - F64(before_gun) / 1e3)
-  rig.run_until(ends_at, seconds => effort.truth(seconds), interval: 2000)
+  ends_at = max(move.until, launch.gun - F64(before_gun) / 1e3)
+  rig.run_until(ends_at, seconds => launch.truth(seconds), interval: 2000)
   first_session = rig.finish()
-  second_session = rig.ride(effort)
+  second_session = rig.ride(launch)
   expect first_session.microjoules + second_session.microjoules
     == rig.strokes.sum(stroke => stroke.microjoules)
-  expect rig.strokes is [.., start, _] and effort.starts_with(start)
+  expect rig.strokes is [.., start, _] and launch.starts_with(start)
   expect rig.strokes.count(stroke => stroke.is_standing_start) == 1
 }
 
 test "a session that ends between two rocks leaves the second out of the start" {
   back = Move { degrees: -8.0, from: 7.1, until: 7.3 }
-  effort = Effort { moves: [back, Move { degrees: 12.0, from: 7.5, until: 7.7 }] }
+  launch = Launch { moves: [back, Move { degrees: 12.0, from: 7.5, until: 7.7 }] }
   var rig = Rig()
-  rig.ride_until(7.4, effort)
+  rig.ride_until(7.4, launch)
   _ = rig.finish()
-  rig.ride_until(10.7, effort)
+  rig.ride_until(10.7, launch)
   expect rig.strokes is [.., start] and is_right_start(start) and start.is_complete
   expect rig.strokes.size == 3 and is_rock_of(rig.strokes[1], 12.0)
 }
@@ -533,12 +533,12 @@ test "after any rocking to and fro, there's one standing start, timed from the g
     from = until + F64(sway.pause) / 1e3
   }
 
-  effort = effort_after(moves, sways[sways.size - 1].pause, first_turn, position)
+  launch = launch_after(moves, sways[sways.size - 1].pause, first_turn, position)
   var rig = Rig(seed: seed)
-  session = rig.ride(effort)
+  session = rig.ride(launch)
   expect session.microjoules == rig.strokes.sum(stroke => stroke.microjoules)
   rocks = rig.strokes.size - 2
-  expect rocks >= 0 and effort.starts_with(rig.strokes[rocks])
+  expect rocks >= 0 and launch.starts_with(rig.strokes[rocks])
   for i, rock in rig.strokes[..rocks] {
     expect is_rock_of(rock, F64(rock.angle) * 360.0 / 65_536.0)
     expect rock.ended_at <= rig.strokes[i + 1].started_at
@@ -570,18 +570,18 @@ test "sessions that end while the crank is rocked don't change whether the gun i
     from = next
   }
 
-  effort = Effort { moves, gun: from + 0.1, first_turn: 1.0 }
+  launch = Launch { moves, gun: from + 0.1, first_turn: 1.0 }
   var whole = Rig(seed: seed), divided = Rig(seed: seed)
   for end in session_ends {
-    whole.run_until(end, seconds => effort.truth(seconds), interval: 5000)
-    divided.run_until(end, seconds => effort.truth(seconds), interval: 5000)
+    whole.run_until(end, seconds => launch.truth(seconds), interval: 5000)
+    divided.run_until(end, seconds => launch.truth(seconds), interval: 5000)
     _ = divided.finish()
   }
 
-  _ = whole.ride(effort)
-  _ = divided.ride(effort)
-  expect divided.strokes.count(stroke => effort.starts_with(stroke))
-    == whole.strokes.count(stroke => effort.starts_with(stroke))
+  _ = whole.ride(launch)
+  _ = divided.ride(launch)
+  expect divided.strokes.count(stroke => launch.starts_with(stroke))
+    == whole.strokes.count(stroke => launch.starts_with(stroke))
 }
 
 // In tenths of a degree. This is past the sensor's noise, and up to two turns.
@@ -595,11 +595,11 @@ test "after riding backward, there's a standing start only if the crank has rest
   seed: Int,
 ) {
   move = Move { degrees: F64(angle) / 10.0, from: 1.0, until: 2.0 }
-  effort = effort_after([move], pause, first_turn, position)
+  launch = launch_after([move], pause, first_turn, position)
   var rig = Rig(seed: seed)
-  _ = rig.ride(effort)
+  _ = rig.ride(launch)
   starts = rig.strokes.filter(stroke => stroke.is_standing_start)
-  expect starts.all(start => effort.starts_with(start))
+  expect starts.all(start => launch.starts_with(start))
   if pause <= 400 { expect starts.is_empty() }
   if pause >= 550 { expect starts.size == 1 }
 }
@@ -619,12 +619,12 @@ test "however the crank is moved, a standing start goes forward and has no roll 
     from = until + F64(shove.pause) / 1e3
   }
 
-  effort = effort_after(moves, shoves[shoves.size - 1].pause, 1000, position)
+  launch = launch_after(moves, shoves[shoves.size - 1].pause, 1000, position)
   var rig = Rig(seed: seed)
-  _ = rig.ride(effort)
+  _ = rig.ride(launch)
   for start in rig.strokes.filter(stroke => stroke.is_standing_start) {
     expect start.angle > 0
-    for move in effort.moves.filter(each_move => each_move.degrees < 0.0) {
+    for move in launch.moves.filter(each_move => each_move.degrees < 0.0) {
       // Under 2 degrees a second is still, and the crank may turn round between two readings.
       overlap =
         min(F64(start.ended_at) / 1e6, move.until) - max(F64(start.started_at) / 1e6, move.from)
