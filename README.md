@@ -1,5 +1,5 @@
 # crank
-A power meter for a track bike's crank, as a Stet package. It reads a strain chip and an angle sensor that run on different clocks, pairs their samples, and reports the work and power of each stroke, including standing starts. A track bike can't coast, so it learns its zero and its temperature correction only while the crank is still and unloaded. It uses fixed point, no heap and at most 576 bytes of state.
+A power meter for a track bike's crank, as a Stet package. It reads a strain chip and an angle sensor that run on different clocks, pairs their samples, and reports the work and power of each stroke, including standing starts. A track bike can't coast, so it learns its zero and its temperature correction only while the crank is still and unloaded. It uses fixed point, no heap and at most 768 bytes of state.
 
 ## Using it
 Add the package with `stet add PATH track/crank`. This program runs it on the simulated crank that comes with it:

@@ -1,5 +1,6 @@
 // A power meter for a track bike's crank. It reads a strain chip and an angle sensor through the
 // Board port, zeroes itself when that's safe, and reports the work and power of each stroke.
+// Given a course, it also times an effort from each standing start.
 
 pub module
 
@@ -10,6 +11,7 @@ import ./board { Board, Chip, Micros }
 import ./core/batches { Batch }
 import ./core/clocks { ChipClock, Timing }
 import ./core/drift
+import ./core/efforts
 import ./core/frames
 import ./core/gauge
 import ./core/history { History }
@@ -20,6 +22,14 @@ import ./pipeline { Pipeline }
 pub type Stroke = strokes.Stroke
 pub type Ending = strokes.Ending
 pub type Session = strokes.Session
+pub type Course = efforts.Course
+pub type Rollout = efforts.Rollout
+pub type SplitLength = efforts.SplitLength
+pub type SplitCount = efforts.SplitCount
+pub type Timed = efforts.Timed
+pub type Split = efforts.Split
+pub type Effort = efforts.Effort
+pub type Outcome = efforts.Outcome
 pub type Zero = drift.Zero
 pub type Drift = drift.Drift
 pub type Temperature = drift.Temperature
@@ -72,9 +82,18 @@ pub fn Meter.new(calibration: Calibration, slope: Slope = 0) -> Meter {
   Meter { pipeline: Pipeline(calibration, slope) }
 }
 
-// Reads what both chips have queued, and calls `on_stroke` with each stroke that has ended. Call it
-// at least every 200 ms, or the queues will overflow. The first call only lines up the clocks.
-pub fn Meter.poll(edit self, on_stroke: fn(Stroke)) fails Fault uses Board {
+// Sets or clears the course for each standing start that's handed over from now on. An effort
+// that's under way keeps the course that it began with.
+pub fn Meter.set_course(edit self, course: Course?) { @pipeline.set_course(course) }
+
+// What becomes of splits and efforts if a call has no `on_timed`.
+pub fn ignore(_timed: Timed) {}
+
+// Reads what both chips have queued, and calls `on_stroke` with each stroke that has ended, and
+// `on_timed` with each split and effort. Call it at least every 200 ms, or the queues will
+// overflow. The first call only lines up the clocks.
+pub fn Meter.poll(edit self, on_stroke: fn(Stroke), on_timed: fn(Timed) = ignore) fails Fault
+    uses Board {
   claim @history().begins_like((old self).history())
   claim before Pipeline.add_strain(_, _, frame) { last frames.strain returned some(frame) }
   claim before Pipeline.add_angle(_, _, frame) { last frames.angle returned some(frame) }
@@ -111,7 +130,9 @@ pub fn Meter.poll(edit self, on_stroke: fn(Stroke)) fails Fault uses Board {
       @pipeline.add_strain(timing, frame)
       next_strain = strains.next_strain()
     } else if next_angle is some((timing, frame)) {
-      if @pipeline.add_angle(timing, frame) is some(stroke) { on_stroke(stroke) }
+      (last, ended) = @pipeline.add_angle(timing, frame)
+      if last is some(stroke) { on_stroke(stroke) }
+      ended.hand_over(on_timed)
       next_angle = angles.next_angle()
     } else {
       break
@@ -139,12 +160,14 @@ pub fn Meter.poll(edit self, on_stroke: fn(Stroke)) fails Fault uses Board {
 }
 
 // Ends the session at the last poll, and returns its totals. If a stroke is under way, `on_stroke`
-// gets the part that's done. A new session begins there, and keeps what the meter has learned.
-pub fn Meter.finish(edit self, on_stroke: fn(Stroke)) -> Session {
+// gets the part that's done, and so does `on_timed` of a split and its effort. A new session begins
+// there, and keeps the course and what the meter has learned.
+pub fn Meter.finish(edit self, on_stroke: fn(Stroke), on_timed: fn(Timed) = ignore) -> Session {
   claim if result.gaps == 0 { (old self).track().is_session_unbroken_until(@polled_at) }
 
-  (last, session) = @pipeline.finish(@polled_at, @is_time_unknown)
+  (last, ended, session) = @pipeline.finish(@polled_at, @is_time_unknown)
   if last is some(stroke) { on_stroke(stroke) }
+  ended.hand_over(on_timed)
   session
 }
 

@@ -929,5 +929,5 @@ test "the meter's state is a few hundred bytes, and doesn't grow" {
   size = bytes.memory_size(rig.meter) else panic("a meter is plain data")
   rig.run_until(5.0, _ => Truth {})
   rig.run_until(7.0, sprint)
-  expect size <= 576 and bytes.memory_size(rig.meter) == size
+  expect size <= 768 and bytes.memory_size(rig.meter) == size
 }

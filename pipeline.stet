@@ -1,14 +1,16 @@
 // Takes both chips' samples in the order of their times, and passes them through pairing and
-// zeroing to make strokes.
+// zeroing to make strokes, which the stopwatch times.
 //
 // This is beside crank.stet so that its methods can be `internal`. If they were `pub`, each program
 // that imports the package would have to prove their `proved require` lines again.
 import ./core/clocks { Chip, Timing }
 import ./core/drift { Correction, Slope }
+import ./core/efforts { Course }
 import ./core/frames { AngleFrame, StrainFrame }
 import ./core/gauge { Calibration }
 import ./core/history { Entry, History, are_apart }
 import ./core/pairing { Pairing }
+import ./core/stopwatch { Ended, Stopwatch }
 import ./core/strokes { Session, Stroke, Strokes }
 import ./core/units { Micros, Point }
 import ./core/zeroing { Reading, Zeroing }
@@ -18,6 +20,7 @@ internal type Pipeline {
   pairing: Pairing = Pairing(),
   pub readonly zeroing: Zeroing,
   pub readonly strokes: Strokes = Strokes(),
+  pub readonly stopwatch: Stopwatch = Stopwatch(),
 
   // These are only for proofs, and aren't stored.
   pub readonly history: ProofOnly<History>,
@@ -53,8 +56,8 @@ internal fn Pipeline.add_strain(edit self, timing: Timing, frame: StrainFrame) {
   @arrivals = proof_only(Arrivals { ..@arrivals, strain: frame })
 }
 
-// Returns the stroke that this sample ends, if any.
-internal fn Pipeline.add_angle(edit self, timing: Timing, frame: AngleFrame) -> Stroke? {
+// Returns the stroke that this sample ends, if any, and any splits and effort.
+internal fn Pipeline.add_angle(edit self, timing: Timing, frame: AngleFrame) -> (Stroke?, Ended) {
   proved require timing.follows_loss or frame.stamp == @next_stamp(:angle)
 
   claim @history.begins_like(old @history)
@@ -64,12 +67,12 @@ internal fn Pipeline.add_angle(edit self, timing: Timing, frame: AngleFrame) -> 
     if (old self).is_in_order_until(time) { @is_in_order_until(time) }
   }
 
-  claim @strokes.track.strokes == (old @strokes.track).with_stroke(result).strokes
+  claim @strokes.track.strokes == (old @strokes.track).with_stroke(result.0).strokes
   claim @strokes.session.microjoules
-    == old @strokes.session.microjoules + (result?.microjoules else 0)
+    == old @strokes.session.microjoules + (result.0?.microjoules else 0)
 
   @arrivals = proof_only(@arrivals.with_angle(frame))
-  reading = try @pairing.add_angle(timing, frame.angle)
+  reading = @pairing.add_angle(timing, frame.angle) else return (none, Ended {})
   @zeroing.observe(reading)
   spec entry = @arrivals.entry_for(reading, @zeroing.correction)
   proof history.keeps_learning_at_rest(@history, entry, @zeroing.history)
@@ -79,15 +82,25 @@ internal fn Pipeline.add_angle(edit self, timing: Timing, frame: AngleFrame) -> 
   @arrivals = proof_only(Arrivals { ..@arrivals, angle_samples: 0 })
 
   point = Point { time: reading.time, angle: reading.angle, torque: @zeroing.torque(reading) }
-  @strokes.add(point, reading.follows_loss)
+  open = @strokes.open()
+  stroke = @strokes.add(point, reading.follows_loss)
+  (stroke, @stopwatch.add(point, reading.follows_loss, stroke, open))
 }
+
+internal fn Pipeline.set_course(edit self, course: Course?) { @stopwatch.set_course(course) }
 
 internal fn Pipeline.allow_for_set_back(edit self, micros: Micros) {
   @strokes.allow_for_set_back(micros)
 }
 
-internal fn Pipeline.finish(edit self, now: Micros, is_time_unknown: Bool) -> (Stroke?, Session) {
-  @strokes.finish(now, is_time_unknown)
+internal fn Pipeline.finish(
+  edit self,
+  now: Micros,
+  is_time_unknown: Bool,
+) -> (Stroke?, Ended, Session) {
+  open = @strokes.open()
+  (stroke, session) = @strokes.finish(now, is_time_unknown)
+  (stroke, @stopwatch.finish(now, stroke, open), session)
 }
 
 // The rest is for proofs, and is never compiled.

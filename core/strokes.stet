@@ -62,24 +62,24 @@ fn Session.count(edit self, stroke: Stroke) {
   if not stroke.is_complete { @incomplete_strokes += 1 }
 }
 
-fn add_work(total: Int, more: Int) -> Int {
+internal fn add_work(total: Int, more: Int) -> Int {
   total.checked_add(more) else panic("a session has less work than a century at 2 kW")
 }
 
 // Whether a straight line between two points is a fair account of what the crank did.
-fn can_join(from: Point, to: Point) -> Bool {
+internal fn can_join(from: Point, to: Point) -> Bool {
   elapsed = to.time - from.time
   0 < elapsed <= longest_step
     and turned(from.angle, to.angle).abs() * 60_000_000 <= elapsed * fastest_rpm * full_turn
 }
 
 // A stroke that's under way, from `started_at` to the latest point.
-type Open {
-  started_at: Micros,
-  last: Point,
-  microjoules: Int = 0,
-  angle: Int = 0,
-  is_complete: Bool = true,
+pub type Open {
+  pub readonly started_at: Micros,
+  pub readonly last: Point,
+  pub readonly microjoules: Int = 0,
+  pub readonly angle: Int = 0,
+  pub readonly is_complete: Bool = true,
   is_standing_start: Bool = false,
 }
   where started_at <= last.time
@@ -360,12 +360,15 @@ pub type Strokes {
 
 pub fn Strokes.new() -> Strokes { Strokes {} }
 
+// The stroke that's under way, as far as the latest point.
+pub fn Strokes.open(self) -> Open? { @tracker?.open }
+
 // Notes that the host's clock has been set back, which would make a gap look shorter than it is.
 pub fn Strokes.allow_for_set_back(edit self, micros: Micros) {
   @heard_at = @heard_at.saturating_sub(micros)
 }
 
-fn is_gap(from: Int, to: Micros) -> Bool { from < to - longest_step }
+internal fn is_gap(from: Int, to: Micros) -> Bool { from < to - longest_step }
 
 // Takes the next point, and returns the stroke that it ends, if any. `follows_loss` says that
 // samples have gone missing since the previous point.

@@ -1,0 +1,182 @@
+// Times an effort from each standing start. It watches the strokes being made, and has no say in
+// them.
+import ./efforts { Course, Effort, Outcome, Split, SplitCount, Timed }
+import ./strokes { Open, Stroke, add_work, can_join, is_gap }
+import ./units { Micros, Point, full_turn, turned }
+import ./work
+
+// All that one step, or a session's end, has brought to a close.
+pub data Ended { finished: Split? = none, cut_short: Split? = none, effort: Effort? = none }
+
+pub fn Ended.hand_over(self, on_timed: fn(Timed)) {
+  if @finished is some(split) { on_timed(:split(split)) }
+  if @cut_short is some(split) { on_timed(:split(split)) }
+  if @effort is some(effort) { on_timed(:effort(effort)) }
+}
+
+// What the crank has done since some moment.
+type Tally { started_at: Micros, microjoules: Int = 0, angle: Int = 0, is_complete: Bool = true }
+
+fn Tally.add(edit self, microjoules: Int, angle: Int, follows_loss: Bool) {
+  @microjoules = add_work(@microjoules, microjoules)
+  @angle = @angle.checked_add(angle) else panic("a crank turns by less than a unit a microsecond")
+  if follows_loss { @is_complete = false }
+}
+
+// An effort that's under way, as far as the latest point.
+type Attempt {
+  course: Course,
+  number: SplitCount = 1,  // of the split that's under way
+  last: Point,
+  whole: Tally,
+  split: Tally,
+}
+
+// The first line is at least a turn and a quarter away, so no standing start has reached it.
+fn Attempt.new(course: Course, start: Open) -> Attempt {
+  tally = Tally {
+    started_at: start.started_at,
+    microjoules: start.microjoules,
+    angle: start.angle,
+    is_complete: start.is_complete,
+  }
+
+  Attempt { course, last: start.last, whole: tally, split: tally }
+}
+
+// Extends the effort to a later point. A step is under half a turn, so it can't reach two lines.
+fn Attempt.extend(edit self, point: Point, follows_loss: Bool) -> Ended {
+  proved require @is_sound() and can_join(@last, point)
+
+  from = replace(edit @last, point)
+  step = turned(from.angle, point.angle)
+  step_work = work.between(from, point)
+  line = @course.angle_at(@number)
+  if @whole.angle < line - step {
+    @count(step_work, step, follows_loss)
+    return Ended {}
+  }
+
+  // The step is shared just as it is between strokes, so a line at a whole turn is where one ends.
+  inside = line - @whole.angle
+  work_inside = step_work * inside / step
+  reached_at = from.time + (point.time - from.time) * inside / step
+  @count(work_inside, inside, follows_loss)
+  finished = @split_until(reached_at, :finished)
+  if @number == @course.splits {
+    return Ended { finished, effort: @effort_until(reached_at, :finished) }
+  }
+
+  @number += 1
+  @split = Tally { started_at: reached_at }
+  if inside < step { @count(step_work - work_inside, step - inside, follows_loss) }
+  Ended { finished }
+}
+
+fn Attempt.count(edit self, microjoules: Int, angle: Int, follows_loss: Bool) {
+  @whole.add(microjoules, angle, follows_loss)
+  @split.add(microjoules, angle, follows_loss)
+}
+
+// Ends the effort at the latest point, short of its last line.
+fn Attempt.cut_short(self, ending: Outcome) -> Ended {
+  proved require @is_sound()
+
+  Ended { cut_short: @split_until(@last.time, ending), effort: @effort_until(@last.time, ending) }
+}
+
+// This is exact at a line, since that's rounded up by less than a millimeter.
+fn Attempt.millimeters(self) -> Int {
+  Int((i128(@whole.angle) * @course.rollout).floor_div(full_turn))
+}
+
+// Returns the split that's under way, or none if it has taken no time.
+fn Attempt.split_until(self, ended_at: Micros, ending: Outcome) -> Split? {
+  if ended_at <= @split.started_at { return none }
+  Split {
+    number: @number,
+    started_at: @split.started_at,
+    ended_at,
+    millimeters: @millimeters() - (Int(@number) - 1) * @course.split_length,
+    microjoules: @split.microjoules,
+    angle: @split.angle,
+    ending,
+    is_complete: @split.is_complete and ending != :signal_lost,
+  }
+}
+
+// Returns the whole effort, or none if it has no split to show.
+fn Attempt.effort_until(self, ended_at: Micros, ending: Outcome) -> Effort? {
+  proved require @whole.started_at <= @split.started_at <= ended_at
+  proved require @number == 1 or @whole.started_at < @split.started_at
+
+  Effort {
+    splits: try SplitCount.of(if @split.started_at < ended_at { @number } else { @number - 1 }),
+    started_at: @whole.started_at,
+    ended_at,
+    millimeters: @millimeters(),
+    microjoules: @whole.microjoules,
+    angle: @whole.angle,
+    ending,
+    is_complete: @whole.is_complete and ending != :signal_lost,
+  }
+}
+
+pub type Stopwatch { pub readonly course: Course? = none, attempt: Attempt? = none }
+  claim if @attempt is some(attempt) { attempt.is_sound() }
+
+pub fn Stopwatch.new() -> Stopwatch { Stopwatch {} }
+
+pub fn Stopwatch.set_course(edit self, course: Course?) { @course = course }
+
+// Takes the next point, with the stroke that it ended, if any, and the one that was open before it.
+pub fn Stopwatch.add(
+  edit self,
+  point: Point,
+  follows_loss: Bool,
+  stroke: Stroke?,
+  open: Open?,
+) -> Ended {
+  @begin_if_started(stroke, open)
+  edit attempt = @attempt else return Ended {}
+  ended = attempt.follow(point, follows_loss, stroke)
+  if ended.effort is not none { @attempt = none }
+  ended
+}
+
+fn Attempt.follow(edit self, point: Point, follows_loss: Bool, stroke: Stroke?) -> Ended {
+  proved require @is_sound()
+
+  // No stroke shows a loss of signal that comes just as a turn has ended.
+  if not can_join(@last, point) { return @cut_short(:signal_lost) }
+  if stroke?.ending != :stopped { return @extend(point, follows_loss) }
+
+  // A stop that's found by a reversal leaves out this step. Any other may still creep over a line.
+  if stroke?.ended_at != point.time { return @cut_short(:stopped) }
+  ended = @extend(point, follows_loss)
+  if ended.effort is not none { return ended }
+  Ended { ..@cut_short(:stopped), finished: ended.finished }
+}
+
+// Ends any effort with the session, given the stroke that this cut short, as for `add`.
+pub fn Stopwatch.finish(edit self, now: Micros, stroke: Stroke?, open: Open?) -> Ended {
+  @begin_if_started(stroke, open)
+  attempt = @attempt.take() else return Ended {}
+  attempt.cut_short(if is_gap(attempt.last.time, now) { :signal_lost } else { :session_ended })
+}
+
+fn Stopwatch.begin_if_started(edit self, stroke: Stroke?, open: Open?) {
+  if stroke?.is_standing_start == true and (@course, open) is (some(course), some(start)) {
+    @attempt = Attempt(course, start)
+  }
+}
+
+// The rest is for proofs, and is never compiled.
+
+// This holds between points.
+spec fn Attempt.is_sound(self) -> Bool {
+  @whole.started_at <= @split.started_at <= @last.time
+    and (@number == 1 or @whole.started_at < @split.started_at)
+    and @number <= @course.splits
+    and @whole.angle < @course.angle_at(@number)
+}
