@@ -17,6 +17,7 @@ import ./core/gauge
 import ./core/history { History }
 import ./core/strokes
 import ./core/tracks { Track }
+import ./core/units
 import ./pipeline { Pipeline }
 
 pub type Stroke = strokes.Stroke
@@ -30,6 +31,7 @@ pub type Timed = efforts.Timed
 pub type Split = efforts.Split
 pub type Effort = efforts.Effort
 pub type Outcome = efforts.Outcome
+pub type Torque = units.Torque
 pub type Zero = drift.Zero
 pub type Drift = drift.Drift
 pub type Temperature = drift.Temperature

@@ -1,5 +1,5 @@
 // A course, and the splits and efforts that are timed over it.
-import ./units { Micros, full_turn }
+import ./units { Micros, Torque, full_turn }
 
 pub type Rollout = i32 where 2000 <= it <= 12_000
 pub type SplitLength = i32 where 15_000 <= it <= 1_000_000
@@ -27,7 +27,8 @@ pub data Split {
   ended_at: Micros,
   millimeters: Int,
   microjoules: Int,
-  angle: Int,  // the crank's net turning, in 65,536ths of a turn
+  angle: Int,           // the crank's net turning, in 65,536ths of a turn
+  peak_torque: Torque,  // the highest corrected reading, in millinewton-meters
   ending: Outcome,
   is_complete: Bool,  // false if samples were missing, so that its figures are only estimates
 } where started_at < ended_at
@@ -40,6 +41,7 @@ pub data Effort {
   millimeters: Int,
   microjoules: Int,
   angle: Int,
+  peak_torque: Torque,
   ending: Outcome,
   is_complete: Bool,
 } where started_at < ended_at

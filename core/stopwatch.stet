@@ -2,7 +2,7 @@
 // them.
 import ./efforts { Course, Effort, Outcome, Split, SplitCount, Timed }
 import ./strokes { Open, Stroke, add_work, can_join, is_gap }
-import ./units { Micros, Point, full_turn, turned }
+import ./units { Micros, Point, Torque, full_turn, turned }
 import ./work
 
 // All that one step, or a session's end, has brought to a close.
@@ -15,7 +15,13 @@ pub fn Ended.hand_over(self, on_timed: fn(Timed)) {
 }
 
 // What the crank has done since some moment.
-type Tally { started_at: Micros, microjoules: Int = 0, angle: Int = 0, is_complete: Bool = true }
+type Tally {
+  started_at: Micros,
+  microjoules: Int = 0,
+  angle: Int = 0,
+  peak_torque: Torque,
+  is_complete: Bool = true,
+}
 
 fn Tally.add(edit self, microjoules: Int, angle: Int, follows_loss: Bool) {
   @microjoules = add_work(@microjoules, microjoules)
@@ -38,6 +44,7 @@ fn Attempt.new(course: Course, start: Open) -> Attempt {
     started_at: start.started_at,
     microjoules: start.microjoules,
     angle: start.angle,
+    peak_torque: start.peak_torque,
     is_complete: start.is_complete,
   }
 
@@ -54,6 +61,7 @@ fn Attempt.extend(edit self, point: Point, follows_loss: Bool) -> Ended {
   line = @course.angle_at(@number)
   if @whole.angle < line - step {
     @count(step_work, step, follows_loss)
+    @count_reading()
     return Ended {}
   }
 
@@ -62,20 +70,27 @@ fn Attempt.extend(edit self, point: Point, follows_loss: Bool) -> Ended {
   work_inside = step_work * inside / step
   reached_at = from.time + (point.time - from.time) * inside / step
   @count(work_inside, inside, follows_loss)
+  if inside == step { @count_reading() }
   finished = @split_until(reached_at, :finished)
   if @number == @course.splits {
     return Ended { finished, effort: @effort_until(reached_at, :finished) }
   }
 
   @number += 1
-  @split = Tally { started_at: reached_at }
+  @split = Tally { started_at: reached_at, peak_torque: point.torque }
   if inside < step { @count(step_work - work_inside, step - inside, follows_loss) }
+  @count_reading()
   Ended { finished }
 }
 
 fn Attempt.count(edit self, microjoules: Int, angle: Int, follows_loss: Bool) {
   @whole.add(microjoules, angle, follows_loss)
   @split.add(microjoules, angle, follows_loss)
+}
+
+fn Attempt.count_reading(edit self) {
+  @whole.peak_torque = max(@whole.peak_torque, @last.torque)
+  @split.peak_torque = max(@split.peak_torque, @last.torque)
 }
 
 // Ends the effort at the latest point, short of its last line.
@@ -100,6 +115,7 @@ fn Attempt.split_until(self, ended_at: Micros, ending: Outcome) -> Split? {
     millimeters: @millimeters() - (Int(@number) - 1) * @course.split_length,
     microjoules: @split.microjoules,
     angle: @split.angle,
+    peak_torque: @split.peak_torque,
     ending,
     is_complete: @split.is_complete and ending != :signal_lost,
   }
@@ -117,6 +133,7 @@ fn Attempt.effort_until(self, ended_at: Micros, ending: Outcome) -> Effort? {
     millimeters: @millimeters(),
     microjoules: @whole.microjoules,
     angle: @whole.angle,
+    peak_torque: @whole.peak_torque,
     ending,
     is_complete: @whole.is_complete and ending != :signal_lost,
   }

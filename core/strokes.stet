@@ -4,7 +4,7 @@ part proofs/rolling
 
 import ./headway { Headway, Mark, headway_angle }
 import ./tracks { Track, is_at }
-import ./units { Angle, Micros, Point, full_turn, turned }
+import ./units { Angle, Micros, Point, Torque, full_turn, turned }
 import ./work
 
 // At 600 rpm, the crank takes longer than this to go half a turn. Over a longer gap, there would be
@@ -79,6 +79,7 @@ pub type Open {
   pub readonly last: Point,
   pub readonly microjoules: Int = 0,
   pub readonly angle: Int = 0,
+  pub readonly peak_torque: Torque,  // kept in case this stroke begins an effort
   pub readonly is_complete: Bool = true,
   is_standing_start: Bool = false,
 }
@@ -87,7 +88,7 @@ pub type Open {
     and (started_at < last.time or (microjoules == 0 and angle == 0))
 
 fn Open.at(point: Point, is_standing_start: Bool = false) -> Open {
-  Open { started_at: point.time, last: point, is_standing_start }
+  Open { started_at: point.time, last: point, peak_torque: point.torque, is_standing_start }
 }
 
 // Extends the stroke to a later point. If that finishes a turn, it's returned, and the rest of the
@@ -101,6 +102,7 @@ fn Open.extend(edit self, point: Point, follows_loss: Bool) -> Stroke? {
   }
 
   if follows_loss { @is_complete = false }
+  @peak_torque = max(@peak_torque, point.torque)
   step = turned(@last.angle, point.angle)
   step_work = work.between(@last, point)
   angle = @angle + step
@@ -130,6 +132,7 @@ fn Open.extend(edit self, point: Point, follows_loss: Bool) -> Stroke? {
     last: point,
     microjoules: step_work - work_inside,
     angle: angle - turn,
+    peak_torque: point.torque,
     is_complete: not follows_loss,
   }
 
@@ -298,8 +301,8 @@ fn Tracker.since_rest(self, ending: Ending) -> Stroke? {
   var whole = Open { ..@open, is_standing_start: false }
   if @set_aside is some(earlier) {
     whole = Open {
+      ..whole,
       started_at: earlier.started_at,
-      last: @open.last,
       microjoules: add_work(earlier.microjoules, @open.microjoules),
       angle: earlier.angle + @open.angle,
       is_complete: earlier.is_complete and @open.is_complete,

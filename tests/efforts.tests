@@ -76,13 +76,13 @@ fn is_work_of(microjoules: Int, joules: Int) -> Bool {
   is_near(microjoules, joules * 1_000_000, 3_000_000)
 }
 
-data Figures { milliseconds: Int, joules: Int, watts: Int }
+data Figures { milliseconds: Int, joules: Int, peak_torque: Int, watts: Int }
 
 const lap_figures = [
-  Figures { milliseconds: 15_031, joules: 11_313, watts: 1609 },
-  Figures { milliseconds: 18_938, joules: 9396, watts: 2405 },
-  Figures { milliseconds: 22_844, joules: 7478, watts: 1914 },
-  Figures { milliseconds: 26_750, joules: 5561, watts: 1424 },
+  Figures { milliseconds: 15_031, joules: 11_313, peak_torque: 250_000, watts: 1609 },
+  Figures { milliseconds: 18_938, joules: 9396, peak_torque: 210_900, watts: 2405 },
+  Figures { milliseconds: 22_844, joules: 7478, peak_torque: 171_900, watts: 1914 },
+  Figures { milliseconds: 26_750, joules: 5561, peak_torque: 132_800, watts: 1424 },
 ]
 
 // Whether a split has the figures of the standing lap's split of that number.
@@ -92,6 +92,7 @@ fn is_lap_split(split: Split) -> Bool {
     and split.millimeters == 62_500
     and ends_near(split, figures.milliseconds)
     and is_work_of(split.microjoules, figures.joules)
+    and is_near(split.peak_torque, figures.peak_torque, 200)
     and if split.number == 1 {
       is_near(split.started_at, 8_000_000, 70_000)
         and is_near(split.milliwatts(), figures.watts * 1000, 17_000)
@@ -108,6 +109,7 @@ fn Rig.has_timed_lap(self) -> Bool {
     and @sheet.splits.all(is_lap_split)
     and (effort.ending, effort.splits, effort.millimeters) == (:finished, 4, 250_000)
     and is_work_of(effort.microjoules, 33_748)
+    and is_near(effort.peak_torque, 250_000, 200)
     and is_near(effort.milliwatts(), 1_800_000, 7000)
     and is_near(effort.millirpm(), 100_000, 400)
 }
@@ -122,6 +124,12 @@ test "a standing lap has four splits and an effort, and the same strokes as with
   expect rig.finish_at(30.0, standing_lap) == untimed.finish_at(30.0, standing_lap)
   expect rig.has_timed_lap() and not rig.completeness().has(false)
   expect untimed.sheet == Sheet {} and untimed.strokes == rig.strokes
+}
+
+test "the peak torque is corrected by the zero" {
+  var rig = Rig(lap, Flaws { zero_error: 3.0 })
+  _ = rig.finish_at(30.0, seconds => if seconds < 5.0 { Truth {} } else { standing_lap(seconds) })
+  expect rig.has_timed_lap()
 }
 
 fn after_roll_back(seconds: F64, degrees: F64) -> Truth {
@@ -218,7 +226,7 @@ test "going back and crossing a line again ends nothing" {
   expect rig.sheet.splits.size == 4
   for i, split in rig.sheet.splits {
     expect ends_near(split, [15_031, 19_438, 23_344, 27_250][i])
-    expect is_work_of(split.microjoules, -2454)
+    expect is_work_of(split.microjoules, -2454) and is_near(split.peak_torque, -50_000, 200)
   }
 }
 
