@@ -1,4 +1,5 @@
 // A course, and the splits and efforts that are timed over it.
+import ./strokes { Stroke }
 import ./units { Micros, Torque, full_turn }
 
 pub type Rollout = i32 where 2000 <= it <= 12_000
@@ -44,6 +45,10 @@ pub data Effort {
   peak_torque: Torque,
   ending: Outcome,
   is_complete: Bool,
+
+  // These are from the complete whole turns forward that lie wholly inside it.
+  most_powerful: Stroke?,
+  fastest: Stroke?,
 } where started_at < ended_at
 
 // Each split is handed over as it ends, and the effort after its last split.

@@ -29,6 +29,18 @@ fn Tally.add(edit self, microjoules: Int, angle: Int, follows_loss: Bool) {
   if follows_loss { @is_complete = false }
 }
 
+type Best { most_powerful: Stroke? = none, fastest: Stroke? = none }
+
+// Takes a stroke that's inside the effort. The earliest wins a tie.
+fn Best.consider(edit self, stroke: Stroke) {
+  if not (stroke.is_complete and stroke.angle == full_turn) { return }
+  if not (@most_powerful is some(rival) and rival.milliwatts() >= stroke.milliwatts()) {
+    @most_powerful = stroke
+  }
+
+  if not (@fastest is some(rival) and rival.millirpm() >= stroke.millirpm()) { @fastest = stroke }
+}
+
 // An effort that's under way, as far as the latest point.
 type Attempt {
   course: Course,
@@ -36,6 +48,7 @@ type Attempt {
   last: Point,
   whole: Tally,
   split: Tally,
+  best: Best = Best {},
 }
 
 // The first line is at least a turn and a quarter away, so no standing start has reached it.
@@ -52,7 +65,7 @@ fn Attempt.new(course: Course, start: Open) -> Attempt {
 }
 
 // Extends the effort to a later point. A step is under half a turn, so it can't reach two lines.
-fn Attempt.extend(edit self, point: Point, follows_loss: Bool) -> Ended {
+fn Attempt.extend(edit self, point: Point, follows_loss: Bool, stroke: Stroke?) -> Ended {
   proved require @is_sound() and can_join(@last, point)
 
   from = replace(edit @last, point)
@@ -62,6 +75,7 @@ fn Attempt.extend(edit self, point: Point, follows_loss: Bool) -> Ended {
   if @whole.angle < line - step {
     @count(step_work, step, follows_loss)
     @count_reading()
+    if stroke is some(turn) { @best.consider(turn) }
     return Ended {}
   }
 
@@ -72,7 +86,9 @@ fn Attempt.extend(edit self, point: Point, follows_loss: Bool) -> Ended {
   @count(work_inside, inside, follows_loss)
   if inside == step { @count_reading() }
   finished = @split_until(reached_at, :finished)
-  if @number == @course.splits {
+  is_last = @number == @course.splits
+  if stroke is some(turn) and not (is_last and reached_at < turn.ended_at) { @best.consider(turn) }
+  if is_last {
     return Ended { finished, effort: @effort_until(reached_at, :finished) }
   }
 
@@ -136,6 +152,8 @@ fn Attempt.effort_until(self, ended_at: Micros, ending: Outcome) -> Effort? {
     peak_torque: @whole.peak_torque,
     ending,
     is_complete: @whole.is_complete and ending != :signal_lost,
+    most_powerful: @best.most_powerful,
+    fastest: @best.fastest,
   }
 }
 
@@ -166,11 +184,11 @@ fn Attempt.follow(edit self, point: Point, follows_loss: Bool, stroke: Stroke?) 
 
   // No stroke shows a loss of signal that comes just as a turn has ended.
   if not can_join(@last, point) { return @cut_short(:signal_lost) }
-  if stroke?.ending != :stopped { return @extend(point, follows_loss) }
+  if stroke?.ending != :stopped { return @extend(point, follows_loss, stroke) }
 
   // A stop that's found by a reversal leaves out this step. Any other may still creep over a line.
   if stroke?.ended_at != point.time { return @cut_short(:stopped) }
-  ended = @extend(point, follows_loss)
+  ended = @extend(point, follows_loss, stroke)
   if ended.effort is not none { return ended }
   Ended { ..@cut_short(:stopped), finished: ended.finished }
 }

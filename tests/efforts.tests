@@ -112,6 +112,9 @@ fn Rig.has_timed_lap(self) -> Bool {
     and is_near(effort.peak_torque, 250_000, 200)
     and is_near(effort.milliwatts(), 1_800_000, 7000)
     and is_near(effort.millirpm(), 100_000, 400)
+    and effort.most_powerful == @strokes.filter(stroke => stroke.ending == :full_turn)[6]
+    and is_near(effort.most_powerful?.milliwatts() else 0, 2_726_000, 2000)
+    and is_near(effort.fastest?.millirpm() else 0, 120_000, 100)
 }
 
 // Whether each split is complete, and then each effort.
@@ -190,6 +193,19 @@ test "an effort ends with its session, and the next has nothing of it" {
   rig.sheet = Sheet {}
   _ = rig.finish_at(30.0, standing_lap)
   expect rig.sheet == Sheet {}
+}
+
+test "an effort that's cut short in its standing start has one split, and no best strokes" {
+  var rig = Rig()
+  ending = each(crank.Outcome.stopped, :signal_lost, :session_ended)
+  rig.run_until(9.26, standing_lap)
+  if ending == :stopped { rig.run_until(11.0, _ => standing_lap(9.26)) }
+  if ending == :signal_lost { rig.run_unreadable_until(9.4, standing_lap) }
+  session = rig.finish_at(9.26, standing_lap)
+  [effort] = rig.sheet.efforts else panic("the crank made a standing start")
+  expect (effort.ending, effort.splits, effort.microjoules) == (ending, 1, session.microjoules)
+  expect is_near(effort.millimeters, 2032, 30)
+  expect effort.most_powerful is none and effort.fastest is none
 }
 
 // The crank halts after 10.5 turns, and sets off again at 20 seconds.
