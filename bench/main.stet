@@ -1,8 +1,8 @@
-// Times the meter on three hours of riding. The chips' answers are recorded first, so that the time
-// is the meter's and not the simulator's.
+// Times the meter on three hours of riding, with no course and then as one long effort. The chips'
+// answers are recorded first, so that the time is the meter's and not the simulator's.
 import math { tau }
 import ../board { Board, Chip, Micros, Register }
-import ../crank { Calibration, Meter, Session }
+import ../crank { Calibration, Course, Meter, Session, Timed }
 import ../simulator { Crank, Truth }
 
 const poll_interval = 50_000
@@ -12,6 +12,8 @@ const label = Calibration {
   factory_zero: simulator.factory_zero,
   micronewton_meters_per_count: simulator.micronewton_meters_per_count,
 }
+
+const long_course = Course { rollout: 12_000, split_length: 259_000, splits: 1000 }
 
 type Recorder { bytes: List<u8> = [] }
 
@@ -40,9 +42,9 @@ Player is Board {
   }
 }
 
-// 120 rpm at 25 N·m, which is 314.159 W.
+// After a second's rest, 120 rpm at 25 N·m, which is 314.159 W.
 fn ride(seconds: F64) -> Truth {
-  Truth { turns: 2.0 * seconds, torque: 25.0 + 20.0 * (4.0 * tau * seconds).cos() }
+  Truth { turns: 2.0 * max(seconds - 1.0, 0.0), torque: 25.0 + 20.0 * (4.0 * tau * seconds).cos() }
 }
 
 fn record() -> List<u8> {
@@ -59,23 +61,37 @@ fn record() -> List<u8> {
   recorder.bytes
 }
 
-fn play(take bytes: List<u8>) -> Session {
+fn print_effort(timed: Timed) {
+  if timed is :effort(effort) {
+    Console.print(
+      "{effort.millimeters / 1000} m in {effort.splits} splits, at {effort.milliwatts()} mW"
+    )
+  }
+}
+
+fn play(take bytes: List<u8>, course: Course?) -> Session {
   var meter = Meter(label)
+  meter.set_course(course)
   with Board = (Player { bytes }) {
     for _ in 0..polls {
-      meter.poll(_ => {})
+      meter.poll(_ => {}, print_effort)
     }
   }
 
-  meter.finish(_ => {})
+  meter.finish(_ => {}, print_effort)
 }
 
-fn main() {
+fn measure(course: Course?) {
   bytes = record()
   megabytes = bytes.size / 1_000_000
   start = Clock.monotonic()
-  session = play(bytes)
+  session = play(bytes, course)
   Console.print("{megabytes} MB of frames in {Clock.monotonic() - start}")
   Console.print("{session.strokes} strokes, of which {session.incomplete_strokes} were incomplete")
   Console.print("{session.microjoules / 1_000_000} J")
+}
+
+fn main() {
+  measure(none)
+  measure(long_course)
 }
