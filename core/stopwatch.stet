@@ -45,6 +45,7 @@ fn Best.consider(edit self, stroke: Stroke) {
 type Attempt {
   course: Course,
   number: SplitCount = 1,  // of the split that's under way
+  line: Int,               // the angle at which it ends
   last: Point,
   whole: Tally,
   split: Tally,
@@ -61,26 +62,31 @@ fn Attempt.new(course: Course, start: Open) -> Attempt {
     is_complete: start.is_complete,
   }
 
-  Attempt { course, last: start.last, whole: tally, split: tally }
+  Attempt { course, line: course.angle_at(1), last: start.last, whole: tally, split: tally }
 }
 
 // Extends the effort to a later point. A step is under half a turn, so it can't reach two lines.
-fn Attempt.extend(edit self, point: Point, follows_loss: Bool, stroke: Stroke?) -> Ended {
+inline fn Attempt.extend(edit self, point: Point, follows_loss: Bool, stroke: Stroke?) -> Ended {
   proved require @is_sound() and can_join(@last, point)
+
+  step = turned(@last.angle, point.angle)
+  if @whole.angle >= @line - step { return @cross_line(point, follows_loss, stroke) }
+  @count(work.between(@last, point), step, follows_loss)
+  @last = point
+  @count_reading()
+  if stroke is some(turn) { @best.consider(turn) }
+  Ended {}
+}
+
+// The step is shared just as it is between strokes, so a line at a whole turn is where one ends.
+fn Attempt.cross_line(edit self, point: Point, follows_loss: Bool, stroke: Stroke?) -> Ended {
+  proved require @is_sound() and can_join(@last, point)
+  proved require @whole.angle + turned(@last.angle, point.angle) >= @line
 
   from = replace(edit @last, point)
   step = turned(from.angle, point.angle)
   step_work = work.between(from, point)
-  line = @course.angle_at(@number)
-  if @whole.angle < line - step {
-    @count(step_work, step, follows_loss)
-    @count_reading()
-    if stroke is some(turn) { @best.consider(turn) }
-    return Ended {}
-  }
-
-  // The step is shared just as it is between strokes, so a line at a whole turn is where one ends.
-  inside = line - @whole.angle
+  inside = @line - @whole.angle
   work_inside = step_work * inside / step
   reached_at = from.time + (point.time - from.time) * inside / step
   @count(work_inside, inside, follows_loss)
@@ -93,6 +99,7 @@ fn Attempt.extend(edit self, point: Point, follows_loss: Bool, stroke: Stroke?) 
   }
 
   @number += 1
+  @line = @course.angle_at(@number)
   @split = Tally { started_at: reached_at, peak_torque: point.torque }
   if inside < step { @count(step_work - work_inside, step - inside, follows_loss) }
   @count_reading()
@@ -213,5 +220,6 @@ spec fn Attempt.is_sound(self) -> Bool {
   @whole.started_at <= @split.started_at <= @last.time
     and (@number == 1 or @whole.started_at < @split.started_at)
     and @number <= @course.splits
-    and @whole.angle < @course.angle_at(@number)
+    and @line == @course.angle_at(@number)
+    and @whole.angle < @line
 }
