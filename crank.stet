@@ -15,6 +15,7 @@ import ./core/efforts
 import ./core/frames
 import ./core/gauge
 import ./core/history { History }
+import ./core/sheets { Sheet }
 import ./core/strokes
 import ./core/tracks { Track }
 import ./core/units
@@ -79,14 +80,18 @@ pub type Meter {
 
 // Pass the `slope` that an earlier meter learned on this crank, to start with its correction.
 pub fn Meter.new(calibration: Calibration, slope: Slope = 0) -> Meter {
-  claim result.session() == Session {}
+  claim result.session() == Session {} and result.course() is none
 
   Meter { pipeline: Pipeline(calibration, slope) }
 }
 
 // Sets or clears the course for each standing start that's handed over from now on. An effort
 // that's under way keeps the course that it began with.
-pub fn Meter.set_course(edit self, course: Course?) { @pipeline.set_course(course) }
+pub fn Meter.set_course(edit self, course: Course?) {
+  claim @course() == course
+
+  @pipeline.set_course(course)
+}
 
 // What becomes of splits and efforts if a call has no `on_timed`.
 pub fn ignore(_timed: Timed) {}
@@ -97,6 +102,7 @@ pub fn ignore(_timed: Timed) {}
 pub fn Meter.poll(edit self, on_stroke: fn(Stroke), on_timed: fn(Timed) = ignore) fails Fault
     uses Board {
   claim @history().begins_like((old self).history())
+  claim @course() == (old self).course()
   claim before Pipeline.add_strain(_, _, frame) { last frames.strain returned some(frame) }
   claim before Pipeline.add_angle(_, _, frame) { last frames.angle returned some(frame) }
   claim last Board.latch returned now and now == @polled_at
@@ -166,6 +172,7 @@ pub fn Meter.poll(edit self, on_stroke: fn(Stroke), on_timed: fn(Timed) = ignore
 // there, and keeps the course and what the meter has learned.
 pub fn Meter.finish(edit self, on_stroke: fn(Stroke), on_timed: fn(Timed) = ignore) -> Session {
   claim if result.gaps == 0 { (old self).track().is_session_unbroken_until(@polled_at) }
+  claim @course() == (old self).course() and @sheet().open is none
 
   (last, ended, session) = @pipeline.finish(@polled_at, @is_time_unknown)
   if last is some(stroke) { on_stroke(stroke) }
@@ -187,6 +194,10 @@ pub fn Meter.slope(self) -> Slope { @pipeline.zeroing.correction.slope }
 internal spec fn Meter.history(self) -> History { @pipeline.history }
 
 internal spec fn Meter.track(self) -> Track { @pipeline.strokes.track }
+
+internal spec fn Meter.sheet(self) -> Sheet { @pipeline.stopwatch.sheet }
+
+internal spec fn Meter.course(self) -> Course? { @pipeline.stopwatch.course }
 
 internal spec fn Meter.has_steady_clock(self) -> Bool { not @has_clock_gone_back }
 

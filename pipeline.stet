@@ -38,6 +38,8 @@ internal type Pipeline {
   claim @history.backs_search()
   claim @matches_history()
   claim @follows_stamps()
+  claim @stopwatch.keeps_up_with(@strokes.open())
+  claim if @stopwatch.is_timing() { @strokes.would_show_stop() }
 
 internal fn Pipeline.new(calibration: Calibration, slope: Slope) -> Pipeline {
   Pipeline {
@@ -67,6 +69,8 @@ internal fn Pipeline.add_angle(edit self, timing: Timing, frame: AngleFrame) -> 
     if (old self).is_in_order_until(time) { @is_in_order_until(time) }
   }
 
+  claim @stopwatch.course == old @stopwatch.course
+  claim @stopwatch.sheet == (old @stopwatch).sheet_after(result.0, result.1)
   claim @strokes.track.strokes == (old @strokes.track).with_stroke(result.0).strokes
   claim @strokes.session.microjoules
     == old @strokes.session.microjoules + (result.0?.microjoules else 0)

@@ -5,18 +5,18 @@ import ./core/drift { Correction }
 import ./core/history { marks_gaps }
 import ./core/strokes { Stroke }
 import ./core/tracks { Track }
-import ./crank { Meter }
+import ./crank { Meter, Timed }
 
-pub type Call = poll | finish
+pub type Call = poll | finish | set_course(crank.Course?)
 
 // Uses a new meter in any way, whatever the chips send and whichever polls fail, and returns it
-// with the strokes that it handed over. Its history also keeps the rules that are claimed of a
-// Pipeline.
+// with the strokes, splits and efforts that it handed over. Its history also keeps the rules that
+// are claimed of a Pipeline.
 pub fn any_use(
   label: crank.Calibration,
   slope: crank.Slope,
   calls: [Call],
-) -> (Meter, List<Stroke>) {
+) -> (Meter, List<Stroke>, List<Timed>) {
   spec meter_after = result.0
   spec history = meter_after.history()
   spec track = Track { ..meter_after.track(), strokes: result.1 }
@@ -25,6 +25,7 @@ pub fn any_use(
   claim history.label == label and history.given.zero() is none and history.given.slope == slope
   claim meter_after.zero() == learned.zero() and meter_after.slope() == learned.slope
   claim result.1 == meter_after.track().strokes
+  claim result.2 == meter_after.sheet().timed and meter_after.sheet().adds_up()
   claim track.reports_turns() and track.earns_nothing_by_braking()
   claim if meter_after.has_steady_clock() {
     history.has_gaps_marked_in(result.1)
@@ -35,20 +36,21 @@ pub fn any_use(
       and track.leaves_out_roll_backs()
   }
 
-  var meter = Meter(label, slope), reported = List<Stroke>()
+  var meter = Meter(label, slope), reported = List<Stroke>(), times = List<Timed>()
   for call in calls {
     // The prover can find this one, but it shows that no call changes what the meter began with.
     invariant meter.history().label == label and meter.history().given == Correction(slope)
-    invariant reported == meter.track().strokes
+    invariant reported == meter.track().strokes and times == meter.sheet().timed
 
     match call {
-      :poll => meter.poll(stroke => reported.push(stroke)) catch _ {}
-      :finish => _ = meter.finish(stroke => reported.push(stroke))
+      :poll => meter.poll(stroke => reported.push(stroke), timed => times.push(timed)) catch _ {}
+      :finish => _ = meter.finish(stroke => reported.push(stroke), timed => times.push(timed))
+      :set_course(course) => meter.set_course(course)
     }
   }
 
   proof if meter.has_steady_clock() { marks_gaps(meter.history(), meter.track()) }
-  (meter, reported)
+  (meter, reported, times)
 }
 
 // Whatever the meter has done before, whatever the chips send and whichever polls fail, a session's

@@ -15,6 +15,8 @@ pub data Course {
 // How far the crank has turned when it has done this many splits. Each line is worked out from the
 // start, so that rounding doesn't build up.
 internal fn Course.angle_at(self, line: SplitCount) -> Int {
+  claim (result * @rollout).floor_div(full_turn) == line * @split_length
+
   (Int(line) * @split_length * full_turn).ceil_div(@rollout)
 }
 

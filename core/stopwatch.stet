@@ -1,6 +1,9 @@
 // Times an effort from each standing start. It watches the strokes being made, and has no say in
 // them.
+part proofs/splits
+
 import ./efforts { Course, Effort, Outcome, Split, SplitCount, Timed }
+import ./sheets { Card, Sheet }
 import ./strokes { Open, Stroke, add_work, can_join, is_gap }
 import ./units { Micros, Point, Torque, full_turn, turned }
 import ./work
@@ -128,6 +131,8 @@ fn Attempt.millimeters(self) -> Int {
   Int((i128(@whole.angle) * @course.rollout).floor_div(full_turn))
 }
 
+fn Attempt.millimeters_before(self) -> Int { (Int(@number) - 1) * @course.split_length }
+
 // Returns the split that's under way, or none if it has taken no time.
 fn Attempt.split_until(self, ended_at: Micros, ending: Outcome) -> Split? {
   if ended_at <= @split.started_at { return none }
@@ -135,7 +140,7 @@ fn Attempt.split_until(self, ended_at: Micros, ending: Outcome) -> Split? {
     number: @number,
     started_at: @split.started_at,
     ended_at,
-    millimeters: @millimeters() - (Int(@number) - 1) * @course.split_length,
+    millimeters: @millimeters() - @millimeters_before(),
     microjoules: @split.microjoules,
     angle: @split.angle,
     peak_torque: @split.peak_torque,
@@ -164,7 +169,11 @@ fn Attempt.effort_until(self, ended_at: Micros, ending: Outcome) -> Effort? {
   }
 }
 
-pub type Stopwatch { pub readonly course: Course? = none, attempt: Attempt? = none }
+pub type Stopwatch {
+  pub readonly course: Course? = none,
+  attempt: Attempt? = none,
+  pub readonly sheet: ProofOnly<Sheet> = proof_only(Sheet {}),  // all so far, which isn't stored
+}
   claim if @attempt is some(attempt) { attempt.is_sound() }
 
 pub fn Stopwatch.new() -> Stopwatch { Stopwatch {} }
@@ -179,10 +188,18 @@ pub fn Stopwatch.add(
   stroke: Stroke?,
   open: Open?,
 ) -> Ended {
+  claim @course == old @course and @sheet == (old self).sheet_after(stroke, result)
+  claim @goes_on_timing(old self, point, stroke, open)
+
   @begin_if_started(stroke, open)
-  edit attempt = @attempt else return Ended {}
-  ended = attempt.follow(point, follows_loss, stroke)
+  ended = if edit @attempt is some(attempt) {
+    attempt.follow(point, follows_loss, stroke)
+  } else {
+    Ended {}
+  }
+
   if ended.effort is not none { @attempt = none }
+  @sheet = proof_only(@sheet_after(stroke, ended))
   ended
 }
 
@@ -202,24 +219,26 @@ fn Attempt.follow(edit self, point: Point, follows_loss: Bool, stroke: Stroke?) 
 
 // Ends any effort with the session, given the stroke that this cut short, as for `add`.
 pub fn Stopwatch.finish(edit self, now: Micros, stroke: Stroke?, open: Open?) -> Ended {
+  claim @course == old @course and @sheet == (old self).sheet_after(stroke, result)
+  claim not @is_timing()
+  claim if (old self).keeps_up_with(open)
+      and (not (old self).has_use_for(stroke) or open?.is_cut_as(stroke) == true) {
+    @sheet.adds_up() and @sheet.open is none
+  }
+
   @begin_if_started(stroke, open)
-  attempt = @attempt.take() else return Ended {}
-  attempt.cut_short(if is_gap(attempt.last.time, now) { :signal_lost } else { :session_ended })
+  ended = if @attempt.take() is some(attempt) {
+    attempt.cut_short(if is_gap(attempt.last.time, now) { :signal_lost } else { :session_ended })
+  } else {
+    Ended {}
+  }
+
+  @sheet = proof_only(@sheet_after(stroke, ended))
+  ended
 }
 
 fn Stopwatch.begin_if_started(edit self, stroke: Stroke?, open: Open?) {
   if stroke?.is_standing_start == true and (@course, open) is (some(course), some(start)) {
     @attempt = Attempt(course, start)
   }
-}
-
-// The rest is for proofs, and is never compiled.
-
-// This holds between points.
-spec fn Attempt.is_sound(self) -> Bool {
-  @whole.started_at <= @split.started_at <= @last.time
-    and (@number == 1 or @whole.started_at < @split.started_at)
-    and @number <= @course.splits
-    and @line == @course.angle_at(@number)
-    and @whole.angle < @line
 }

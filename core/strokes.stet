@@ -1,6 +1,6 @@
 // Cuts a stream of points into strokes, and keeps the session's total.
 part proofs/steps, proofs/gaps, proofs/waits, proofs/pedaling, proofs/starts, proofs/braking
-part proofs/rolling
+part proofs/rolling, proofs/riding
 
 import ./headway { Headway, Mark, headway_angle }
 import ./tracks { Track, is_at }
@@ -81,7 +81,7 @@ pub type Open {
   pub readonly angle: Int = 0,
   pub readonly peak_torque: Torque,  // kept in case this stroke begins an effort
   pub readonly is_complete: Bool = true,
-  is_standing_start: Bool = false,
+  pub readonly is_standing_start: Bool = false,
 }
   where started_at <= last.time
     and -full_turn < angle < full_turn
@@ -196,6 +196,7 @@ fn Tracker.add(edit self, point: Point, follows_loss: Bool) -> Stroke? {
   claim @goes_on_starting(old self, result)
   claim @goes_on_forward(old self, result)
   claim @goes_on_braking(old self, result)
+  claim @goes_on_riding(old self, result)
 
   if not can_join(@open.last, point) {
     stroke = @unreported(:signal_lost)
@@ -378,6 +379,7 @@ internal fn is_gap(from: Int, to: Micros) -> Bool { from < to - longest_step }
 pub fn Strokes.add(edit self, point: Point, follows_loss: Bool) -> Stroke? {
   claim @session.microjoules == old @session.microjoules + work_in(result)
   claim @track == (old @track).with_point(point, follows_loss, @is_riding()).with_stroke(result)
+  claim @latest() == point and @goes_on_riding(old self, result)
 
   // While the crank is turning, each step's work is either reported or kept for the next stroke.
   // Nothing else is added, except the wobble that led up to a rock, as it's found to be one.
@@ -444,6 +446,7 @@ pub fn Strokes.finish(edit self, now: Micros, is_time_unknown: Bool = false) -> 
   claim @session == Session {}
   claim @track == (old @track).with_finish(result.0)
   claim if result.0?.is_standing_start == true { (old self).is_riding() }
+  claim if (old self).is_riding() { (old self).open()?.is_cut_as(result.0) == true }
 
   if @tracker is not none and (is_time_unknown or is_gap(@heard_at, now)) { @session.gaps += 1 }
   stroke = if edit @tracker is some(tracker) { tracker.cut(now) } else { none }
