@@ -40,6 +40,7 @@ internal type Pipeline {
   claim @follows_stamps()
   claim @stopwatch.keeps_up_with(@strokes.open())
   claim if @stopwatch.is_timing() { @strokes.would_show_stop() }
+  claim if @strokes.track.is_in_order() { @stopwatch.keeps_losses_of(@strokes.track) }
 
 internal fn Pipeline.new(calibration: Calibration, slope: Slope) -> Pipeline {
   Pipeline {
@@ -88,7 +89,17 @@ internal fn Pipeline.add_angle(edit self, timing: Timing, frame: AngleFrame) -> 
   point = Point { time: reading.time, angle: reading.angle, torque: @zeroing.torque(reading) }
   open = @strokes.open()
   stroke = @strokes.add(point, reading.follows_loss)
-  (stroke, @stopwatch.add(point, reading.follows_loss, stroke, open))
+  ended = @stopwatch.add(point, reading.follows_loss, stroke, open)
+  proof stopwatch.keeps_losses(
+    old @stopwatch,
+    @stopwatch,
+    old @strokes.track,
+    @strokes.track,
+    open,
+    stroke,
+    ended,
+  )
+  (stroke, ended)
 }
 
 internal fn Pipeline.set_course(edit self, course: Course?) { @stopwatch.set_course(course) }
@@ -104,7 +115,16 @@ internal fn Pipeline.finish(
 ) -> (Stroke?, Ended, Session) {
   open = @strokes.open()
   (stroke, session) = @strokes.finish(now, is_time_unknown)
-  (stroke, @stopwatch.finish(now, stroke, open), session)
+  ended = @stopwatch.finish(now, stroke, open)
+  proof stopwatch.keeps_losses_at_finish(
+    old @stopwatch,
+    @stopwatch,
+    old @strokes.track,
+    open,
+    stroke,
+    ended,
+  )
+  (stroke, ended, session)
 }
 
 // The rest is for proofs, and is never compiled.

@@ -29,6 +29,7 @@ pub fn any_use(
   claim track.reports_turns() and track.earns_nothing_by_braking()
   claim if meter_after.has_steady_clock() {
     history.has_gaps_marked_in(result.1)
+      and history.has_gaps_marked_on(meter_after.sheet())
       and track.leaves_out_first_wait()
       and track.leaves_out_pauses()
       and track.reports_starts()
@@ -49,7 +50,7 @@ pub fn any_use(
     }
   }
 
-  proof if meter.has_steady_clock() { marks_gaps(meter.history(), meter.track()) }
+  proof if meter.has_steady_clock() { marks_gaps(meter.history(), meter.track(), meter.sheet()) }
   (meter, reported, times)
 }
 

@@ -3,6 +3,7 @@
 import ./drift { Correction, Extreme, Zero }
 import ./frames { AngleFrame, StrainFrame }
 import ./gauge { Calibration }
+import ./sheets { Sheet }
 import ./strokes { Stroke }
 import ./tracks { Track }
 import ./units { Angle, turned }
@@ -90,6 +91,17 @@ pub spec fn History.has_gaps_marked_in(self, strokes: [Stroke]) -> Bool {
     to = @entries[i].reading.time
     if to - from > 40_000 or not is_unbroken(@entries[i - 1], @entries[i]) {
       every stroke in strokes { tracks.avoids(stroke, from, to) }
+    }
+  }
+}
+
+// And nor does any split or effort.
+pub spec fn History.has_gaps_marked_on(self, sheet: Sheet) -> Bool {
+  every i in 1..@entries.size {
+    from = @entries[i - 1].reading.time
+    to = @entries[i].reading.time
+    if to - from > 40_000 or not is_unbroken(@entries[i - 1], @entries[i]) {
+      sheet.avoids(from, to)
     }
   }
 }
@@ -288,9 +300,10 @@ pub spec fn History.has_readings(self, readings: [Reading]) -> Bool {
     and every i in 0..readings.size { readings[i] == @entries[i].reading }
 }
 
-pub proof fn marks_gaps(history: History, track: Track) {
+pub proof fn marks_gaps(history: History, track: Track, sheet: Sheet) {
   require history.is_tracked_by(track) and history.is_in_order() and history.notices_losses()
-  require if track.is_in_order() { track.marks_gaps() }
+  require if track.is_in_order() { track.marks_gaps() and sheet.marks_gaps_in(track) }
 
   claim track.is_in_order() and history.has_gaps_marked_in(track.strokes)
+  claim history.has_gaps_marked_on(sheet)
 }

@@ -2,6 +2,7 @@
 // None of this is compiled.
 import ./efforts { Course, Effort, Split, Timed }
 import ./strokes { Stroke }
+import ./tracks { Track }
 
 // What's been handed over since a standing start, and the course that was set then.
 pub spec data Card { course: Course, strokes: List<Stroke>, splits: List<Split> = [] }
@@ -84,4 +85,22 @@ pub spec fn Sheet.adds_up(self) -> Bool {
       Closed { card, effort } = closed
       card.is_in_sequence() and card.adds_up_to(effort) and card.ends_as(effort)
     }
+}
+
+// Unless the split or effort is marked incomplete, none of it is between these two times.
+pub spec fn avoids(timed: Timed, from: Int, to: Int) -> Bool {
+  match timed {
+    :split(split) => not split.is_complete or to <= split.started_at or split.ended_at <= from
+    :effort(effort) => not effort.is_complete or to <= effort.started_at or effort.ended_at <= from
+  }
+}
+
+pub spec fn Sheet.avoids(self, from: Int, to: Int) -> Bool {
+  every timed in @timed { avoids(timed, from, to) }
+}
+
+pub spec fn Sheet.marks_gaps_in(self, track: Track) -> Bool {
+  every at in 1..track.samples.size {
+    if track.ends_gap(at) { @avoids(track.time(at - 1), track.time(at)) }
+  }
 }

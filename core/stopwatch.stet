@@ -1,10 +1,11 @@
 // Times an effort from each standing start. It watches the strokes being made, and has no say in
 // them.
-part proofs/splits
+part proofs/splits, proofs/losses
 
 import ./efforts { Course, Effort, Outcome, Split, SplitCount, Timed }
 import ./sheets { Card, Sheet }
 import ./strokes { Open, Stroke, add_work, can_join, is_gap }
+import ./tracks { Track }
 import ./units { Micros, Point, Torque, full_turn, turned }
 import ./work
 
@@ -86,12 +87,16 @@ fn Attempt.cross_line(edit self, point: Point, follows_loss: Bool, stroke: Strok
   proved require @is_sound() and can_join(@last, point)
   proved require @whole.angle + turned(@last.angle, point.angle) >= @line
 
+  claim @goes_on_adding_up(old self, result)
+  claim @steps_over_losses(old self, point, follows_loss, result)
+
   from = replace(edit @last, point)
   step = turned(from.angle, point.angle)
   step_work = work.between(from, point)
   inside = @line - @whole.angle
   work_inside = step_work * inside / step
   reached_at = from.time + (point.time - from.time) * inside / step
+  prove from.time < reached_at <= point.time and (reached_at == point.time) == (inside == step)
   @count(work_inside, inside, follows_loss)
   if inside == step { @count_reading() }
   finished = @split_until(reached_at, :finished)
@@ -121,7 +126,9 @@ fn Attempt.count_reading(edit self) {
 
 // Ends the effort at the latest point, short of its last line.
 fn Attempt.cut_short(self, ending: Outcome) -> Ended {
-  proved require @is_sound()
+  proved require @is_sound() and ending != :finished
+
+  claim @totals().allows(result)
 
   Ended { cut_short: @split_until(@last.time, ending), effort: @effort_until(@last.time, ending) }
 }
@@ -190,6 +197,7 @@ pub fn Stopwatch.add(
 ) -> Ended {
   claim @course == old @course and @sheet == (old self).sheet_after(stroke, result)
   claim @goes_on_timing(old self, point, stroke, open)
+  claim @steps_over_losses(old self, point, follows_loss, open, result)
 
   @begin_if_started(stroke, open)
   ended = if edit @attempt is some(attempt) {
@@ -199,12 +207,17 @@ pub fn Stopwatch.add(
   }
 
   if ended.effort is not none { @attempt = none }
+  proof keeps_adding_up(@sheet.with_stroke(stroke, @course), ended)
   @sheet = proof_only(@sheet_after(stroke, ended))
   ended
 }
 
 fn Attempt.follow(edit self, point: Point, follows_loss: Bool, stroke: Stroke?) -> Ended {
   proved require @is_sound()
+
+  claim @goes_on_adding_up(old self, result)
+  claim @steps_over_losses(old self, point, follows_loss, result)
+  claim @goes_with_strokes(old self, point, stroke, result)
 
   // No stroke shows a loss of signal that comes just as a turn has ended.
   if not can_join(@last, point) { return @cut_short(:signal_lost) }
@@ -220,7 +233,7 @@ fn Attempt.follow(edit self, point: Point, follows_loss: Bool, stroke: Stroke?) 
 // Ends any effort with the session, given the stroke that this cut short, as for `add`.
 pub fn Stopwatch.finish(edit self, now: Micros, stroke: Stroke?, open: Open?) -> Ended {
   claim @course == old @course and @sheet == (old self).sheet_after(stroke, result)
-  claim not @is_timing()
+  claim not @is_timing() and @finishes_past_losses(old self, open, result)
   claim if (old self).keeps_up_with(open)
       and (not (old self).has_use_for(stroke) or open?.is_cut_as(stroke) == true) {
     @sheet.adds_up() and @sheet.open is none
@@ -233,6 +246,7 @@ pub fn Stopwatch.finish(edit self, now: Micros, stroke: Stroke?, open: Open?) ->
     Ended {}
   }
 
+  proof keeps_adding_up(@sheet.with_stroke(stroke, @course), ended)
   @sheet = proof_only(@sheet_after(stroke, ended))
   ended
 }
