@@ -182,3 +182,12 @@ spec fn Pipeline.matches_history(self) -> Bool {
     and (@pairing.last_angle is none or @pairing.last_angle?.angle == @arrivals.angle.angle)
     and @history.has_readings(@zeroing.history)
 }
+
+// The two are the same, apart from their stopwatches.
+internal spec fn Pipeline.measures_like(self, other: Pipeline) -> Bool {
+  @calibration == other.calibration
+    and @arrivals == other.arrivals
+    and identical(@pairing, other.pairing)
+    and identical(@zeroing, other.zeroing)
+    and identical(@strokes, other.strokes)
+}

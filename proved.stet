@@ -1,11 +1,14 @@
 // This file is only here for its proofs. Each function makes a whole series of calls to the real
 // code, and claims something about all that comes out.
 import ./board { Board, Chip, Micros, Register }
+import ./core/clocks { Timing }
 import ./core/drift { Correction }
+import ./core/frames { AngleFrame, StrainFrame }
 import ./core/history { marks_gaps }
 import ./core/strokes { Stroke }
 import ./core/tracks { Track }
 import ./crank { Meter, Timed }
+import ./pipeline { Pipeline }
 
 pub type Call = poll | finish | set_course(crank.Course?)
 
@@ -71,6 +74,47 @@ pub fn strokes_add_up(edit meter: Meter, polls: Size) -> (List<Stroke>, crank.Se
 
   session = meter.finish(stroke => reported.push(stroke))
   (reported, session)
+}
+
+// All that a meter ever does to its pipeline.
+pub type Input =
+  | strain(Timing, StrainFrame)
+  | angle(Timing, AngleFrame)
+  | set_back(Micros)
+  | finish(Micros, Bool)
+  | set_course(crank.Course?)
+
+// Two pipelines that differ only in their courses and efforts give the same strokes and totals, and
+// go on having the same zero and slope.
+internal fn ignores_course(edit one: Pipeline, edit other: Pipeline, input: Input) -> Bool {
+  proved require one.measures_like(other) and match input {
+    :strain(timing, frame) => timing.follows_loss or frame.stamp == one.next_stamp(:strain)
+    :angle(timing, frame) => timing.follows_loss or frame.stamp == one.next_stamp(:angle)
+    else => true
+  }
+
+  claim result and one.measures_like(other)
+
+  match input {
+    :strain(timing, frame) => {
+      one.add_strain(timing, frame)
+      other.add_strain(timing, frame)
+    }
+    :angle(timing, frame) =>
+      return one.add_angle(timing, frame).0 == other.add_angle(timing, frame).0
+    :set_back(micros) => {
+      one.allow_for_set_back(micros)
+      other.allow_for_set_back(micros)
+    }
+    :finish(now, is_time_unknown) => {
+      (stroke, _, session) = one.finish(now, is_time_unknown)
+      (other_stroke, _, other_session) = other.finish(now, is_time_unknown)
+      return stroke == other_stroke and session == other_session
+    }
+    :set_course(course) => one.set_course(course)
+  }
+
+  true
 }
 
 // A board that answers each read with whatever bytes it's been given.
