@@ -1,5 +1,5 @@
 # crank
-A power meter for a track bike's crank, as a Stet package. It reads a strain chip and an angle sensor that run on different clocks, pairs their samples, and reports the work and power of each stroke, including standing starts. A track bike can't coast, so it learns its zero and its temperature correction only while the crank is still and unloaded. It uses fixed point, no heap and at most 768 bytes of state.
+A power meter for a track bike's crank, as a Stet package. It reads a strain chip and an angle sensor that run on different clocks, pairs their samples, and reports the work and power of each stroke, including standing starts. Given a course, it also times each effort from its standing start, with splits. A track bike can't coast, so it learns its zero and its temperature correction only while the crank is still and unloaded. It uses fixed point, no heap and at most 768 bytes of state.
 
 ## Using it
 Add the package with `stet add PATH track/crank`. This program runs it on the simulated crank that comes with it:
@@ -34,8 +34,9 @@ It prints `628 W` for each of three turns and for the part of a fourth, and then
 | Call | What it does |
 |-|-|
 | `Meter(calibration, slope = 0)` | Makes a meter from the numbers on the crank's label, and any slope that you saved. |
-| `poll(on_stroke)` | Reads both chips, and hands over each stroke that has ended. Call it at least every 200 ms. If it fails, go on polling. |
-| `finish(on_stroke)` | Hands over the unfinished stroke, returns the session's totals and begins a new session. |
+| `set_course(course)` | Sets the course, or clears it if given `none`. A new meter has none, and one that's set lasts across sessions. |
+| `poll(on_stroke, on_timed = ignore)` | Reads both chips, and hands over each stroke, split and effort that has ended. Call it at least every 200 ms. If it fails, go on polling. |
+| `finish(on_stroke, on_timed = ignore)` | Hands over the unfinished stroke, split and effort, returns the session's totals and begins a new session. |
 | `session()` | The totals so far, without a stroke or a gap that's still under way. |
 | `zero()` | The latest zero, or none while the factory's is still in use. |
 | `slope()` | The temperature correction that it has learned. |
@@ -53,7 +54,7 @@ Two rules can keep a real rest from giving a zero, with no warning:
 - **Of two zeros that disagree, the meter trusts the earlier.** So a wrong one shuts out real ones for 20 minutes for each N·m that it's out by, beyond the first 0.5, and for less if the temperature changes. That's 50 minutes for a load of 3 N·m at switch-on, in which 644 W reads as 606 W, and a little over three hours at worst. A new meter forgets it at once, so make one if a rest gives no zero.
 - **Any reading over 5 N·m from the label's zero is a press.** So a chip that has drifted to within its noise of that limit may never zero, and its power stays out by that drift. With the simulator's 0.03 N·m of noise, one at 4.96 N·m zeroes and one at 4.98 doesn't.
 
-demo/main.stet rides a whole effort, from the gate to a stop: `stet build demo/main.stet -o tmp/demo && tmp/demo`. bench/main.stet, built in the same way, puts three hours of riding (4.9 million samples) through the meter, which took 0.2 seconds on one x86-64 core.
+demo/main.stet rides a whole effort, from the gate to a stop: `stet build demo/main.stet -o tmp/demo && tmp/demo`. bench/main.stet, built in the same way, puts three hours of riding (4.9 million samples) through the meter, with no course and then as one effort of 1,000 splits. Each took about 0.2 seconds on one x86-64 core.
 
 ## Standing starts
 A standing start is timed from when the crank sets off forward for good. That's right to within 70 ms, if the start is at least as brisk as one that speeds up evenly and makes its first turn in 2.5 seconds. What comes before it depends on how far the crank goes from where it rested.
@@ -68,6 +69,76 @@ A standing start is timed from when the crank sets off forward for good. That's 
 A wobble or a rock isn't part of the start if the crank then reverses to go forward, or is still for at least 0.15 s. After a shorter pause, a forward one may be. The sensor's noise blurs these angles by about 0.1°.
 
 A brief halt while riding may or may not be called a stop. If it is, the next start is timed in the same way.
+
+## Timing an effort
+On a bike that can't coast, the crank's angle gives the distance. This times a standing lap of 250 m, in two halves:
+
+```stet
+import track/crank { Calibration, Course, Meter, Timed }
+import track/crank/board { Board }
+import track/crank/simulator { Crank, Truth }
+
+fn main() {
+  var bike = Crank()
+  var meter = Meter(Calibration { factory_zero: -41_250, micronewton_meters_per_count: 100 })
+  meter.set_course(Course { rollout: 8000, split_length: 125_000, splits: 2 })
+
+  for _ in 0..320 {
+    bike.run(50_000, standing_lap)
+    with Board = edit bike {
+      meter.poll(_ => {}, print_time) catch fault { Log.line("{fault}") }
+    }
+  }
+
+  _ = meter.finish(_ => {}, print_time)
+}
+
+// The gun is at 1 second.
+fn standing_lap(seconds: F64) -> Truth {
+  Truth { turns: (max(seconds - 1.0, 0.0) / 2.5).powi(2), torque: 100.0 }
+}
+
+fn print_time(timed: Timed) {
+  match timed {
+    :split(split) => {
+      time = Duration.from_ms((split.ended_at - split.started_at) / 1000)
+      Console.print("split {split.number}: {time} at {split.milliwatts() / 1000} W")
+    }
+    :effort(effort) => {
+      warning = if effort.is_complete { "" } else { ", incomplete" }
+      Console.print("{effort.millimeters / 1000} m, {effort.ending}{warning}")
+    }
+  }
+}
+```
+
+It prints:
+
+```
+split 1: 9.904s at 991 W
+split 2: 4.093s at 2398 W
+250 m, finished
+```
+
+| A `Course` has | Its type | Its limits |
+|-|-|-|
+| `rollout`, the distance for each crank turn | `Rollout` | 2,000 to 12,000 mm |
+| `split_length` | `SplitLength` | 15,000 to 1,000,000 mm |
+| `splits` | `SplitCount` | 1 to 1,000 |
+
+No `Course` can hold anything else. For a number from outside, use `Rollout.of(n)` and the like, which return none if it's out of range.
+
+Each standing start begins an effort at its own start, if a course is set when that stroke is handed over. The effort keeps that course. Its distance is the crank's net turning times the rollout, and its lines are at whole multiples of the split's length. A split ends when its line is first reached, between readings if need be, so going back and crossing it again ends nothing.
+
+The effort is `finished` at the last line. If it's cut short, it ends where the strokes do, as `stopped`, `signal_lost` or `session_ended`. The part of a split that's done is then handed over too, unless it took no time. Splits come in order, and the effort after its last.
+
+A `Split` has its `number` from 1, `started_at` and `ended_at` on the host's clock, `millimeters`, `angle`, `microjoules`, `milliwatts()`, `millirpm()`, `ending` and `is_complete`. Its `peak_torque` is its highest corrected reading, in mN·m, and may be negative. It's incomplete if a missing sample touches it, or if it ends with the signal lost.
+
+An `Effort` has the same for the whole, with its count of `splits` in place of a number. Its `most_powerful` and `fastest` strokes are from the complete whole turns forward that lie wholly inside it. The earliest wins a tie, and there may be none.
+
+There are two limits:
+- **There are no flying efforts.** Only a standing start begins one.
+- **A first split is only as exact as the start's timing,** which is 70 ms for a brisk start (see above). The same goes for the effort's time, and for the mean power and cadence of both. Each is timed from when the crank moves, and not from the gun.
 
 ## The chips
 Both are invented. Each has a 32-bit timer that's within 2% of its rate, and stamps its samples with it. Each queues 64 samples, and drops new ones when it's full. One shared line makes both latch their timer and the size of their queue. Numbers are little-endian, and every frame ends with its CRC-16/MODBUS.
@@ -88,13 +159,15 @@ These hold of what `poll`, `finish`, `zero` and `slope` give you, with any label
 - **It learns only at rest.** The zero and the slope change only after 800 readings within a quarter of a degree of the first and 0.2 N·m of each other, with no sample of either chip missing between them. The new zero is within 0.2 N·m of them all.
 - **Rests at different angles make no slope.** Whenever the slope changes, it's to the one between two zeros that were taken at least 5 °C apart, and at crank angles within 10° of each other. It's never steeper than the chip can be.
 - **The strokes add up.** The work of the strokes that are handed over adds up exactly to each session's total.
+- **Each standing start is timed.** One that's handed over with a course set has exactly one effort, which is handed over by the end of its session. There's no other effort, and no split outside one.
+- **The splits add up.** An effort's splits come before it, numbered from 1. The first begins with the standing start, each of the others just where the last ended, and the effort ends with the last. Their work, distance and angle add up exactly to the effort's. A finished split has exactly the course's length, and a finished effort has all the course's splits. One that's cut short ends with its last stroke, and has exactly the work of its strokes.
 - **A session with no gaps was read throughout.** If `finish` reports none, then by the host's clock each of the session's readings came within 40 ms of the one before, and its last poll within 40 ms of the latest.
 - **Backward pressure is negative.** If no reading has ever shown forward torque or a step backward, no stroke has positive work. The noise of a rest is enough to break that condition, so on a real ride it's the rule about each step, below, that applies.
 - **Pedaling gives strokes.** Whatever went before, a spell of pedaling within one session has a whole-turn stroke for each turn, give or take one in all.
 
 The next five also need the host's clock never to have gone back. It's proved that the readings' times then never go back either.
 
-- **Gaps are marked.** A stroke that's called complete never overlaps a sample that's missing by either chip's own stamps, or over 40 ms without a reading.
+- **Gaps are marked.** A stroke, split or effort that's called complete never overlaps a sample that's missing by either chip's own stamps, or over 40 ms without a reading.
 - **Waiting and rocking aren't timed.** If the crank is still for 0.15 s, and the meter doesn't take it to be riding, the standing start that follows has less than 50 ms of that pause and nothing from before it. After 1.6 s of stillness it's never taken to be riding. If it's still from the first reading on, less than 50 ms of that wait is in a stroke of any kind.
 - **A rest leads to a standing start.** After 1.6 s of stillness and any rocking, a standing start is reported no later than the first whole turn forward, even through the sensor's noise in a halt. That's unless the signal is lost, the session ends, or the crank goes back by more than noise: either it loses three of the sensor's steps while the meter takes it to be riding, or that riding begins with a step backward, over 90° behind where the crank has been.
 - **A standing start has no roll back in it.** From any of its readings to a later one, the crank never goes back by more than 0.2°, plus 1.3° for each second between them. That leaves room for noise, and for a creep that counts as still.
@@ -103,17 +176,21 @@ The next five also need the host's clock never to have gone back. It's proved th
 These are proved of the inner parts:
 - A step forward against a mean of over 0.01 N·m is negative work.
 - From when the meter finds that the crank has left its rest until it calls a stop, each step's work goes into the strokes exactly once, through a rock and into its start, unless the step is too long or too fast to bridge. Only what it took for riding is reported as a standing start.
+- A course changes nothing else. Given the same decoded samples and ends of sessions, the strokes, totals, zero and slope are the same, whatever courses are set and whenever.
 
-`poll` and `finish` end and don't allocate, given a board and a closure that do the same. No index or sum in the meter can fail, apart from the counts of strokes and gaps. Two things are checked at run time: it panics on purpose if a total passes 9 TJ, or a stroke's power doesn't fit in an Int.
+`poll` and `finish` end and don't allocate, given a board and closures that do the same. No index or sum in the meter can fail, apart from the counts of strokes and gaps. A few things are checked at run time: it panics on purpose if a total passes 9 TJ, or if a power, a cadence or an effort's angle doesn't fit in an Int.
 
-The rules are written out in core/history.stet and core/tracks.stet, and proved.stet ties them to the meter's calls.
+The rules are written out in core/history.stet, core/tracks.stet and core/sheets.stet, and proved.stet ties them to the meter's calls.
 
 ## What's only tested
 The proofs begin with decoded frames, and don't say that any frame is accepted. So a meter that dropped every sample would keep all those rules. These are only tested:
 - decoding, and that good frames do become readings
 - that a sample's time on the host's clock is right, and so is its angle between the two beside it
 - that a rest does give a zero, that a wrong zero gives way, that a slope is learned, that it's from the coldest and warmest rests of a search, and the arithmetic that corrects for temperature
-- that strokes with no loss are called complete, and that each gap is counted just once and nothing else is
+- that a split ends at the moment when its line is first reached, how that step's work is shared, and which ending a split or an effort has if it's cut short
+- peak torques, and an effort's most powerful stroke and its fastest
+- that a course doesn't change how `poll` reads the chips
+- that strokes, splits and efforts with no loss are called complete, and that each gap is counted just once and nothing else is
 - what happens once the host's clock has gone back, including the gap that this can hide. If a session ends while no status can be read, a step back that's shorter than the time between polls can't be seen, and may hide one
 - the limits of 3°, 10°, 90° and 70 ms, and so which movements are taken for riding. That includes a rock that reverses with no pause, one that spans two sessions, and the first slow moments of a start
 - that a start is a standing start after a rest of under 1.6 s, or when a session ends just after a rock
