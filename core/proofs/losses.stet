@@ -169,5 +169,4 @@ pub proof fn keeps_losses_at_finish(
   claim if later.is_in_order() { after.keeps_losses_of(later) }
 
   keeps_avoiding(before, stroke, ended)
-  prove later.is_in_order() == track.is_in_order()
 }
