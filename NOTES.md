@@ -26,7 +26,7 @@ None.
 - A stroke that ends with the crank at rest includes the half second that it took to be sure of that.
 - A stop is only called when the crank is still or turning back. So a halt of under half a second may be no stop, and a steady crawl never is. Under about 2° a second counts as still.
 - A stroke is a standing start only if the meter saw the crank at rest for half a second before it, or before the rock that it follows.
-- A crank that goes over 10° forward and then turns back within that stroke, by any more than the sensor's noise, has made no standing start. The stroke and its work are still reported.
+- A crank that goes over 10° forward and then turns back within that stroke, even by 0.1°, has made no standing start. The stroke and its work are still reported.
 - All the rocking between a rest and a start is one stroke, pauses included, and it ends just where the start begins. If the crank comes to rest first, the rock ends there, and the wait that follows is in no stroke, like any other.
 - If the session ends or the signal is lost after the crank has gone over 3°, and before it's out of a rock's reach, then all that it did since it rested is one stroke with that ending, and isn't a standing start. That's so even if it's still moving, since a start can't yet be told from a rock. After a roll back of 60°, that covers the start's first 70°.
 - If the session ends before the crank has gone 3°, a start that has begun is wholly in the next session.
