@@ -113,6 +113,8 @@ internal fn Pipeline.finish(
   now: Micros,
   is_time_unknown: Bool,
 ) -> (Stroke?, Ended, Session) {
+  claim @stopwatch.sheet == (old @stopwatch).sheet_after(result.0, result.1)
+
   open = @strokes.open()
   (stroke, session) = @strokes.finish(now, is_time_unknown)
   ended = @stopwatch.finish(now, stroke, open)
