@@ -1,10 +1,10 @@
 # Notes
 
 ## Open questions
-None.
+1. Should a request for a zero fail if the crank isn't still and unloaded? The ticket has it take the next 200 readings, and names only a missing sample as a cause of failure. A request at the gate would then zero out the rider's weight, against rules 1 and 2. So those rules are kept, and it fails. The cost is that a request can't zero a chip that reads over 5 N·m from its label.
 
 ## Rules that must always hold
-1. Pressing on the pedals at the start gate never zeroes the meter. The one exception is a perfectly steady load within the chip's own drift, which may be taken for drift.
+1. Pressing on the pedals at the start gate never zeroes the meter, even on request. The one exception is a perfectly steady load within the chip's own drift, which may be taken for drift.
 2. The meter learns its zero and its temperature correction only while the crank is still and unloaded.
 3. The strokes' work adds up exactly to the session's total, and none is lost or counted twice where two strokes meet, as a rock and its start do.
 4. Work is torque times the angle turned. So backward pressure on a crank that's going forward is negative work, and on one that really turns backward it's positive.
@@ -18,6 +18,9 @@ None.
 12. No split or effort that's called complete has a missing sample.
 13. A course never changes a stroke, a session's totals, the zero or the slope.
 14. Each standing start begins an effort, if a course is set when that stroke is handed over. Nothing else begins one.
+15. Once a request for a zero is done, no earlier zero shuts out a later one or goes into a new slope.
+16. A request that fails changes neither the zero nor the slope.
+17. A meter that's never asked for a zero gives the same answers as one that can't be asked.
 
 ## Other rules
 - The crank is at rest once it has stayed within 3° for half a second. Movement inside that is a wobble: it makes no stroke, and its work is in no total, unless it leads on to a rock.
@@ -41,10 +44,14 @@ None.
 - A read that never reaches its chip adds two to `dropped_samples`: one for the read, and one for the stale sample that it leaves for the next poll. Samples that a full queue drops aren't counted.
 - Until the first rest, power goes by the factory's zero.
 - Any reading over 5 N·m from the label's zero is a press, with no allowance for noise.
-- Of two zeros that disagree, the meter trusts the earlier. A new one is refused if it's further from any earlier one than 0.5 N·m, plus 0.1 N·m a degree, plus 3 N·m an hour. So a wrong zero can take up to about three hours to give way, though a new meter forgets it at once.
+- Of two zeros that disagree, the meter trusts the earlier. A new one is refused if it's further from any earlier one than 0.5 N·m, plus 0.1 N·m a degree, plus 3 N·m an hour. So a wrong zero can take up to about three hours to give way, unless a zero is requested. That one is never refused for its distance, and those before it are forgotten.
 - That time is by the host's clock or by the count of readings, whichever is longer. So setting the clock back doesn't hold a wrong zero in place, and setting it forward counts as time that has passed.
-- The slope comes from the coldest and the warmest rests of one search. All its rests are within 5° of its first one's crank angle, whole turns aside, as read at the end of each rest. A zero at any other angle begins a new search, and a rest that gives no zero doesn't.
+- The slope comes from the coldest and the warmest rests of one search. All its rests are within 5° of its first one's crank angle, whole turns aside, as read at the end of each rest. A zero at any other angle begins a new search, as does a requested one, and a rest that gives no zero doesn't.
 - A slope that's steeper than the chip can be is refused, and a new search begins with the newest rest. If the two zeros are only up to 0.01 N·m too far apart, that's noise, and the steepest slope is taken.
+- A request's 200 readings have to pass the same tests as a rest's 800, and it fails at the first that doesn't.
+- A request counts from the last poll that read the chips, so its first readings may have been queued before it was made. A sample that was taken before that poll and lost doesn't fail it.
+- A request fails at the poll that should have brought a missing sample, even if no reading follows. A poll that gets no status only fails it once a queue must have overflowed, which takes 260 ms, or if the host's clock has gone back. Until the chips have first answered, it waits.
+- A request doesn't interrupt the meter's own wait for a rest, so that may give a zero while one is under way, or soon after. If both end at the same reading, only the request gives a zero.
 - The pedal's own weight isn't taken out of the zero, and any change in the gauge's sensitivity with temperature isn't corrected for.
 - A line's angle is worked out from the effort's start, and rounded up to a 65,536th of a turn. The step that reaches it is shared between two splits in proportion to its angle, as it is between two strokes.
 - A loss touches all the time between the readings on either side of it. So if a line falls between those two, both splits are incomplete.
