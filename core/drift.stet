@@ -119,6 +119,12 @@ pub fn Correction.learn(edit self, zero: Zero, watched: Micros = 0, angle: Angle
   }
 }
 
+// Takes this zero however far it is from the earlier ones, and forgets those. The slope is kept.
+pub fn Correction.start_afresh(edit self, zero: Zero, angle: Angle = 0) {
+  self = Correction(@slope)
+  @learn(zero, angle: angle)
+}
+
 // The rest is for proofs, and is never compiled.
 
 // The latest zero and all that the band allows are within `reach` of this torque.

@@ -160,3 +160,24 @@ test "after a slope that's too steep, the new search is at the newest rest's ang
   correction.learn(rest(70, 2100, 30), angle: u16.wrap(angle))
   expect correction.slope == slope
 }
+
+test "after a fresh start, a zero is judged against that one and no earlier one" {
+  (raw_torque, is_taken) = each((500, true), (-500, true), (501, false), (3000, false))
+  var correction = Correction(0)
+  correction.learn(rest(0, 3000, 20))
+  correction.start_afresh(rest(1, 0, 20))
+  expect correction.zero() == rest(1, 0, 20)
+  correction.learn(rest(1, i32(raw_torque), 20))
+  expect (correction.zero() == rest(1, i32(raw_torque), 20)) == is_taken
+}
+
+test "a fresh start keeps the slope, and begins a new search at its own angle" {
+  (angle, slope) = each((1800, 20_000), (-900, 40_000))
+  var correction = Correction(0)
+  correction.learn(rest(0, 0, 10))
+  correction.learn(rest(1, 400, 20))
+  correction.start_afresh(rest(2, 900, 25), angle: 900)
+  expect correction.slope == 40_000
+  correction.learn(rest(3, 1000, 30), angle: u16.wrap(angle))
+  expect correction.slope == slope
+}
