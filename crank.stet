@@ -1,6 +1,6 @@
 // A power meter for a track bike's crank. It reads a strain chip and an angle sensor through the
 // Board port, zeroes itself when that's safe, and reports the work and power of each stroke.
-// Given a course, it also times an effort from each standing start.
+// It can be asked for a zero too. Given a course, it also times an effort from each standing start.
 
 pub module
 
@@ -19,6 +19,7 @@ import ./core/sheets { Sheet }
 import ./core/strokes
 import ./core/tracks { Track }
 import ./core/units
+import ./core/zeroing
 import ./pipeline { Pipeline }
 
 pub type Stroke = strokes.Stroke
@@ -34,6 +35,7 @@ pub type Effort = efforts.Effort
 pub type Outcome = efforts.Outcome
 pub type Torque = units.Torque
 pub type Zero = drift.Zero
+pub type ZeroRequest = zeroing.ZeroRequest
 pub type Drift = drift.Drift
 pub type Temperature = drift.Temperature
 pub type Slope = drift.Slope
@@ -92,6 +94,14 @@ pub fn Meter.set_course(edit self, course: Course?) {
 
   @pipeline.set_course(course)
 }
+
+// Asks the meter to take its next 200 readings, which is a second, as its zero, and to forget the
+// earlier zeros. That fails, and changes nothing, unless the crank is still and unloaded and no
+// sample goes missing. Asking again starts afresh.
+pub fn Meter.request_zero(edit self) { @pipeline.request_zero() }
+
+// How the latest request for a zero stands. Done and failed stay until the next request.
+pub fn Meter.zero_request(self) -> ZeroRequest { @pipeline.zeroing.zero_request() }
 
 // What becomes of splits and efforts if a call has no `on_timed`.
 pub fn ignore(_timed: Timed) {}

@@ -104,6 +104,8 @@ internal fn Pipeline.add_angle(edit self, timing: Timing, frame: AngleFrame) -> 
 
 internal fn Pipeline.set_course(edit self, course: Course?) { @stopwatch.set_course(course) }
 
+internal fn Pipeline.request_zero(edit self) { @zeroing.request_zero() }
+
 internal fn Pipeline.allow_for_set_back(edit self, micros: Micros) {
   @strokes.allow_for_set_back(micros)
 }

@@ -27,6 +27,9 @@ const rest_readings = 800
 const still_angle = 45
 const steady_torque = 200
 
+// A zero that's asked for needs only a second of such readings.
+const request_readings = 200
+
 // Readings are at least this many microseconds apart, even if the chip's timer is 2% fast.
 const reading_time = 4900
 
@@ -83,8 +86,36 @@ fn Lull.extended_by(self, reading: Reading) -> Lull? {
   }
 }
 
+fn Lull.mean(self, time: Micros) -> Zero {
+  Zero { time, raw_torque: @torque_sum / @readings, temperature: i16(@temperature_sum / @readings) }
+}
+
+// How the latest request for a zero stands.
+pub type ZeroRequest = none_made | under_way | done | failed
+
+// A request has a lull of its own, so that one which fails has disturbed nothing.
+type Request { status: ZeroRequest = :none_made, lull: Lull? = none }
+
+// Takes the next reading, and returns the zero if that's the last. Being asked doesn't make it safe
+// to zero, so the readings have to pass the same tests as a rest's.
+fn Request.observe(edit self, reading: Reading) -> Zero? {
+  if @status != :under_way { return none }
+
+  // A loss that the first reading follows may have come before the request.
+  @lull = if @lull is some(earlier) { earlier.extended_by(reading) } else { Lull.of(reading) }
+  lull = @lull else {
+    @status = :failed
+    return none
+  }
+
+  if lull.readings < request_readings { return none }
+  @status = :done
+  lull.mean(reading.time)
+}
+
 pub type Zeroing {
   lull: Lull? = none,
+  request: Request = Request {},
   pub readonly correction: Correction,
   // the time since the latest zero, by the count of readings and not by the host's clock
   pub readonly watched: Micros = 0,
@@ -95,7 +126,11 @@ pub type Zeroing {
 
 pub fn Zeroing.new(slope: Slope) -> Zeroing { Zeroing { correction: Correction(slope) } }
 
-// Takes the next reading, and learns from the rest that it finishes, if any.
+pub fn Zeroing.request_zero(edit self) { @request = Request { status: :under_way } }
+
+pub fn Zeroing.zero_request(self) -> ZeroRequest { @request.status }
+
+// Takes the next reading, and learns from the request or the rest that it finishes, if any.
 pub fn Zeroing.observe(edit self, reading: Reading) {
   claim @history == old @history + [reading]
 
@@ -122,13 +157,11 @@ pub fn Zeroing.observe(edit self, reading: Reading) {
   @history = proof_only(@history + [reading])
   @watched = @watched.saturating_add(reading_time)
   @lull = @lull?.extended_by(reading) else Lull.of(reading)
-  if @lull is some(lull) and lull.readings == rest_readings {
-    zero = Zero {
-      time: reading.time,
-      raw_torque: lull.torque_sum / rest_readings,
-      temperature: i16(lull.temperature_sum / rest_readings),
-    }
-
+  if @request.observe(reading) is some(zero) {
+    @correction.start_afresh(zero, reading.angle)
+    @watched = 0
+  } else if @lull is some(lull) and lull.readings == rest_readings {
+    zero = lull.mean(reading.time)
     @correction.learn(zero, @watched, reading.angle)
     if @correction.zero() == zero { @watched = 0 }
   }

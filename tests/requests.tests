@@ -1,0 +1,150 @@
+// Asks for zeros on the simulated crank, as a program that imports the package would.
+import crank { Calibration, Fault, Meter, Slope, Stroke }
+import crank/board { Board }
+import crank/simulator { Crank, Flaws, Truth }
+
+const label = Calibration {
+  factory_zero: simulator.factory_zero,
+  micronewton_meters_per_count: simulator.micronewton_meters_per_count,
+}
+
+// A meter on a simulated crank, with all that it has handed over.
+type Rig { bike: Crank, meter: Meter, strokes: List<Stroke> = [], faults: List<Fault> = [] }
+
+fn Rig.new(flaws: Flaws = Flaws {}, slope: Slope = 0) -> Rig {
+  var rig = Rig { bike: Crank(flaws), meter: Meter(label, slope) }
+  rig.poll()
+  rig
+}
+
+fn Rig.poll(edit self) {
+  with Board = edit @bike {
+    @meter.poll(stroke => @strokes.push(stroke)) catch fault { @faults.push(fault) }
+  }
+}
+
+fn Rig.run_until(edit self, seconds: F64, ride: fn(F64) -> Truth, interval: Size = 50_000) {
+  while F64(@bike.now) / 1e6 < seconds {
+    @bike.run(interval, ride)
+    @poll()
+  }
+}
+
+fn Rig.request_at(edit self, seconds: F64, ride: fn(F64) -> Truth) {
+  @run_until(seconds, ride)
+  @meter.request_zero()
+}
+
+fn Rig.status_at(edit self, seconds: F64, ride: fn(F64) -> Truth) -> crank.ZeroRequest {
+  @run_until(seconds, ride)
+  @meter.zero_request()
+}
+
+// Whether the zero is right to 0.01 N·m, and any time that's given is right to 50 ms.
+fn Rig.has_zero(self, newton_meters: F64, seconds: F64? = none) -> Bool {
+  zero = @meter.zero() else return false
+  (F64(zero.raw_torque) / 1e3 - newton_meters).abs() <= 0.01
+    and (seconds is not some(due) or (F64(zero.time) / 1e6 - due).abs() <= 0.05)
+}
+
+fn unloaded(_seconds: F64) -> Truth { Truth {} }
+
+// A load of 3 N·m lies on the pedal until 5 seconds. From 30, the crank turns at 120 rpm.
+fn loaded_at_first(seconds: F64) -> Truth {
+  if seconds >= 30.0 { return Truth { turns: 2.0 * (seconds - 30.0), torque: 50.0 } }
+  Truth { torque: if seconds < 5.0 { 3.0 } else { 0.0 } }
+}
+
+test "a request cures a wrong zero" {
+  var rig = Rig()
+  rig.request_at(10.0, loaded_at_first)
+  expect rig.status_at(10.9, loaded_at_first) == :under_way and rig.has_zero(3.0)
+  expect rig.status_at(11.1, loaded_at_first) == :done and rig.has_zero(0.0, 11.0)
+  expect rig.status_at(31.1, loaded_at_first) == :done
+  expect rig.strokes is [_, second] and (second.milliwatts() - 628_000).abs() <= 1000
+}
+
+test "with no request, the wrong zero stays" {
+  var rig = Rig()
+  expect rig.status_at(31.1, loaded_at_first) == :none_made
+  expect rig.strokes is [_, second] and (second.milliwatts() - 591_000).abs() <= 1000
+}
+
+test "a request gives a new meter its first zero" {
+  var rig = Rig(Flaws { zero_error: 2.0 })
+  expect rig.meter.zero_request() == :none_made
+  rig.request_at(0.5, unloaded)
+  expect rig.status_at(1.4, unloaded) == :under_way and rig.meter.zero() is none
+  expect rig.status_at(1.6, unloaded) == :done and rig.has_zero(2.0, 1.5)
+}
+
+test "an unreadable sample fails a request, which isn't tried again until it's asked for" {
+  var rig = Rig()
+  rig.request_at(10.0, loaded_at_first)
+  rig.run_until(10.5, loaded_at_first)
+  rig.bike.spoil_next_sample(:strain, :bit_flipped)
+  expect rig.status_at(10.6, loaded_at_first) == :failed
+  expect rig.status_at(20.0, loaded_at_first) == :failed and rig.has_zero(3.0)
+  rig.meter.request_zero()
+  expect rig.status_at(21.1, loaded_at_first) == :done and rig.has_zero(0.0)
+}
+
+test "a second request starts afresh, and the end of a session doesn't affect it" {
+  var rig = Rig()
+  rig.request_at(10.0, loaded_at_first)
+  rig.request_at(10.6, loaded_at_first)
+  rig.run_until(11.0, loaded_at_first)
+  _ = rig.meter.finish(_ => {})
+  expect rig.status_at(11.5, loaded_at_first) == :under_way and rig.has_zero(3.0)
+  expect rig.status_at(11.7, loaded_at_first) == :done and rig.has_zero(0.0, 11.6)
+}
+
+test "a requested zero shuts out the load that gave the wrong one" {
+  var rig = Rig()
+  rig.request_at(10.0, loaded_at_first)
+  rig.run_until(12.0, loaded_at_first)
+  rig.run_until(30.0, _ => Truth { torque: 3.0 })
+  expect rig.has_zero(0.0)
+}
+
+// A load of 0.8 N·m lies on the pedal until 5 seconds. The crank warms then, and again at 20.
+fn warming(seconds: F64) -> Truth {
+  steps = (seconds - 5.0).clamp(0.0, 1.0) + (seconds - 20.0).clamp(0.0, 1.0)
+  Truth { torque: if seconds < 5.0 { 0.8 } else { 0.0 }, celsius: 20.0 + 6.0 * steps }
+}
+
+test "a request keeps the slope, and no earlier zero goes into the next" {
+  var rig = Rig(Flaws { zero_slope: 0.05 }, 20_000)
+  rig.request_at(6.5, warming)
+  expect rig.has_zero(0.8)
+  expect rig.status_at(7.6, warming) == :done and rig.has_zero(0.3)
+  expect rig.meter.zero()?.temperature == 2600
+  rig.run_until(20.0, warming)
+  expect rig.meter.slope() == 20_000
+  rig.run_until(30.0, warming)
+  expect (rig.meter.slope() - 50_000).abs() <= 2000
+}
+
+type Misuse = at_the_gate | back_pressure | on_a_vertical_crank | trembling_foot | rolling | riding
+
+fn Misuse.truth(self, seconds: F64) -> Truth {
+  match self {
+    :at_the_gate => Truth { torque: 180.0 }
+    :back_pressure => Truth { torque: -5.1 }
+    :on_a_vertical_crank => Truth { torque: 0.3, axial_force: 700.0 }
+    :trembling_foot => Truth { torque: 2.0 + 0.2 * (50.0 * seconds).sin() }
+    :rolling => Truth { turns: (seconds - 5.0) / 360.0 }
+    :riding => Truth { turns: 2.0 * (seconds - 5.0), torque: 50.0 }
+  }
+}
+
+test "a request fails, and changes nothing, unless the crank is still and unloaded" {
+  misuse = each(Misuse.all)
+  var rig = Rig(slope: 20_000)
+  rig.run_until(5.0, unloaded)
+  zero = rig.meter.zero()
+  rig.request_at(each(5.0, 5.5), seconds => misuse.truth(seconds))
+  expect rig.status_at(7.0, seconds => misuse.truth(seconds)) == :failed
+  expect rig.status_at(9.0, unloaded) == :failed
+  expect rig.meter.zero() == zero and rig.meter.slope() == 20_000
+}
