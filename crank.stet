@@ -122,8 +122,8 @@ pub fn Meter.poll(edit self, on_stroke: fn(Stroke), on_timed: fn(Timed) = ignore
   @has_clock_gone_back = proof_only(@has_clock_gone_back or now < @polled_at)
   if now < @polled_at { @is_time_unknown = true }
   @polled_at = now
-  strain_status = batches.read_status(:strain) else fail :no_status(:strain)
-  angle_status = batches.read_status(:angle) else fail :no_status(:angle)
+  strain_status = @read_status(:strain)
+  angle_status = @read_status(:angle)
   var strains = Batch(:strain, @strain_clock, now, strain_status)
   var angles = Batch(:angle, @angle_clock, now, angle_status)
 
@@ -159,6 +159,10 @@ pub fn Meter.poll(edit self, on_stroke: fn(Stroke), on_timed: fn(Timed) = ignore
 
   if @strain_clock is not none {
     @dropped_samples.add_capped(strains.dropped + angles.dropped)
+    if @zero_request() == :under_way
+        and (strains.has_missed_sample(strain_status) or angles.has_missed_sample(angle_status)) {
+      @pipeline.miss_sample()
+    }
   }
 
   // A chip that's reset loses only its own count. Time that both timers saw and the host's clock
@@ -175,6 +179,18 @@ pub fn Meter.poll(edit self, on_stroke: fn(Stroke), on_timed: fn(Timed) = ignore
   @angle_clock = angles.clock
   if strains.window is none { fail :out_of_step(:strain) }
   if angles.window is none { fail :out_of_step(:angle) }
+}
+
+// A poll that gets no status leaves the samples queued, so none is missing until a queue overflows.
+fn Meter.read_status(edit self, chip: Chip) -> frames.Status fails Fault uses Board {
+  batches.read_status(chip) else {
+    if @angle_clock is some(clock)
+        and (@is_time_unknown or @polled_at - clock.latched_at > batches.overflow_time) {
+      @pipeline.miss_sample()
+    }
+
+    fail :no_status(chip)
+  }
 }
 
 // Ends the session at the last poll, and returns its totals. If a stroke is under way, `on_stroke`

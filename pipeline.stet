@@ -106,6 +106,8 @@ internal fn Pipeline.set_course(edit self, course: Course?) { @stopwatch.set_cou
 
 internal fn Pipeline.request_zero(edit self) { @zeroing.request_zero() }
 
+internal fn Pipeline.miss_sample(edit self) { @zeroing.miss_sample() }
+
 internal fn Pipeline.allow_for_set_back(edit self, micros: Micros) {
   @strokes.allow_for_set_back(micros)
 }

@@ -4,6 +4,9 @@ import ./clocks { Chip, ChipClock, Timing, Window }
 import ./frames { AngleFrame, Queued, Status, StrainFrame }
 import ./units { Micros }
 
+// After this many microseconds, the angle sensor has overfilled its queue, even if it's 2% slow.
+pub const overflow_time = 260_000
+
 // Returns none if the chip didn't answer, or its answer was damaged.
 pub fn read_status(chip: Chip) -> Status? {
   var frame = [u8(0); frames.status_size]
@@ -79,6 +82,14 @@ pub fn Batch.next_angle(edit self) -> (Timing, AngleFrame)? {
   }
 
   none
+}
+
+// Once all have been read, whether any sample that the chip took since the last latch is missing.
+// The stamp of the next good one would show that too, but there may never be one.
+pub fn Batch.has_missed_sample(self, status: Status) -> Bool {
+  window = @window else return true
+  if @clock.next_stamp is none and @dropped > 0 { return true }
+  status.queued - @dropped < @clock.samples_in(@chip, window)
 }
 
 // The batch has moved on from `before` by placing one more sample, which had this stamp.

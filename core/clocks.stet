@@ -85,6 +85,12 @@ pub fn ChipClock.place(edit self, chip: Chip, edit window: Window, stamp: u32) -
   Timing { time, follows_loss: expected != stamp }
 }
 
+// How many samples the chip took in the window. With no stamp to go by, this may be one too few.
+pub fn ChipClock.samples_in(self, chip: Chip, window: Window) -> Int {
+  head_start = (window.start_tick -% (@next_stamp else window.start_tick)) % chip.ticks_per_sample
+  (Int(head_start) + window.ticks) / chip.ticks_per_sample
+}
+
 // The time of the latest sample in the window, or its start if there's none.
 pub spec fn Window.placed_until(self) -> Int {
   if @ticks_placed == 0 { @start } else { @start + (@end - @start) * @ticks_placed / @ticks }

@@ -101,7 +101,7 @@ type Request { status: ZeroRequest = :none_made, lull: Lull? = none }
 fn Request.observe(edit self, reading: Reading) -> Zero? {
   if @status != :under_way { return none }
 
-  // A loss that the first reading follows may have come before the request.
+  // A loss before the first reading may be from before the request. If not, the poll reports it.
   @lull = if @lull is some(earlier) { earlier.extended_by(reading) } else { Lull.of(reading) }
   lull = @lull else {
     @status = :failed
@@ -127,6 +127,11 @@ pub type Zeroing {
 pub fn Zeroing.new(slope: Slope) -> Zeroing { Zeroing { correction: Correction(slope) } }
 
 pub fn Zeroing.request_zero(edit self) { @request = Request { status: :under_way } }
+
+// A sample has gone missing, which fails any request that's under way.
+pub fn Zeroing.miss_sample(edit self) {
+  if @request.status == :under_way { @request.status = :failed }
+}
 
 pub fn Zeroing.zero_request(self) -> ZeroRequest { @request.status }
 

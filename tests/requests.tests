@@ -1,7 +1,8 @@
 // Asks for zeros on the simulated crank, as a program that imports the package would.
 import crank { Calibration, Fault, Meter, Slope, Stroke }
-import crank/board { Board }
-import crank/simulator { Crank, Flaws, Truth }
+import crc
+import crank/board { Board, Chip, Micros, Register }
+import crank/simulator { Crank, Flaws, Mishap, Truth }
 
 const label = Calibration {
   factory_zero: simulator.factory_zero,
@@ -147,4 +148,154 @@ test "a request fails, and changes nothing, unless the crank is still and unload
   expect rig.status_at(7.0, seconds => misuse.truth(seconds)) == :failed
   expect rig.status_at(9.0, unloaded) == :failed
   expect rig.meter.zero() == zero and rig.meter.slope() == 20_000
+}
+
+test "a request may be made before the first poll, however long the chips have been on" {
+  var rig = Rig { bike: Crank(Flaws { zero_error: 2.0 }), meter: Meter(label) }
+  rig.bike.run(each(0, 5_000_000), unloaded)
+  rig.meter.request_zero()
+  rig.poll()
+  now = F64(rig.bike.now) / 1e6
+  expect rig.status_at(now + 1.1, unloaded) == :done and rig.has_zero(2.0, now + 1.0)
+}
+
+// Spoils a chip's samples, and polls every 2 ms, until one has been dropped.
+fn Rig.lose_sample(edit self, chip: Chip, mishap: Mishap) {
+  earlier = @meter.dropped_samples
+  while @meter.dropped_samples == earlier {
+    @bike.spoil_next_sample(chip, mishap)
+    @bike.run(2000, unloaded)
+    @poll()
+  }
+}
+
+test "losing the first sample after a request fails it at once" {
+  var rig = Rig()
+  rig.request_at(each(0.0, 1.0), unloaded)
+  rig.lose_sample(each(Chip.all), each(Mishap.all))
+  expect rig.meter.zero_request() == :failed
+  expect rig.status_at(3.0, unloaded) == :failed and rig.meter.zero() is none
+}
+
+test "losing the last sample before a request doesn't fail it" {
+  var rig = Rig()
+  rig.run_until(1.0, unloaded)
+  rig.lose_sample(each(Chip.all), each(Mishap.all))
+  rig.meter.request_zero()
+  rig.run_until(2.1, unloaded, each(1000, 50_000))
+  expect rig.meter.zero_request() == :done
+}
+
+test "nor does a sample that's lost after its last reading, even in the same poll" {
+  var rig = Rig()
+  rig.request_at(1.0, unloaded)
+  rig.run_until(1.9, unloaded)
+  rig.run_until(2.0, unloaded, interval: 1_000_000)
+  expect rig.meter.zero_request() == :done and rig.has_zero(0.0, 2.0)
+}
+
+test "a poll that's too late for the queues fails a request" {
+  var rig = Rig()
+  rig.request_at(1.0, unloaded)
+  rig.run_until(1.1, unloaded, interval: each(300_000, 11_000_000))
+  expect rig.meter.zero_request() == :failed
+}
+
+test "a chip's reset fails a request, and one that's made straight afterward is done" {
+  var rig = Rig()
+  rig.request_at(1.0, unloaded)
+  rig.bike.reset(each(Chip.all))
+  expect rig.status_at(1.05, unloaded) == :failed and rig.faults is [:out_of_step(_)]
+  rig.meter.request_zero()
+  expect rig.status_at(2.15, unloaded) == :done
+}
+
+test "polls that get no status fail a request only once a queue has overflowed" {
+  (until, status) = each((1.7, crank.ZeroRequest.under_way), (1.8, :failed))
+  chip = each(Chip.all)
+  var rig = Rig()
+  rig.request_at(1.0, unloaded)
+  rig.run_until(1.5, unloaded)
+  rig.bike.set_connected(chip, false)
+  expect rig.status_at(until, unloaded) == status
+  rig.bike.set_connected(chip, true)
+  expect rig.status_at(2.1, unloaded) == if status == :failed { :failed } else { :done }
+}
+
+// A host whose clock has been set back to 0.
+type SetBack {}
+
+SetBack is Board {
+  forward read
+
+  fn latch(self) -> Micros { 0 }
+}
+
+test "with no status and a clock that has gone back, there's no telling, so a request fails" {
+  var rig = Rig()
+  rig.request_at(1.0, unloaded)
+  rig.bike.set_connected(:strain, false)
+  with Board = edit rig.bike {
+    with Board = (SetBack {}) {
+      expect rig.meter.poll(_ => {}) fails :no_status(:strain)
+    }
+  }
+
+  expect rig.meter.zero_request() == :failed
+}
+
+// A chip whose timer runs, but which has stopped queuing samples.
+type Stalled { chip: Chip }
+
+Stalled is Board {
+  forward latch
+
+  fn read(self, chip: Chip, register: Register, edit frame: [u8]) -> Board.read {
+    answer = Board.read(chip, register, edit frame)
+    if chip == @chip and register == :status {
+      frame[4] = 0
+      check = u16.wrap(crc.Crc.of(0xa001).update_portable(0xffff, frame[..5]))
+      frame[5..].copy_from(check.le_bytes())
+    }
+
+    answer
+  }
+}
+
+test "a chip that stops sampling fails a request within one sample, however often it's polled" {
+  chip = each(Chip.all)
+  var rig = Rig()
+  rig.request_at(1.0, unloaded)
+  for _ in 0..5 {
+    rig.bike.run(1000, unloaded)
+    with Board = edit rig.bike {
+      with Board = (Stalled { chip }) {
+        rig.meter.poll(_ => {})
+      }
+    }
+  }
+
+  expect rig.meter.zero_request() == :failed
+}
+
+type PartsPerMillion = Int where -20_000 <= it <= 20_000
+type Interval = Int where 1000 <= it <= 200_000
+
+// At 7.8 and 15.2 seconds, the chips' timers wrap.
+test "with no loss a request is done, whatever the clocks' errors and however often it's polled" (
+  strain_error: PartsPerMillion,
+  angle_error: PartsPerMillion,
+  interval: Interval,
+) {
+  flaws = Flaws {
+    strain_clock_error: F64(strain_error) / 1e6,
+    angle_clock_error: F64(angle_error) / 1e6,
+  }
+
+  var rig = Rig(flaws)
+  for seconds in [7.3, 14.7] {
+    rig.request_at(seconds, unloaded)
+    rig.run_until(seconds + 1.05, unloaded, interval)
+    expect rig.meter.zero_request() == :done and rig.has_zero(0.0)
+  }
 }
