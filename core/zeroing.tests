@@ -200,3 +200,155 @@ test "warming up under load teaches it nothing" {
 
   expect bench.zeroing.correction == before
 }
+
+test "a request takes the mean of its next 200 readings, with the time of the last" {
+  var bench = Bench {}
+  bench.hold(800, unloaded(-5000))
+  bench.zeroing.request_zero()
+  bench.hold(150, Reading { ..unloaded(4800), temperature: 2100 })
+  bench.hold(49, Reading { ..unloaded(5000), temperature: 2500 })
+  expect bench.zeroing.zero_request() == :under_way and bench.zero() == -5000
+  bench.hold(1, Reading { ..unloaded(5000), temperature: 2500 })
+  expect bench.zeroing.zero_request() == :done
+  expect bench.zeroing.correction.zero()
+    == Zero { time: 5_000_000, raw_torque: 4850, temperature: 2200 }
+}
+
+test "one bad moment fails a request, even at its last reading" {
+  var bench = Bench {}
+  bench.zeroing.request_zero()
+  bench.hold(each(1, 199), unloaded(4900))
+  bench.hold(
+    1,
+    each(
+      unloaded(5001),
+      unloaded(4699),
+      Reading { ..unloaded(4900), angle: 12_046 },
+      Reading { ..unloaded(4900), axial_force: -151 },
+      Reading { ..unloaded(4900), follows_loss: true },
+    ),
+  )
+  expect bench.zeroing.zero_request() == :failed
+  bench.hold(500, unloaded(4900))
+  expect bench.zeroing.zero_request() == :failed and bench.zero() is none
+}
+
+test "a rest that ends with a request gives no zero of its own, and so no slope" {
+  var bench = Bench {}
+  bench.hold(800, unloaded(0))
+  bench.hold(600, Reading { ..unloaded(400), temperature: 3000 })
+  bench.zeroing.request_zero()
+  bench.hold(200, Reading { ..unloaded(500), temperature: 3000 })
+  expect bench.zero() == 500 and bench.zeroing.correction.slope == 0
+}
+
+test "the time before a request doesn't loosen its zero's hold on the next" {
+  var bench = Bench {}
+  bench.hold(12_000, unloaded(9000))
+  bench.zeroing.request_zero()
+  bench.hold(200, unloaded(0))
+  bench.hold(800, unloaded(510))
+  expect bench.zero() == 0
+}
+
+// A slow model, which keeps each reading of a request or a rest. When a request is done, it knows
+// just what a new meter would, given the slope and that one zero.
+type Model {
+  correction: Correction,
+  status: ZeroRequest = :none_made,
+  requested: List<Reading> = [],
+  resting: List<Reading> = [],
+  readings_since_zero: Size = 0,
+}
+
+// Whether the last of these readings is fit to zero by, given that the others are.
+fn ends_quietly(readings: [Reading]) -> Bool {
+  last = readings[readings.size - 1]
+  last.raw_torque.abs() <= 5000
+    and last.axial_force.abs() <= 150
+    and (readings.size == 1 or not last.follows_loss)
+    and turned(readings[0].angle, last.angle).abs() <= 45
+    and readings.all(other => (other.raw_torque - last.raw_torque).abs() <= 200)
+}
+
+fn mean_of(readings: [Reading]) -> Zero {
+  Zero {
+    time: readings[readings.size - 1].time,
+    raw_torque: i32(readings.sum(reading => Int(reading.raw_torque)) / readings.size),
+    temperature: i16(readings.sum(reading => Int(reading.temperature)) / readings.size),
+  }
+}
+
+fn Model.observe(edit self, reading: Reading) {
+  @readings_since_zero += 1
+  @resting.push(reading)
+  if @resting.size > 800 or not ends_quietly(@resting) { @resting = [reading] }
+  if not ends_quietly(@resting) { @resting = [] }
+
+  before = @correction
+  if @status == :under_way {
+    @requested.push(reading)
+    if not ends_quietly(@requested) {
+      @status = :failed
+    } else if @requested.size == 200 {
+      @status = :done
+      @correction = Correction(before.slope)
+      @correction.learn(mean_of(@requested), 0, reading.angle)
+    }
+  }
+
+  if @correction == before and @resting.size == 800 {
+    @correction.learn(mean_of(@resting), 4900 * @readings_since_zero, reading.angle)
+  }
+
+  if @correction != before { @readings_since_zero = 0 }
+}
+
+// Spells last a whole number of half seconds, so that ties are common.
+data Spell {
+  half_seconds: HalfSeconds,
+  load: Int where -13 <= it <= 13,  // in 0.4 N·m
+  celsius: Int where 15 <= it <= 30,
+  is_parked_elsewhere: Bool,
+}
+
+type HalfSeconds = Int where 0 <= it <= 10
+type Happening = request | spell(Spell) | same_again(HalfSeconds) | loss | missed_sample
+type Happenings = List<Happening> where it.size <= 16
+
+test "requests and rests give what a slow model does" (saved: Slope, happenings: Happenings) {
+  var bench = Bench { zeroing: Zeroing(saved) }, model = Model { correction: Correction(saved) }
+  var reading = unloaded(0)
+  for happening in happenings {
+    var count = 0
+    match happening {
+      :request => {
+        bench.zeroing.request_zero()
+        model = Model { ..model, status: :under_way, requested: [] }
+      }
+      :spell(spell) => {
+        count = 100 * spell.half_seconds
+        reading = Reading {
+          ..unloaded(i32(400 * spell.load)),
+          angle: if spell.is_parked_elsewhere { 30_000 } else { 12_000 },
+          temperature: i16(100 * spell.celsius),
+        }
+      }
+      :same_again(half_seconds) => count = 100 * half_seconds
+      :loss => reading.follows_loss = true
+      :missed_sample => {
+        bench.zeroing.miss_sample()
+        if model.status == :under_way { model.status = :failed }
+      }
+    }
+
+    for i in 0..count {
+      noisy = Reading { ..reading, raw_torque: i32(reading.raw_torque + i * 37 % 61) }
+      bench.hold(1, noisy)
+      model.observe(Reading { ..noisy, time: bench.time })
+      reading.follows_loss = false
+      expect bench.zeroing.correction == model.correction
+      expect bench.zeroing.zero_request() == model.status
+    }
+  }
+}

@@ -1,5 +1,5 @@
 // Asks for zeros on the simulated crank, as a program that imports the package would.
-import crank { Calibration, Fault, Meter, Slope, Stroke }
+import crank { Calibration, Course, Fault, Meter, Slope, Stroke, Timed }
 import crc
 import crank/board { Board, Chip, Micros, Register }
 import crank/simulator { Crank, Flaws, Mishap, Truth }
@@ -10,7 +10,13 @@ const label = Calibration {
 }
 
 // A meter on a simulated crank, with all that it has handed over.
-type Rig { bike: Crank, meter: Meter, strokes: List<Stroke> = [], faults: List<Fault> = [] }
+type Rig {
+  bike: Crank,
+  meter: Meter,
+  strokes: List<Stroke> = [],
+  times: List<Timed> = [],
+  faults: List<Fault> = [],
+}
 
 fn Rig.new(flaws: Flaws = Flaws {}, slope: Slope = 0) -> Rig {
   var rig = Rig { bike: Crank(flaws), meter: Meter(label, slope) }
@@ -20,7 +26,9 @@ fn Rig.new(flaws: Flaws = Flaws {}, slope: Slope = 0) -> Rig {
 
 fn Rig.poll(edit self) {
   with Board = edit @bike {
-    @meter.poll(stroke => @strokes.push(stroke)) catch fault { @faults.push(fault) }
+    @meter.poll(stroke => @strokes.push(stroke), timed => @times.push(timed)) catch fault {
+      @faults.push(fault)
+    }
   }
 }
 
@@ -298,4 +306,58 @@ test "with no loss a request is done, whatever the clocks' errors and however of
     rig.run_until(seconds + 1.05, unloaded, interval)
     expect rig.meter.zero_request() == :done and rig.has_zero(0.0)
   }
+}
+
+// Two standing starts at 50 N·m, from 6 and 16 seconds. Each makes four turns in 2 seconds, and the
+// crank warms by 6 degrees during the first.
+fn two_efforts(seconds: F64) -> Truth {
+  first = (seconds - 6.0).clamp(0.0, 2.0)
+  second = (seconds - 16.0).clamp(0.0, 2.0)
+  is_riding = 6.0 <= seconds < 8.0 or 16.0 <= seconds < 18.0
+  Truth {
+    turns: first.powi(2) + second.powi(2),
+    torque: if is_riding { 50.0 } else { 0.0 },
+    celsius: 20.0 + 3.0 * first,
+  }
+}
+
+fn rig_with_course() -> Rig {
+  var rig = Rig(Flaws { zero_error: 1.0, zero_slope: 0.05 })
+  rig.meter.set_course(Course { rollout: 8000, split_length: 15_000, splits: 2 })
+  rig
+}
+
+test "a request that's done leaves the session, the course and the work counted so far" {
+  var rig = rig_with_course()
+  rig.run_until(10.0, two_efforts)
+  session = rig.meter.session()
+  rig.meter.request_zero()
+  expect rig.status_at(11.1, two_efforts) == :done
+  expect rig.meter.session() == session and session.strokes >= 4
+  rig.run_until(19.0, two_efforts)
+  expect rig.times.count(timed => timed is :effort(_)) == 2
+  expect rig.meter.session().microjoules == rig.strokes.sum(stroke => stroke.microjoules)
+}
+
+// Each request is made this many polls after the last, so none has time to be done.
+type Wait = Int where 0 <= it <= 18
+type Waits = List<Wait> where it.size <= 12
+
+test "requests that are started afresh or fail leave a meter like one that's never asked" (
+  waits: Waits,
+) {
+  var asked = rig_with_course(), other = rig_with_course()
+  var moments: List<F64> = [15.5]
+  for wait in waits { moments.insert(0, moments[0] - F64(wait) / 20.0) }
+  for seconds in moments {
+    asked.request_at(seconds, two_efforts)
+    other.run_until(seconds, two_efforts)
+    expect asked.meter.zero() == other.meter.zero() and asked.meter.slope() == other.meter.slope()
+  }
+
+  expect asked.status_at(23.0, two_efforts) == :failed
+  expect other.status_at(23.0, two_efforts) == :none_made
+  expect asked.meter.zero() == other.meter.zero() and asked.meter.slope() == other.meter.slope()
+  expect asked.strokes == other.strokes and asked.times == other.times
+  expect asked.meter.session() == other.meter.session()
 }
