@@ -98,7 +98,13 @@ pub fn Meter.set_course(edit self, course: Course?) {
 // Asks the meter to take its next 200 readings, which is a second, as its zero, and to forget the
 // earlier zeros. That fails, and changes nothing, unless the crank is still and unloaded and no
 // sample goes missing. Asking again starts afresh.
-pub fn Meter.request_zero(edit self) { @pipeline.request_zero() }
+pub fn Meter.request_zero(edit self) {
+  claim @zero_request() == :under_way and @history().asked_at == @history().entries.size
+  claim @zero() == (old self).zero() and @slope() == (old self).slope()
+  claim @session() == (old self).session() and @course() == (old self).course()
+
+  @pipeline.request_zero()
+}
 
 // How the latest request for a zero stands. Done and failed stay until the next request.
 pub fn Meter.zero_request(self) -> ZeroRequest { @pipeline.zeroing.zero_request() }
@@ -112,6 +118,7 @@ pub fn ignore(_timed: Timed) {}
 pub fn Meter.poll(edit self, on_stroke: fn(Stroke), on_timed: fn(Timed) = ignore) fails Fault
     uses Board {
   claim @history().begins_like((old self).history())
+  claim @history().asked_at == (old self).history().asked_at
   claim @course() == (old self).course()
   claim before Pipeline.add_strain(_, _, frame) { last frames.strain returned some(frame) }
   claim before Pipeline.add_angle(_, _, frame) { last frames.angle returned some(frame) }
@@ -159,7 +166,7 @@ pub fn Meter.poll(edit self, on_stroke: fn(Stroke), on_timed: fn(Timed) = ignore
 
   if @strain_clock is not none {
     @dropped_samples.add_capped(strains.dropped + angles.dropped)
-    if @zero_request() == :under_way
+    if @pipeline.zeroing.zero_request() == :under_way
         and (strains.has_missed_sample(strain_status) or angles.has_missed_sample(angle_status)) {
       @pipeline.miss_sample()
     }
@@ -199,6 +206,7 @@ fn Meter.read_status(edit self, chip: Chip) -> frames.Status fails Fault uses Bo
 pub fn Meter.finish(edit self, on_stroke: fn(Stroke), on_timed: fn(Timed) = ignore) -> Session {
   claim if result.gaps == 0 { (old self).track().is_session_unbroken_until(@polled_at) }
   claim @course() == (old self).course() and @sheet().open is none
+  claim identical(@pipeline.zeroing, old @pipeline.zeroing)
 
   (last, ended, session) = @pipeline.finish(@polled_at, @is_time_unknown)
   if last is some(stroke) { on_stroke(stroke) }

@@ -33,6 +33,8 @@ internal type Pipeline {
   claim @history.takes_zero_from_rest()
   claim @history.refuses_light_loads()
   claim @history.learns_slope_at_one_angle()
+  claim @history.starts_afresh_on_request()
+  claim @history.bears_out(@zeroing.zero_request())
   claim @history.is_tracked_by(@strokes.track)
   claim @history.holds_next_zero(@zeroing.watched)
   claim @history.backs_search()
@@ -63,7 +65,7 @@ internal fn Pipeline.add_strain(edit self, timing: Timing, frame: StrainFrame) {
 internal fn Pipeline.add_angle(edit self, timing: Timing, frame: AngleFrame) -> (Stroke?, Ended) {
   proved require timing.follows_loss or frame.stamp == @next_stamp(:angle)
 
-  claim @history.begins_like(old @history)
+  claim @history.begins_like(old @history) and @history.asked_at == old @history.asked_at
   claim @next_stamp(:angle) == frame.stamp +% 128
   claim @next_stamp(:strain) == (old self).next_stamp(:strain)
   claim every time: Int {
@@ -79,7 +81,8 @@ internal fn Pipeline.add_angle(edit self, timing: Timing, frame: AngleFrame) -> 
   @arrivals = proof_only(@arrivals.with_angle(frame))
   reading = @pairing.add_angle(timing, frame.angle) else return (none, Ended {})
   @zeroing.observe(reading)
-  spec entry = @arrivals.entry_for(reading, @zeroing.correction)
+  spec is_requested = @zeroing.has_just_answered(old @zeroing)
+  spec entry = @arrivals.entry_for(reading, @zeroing.correction, is_requested)
   proof history.keeps_learning_at_rest(@history, entry, @zeroing.history)
   proof history.keeps_refusing_loads(@history, entry, old @zeroing.watched, @zeroing.watched)
   proof history.keeps_slope_to_one_angle(@history, entry)
@@ -104,7 +107,10 @@ internal fn Pipeline.add_angle(edit self, timing: Timing, frame: AngleFrame) -> 
 
 internal fn Pipeline.set_course(edit self, course: Course?) { @stopwatch.set_course(course) }
 
-internal fn Pipeline.request_zero(edit self) { @zeroing.request_zero() }
+internal fn Pipeline.request_zero(edit self) {
+  @zeroing.request_zero()
+  @history = proof_only(History { ..@history, asked_at: @history.entries.size })
+}
 
 internal fn Pipeline.miss_sample(edit self) { @zeroing.miss_sample() }
 
@@ -147,7 +153,12 @@ spec fn Arrivals.with_angle(self, angle: AngleFrame) -> Arrivals {
   Arrivals { ..self, earlier_angle: @angle, angle, angle_samples: @angle_samples + 1 }
 }
 
-spec fn Arrivals.entry_for(self, reading: Reading, learned: Correction) -> Entry {
+spec fn Arrivals.entry_for(
+  self,
+  reading: Reading,
+  learned: Correction,
+  is_requested: Bool,
+) -> Entry {
   Entry {
     reading,
     strain: @strain,
@@ -155,6 +166,7 @@ spec fn Arrivals.entry_for(self, reading: Reading, learned: Correction) -> Entry
     angle: @angle,
     angle_samples: @angle_samples,
     learned,
+    is_requested,
   }
 }
 
@@ -182,6 +194,7 @@ spec fn Pipeline.follows_stamps(self) -> Bool {
 spec fn Pipeline.matches_history(self) -> Bool {
   entries = @history.entries
   @history.label == @calibration
+    and @history.asked_at == @zeroing.asked_at()
     and @history.learned_from(entries.size) == @zeroing.correction
     and (@pairing.waiting is none
       or @pairing.waiting?.strain == gauge.convert(@calibration, @arrivals.strain))

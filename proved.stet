@@ -10,7 +10,7 @@ import ./core/tracks { Track }
 import ./crank { Meter, Timed }
 import ./pipeline { Pipeline }
 
-pub type Call = poll | finish | set_course(crank.Course?)
+pub type Call = poll | finish | set_course(crank.Course?) | request_zero
 
 // Uses a new meter in any way, whatever the chips send and whichever polls fail, and returns it
 // with the strokes, splits and efforts that it handed over. Its history also keeps the rules that
@@ -27,6 +27,7 @@ pub fn any_use(
 
   claim history.label == label and history.given.zero() is none and history.given.slope == slope
   claim meter_after.zero() == learned.zero() and meter_after.slope() == learned.slope
+  claim (history.asked_at is not none) == calls.has(:request_zero)
   claim result.1 == meter_after.track().strokes
   claim result.2 == meter_after.sheet().timed and meter_after.sheet().adds_up()
   claim track.reports_turns() and track.earns_nothing_by_braking()
@@ -41,15 +42,17 @@ pub fn any_use(
   }
 
   var meter = Meter(label, slope), reported = List<Stroke>(), times = List<Timed>()
-  for call in calls {
+  for at, call in calls {
     // The prover can find this one, but it shows that no call changes what the meter began with.
     invariant meter.history().label == label and meter.history().given == Correction(slope)
+    invariant (meter.history().asked_at is not none) == calls[..at].has(:request_zero)
     invariant reported == meter.track().strokes and times == meter.sheet().timed
 
     match call {
       :poll => meter.poll(stroke => reported.push(stroke), timed => times.push(timed)) catch _ {}
       :finish => _ = meter.finish(stroke => reported.push(stroke), timed => times.push(timed))
       :set_course(course) => meter.set_course(course)
+      :request_zero => meter.request_zero()
     }
   }
 
@@ -83,6 +86,8 @@ pub type Input =
   | set_back(Micros)
   | finish(Micros, Bool)
   | set_course(crank.Course?)
+  | request_zero
+  | miss_sample
 
 // Two pipelines that differ only in their courses and efforts give the same strokes and totals, and
 // go on having the same zero and slope.
@@ -112,6 +117,14 @@ internal fn ignores_course(edit one: Pipeline, edit other: Pipeline, input: Inpu
       return stroke == other_stroke and session == other_session
     }
     :set_course(course) => one.set_course(course)
+    :request_zero => {
+      one.request_zero()
+      other.request_zero()
+    }
+    :miss_sample => {
+      one.miss_sample()
+      other.miss_sample()
+    }
   }
 
   true

@@ -121,6 +121,8 @@ pub fn Correction.learn(edit self, zero: Zero, watched: Micros = 0, angle: Angle
 
 // Takes this zero however far it is from the earlier ones, and forgets those. The slope is kept.
 pub fn Correction.start_afresh(edit self, zero: Zero, angle: Angle = 0) {
+  claim @zero() == zero and @slope == old @slope and @knows_one_zero(angle)
+
   self = Correction(@slope)
   @learn(zero, angle: angle)
 }
@@ -147,6 +149,17 @@ pub spec fn Correction.follows_from(self, before: Correction, watched: Int) -> B
       if before.is_held_to(torque, reach) { @is_held_to(torque, reach + drift) }
     }
   }
+}
+
+// It has nothing left of any zero but the latest, which was taken at this crank angle. The next may
+// be up to 0.5 N·m either way, and the search is of that one alone.
+pub spec fn Correction.knows_one_zero(self, angle: Angle) -> Bool {
+  @rests is some(rests)
+    and rests.band.lowest == rests.latest.raw_torque - 500
+    and rests.band.highest == rests.latest.raw_torque + 500
+    and rests.search.angle == angle
+    and rests.search.coldest.is_from(rests.latest)
+    and rests.search.warmest.is_from(rests.latest)
 }
 
 pub spec fn Correction.search(self) -> Search? { @rests?.search }

@@ -7,7 +7,7 @@ import ./sheets { Sheet }
 import ./strokes { Stroke }
 import ./tracks { Track }
 import ./units { Angle, turned }
-import ./zeroing { Reading }
+import ./zeroing { Reading, ZeroRequest }
 
 // A reading, with the frames that it was made from.
 pub spec data Entry {
@@ -17,11 +17,24 @@ pub spec data Entry {
   angle: AngleFrame,          // the first to arrive after it
   angle_samples: Int,         // how many have arrived since the previous entry's
   learned: Correction,        // the zero and the slope, once it had taken this reading
+  is_requested: Bool,         // a request for a zero was done with this reading
+  asked_at: Int? = none,      // how many readings came before the latest request
+  remembers_from: Int = 0,    // the latest reading that a request was done with, or else the first
   uptime: Int = 0,            // by the host's clock, but with at least 4.9 ms for each reading
   warming: Int = 0,           // how far the temperature had risen and fallen, from zero to zero
 }
 
-pub spec data History { label: Calibration, given: Correction, entries: List<Entry> = [] }
+// How many readings a zero has to be taken from, if this one gives it.
+pub spec fn Entry.rest_length(self) -> Int {
+  if @is_requested { 200 } else { 800 }
+}
+
+pub spec data History {
+  label: Calibration,
+  given: Correction,
+  entries: List<Entry> = [],
+  asked_at: Int? = none,  // how many readings came before the latest request for a zero
+}
 
 pub spec fn History.followed_by(self, entry: Entry) -> History {
   last = @entries.last() else entry
@@ -31,8 +44,12 @@ pub spec fn History.followed_by(self, entry: Entry) -> History {
     else => 0
   }
 
-  History { ..self, entries: @entries + [Entry { ..entry, uptime, warming }] }
+  remembers_from = if entry.is_requested { @entries.size } else { @remembers_from() }
+  added = Entry { ..entry, asked_at: @asked_at, remembers_from, uptime, warming }
+  History { ..self, entries: @entries + [added] }
 }
+
+spec fn History.remembers_from(self) -> Int { @entries.last()?.remembers_from else 0 }
 
 pub spec fn History.begins_like(self, other: History) -> Bool {
   @label == other.label and @given == other.given
@@ -123,10 +140,10 @@ spec fn History.is_pressed(self, strain: StrainFrame) -> Bool {
   @bending(strain).abs() > 5000 or Int(strain.axial_force).abs() > 150
 }
 
-// The 800 readings up to this one are all that the strain chip took in that time, and they're
-// unloaded, still and steady.
+// The 800 readings up to this one, or a request's 200, are all that the strain chip took in that
+// time, and they're unloaded, still and steady.
 pub spec fn History.ends_rest(self, at: Int) -> Bool {
-  first = at - 799
+  first = at + 1 - (@entries.get(at)?.rest_length() else 800)
   0 <= first and at < @entries.size and every i in first..=at {
     not @is_pressed(@entries[i].strain)
       and (i == first or is_unbroken(@entries[i - 1], @entries[i]))
@@ -138,21 +155,26 @@ pub spec fn History.ends_rest(self, at: Int) -> Bool {
 }
 
 pub spec fn History.learns_only_at_rest(self) -> Bool {
-  every at in 0..@entries.size { @learned_from(at + 1) == @learned_from(at) or @ends_rest(at) }
+  every at in 0..@entries.size { not @learns_at(at) or @ends_rest(at) }
 }
 
-// Nothing is learned from a press, or for 4 seconds after it.
+// This reading changed what the meter knew, or a request was done with it.
+spec fn History.learns_at(self, at: Int) -> Bool {
+  @learned_from(at + 1) != @learned_from(at) or @entries.get(at)?.is_requested == true
+}
+
+// Nothing is learned from a press, or for 4 seconds after it, or for 1 second on request.
 pub spec fn History.is_never_zeroed_by_pressing(self) -> Bool {
   every at in 0..@entries.size {
-    every i in max(at - 799, 0)..=at {
-      if @is_pressed(@entries[i].strain) { @learned_from(at + 1) == @learned_from(at) }
+    every i in max(at + 1 - @entries[at].rest_length(), 0)..=at {
+      if @is_pressed(@entries[i].strain) { not @learns_at(at) }
     }
   }
 }
 
 // The zero that this reading gave, if it gave one.
 spec fn History.zero_taken_at(self, at: Int) -> Zero? {
-  if @learned_from(at + 1) == @learned_from(at) { none } else { @learned_from(at + 1).zero() }
+  if @learns_at(at) { @learned_from(at + 1).zero() } else { none }
 }
 
 // How far a zero may be from this reading's: 0.5 N·m, plus 0.1 N·m a degree, plus 3 N·m an hour.
@@ -160,12 +182,12 @@ spec fn Entry.reach(self, warming: Int, uptime: Int) -> Int {
   500 + (warming - @warming) + (uptime - @uptime) / 1_200_000
 }
 
-// Each zero is within reach of every earlier one, however many come between. So a press can't lead
-// the zero away a little at a time.
+// Each zero is within reach of every earlier one, back to the latest that was requested, however
+// many come between. So a press can't lead the zero away a little at a time.
 pub spec fn History.refuses_light_loads(self) -> Bool {
   every at in 0..@entries.size {
     entry = @entries[at]
-    every i in 0..=at {
+    every i in max(entry.remembers_from, 0)..=at {
       if @zero_taken_at(i) is some(earlier) and entry.learned.zero() is some(later) {
         (later.raw_torque - earlier.raw_torque).abs()
           <= @entries[i].reach(entry.warming, entry.uptime)
@@ -177,13 +199,35 @@ pub spec fn History.refuses_light_loads(self) -> Bool {
 // A new zero is from the rest that has just ended, and is within 0.2 N·m of all its readings.
 pub spec fn History.takes_zero_from_rest(self) -> Bool {
   every at in 0..@entries.size {
-    @learned_from(at + 1) == @learned_from(at)
+    not @learns_at(at)
       or (@learned_from(at + 1).zero() is some(zero)
         and zero.time == @entries[at].reading.time
-        and every i in max(at - 799, 0)..=at {
+        and every i in max(at + 1 - @entries[at].rest_length(), 0)..=at {
           (zero.raw_torque - @entries[i].reading.raw_torque).abs() <= 200
         })
   }
+}
+
+// A request is done with the 200th reading after it was made, or not at all. The meter then keeps
+// its slope, and knows no zero but that one.
+pub spec fn History.starts_afresh_on_request(self) -> Bool {
+  every at, entry in @entries {
+    if entry.is_requested {
+      entry.asked_at == at - 199
+        and @asked_at is not none
+        and entry.learned.slope == @learned_from(at).slope
+        and entry.learned.knows_one_zero(entry.reading.angle)
+    }
+  }
+}
+
+// The caller is told that the latest request is done just if it has given a zero, and it's only
+// under way until its 200th reading.
+pub spec fn History.bears_out(self, status: ZeroRequest) -> Bool {
+  asked_at = @asked_at else return status == :none_made
+  status != :none_made
+    and (status == :done) == (@entries.get(asked_at + 199)?.is_requested == true)
+    and (status != :under_way or @entries.size < asked_at + 200)
 }
 
 // These two readings gave zeros at least 5 °C apart, at crank angles within 10 degrees of each
@@ -201,12 +245,13 @@ spec fn History.makes_slope(self, cold: Int, warm: Int, slope: Int) -> Bool {
 spec fn History.angle(self, at: Int) -> Angle { @entries.get(at)?.reading.angle else 0 }
 
 // The slope only ever changes to one between two such rests. So what a pedal's weight does from one
-// angle to another isn't taken for drift.
+// angle to another isn't taken for drift. Neither is from before the latest requested zero.
 pub spec fn History.learns_slope_at_one_angle(self) -> Bool {
   every at in 0..@entries.size {
     slope = @learned_from(at + 1).slope
-    slope == @learned_from(at).slope or any cold in 0..=at {
-      any warm in 0..=at { @makes_slope(cold, warm, slope) }
+    first = @entries[at].remembers_from
+    slope == @learned_from(at).slope or any cold in first..=at {
+      any warm in first..=at { @makes_slope(cold, warm, slope) }
     }
   }
 }
@@ -217,8 +262,8 @@ pub proof fn keeps_learning_at_rest(history: History, entry: Entry, readings: [R
 
   require history.learns_only_at_rest() and later.is_true_to_frames() and later.notices_losses()
   require later.has_readings(readings)
-  require entry.learned == history.learned_from(history.entries.size)
-    or zeroing.ends_in_rest(readings)
+  require not later.learns_at(history.entries.size)
+    or zeroing.ends_in_rest(readings, entry.rest_length())
 
   claim later.learns_only_at_rest() and later.is_never_zeroed_by_pressing()
 
@@ -227,11 +272,11 @@ pub proof fn keeps_learning_at_rest(history: History, entry: Entry, readings: [R
   }
 }
 
-// The meter is held to each zero so far, by the reach that it had when the latest was taken.
+// The meter is held to each zero it remembers, by the reach that it had when the latest was taken.
 pub spec fn History.holds_next_zero(self, watched: Int) -> Bool {
   if @entries.last() is some(last) {
     taken_at = last.uptime - max(last.reading.time - (last.learned.zero()?.time else 0), watched)
-    every i in 0..@entries.size {
+    0 <= last.remembers_from < @entries.size and every i in last.remembers_from..@entries.size {
       if @zero_taken_at(i) is some(earlier) {
         @entries[i].uptime <= taken_at
           and last.learned.is_held_to(earlier.raw_torque, @entries[i].reach(last.warming, taken_at))
@@ -243,11 +288,17 @@ pub spec fn History.holds_next_zero(self, watched: Int) -> Bool {
 pub proof fn keeps_refusing_loads(history: History, entry: Entry, watched: Int, now_watched: Int) {
   spec later = history.followed_by(entry)
   spec before = history.learned_from(history.entries.size)
+  spec learns = later.learns_at(history.entries.size)
 
   require history.refuses_light_loads() and history.holds_next_zero(watched)
-  require entry.learned.follows_from(before, watched + 4900)
-  require 0 <= watched and now_watched <= if entry.learned == before { watched + 4900 } else { 0 }
-  require entry.learned == before or entry.learned.zero()?.time == entry.reading.time
+  require if entry.is_requested {
+    entry.learned.knows_one_zero(entry.reading.angle)
+  } else {
+    entry.learned.follows_from(before, watched + 4900)
+  }
+
+  require 0 <= watched and now_watched <= if learns { 0 } else { watched + 4900 }
+  require not learns or entry.learned.zero()?.time == entry.reading.time
 
   claim later.holds_next_zero(now_watched) and later.refuses_light_loads()
 }
@@ -257,11 +308,11 @@ spec fn History.gave(self, at: Int, extreme: Extreme, angle: Angle) -> Bool {
   extreme.is_from(@zero_taken_at(at)) and turned(angle, @angle(at)).abs() <= 910
 }
 
-// Both ends of the search are from rests near the angle where it began.
+// Both ends of the search are from rests that it remembers, near the angle where it began.
 pub spec fn History.backs_search(self) -> Bool {
   if @learned_from(@entries.size).search() is some(search) {
-    (any at in 0..@entries.size { @gave(at, search.coldest, search.angle) })
-      and any at in 0..@entries.size { @gave(at, search.warmest, search.angle) }
+    (any at in @remembers_from()..@entries.size { @gave(at, search.coldest, search.angle) })
+      and any at in @remembers_from()..@entries.size { @gave(at, search.warmest, search.angle) }
   }
 }
 
@@ -270,7 +321,12 @@ pub proof fn keeps_slope_to_one_angle(history: History, entry: Entry) {
   spec before = history.learned_from(history.entries.size)
 
   require history.learns_slope_at_one_angle() and history.backs_search()
-  require entry.learned.searches_on_from(before, entry.reading.angle)
+  require 0 <= history.remembers_from() <= history.entries.size
+  require if entry.is_requested {
+    entry.learned.knows_one_zero(entry.reading.angle) and entry.learned.slope == before.slope
+  } else {
+    entry.learned.searches_on_from(before, entry.reading.angle)
+  }
 
   claim later.backs_search() and later.learns_slope_at_one_angle()
 

@@ -121,12 +121,23 @@ pub type Zeroing {
   pub readonly watched: Micros = 0,
   // every reading so far, which isn't stored
   pub readonly history: ProofOnly<List<Reading>> = proof_only([]),
+  // those that came before the latest request, which aren't stored either
+  before_request: ProofOnly<List<Reading>?> = proof_only(none),
 }
   claim if @lull is some(lull) { describes(lull, @history) }
+  claim if @request.status == :under_way {
+    taken = @request.lull?.readings else 0
+    taken < 200
+      and @asked_at() == @history.size - taken
+      and if @request.lull is some(lull) { describes(lull, @history) }
+  }
 
 pub fn Zeroing.new(slope: Slope) -> Zeroing { Zeroing { correction: Correction(slope) } }
 
-pub fn Zeroing.request_zero(edit self) { @request = Request { status: :under_way } }
+pub fn Zeroing.request_zero(edit self) {
+  @request = Request { status: :under_way }
+  @before_request = proof_only(@history)
+}
 
 // A sample has gone missing, which fails any request that's under way.
 pub fn Zeroing.miss_sample(edit self) {
@@ -137,25 +148,36 @@ pub fn Zeroing.zero_request(self) -> ZeroRequest { @request.status }
 
 // Takes the next reading, and learns from the request or the rest that it finishes, if any.
 pub fn Zeroing.observe(edit self, reading: Reading) {
-  claim @history == old @history + [reading]
+  claim @history == old @history + [reading] and @asked_at() == (old self).asked_at()
+  claim if old @request.status != :under_way { @request.status == old @request.status }
+  claim if old @request.status == :under_way { @request.status != :none_made }
 
-  // Neither the zero nor the slope changes, except at the end of a rest.
-  claim @correction == old @correction or ends_in_rest(@history)
+  // Neither the zero nor the slope changes, except at the end of a rest or a request.
+  claim @correction == old @correction or ends_in_rest(@history, @rest_length(old self))
 
-  // A press of over 5 N·m, or of over 15 N along the crank, rules that out for 4 seconds.
-  claim every at in max(0, @history.size - 800)..@history.size {
+  // A press of over 5 N·m, or of over 15 N along the crank, rules that out for as long as it takes.
+  claim every at in max(0, @history.size - @rest_length(old self))..@history.size {
     if is_pressed(@history[at]) { @correction == old @correction }
   }
 
-  claim @correction.follows_from(old @correction, old @watched + 4900)
-  claim @correction.searches_on_from(old @correction, reading.angle)
+  claim if @has_just_answered(old self) {
+    @asked_at() == @history.size - 200
+      and ends_in_rest(@history, 200)
+      and @correction.knows_one_zero(reading.angle)
+      and @correction.slope == old @correction.slope
+      and @watched == 0
+  } else {
+    @correction.follows_from(old @correction, old @watched + 4900)
+      and @correction.searches_on_from(old @correction, reading.angle)
+  }
+
   claim @watched <= if @correction == old @correction { old @watched + 4900 } else { 0 }
 
-  // A new zero is from that rest.
-  claim @correction == old @correction
+  // A new zero is from those readings.
+  claim (@correction == old @correction and not @has_just_answered(old self))
     or (@correction.zero() is some(zero)
       and zero.time == reading.time
-      and every at in max(0, @history.size - 800)..@history.size {
+      and every at in max(0, @history.size - @rest_length(old self))..@history.size {
         (zero.raw_torque - @history[at].raw_torque).abs() <= 200
       })
 
@@ -184,9 +206,20 @@ spec fn is_pressed(reading: Reading) -> Bool {
   reading.raw_torque.abs() > 5000 or Int(reading.axial_force).abs() > 150
 }
 
-// The last 800 readings had no gaps between them, and were unloaded, still and steady.
-pub spec fn ends_in_rest(history: [Reading]) -> Bool {
-  first = history.size - 800
+pub spec fn Zeroing.asked_at(self) -> Int? { @before_request?.size }
+
+// A request that was under way has now been done.
+pub spec fn Zeroing.has_just_answered(self, before: Zeroing) -> Bool {
+  before.zero_request() == :under_way and @zero_request() == :done
+}
+
+spec fn Zeroing.rest_length(self, before: Zeroing) -> Int {
+  if @has_just_answered(before) { 200 } else { 800 }
+}
+
+// The last `length` readings had no gaps between them, and were unloaded, still and steady.
+pub spec fn ends_in_rest(history: [Reading], length: Int) -> Bool {
+  first = history.size - length
   first >= 0 and every at in first..history.size {
     not is_pressed(history[at])
       and (at == first or not history[at].follows_loss)
