@@ -119,6 +119,7 @@ pub fn Meter.poll(edit self, on_stroke: fn(Stroke), on_timed: fn(Timed) = ignore
     uses Board {
   claim @history().begins_like((old self).history())
   claim @history().asked_at == (old self).history().asked_at
+  claim (old self).zero_request() == :under_way or @zero_request() == (old self).zero_request()
   claim @course() == (old self).course()
   claim before Pipeline.add_strain(_, _, frame) { last frames.strain returned some(frame) }
   claim before Pipeline.add_angle(_, _, frame) { last frames.angle returned some(frame) }

@@ -66,6 +66,9 @@ internal fn Pipeline.add_angle(edit self, timing: Timing, frame: AngleFrame) -> 
   proved require timing.follows_loss or frame.stamp == @next_stamp(:angle)
 
   claim @history.begins_like(old @history) and @history.asked_at == old @history.asked_at
+  claim (old @zeroing).zero_request() is :under_way
+    or @zeroing.zero_request() == (old @zeroing).zero_request()
+
   claim @next_stamp(:angle) == frame.stamp +% 128
   claim @next_stamp(:strain) == (old self).next_stamp(:strain)
   claim every time: Int {
@@ -209,4 +212,14 @@ internal spec fn Pipeline.measures_like(self, other: Pipeline) -> Bool {
     and identical(@pairing, other.pairing)
     and identical(@zeroing, other.zeroing)
     and identical(@strokes, other.strokes)
+}
+
+// The two are the same, apart from their requests for a zero.
+internal spec fn Pipeline.runs_like(self, other: Pipeline) -> Bool {
+  @calibration == other.calibration
+    and @arrivals == other.arrivals
+    and identical(@pairing, other.pairing)
+    and @zeroing.rests_like(other.zeroing)
+    and identical(@strokes, other.strokes)
+    and identical(@stopwatch, other.stopwatch)
 }

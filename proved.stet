@@ -7,6 +7,7 @@ import ./core/frames { AngleFrame, StrainFrame }
 import ./core/history { marks_gaps }
 import ./core/strokes { Stroke }
 import ./core/tracks { Track }
+import ./core/zeroing { Reading, Zeroing }
 import ./crank { Meter, Timed }
 import ./pipeline { Pipeline }
 
@@ -89,14 +90,18 @@ pub type Input =
   | request_zero
   | miss_sample
 
+spec fn Input.can_come_to(self, pipeline: Pipeline) -> Bool {
+  match self {
+    :strain(timing, frame) => timing.follows_loss or frame.stamp == pipeline.next_stamp(:strain)
+    :angle(timing, frame) => timing.follows_loss or frame.stamp == pipeline.next_stamp(:angle)
+    else => true
+  }
+}
+
 // Two pipelines that differ only in their courses and efforts give the same strokes and totals, and
 // go on having the same zero and slope.
 internal fn ignores_course(edit one: Pipeline, edit other: Pipeline, input: Input) -> Bool {
-  proved require one.measures_like(other) and match input {
-    :strain(timing, frame) => timing.follows_loss or frame.stamp == one.next_stamp(:strain)
-    :angle(timing, frame) => timing.follows_loss or frame.stamp == one.next_stamp(:angle)
-    else => true
-  }
+  proved require one.measures_like(other) and input.can_come_to(one)
 
   claim result and one.measures_like(other)
 
@@ -130,6 +135,51 @@ internal fn ignores_course(edit one: Pipeline, edit other: Pipeline, input: Inpu
   true
 }
 
+// Until one of its requests is done, a pipeline gives the same strokes, totals, splits and efforts
+// as one that's never asked, and goes on having the same zero and slope. So one that fails has
+// changed nothing.
+internal fn ignores_requests(edit asked: Pipeline, edit other: Pipeline, input: Input) -> Bool {
+  proved require asked.runs_like(other) and input.can_come_to(asked)
+  proved require other.zeroing.zero_request() == :none_made
+
+  claim asked.zeroing.has_just_answered(old asked.zeroing) or (result and asked.runs_like(other))
+  claim other.zeroing.zero_request() == :none_made
+
+  match input {
+    :strain(timing, frame) => {
+      asked.add_strain(timing, frame)
+      other.add_strain(timing, frame)
+    }
+    :angle(timing, frame) => return asked.add_angle(timing, frame) == other.add_angle(timing, frame)
+    :set_back(micros) => {
+      asked.allow_for_set_back(micros)
+      other.allow_for_set_back(micros)
+    }
+    :finish(now, is_time_unknown) =>
+      return asked.finish(now, is_time_unknown) == other.finish(now, is_time_unknown)
+    :set_course(course) => {
+      asked.set_course(course)
+      other.set_course(course)
+    }
+    :request_zero => asked.request_zero()
+    :miss_sample => asked.miss_sample()
+  }
+
+  true
+}
+
+// The earlier zeros have no say in whether a request is done, and once it is, there's no trace of
+// them that could shut out a later one.
+internal fn forgets_earlier_zeros(edit one: Zeroing, edit other: Zeroing, reading: Reading) {
+  proved require one.differs_only_in_zeros(other)
+
+  claim one.zero_request() == other.zero_request()
+  claim if one.has_just_answered(old one) { identical(one, other) }
+
+  one.observe(reading)
+  other.observe(reading)
+}
+
 // A board that answers each read with whatever bytes it's been given.
 pub data Replay { now: Micros, bytes: [u8; 1024], next: u16 }
 
@@ -156,4 +206,5 @@ pub fn stays_off_the_heap(edit meter: Meter, edit replay: Replay) {
   }
 
   _ = meter.finish(_ => {})
+  meter.request_zero()
 }

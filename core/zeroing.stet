@@ -213,6 +213,20 @@ pub spec fn Zeroing.has_just_answered(self, before: Zeroing) -> Bool {
   before.zero_request() == :under_way and @zero_request() == :done
 }
 
+// The two are the same, apart from their requests.
+pub spec fn Zeroing.rests_like(self, other: Zeroing) -> Bool {
+  @lull == other.lull and @correction == other.correction and @watched == other.watched
+}
+
+// The two are the same, apart from the zeros that they've taken and how long ago that was.
+pub spec fn Zeroing.differs_only_in_zeros(self, other: Zeroing) -> Bool {
+  @lull == other.lull
+    and @request == other.request
+    and @correction.slope == other.correction.slope
+    and @history == other.history
+    and @before_request == other.before_request
+}
+
 spec fn Zeroing.rest_length(self, before: Zeroing) -> Int {
   if @has_just_answered(before) { 200 } else { 800 }
 }
