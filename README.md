@@ -1,5 +1,5 @@
 # crank
-A power meter for a track bike's crank, as a Stet package. It reads a strain chip and an angle sensor that run on different clocks, pairs their samples, and reports the work and power of each stroke, including standing starts. Given a course, it also times each effort from its standing start, with splits. A track bike can't coast, so it learns its zero and its temperature correction only while the crank is still and unloaded. It uses fixed point, no heap and at most 768 bytes of state.
+A power meter for a track bike's crank, as a Stet package. It reads a strain chip and an angle sensor that run on different clocks, pairs their samples, and reports the work and power of each stroke, including standing starts. Given a course, it also times each effort from its standing start, with splits. A track bike can't coast, so it learns its zero and its temperature correction only while the crank is still and unloaded, by itself or on request. It uses fixed point, no heap and at most 768 bytes of state.
 
 ## Using it
 Add the package with `stet add PATH track/crank`. This program runs it on the simulated crank that comes with it:
@@ -39,6 +39,8 @@ It prints `628 W` for each of three turns and for the part of a fourth, and then
 | `finish(on_stroke, on_timed = ignore)` | Hands over the unfinished stroke, split and effort, returns the session's totals and begins a new session. |
 | `session()` | The totals so far, without a stroke or a gap that's still under way. |
 | `zero()` | The latest zero, or none while the factory's is still in use. |
+| `request_zero()` | Asks for a zero from the next second's readings. See [Zeroing on request](#zeroing-on-request). |
+| `zero_request()` | How the latest request stands: `none_made`, `under_way`, `done` or `failed`. |
 | `slope()` | The temperature correction that it has learned. |
 | `dropped_samples` | How many samples were unreadable, damaged or out of range. |
 
@@ -46,15 +48,62 @@ A `Stroke` is one whole turn from wherever the crank set off, unless its `ending
 
 A `Session` has `microjoules`, and counts its `strokes`, `incomplete_strokes` and `gaps`. A gap is over 40 ms with no reading, for any cause, whether the crank was moving or at rest. Whole turns can be lost in one with no stroke to show for them, so **a total is only whole if `gaps` and `incomplete_strokes` are both 0.** A gap counts once in the session where readings resume, and once in each that ends when it has already lasted over 40 ms. A session ends at its last poll, and the time before the meter's first reading is no gap.
 
-To zero the meter, leave the bike still with nothing on the pedals until `zero()` has a new time, which takes a little over 4 seconds. Two such rests at least 5 °C apart teach it the temperature correction, if the crank is within 5° of the same angle for both, and for any zero between them. The pedal's weight would otherwise pass for drift. Until then, it keeps the slope that it has.
+The meter zeroes itself if the bike is left still with nothing on the pedals. That takes a little over 4 seconds, and `zero()` then has a new time. Two such rests at least 5 °C apart teach it the temperature correction, if the crank is within 5° of the same angle for both, and for any zero between them. The pedal's weight would otherwise pass for drift. Until then, it keeps the slope that it has.
 
-**A light, perfectly steady load may be taken for drift,** since no gauge can tell the two apart. If it leaves the gauge within the 5 N·m that the chip can drift from its factory zero, and is held for 4 seconds without a tremor, it may become the zero. That's a load of up to 10 N·m on a chip that has drifted the other way. Just after a real zero, only about 0.5 N·m can.
+**A light, perfectly steady load may be taken for drift,** since no gauge can tell the two apart. If it leaves the gauge within the 5 N·m that the chip can drift from its factory zero, and is held for 4 seconds without a tremor, it may become the zero. That's a load of up to 10 N·m on a chip that has drifted the other way. Just after a real zero, only about 0.5 N·m can, unless a zero is requested.
 
 Two rules can keep a real rest from giving a zero, with no warning:
-- **Of two zeros that disagree, the meter trusts the earlier.** So a wrong one shuts out real ones for 20 minutes for each N·m that it's out by, beyond the first 0.5, and for less if the temperature changes. That's 50 minutes for a load of 3 N·m at switch-on, in which 644 W reads as 606 W, and a little over three hours at worst. A new meter forgets it at once, so make one if a rest gives no zero.
-- **Any reading over 5 N·m from the label's zero is a press.** So a chip that has drifted to within its noise of that limit may never zero, and its power stays out by that drift. With the simulator's 0.03 N·m of noise, one at 4.96 N·m zeroes and one at 4.98 doesn't.
+- **Of two zeros that disagree, the meter trusts the earlier.** So a wrong one shuts out real ones for 20 minutes for each N·m that it's out by, beyond the first 0.5, and for less if the temperature changes. That's 50 minutes for a load of 3 N·m at switch-on, in which 644 W reads as 606 W, and a little over three hours at worst. **The cure is to call `request_zero()`** with nothing on the pedals.
+- **Any reading over 5 N·m from the label's zero is a press.** So a chip that has drifted to within its noise of that limit may never zero, and its power stays out by that drift. With the simulator's 0.03 N·m of noise, one at 4.96 N·m zeroes and one at 4.98 doesn't. A request has the same limit.
 
 demo/main.stet rides a whole effort, from the gate to a stop: `stet build demo/main.stet -o tmp/demo && tmp/demo`. bench/main.stet, built in the same way, puts three hours of riding (4.9 million samples) through the meter, with no course and then as one effort of 1,000 splits. Each took about 0.2 seconds on one x86-64 core.
+
+## Zeroing on request
+For a zero button, call `request_zero()` at any time, and go on polling until `zero_request()` is no longer `under_way`. Here a load at switch-on gives a wrong zero, and a request cures it:
+
+```stet
+import track/crank { Calibration, Meter }
+import track/crank/board { Board }
+import track/crank/simulator { Crank, Truth }
+
+fn main() {
+  var bike = Crank()
+  var meter = Meter(Calibration { factory_zero: -41_250, micronewton_meters_per_count: 100 })
+
+  for _ in 0..200 { poll(edit meter, edit bike) }
+  print_zero(meter)
+
+  meter.request_zero()
+  while meter.zero_request() == :under_way { poll(edit meter, edit bike) }
+  print_zero(meter)
+}
+
+// A load of 3 N·m lies on the pedal for the first 5 seconds.
+fn poll(edit meter: Meter, edit bike: Crank) {
+  bike.run(50_000, seconds => Truth { torque: if seconds < 5.0 { 3.0 } else { 0.0 } })
+  with Board = edit bike {
+    meter.poll(_ => {}) catch fault { Log.line("{fault}") }
+  }
+}
+
+fn print_zero(meter: Meter) {
+  if meter.zero() is some(zero) {
+    Console.print("{meter.zero_request()}: {(F64(zero.raw_torque) / 1000.0).to_fixed(1)} N·m")
+  }
+}
+```
+
+It prints `none_made: 3.0 N·m` and then `done: 0.0 N·m`.
+
+The meter takes its next 200 readings, which is one second. Their mean torque and temperature become its zero, with the time of the last, however far that is from any earlier zero. The earlier zeros are then forgotten, and later ones are judged against this one and those after it. The slope is kept, and a new search for it begins. The session, the course and the work already counted stay as they are, and the meter goes on zeroing by itself.
+
+A request fails, changes nothing and isn't tried again if:
+- **a sample goes missing** while it's under way, or
+- **the crank isn't still and unloaded.** That's so if it turns over a quarter of a degree, the torque varies by over 0.2 N·m, or a reading is over 5 N·m from the label's zero or has over 15 N along the crank. So a rider who asks while pressing at the gate, or while riding, keeps the zero that they have.
+
+`done` and `failed` stay until the next request. Asking while one is under way starts it afresh, and ending a session doesn't affect it. It's only by polling that a request ends, and it waits for as long as the chips have never answered.
+
+**Take everything off the pedals first.** A light, steady load that's within those limits becomes the zero, and then shuts out real ones until you ask again.
 
 ## Standing starts
 A standing start is timed from when the crank sets off forward for good. That's right to within 70 ms, if the start is at least as brisk as one that speeds up evenly and makes its first turn in 2.5 seconds. What comes before it depends on how far the crank goes from where it rested.
@@ -152,11 +201,12 @@ Both are invented. Each has a 32-bit timer that's within 2% of its rate, and sta
 Forward is positive for both bending and angle. The strain chip works from -40 to 125 °C. Its zero stays within 5 N·m of the factory's, and moves by at most 0.1 N·m a degree. The force along the crank is trimmed at the factory, and is only there to show a rider who stands on a vertical crank.
 
 ## What's proved
-These hold of what `poll`, `finish`, `zero` and `slope` give you, with any label, whatever the chips send and whichever polls fail. A *reading* is a strain sample that has been decoded and paired with its angle. The crank is *still* while its readings stay within less than three of the sensor's steps (0.07°), which allows for noise. It's *pedaled* while each reading gains at least that much (2.2 rpm), at up to 600 rpm and with no gap of over 40 ms.
+These hold of what `poll`, `finish`, `zero`, `slope` and `zero_request` give you, with any label, whatever the chips send, whichever polls fail and whenever zeros are requested. A *reading* is a strain sample that has been decoded and paired with its angle. The crank is *still* while its readings stay within less than three of the sensor's steps (0.07°), which allows for noise. It's *pedaled* while each reading gains at least that much (2.2 rpm), at up to 600 rpm and with no gap of over 40 ms.
 
 - **Readings are what the chips sent.** Each has its strain sample's torque, converted by your label, and an angle between those of the angle samples beside it. Strokes are made from just those readings, corrected by the zero and the slope that had been learned by then.
-- **Pressing at the gate never zeroes it.** A reading over 5 N·m from the label's zero, or with over 15 N along the crank, rules out any learning for 800 readings, which is 4 seconds. A lighter press can't lead it away either: no zero is further from any earlier one than 0.5 N·m, plus 3 N·m an hour, plus 0.1 N·m for each degree that the temperature has risen or fallen from zero to zero.
-- **It learns only at rest.** The zero and the slope change only after 800 readings within a quarter of a degree of the first and 0.2 N·m of each other, with no sample of either chip missing between them. The new zero is within 0.2 N·m of them all.
+- **Pressing at the gate never zeroes it.** A reading over 5 N·m from the label's zero, or with over 15 N along the crank, rules out any learning for 800 readings, which is 4 seconds, apart from a requested zero, which it rules out for 200. A lighter press can't lead it away either: no zero is further from any earlier one, back to the latest that was requested, than 0.5 N·m, plus 3 N·m an hour, plus 0.1 N·m for each degree that the temperature has risen or fallen from zero to zero.
+- **It learns only at rest.** The zero and the slope change only after 800 readings, or a request's 200, within a quarter of a degree of the first and 0.2 N·m of each other, with no sample of either chip missing between them. The new zero is within 0.2 N·m of them all.
+- **A request starts afresh.** It's reported as done just if it has given a zero, with the 200th reading after it was made, and it's never under way after that reading. The slope is then kept, and nothing is left of any earlier zero to shut out a later one. No later slope is from a zero before it. Done and failed stay until the next request, and a meter that's never asked takes no zero in this way.
 - **Rests at different angles make no slope.** Whenever the slope changes, it's to the one between two zeros that were taken at least 5 °C apart, and at crank angles within 10° of each other. It's never steeper than the chip can be.
 - **The strokes add up.** The work of the strokes that are handed over adds up exactly to each session's total.
 - **Each standing start is timed.** One that's handed over with a course set has exactly one effort, which is handed over by the end of its session. There's no other effort, and no split outside one.
@@ -177,8 +227,9 @@ These are proved of the inner parts:
 - A step forward against a mean of over 0.01 N·m is negative work.
 - From when the meter finds that the crank has left its rest until it calls a stop, each step's work goes into the strokes exactly once, through a rock and into its start, unless the step is too long or too fast to bridge. Only what it took for riding is reported as a standing start.
 - A course changes nothing else. Given the same decoded samples and ends of sessions, the strokes, totals, zero and slope are the same, whatever courses are set and whenever.
+- A request changes nothing until it's done, so one that fails changes nothing at all. Given the same decoded samples, courses and ends of sessions, the strokes, totals, splits, efforts, zero and slope are until then those of a meter that's never asked. The earlier zeros have no say in whether it's done.
 
-`poll` and `finish` end and don't allocate, given a board and closures that do the same. No index or sum in the meter can fail, apart from the counts of strokes and gaps. A few things are checked at run time: it panics on purpose if a total passes 9 TJ, or if a power, a cadence or an effort's angle doesn't fit in an Int.
+`poll`, `finish` and `request_zero` end and don't allocate, given a board and closures that do the same. No index or sum in the meter can fail, apart from the counts of strokes and gaps. A few things are checked at run time: it panics on purpose if a total passes 9 TJ, or if a power, a cadence or an effort's angle doesn't fit in an Int.
 
 The rules are written out in core/history.stet, core/tracks.stet and core/sheets.stet, and proved.stet ties them to the meter's calls.
 
@@ -187,9 +238,11 @@ The proofs begin with decoded frames, and don't say that any frame is accepted. 
 - decoding, and that good frames do become readings
 - that a sample's time on the host's clock is right, and so is its angle between the two beside it
 - that a rest does give a zero, that a wrong zero gives way, that a slope is learned, that it's from the coldest and warmest rests of a search, and the arithmetic that corrects for temperature
+- that a request at rest does get done, and that its zero is exactly the mean
+- that a request fails if a sample goes missing before its first reading, or with no reading after it, and that one lost before the request doesn't fail it
 - that a split ends at the moment when its line is first reached, how that step's work is shared, and which ending a split or an effort has if it's cut short
 - peak torques, and an effort's most powerful stroke and its fastest
-- that a course doesn't change how `poll` reads the chips
+- that a course or a request doesn't change how `poll` reads the chips
 - that strokes, splits and efforts with no loss are called complete, and that each gap is counted just once and nothing else is
 - what happens once the host's clock has gone back, including the gap that this can hide. If a session ends while no status can be read, a step back that's shorter than the time between polls can't be seen, and may hide one
 - the limits of 3°, 10°, 90° and 70 ms, and so which movements are taken for riding. That includes a rock that reverses with no pause, one that spans two sessions, and the first slow moments of a start
