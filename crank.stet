@@ -147,6 +147,8 @@ pub fn Meter.poll(edit self, on_stroke: fn(Stroke), on_timed: fn(Timed) = ignore
     invariant is_up_to_date(@pipeline, :angle, angles, next_angle?.0, next_angle?.1.stamp)
     invariant if next_strain is some((_, frame)) { last frames.strain returned some(frame) }
     invariant if next_angle is some((_, frame)) { last frames.angle returned some(frame) }
+
+    // No sample is placed after this latch, so the readings of the next poll follow on in order.
     invariant strains.clock.latched_at == now
     invariant if next_strain is some((timing, _)) { timing.time == strains.placed_until() }
     invariant if not @has_clock_gone_back { @pipeline.is_in_order_until(strains.placed_until()) }
