@@ -204,14 +204,15 @@ Forward is positive for both bending and angle. The strain chip works from -40 t
 These hold of what `poll`, `finish`, `zero`, `slope` and `zero_request` give you, with any label, whatever the chips send, whichever polls fail and whenever zeros are requested. A *reading* is a strain sample that has been decoded and paired with its angle. The crank is *still* while its readings stay within less than three of the sensor's steps (0.07°), which allows for noise. It's *pedaled* while each reading gains at least that much (2.2 rpm), at up to 600 rpm and with no gap of over 40 ms.
 
 - **Readings are what the chips sent.** Each has its strain sample's torque, converted by your label, and an angle between those of the angle samples beside it. Strokes are made from just those readings, corrected by the zero and the slope that had been learned by then.
-- **Pressing at the gate never zeroes it.** A reading over 5 N·m from the label's zero, or with over 15 N along the crank, rules out any learning for 800 readings, which is 4 seconds, apart from a requested zero, which it rules out for 200. A lighter press can't lead it away either: no zero is further from any earlier one, back to the latest that was requested, than 0.5 N·m, plus 3 N·m an hour, plus 0.1 N·m for each degree that the temperature has risen or fallen from zero to zero.
-- **It learns only at rest.** The zero and the slope change only after 800 readings, or a request's 200, within a quarter of a degree of the first and 0.2 N·m of each other, with no sample of either chip missing between them. The new zero is within 0.2 N·m of them all.
-- **A request starts afresh.** It's reported as done just if it has given a zero, with the 200th reading after it was made, and it's never under way after that reading. The slope is then kept, and nothing is left of any earlier zero to shut out a later one. No later slope is from a zero before it. Done and failed stay until the next request, and a meter that's never asked takes no zero in this way.
+- **Pressing at the gate never zeroes it.** A press is a reading over 5 N·m from the label's zero, or with over 15 N along the crank. After one, the meter learns nothing by itself for 800 readings (4 seconds), or on request for 200 (1 second).
+- **A lighter load can only move the zero slowly, unless it's the first zero or a requested one.** Those two can be anywhere within the 5 N·m. Any other is held close to every earlier zero, back to the latest that was requested. The limit is 0.5 N·m, plus 3 N·m an hour, plus 0.1 N·m for each degree that the temperature has risen or fallen from zero to zero.
+- **It learns only at rest.** The zero and the slope change only after 800 readings in a row, or a request's 200, with no sample of either chip missing between them. Their angles are within a quarter of a degree of the first, and their torques are within 0.2 N·m of each other and of the new zero.
+- **A request starts afresh.** It's reported as done if and only if it has given a zero, which it can do only with the 200th reading after it was made. By that reading it's either done or failed, and it stays so until the next request. Once it's done, the slope is kept, and no earlier zero can shut out a later one or go into a new slope. A meter that's never asked takes no zero in this way.
 - **Rests at different angles make no slope.** Whenever the slope changes, it's to the one between two zeros that were taken at least 5 °C apart, and at crank angles within 10° of each other. It's never steeper than the chip can be.
 - **The strokes add up.** The work of the strokes that are handed over adds up exactly to each session's total.
 - **Each standing start is timed.** One that's handed over with a course set has exactly one effort, which is handed over by the end of its session. There's no other effort, and no split outside one.
-- **The splits add up.** An effort's splits come before it, numbered from 1. The first begins with the standing start, each of the others just where the last ended, and the effort ends with the last. Their work, distance and angle add up exactly to the effort's. A finished split has exactly the course's length, and a finished effort has all the course's splits. One that's cut short ends with its last stroke, and has exactly the work of its strokes.
-- **A session with no gaps was read throughout.** If `finish` reports none, then by the host's clock each of the session's readings came within 40 ms of the one before, and its last poll within 40 ms of the latest.
+- **The splits add up.** An effort's splits come before it, numbered from 1. The first begins with the standing start, each of the others just where the last ended, and the effort ends with the last. Their work, distance and angle add up exactly to the effort's. A finished split reports exactly the course's split length, and a finished effort has all the course's splits. An effort that's cut short ends with its last stroke, and has exactly the work of its strokes. That the distances and angles are what the crank really turned is only tested.
+- **A session with no gaps was read throughout, from the meter's first reading on.** If `finish` reports none, then by the host's clock each of the session's readings came within 40 ms of the one before, and its last poll within 40 ms of the latest. A meter that has never had a reading reports no gaps either.
 - **Backward pressure is negative.** If no reading has ever shown forward torque or a step backward, no stroke has positive work. The noise of a rest is enough to break that condition, so on a real ride it's the rule about each step, below, that applies.
 - **Pedaling gives strokes.** Whatever went before, a spell of pedaling within one session has a whole-turn stroke for each turn, give or take one in all.
 
@@ -219,7 +220,10 @@ The next five also need the host's clock never to have gone back. It's proved th
 
 - **Gaps are marked.** A stroke, split or effort that's called complete never overlaps a sample that's missing by either chip's own stamps, or over 40 ms without a reading.
 - **Waiting and rocking aren't timed.** If the crank is still for 0.15 s, and the meter doesn't take it to be riding, the standing start that follows has less than 50 ms of that pause and nothing from before it. After 1.6 s of stillness it's never taken to be riding. If it's still from the first reading on, less than 50 ms of that wait is in a stroke of any kind.
-- **A rest leads to a standing start.** After 1.6 s of stillness and any rocking, a standing start is reported no later than the first whole turn forward, even through the sensor's noise in a halt. That's unless the signal is lost, the session ends, or the crank goes back by more than noise: either it loses three of the sensor's steps while the meter takes it to be riding, or that riding begins with a step backward, over 90° behind where the crank has been.
+- **A rest leads to a standing start.** After 1.6 s of stillness and any rocking, a standing start is reported no later than the first whole turn forward, even through the sensor's noise in a halt. That's unless:
+  - the signal is lost, or the session ends
+  - the crank goes back by 0.07° or more while the meter takes it to be riding
+  - that riding begins with a step backward, over 90° behind the furthest that the crank has ever been
 - **A standing start has no roll back in it.** From any of its readings to a later one, the crank never goes back by more than 0.2°, plus 1.3° for each second between them. That leaves room for noise, and for a creep that counts as still.
 - **A start isn't timed from mid-pedaling.** None begins once the crank has been pedaled for two readings, for as long as that goes on.
 
@@ -237,9 +241,10 @@ The rules are written out in core/history.stet, core/tracks.stet and core/sheets
 The proofs begin with decoded frames, and don't say that any frame is accepted. So a meter that dropped every sample would keep all those rules. These are only tested:
 - decoding, and that good frames do become readings
 - that a sample's time on the host's clock is right, and so is its angle between the two beside it
+- that a zero's temperature is that of its readings. The rules above that count degrees Celsius go by the temperature that each zero reports
 - that a rest does give a zero, that a wrong zero gives way, that a slope is learned, that it's from the coldest and warmest rests of a search, and the arithmetic that corrects for temperature
 - that a request at rest does get done, and that its zero is exactly the mean
-- that a request fails if a sample goes missing before its first reading, or with no reading after it, and that one lost before the request doesn't fail it
+- that a request ends at all if the readings stop, that it fails if a sample goes missing before its first reading, and that a sample lost before the request doesn't fail it
 - that a split ends at the moment when its line is first reached, how that step's work is shared, and which ending a split or an effort has if it's cut short
 - peak torques, and an effort's most powerful stroke and its fastest
 - that a course or a request doesn't change how `poll` reads the chips
