@@ -61,6 +61,13 @@ pub fn ChipClock.new(now: Micros, timer: u32) -> ChipClock { ChipClock { latched
 // Moves on to a new latch, and returns the window that it closes. Returns none if the two clocks
 // don't agree on how long that was, as when the chip has been reset.
 pub fn ChipClock.advance(edit self, chip: Chip, now: Micros, timer: u32) -> Window? {
+  // Clocks that are as good as README.md asks are never taken to disagree.
+  claim every micros in 0..=1_000_000 {
+    if could_measure(micros, chip, timer -% old @timer, now - old @latched_at) {
+      result is not none
+    }
+  }
+
   before = replace(edit self, ChipClock(now, timer))
   elapsed = now - before.latched_at
   ticks = timer -% before.timer
@@ -99,4 +106,11 @@ pub spec fn Window.placed_until(self) -> Int {
 // The clock would take any stamp but this one to follow a loss.
 pub spec fn ChipClock.expects_only(self, stamp: u32) -> Bool {
   @next_stamp is none or @next_stamp == stamp
+}
+
+// This much true time could give these counts, from a timer that's within 2% and a tick, and a host
+// that's right to half a millisecond at each end.
+spec fn could_measure(micros: Int, chip: Chip, ticks: Int, elapsed: Int) -> Bool {
+  due = micros * chip.ticks_per_second
+  (elapsed - micros).abs() <= 1000 and (ticks * 1_000_000 - due).abs() <= due / 50 + 1_000_000
 }

@@ -1,4 +1,6 @@
 // Runs the meter on hosts whose clocks are coarse, unsteady or set back.
+import random
+import crank/board { Chip }
 import crank/simulator { Flaws, Truth }
 import ./rig { Rig, is_near }
 
@@ -32,4 +34,86 @@ test "and its request for a zero is done" {
   rig.meter.request_zero()
   run_in_milliseconds(edit rig, 11.099, _ => Truth {})
   expect rig.meter.zero_request() == :done
+}
+
+// How a host's time can be out by half a millisecond. The last two can run backward.
+type Blur = rounded | anywhere | at_limits
+
+fn Blur.error_at(self, now: Int, edit rng: random.Rng) -> Int {
+  match self {
+    :rounded => (now + 500) / 1000 * 1000 - now
+    :anywhere => rng.below(1001) - 500
+    :at_limits => [-500, -499, 499, 500][rng.below(4)]
+  }
+}
+
+// The time between polls is drawn afresh for each, from a range of microseconds.
+table Polling | least: Int | most: Int {
+  flat_out    | 1          | 100
+  brisk       | 1          | 2000
+  each_tick   | 900        | 1100
+  slow        | 1          | 200_000
+}
+
+fn run_blurred(
+  edit rig: Rig,
+  until: F64,
+  blur: Blur,
+  polling: Polling,
+  edit rng: random.Rng,
+  ride: fn(F64) -> Truth,
+) {
+  while rig.seconds() < until {
+    rig.bike.run(polling.least + rng.below(polling.most - polling.least + 1), ride)
+    rig.ahead = 1000 + blur.error_at(rig.bike.now, edit rng)
+    rig.poll()
+  }
+}
+
+type PartsPerMillion = Int where -20_000 <= it <= 20_000
+
+fn loses_nothing(flaws: Flaws, blur: Blur, polling: Polling, seed: Int) {
+  var rig = Rig(seed, flaws, ahead: 1000), rng = random.new(seed)
+  rig.meter.request_zero()
+  run_blurred(edit rig, 3.7, blur, polling, edit rng, seconds => riding_from(1.1, seconds))
+  expect rig.faults == [] and rig.meter.dropped_samples == 0
+  expect rig.meter.zero_request() == :done
+  expect rig.strokes.size == 5 and rig.strokes.all(stroke => stroke.is_complete)
+  expect rig.strokes[1..].all(stroke => is_near(stroke.microjoules, 314_159_000, 200_000))
+  expect rig.finish().gaps == 0
+}
+
+test "a host that's right to half a millisecond loses nothing, however it polls" (
+  strain_error: PartsPerMillion,
+  angle_error: PartsPerMillion,
+  blur: Blur,
+  polling: Polling,
+  seed: Int,
+) {
+  flaws = Flaws {
+    strain_clock_error: F64(strain_error) / 1e6,
+    angle_clock_error: F64(angle_error) / 1e6,
+  }
+
+  loses_nothing(flaws, blur, polling, seed)
+}
+
+// With these errors, there's least time to spare between an angle sample and a strain sample.
+test "nor does it with both chips at the ends of their 2%" {
+  error = each(0.02, -0.02)
+  flaws = Flaws { strain_clock_error: error, angle_clock_error: -error }
+  loses_nothing(flaws, each(Blur.all), each(Polling.all), seed: 1)
+}
+
+test "such a host still notices a chip's reset, and which chip it was" (
+  chip: Chip,
+  blur: Blur,
+  polling: Polling,
+  seed: Int,
+) {
+  var rig = Rig(seed, ahead: 1000), rng = random.new(seed)
+  run_blurred(edit rig, 0.1, blur, polling, edit rng, _ => Truth {})
+  rig.bike.reset(chip)
+  run_blurred(edit rig, 0.5, blur, polling, edit rng, _ => Truth {})
+  expect rig.faults == [:out_of_step(chip)]
 }
