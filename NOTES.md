@@ -40,7 +40,8 @@
 - A session that ends over 40 ms after its last reading has a gap, even if the samples were only held up by a failed poll, and reach the next session.
 - If the host's clock is set back, the chips' timers say how long the readings stopped for. If it's set forward, that counts as time with no reading. Where there's no telling, a gap is counted: if both chips are reset at once, or if a session ends when the clock has been seen to go back and no status has been read since.
 - A sample from an overloaded gauge, or from a chip that's outside its temperature range, counts as missing.
-- A poll fails as `out_of_step` if a chip's timer and the host's clock differ by over 1 ms, plus a sixteenth of the time since the last poll.
+- A poll fails as `out_of_step` if a chip's timer and the host's clock differ by over 1.06 ms, plus a sixteenth of the time since the last poll that read the chips.
+- If they agree, and the host's clock has gone on by under 2 µs since then, the poll succeeds and leaves the samples queued.
 - A read that never reaches its chip adds two to `dropped_samples`: one for the read, and one for the stale sample that it leaves for the next poll. Samples that a full queue drops aren't counted.
 - Until the first rest, power goes by the factory's zero.
 - Any reading over 5 N·m from the label's zero is a press, with no allowance for noise.

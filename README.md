@@ -29,7 +29,7 @@ fn print_power(stroke: crank.Stroke) {
 }
 ```
 
-It prints `628 W` for each of three turns and for the part of a fourth, and then `967 J`. On real hardware, provide the two operations of `Board` (board.stet) in place of the simulator. The time that `latch` returns should be right to half a millisecond.
+It prints `628 W` for each of three turns and for the part of a fourth, and then `967 J`. On real hardware, provide the two operations of `Board` (board.stet) in place of the simulator. The time that `latch` returns should be right to half a millisecond, so a clock that counts whole milliseconds will do, however often you poll.
 
 | Call | What it does |
 |-|-|

@@ -134,6 +134,11 @@ pub fn Meter.poll(edit self, on_stroke: fn(Stroke), on_timed: fn(Timed) = ignore
   angle_status = @read_status(:angle)
   var strains = Batch(:strain, @strain_clock, now, strain_status)
   var angles = Batch(:angle, @angle_clock, now, angle_status)
+  is_in_step = strains.window is not none and angles.window is not none
+  @is_time_unknown = false
+
+  // The samples stay queued until a coarse clock has ticked.
+  if is_in_step and @strain_clock?.is_too_soon(now) == true { return }
 
   // The two queues are merged by time, so only one sample from each is ever held.
   var next_strain = strains.next_strain(), next_angle = angles.next_angle()
@@ -177,14 +182,12 @@ pub fn Meter.poll(edit self, on_stroke: fn(Stroke), on_timed: fn(Timed) = ignore
 
   // A chip that's reset loses only its own count. Time that both timers saw and the host's clock
   // didn't has really passed, and with no readings, since a queue has just been dropped.
-  if (strains.window is none or angles.window is none)
-      and (@strain_clock, @angle_clock) is (some(strain_before), some(angle_before)) {
+  if not is_in_step and (@strain_clock, @angle_clock) is (some(strain_before), some(angle_before)) {
     strain_lag = strains.clock.host_lag_since(strain_before, :strain)
     angle_lag = angles.clock.host_lag_since(angle_before, :angle)
     @pipeline.allow_for_set_back(min(strain_lag, angle_lag))
   }
 
-  @is_time_unknown = false
   @strain_clock = strains.clock
   @angle_clock = angles.clock
   if strains.window is none { fail :out_of_step(:strain) }

@@ -17,10 +17,16 @@ fn Chip.nominal_micros(self, ticks: u32) -> Int { Int(ticks) * 1_000_000 / @tick
 // Both queues overflowed long before this, so little is lost by not placing what's in them.
 const longest_window = 10_000_000
 
-// A chip's timer is within 2% of its rate, and the host may be slow to read its own clock. This
-// allows about three times as much, and another millisecond.
+// A chip's timer is within 2% of its rate, and this allows about three times as much.
 const rate_tolerance = 16
-const latch_jitter = 1000
+
+// The host's time may be out by half a millisecond at each end of a window. A timer counts up to 2%
+// more than that, and is only right to a tick.
+const latch_jitter = 1060
+
+// A millisecond may really pass in less of the host's time than this. The samples in it would all
+// get one time, and so couldn't be put in order.
+const shortest_window = 2
 
 // The time from one latch to the next, on both clocks.
 pub type Window {
@@ -72,12 +78,15 @@ pub fn ChipClock.advance(edit self, chip: Chip, now: Micros, timer: u32) -> Wind
   elapsed = now - before.latched_at
   ticks = timer -% before.timer
   nominal = chip.nominal_micros(ticks)
-  if not (0 <= elapsed <= longest_window) { return none }
-  if (nominal - elapsed).abs() > elapsed / rate_tolerance + latch_jitter { return none }
+  if not (-latch_jitter <= elapsed <= longest_window) { return none }
+  if (nominal - elapsed).abs() > elapsed.abs() / rate_tolerance + latch_jitter { return none }
 
   @next_stamp = before.next_stamp
-  Window { start: before.latched_at, end: now, start_tick: before.timer, ticks }
+  Window { start: min(before.latched_at, now), end: now, start_tick: before.timer, ticks }
 }
+
+// Whether the host's clock has moved on too little since the latest latch to place samples by.
+pub fn ChipClock.is_too_soon(self, now: Micros) -> Bool { now - @latched_at < shortest_window }
 
 // How far the host's clock fell behind this timer from an earlier latch to the latest, if it did.
 pub fn ChipClock.host_lag_since(self, before: ChipClock, chip: Chip) -> Micros {

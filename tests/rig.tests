@@ -44,7 +44,9 @@ pub fn Rig.poll(edit self) {
       @meter.poll(
         stroke => @strokes.push(stroke),
         timed => keep_effort(edit @efforts, timed),
-      ) catch fault { @faults.push(fault) }
+      ) catch fault {
+        @faults.push(fault)
+      }
     }
   }
 }
