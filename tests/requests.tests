@@ -286,6 +286,52 @@ test "a chip that stops sampling fails a request within one sample, however ofte
   expect rig.meter.zero_request() == :failed
 }
 
+fn Rig.run_stalled_until(edit self, time: Micros, stalled: Stalled, interval: Size) {
+  while @bike.now < time {
+    @bike.run(interval, unloaded)
+    with Board = edit @bike {
+      with Board = stalled {
+        @meter.poll(_ => {}) catch fault { @faults.push(fault) }
+      }
+    }
+  }
+}
+
+test "so does one that has queued nothing since a reset, or since switch-on" {
+  (chip, interval) = each((Chip.strain, 1000), (:angle, 3000))
+  var rig = Rig()
+  if each(true, false) {
+    rig.run_until(2.0, unloaded, interval)
+    rig.bike.reset(chip)
+  }
+
+  rig.run_stalled_until(3_000_000, Stalled { chip }, interval)
+  rig.meter.request_zero()
+  rig.run_stalled_until(3_010_000, Stalled { chip }, interval)
+  expect rig.meter.zero_request() == :failed
+}
+
+fn rig_without(chip: Chip) -> Rig {
+  var rig = Rig { bike: Crank(), meter: Meter(label) }
+  rig.bike.set_connected(chip, false)
+  rig
+}
+
+test "a request waits 2 seconds for a chip that has never answered" {
+  var rig = rig_without(:angle)
+  rig.request_at(3.0, unloaded)
+  expect rig.status_at(4.9, unloaded) == :under_way
+  expect rig.status_at(5.15, unloaded) == :failed
+}
+
+test "and is done if it answers in that time" {
+  var rig = rig_without(:angle)
+  rig.request_at(3.0, unloaded)
+  rig.run_until(4.5, unloaded)
+  rig.bike.set_connected(:angle, true)
+  expect rig.status_at(5.7, unloaded) == :done
+}
+
 type PartsPerMillion = Int where -20_000 <= it <= 20_000
 type Interval = Int where 1000 <= it <= 200_000
 
