@@ -70,8 +70,9 @@ pub type Meter {
   // How many samples the chips have offered that were unreadable, damaged or out of range.
   pub readonly dropped_samples: Int = 0,
 
-  // This is only for proofs, and isn't stored.
+  // These are only for proofs, and aren't stored.
   has_clock_gone_back: ProofOnly<Bool> = proof_only(false),
+  first_asked_poll: ProofOnly<Micros?> = proof_only(none),  // the first since the latest request
 }
   claim if not @has_clock_gone_back {
     until = @strain_clock?.latched_at else 0
@@ -104,6 +105,7 @@ pub fn Meter.request_zero(edit self) {
   claim @session() == (old self).session() and @course() == (old self).course()
 
   @pipeline.request_zero()
+  @first_asked_poll = proof_only(none)
 }
 
 // How the latest request for a zero stands. Done and failed stay until the next request.
@@ -126,8 +128,16 @@ pub fn Meter.poll(edit self, on_stroke: fn(Stroke), on_timed: fn(Timed) = ignore
   claim last Board.latch returned now and now == @polled_at
   claim @has_clock_gone_back == (old @has_clock_gone_back or @polled_at < old @polled_at)
 
+  // A request always ends, whatever the chips do. It has 4 seconds, or 2 if they've never answered.
+  claim @first_asked_poll is some(first)
+    and first == (old @first_asked_poll else @polled_at)
+    and if @zero_request() == :under_way {
+      @polled_at - first < if @strain_clock is none { 2_000_000 } else { 4_000_000 }
+    }
+
   now = Board.latch()
   @has_clock_gone_back = proof_only(@has_clock_gone_back or now < @polled_at)
+  @first_asked_poll = proof_only(@first_asked_poll else now)
   if now < @polled_at { @is_time_unknown = true }
   @polled_at = now
   strain_status = @read_status(:strain)

@@ -230,13 +230,13 @@ test "polls that get no status fail a request only once a queue has overflowed" 
   expect rig.status_at(2.1, unloaded) == if status == :failed { :failed } else { :done }
 }
 
-// A host whose clock has been set back to 0.
-type SetBack {}
+// A host whose clock says this, whatever the time.
+type Showing { time: Micros }
 
-SetBack is Board {
+Showing is Board {
   forward read
 
-  fn latch(self) -> Micros { 0 }
+  fn latch(self) -> Micros { @time }
 }
 
 test "with no status and a clock that has gone back, there's no telling, so a request fails" {
@@ -244,7 +244,7 @@ test "with no status and a clock that has gone back, there's no telling, so a re
   rig.request_at(1.0, unloaded)
   rig.bike.set_connected(:strain, false)
   with Board = edit rig.bike {
-    with Board = (SetBack {}) {
+    with Board = (Showing { time: 0 }) {
       expect rig.meter.poll(_ => {}) fails :no_status(:strain)
     }
   }
@@ -252,8 +252,8 @@ test "with no status and a clock that has gone back, there's no telling, so a re
   expect rig.meter.zero_request() == :failed
 }
 
-// A chip whose timer runs, but which has stopped queuing samples.
-type Stalled { chip: Chip }
+// A chip which answers, but has stopped queuing samples. Its timer may be stuck too.
+type Stalled { chip: Chip, stuck_at: u32? = none }
 
 Stalled is Board {
   forward latch
@@ -261,6 +261,7 @@ Stalled is Board {
   fn read(self, chip: Chip, register: Register, edit frame: [u8]) -> Board.read {
     answer = Board.read(chip, register, edit frame)
     if chip == @chip and register == :status {
+      if @stuck_at is some(timer) { frame[..4].copy_from(timer.le_bytes()) }
       frame[4] = 0
       check = u16.wrap(crc.Crc.of(0xa001).update_portable(0xffff, frame[..5]))
       frame[5..].copy_from(check.le_bytes())
@@ -330,6 +331,94 @@ test "and is done if it answers in that time" {
   rig.run_until(4.5, unloaded)
   rig.bike.set_connected(:angle, true)
   expect rig.status_at(5.7, unloaded) == :done
+}
+
+// In microseconds. Most are shorter than the time between samples.
+type Fast = Int where 20 <= it <= 1100
+type Brisk = Int where 1100 <= it <= 11_000
+type Pace = fast(Fast) | brisk(Brisk) | slow(Interval)
+
+fn Pace.micros(self) -> Size {
+  match self {
+    :fast(micros) => micros
+    :brisk(micros) => micros
+    :slow(micros) => micros
+  }
+}
+
+type Past = switched_on | sampling | reset
+type Delay = Int where 0 <= it <= 30_000
+
+test "whatever went before, a chip that queues nothing fails a request at the poll after 10 ms" (
+  stalled: Stalled,
+  past: Past,
+  pace: Pace,
+  delay: Delay,
+) {
+  var rig = Rig { bike: Crank(), meter: Meter(label) }
+  if past != :switched_on { rig.run_until(0.1, unloaded, pace.micros()) }
+  if past == :reset { rig.bike.reset(stalled.chip) }
+  rig.run_stalled_until(rig.bike.now + 1 + delay, stalled, pace.micros())
+  rig.meter.request_zero()
+  rig.run_stalled_until(rig.bike.now + 10_000, stalled, pace.micros())
+  expect rig.meter.zero_request() == :failed
+}
+
+test "a chip that was stalled only before a request doesn't fail it" {
+  stalled = Stalled { chip: each(Chip.all) }
+  var rig = Rig()
+  rig.run_stalled_until(100_000, stalled, 1000)
+  rig.bike.reset(stalled.chip)
+  rig.run_stalled_until(200_000, stalled, 1000)
+  rig.bike.reset(stalled.chip)
+  rig.run_stalled_until(201_000, stalled, 1000)
+  rig.meter.request_zero()
+  rig.run_until(1.3, unloaded, interval: 500)
+  expect rig.meter.zero_request() == :done
+}
+
+fn Rig.poll_showing(edit self, time: Micros) {
+  with Board = edit @bike {
+    with Board = (Showing { time }) {
+      @meter.poll(_ => {}) catch fault { @faults.push(fault) }
+    }
+  }
+}
+
+type Step = Int where 0 <= it <= 10_000_000
+
+// The time from the poll before the step to the one after it can't be told.
+test "the 2 seconds run from the first poll after the latest request, even if the clock goes back" (
+  chip: Chip,
+  interval: Interval,
+  idle: Step,
+  step_back: Step,
+) {
+  var rig = rig_without(chip)
+  rig.meter.request_zero()
+  rig.run_until(1.0, unloaded)
+  rig.meter.request_zero()
+  first = 20_000_000 + idle
+  for waited in 0..2_000_000 + 2 * interval by interval {
+    rig.poll_showing(first + waited - if waited < 1_000_000 { 0 } else { step_back })
+    if waited < 2_000_000 { expect rig.meter.zero_request() == :under_way }
+    if waited >= 2_000_000 and step_back == 0 { expect rig.meter.zero_request() == :failed }
+  }
+
+  rig.poll_showing(first + 2_002_000 + 2 * interval - step_back)
+  expect rig.meter.zero_request() == :failed
+}
+
+test "a request fails if the host's clock stops, however often it polls" {
+  interval = each(100, 900, 50_000)
+  var rig = Rig()
+  rig.request_at(1.0, unloaded)
+  while rig.bike.now < 1_010_000 {
+    rig.bike.run(interval, unloaded)
+    rig.poll_showing(1_000_000)
+  }
+
+  expect rig.meter.zero_request() == :failed
 }
 
 type PartsPerMillion = Int where -20_000 <= it <= 20_000
