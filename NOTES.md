@@ -10,7 +10,7 @@
 4. Work is torque times the angle turned. So backward pressure on a crank that's going forward is negative work, and on one that really turns backward it's positive.
 5. A stroke with a missing sample is marked incomplete.
 6. A standing start begins with the crank setting off forward, and has no part of a roll back in it. It's timed from then, neither from the wait before nor from partway through.
-7. The meter's state is at most 768 bytes, however long the session is.
+7. The meter's state is at most 832 bytes, however long the session is.
 8. A stroke is a whole turn, unless it's cut short. It has what the one gauge measures, and isn't doubled for the other leg.
 9. Rests at crank angles over 10° apart never make a slope between them.
 10. A session that reports no gaps has had no stretch of over 40 ms without a reading, since the meter's first.
@@ -21,6 +21,7 @@
 15. Once a request for a zero is done, no earlier zero shuts out a later one or goes into a new slope.
 16. A request that fails changes neither the zero nor the slope.
 17. A meter that's never asked for a zero gives the same answers as one that can't be asked.
+18. A request for a zero always ends, so long as the host goes on polling. With no answer from the chips, only the host's clock can say when, so that has to run.
 
 ## Other rules
 - The crank is at rest once it has stayed within 3° for half a second. Movement inside that is a wobble: it makes no stroke, and its work is in no total, unless it leads on to a rock.
@@ -51,7 +52,10 @@
 - A slope that's steeper than the chip can be is refused, and a new search begins with the newest rest. If the two zeros are only up to 0.01 N·m too far apart, that's noise, and the steepest slope is taken.
 - A request's 200 readings have to pass the same tests as a rest's 800, and it fails at the first that doesn't.
 - A request counts from the last poll that read the chips, so its first readings may have been queued before it was made. A sample that was taken before that poll and lost doesn't fail it.
-- A request fails at the poll that should have brought a missing sample, even if no reading follows. A poll that gets no status only fails it once a queue must have overflowed, which takes 260 ms, or if the host's clock has gone back. Until the chips have first answered, it waits.
+- A request fails at the poll that should have brought a missing sample, even if no reading follows. A poll that gets no status only fails it once a queue must have overflowed, which takes 260 ms, or if the host's clock has gone back.
+- A request also fails once a chip's queue has been empty for 7 ms of it, even if that chip's timer has stuck.
+- The chips have first answered once one poll has read both their statuses. A request's 2 seconds of waiting for that go by the host's clock. If that's set back, the time already waited still counts.
+- A request that's still under way 4 seconds after its first poll fails, whatever the cause. Chips that work never take that long.
 - A request doesn't interrupt the meter's own wait for a rest, so that may give a zero while one is under way, or soon after. If both end at the same reading, only the request gives a zero.
 - The pedal's own weight isn't taken out of the zero, and any change in the gauge's sensitivity with temperature isn't corrected for.
 - A line's angle is worked out from the effort's start, and rounded up to a 65,536th of a turn. The step that reaches it is shared between two splits in proportion to its angle, as it is between two strokes.

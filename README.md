@@ -97,11 +97,12 @@ It prints `none_made: 3.0 N·m` and then `done: 0.0 N·m`.
 
 The meter takes its next 200 readings, which is one second. Their mean torque and temperature become its zero, with the time of the last, however far that is from any earlier zero. The earlier zeros are then forgotten, and later ones are judged against this one and those after it. The slope is kept, and a new search for it begins. The session, the course and the work already counted stay as they are, and the meter goes on zeroing by itself.
 
-A request fails, changes nothing and isn't tried again if:
-- **a sample goes missing** while it's under way, or
+A request fails, changes nothing and isn't tried again if any of these is so:
+- **a sample goes missing** while it's under way. A chip that answers but queues nothing fails it within 10 ms, or at the first poll after that.
+- **the chips have never answered,** and still haven't 2 seconds after the first poll that follows the request.
 - **the crank isn't still and unloaded.** That's so if it turns over a quarter of a degree, the torque varies by over 0.2 N·m, or a reading is over 5 N·m from the label's zero or has over 15 N along the crank. So a rider who asks while pressing at the gate, or while riding, keeps the zero that they have.
 
-`done` and `failed` stay until the next request. Asking while one is under way starts it afresh, and ending a session doesn't affect it. It's only by polling that a request ends, and it waits for as long as the chips have never answered.
+`done` and `failed` stay until the next request. Asking while one is under way starts it afresh, and ending a session doesn't affect it. A request always ends, so long as you go on polling and the host's clock runs.
 
 **Take everything off the pedals first.** A light, steady load that's within those limits becomes the zero, and then shuts out real ones until you ask again.
 
@@ -208,6 +209,7 @@ These hold of what `poll`, `finish`, `zero`, `slope` and `zero_request` give you
 - **A lighter load can only move the zero slowly, unless it's the first zero or a requested one.** Those two can be anywhere within the 5 N·m. Any other is held close to every earlier zero, back to the latest that was requested. The limit is 0.5 N·m, plus 3 N·m an hour, plus 0.1 N·m for each degree that the temperature has risen or fallen from zero to zero.
 - **It learns only at rest.** The zero and the slope change only after 800 readings in a row, or a request's 200, with no sample of either chip missing between them. Their angles are within a quarter of a degree of the first, and their torques are within 0.2 N·m of each other and of the new zero.
 - **A request starts afresh.** It's reported as done if and only if it has given a zero, which it can do only with the 200th reading after it was made. By that reading it's either done or failed, and it stays so until the next request. Once it's done, the slope is kept, and no earlier zero can shut out a later one or go into a new slope. A meter that's never asked takes no zero in this way.
+- **A request always ends.** By the host's clock, no poll leaves it under way 4 seconds or more after the first poll that followed it, or 2 seconds if the chips have never answered.
 - **Rests at different angles make no slope.** Whenever the slope changes, it's to the one between two zeros that were taken at least 5 °C apart, and at crank angles within 10° of each other. It's never steeper than the chip can be.
 - **The strokes add up.** The work of the strokes that are handed over adds up exactly to each session's total.
 - **Each standing start is timed.** One that's handed over with a course set has exactly one effort, which is handed over by the end of its session. There's no other effort, and no split outside one.
@@ -228,6 +230,7 @@ The next five also need the host's clock never to have gone back. It's proved th
 - **A start isn't timed from mid-pedaling.** None begins once the crank has been pedaled for two readings, for as long as that goes on.
 
 These are proved of the inner parts:
+- A chip isn't taken to be out of step if its timer is within 2%, the host's time is right to half a millisecond, and the two latches are at most a second apart.
 - A step forward against a mean of over 0.01 N·m is negative work.
 - From when the meter finds that the crank has left its rest until it calls a stop, each step's work goes into the strokes exactly once, through a rock and into its start, unless the step is too long or too fast to bridge. Only what it took for riding is reported as a standing start.
 - A course changes nothing else. Given the same decoded samples and ends of sessions, the strokes, totals, zero and slope are the same, whatever courses are set and whenever.
@@ -239,12 +242,12 @@ The rules are written out in core/history.stet, core/tracks.stet and core/sheets
 
 ## What's only tested
 The proofs begin with decoded frames, and don't say that any frame is accepted. So a meter that dropped every sample would keep all those rules. These are only tested:
-- decoding, and that good frames do become readings
+- decoding, and that good frames do become readings, even on a host with a millisecond clock
 - that a sample's time on the host's clock is right, and so is its angle between the two beside it
 - that a zero's temperature is that of its readings. The rules above that count degrees Celsius go by the temperature that each zero reports
 - that a rest does give a zero, that a wrong zero gives way, that a slope is learned, that it's from the coldest and warmest rests of a search, and the arithmetic that corrects for temperature
 - that a request at rest does get done, and that its zero is exactly the mean
-- that a request ends at all if the readings stop, that it fails if a sample goes missing before its first reading, and that a sample lost before the request doesn't fail it
+- that a request fails within 10 ms if a chip queues nothing, that it waits the whole 2 seconds for a first answer, that it fails if a sample goes missing before its first reading, and that a sample lost before the request doesn't fail it
 - that a split ends at the moment when its line is first reached, how that step's work is shared, and which ending a split or an effort has if it's cut short
 - peak torques, and an effort's most powerful stroke and its fastest
 - that a course or a request doesn't change how `poll` reads the chips

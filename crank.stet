@@ -15,6 +15,7 @@ import ./core/efforts
 import ./core/frames
 import ./core/gauge
 import ./core/history { History }
+import ./core/patience { Patience }
 import ./core/sheets { Sheet }
 import ./core/strokes
 import ./core/tracks { Track }
@@ -62,13 +63,15 @@ Fault is Shown {
 
 pub type Meter {
   polled_at: Micros = 0,
-  is_time_unknown: Bool = false,  // the clock has gone back, and the timers haven't been read since
   strain_clock: ChipClock? = none,
   angle_clock: ChipClock? = none,
   pipeline: Pipeline,
 
   // How many samples the chips have offered that were unreadable, damaged or out of range.
   pub readonly dropped_samples: Int = 0,
+
+  patience: Patience = Patience(),  // with the request for a zero, if one is under way
+  is_time_unknown: Bool = false,  // the clock has gone back, and the timers haven't been read since
 
   // These are only for proofs, and aren't stored.
   has_clock_gone_back: ProofOnly<Bool> = proof_only(false),
@@ -80,6 +83,7 @@ pub type Meter {
   }
   claim if @strain_clock is some(clock) { clock.expects_only(@pipeline.next_stamp(:strain)) }
   claim if @angle_clock is some(clock) { clock.expects_only(@pipeline.next_stamp(:angle)) }
+  claim @patience.has_counted(@first_asked_poll, @polled_at)
 
 // Pass the `slope` that an earlier meter learned on this crank, to start with its correction.
 pub fn Meter.new(calibration: Calibration, slope: Slope = 0) -> Meter {
@@ -98,13 +102,15 @@ pub fn Meter.set_course(edit self, course: Course?) {
 
 // Asks the meter to take its next 200 readings, which is a second, as its zero, and to forget the
 // earlier zeros. That fails, and changes nothing, unless the crank is still and unloaded and no
-// sample goes missing. Asking again starts afresh.
+// sample goes missing. It waits 2 seconds for chips that have never answered. Asking again starts
+// afresh.
 pub fn Meter.request_zero(edit self) {
   claim @zero_request() == :under_way and @history().asked_at == @history().entries.size
   claim @zero() == (old self).zero() and @slope() == (old self).slope()
   claim @session() == (old self).session() and @course() == (old self).course()
 
   @pipeline.request_zero()
+  @patience = Patience()
   @first_asked_poll = proof_only(none)
 }
 
@@ -138,6 +144,7 @@ pub fn Meter.poll(edit self, on_stroke: fn(Stroke), on_timed: fn(Timed) = ignore
   now = Board.latch()
   @has_clock_gone_back = proof_only(@has_clock_gone_back or now < @polled_at)
   @first_asked_poll = proof_only(@first_asked_poll else now)
+  @patience.note_poll(now - @polled_at)
   if now < @polled_at { @is_time_unknown = true }
   @polled_at = now
   strain_status = @read_status(:strain)
@@ -148,7 +155,10 @@ pub fn Meter.poll(edit self, on_stroke: fn(Stroke), on_timed: fn(Timed) = ignore
   @is_time_unknown = false
 
   // The samples stay queued until a coarse clock has ticked.
-  if is_in_step and @strain_clock?.is_too_soon(now) == true { return }
+  if is_in_step and @strain_clock?.is_too_soon(now) == true {
+    @end_overdue_request()
+    return
+  }
 
   // The two queues are merged by time, so only one sample from each is ever held.
   var next_strain = strains.next_strain(), next_angle = angles.next_angle()
@@ -182,11 +192,14 @@ pub fn Meter.poll(edit self, on_stroke: fn(Stroke), on_timed: fn(Timed) = ignore
     }
   }
 
-  if @strain_clock is not none {
+  if @strain_clock is some(clock) {
     @dropped_samples.add_capped(strains.dropped + angles.dropped)
-    if @pipeline.zeroing.zero_request() == :under_way
-        and (strains.has_missed_sample(strain_status) or angles.has_missed_sample(angle_status)) {
-      @pipeline.miss_sample()
+    if @pipeline.zeroing.zero_request() == :under_way {
+      @patience.note_status(:strain, strain_status, now - clock.latched_at)
+      @patience.note_status(:angle, angle_status, now - clock.latched_at)
+      if strains.has_missed_sample(strain_status) or angles.has_missed_sample(angle_status) {
+        @pipeline.miss_sample()
+      }
     }
   }
 
@@ -200,6 +213,7 @@ pub fn Meter.poll(edit self, on_stroke: fn(Stroke), on_timed: fn(Timed) = ignore
 
   @strain_clock = strains.clock
   @angle_clock = angles.clock
+  @end_overdue_request()
   if strains.window is none { fail :out_of_step(:strain) }
   if angles.window is none { fail :out_of_step(:angle) }
 }
@@ -212,7 +226,15 @@ fn Meter.read_status(edit self, chip: Chip) -> frames.Status fails Fault uses Bo
       @pipeline.miss_sample()
     }
 
+    @end_overdue_request()
     fail :no_status(chip)
+  }
+}
+
+fn Meter.end_overdue_request(edit self) {
+  if @pipeline.zeroing.zero_request() == :under_way
+      and @patience.has_run_out(has_had_answer: @strain_clock is not none) {
+    @pipeline.miss_sample()
   }
 }
 

@@ -22,7 +22,7 @@ const rate_tolerance = 16
 
 // The host's time may be out by half a millisecond at each end of a window. A timer counts up to 2%
 // more than that, and is only right to a tick.
-const latch_jitter = 1060
+pub const latch_jitter = 1060
 
 // A millisecond may really pass in less of the host's time than this. The samples in it would all
 // get one time, and so couldn't be put in order.

@@ -236,7 +236,10 @@ type Showing { time: Micros }
 Showing is Board {
   forward read
 
-  fn latch(self) -> Micros { @time }
+  fn latch(self) -> Micros {
+    _ = Board.latch()
+    @time
+  }
 }
 
 test "with no status and a clock that has gone back, there's no telling, so a request fails" {
