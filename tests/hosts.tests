@@ -117,3 +117,25 @@ test "such a host still notices a chip's reset, and which chip it was" (
   run_blurred(edit rig, 0.5, blur, polling, edit rng, _ => Truth {})
   expect rig.faults == [:out_of_step(chip)]
 }
+
+// The crank sets off at 1 second, speeds up evenly to 200 rpm at 6, and holds that.
+fn sprint(seconds: F64) -> Truth {
+  speeding = (seconds - 1.0).clamp(0.0, 5.0)
+  Truth { turns: speeding.powi(2) / 3.0 + max(seconds - 6.0, 0.0) * 10.0 / 3.0, torque: 50.0 }
+}
+
+test "a gap ends the stroke and the effort, though the host's clock is set back by most of it" {
+  (interval, step) = each((200_000, 170_000), (50_000, 30_000))
+  var rig = Rig()
+  rig.run_until(8.0, sprint, interval)
+  rig.ahead -= step
+  rig.run_until(16.0, sprint, interval)
+  expect rig.finish().gaps == 1
+  expect rig.efforts.map(effort => (effort.ending, effort.is_complete)) == [(:signal_lost, false)]
+  effort = rig.efforts[0]
+  expect is_near(effort.ended_at, 8_000_000, 10_000) and is_near(effort.millimeters, 120_000, 200)
+
+  cut = rig.strokes.find_where(stroke => stroke.ending == :signal_lost) else panic("one was cut")
+  expect rig.strokes[cut].ended_at == effort.ended_at
+  expect not rig.strokes[cut].is_complete and not rig.strokes[cut + 1].is_complete
+}
