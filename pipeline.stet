@@ -81,6 +81,13 @@ internal fn Pipeline.add_angle(edit self, timing: Timing, frame: AngleFrame) -> 
   claim @strokes.session.microjoules
     == old @strokes.session.microjoules + (result.0?.microjoules else 0)
 
+  // Whatever the host's clock says, a gap is counted, gets no work, and ends all that's under way.
+  claim if @history.entries.size > old @history.entries.size and @history.ends_with_gap() {
+    @strokes.session.gaps == old @strokes.session.gaps + 1
+      and @strokes.has_lost_signal(old @strokes, result.0)
+      and @stopwatch.has_lost_signal(old @stopwatch, result.1)
+  }
+
   @arrivals = proof_only(@arrivals.with_angle(frame))
   reading = @pairing.add_angle(timing, frame.angle) else return (none, Ended {})
   @zeroing.observe(reading)

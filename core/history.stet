@@ -95,6 +95,13 @@ pub spec fn is_unbroken(from: Entry, to: Entry) -> Bool {
     and are_apart(from.angle.stamp, to.angle.stamp, 128 * to.angle_samples)
 }
 
+// By both chips' stamps, the latest reading came over 40 ms after the one before.
+pub spec fn History.ends_with_gap(self) -> Bool {
+  from = @entries.get(@entries.size - 2) else return false
+  to = @entries.last() else return false
+  to.strain.stamp -% from.strain.stamp > 2048 and to.angle.stamp -% from.angle.stamp > 1310
+}
+
 pub spec fn History.notices_losses(self) -> Bool {
   every i in 1..@entries.size {
     @entries[i].reading.follows_loss or is_unbroken(@entries[i - 1], @entries[i])

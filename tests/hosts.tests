@@ -139,3 +139,66 @@ test "a gap ends the stroke and the effort, though the host's clock is set back 
   expect rig.strokes[cut].ended_at == effort.ended_at
   expect not rig.strokes[cut].is_complete and not rig.strokes[cut + 1].is_complete
 }
+
+// In microseconds. A poll may or may not notice a slight step.
+type Slight = Int where 0 <= it <= 15_000
+type Large = Int where 15_000 <= it <= 400_000
+type Step = slight(Slight) | large(Large)
+
+fn Step.micros(self) -> Int {
+  match self {
+    :slight(micros) => micros
+    :large(micros) => micros
+  }
+}
+
+// The gauge is overloaded for this long, so the readings stop for a little longer.
+type Overload = Int where 42_000 <= it <= 120_000
+type Interval = Int where 1000 <= it <= 200_000
+type Percent = Int where 0 <= it < 100
+
+// The clock is set back this far into the gap, at each of this many polls.
+data SetBack { step: Step, after: Percent, polls: Int where 1 <= it <= 3 }
+
+// Rides a sprint with a gap from 2.5 seconds on, for as long as the overload lasts.
+fn ride_into_gap(edit rig: Rig, overload: Overload, set_back: SetBack, interval: Interval) {
+  gap_end = 2.5 + F64(overload) / 1e6
+  stepped_after = 2.5 + F64(overload * set_back.after) / 1e8
+  rig.run_until(2.5, sprint)
+  var steps = 0
+  while rig.seconds() < gap_end {
+    rig.bike.run(interval, seconds => Truth {
+      ..sprint(seconds),
+      torque: if seconds < gap_end { 900.0 } else { 50.0 },
+    })
+
+    if rig.seconds() > stepped_after and steps < set_back.polls {
+      rig.ahead -= set_back.step.micros()
+      steps += 1
+    }
+
+    rig.poll()
+  }
+}
+
+test "however the clock is set back in a gap, no stroke or effort goes on through it" (
+  overload: Overload,
+  set_back: SetBack,
+  interval: Interval,
+  is_ended_in_gap: Bool,
+  seed: Int,
+) {
+  var rig = Rig(seed, ahead: 2_000_000)
+  ride_into_gap(edit rig, overload, set_back, if is_ended_in_gap { 2000 } else { interval })
+  if not is_ended_in_gap { rig.run_until(3.5, sprint) }
+  expect rig.finish().gaps == 1
+
+  // The crank had made three quarters of a turn, which is 236 J.
+  start = rig.strokes[0]
+  expect (start.ending, start.is_complete) == (:signal_lost, false)
+  expect is_near(start.ended_at, 4_495_000, 5000)
+    and is_near(start.microjoules, 234_000_000, 2_000_000)
+  expect rig.efforts.map(effort => (effort.ending, effort.ended_at, effort.microjoules))
+    == [(:signal_lost, start.ended_at, start.microjoules)]
+  expect rig.strokes.size == 1 or not rig.strokes[1].is_complete
+}

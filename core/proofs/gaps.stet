@@ -49,3 +49,15 @@ proof fn keeps_gaps(step: Step) {
 
   keeps_past(step)
 }
+
+// Any stroke has ended at the point before the latest, and the next has nothing from before that.
+pub spec fn Strokes.has_lost_signal(self, before: Strokes, ended: Stroke?) -> Bool {
+  open = @open() else return false
+  (open.started_at, open.microjoules, open.is_complete) == (open.last.time, 0, false)
+    and @set_aside() is none
+    and work_in(ended) == before.unreported_work()
+    and if ended is some(stroke) {
+      (stroke.ending, stroke.is_complete) == (:signal_lost, false)
+        and stroke.ended_at == before.latest()?.time
+    }
+}

@@ -170,3 +170,11 @@ pub proof fn keeps_losses_at_finish(
 
   keeps_avoiding(before, stroke, ended)
 }
+
+// No line has been reached, and any effort has been cut short.
+pub spec fn Stopwatch.has_lost_signal(self, before: Stopwatch, ended: Ended) -> Bool {
+  not @is_timing()
+    and ended.finished is none
+    and (not before.is_timing() or ended.effort is not none)
+    and if ended.effort is some(effort) { effort.ending == :signal_lost and not effort.is_complete }
+}
