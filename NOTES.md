@@ -22,6 +22,7 @@
 16. A request that fails changes neither the zero nor the slope.
 17. A meter that's never asked for a zero gives the same answers as one that can't be asked.
 18. A request for a zero always ends, so long as the host goes on polling. With no answer from the chips, only the host's clock can say when, so that has to run.
+19. A gap gets no work, and no stroke or effort goes on through one, even if the host's clock is set back.
 
 ## Other rules
 - The crank is at rest once it has stayed within 3° for half a second. Movement inside that is a wobble: it makes no stroke, and its work is in no total, unless it leads on to a rock.
@@ -38,8 +39,9 @@
 - A whole turn backward is a stroke too, with a negative angle and cadence.
 - A loss of up to 40 ms is bridged by a straight line, and its stroke is incomplete but still counts in the total.
 - A longer one is a gap. A gap, or a jump that would take over 600 rpm, gets no work. It ends the stroke, and the strokes on both sides are incomplete. Turns that fall wholly inside it aren't reported. A jump alone isn't counted in `gaps`.
+- A step back that makes no gap is bridged like any short loss, if the readings' times still rise. The stroke and the effort then come out shorter by that step.
 - A session that ends over 40 ms after its last reading has a gap, even if the samples were only held up by a failed poll, and reach the next session.
-- If the host's clock is set back, the chips' timers say how long the readings stopped for. If it's set forward, that counts as time with no reading. Where there's no telling, a gap is counted: if both chips are reset at once, or if a session ends when the clock has been seen to go back and no status has been read since.
+- The readings have stopped for over 40 ms if the host's clock says so, or if both chips' timers do. So setting the clock back hides no gap, and if it's set forward, that counts as time with no reading. Where there's no telling, it's a gap, and ends the stroke and the effort: if both chips are reset at once, or if a session ends when the clock has been seen to go back and no status has been read since.
 - A sample from an overloaded gauge, or from a chip that's outside its temperature range, counts as missing.
 - A poll fails as `out_of_step` if a chip's timer and the host's clock differ by over 1.06 ms, plus a sixteenth of the time since the last poll that read the chips.
 - If they agree, and the host's clock has gone on by under 2 µs since then, the poll succeeds and leaves the samples queued.

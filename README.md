@@ -46,7 +46,7 @@ It prints `628 W` for each of three turns and for the part of a fourth, and then
 
 A `Stroke` is one whole turn from wherever the crank set off, unless its `ending` says that it was cut short. It has `microjoules`, `milliwatts()`, `millirpm()`, its times on the host's clock, `is_standing_start` and `is_complete`. Its work is torque times the angle turned, as the one gauge measures it, and isn't doubled for the other leg.
 
-A `Session` has `microjoules`, and counts its `strokes`, `incomplete_strokes` and `gaps`. A gap is over 40 ms with no reading, for any cause, whether the crank was moving or at rest. Whole turns can be lost in one with no stroke to show for them, so **a total is only whole if `gaps` and `incomplete_strokes` are both 0.** A gap counts once in the session where readings resume, and once in each that ends when it has already lasted over 40 ms. A session ends at its last poll, and the time before the meter's first reading is no gap.
+A `Session` has `microjoules`, and counts its `strokes`, `incomplete_strokes` and `gaps`. A gap is over 40 ms with no reading, for any cause, whether the crank was moving or at rest, and even if the host's clock was set back. It gets no work, and ends the stroke and the effort as `signal_lost`. Whole turns can be lost in one with no stroke to show for them, so **a total is only whole if `gaps` and `incomplete_strokes` are both 0.** A gap counts once in the session where readings resume, and once in each that ends when it has already lasted over 40 ms. A session ends at its last poll, and the time before the meter's first reading is no gap.
 
 The meter zeroes itself if the bike is left still with nothing on the pedals. That takes a little over 4 seconds, and `zero()` then has a new time. Two such rests at least 5 °C apart teach it the temperature correction, if the crank is within 5° of the same angle for both, and for any zero between them. The pedal's weight would otherwise pass for drift. Until then, it keeps the slope that it has.
 
@@ -230,6 +230,7 @@ The next five also need the host's clock never to have gone back. It's proved th
 - **A start isn't timed from mid-pedaling.** None begins once the crank has been pedaled for two readings, for as long as that goes on.
 
 These are proved of the inner parts:
+- If both chips' stamps put a reading over 40 ms after the last, then whatever the host's clock says, that's counted as a gap and gets no work. It ends any stroke and any effort with the signal lost.
 - A chip isn't taken to be out of step if its timer is within 2%, the host's time is right to half a millisecond, and the two latches are at most a second apart.
 - A step forward against a mean of over 0.01 N·m is negative work.
 - From when the meter finds that the crank has left its rest until it calls a stop, each step's work goes into the strokes exactly once, through a rock and into its start, unless the step is too long or too fast to bridge. Only what it took for riding is reported as a standing start.
@@ -252,7 +253,7 @@ The proofs begin with decoded frames, and don't say that any frame is accepted. 
 - peak torques, and an effort's most powerful stroke and its fastest
 - that a course or a request doesn't change how `poll` reads the chips
 - that strokes, splits and efforts with no loss are called complete, and that each gap is counted just once and nothing else is
-- what happens once the host's clock has gone back, including the gap that this can hide. If a session ends while no status can be read, a step back that's shorter than the time between polls can't be seen, and may hide one
+- what else happens once the host's clock has gone back, including a session that ends in a gap which that hides. If a session ends while no status can be read, a step back that's shorter than the time between polls can't be seen, and may hide one
 - the limits of 3°, 10°, 90° and 70 ms, and so which movements are taken for riding. That includes a rock that reverses with no pause, one that spans two sessions, and the first slow moments of a start
 - that a start is a standing start after a rest of under 1.6 s, or when a session ends just after a rock
 - that no standing start follows riding backward until the crank has rested

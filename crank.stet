@@ -9,7 +9,7 @@ must only panic explicitly
 
 import ./board { Board, Chip, Micros }
 import ./core/batches { Batch }
-import ./core/clocks { ChipClock, Timing }
+import ./core/clocks { ChipClock, Ticks, Timing }
 import ./core/drift
 import ./core/efforts
 import ./core/frames
@@ -203,14 +203,6 @@ pub fn Meter.poll(edit self, on_stroke: fn(Stroke), on_timed: fn(Timed) = ignore
     }
   }
 
-  // A chip that's reset loses only its own count. Time that both timers saw and the host's clock
-  // didn't has really passed, and with no readings, since a queue has just been dropped.
-  if not is_in_step and (@strain_clock, @angle_clock) is (some(strain_before), some(angle_before)) {
-    strain_lag = strains.clock.host_lag_since(strain_before, :strain)
-    angle_lag = angles.clock.host_lag_since(angle_before, :angle)
-    @pipeline.allow_for_set_back(min(strain_lag, angle_lag))
-  }
-
   @strain_clock = strains.clock
   @angle_clock = angles.clock
   @end_overdue_request()
@@ -246,10 +238,18 @@ pub fn Meter.finish(edit self, on_stroke: fn(Stroke), on_timed: fn(Timed) = igno
   claim @course() == (old self).course() and @sheet().open is none
   claim identical(@pipeline.zeroing, old @pipeline.zeroing)
 
-  (last, ended, session) = @pipeline.finish(@polled_at, @is_time_unknown)
+  (last, ended, session) = @pipeline.finish(@polled_at, @has_hidden_gap())
   if last is some(stroke) { on_stroke(stroke) }
   ended.hand_over(on_timed)
   session
+}
+
+// Whether the readings have stopped, though the host's clock may not show it. If there's no telling
+// how long it has been, that counts as a gap.
+fn Meter.has_hidden_gap(self) -> Bool {
+  (some(strain), some(angle)) = (@strain_clock, @angle_clock) else return false
+  timers = Ticks { strain: strain.timer, angle: angle.timer }
+  @is_time_unknown or @pipeline.is_in_gap(timers, latched_ago: @polled_at - strain.latched_at)
 }
 
 // This session's totals so far. They leave out a stroke or a gap that's still under way.

@@ -3,7 +3,7 @@
 //
 // This is beside crank.stet so that its methods can be `internal`. If they were `pub`, each program
 // that imports the package would have to prove their `proved require` lines again.
-import ./core/clocks { Chip, Timing }
+import ./core/clocks { Chip, Ticks, Timing }
 import ./core/drift { Correction, Slope }
 import ./core/efforts { Course }
 import ./core/frames { AngleFrame, StrainFrame }
@@ -11,7 +11,7 @@ import ./core/gauge { Calibration }
 import ./core/history { Entry, History, are_apart }
 import ./core/pairing { Pairing }
 import ./core/stopwatch { Ended, Stopwatch }
-import ./core/strokes { Session, Stroke, Strokes }
+import ./core/strokes { Session, Stroke, Strokes, longest_step }
 import ./core/units { Micros, Point }
 import ./core/zeroing { Reading, Zeroing }
 
@@ -21,6 +21,11 @@ internal type Pipeline {
   pub readonly zeroing: Zeroing,
   pub readonly strokes: Strokes = Strokes(),
   pub readonly stopwatch: Stopwatch = Stopwatch(),
+
+  // These say how long the readings have stopped for, whatever the host's clock does.
+  strain_stamp: u32 = 0,      // of the latest strain sample
+  read_at: Ticks = Ticks {},  // the stamps of the two samples that made the latest reading
+  angle_delay: i16 = 0,       // how long after that reading its angle sample was taken
 
   // These are only for proofs, and aren't stored.
   pub readonly history: ProofOnly<History>,
@@ -58,6 +63,7 @@ internal fn Pipeline.add_strain(edit self, timing: Timing, frame: StrainFrame) {
   claim if (old self).is_in_order_until(timing.time) { @is_in_order_until(timing.time) }
 
   @pairing.add_strain(timing, gauge.convert(@calibration, frame))
+  @strain_stamp = frame.stamp
   @arrivals = proof_only(Arrivals { ..@arrivals, strain: frame })
 }
 
@@ -82,7 +88,7 @@ internal fn Pipeline.add_angle(edit self, timing: Timing, frame: AngleFrame) -> 
     == old @strokes.session.microjoules + (result.0?.microjoules else 0)
 
   // Whatever the host's clock says, a gap is counted, gets no work, and ends all that's under way.
-  claim if @history.entries.size > old @history.entries.size and @history.ends_with_gap() {
+  claim if @history.ends_gap(old @history.entries.size) {
     @strokes.session.gaps == old @strokes.session.gaps + 1
       and @strokes.has_lost_signal(old @strokes, result.0)
       and @stopwatch.has_lost_signal(old @stopwatch, result.1)
@@ -99,7 +105,12 @@ internal fn Pipeline.add_angle(edit self, timing: Timing, frame: AngleFrame) -> 
   @history = proof_only(@history.followed_by(entry))
   @arrivals = proof_only(Arrivals { ..@arrivals, angle_samples: 0 })
 
-  point = Point { time: reading.time, angle: reading.angle, torque: @zeroing.torque(reading) }
+  stamps = Ticks { strain: @strain_stamp, angle: frame.stamp }
+  follows_gap = stamps.micros_since(replace(edit @read_at, stamps)) > longest_step
+  @angle_delay = i16(timing.time - reading.time)
+
+  torque = @zeroing.torque(reading)
+  point = Point { time: reading.time, angle: reading.angle, follows_gap, torque }
   open = @strokes.open()
   stroke = @strokes.add(point, reading.follows_loss)
   ended = @stopwatch.add(point, reading.follows_loss, stroke, open)
@@ -124,20 +135,21 @@ internal fn Pipeline.request_zero(edit self) {
 
 internal fn Pipeline.miss_sample(edit self) { @zeroing.miss_sample() }
 
-internal fn Pipeline.allow_for_set_back(edit self, micros: Micros) {
-  @strokes.allow_for_set_back(micros)
+// Whether the readings have stopped for over 40 ms, if the timers were latched this long ago.
+internal fn Pipeline.is_in_gap(self, timers: Ticks, latched_ago: Int) -> Bool {
+  latched_ago > longest_step - timers.micros_since(@read_at, @angle_delay)
 }
 
 internal fn Pipeline.finish(
   edit self,
   now: Micros,
-  is_time_unknown: Bool,
+  has_hidden_gap: Bool,
 ) -> (Stroke?, Ended, Session) {
   claim @stopwatch.sheet == (old @stopwatch).sheet_after(result.0, result.1)
 
   open = @strokes.open()
-  (stroke, session) = @strokes.finish(now, is_time_unknown)
-  ended = @stopwatch.finish(now, stroke, open)
+  (stroke, session) = @strokes.finish(now, has_hidden_gap)
+  ended = @stopwatch.finish(now, stroke, open, has_hidden_gap)
   proof stopwatch.keeps_losses_at_finish(
     old @stopwatch,
     @stopwatch,
@@ -209,13 +221,22 @@ spec fn Pipeline.matches_history(self) -> Bool {
     and (@pairing.waiting is none
       or @pairing.waiting?.strain == gauge.convert(@calibration, @arrivals.strain))
     and (@pairing.last_angle is none or @pairing.last_angle?.angle == @arrivals.angle.angle)
+    and @strain_stamp == @arrivals.strain.stamp
+    and (if entries.last() is some(last) {
+      @read_at == Ticks { strain: last.strain.stamp, angle: last.angle.stamp }
+    })
     and @history.has_readings(@zeroing.history)
+}
+
+spec fn Pipeline.counts_like(self, other: Pipeline) -> Bool {
+  (@strain_stamp, @read_at, @angle_delay) == (other.strain_stamp, other.read_at, other.angle_delay)
 }
 
 // The two are the same, apart from their stopwatches.
 internal spec fn Pipeline.measures_like(self, other: Pipeline) -> Bool {
   @calibration == other.calibration
     and @arrivals == other.arrivals
+    and @counts_like(other)
     and identical(@pairing, other.pairing)
     and identical(@zeroing, other.zeroing)
     and identical(@strokes, other.strokes)
@@ -225,6 +246,7 @@ internal spec fn Pipeline.measures_like(self, other: Pipeline) -> Bool {
 internal spec fn Pipeline.runs_like(self, other: Pipeline) -> Bool {
   @calibration == other.calibration
     and @arrivals == other.arrivals
+    and @counts_like(other)
     and identical(@pairing, other.pairing)
     and @zeroing.rests_like(other.zeroing)
     and identical(@strokes, other.strokes)

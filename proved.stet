@@ -84,7 +84,6 @@ pub fn strokes_add_up(edit meter: Meter, polls: Size) -> (List<Stroke>, crank.Se
 pub type Input =
   | strain(Timing, StrainFrame)
   | angle(Timing, AngleFrame)
-  | set_back(Micros)
   | finish(Micros, Bool)
   | set_course(crank.Course?)
   | request_zero
@@ -112,13 +111,9 @@ internal fn ignores_course(edit one: Pipeline, edit other: Pipeline, input: Inpu
     }
     :angle(timing, frame) =>
       return one.add_angle(timing, frame).0 == other.add_angle(timing, frame).0
-    :set_back(micros) => {
-      one.allow_for_set_back(micros)
-      other.allow_for_set_back(micros)
-    }
-    :finish(now, is_time_unknown) => {
-      (stroke, _, session) = one.finish(now, is_time_unknown)
-      (other_stroke, _, other_session) = other.finish(now, is_time_unknown)
+    :finish(now, has_hidden_gap) => {
+      (stroke, _, session) = one.finish(now, has_hidden_gap)
+      (other_stroke, _, other_session) = other.finish(now, has_hidden_gap)
       return stroke == other_stroke and session == other_session
     }
     :set_course(course) => one.set_course(course)
@@ -151,12 +146,8 @@ internal fn ignores_requests(edit asked: Pipeline, edit other: Pipeline, input: 
       other.add_strain(timing, frame)
     }
     :angle(timing, frame) => return asked.add_angle(timing, frame) == other.add_angle(timing, frame)
-    :set_back(micros) => {
-      asked.allow_for_set_back(micros)
-      other.allow_for_set_back(micros)
-    }
-    :finish(now, is_time_unknown) =>
-      return asked.finish(now, is_time_unknown) == other.finish(now, is_time_unknown)
+    :finish(now, has_hidden_gap) =>
+      return asked.finish(now, has_hidden_gap) == other.finish(now, has_hidden_gap)
     :set_course(course) => {
       asked.set_course(course)
       other.set_course(course)

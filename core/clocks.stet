@@ -51,6 +51,18 @@ fn Window.place(edit self, stamp: u32) -> Micros? {
   @start + (@end - @start) * offset / @ticks
 }
 
+// A count from each chip's timer.
+pub data Ticks { strain: u32 = 0, angle: u32 = 0 }
+
+// How many microseconds both timers have counted. A chip that's reset loses only its own count, so
+// the lesser is the one to go by. The angle sensor's earlier count was taken `angle_delay` late.
+pub fn Ticks.micros_since(self, earlier: Ticks, angle_delay: i16 = 0) -> Int {
+  min(
+    Chip.strain.nominal_micros(@strain -% earlier.strain),
+    Chip.angle.nominal_micros(@angle -% earlier.angle) + angle_delay,
+  )
+}
+
 pub data Timing {
   time: Micros,
   follows_loss: Bool,  // the chip's previous sample never arrived
@@ -58,7 +70,7 @@ pub data Timing {
 
 pub type ChipClock {
   pub readonly latched_at: Micros,
-  timer: u32,
+  pub readonly timer: u32,
   pub readonly next_stamp: u32? = none,
 }
 
@@ -87,12 +99,6 @@ pub fn ChipClock.advance(edit self, chip: Chip, now: Micros, timer: u32) -> Wind
 
 // Whether the host's clock has moved on too little since the latest latch to place samples by.
 pub fn ChipClock.is_too_soon(self, now: Micros) -> Bool { now - @latched_at < shortest_window }
-
-// How far the host's clock fell behind this timer from an earlier latch to the latest, if it did.
-pub fn ChipClock.host_lag_since(self, before: ChipClock, chip: Chip) -> Micros {
-  counted = chip.nominal_micros(@timer -% before.timer)
-  max(counted.saturating_sub(@latched_at - before.latched_at), 0)
-}
 
 // Returns when the chip's next sample was taken, or none if its stamp makes no sense.
 pub fn ChipClock.place(edit self, chip: Chip, edit window: Window, stamp: u32) -> Timing? {

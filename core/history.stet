@@ -95,10 +95,10 @@ pub spec fn is_unbroken(from: Entry, to: Entry) -> Bool {
     and are_apart(from.angle.stamp, to.angle.stamp, 128 * to.angle_samples)
 }
 
-// By both chips' stamps, the latest reading came over 40 ms after the one before.
-pub spec fn History.ends_with_gap(self) -> Bool {
-  from = @entries.get(@entries.size - 2) else return false
-  to = @entries.last() else return false
+// By both chips' stamps, this reading came over 40 ms after the one before.
+pub spec fn History.ends_gap(self, at: Int) -> Bool {
+  from = @entries.get(at - 1) else return false
+  to = @entries.get(at) else return false
   to.strain.stamp -% from.strain.stamp > 2048 and to.angle.stamp -% from.angle.stamp > 1310
 }
 
@@ -138,6 +138,7 @@ pub spec fn History.is_tracked_by(self, track: Track) -> Bool {
     point.time == reading.time
       and point.angle == reading.angle
       and point.torque == reading.raw_torque - @entries[i].learned.offset_at(reading.temperature)
+      and (i == 0 or point.follows_gap == @ends_gap(i))
       and track.samples[i].follows_loss == reading.follows_loss
   }
 }

@@ -198,6 +198,9 @@ pub fn Stopwatch.add(
   claim @course == old @course and @sheet == (old self).sheet_after(stroke, result)
   claim @goes_on_timing(old self, point, stroke, open)
   claim @steps_over_losses(old self, point, follows_loss, open, result)
+  claim if point.follows_gap and (old self).keeps_up_with(open) {
+    @has_lost_signal(old self, result)
+  }
 
   @begin_if_started(stroke, open)
   ended = if edit @attempt is some(attempt) {
@@ -231,7 +234,13 @@ fn Attempt.follow(edit self, point: Point, follows_loss: Bool, stroke: Stroke?) 
 }
 
 // Ends any effort with the session, given the stroke that this cut short, as for `add`.
-pub fn Stopwatch.finish(edit self, now: Micros, stroke: Stroke?, open: Open?) -> Ended {
+pub fn Stopwatch.finish(
+  edit self,
+  now: Micros,
+  stroke: Stroke?,
+  open: Open?,
+  has_hidden_gap: Bool = false,
+) -> Ended {
   claim @course == old @course and @sheet == (old self).sheet_after(stroke, result)
   claim not @is_timing() and @finishes_past_losses(old self, open, result)
   claim if (old self).keeps_up_with(open)
@@ -241,7 +250,8 @@ pub fn Stopwatch.finish(edit self, now: Micros, stroke: Stroke?, open: Open?) ->
 
   @begin_if_started(stroke, open)
   ended = if @attempt.take() is some(attempt) {
-    attempt.cut_short(if is_gap(attempt.last.time, now) { :signal_lost } else { :session_ended })
+    is_in_gap = has_hidden_gap or is_gap(attempt.last.time, now)
+    attempt.cut_short(if is_in_gap { :signal_lost } else { :session_ended })
   } else {
     Ended {}
   }

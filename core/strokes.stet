@@ -9,7 +9,7 @@ import ./work
 
 // At 600 rpm, the crank takes longer than this to go half a turn. Over a longer gap, there would be
 // no telling which way it had gone.
-const longest_step = 40_000
+pub const longest_step = 40_000
 const fastest_rpm = 600
 
 // The crank is at rest once it has stayed within 3 degrees for half a second. That leaves room for
@@ -69,7 +69,8 @@ internal fn add_work(total: Int, more: Int) -> Int {
 // Whether a straight line between two points is a fair account of what the crank did.
 internal fn can_join(from: Point, to: Point) -> Bool {
   elapsed = to.time - from.time
-  0 < elapsed <= longest_step
+  not to.follows_gap
+    and 0 < elapsed <= longest_step
     and turned(from.angle, to.angle).abs() * 60_000_000 <= elapsed * fastest_rpm * full_turn
 }
 
@@ -325,12 +326,11 @@ fn Tracker.unreported(self, ending: Ending) -> Stroke? {
 }
 
 // Ends the stroke that's under way, if there is one, and begins the next at the same point.
-fn Tracker.cut(edit self, now: Micros) -> Stroke? {
+fn Tracker.cut(edit self, is_in_gap: Bool) -> Stroke? {
   proved require @is_sound()
 
   if not @is_turning() { return none }
-  ending: Ending = if now - @open.last.time > longest_step { :signal_lost } else { :session_ended }
-  stroke = @unreported(ending)
+  stroke = @unreported(if is_in_gap { :signal_lost } else { :session_ended })
   if @phase != :riding { @reported_angle = i16(@angle_from_rest()) }
   is_yet_to_start = @phase != :riding and @headway.heading == :still
   @open = Open.at(@open.last, is_standing_start: is_yet_to_start)
@@ -340,7 +340,6 @@ fn Tracker.cut(edit self, now: Micros) -> Stroke? {
 
 pub type Strokes {
   tracker: Tracker? = none,
-  heard_at: Int = 0,  // when the latest point was, by the host's clock as it's now set
   pub readonly session: Session = Session {},
   pub readonly track: ProofOnly<Track> = proof_only(Track {}),  // all so far, which isn't stored
 }
@@ -354,7 +353,6 @@ pub type Strokes {
   claim if @track.is_in_order() { @track.never_starts_late() }
   claim if @track.is_in_order() { @track.leaves_out_roll_backs() }
   claim if @session.gaps == 0 { @track.is_session_unbroken() }
-  claim if @latest() is some(last) { @heard_at <= last.time }
   claim @latest() == @track.samples.last()?.point
   claim if @tracker is some(tracker) {
     tracker.is_sound() and tracker.agrees_with(@track)
@@ -367,12 +365,7 @@ pub fn Strokes.new() -> Strokes { Strokes {} }
 // The stroke that's under way, as far as the latest point.
 pub fn Strokes.open(self) -> Open? { @tracker?.open }
 
-// Notes that the host's clock has been set back, which would make a gap look shorter than it is.
-pub fn Strokes.allow_for_set_back(edit self, micros: Micros) {
-  @heard_at = @heard_at.saturating_sub(micros)
-}
-
-internal fn is_gap(from: Int, to: Micros) -> Bool { from < to - longest_step }
+internal fn is_gap(from: Micros, to: Micros) -> Bool { from < to - longest_step }
 
 // Takes the next point, and returns the stroke that it ends, if any. `follows_loss` says that
 // samples have gone missing since the previous point.
@@ -390,6 +383,10 @@ pub fn Strokes.add(edit self, point: Point, follows_loss: Bool) -> Stroke? {
     work_in(result) + @kept_work() == (old self).kept_work() + step + lead_up
   }
 
+  claim if point.follows_gap and (old self).latest() is not none {
+    @session.gaps == old @session.gaps + 1 and @has_lost_signal(old self, result)
+  }
+
   // Only movement begins riding.
   claim if @is_riding() and not (old self).is_riding() { point.angle != (old self).latest()?.angle }
 
@@ -401,14 +398,13 @@ pub fn Strokes.add(edit self, point: Point, follows_loss: Bool) -> Stroke? {
     ended.ended_at == @open_since()
   }
 
-  previous = replace(edit @heard_at, point.time)
   edit tracker = @tracker else {
     @tracker = Tracker.at(point, :unsure)
     @track = proof_only(@track.with_point(point, follows_loss, is_riding: false))
     return none
   }
 
-  if is_gap(previous, point.time) { @session.gaps += 1 }
+  if point.follows_gap or is_gap(tracker.open.last.time, point.time) { @session.gaps += 1 }
 
   spec before = tracker
   stroke = tracker.add(point, follows_loss)
@@ -438,8 +434,8 @@ pub fn Strokes.add(edit self, point: Point, follows_loss: Bool) -> Stroke? {
 
 // Ends the session, and returns its unfinished stroke, if any, and its totals. The next session
 // starts from the same point, so no work falls between the two. `now` shows whether points had
-// stopped coming before the end. If there's no telling how long it has been, that counts as a gap.
-pub fn Strokes.finish(edit self, now: Micros, is_time_unknown: Bool = false) -> (Stroke?, Session) {
+// stopped coming before the end, unless the host's clock has been set back so that it hides a gap.
+pub fn Strokes.finish(edit self, now: Micros, has_hidden_gap: Bool = false) -> (Stroke?, Session) {
   claim work_in(result.0) == (old self).unreported_work() and @unreported_work() == 0
   claim result.1.microjoules == old @session.microjoules + work_in(result.0)
   claim if result.1.gaps == 0 { (old @track).is_session_unbroken_until(now) }
@@ -448,8 +444,9 @@ pub fn Strokes.finish(edit self, now: Micros, is_time_unknown: Bool = false) -> 
   claim if result.0?.is_standing_start == true { (old self).is_riding() }
   claim if (old self).is_riding() { (old self).open()?.is_cut_as(result.0) == true }
 
-  if @tracker is not none and (is_time_unknown or is_gap(@heard_at, now)) { @session.gaps += 1 }
-  stroke = if edit @tracker is some(tracker) { tracker.cut(now) } else { none }
+  is_in_gap = @open() is some(open) and (has_hidden_gap or is_gap(open.last.time, now))
+  if is_in_gap { @session.gaps += 1 }
+  stroke = if edit @tracker is some(tracker) { tracker.cut(is_in_gap) } else { none }
   if stroke is some(last) { @session.count(last) }
 
   // These make the proof much quicker.

@@ -137,10 +137,13 @@ pub spec fn Track.leaves_out_first_wait(self) -> Bool {
   }
 }
 
-// The step takes at most 40 ms, and is no faster than 600 rpm.
+// The step takes at most 40 ms, by the host's clock and by the chips' timers, and is no faster than
+// 600 rpm.
 pub spec fn is_joined(from: Point, to: Point) -> Bool {
   micros = to.time - from.time
-  0 < micros <= 40_000 and turned(from.angle, to.angle).abs() * 100_000 <= micros * 65_536
+  not to.follows_gap
+    and 0 < micros <= 40_000
+    and turned(from.angle, to.angle).abs() * 100_000 <= micros * 65_536
 }
 
 // The crank also gains three of the sensor's steps. At 200 readings a second, that's 2.2 rpm.

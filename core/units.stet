@@ -12,7 +12,13 @@ pub type Angle = u16
 pub const full_turn = 65_536
 
 // The crank's position and the torque on it, at one moment.
-pub data Point { time: Micros, angle: Angle, torque: Torque }
+pub data Point {
+  time: Micros,
+  angle: Angle,
+  // the chips' timers put it over 40 ms after the last, whatever its time
+  follows_gap: Bool = false,
+  torque: Torque,
+}
 
 // Returns how far the crank turned, by the shorter way round. Forward is positive.
 pub fn turned(from: Angle, to: Angle) -> Int {
