@@ -1,0 +1,70 @@
+// Times standing laps after all that a crank can do at the gate.
+import crank { Effort, Stroke }
+import crank/simulator { Truth }
+import ./rig { Rig, is_near }
+
+// The crank turns this far between two moments, at an even speed.
+data Move { degrees: F64, from: F64, until: F64 }
+
+// The torque is 100 N·m throughout. From the gun, the crank speeds up evenly.
+data Lap { moves: List<Move>, gun: F64 }
+
+fn Lap.truth(self, seconds: F64) -> Truth {
+  var turns = (max(seconds - @gun, 0.0) / 2.5).powi(2)
+  for move in @moves {
+    share = (seconds - move.from) / (move.until - move.from)
+    turns += move.degrees / 360.0 * share.clamp(0.0, 1.0)
+  }
+
+  Truth { turns, torque: 100.0 }
+}
+
+// Rides until this long after the gun, and ends the session.
+fn Lap.ride(self, seed: Int, seconds: F64 = 14.2) -> Rig {
+  var rig = Rig(seed)
+  rig.run_until(@gun + seconds, moment => @truth(moment))
+  _ = rig.finish()
+  rig
+}
+
+fn Lap.is_at_gun(self, time: Int) -> Bool { (F64(time) / 1e6 - @gun).abs() <= 0.07 }
+
+fn Lap.starts_with(self, stroke: Stroke) -> Bool {
+  (stroke.is_standing_start, stroke.is_complete, stroke.angle) == (true, true, 65_536)
+    and @is_at_gun(stroke.started_at)
+    and is_near(stroke.microjoules, 628_000_000, 1_000_000)
+    and 244_000 <= stroke.milliwatts() <= 259_000
+}
+
+// Whether the last effort is this lap, from the right start.
+fn Lap.is_timed_by(self, rig: Rig) -> Bool {
+  effort = rig.efforts.last() else return false
+  rig.strokes.any(stroke => @starts_with(stroke) and stroke.started_at == effort.started_at)
+    and (effort.ending, effort.is_complete) == (:finished, true)
+    and 13_900_000 <= effort.ended_at - effort.started_at <= 14_050_000
+}
+
+fn is_rock(stroke: Stroke) -> Bool { stroke.ending == :stopped and not stroke.is_standing_start }
+
+test "a rock is measured from where the crank was still after a wobble" {
+  rock = each(3.1, 2.8)
+  moves: List<Move> = [
+    Move { degrees: each(2.63, 2.0, 2.8), from: 2.0, until: 2.2 },
+    Move { degrees: 9.0, from: rock, until: rock + 0.2 },
+    Move { degrees: -9.0, from: rock + 0.2, until: rock + 0.4 },
+  ]
+
+  lap = Lap { moves, gun: rock + 0.6 }
+  rig = lap.ride(seed: 47)
+  expect lap.is_timed_by(rig) and rig.efforts.size == 1
+  expect is_rock(rig.strokes[0]) and lap.starts_with(rig.strokes[1])
+}
+
+test "a halt of 0.6 seconds ends one effort, and the next start begins another" {
+  lap = Lap { moves: [Move { degrees: 749.0, from: 1.0, until: 4.0 }], gun: 4.6 }
+  rig = lap.ride(seed: 384)
+  expect lap.is_timed_by(rig)
+  expect rig.efforts is [first, _]
+    and first.ending == :stopped
+    and is_near(first.millimeters, 16_600, 100)
+}
