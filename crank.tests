@@ -416,7 +416,7 @@ test "after any riding and any halt, a standing start is timed from the gun" (
   starts = rig.strokes.filter(stroke => stroke.is_standing_start)
   expect starts.all(start => launch.is_at_gun(start.started_at))
   expect starts.size == rig.strokes.count(stroke => stroke.ending == :stopped)
-  if halt > 1050 { expect starts.size == 1 }
+  if halt >= 600 { expect starts.size == 1 }
 }
 
 // Whether a stroke is the first turn of this launch, timed from its gun.

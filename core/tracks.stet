@@ -96,11 +96,11 @@ pub spec fn Track.is_still_for(self, micros: Int, spot: Angle, last: Int) -> Boo
   0 <= last and @keeps_to(spot, @time(last) - micros, last)
 }
 
-// Whatever went before, a crank that has been still for 1.6 seconds isn't taken to be riding.
+// Whatever went before, a crank that has been still for 0.6 seconds isn't taken to be riding.
 pub spec fn Track.calls_stops(self) -> Bool {
   every at in 0..@samples.size {
     every spot: Angle {
-      if @is_still_for(1_600_000, spot, at) { not @samples[at].is_riding }
+      if @is_still_for(600_000, spot, at) { not @samples[at].is_riding }
     }
   }
 }
@@ -196,11 +196,11 @@ pub spec fn Track.has_signal_since(self, since: Int) -> Bool {
   }
 }
 
-// The crank was still for 1.6 seconds before this sample. The signal has been kept from then on,
+// The crank was still for 0.6 seconds before this sample. The signal has been kept from then on,
 // and this sample is in the present session.
 pub spec fn Track.follows_rest(self, first: Int, spot: Angle) -> Bool {
-  @is_still_for(1_600_000, spot, first - 1)
-    and @has_signal_since(@time(first - 1) - 1_600_000)
+  @is_still_for(600_000, spot, first - 1)
+    and @has_signal_since(@time(first - 1) - 600_000)
     and @session_start <= first
 }
 

@@ -1,5 +1,5 @@
 // Times standing laps after all that a crank can do at the gate.
-import crank { Effort, Stroke }
+import crank { Stroke }
 import crank/simulator { Truth }
 import ./rig { Rig, is_near }
 
@@ -67,4 +67,64 @@ test "a halt of 0.6 seconds ends one effort, and the next start begins another" 
   expect rig.efforts is [first, _]
     and first.ending == :stopped
     and is_near(first.millimeters, 16_600, 100)
+}
+
+// In hundredths of a degree, and in milliseconds.
+type Hundredths = Int where -1000 <= it <= 1000
+type Milliseconds = Int where 20 <= it <= 1500
+data Nudge { hundredths: Hundredths, time: Milliseconds }
+type Nudges = List<Nudge> where 1 <= it.size <= 3
+
+// A rest is easiest to miss just where a turn ends, so the crank may make one first.
+fn moves_of(turns: Int, nudges: [Nudge]) -> List<Move> {
+  var moves: List<Move> = [Move { degrees: 360.0 * F64(turns), from: 1.0, until: 2.0 }]
+  for nudge in nudges {
+    from = moves[moves.size - 1].until
+    degrees = F64(nudge.hundredths) / 100.0
+    moves.push(Move { degrees, from, until: from + F64(nudge.time) / 1e3 })
+  }
+
+  moves
+}
+
+// The crank is still for 0.6 seconds after these moves, and then goes this far and back.
+fn expect_rest_after(take moves: List<Move>, degrees: F64, seed: Int) {
+  rested = moves[moves.size - 1].until + 0.6
+  moves.push(Move { degrees, from: rested, until: rested + 0.2 })
+  moves.push(Move { degrees: -degrees, from: rested + 0.2, until: rested + 0.4 })
+  lap = Lap { moves, gun: rested + 0.6 }
+  rig = lap.ride(seed, seconds: 2.6)
+
+  // There's a rock unless it only wobbled, then the start, and then a part of the second turn.
+  later = rig.strokes.filter(stroke => F64(stroke.ended_at) / 1e6 > rested)
+  rocks = Int(degrees.abs() > 3.0)
+  expect later.size == rocks + 2 and later[..rocks].all(is_rock) and lap.starts_with(later[rocks])
+  expect later.all(stroke => F64(stroke.started_at) / 1e6 > rested - 0.07)
+  expect rig.efforts.last()?.started_at == later[rocks].started_at
+}
+
+// These are just inside each limit, or just outside the 3 degrees.
+const sways = [2.8, -2.8, 3.2, -3.2, 9.8, -89.8]
+
+type Turns = Int where -1 <= it <= 1
+
+test "whatever went before, the limits are measured from where the crank was still for 0.6 s" (
+  turns: Turns,
+  nudges: Nudges,
+  seed: Int,
+) {
+  for degrees in sways { expect_rest_after(moves_of(turns, nudges), degrees, seed) }
+}
+
+test "that's so wherever the sensor's noise falls in the rest" {
+  set_time_limit(120s)
+  turns = each(0, 1)
+  for hundredths in -310..=310 by 2 {
+    nudge = Nudge { hundredths, time: 400 }
+    expect_rest_after(
+      moves_of(turns, [nudge]),
+      if hundredths > 0 { 9.8 } else { -89.8 },
+      hundredths,
+    )
+  }
 }

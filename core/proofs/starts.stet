@@ -98,7 +98,7 @@ proof fn reports_starts(step: Step) {
 proof fn keeps_start(step: Step, first: Int, spot: Angle) {
   spec track = step.track
   spec later = step.later()
-  spec since = later.time(first - 1) - 1_600_000
+  spec since = later.time(first - 1) - 600_000
 
   require later.is_in_order() and step.continues_track() and step.before.is_sound()
   require step.after.goes_on_starting(step.before, step.ended)
