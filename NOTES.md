@@ -26,10 +26,10 @@
 
 ## Other rules
 - The crank is at rest once it has stayed within 3° for half a second. Movement inside that is a wobble: it makes no stroke, and its work is in no total, unless it leads on to a rock.
-- If a wobble leaves the crank still somewhere new for half a second, the 3° and a rock's reach are measured from there. That reach is 10° forward and 90° back.
+- A crank that hasn't moved for 0.6 s has always rested there, and half a second is nearly always enough. The 3° and a rock's reach are then measured from there, even if only a wobble led to it.
 - A crank that creeps out of a rock's reach, so slowly that it counts as still, has rested there and isn't riding.
 - A stroke that ends with the crank at rest includes the half second that it took to be sure of that.
-- A stop is only called when the crank is still or turning back. So a halt of under half a second may be no stop, and a steady crawl never is. Under about 2° a second counts as still.
+- A stop is only called when the crank is still or turning back. So a halt of under 0.6 s may be no stop, and a steady crawl never is. Under about 2° a second counts as still.
 - A stroke is a standing start only if the meter saw the crank at rest for half a second before it, or before the rock that it follows.
 - A crank that goes over 10° forward and then turns back within that stroke, even by 0.1°, has made no standing start. The stroke and its work are still reported.
 - All the rocking between a rest and a start is one stroke, pauses included, and it ends just where the start begins. If the crank comes to rest first, the rock ends there, and the wait that follows is in no stroke, like any other.

@@ -48,7 +48,7 @@ A `Stroke` is one whole turn from wherever the crank set off, unless its `ending
 
 A `Session` has `microjoules`, and counts its `strokes`, `incomplete_strokes` and `gaps`. A gap is over 40 ms with no reading, for any cause, whether the crank was moving or at rest, and even if the host's clock was set back. It gets no work, and ends the stroke and the effort as `signal_lost`. Whole turns can be lost in one with no stroke to show for them, so **a total is only whole if `gaps` and `incomplete_strokes` are both 0.** A gap counts once in the session where readings resume, and once in each that ends when it has already lasted over 40 ms. A session ends at its last poll, and the time before the meter's first reading is no gap.
 
-The meter zeroes itself if the bike is left still with nothing on the pedals. That takes a little over 4 seconds, and `zero()` then has a new time. Two such rests at least 5 °C apart teach it the temperature correction, if the crank is within 5° of the same angle for both, and for any zero between them. The pedal's weight would otherwise pass for drift. Until then, it keeps the slope that it has.
+The meter zeroes itself if the bike is left still with nothing on the pedals. That takes a little over 4 seconds, or rarely 8, and `zero()` then has a new time. Two such rests at least 5 °C apart teach it the temperature correction, if the crank is within 5° of the same angle for both, and for any zero between them. The pedal's weight would otherwise pass for drift. Until then, it keeps the slope that it has.
 
 **A light, perfectly steady load may be taken for drift,** since no gauge can tell the two apart. If it leaves the gauge within the 5 N·m that the chip can drift from its factory zero, and is held for 4 seconds without a tremor, it may become the zero. That's a load of up to 10 N·m on a chip that has drifted the other way. Just after a real zero, only about 0.5 N·m can, unless a zero is requested.
 
@@ -118,7 +118,7 @@ A standing start is timed from when the crank sets off forward for good. That's 
 
 A wobble or a rock isn't part of the start if the crank then reverses to go forward, or is still for at least 0.15 s. After a shorter pause, a forward one may be. The sensor's noise blurs these angles by about 0.1°.
 
-A brief halt while riding may or may not be called a stop. If it is, the next start is timed in the same way.
+A crank that doesn't move for 0.6 s has rested there, whatever it did before. Any riding has then stopped, the angles above are measured from there, and the next start is timed in the same way. **A shorter halt may be missed,** and so may a rest during which the crank keeps swaying. Two efforts can then be joined into one.
 
 ## Timing an effort
 On a bike that can't coast, the crank's angle gives the distance. This times a standing lap of 250 m, in two halves:
@@ -221,8 +221,8 @@ These hold of what `poll`, `finish`, `zero`, `slope` and `zero_request` give you
 The next five also need the host's clock never to have gone back. It's proved that the readings' times then never go back either.
 
 - **Gaps are marked.** A stroke, split or effort that's called complete never overlaps a sample that's missing by either chip's own stamps, or over 40 ms without a reading.
-- **Waiting and rocking aren't timed.** If the crank is still for 0.15 s, and the meter doesn't take it to be riding, the standing start that follows has less than 50 ms of that pause and nothing from before it. After 1.6 s of stillness it's never taken to be riding. If it's still from the first reading on, less than 50 ms of that wait is in a stroke of any kind.
-- **A rest leads to a standing start.** After 1.6 s of stillness and any rocking, a standing start is reported no later than the first whole turn forward, even through the sensor's noise in a halt. That's unless:
+- **Waiting and rocking aren't timed.** If the crank is still for 0.15 s, and the meter doesn't take it to be riding, the standing start that follows has less than 50 ms of that pause and nothing from before it. After 0.6 s of stillness it's never taken to be riding. If it's still from the first reading on, less than 50 ms of that wait is in a stroke of any kind.
+- **A rest leads to a standing start.** After 0.6 s of stillness and any rocking, a standing start is reported no later than the first whole turn forward, even through the sensor's noise in a halt. That's unless:
   - the signal is lost, or the session ends
   - the crank goes back by 0.07° or more while the meter takes it to be riding
   - that riding begins with a step backward, over 90° behind the furthest that the crank has ever been
@@ -255,7 +255,8 @@ The proofs begin with decoded frames, and don't say that any frame is accepted. 
 - that strokes, splits and efforts with no loss are called complete, and that each gap is counted just once and nothing else is
 - what else happens once the host's clock has gone back, including a session that ends in a gap which that hides. If a session ends while no status can be read, a step back that's shorter than the time between polls can't be seen, and may hide one
 - the limits of 3°, 10°, 90° and 70 ms, and so which movements are taken for riding. That includes a rock that reverses with no pause, one that spans two sessions, and the first slow moments of a start
-- that a start is a standing start after a rest of under 1.6 s, or when a session ends just after a rock
+- that those angles are measured from where the crank was last still for 0.6 s
+- that a start is a standing start after a rest of under 0.6 s, or when a session ends just after a rock
 - that no standing start follows riding backward until the crank has rested
 - the size of the state
 - accuracy, including a step's work, `milliwatts` and `millirpm`. On the simulator, a 644 W sprint is read to within 0.4 W at any clock error, a steady torque to about 0.001 N·m with any label, and a noisy standing start's power to about 2%

@@ -13,6 +13,20 @@ pub fn Mark.at(point: Point) -> Mark { Mark { time: point.time, angle: point.ang
 
 pub fn Mark.distance_to(self, point: Point) -> Int { turned(@angle, point.angle).abs() }
 
+// The place that the crank is keeping to, give or take the sensor's noise, and since when.
+pub type Place { pub readonly mark: Mark, pub readonly since: Micros }
+
+pub fn Place.at(point: Point) -> Place { Place { mark: Mark.at(point), since: point.time } }
+
+// A mark that was made just before the crank halted may be a little short of where it did. Noise
+// can then move the mark, once, at any time. So a small move keeps the time spent at the last one.
+pub fn Place.follow(edit self, point: Point) {
+  distance = @mark.distance_to(point)
+  if distance < headway_angle { return }
+  since = if distance < 2 * headway_angle { @mark.time } else { point.time }
+  self = Place { mark: Mark.at(point), since }
+}
+
 pub type Heading = still | forward | backward
 
 pub type Headway {

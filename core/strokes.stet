@@ -2,7 +2,7 @@
 part proofs/steps, proofs/gaps, proofs/waits, proofs/pedaling, proofs/starts, proofs/braking
 part proofs/rolling, proofs/riding
 
-import ./headway { Headway, Mark, headway_angle }
+import ./headway { Headway, Mark, Place, headway_angle }
 import ./tracks { Track, is_at }
 import ./units { Angle, Micros, Point, Torque, full_turn, turned }
 import ./work
@@ -168,10 +168,10 @@ type Phase =
 type Tracker {
   open: Open,
   phase: Phase,
-  set_aside: Stroke? = none,  // this session's movement from the rest up to the open stroke
   reported_angle: i16 = 0,    // how much of its movement since the rest was in earlier sessions
+  set_aside: Stroke? = none,  // this session's movement from the rest up to the open stroke
   lingering: Mark,            // it has been within `rest_angle` of here ever since
-  settled: Mark,              // unless it's riding, it has been within noise of here ever since
+  settled: Place,
   headway: Headway,
 }
 
@@ -180,7 +180,7 @@ fn Tracker.at(point: Point, phase: Phase) -> Tracker {
     open: Open.at(point, is_standing_start: phase == :waiting),
     phase,
     lingering: Mark.at(point),
-    settled: Mark.at(point),
+    settled: Place.at(point),
     headway: Headway.at(point),
   }
 }
@@ -189,6 +189,7 @@ fn Tracker.add(edit self, point: Point, follows_loss: Bool) -> Stroke? {
   proved require @is_sound()
 
   claim @is_sound() and @open.last == point
+  claim if result?.is_standing_start == true { old @phase == :riding }
   claim @steps_over_gaps(old self, follows_loss, result)
   claim @goes_on_noticing(old self)
   claim @moves_on_from(old self, result)
@@ -224,10 +225,7 @@ fn Tracker.advance(edit self, point: Point, follows_loss: Bool) -> Stroke? {
   // A standing start only goes forward. Once the crank is riding, no other begins until it stops.
   if @headway.heading == :backward { @open.is_standing_start = false }
   whole_turn = @open.extend(point, follows_loss)
-  if @phase != :riding and @settled.distance_to(point) >= headway_angle {
-    @settled = Mark.at(point)
-  }
-
+  @settled.follow(point)
   if whole_turn is not none or @lingering.distance_to(point) > rest_angle {
     @lingering = Mark.at(point)
     if @phase == :unsure { @phase = :riding }
@@ -261,9 +259,14 @@ fn Tracker.has_outrun_rock(self) -> Bool {
   @phase != :riding and not is_in_rock_reach(@angle_from_rest())
 }
 
+// Whatever led up to it, the crank hasn't moved for as long as a rest takes.
+fn Tracker.has_settled(self) -> Bool {
+  @headway.heading == :still and @open.last.time - @settled.since >= rest_time
+}
+
 // A crank that creeps out of a rock's reach with no headway hasn't set off, so that's a stop too.
 fn Tracker.has_stopped(self) -> Bool {
-  (@is_turning() and @has_stayed_at(@lingering)) or @has_outrun_rock()
+  (@is_turning() and (@has_stayed_at(@lingering) or @has_settled())) or @has_outrun_rock()
 }
 
 fn Tracker.is_turning(self) -> Bool { @phase is :leaving | :rocking | :riding }
@@ -281,7 +284,7 @@ fn Tracker.end_run(edit self) -> Stroke? {
   if @phase == :leaving { @phase = :rocking }
 
   // If a wobble has left the crank somewhere new, the next rock is measured from there.
-  if @has_stopped() or (@phase == :waiting and @has_stayed_at(@settled)) {
+  if @has_stopped() or (@phase == :waiting and @has_settled()) {
     stroke = @unreported(:stopped)
     self = Tracker.at(@open.last, :waiting)
     return stroke
@@ -480,6 +483,8 @@ spec fn Tracker.is_sound(self) -> Bool {
   @is_one_movement()
     and @lingering.distance_to(@open.last) <= rest_angle
     and @lingering.time <= @open.last.time
+    and @settled.mark.distance_to(@open.last) < headway_angle
+    and @settled.since <= @settled.mark.time <= @open.last.time
     and (@phase is :unsure | :riding or @headway.heading != :still or @open.is_standing_start)
     and (@phase != :riding or @headway.heading != :still or not @has_stayed_at(@lingering))
     and @headway.mark.distance_to(@open.last) < headway_angle

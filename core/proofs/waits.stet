@@ -3,16 +3,23 @@ part of strokes
 
 // What follows from the crank having kept to this spot ever since that time.
 spec fn Tracker.has_noticed(self, spot: Angle, since: Int) -> Bool {
-  // It can cross out of `rest_angle` once, and can finish a turn once, which each restart the wait.
-  has_turn_ahead = @lingering.time < since + 540_000
-  is_past_turn = @lingering.time < since + 1_080_000
-    and (@open.angle - turned(@lingering.angle, @open.last.angle)).abs() <= 27_000
+  // The first point there begins the wait for a stop, unless the tracker has begun afresh since.
+  is_timing_rest = @settled.since < since + 40_000
+  is_afresh = not @is_turning()
+    and @headway.heading == :still
+    and is_at(spot, @headway.mark.angle)
+    and is_at(spot, @lingering.angle)
+
+  // Noise can finish a turn once, which puts the stop off until the next point.
+  is_just_past_turn = @open.last.time < since + 580_000 and @open.angle.abs() <= 27_000
 
   (@open.last.time < since or is_at(spot, @open.last.angle))
     and (@headway.mark.time < since or is_at(spot, @headway.mark.angle))
     and (@lingering.time < since or is_at(spot, @lingering.angle))
     and (@headway.heading == :still or @headway.mark.time < since + 90_000)
-    and (@phase != :riding or has_turn_ahead or is_past_turn)
+    and (@settled.mark.time < since or is_at(spot, @settled.mark.angle))
+    and (is_timing_rest or is_afresh)
+    and (@phase != :riding or @open.last.time < since + 540_000 or is_just_past_turn)
     and (@phase != :unsure or not @has_stayed_at(@lingering) or @open.last.time < since + 180_000)
 }
 
