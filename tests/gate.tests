@@ -128,3 +128,21 @@ test "that's so wherever the sensor's noise falls in the rest" {
     )
   }
 }
+
+// The crank moves at this many degrees a second from 3 seconds until the gun.
+fn after_creep(speed: F64, gun: F64) -> Lap {
+  Lap { moves: [Move { degrees: speed * (gun - 3.0), from: 3.0, until: gun }], gun }
+}
+
+test "a creep at the gate isn't timed into the start" {
+  (speed, gun) = each((1.75, 4.5), (1.0, 4.5), (1.25, 4.5), (1.5, 4.5), (2.0, 6.0))
+  lap = after_creep(speed, gun)
+  rig = lap.ride(seed: 1)
+  expect lap.is_timed_by(rig) and rig.efforts.size == 1
+}
+
+test "a crawl of 6 degrees a second is never a stop" {
+  rig = after_creep(6.0, 70.0).ride(seed: each(1..=5), seconds: 0.0)
+  expect rig.strokes.map(stroke => stroke.ending) == [:full_turn, :session_ended]
+  expect rig.strokes[0].is_standing_start and is_near(rig.strokes[0].started_at, 3_000_000, 70_000)
+}
