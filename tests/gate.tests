@@ -146,3 +146,72 @@ test "a crawl of 6 degrees a second is never a stop" {
   expect rig.strokes.map(stroke => stroke.ending) == [:full_turn, :session_ended]
   expect rig.strokes[0].is_standing_start and is_near(rig.strokes[0].started_at, 3_000_000, 70_000)
 }
+
+// In hundredths of a degree a second, and in milliseconds.
+type CreepSpeed = Int where 0 <= it <= 200
+type CreepTime = Int where 0 <= it <= 8000
+type Percent = Int where 0 <= it <= 100
+type Tenths = Int where -900 <= it <= 100
+
+// What the crank did just before it began to creep.
+type Before = rest | switch_on | rock(Tenths) | riding
+
+// A creep may go on under the start. A session may end this far through it.
+data Creep { before: Before, speed: CreepSpeed, time: CreepTime, goes_on: Bool, cut: Percent? }
+
+// The creep lasts long enough for the meter to see that what came before it is over.
+fn expect_start_after(creep: Creep, seed: Int) {
+  (from, least, degrees) = match creep.before {
+    :rest => (1.2, 0.0, 0.0)
+    :switch_on => (0.0, 0.6, 0.0)
+    :rock(tenths) => (1.2, 0.15, F64(tenths) / 10.0)
+    :riding => (1.2, 1.1, 90.0)
+  }
+
+  gun = from + least + F64(creep.time) / 1e3
+  until = if creep.goes_on { gun + 0.2 } else { gun }
+  creeping = Move { degrees: F64(creep.speed) / 100.0 * (until - from), from, until: until + 1e-9 }
+  lap = Lap { moves: [Move { degrees, from: 1.0, until: 1.2 }, creeping], gun }
+
+  var rig = Rig(seed)
+  if creep.cut is some(percent) {
+    rig.run_until(from + (gun - from) * F64(percent) / 100.0, moment => lap.truth(moment), 5000)
+    _ = rig.finish()
+  }
+
+  rig.run_until(gun + 2.6, moment => lap.truth(moment))
+  _ = rig.finish()
+  expect rig.strokes is [.., start, _] and lap.starts_with(start)
+  expect rig.efforts.size == if creep.before is :riding { 2 } else { 1 }
+}
+
+test "any creep of up to 2 degrees a second is part of the wait" (creep: Creep, seed: Int) {
+  expect_start_after(creep, seed)
+}
+
+test "even the fastest is, wherever it leaves a rock's reach or the gun comes" {
+  set_time_limit(120s)
+  before = each(Before.rest, :switch_on, :rock(95), :rock(-60), :riding)
+  for time in 0..2200 by 11 {
+    cut: Percent? = if time % 3 == 0 { 100 } else { none }
+    expect_start_after(Creep { before, speed: 200, time, goes_on: time % 2 == 0, cut }, seed: time)
+  }
+}
+
+// In hundredths of a degree a second.
+type CrawlSpeed = Int where 600 <= it <= 1500
+
+test "any crawl from 6 degrees a second is movement, even if it's all that the meter has seen" (
+  speed: CrawlSpeed,
+  has_rested: Bool,
+  seed: Int,
+) {
+  from = if has_rested { 1.0 } else { 0.0 }
+  lap = Lap { moves: [Move { degrees: F64(speed) / 10.0, from, until: from + 10.0 }], gun: 20.0 }
+  var rig = Rig(seed)
+  rig.run_until(from + 10.0, moment => lap.truth(moment))
+  _ = rig.finish()
+  expect rig.strokes is [crawl]
+    and (crawl.ending, crawl.is_standing_start) == (:session_ended, has_rested)
+    and (F64(crawl.started_at) / 1e6 - from).abs() <= 0.07
+}
