@@ -9,7 +9,7 @@
 3. The strokes' work adds up exactly to the session's total, and none is lost or counted twice where two strokes meet, as a rock and its start do.
 4. Work is torque times the angle turned. So backward pressure on a crank that's going forward is negative work, and on one that really turns backward it's positive.
 5. A stroke with a missing sample is marked incomplete.
-6. A standing start begins with the crank setting off forward, and has no part of a roll back in it. It's timed from then, neither from the wait before nor from partway through.
+6. A standing start begins with the crank setting off forward, and has no part of a roll back in it. It's timed from then, neither from the wait before, even if the crank creeps, nor from partway through.
 7. The meter's state is at most 832 bytes, however long the session is.
 8. A stroke is a whole turn, unless it's cut short. It has what the one gauge measures, and isn't doubled for the other leg.
 9. Rests at crank angles over 10° apart never make a slope between them.
@@ -29,7 +29,8 @@
 - A crank that hasn't moved for 0.6 s has always rested there, and half a second is nearly always enough. The 3° and a rock's reach are then measured from there, even if only a wobble led to it.
 - A crank that creeps out of a rock's reach, so slowly that it counts as still, has rested there and isn't riding.
 - A stroke that ends with the crank at rest includes the half second that it took to be sure of that.
-- A stop is only called when the crank is still or turning back. So a halt of under 0.6 s may be no stop, and a steady crawl never is. Under about 2° a second counts as still.
+- A stop is only called when the crank is still, creeping or turning back. So a halt of under 0.6 s may be no stop. Going forward, up to 2° a second counts as still, and from 6° a second never does. Going backward, that limit is about 1° a second.
+- A creep that goes over 3° is reported as a rock, so a long one makes a `stopped` stroke about every 2 seconds. None of those is a standing start.
 - A stroke is a standing start only if the meter saw the crank at rest for half a second before it, or before the rock that it follows.
 - A crank that goes over 10° forward and then turns back within that stroke, even by 0.1°, has made no standing start. The stroke and its work are still reported.
 - All the rocking between a rest and a start is one stroke, pauses included, and it ends just where the start begins. If the crank comes to rest first, the rock ends there, and the wait that follows is in no stroke, like any other.

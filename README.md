@@ -118,6 +118,8 @@ A standing start is timed from when the crank sets off forward for good. That's 
 
 A wobble or a rock isn't part of the start if the crank then reverses to go forward, or is still for at least 0.15 s. After a shorter pause, a forward one may be. The sensor's noise blurs these angles by about 0.1°.
 
+**A steady creep forward of up to 2° a second is part of the wait,** however long it lasts, and counts as still in those rules. From 6° a second the crank is moving, and such a crawl is never a stop. A speed between those may count as either.
+
 A crank that doesn't move for 0.6 s has rested there, whatever it did before. Any riding has then stopped, the angles above are measured from there, and the next start is timed in the same way. **A shorter halt may be missed,** and so may a rest during which the crank keeps swaying. Two efforts can then be joined into one.
 
 ## Timing an effort
@@ -202,7 +204,7 @@ Both are invented. Each has a 32-bit timer that's within 2% of its rate, and sta
 Forward is positive for both bending and angle. The strain chip works from -40 to 125 °C. Its zero stays within 5 N·m of the factory's, and moves by at most 0.1 N·m a degree. The force along the crank is trimmed at the factory, and is only there to show a rider who stands on a vertical crank.
 
 ## What's proved
-These hold of what `poll`, `finish`, `zero`, `slope` and `zero_request` give you, with any label, whatever the chips send, whichever polls fail and whenever zeros are requested. A *reading* is a strain sample that has been decoded and paired with its angle. The crank is *still* while its readings stay within less than three of the sensor's steps (0.07°), which allows for noise. It's *pedaled* while each reading gains at least that much (2.2 rpm), at up to 600 rpm and with no gap of over 40 ms.
+These hold of what `poll`, `finish`, `zero`, `slope` and `zero_request` give you, with any label, whatever the chips send, whichever polls fail and whenever zeros are requested. A *reading* is a strain sample that has been decoded and paired with its angle. The crank is *still* while its readings stay within less than three of the sensor's steps (0.07°), which allows for noise. It's *pedaled* while each reading gains at least that much (2.2 rpm if none is lost), at 1 to 600 rpm and with no gap of over 40 ms.
 
 - **Readings are what the chips sent.** Each has its strain sample's torque, converted by your label, and an angle between those of the angle samples beside it. Strokes are made from just those readings, corrected by the zero and the slope that had been learned by then.
 - **Pressing at the gate never zeroes it.** A press is a reading over 5 N·m from the label's zero, or with over 15 N along the crank. After one, the meter learns nothing by itself for 800 readings (4 seconds), or on request for 200 (1 second).
@@ -255,6 +257,7 @@ The proofs begin with decoded frames, and don't say that any frame is accepted. 
 - that strokes, splits and efforts with no loss are called complete, and that each gap is counted just once and nothing else is
 - what else happens once the host's clock has gone back, including a session that ends in a gap which that hides. If a session ends while no status can be read, a step back that's shorter than the time between polls can't be seen, and may hide one
 - the limits of 3°, 10°, 90° and 70 ms, and so which movements are taken for riding. That includes a rock that reverses with no pause, one that spans two sessions, and the first slow moments of a start
+- that a creep of up to 2° a second isn't timed, and that a crawl of 6° a second is no stop
 - that those angles are measured from where the crank was last still for 0.6 s
 - that a start is a standing start after a rest of under 0.6 s, or when a session ends just after a rock
 - that no standing start follows riding backward until the crank has rested

@@ -1,4 +1,5 @@
-// Tells when the crank halts or turns back. What it does between two such moments is called a run.
+// Tells when the crank halts, creeps or turns back. What it does between two such moments is called
+// a run.
 import ./units { Angle, Micros, Point, turned }
 
 // The crank is moving for as long as it gains three of the sensor's steps, which is more than its
@@ -52,4 +53,38 @@ pub fn Headway.follow(edit self, point: Point) -> Bool {
   if heading == :still and point.time - @mark.time < headway_time { return false }
   self = Headway { mark: Mark.at(point), heading }
   heading == :still
+}
+
+// A creep is slower than this many microseconds for each unit of angle, which is 3 degrees a
+// second.
+const creep_time = 1831
+const full_lead = headway_angle * creep_time
+
+type Lead = i16 where 0 <= it <= full_lead
+
+// Tells a creep from movement, which headway can't, since noise adds to it. It races the crank
+// against a pacer that makes 3 degrees a second, and is never ahead or more than noise behind. So
+// the pacer keeps catching a crank that creeps, and last does so just as a start sets off.
+pub type Pace {
+  pub readonly lead: Lead = full_lead,  // in microseconds
+  pub readonly is_slow: Bool = false,   // the crank hasn't drawn clear since it was last caught
+}
+
+pub fn Pace.new() -> Pace { Pace {} }
+
+pub fn Pace.is_caught(self) -> Bool { @lead == 0 }
+
+pub fn Pace.is_clear(self) -> Bool { @lead == full_lead }
+
+pub fn Pace.follow(edit self, from: Point, to: Point) {
+  require 0 < to.time - from.time <= 1_000_000
+
+  lead = @lead + turned(from.angle, to.angle) * creep_time - (to.time - from.time)
+  if lead >= full_lead {
+    self = Pace {}
+  } else if lead > 0 {
+    @lead = i16(lead)
+  } else {
+    self = Pace { lead: 0, is_slow: true }
+  }
 }

@@ -2,7 +2,7 @@
 part proofs/steps, proofs/gaps, proofs/waits, proofs/pedaling, proofs/starts, proofs/braking
 part proofs/rolling, proofs/riding
 
-import ./headway { Headway, Mark, Place, headway_angle }
+import ./headway { Headway, Mark, Pace, Place, headway_angle }
 import ./tracks { Track, is_at }
 import ./units { Angle, Micros, Point, Torque, full_turn, turned }
 import ./work
@@ -21,6 +21,9 @@ const rest_time = 500_000
 // 90 behind, give or take the sensor's noise. A rider may roll back that far to set the pedals.
 const rock_ahead = 10 * full_turn / 360 + headway_angle
 const rock_behind = 90 * full_turn / 360 + headway_angle
+
+// A creep can go this far before the pacer is sure to catch it, whatever the noise.
+const creep_overrun = 4 * headway_angle
 
 fn is_in_rock_reach(angle_from_rest: Int) -> Bool { -rock_behind <= angle_from_rest <= rock_ahead }
 
@@ -164,11 +167,12 @@ type Phase =
 
 // Follows the crank as it starts and stops. A start can only be told from a rock once the crank has
 // gone some way. So until it's riding, the open stroke is just the latest run, which is set aside
-// whenever the crank halts or turns back.
+// whenever the crank halts, creeps or turns back.
 type Tracker {
   open: Open,
   phase: Phase,
-  reported_angle: i16 = 0,    // how much of its movement since the rest was in earlier sessions
+  reported_angle: i16 = 0,  // how much of its movement since the rest was in earlier sessions
+  pace: Pace = Pace(),
   set_aside: Stroke? = none,  // this session's movement from the rest up to the open stroke
   lingering: Mark,            // it has been within `rest_angle` of here ever since
   settled: Place,
@@ -189,7 +193,6 @@ fn Tracker.add(edit self, point: Point, follows_loss: Bool) -> Stroke? {
   proved require @is_sound()
 
   claim @is_sound() and @open.last == point
-  claim if result?.is_standing_start == true { old @phase == :riding }
   claim @steps_over_gaps(old self, follows_loss, result)
   claim @goes_on_noticing(old self)
   claim @moves_on_from(old self, result)
@@ -221,6 +224,7 @@ fn Tracker.advance(edit self, point: Point, follows_loss: Bool) -> Stroke? {
   proved require @is_sound()
 
   has_halted = @headway.follow(point)
+  @pace.follow(@open.last, point)
 
   // A standing start only goes forward. Once the crank is riding, no other begins until it stops.
   if @headway.heading == :backward { @open.is_standing_start = false }
@@ -240,12 +244,24 @@ fn Tracker.advance(edit self, point: Point, follows_loss: Bool) -> Stroke? {
     @open.is_standing_start = @headway.heading != :backward
   }
 
-  // A stop is never called while the crank makes headway, since that may be a start under way.
+  if @is_creeping() and @pace.is_caught() { return @end_run() }
+
+  // Otherwise a stop is never called while the crank makes headway, since that may be a start.
   if @headway.heading != :still {
-    return if @has_outrun_rock() { @ride_off() } else { none }
+    return if @has_outrun_rock() and not @may_have_crept_out() { @ride_off() } else { none }
   }
 
   if has_halted or @has_stopped() { @end_run() } else { none }
+}
+
+// The crank makes headway, but hasn't yet shown that it's any faster than a creep.
+fn Tracker.is_creeping(self) -> Bool { @headway.heading == :forward and @pace.is_slow }
+
+// Just beyond a rock's reach, the crank isn't riding until it's clear of the pacer.
+fn Tracker.may_have_crept_out(self) -> Bool {
+  @headway.heading == :forward
+    and not @pace.is_clear()
+    and 0 <= @angle_from_rest() <= rock_ahead + creep_overrun
 }
 
 fn Tracker.has_stayed_at(self, mark: Mark) -> Bool { @open.last.time - mark.time >= rest_time }
@@ -264,7 +280,7 @@ fn Tracker.has_settled(self) -> Bool {
   @headway.heading == :still and @open.last.time - @settled.since >= rest_time
 }
 
-// A crank that creeps out of a rock's reach with no headway hasn't set off, so that's a stop too.
+// A crank that creeps out of a rock's reach hasn't set off, so that's a stop too.
 fn Tracker.has_stopped(self) -> Bool {
   (@is_turning() and (@has_stayed_at(@lingering) or @has_settled())) or @has_outrun_rock()
 }
@@ -277,7 +293,7 @@ fn Tracker.ride_off(edit self) -> Stroke? {
   if replace(edit @phase, :riding) == :rocking { earlier } else { none }
 }
 
-// The crank has halted or turned back at the latest point, so a start could begin there.
+// The crank has halted, crept or turned back at the latest point, so a start could begin there.
 fn Tracker.end_run(edit self) -> Stroke? {
   proved require @is_one_movement()
 
@@ -286,7 +302,7 @@ fn Tracker.end_run(edit self) -> Stroke? {
   // If a wobble has left the crank somewhere new, the next rock is measured from there.
   if @has_stopped() or (@phase == :waiting and @has_settled()) {
     stroke = @unreported(:stopped)
-    self = Tracker.at(@open.last, :waiting)
+    self = Tracker { ..Tracker.at(@open.last, :waiting), pace: @pace }
     return stroke
   }
 
@@ -335,7 +351,7 @@ fn Tracker.cut(edit self, is_in_gap: Bool) -> Stroke? {
   if not @is_turning() { return none }
   stroke = @unreported(if is_in_gap { :signal_lost } else { :session_ended })
   if @phase != :riding { @reported_angle = i16(@angle_from_rest()) }
-  is_yet_to_start = @phase != :riding and @headway.heading == :still
+  is_yet_to_start = @phase != :riding and (@headway.heading == :still or @is_creeping())
   @open = Open.at(@open.last, is_standing_start: is_yet_to_start)
   @set_aside = none
   stroke
@@ -490,13 +506,13 @@ spec fn Tracker.is_sound(self) -> Bool {
     and @headway.mark.distance_to(@open.last) < headway_angle
     and 0 <= @open.last.time - @headway.mark.time < 50_000
     and (@phase == :riding or @headway.heading != :still or @headway.mark.time <= @open.started_at)
-    and (@phase == :riding or is_in_rock_reach(@angle_from_rest()))
-    and (@phase == :riding or @room_ahead() >= if @headway.heading == :backward { 12 } else { 0 })
-    and is_in_rock_reach(@reported_angle)
+    and (not @has_outrun_rock() or @may_have_crept_out())
+    and (@phase == :riding or @headway.heading != :backward or @room_ahead() >= 12)
+    and -rock_behind <= @reported_angle <= rock_ahead + creep_overrun
     and (@is_turning() or @reported_angle == 0)
     and if @set_aside is some(earlier) {
       @phase is :waiting | :leaving | :rocking
-        and earlier.angle.abs() <= rock_ahead + rock_behind
+        and earlier.angle.abs() <= rock_ahead + creep_overrun + rock_behind
         and earlier.ending == :stopped
         and not earlier.is_standing_start
     }

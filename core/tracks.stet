@@ -146,9 +146,11 @@ pub spec fn is_joined(from: Point, to: Point) -> Bool {
     and turned(from.angle, to.angle).abs() * 100_000 <= micros * 65_536
 }
 
-// The crank also gains three of the sensor's steps. At 200 readings a second, that's 2.2 rpm.
+// The crank also gains three of the sensor's steps. At 200 readings a second, that's 2.2 rpm. If
+// readings have been lost, it still has to make 6 degrees a second, or it could be a creep.
 pub spec fn is_pedaled(from: Point, to: Point) -> Bool {
-  is_joined(from, to) and turned(from.angle, to.angle) >= 12
+  step = turned(from.angle, to.angle)
+  is_joined(from, to) and step >= 12 and step * 60_000_000 >= (to.time - from.time) * 65_536
 }
 
 pub spec fn Track.is_pedaled_at(self, at: Int) -> Bool {

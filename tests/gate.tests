@@ -151,7 +151,9 @@ test "a crawl of 6 degrees a second is never a stop" {
 type CreepSpeed = Int where 0 <= it <= 200
 type CreepTime = Int where 0 <= it <= 8000
 type Percent = Int where 0 <= it <= 100
-type Tenths = Int where -900 <= it <= 100
+
+// The sensor's noise blurs a rock's reach by 0.1 degrees, so a creep from 10 may be riding.
+type Tenths = Int where -900 <= it <= 99
 
 // What the crank did just before it began to creep.
 type Before = rest | switch_on | rock(Tenths) | riding

@@ -1,12 +1,15 @@
 // Why pedaling always gives strokes.
 part of strokes
 
-// One step of pedaling leaves the crank no further back than where it last made headway, and a
-// second leaves it making headway. From then on, no run is ended and none is begun.
-spec fn Tracker.is_gaining(self) -> Bool { turned(@headway.mark.angle, @open.last.angle) >= 0 }
+// One step of pedaling leaves the crank no further back than where it last made headway, and
+// halfway clear of the pacer. A second leaves it making headway, and clear. From then on, no run is
+// ended and none is begun.
+spec fn Tracker.is_gaining(self) -> Bool {
+  turned(@headway.mark.angle, @open.last.angle) >= 0 and @pace.lead >= 10_986
+}
 
 spec fn Tracker.is_under_way(self) -> Bool {
-  @headway.heading == :forward and @headway.mark.angle == @open.last.angle
+  @headway.heading == :forward and @headway.mark.angle == @open.last.angle and not @pace.is_slow
 }
 
 spec fn Tracker.goes_on_pedaling(self, before: Tracker, ended: Stroke?) -> Bool {

@@ -82,7 +82,7 @@ proof fn begins_afresh(track: Track, before: Tracker, after: Tracker, ended: Str
   require before.keeps_first_wait_of(track) and before.is_turning()
   require before.earliest() <= after.earliest() and after.open.started_at == after.open.last.time
   require before.feels_pedaling_in(track)
-  require not after.may_hold_start() or before.headway.heading == :still
+  require not after.may_hold_start() or before.headway.heading == :still or before.is_creeping()
 
   claim after.keeps_first_wait_of(later) and after.has_early_start_in(later)
   claim after.keeps_ground_of(later)
