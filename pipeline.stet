@@ -106,7 +106,8 @@ internal fn Pipeline.add_angle(edit self, timing: Timing, frame: AngleFrame) -> 
   @arrivals = proof_only(Arrivals { ..@arrivals, angle_samples: 0 })
 
   stamps = Ticks { strain: @strain_stamp, angle: frame.stamp }
-  follows_gap = stamps.micros_since(replace(edit @read_at, stamps)) > longest_step
+  follows_gap = reading.follows_loss and stamps.micros_since(@read_at) > longest_step
+  @read_at = stamps
   @angle_delay = i16(timing.time - reading.time)
 
   torque = @zeroing.torque(reading)

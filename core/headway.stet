@@ -35,7 +35,9 @@ pub type Headway {
   pub readonly heading: Heading = :still,
 }
 
-pub fn Headway.at(point: Point) -> Headway { Headway { mark: Mark.at(point) } }
+pub fn Headway.at(point: Point, heading: Heading = :still) -> Headway {
+  Headway { mark: Mark.at(point), heading }
+}
 
 fn Headway.heading_to(self, point: Point) -> Heading {
   gain = turned(@mark.angle, point.angle)

@@ -210,6 +210,8 @@ fn Tracker.add(edit self, point: Point, follows_loss: Bool) -> Stroke? {
     return stroke
   }
 
+  if @rides_on_to(point) { return @ride_on(point, follows_loss) }
+
   // The step that shows a reversal belongs to the next run.
   stopped = if @headway.is_reversed_by(point) { @end_run() } else { none }
   ended = @advance(point, follows_loss)
@@ -217,6 +219,28 @@ fn Tracker.add(edit self, point: Point, follows_loss: Bool) -> Stroke? {
   // One step can't end a second stroke, so none is dropped here.
   prove stopped is none or ended is none
   stopped else ended
+}
+
+// Nearly every point is like this. The step is too long to be noise or a creep.
+fn Tracker.rides_on_to(self, point: Point) -> Bool {
+  @phase == :riding
+    and @headway.heading == :forward
+    and turned(@open.last.angle, point.angle) >= 3 * headway_angle
+}
+
+// Does just what `advance` would with such a point, but more quickly.
+fn Tracker.ride_on(edit self, point: Point, follows_loss: Bool) -> Stroke? {
+  require 0 < point.time - @open.last.time <= longest_step
+
+  @headway = Headway.at(point, :forward)
+  @pace = Pace()
+  @settled = Place.at(point)
+  whole_turn = @open.extend(point, follows_loss)
+  if whole_turn is not none or @lingering.distance_to(point) > rest_angle {
+    @lingering = Mark.at(point)
+  }
+
+  whole_turn
 }
 
 fn Tracker.advance(edit self, point: Point, follows_loss: Bool) -> Stroke? {

@@ -469,3 +469,28 @@ test "a gap is over 40 ms, and no less" {
   expect ride.finish() == Session { gaps }
   expect ride.finish() == Session {}
 }
+
+test "the quick way with a point of steady riding gives just what the full one does" (
+  bursts: List<Burst>,
+  steps: List<i8>,
+) {
+  var ride = Ride.at_gate()
+  ride.pedal(10, 512, 20_000)
+  for burst in bursts { ride.pedal(burst.steps, burst.step, burst.torque) }
+  for step in steps {
+    ride.pedal(1, step, 20_000)
+    tracker = ride.strokes.tracker else panic("it has had a point")
+    for (micros, angle) in [
+      (5000, 36),
+      (40_000, 35),
+      (40_000, 36),
+      (5000, 3000),
+      (40_000, 26_000),
+    ] {
+      point = Point { time: ride.time + micros, angle: u16.wrap(ride.angle + angle), torque: 1000 }
+      if not tracker.rides_on_to(point) { continue }
+      var quick = copy tracker, full = copy tracker
+      expect quick.ride_on(point, step < 0) == full.advance(point, step < 0) and quick == full
+    }
+  }
+}
