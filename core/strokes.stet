@@ -281,11 +281,10 @@ fn Tracker.advance(edit self, point: Point, follows_loss: Bool) -> Stroke? {
 // The crank makes headway, but hasn't yet shown that it's any faster than a creep.
 fn Tracker.is_creeping(self) -> Bool { @headway.heading == :forward and @pace.is_slow }
 
-// Just beyond a rock's reach, the crank isn't riding until it's clear of the pacer.
+// Just beyond a rock's reach, the crank isn't riding until it goes forward, clear of the pacer.
 fn Tracker.may_have_crept_out(self) -> Bool {
-  @headway.heading == :forward
-    and not @pace.is_clear()
-    and 0 <= @angle_from_rest() <= rock_ahead + creep_overrun
+  0 <= @angle_from_rest() <= rock_ahead + creep_overrun
+    and (@headway.heading == :backward or (@headway.heading == :forward and not @pace.is_clear()))
 }
 
 fn Tracker.has_stayed_at(self, mark: Mark) -> Bool { @open.last.time - mark.time >= rest_time }
@@ -514,9 +513,11 @@ spec fn Tracker.is_one_movement(self) -> Bool {
   }
 }
 
-// How far the headway's mark is from a rock's forward limit. A run that's going back is so far
-// short of it that it can't drift over without being seen to reverse.
-spec fn Tracker.room_ahead(self) -> Int { rock_ahead - @angle_from_rest() + @lead() }
+// How far the headway's mark is from the furthest that a creep goes. A run that's going back is so
+// far short of it that it can't drift over without being seen to reverse.
+spec fn Tracker.room_ahead(self) -> Int {
+  rock_ahead + creep_overrun - @angle_from_rest() + @lead()
+}
 
 // This holds between points.
 spec fn Tracker.is_sound(self) -> Bool {
@@ -531,7 +532,7 @@ spec fn Tracker.is_sound(self) -> Bool {
     and 0 <= @open.last.time - @headway.mark.time < 50_000
     and (@phase == :riding or @headway.heading != :still or @headway.mark.time <= @open.started_at)
     and (not @has_outrun_rock() or @may_have_crept_out())
-    and (@phase == :riding or @headway.heading != :backward or @room_ahead() >= 12)
+    and (@phase == :riding or @room_ahead() >= if @headway.heading == :backward { 12 } else { 0 })
     and -rock_behind <= @reported_angle <= rock_ahead + creep_overrun
     and (@is_turning() or @reported_angle == 0)
     and if @set_aside is some(earlier) {

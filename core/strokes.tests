@@ -317,6 +317,18 @@ test "creeping with no headway counts toward a rock, even out of its reach" {
   expect (ride.reported[1].started_at - gun).abs() <= 50_000
 }
 
+test "a creep that slips back just as it leaves a rock's reach isn't riding" {
+  var ride = Ride.at_gate()
+  ride.rock(1800)
+  ride.pedal(1, 26, 250_000)
+  for step in [0, 0, 0, 0, 0, 12, -8, -4, 8] { ride.pedal(1, step, 250_000) }
+  ride.wait(30)
+  gun = ride.time
+  ride.launch(700)
+  expect ride.kinds() == [(:stopped, false), (:full_turn, true)]
+  expect (ride.reported[1].started_at - gun).abs() <= 50_000
+}
+
 test "a gap just after a rock turns back is in the start, and doesn't make it late" {
   var ride = Ride.at_gate()
   ride.rock(-1080)
