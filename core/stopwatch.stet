@@ -198,7 +198,9 @@ pub fn Stopwatch.add(
   claim @course == old @course and @sheet == (old self).sheet_after(stroke, result)
   claim @goes_on_timing(old self, point, stroke, open)
   claim @steps_over_losses(old self, point, follows_loss, open, result)
-  claim if point.follows_gap and (old self).keeps_up_with(open) {
+  claim if point.follows_gap
+      and (old self).keeps_up_with(open)
+      and (not (old self).has_use_for(stroke) or open?.is_cut_as(stroke) == true) {
     @has_lost_signal(old self, result)
   }
 

@@ -247,6 +247,7 @@ fn Tracker.advance(edit self, point: Point, follows_loss: Bool) -> Stroke? {
   require 0 < point.time - @open.last.time <= longest_step
   proved require @is_sound()
 
+  was_going_forward = @headway.heading == :forward
   has_halted = @headway.follow(point)
   @pace.follow(@open.last, point)
 
@@ -268,7 +269,8 @@ fn Tracker.advance(edit self, point: Point, follows_loss: Bool) -> Stroke? {
     @open.is_standing_start = @headway.heading != :backward
   }
 
-  if @is_creeping() and @pace.is_caught() { return @end_run() }
+  // Being caught is like a halt, except in a step that may have just ended a run by reversing.
+  if was_going_forward and @is_creeping() and @pace.is_caught() { return @end_run() }
 
   // Otherwise a stop is never called while the crank makes headway, since that may be a start.
   if @headway.heading != :still {
@@ -527,8 +529,10 @@ spec fn Tracker.is_sound(self) -> Bool {
     and @settled.mark.distance_to(@open.last) < headway_angle
     and @settled.since <= @settled.mark.time <= @open.last.time
     and (@phase is :unsure | :riding or @headway.heading != :still or @open.is_standing_start)
+    and (@phase != :unsure or not @open.is_standing_start)
     and (@phase != :riding or @headway.heading != :still or not @has_stayed_at(@lingering))
     and @headway.mark.distance_to(@open.last) < headway_angle
+    and @pace.lead <= (12 + @lead()) * 1831
     and 0 <= @open.last.time - @headway.mark.time < 50_000
     and (@phase == :riding or @headway.heading != :still or @headway.mark.time <= @open.started_at)
     and (not @has_outrun_rock() or @may_have_crept_out())
