@@ -441,7 +441,7 @@ test "with no loss a request is done, whatever the clocks' errors and however of
   var rig = Rig(flaws)
   for seconds in [7.3, 14.7] {
     rig.request_at(seconds, unloaded)
-    rig.run_until(seconds + 1.05, unloaded, interval)
+    rig.run_until(F64(rig.bike.now) / 1e6 + 1.05, unloaded, interval)
     expect rig.meter.zero_request() == :done and rig.has_zero(0.0)
   }
 }
