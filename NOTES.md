@@ -1,7 +1,7 @@
 # Notes
 
 ## Open questions
-1. Should a request for a zero fail if the crank isn't still and unloaded? The ticket has it take the next 200 readings, and names only a missing sample as a cause of failure. A request at the gate would then zero out the rider's weight, against rules 1 and 2. So those rules are kept, and it fails. The cost is that a request can't zero a chip that reads over 5 N·m from its label.
+None.
 
 ## Rules that must always hold
 1. Pressing on the pedals at the start gate never zeroes the meter, even on request. The one exception is a perfectly steady load within the chip's own drift, which may be taken for drift.
@@ -31,6 +31,7 @@
 - A stroke that ends with the crank at rest includes the half second that it took to be sure of that.
 - A stop is only called when the crank is still, creeping or turning back. So a halt of under 0.6 s may be no stop. Going forward, up to 2° a second counts as still, and from 6° a second never does. Going backward, that limit is about 1° a second.
 - A creep that goes over 3° is reported as a rock, so a long one makes a `stopped` stroke about every 2 seconds. None of those is a standing start.
+- A creep that follows straight on from riding may take 1.1 s to be called a stop.
 - A stroke is a standing start only if the meter saw the crank at rest for half a second before it, or before the rock that it follows.
 - A crank that goes over 10° forward and then turns back within that stroke, even by 0.1°, has made no standing start. The stroke and its work are still reported.
 - All the rocking between a rest and a start is one stroke, pauses included, and it ends just where the start begins. If the crank comes to rest first, the rock ends there, and the wait that follows is in no stroke, like any other.
@@ -40,7 +41,8 @@
 - A whole turn backward is a stroke too, with a negative angle and cadence.
 - A loss of up to 40 ms is bridged by a straight line, and its stroke is incomplete but still counts in the total.
 - A longer one is a gap. A gap, or a jump that would take over 600 rpm, gets no work. It ends the stroke, and the strokes on both sides are incomplete. Turns that fall wholly inside it aren't reported. A jump alone isn't counted in `gaps`.
-- A step back that makes no gap is bridged like any short loss, if the readings' times still rise. The stroke and the effort then come out shorter by that step.
+- Speeds go by the host's clock. If that's out by half a millisecond and polls are a few milliseconds apart, a real cadence from about 430 rpm may be taken for such a jump.
+- If the host's clock is set back and that makes no gap, the step is bridged like any short loss, so long as the readings' times still rise. The stroke and the effort then come out shorter by that step.
 - A session that ends over 40 ms after its last reading has a gap, even if the samples were only held up by a failed poll, and reach the next session.
 - The readings have stopped for over 40 ms if the host's clock says so, or if both chips' timers do. So setting the clock back hides no gap, and if it's set forward, that counts as time with no reading. Where there's no telling, it's a gap, and ends the stroke and the effort: if both chips are reset at once, or if a session ends when the clock has been seen to go back and no status has been read since.
 - A sample from an overloaded gauge, or from a chip that's outside its temperature range, counts as missing.

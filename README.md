@@ -118,7 +118,7 @@ A standing start is timed from when the crank sets off forward for good. That's 
 
 A wobble or a rock isn't part of the start if the crank then reverses to go forward, or is still for at least 0.15 s. After a shorter pause, a forward one may be. The sensor's noise blurs these angles by about 0.1°.
 
-**A steady creep forward of up to 2° a second is part of the wait,** however long it lasts, and counts as still in those rules. From 6° a second the crank is moving, and such a crawl is never a stop. A speed between those may count as either.
+**A steady creep forward of up to 2° a second is part of the wait,** however long it lasts, and ends a wobble or a rock as stillness does. From 6° a second the crank is moving, and such a crawl is never a stop. A speed between those may count as either.
 
 A crank that doesn't move for 0.6 s has rested there, whatever it did before. Any riding has then stopped, the angles above are measured from there, and the next start is timed in the same way. **A shorter halt may be missed,** and so may a rest during which the crank keeps swaying. Two efforts can then be joined into one.
 
