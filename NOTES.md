@@ -4,25 +4,20 @@
 None.
 
 ## Rules that must always hold
-1. Pressing on the pedals at the start gate never zeroes the meter, even on request. The one exception is a perfectly steady load within the chip's own drift, which may be taken for drift.
-2. The meter learns its zero and its temperature correction only while the crank is still and unloaded.
-3. The strokes' work adds up exactly to the session's total, and none is lost or counted twice where two strokes meet, as a rock and its start do.
-4. Work is torque times the angle turned. So backward pressure on a crank that's going forward is negative work, and on one that really turns backward it's positive.
-5. A stroke with a missing sample is marked incomplete.
-6. A standing start begins with the crank setting off forward, and has no part of a roll back in it. It's timed from then, neither from the wait before, even if the crank creeps, nor from partway through.
-7. The meter's state is at most 832 bytes, however long the session is.
-8. A stroke is a whole turn, unless it's cut short. It has what the one gauge measures, and isn't doubled for the other leg.
-9. Rests at crank angles over 10° apart never make a slope between them.
-10. A session that reports no gaps has had no stretch of over 40 ms without a reading, since the meter's first.
-11. An effort's splits follow each other with no time or work lost or counted twice, and add up exactly to it. One that's cut short has exactly the work of its strokes.
-12. No split or effort that's called complete has a missing sample.
+1. The meter learns its zero and its slope only while the crank is still and unloaded, so pressing on the pedals at the gate never zeroes it, even on request. The one exception is a perfectly steady load within the chip's own drift, which may be taken for drift.
+2. Rests at crank angles over 10° apart never make a slope between them.
+3. A request for a zero always ends, so long as the host goes on polling. With no answer from the chips, only the host's clock can say when, so that has to run.
+4. A request that fails changes neither the zero nor the slope. Once one is done, no earlier zero shuts out a later one or goes into a new slope.
+5. Work is torque times the angle turned, as the one gauge measures it, and isn't doubled for the other leg. So backward pressure on a crank that's going forward is negative work, and on one that really turns backward it's positive.
+6. A stroke is a whole turn, unless it's cut short.
+7. The strokes' work adds up exactly to the session's total, and none is lost or counted twice where two strokes meet, as a rock and its start do.
+8. A stroke, split or effort with a missing sample is marked incomplete.
+9. Every stretch of over 40 ms without a reading, since the meter's first, is reported as a gap. It gets no work, and no stroke or effort goes on through it, even if the host's clock is set back.
+10. A standing start begins with the crank setting off forward, and has no part of a roll back in it. It's timed from then, neither from the wait before, even if the crank creeps, nor from partway through.
+11. Each standing start begins an effort, if a course is set when that stroke is handed over. Nothing else begins one.
+12. An effort's splits follow each other with no time or work lost or counted twice, and add up exactly to it. One that's cut short has exactly the work of its strokes.
 13. A course never changes a stroke, a session's totals, the zero or the slope.
-14. Each standing start begins an effort, if a course is set when that stroke is handed over. Nothing else begins one.
-15. Once a request for a zero is done, no earlier zero shuts out a later one or goes into a new slope.
-16. A request that fails changes neither the zero nor the slope.
-17. A meter that's never asked for a zero gives the same answers as one that can't be asked.
-18. A request for a zero always ends, so long as the host goes on polling. With no answer from the chips, only the host's clock can say when, so that has to run.
-19. A gap gets no work, and no stroke or effort goes on through one, even if the host's clock is set back.
+14. The limit on the meter's state is 832 bytes, however long the session is. Today it fits in 768.
 
 ## Other rules
 - The crank is at rest once it has stayed within 3° for half a second. Movement inside that is a wobble: it makes no stroke, and its work is in no total, unless it leads on to a rock.
@@ -56,7 +51,7 @@ None.
 - The slope comes from the coldest and the warmest rests of one search. All its rests are within 5° of its first one's crank angle, whole turns aside, as read at the end of each rest. A zero at any other angle begins a new search, as does a requested one, and a rest that gives no zero doesn't.
 - A slope that's steeper than the chip can be is refused, and a new search begins with the newest rest. If the two zeros are only up to 0.01 N·m too far apart, that's noise, and the steepest slope is taken.
 - A request's 200 readings have to pass the same tests as a rest's 800, and it fails at the first that doesn't.
-- A request counts from the last poll that read the chips, so its first readings may have been queued before it was made. A sample that was taken before that poll and lost doesn't fail it.
+- A request counts from the last poll that read the chips, so its first readings may have been queued before it was made. A sample that was taken before that poll and lost doesn't fail it. The exception is one that's lost at the meter's very first poll, which can, with a poll every 1 ms.
 - A request fails at the poll that should have brought a missing sample, even if no reading follows. A poll that gets no status only fails it once a queue must have overflowed, which takes 260 ms, or if the host's clock has gone back.
 - A request also fails once a chip's queue has been empty for 7 ms of it, even if that chip's timer has stuck.
 - The chips have first answered once one poll has read both their statuses. A request's 2 seconds of waiting for that go by the host's clock. If that's set back, the time already waited still counts.
