@@ -1,60 +1,12 @@
-// Times efforts on the simulated crank, as a program that imports the package would.
-import crank { Calibration, Course, Effort, Meter, Session, Split, Stroke }
-import crank/board { Board }
-import crank/simulator { Crank, Flaws, Truth }
+// Times efforts over a course.
+import crank { Course, Split }
+import crank/simulator { Flaws, Truth }
+import ./rig { Rig, Times, is_near }
 
 const lap = Course { rollout: 8000, split_length: 62_500, splits: 4 }
 
-// A meter on a simulated crank, with all that it has handed over.
-type Rig { bike: Crank, meter: Meter, strokes: List<Stroke> = [], sheet: Sheet = Sheet {} }
-
-data Sheet { splits: List<Split> = [], efforts: List<Effort> = [] }
-
-fn Sheet.add(edit self, timed: crank.Timed) {
-  pending = @splits.size - @efforts.sum(effort => Int(effort.splits))
-  match timed {
-    :split(split) if split.number == pending + 1 => @splits.push(split)
-    :effort(effort) if effort.splits == pending => @efforts.push(effort)
-    else => panic("splits come in order, and their effort after them")
-  }
-}
-
-fn Rig.new(course: Course? = lap, flaws: Flaws = Flaws {}) -> Rig {
-  label = Calibration {
-    factory_zero: simulator.factory_zero,
-    micronewton_meters_per_count: simulator.micronewton_meters_per_count,
-  }
-
-  var rig = Rig { bike: Crank(flaws), meter: Meter(label) }
-  if course is not none { rig.meter.set_course(course) }
-  rig.poll()
-  rig
-}
-
-fn Rig.poll(edit self) {
-  with Board = edit @bike {
-    @meter.poll(stroke => @strokes.push(stroke), timed => @sheet.add(timed))
-  }
-}
-
-fn Rig.run_until(edit self, seconds: F64, ride: fn(F64) -> Truth) {
-  while F64(@bike.now) / 1e6 < seconds {
-    @bike.run(20_000, ride)
-    @poll()
-  }
-}
-
-fn Rig.run_unreadable_until(edit self, seconds: F64, ride: fn(F64) -> Truth) {
-  while F64(@bike.now) / 1e6 < seconds {
-    @bike.spoil_next_sample(:strain, :bit_flipped)
-    @bike.run(2000, ride)
-    @poll()
-  }
-}
-
-fn Rig.finish_at(edit self, seconds: F64, ride: fn(F64) -> Truth) -> Session {
-  @run_until(seconds, ride)
-  @meter.finish(stroke => @strokes.push(stroke), timed => @sheet.add(timed))
+fn rig_on(course: Course?, flaws: Flaws = Flaws {}) -> Rig {
+  Rig(flaws, course: course, interval: 20_000)
 }
 
 // The crank speeds up evenly for 6.25 seconds after a gun, and then keeps to 120 rpm.
@@ -65,8 +17,6 @@ fn turns_after(seconds: F64) -> F64 {
 fn tiring(turns: F64) -> Truth { Truth { turns, torque: 250.0 - 5.0 * turns } }
 
 fn standing_lap(seconds: F64) -> Truth { tiring(turns_after(seconds - 8.0)) }
-
-fn is_near(value: Int, target: Int, tolerance: Int) -> Bool { (value - target).abs() <= tolerance }
 
 fn ends_near(split: Split, milliseconds: Int) -> Bool {
   is_near(split.ended_at, milliseconds * 1000, 2000)
@@ -104,9 +54,9 @@ fn is_lap_split(split: Split) -> Bool {
 }
 
 fn Rig.has_timed_lap(self) -> Bool {
-  [effort] = @sheet.efforts else return false
-  @sheet.splits.size == 4
-    and @sheet.splits.all(is_lap_split)
+  [effort] = @times.efforts else return false
+  @times.splits.size == 4
+    and @times.splits.all(is_lap_split)
     and (effort.ending, effort.splits, effort.millimeters) == (:finished, 4, 250_000)
     and is_work_of(effort.microjoules, 33_748)
     and is_near(effort.peak_torque, 250_000, 200)
@@ -119,18 +69,18 @@ fn Rig.has_timed_lap(self) -> Bool {
 
 // Whether each split is complete, and then each effort.
 fn Rig.completeness(self) -> List<Bool> {
-  @sheet.splits.map(split => split.is_complete) + @sheet.efforts.map(effort => effort.is_complete)
+  @times.splits.map(split => split.is_complete) + @times.efforts.map(effort => effort.is_complete)
 }
 
 test "a standing lap has four splits and an effort, and the same strokes as with no course" {
-  var rig = Rig(), untimed = Rig(none)
+  var rig = rig_on(lap), untimed = rig_on(none)
   expect rig.finish_at(30.0, standing_lap) == untimed.finish_at(30.0, standing_lap)
   expect rig.has_timed_lap() and not rig.completeness().has(false)
-  expect untimed.sheet == Sheet {} and untimed.strokes == rig.strokes
+  expect untimed.times == Times {} and untimed.strokes == rig.strokes
 }
 
 test "the peak torque is corrected by the zero" {
-  var rig = Rig(lap, Flaws { zero_error: 3.0 })
+  var rig = rig_on(lap, Flaws { zero_error: 3.0 })
   _ = rig.finish_at(30.0, seconds => if seconds < 5.0 { Truth {} } else { standing_lap(seconds) })
   expect rig.has_timed_lap()
 }
@@ -144,19 +94,19 @@ fn after_roll_back(seconds: F64, degrees: F64) -> Truth {
 }
 
 test "neither a press at the gate nor a roll back is in a split" {
-  var rig = Rig()
+  var rig = rig_on(lap)
   _ = rig.finish_at(30.0, seconds => after_roll_back(seconds, 15.0))
   expect rig.has_timed_lap() and not rig.completeness().has(false)
 }
 
 test "a roll back that leaves no standing start leaves no effort" {
-  var rig = Rig()
+  var rig = rig_on(lap)
   _ = rig.finish_at(30.0, seconds => after_roll_back(seconds, 120.0))
-  expect rig.sheet == Sheet {}
+  expect rig.times == Times {}
 }
 
 test "a loss just after a line marks only the later split, though one stroke has both" {
-  var rig = Rig()
+  var rig = rig_on(lap)
   rig.run_until(15.06, standing_lap)
   rig.run_unreadable_until(15.08, standing_lap)
   _ = rig.finish_at(30.0, standing_lap)
@@ -165,8 +115,8 @@ test "a loss just after a line marks only the later split, though one stroke has
 
 // Whether the lap ended in this way at 20 seconds, with the work of the strokes until then.
 fn Rig.has_cut_lap(self, ending: crank.Outcome) -> Bool {
-  [first, second, third] = @sheet.splits else return false
-  [effort] = @sheet.efforts else return false
+  [first, second, third] = @times.splits else return false
+  [effort] = @times.efforts else return false
   cut = @strokes.find_where(stroke => stroke.ending != :full_turn) else return false
   is_lap_split(first)
     and is_lap_split(second)
@@ -177,7 +127,7 @@ fn Rig.has_cut_lap(self, ending: crank.Outcome) -> Bool {
 }
 
 test "a gap ends the effort with the stroke that it cuts short" {
-  var rig = Rig()
+  var rig = rig_on(lap)
   rig.run_until(20.0, standing_lap)
   rig.run_unreadable_until(20.3, standing_lap)
   _ = rig.finish_at(each(20.3, 30.0), standing_lap)
@@ -185,24 +135,24 @@ test "a gap ends the effort with the stroke that it cuts short" {
 }
 
 test "an effort ends with its session, and the next has nothing of it" {
-  var rig = Rig()
+  var rig = rig_on(lap)
   session = rig.finish_at(20.0, standing_lap)
   expect rig.has_cut_lap(:session_ended) and not rig.completeness().has(false)
-  expect rig.sheet.efforts[0].microjoules == session.microjoules
+  expect rig.times.efforts[0].microjoules == session.microjoules
 
-  rig.sheet = Sheet {}
+  rig.times = Times {}
   _ = rig.finish_at(30.0, standing_lap)
-  expect rig.sheet == Sheet {}
+  expect rig.times == Times {}
 }
 
 test "an effort that's cut short in its standing start has one split, and no best strokes" {
-  var rig = Rig()
+  var rig = rig_on(lap)
   ending = each(crank.Outcome.stopped, :signal_lost, :session_ended)
   rig.run_until(9.26, standing_lap)
   if ending == :stopped { rig.run_until(11.0, _ => standing_lap(9.26)) }
   if ending == :signal_lost { rig.run_unreadable_until(9.4, standing_lap) }
   session = rig.finish_at(9.26, standing_lap)
-  [effort] = rig.sheet.efforts else panic("the crank made a standing start")
+  [effort] = rig.times.efforts else panic("the crank made a standing start")
   expect (effort.ending, effort.splits, effort.microjoules) == (ending, 1, session.microjoules)
   expect is_near(effort.millimeters, 2032, 30)
   expect effort.most_powerful is none and effort.fastest is none
@@ -216,38 +166,38 @@ fn two_starts(seconds: F64) -> Truth {
 }
 
 test "a stop ends the effort, and the next standing start begins another, even in a new session" {
-  var rig = Rig()
+  var rig = rig_on(lap)
   rig.run_until(19.0, two_starts)
   if each(false, true) { _ = rig.finish_at(19.0, two_starts) }
   stop = rig.strokes[10]
-  [first, second] = rig.sheet.splits else panic("the crank crossed one line")
+  [first, second] = rig.times.splits else panic("the crank crossed one line")
   expect is_lap_split(first) and stop.ending == :stopped
   expect is_near(second.millimeters, 21_500, 20) and is_work_of(second.microjoules, 3448)
   expect second.ending == :stopped and second.ended_at == stop.ended_at
-  expect rig.sheet.efforts.map(effort => (effort.ending, effort.ended_at))
+  expect rig.times.efforts.map(effort => (effort.ending, effort.ended_at))
     == [(:stopped, stop.ended_at)]
 
   _ = rig.finish_at(30.0, two_starts)
-  expect rig.sheet.splits[2].number == 1 and ends_near(rig.sheet.splits[2], 27_031)
-  expect rig.sheet.efforts.size == 2 and not rig.completeness().has(false)
+  expect rig.times.splits[2].number == 1 and ends_near(rig.times.splits[2], 27_031)
+  expect rig.times.efforts.size == 2 and not rig.completeness().has(false)
 }
 
 test "going back and crossing a line again ends nothing" {
-  var rig = Rig()
+  var rig = rig_on(lap)
   _ = rig.finish_at(30.0, seconds => Truth {
     turns: turns_after(seconds - 8.0) - 4.0 * (seconds - 15.125).clamp(0.0, 0.25),
     torque: -50.0,
   })
 
-  expect rig.sheet.splits.size == 4
-  for i, split in rig.sheet.splits {
+  expect rig.times.splits.size == 4
+  for i, split in rig.times.splits {
     expect ends_near(split, [15_031, 19_438, 23_344, 27_250][i])
     expect is_work_of(split.microjoules, -2454) and is_near(split.peak_torque, -50_000, 200)
   }
 }
 
 test "an effort has the course that was set when its standing start was handed over" {
-  var rig = Rig(none)
+  var rig = rig_on(none)
   rig.run_until(9.0, standing_lap)
   rig.meter.set_course(lap)
   rig.run_until(12.0, standing_lap)
@@ -258,11 +208,11 @@ test "an effort has the course that was set when its standing start was handed o
 
 test "there's no effort if the course is cleared before that, or only set after it" {
   (first, changed_at, second) = each<(Course?, F64, Course?)>((lap, 9.0, none), (none, 11.0, lap))
-  var rig = Rig(first)
+  var rig = rig_on(first)
   rig.run_until(changed_at, standing_lap)
   rig.meter.set_course(second)
   _ = rig.finish_at(30.0, standing_lap)
-  expect rig.sheet == Sheet {}
+  expect rig.times == Times {}
 }
 
 test "nothing outside a course's limits can be set" {
@@ -280,9 +230,9 @@ fn warming_up(seconds: F64) -> Truth {
 
 test "a course changes neither the zero nor the slope" {
   flaws = Flaws { zero_slope: 0.05 }
-  var rig = Rig(lap, flaws), untimed = Rig(none, flaws)
+  var rig = rig_on(lap, flaws), untimed = rig_on(none, flaws)
   expect rig.finish_at(22.0, warming_up) == untimed.finish_at(22.0, warming_up)
-  expect rig.sheet.splits.size == 3 and is_near(rig.meter.slope(), 50_000, 1000)
+  expect rig.times.splits.size == 3 and is_near(rig.meter.slope(), 50_000, 1000)
   expect rig.meter.zero() == untimed.meter.zero() and rig.meter.slope() == untimed.meter.slope()
   expect rig.strokes == untimed.strokes
 }

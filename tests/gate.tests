@@ -1,7 +1,7 @@
 // Times standing laps after all that a crank can do at the gate.
 import crank { Stroke }
 import crank/simulator { Truth }
-import ./rig { Rig, is_near }
+import ./rig { Rig, half_laps, is_near }
 
 // The crank turns this far between two moments, at an even speed.
 data Move { degrees: F64, from: F64, until: F64 }
@@ -21,7 +21,7 @@ fn Lap.truth(self, seconds: F64) -> Truth {
 
 // Rides until this long after the gun, and ends the session.
 fn Lap.ride(self, seed: Int, seconds: F64 = 14.2) -> Rig {
-  var rig = Rig(seed)
+  var rig = Rig(seed: seed, course: half_laps)
   rig.run_until(@gun + seconds, moment => @truth(moment))
   _ = rig.finish()
   rig
@@ -38,7 +38,7 @@ fn Lap.starts_with(self, stroke: Stroke) -> Bool {
 
 // Whether the last effort is this lap, from the right start.
 fn Lap.is_timed_by(self, rig: Rig) -> Bool {
-  effort = rig.efforts.last() else return false
+  effort = rig.times.efforts.last() else return false
   rig.strokes.any(stroke => @starts_with(stroke) and stroke.started_at == effort.started_at)
     and (effort.ending, effort.is_complete) == (:finished, true)
     and 13_900_000 <= effort.ended_at - effort.started_at <= 14_050_000
@@ -56,7 +56,7 @@ test "a rock is measured from where the crank was still after a wobble" {
 
   lap = Lap { moves, gun: rock + 0.6 }
   rig = lap.ride(seed: 47)
-  expect lap.is_timed_by(rig) and rig.efforts.size == 1
+  expect lap.is_timed_by(rig) and rig.times.efforts.size == 1
   expect is_rock(rig.strokes[0]) and lap.starts_with(rig.strokes[1])
 }
 
@@ -64,7 +64,7 @@ test "a halt of 0.6 seconds ends one effort, and the next start begins another" 
   lap = Lap { moves: [Move { degrees: 749.0, from: 1.0, until: 4.0 }], gun: 4.6 }
   rig = lap.ride(seed: 384)
   expect lap.is_timed_by(rig)
-  expect rig.efforts is [first, _]
+  expect rig.times.efforts is [first, _]
     and first.ending == :stopped
     and is_near(first.millimeters, 16_600, 100)
 }
@@ -100,7 +100,7 @@ fn expect_rest_after(take moves: List<Move>, degrees: F64, seed: Int) {
   rocks = Int(degrees.abs() > 3.0)
   expect later.size == rocks + 2 and later[..rocks].all(is_rock) and lap.starts_with(later[rocks])
   expect later.all(stroke => F64(stroke.started_at) / 1e6 > rested - 0.07)
-  expect rig.efforts.last()?.started_at == later[rocks].started_at
+  expect rig.times.efforts.last()?.started_at == later[rocks].started_at
 }
 
 // These are just inside each limit, or just outside the 3 degrees.
@@ -138,7 +138,7 @@ test "a creep at the gate isn't timed into the start" {
   (speed, gun) = each((1.75, 4.5), (1.0, 4.5), (1.25, 4.5), (1.5, 4.5), (2.0, 6.0))
   lap = after_creep(speed, gun)
   rig = lap.ride(seed: 1)
-  expect lap.is_timed_by(rig) and rig.efforts.size == 1
+  expect lap.is_timed_by(rig) and rig.times.efforts.size == 1
 }
 
 test "a crawl of 6 degrees a second is never a stop" {
@@ -175,7 +175,7 @@ fn expect_start_after(creep: Creep, seed: Int) {
   creeping = Move { degrees: F64(creep.speed) / 100.0 * (until - from), from, until: until + 1e-9 }
   lap = Lap { moves: [Move { degrees, from: 1.0, until: 1.2 }, creeping], gun }
 
-  var rig = Rig(seed)
+  var rig = Rig(seed: seed, course: half_laps)
   if creep.cut is some(percent) {
     rig.run_until(from + (gun - from) * F64(percent) / 100.0, moment => lap.truth(moment), 5000)
     _ = rig.finish()
@@ -184,7 +184,7 @@ fn expect_start_after(creep: Creep, seed: Int) {
   rig.run_until(gun + 2.6, moment => lap.truth(moment))
   _ = rig.finish()
   expect rig.strokes is [.., start, _] and lap.starts_with(start)
-  expect rig.efforts.size == if creep.before is :riding { 2 } else { 1 }
+  expect rig.times.efforts.size == if creep.before is :riding { 2 } else { 1 }
 }
 
 test "any creep of up to 2 degrees a second is part of the wait" (creep: Creep, seed: Int) {
@@ -210,7 +210,7 @@ test "any crawl from 6 degrees a second is movement, even if it's all that the m
 ) {
   from = if has_rested { 1.0 } else { 0.0 }
   lap = Lap { moves: [Move { degrees: F64(speed) / 10.0, from, until: from + 10.0 }], gun: 20.0 }
-  var rig = Rig(seed)
+  var rig = Rig(seed: seed, course: half_laps)
   rig.run_until(from + 10.0, moment => lap.truth(moment))
   _ = rig.finish()
   expect rig.strokes is [crawl]

@@ -2,13 +2,13 @@
 import random
 import crank/board { Chip }
 import crank/simulator { Flaws, Truth }
-import ./rig { Rig, is_near }
+import ./rig { Rig, half_laps, is_near }
 
 // The host's time is the true time, rounded to the nearest millisecond.
 fn run_in_milliseconds(edit rig: Rig, until: F64, ride: fn(F64) -> Truth, interval: Size = 990) {
   while rig.seconds() < until {
     rig.bike.run(interval, ride)
-    rig.ahead = (rig.bike.now + 500) / 1000 * 1000 - rig.bike.now
+    rig.host.ahead = (rig.bike.now + 500) / 1000 * 1000 - rig.bike.now
     rig.poll()
   }
 }
@@ -19,7 +19,7 @@ fn riding_from(start: F64, seconds: F64) -> Truth {
 }
 
 test "a host with a millisecond clock that polls every 990 µs loses nothing" {
-  var rig = Rig(flaws: Flaws { zero_error: 2.0 })
+  var rig = Rig(Flaws { zero_error: 2.0 }, course: half_laps)
   run_in_milliseconds(edit rig, 120.0, seconds => riding_from(60.0, seconds))
   _ = rig.finish()
   expect rig.faults.size == 0 and rig.meter.dropped_samples == 0
@@ -29,7 +29,7 @@ test "a host with a millisecond clock that polls every 990 µs loses nothing" {
 }
 
 test "and its request for a zero is done" {
-  var rig = Rig(flaws: Flaws { zero_error: 2.0 })
+  var rig = Rig(Flaws { zero_error: 2.0 }, course: half_laps)
   run_in_milliseconds(edit rig, 10.0, _ => Truth {})
   rig.meter.request_zero()
   run_in_milliseconds(edit rig, 11.099, _ => Truth {})
@@ -65,7 +65,7 @@ fn run_blurred(
 ) {
   while rig.seconds() < until {
     rig.bike.run(polling.least + rng.below(polling.most - polling.least + 1), ride)
-    rig.ahead = 1000 + blur.error_at(rig.bike.now, edit rng)
+    rig.host.ahead = 1000 + blur.error_at(rig.bike.now, edit rng)
     rig.poll()
   }
 }
@@ -73,7 +73,7 @@ fn run_blurred(
 type PartsPerMillion = Int where -20_000 <= it <= 20_000
 
 fn loses_nothing(flaws: Flaws, blur: Blur, polling: Polling, seed: Int) {
-  var rig = Rig(seed, flaws, ahead: 1000), rng = random.new(seed)
+  var rig = Rig(flaws, seed, course: half_laps, ahead: 1000), rng = random.new(seed)
   rig.meter.request_zero()
   run_blurred(edit rig, 3.7, blur, polling, edit rng, seconds => riding_from(1.1, seconds))
   expect rig.faults == [] and rig.meter.dropped_samples == 0
@@ -111,7 +111,7 @@ test "such a host still notices a chip's reset, and which chip it was" (
   polling: Polling,
   seed: Int,
 ) {
-  var rig = Rig(seed, ahead: 1000), rng = random.new(seed)
+  var rig = Rig(seed: seed, course: half_laps, ahead: 1000, may_fail: true), rng = random.new(seed)
   run_blurred(edit rig, 0.1, blur, polling, edit rng, _ => Truth {})
   rig.bike.reset(chip)
   run_blurred(edit rig, 0.5, blur, polling, edit rng, _ => Truth {})
@@ -126,13 +126,14 @@ fn sprint(seconds: F64) -> Truth {
 
 test "a gap ends the stroke and the effort, though the host's clock is set back by most of it" {
   (interval, step) = each((200_000, 170_000), (50_000, 30_000))
-  var rig = Rig()
+  var rig = Rig(course: half_laps, may_fail: true)
   rig.run_until(8.0, sprint, interval)
-  rig.ahead -= step
+  rig.host.ahead -= step
   rig.run_until(16.0, sprint, interval)
   expect rig.finish().gaps == 1
-  expect rig.efforts.map(effort => (effort.ending, effort.is_complete)) == [(:signal_lost, false)]
-  effort = rig.efforts[0]
+  expect rig.times.efforts.map(effort => (effort.ending, effort.is_complete))
+    == [(:signal_lost, false)]
+  effort = rig.times.efforts[0]
   expect is_near(effort.ended_at, 8_000_000, 10_000) and is_near(effort.millimeters, 120_000, 200)
 
   cut = rig.strokes.find_where(stroke => stroke.ending == :signal_lost) else panic("one was cut")
@@ -173,7 +174,7 @@ fn ride_into_gap(edit rig: Rig, overload: Overload, set_back: SetBack, interval:
     })
 
     if rig.seconds() > stepped_after and steps < set_back.polls {
-      rig.ahead -= set_back.step.micros()
+      rig.host.ahead -= set_back.step.micros()
       steps += 1
     }
 
@@ -188,7 +189,7 @@ test "however the clock is set back in a gap, no stroke or effort goes on throug
   is_ended_in_gap: Bool,
   seed: Int,
 ) {
-  var rig = Rig(seed, ahead: 2_000_000)
+  var rig = Rig(seed: seed, course: half_laps, ahead: 2_000_000, may_fail: true)
   ride_into_gap(edit rig, overload, set_back, if is_ended_in_gap { 2000 } else { interval })
   if not is_ended_in_gap { rig.run_until(3.5, sprint) }
   expect rig.finish().gaps == 1
@@ -198,7 +199,7 @@ test "however the clock is set back in a gap, no stroke or effort goes on throug
   expect (start.ending, start.is_complete) == (:signal_lost, false)
   expect is_near(start.ended_at, 4_495_000, 5000)
     and is_near(start.microjoules, 234_000_000, 2_000_000)
-  expect rig.efforts.map(effort => (effort.ending, effort.ended_at, effort.microjoules))
+  expect rig.times.efforts.map(effort => (effort.ending, effort.ended_at, effort.microjoules))
     == [(:signal_lost, start.ended_at, start.microjoules)]
   expect rig.strokes.size == 1 or not rig.strokes[1].is_complete
 }

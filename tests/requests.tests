@@ -1,43 +1,8 @@
-// Asks for zeros on the simulated crank, as a program that imports the package would.
-import crank { Calibration, Course, Fault, Meter, Slope, Stroke, Timed }
-import crc
-import crank/board { Board, Chip, Micros, Register }
+// Asks the meter for zeros.
+import crank { Course }
+import crank/board { Chip, Micros }
 import crank/simulator { Crank, Flaws, Mishap, Truth }
-
-const label = Calibration {
-  factory_zero: simulator.factory_zero,
-  micronewton_meters_per_count: simulator.micronewton_meters_per_count,
-}
-
-// A meter on a simulated crank, with all that it has handed over.
-type Rig {
-  bike: Crank,
-  meter: Meter,
-  strokes: List<Stroke> = [],
-  times: List<Timed> = [],
-  faults: List<Fault> = [],
-}
-
-fn Rig.new(flaws: Flaws = Flaws {}, slope: Slope = 0) -> Rig {
-  var rig = Rig { bike: Crank(flaws), meter: Meter(label, slope) }
-  rig.poll()
-  rig
-}
-
-fn Rig.poll(edit self) {
-  with Board = edit @bike {
-    @meter.poll(stroke => @strokes.push(stroke), timed => @times.push(timed)) catch fault {
-      @faults.push(fault)
-    }
-  }
-}
-
-fn Rig.run_until(edit self, seconds: F64, ride: fn(F64) -> Truth, interval: Size = 50_000) {
-  while F64(@bike.now) / 1e6 < seconds {
-    @bike.run(interval, ride)
-    @poll()
-  }
-}
+import ./rig { Rig, Stalled }
 
 fn Rig.request_at(edit self, seconds: F64, ride: fn(F64) -> Truth) {
   @run_until(seconds, ride)
@@ -103,7 +68,7 @@ test "a second request starts afresh, and the end of a session doesn't affect it
   rig.request_at(10.0, loaded_at_first)
   rig.request_at(10.6, loaded_at_first)
   rig.run_until(11.0, loaded_at_first)
-  _ = rig.meter.finish(_ => {})
+  _ = rig.finish()
   expect rig.status_at(11.5, loaded_at_first) == :under_way and rig.has_zero(3.0)
   expect rig.status_at(11.7, loaded_at_first) == :done and rig.has_zero(0.0, 11.6)
 }
@@ -123,7 +88,7 @@ fn warming(seconds: F64) -> Truth {
 }
 
 test "a request keeps the slope, and no earlier zero goes into the next" {
-  var rig = Rig(Flaws { zero_slope: 0.05 }, 20_000)
+  var rig = Rig(Flaws { zero_slope: 0.05 }, slope: 20_000)
   rig.request_at(6.5, warming)
   expect rig.has_zero(0.8)
   expect rig.status_at(7.6, warming) == :done and rig.has_zero(0.3)
@@ -159,7 +124,7 @@ test "a request fails, and changes nothing, unless the crank is still and unload
 }
 
 test "a request may be made before the first poll, however long the chips have been on" {
-  var rig = Rig { bike: Crank(Flaws { zero_error: 2.0 }), meter: Meter(label) }
+  var rig = Rig { bike: Crank(Flaws { zero_error: 2.0 }) }
   rig.bike.run(each(0, 5_000_000), unloaded)
   rig.meter.request_zero()
   rig.poll()
@@ -203,14 +168,14 @@ test "nor does a sample that's lost after its last reading, even in the same pol
 }
 
 test "a poll that's too late for the queues fails a request" {
-  var rig = Rig()
+  var rig = Rig(may_fail: true)
   rig.request_at(1.0, unloaded)
   rig.run_until(1.1, unloaded, interval: each(300_000, 11_000_000))
   expect rig.meter.zero_request() == :failed
 }
 
 test "a chip's reset fails a request, and one that's made straight afterward is done" {
-  var rig = Rig()
+  var rig = Rig(may_fail: true)
   rig.request_at(1.0, unloaded)
   rig.bike.reset(each(Chip.all))
   expect rig.status_at(1.05, unloaded) == :failed and rig.faults is [:out_of_step(_)]
@@ -221,7 +186,7 @@ test "a chip's reset fails a request, and one that's made straight afterward is 
 test "polls that get no status fail a request only once a queue has overflowed" {
   (until, status) = each((1.7, crank.ZeroRequest.under_way), (1.8, :failed))
   chip = each(Chip.all)
-  var rig = Rig()
+  var rig = Rig(may_fail: true)
   rig.request_at(1.0, unloaded)
   rig.run_until(1.5, unloaded)
   rig.bike.set_connected(chip, false)
@@ -230,80 +195,38 @@ test "polls that get no status fail a request only once a queue has overflowed" 
   expect rig.status_at(2.1, unloaded) == if status == :failed { :failed } else { :done }
 }
 
-// A host whose clock says this, whatever the time.
-type Showing { time: Micros }
-
-Showing is Board {
-  forward read
-
-  fn latch(self) -> Micros {
-    _ = Board.latch()
-    @time
-  }
+// The host's clock says this, whatever the time.
+fn Rig.poll_showing(edit self, time: Micros) {
+  @host.ahead = time - @bike.now
+  @poll()
 }
 
 test "with no status and a clock that has gone back, there's no telling, so a request fails" {
-  var rig = Rig()
+  var rig = Rig(may_fail: true)
   rig.request_at(1.0, unloaded)
   rig.bike.set_connected(:strain, false)
-  with Board = edit rig.bike {
-    with Board = (Showing { time: 0 }) {
-      expect rig.meter.poll(_ => {}) fails :no_status(:strain)
-    }
-  }
-
+  rig.poll_showing(0)
+  expect rig.faults == [:no_status(:strain)]
   expect rig.meter.zero_request() == :failed
 }
 
-// A chip which answers, but has stopped queuing samples. Its timer may be stuck too.
-type Stalled { chip: Chip, stuck_at: u32? = none }
-
-Stalled is Board {
-  forward latch
-
-  fn read(self, chip: Chip, register: Register, edit frame: [u8]) -> Board.read {
-    answer = Board.read(chip, register, edit frame)
-    if chip == @chip and register == :status {
-      if @stuck_at is some(timer) { frame[..4].copy_from(timer.le_bytes()) }
-      frame[4] = 0
-      check = u16.wrap(crc.Crc.of(0xa001).update_portable(0xffff, frame[..5]))
-      frame[5..].copy_from(check.le_bytes())
-    }
-
-    answer
-  }
+fn Rig.run_stalled_until(edit self, time: Micros, stalled: Stalled, interval: Size) {
+  @host.stalled = stalled
+  @run_until(F64(time) / 1e6, unloaded, interval)
+  @host.stalled = none
 }
 
 test "a chip that stops sampling fails a request within one sample, however often it's polled" {
   chip = each(Chip.all)
   var rig = Rig()
   rig.request_at(1.0, unloaded)
-  for _ in 0..5 {
-    rig.bike.run(1000, unloaded)
-    with Board = edit rig.bike {
-      with Board = (Stalled { chip }) {
-        rig.meter.poll(_ => {})
-      }
-    }
-  }
-
+  rig.run_stalled_until(1_005_000, Stalled { chip }, 1000)
   expect rig.meter.zero_request() == :failed
-}
-
-fn Rig.run_stalled_until(edit self, time: Micros, stalled: Stalled, interval: Size) {
-  while @bike.now < time {
-    @bike.run(interval, unloaded)
-    with Board = edit @bike {
-      with Board = stalled {
-        @meter.poll(_ => {}) catch fault { @faults.push(fault) }
-      }
-    }
-  }
 }
 
 test "so does one that has queued nothing since a reset, or since switch-on" {
   (chip, interval) = each((Chip.strain, 1000), (:angle, 3000))
-  var rig = Rig()
+  var rig = Rig(may_fail: true)
   if each(true, false) {
     rig.run_until(2.0, unloaded, interval)
     rig.bike.reset(chip)
@@ -316,7 +239,7 @@ test "so does one that has queued nothing since a reset, or since switch-on" {
 }
 
 fn rig_without(chip: Chip) -> Rig {
-  var rig = Rig { bike: Crank(), meter: Meter(label) }
+  var rig = Rig { may_fail: true }
   rig.bike.set_connected(chip, false)
   rig
 }
@@ -358,7 +281,7 @@ test "whatever went before, a chip that queues nothing fails a request at the po
   pace: Pace,
   delay: Delay,
 ) {
-  var rig = Rig { bike: Crank(), meter: Meter(label) }
+  var rig = Rig { may_fail: true }
   if past != :switched_on { rig.run_until(0.1, unloaded, pace.micros()) }
   if past == :reset { rig.bike.reset(stalled.chip) }
   rig.run_stalled_until(rig.bike.now + 1 + delay, stalled, pace.micros())
@@ -369,7 +292,7 @@ test "whatever went before, a chip that queues nothing fails a request at the po
 
 test "a chip that was stalled only before a request doesn't fail it" {
   stalled = Stalled { chip: each(Chip.all) }
-  var rig = Rig()
+  var rig = Rig(may_fail: true)
   rig.run_stalled_until(100_000, stalled, 1000)
   rig.bike.reset(stalled.chip)
   rig.run_stalled_until(200_000, stalled, 1000)
@@ -378,14 +301,6 @@ test "a chip that was stalled only before a request doesn't fail it" {
   rig.meter.request_zero()
   rig.run_until(1.3, unloaded, interval: 500)
   expect rig.meter.zero_request() == :done
-}
-
-fn Rig.poll_showing(edit self, time: Micros) {
-  with Board = edit @bike {
-    with Board = (Showing { time }) {
-      @meter.poll(_ => {}) catch fault { @faults.push(fault) }
-    }
-  }
 }
 
 type Step = Int where 0 <= it <= 10_000_000
@@ -414,7 +329,7 @@ test "the 2 seconds run from the first poll after the latest request, even if th
 
 test "a request fails if the host's clock stops, however often it polls" {
   interval = each(100, 900, 50_000)
-  var rig = Rig()
+  var rig = Rig(may_fail: true)
   rig.request_at(1.0, unloaded)
   while rig.bike.now < 1_010_000 {
     rig.bike.run(interval, unloaded)
@@ -473,7 +388,7 @@ test "a request that's done leaves the session, the course and the work counted 
   expect rig.status_at(11.1, two_efforts) == :done
   expect rig.meter.session() == session and session.strokes >= 4
   rig.run_until(19.0, two_efforts)
-  expect rig.times.count(timed => timed is :effort(_)) == 2
+  expect rig.times.efforts.size == 2
   expect rig.meter.session().microjoules == rig.strokes.sum(stroke => stroke.microjoules)
 }
 

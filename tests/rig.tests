@@ -1,67 +1,124 @@
-// A meter on a simulated crank, for tests that need a seed or a host whose clock is wrong.
-import crank { Calibration, Course, Effort, Fault, Meter, Session, Stroke, Timed }
-import crank/board { Board, Micros }
-import crank/simulator { Crank, Flaws, Truth }
+// The rig for every test of the whole meter. It uses the package as any other program would.
+import crank { Calibration, Course, Effort, Fault, Meter, Session, Slope, Split, Stroke, Timed }
+import crc
+import crank/board { Board, Chip, Micros, Register }
+import crank/simulator { Crank, Flaws, Gauge, Truth }
 
-const label = Calibration {
+pub const label = Calibration {
   factory_zero: simulator.factory_zero,
   micronewton_meters_per_count: simulator.micronewton_meters_per_count,
 }
 
-// The meter, with all that it has handed over.
+pub const half_laps = Course { rollout: 8000, split_length: 125_000, splits: 2 }
+
+// A meter on a simulated crank, with all that it has handed over. `Rig {}` is yet to be polled.
 pub data Rig {
-  bike: Crank,
-  meter: Meter,
-  ahead: Int = 0,  // how far the host's clock is from the true time
-  strokes: List<Stroke> = [],
-  efforts: List<Effort> = [],
+  bike: Crank = Crank(),
+  meter: Meter = Meter(label),
+  host: Host = Host {},
+  interval: Size = 50_000,  // between polls, in microseconds
+  may_fail: Bool = false,   // unless this is set, a poll that fails ends the test
   faults: List<Fault> = [],
+  strokes: List<Stroke> = [],
+  times: Times = Times {},
 }
 
-type Host { ahead: Int }
+// What comes between the meter and the chips. Its clock is this far ahead of the true time.
+pub data Host { ahead: Int = 0, stalled: Stalled? = none }
+
+// A chip which answers, but has stopped queuing samples. Its timer may be stuck too.
+pub data Stalled { chip: Chip, stuck_at: u32? = none }
+
+const modbus = crc.Crc.of(0xa001)
 
 Host is Board {
-  forward read
-
   fn latch(self) -> Micros { Board.latch() + @ahead }
+
+  fn read(self, chip: Chip, register: Register, edit frame: [u8]) -> Board.read {
+    answer = Board.read(chip, register, edit frame)
+    if @stalled is some(stalled) and chip == stalled.chip and register == :status {
+      if stalled.stuck_at is some(timer) { frame[..4].copy_from(timer.le_bytes()) }
+      frame[4] = 0
+      check = u16.wrap(modbus.update_portable(0xffff, frame[..5]))
+      frame[5..].copy_from(check.le_bytes())
+    }
+
+    answer
+  }
 }
 
-// The course is a lap of 250 m, in two halves.
-pub fn Rig.new(seed: Int = 1, flaws: Flaws = Flaws {}, ahead: Int = 0) -> Rig {
-  var rig = Rig { bike: Crank(flaws, seed), meter: Meter(label), ahead }
-  rig.meter.set_course(Course { rollout: 8000, split_length: 125_000, splits: 2 })
+pub data Times { splits: List<Split> = [], efforts: List<Effort> = [] }
+
+fn Times.add(edit self, timed: Timed) {
+  pending = @splits.size - @efforts.sum(effort => Int(effort.splits))
+  match timed {
+    :split(split) if split.number == pending + 1 => @splits.push(split)
+    :effort(effort) if effort.splits == pending => @efforts.push(effort)
+    else => panic("splits come in order, and their effort after them")
+  }
+}
+
+// Makes a rig, and polls it at 0 seconds.
+pub fn Rig.new(
+  flaws: Flaws = Flaws {},
+  seed: Int = 1,
+  calibration: Calibration = label,
+  slope: Slope = 0,
+  course: Course? = none,
+  ahead: Int = 0,
+  interval: Size = 50_000,
+  may_fail: Bool = false,
+) -> Rig {
+  gauge = Gauge {
+    factory_zero: calibration.factory_zero,
+    micronewton_meters_per_count: calibration.micronewton_meters_per_count,
+  }
+
+  var meter = Meter(calibration, slope)
+  if course is not none { meter.set_course(course) }
+  var rig = Rig { bike: Crank(flaws, seed, gauge), meter, host: Host { ahead }, interval, may_fail }
   rig.poll()
   rig
 }
 
-fn keep_effort(edit efforts: List<Effort>, timed: Timed) {
-  if timed is :effort(effort) { efforts.push(effort) }
-}
-
 pub fn Rig.poll(edit self) {
   with Board = edit @bike {
-    with Board = (Host { ahead: @ahead }) {
-      @meter.poll(
-        stroke => @strokes.push(stroke),
-        timed => keep_effort(edit @efforts, timed),
-      ) catch fault {
+    with Board = @host {
+      @meter.poll(stroke => @strokes.push(stroke), timed => @times.add(timed)) catch fault {
         @faults.push(fault)
       }
     }
   }
+
+  if not @may_fail { expect @faults == [] }
 }
 
 pub fn Rig.seconds(self) -> F64 { F64(@bike.now) / 1e6 }
 
-pub fn Rig.run_until(edit self, seconds: F64, ride: fn(F64) -> Truth, interval: Size = 50_000) {
+// Polls at the rig's usual interval, unless it's given another.
+pub fn Rig.run_until(edit self, seconds: F64, ride: fn(F64) -> Truth, interval: Size? = none) {
   while @seconds() < seconds {
-    @bike.run(interval, ride)
+    @bike.run(interval else @interval, ride)
+    @poll()
+  }
+}
+
+// Every strain sample is damaged until this moment, and so is the next one.
+pub fn Rig.run_unreadable_until(edit self, seconds: F64, ride: fn(F64) -> Truth) {
+  while @seconds() < seconds {
+    @bike.spoil_next_sample(:strain, :bit_flipped)
+    @bike.run(2000, ride)
     @poll()
   }
 }
 
 pub fn Rig.finish(edit self) -> Session {
-  @meter.finish(stroke => @strokes.push(stroke), timed => keep_effort(edit @efforts, timed))
+  @meter.finish(stroke => @strokes.push(stroke), timed => @times.add(timed))
+}
+
+pub fn Rig.finish_at(edit self, seconds: F64, ride: fn(F64) -> Truth) -> Session {
+  @run_until(seconds, ride)
+  @finish()
 }
 
 pub fn is_near(value: Int, target: Int, tolerance: Int) -> Bool {
