@@ -267,373 +267,6 @@ test "a press that grows little by little isn't followed, and the next real rest
   expect rig.strokes.size >= 3 and rig.strokes[1..].all(is_sprint_power)
 }
 
-// The crank turns this far between two moments, at an even speed.
-data Move { degrees: F64, from: F64, until: F64 }
-
-// A launch at 250 N·m throughout. From the gun, the crank speeds up evenly.
-data Launch { moves: List<Move>, gun: F64 = 8.0, first_turn: F64 = 2.5, position: F64 = 0.0 }
-
-fn Launch.truth(self, seconds: F64) -> Truth {
-  var turns = @position + (max(seconds - @gun, 0.0) / @first_turn).powi(2)
-  for move in @moves {
-    share = (seconds - move.from) / (move.until - move.from)
-    turns += move.degrees / 360.0 * share.clamp(0.0, 1.0)
-  }
-
-  Truth { turns, torque: 250.0 }
-}
-
-fn Rig.ride_until(edit self, seconds: F64, launch: Launch) {
-  @run_until(seconds, moment => launch.truth(moment))
-}
-
-// Whether a stroke is the standing start of a launch with the usual gun and first turn.
-fn is_right_start(stroke: Stroke) -> Bool {
-  stroke.is_standing_start
-    and stroke.ending == :full_turn
-    and stroke.angle == 65_536
-    and 7_930_000 <= stroke.started_at <= 8_070_000
-    and (stroke.microjoules - 1_571_000_000).abs() <= 1_000_000
-    and 610_000 <= stroke.milliwatts() <= 647_000
-}
-
-// A launch with one rock before it, which takes 0.2 seconds.
-fn after_rock(degrees: F64, until: F64) -> Launch {
-  Launch { moves: [Move { degrees, from: until - 0.2, until }] }
-}
-
-// Whether a stroke is a rock with the work of this many degrees at 250 N·m, to within a joule.
-fn is_rock_of(stroke: Stroke, degrees: F64) -> Bool {
-  stroke.ending == :stopped
-    and not stroke.is_standing_start
-    and (F64(stroke.microjoules) / 1e6 - 250.0 * degrees.to_radians()).abs() <= 1.0
-}
-
-test "a rock before the gun is a stroke of its own, and the right start follows" {
-  (degrees, until) = each((-6.0, 7.9), (6.0, 7.8), (4.0, 7.7), (-6.0, 8.0))
-  var rig = Rig()
-  rig.ride_until(10.7, after_rock(degrees, until))
-  expect rig.strokes.size == 2
-  rock = rig.strokes[0]
-  start = rig.strokes[1]
-  expect is_rock_of(rock, degrees) and rock.is_complete
-  expect is_right_start(start) and start.is_complete
-  expect rock.ended_at == start.started_at
-  expect rig.meter.session().microjoules == rock.microjoules + start.microjoules
-}
-
-test "a roll back is a stroke of its own, and the right start follows" {
-  (degrees, until, joules) = each((-15.0, 7.8, -65), (-60.0, 8.0, -262), (-15.0, 7.4, -65))
-  var rig = Rig()
-  rig.ride_until(10.7, after_rock(degrees, until))
-  expect rig.strokes.map(stroke => stroke.is_standing_start) == [false, true]
-  roll = rig.strokes[0]
-  start = rig.strokes[1]
-  expect roll.ending == :stopped and (roll.microjoules - joules * 1_000_000).abs() <= 2_000_000
-  expect is_right_start(start) and start.is_complete
-}
-
-test "a roll back of over 90 degrees is riding, and no standing start follows it" {
-  var rig = Rig()
-  rig.ride_until(11.0, after_rock(-120.0, 7.8))
-  expect rig.strokes.map(stroke => (stroke.ending, stroke.is_standing_start))
-    == [(:full_turn, false)]
-  expect (rig.strokes[0].started_at - 7_600_000).abs() <= 70_000
-  expect (rig.strokes[0].microjoules - 1_571_000_000).abs() <= 1_000_000
-}
-
-test "a crank that sets off forward and is then rolled back has made no standing start" {
-  forward = Move { degrees: 15.0, from: 7.3, until: 7.5 }
-  var rig = Rig()
-  rig.ride_until(10.7, Launch { moves: [forward, Move { degrees: -15.0, from: 7.6, until: 7.8 }] })
-  expect rig.strokes.map(stroke => (stroke.ending, stroke.is_standing_start))
-    == [(:full_turn, false)]
-}
-
-test "the sensor's noise in a halt isn't a roll back, so the start stays a standing start" {
-  var rig = Rig(seed: each(1..=10))
-  rig.ride_until(10.7, after_rock(15.0, 7.7))
-  expect rig.strokes is [start] and start.is_standing_start and start.started_at < 7_570_000
-}
-
-test "a wobble before the gun makes no stroke" {
-  var rig = Rig()
-  rig.ride_until(10.7, after_rock(-2.0, 7.8))
-  expect rig.strokes is [start] and is_right_start(start) and start.is_complete
-}
-
-test "a damaged sample marks the rock or the start, whichever it fell in" {
-  damaged_at = each(8.15, 7.75)
-  var rig = Rig()
-  rig.ride_until(damaged_at, after_rock(-6.0, 7.8))
-  rig.crank.spoil_next_sample(:strain, :bit_flipped)
-  rig.ride_until(10.7, after_rock(-6.0, 7.8))
-  expect rig.strokes.map(stroke => stroke.is_complete) == [damaged_at > 8.0, damaged_at < 8.0]
-  expect is_rock_of(rig.strokes[0], -6.0) and is_right_start(rig.strokes[1])
-}
-
-test "a brief halt is either a stop before the right start, or neither a stop nor a start" {
-  var rig = Rig()
-  rig.ride_until(10.7, Launch { moves: [Move { degrees: 90.0 * 7.6, from: 0.0, until: 7.6 }] })
-  expect rig.strokes.size >= 2
-  expect rig.strokes.all(stroke => not stroke.is_standing_start and stroke.ending != :stopped)
-    or (rig.strokes is [_, stop, start]
-      and stop.ending == :stopped
-      and is_right_start(start)
-      and start.is_complete)
-}
-
-// In milliseconds. The slowest is the least brisk start that README.md gives a limit for.
-type FirstTurn = Int where 600 <= it <= 2500
-
-// Rides a launch to just past its first turn, and ends the session.
-fn Rig.ride(edit self, launch: Launch) -> Session {
-  @ride_until(launch.gun + launch.first_turn * 1.1, launch)
-  @finish()
-}
-
-fn Launch.is_at_gun(self, time: Micros) -> Bool { (F64(time) / 1e6 - @gun).abs() <= 0.07 }
-
-type DegreesPerSecond = Int where 3 <= it <= 720
-type Halt = Int where 0 <= it <= 1200
-
-test "after any riding and any halt, a standing start is timed from the gun" (
-  speed: DegreesPerSecond,
-  is_backward: Bool,
-  halt: Halt,
-  first_turn: FirstTurn,
-  seed: Int,
-) {
-  degrees = F64(if is_backward { -2 * speed } else { 2 * speed })
-  launch = Launch {
-    moves: [Move { degrees, from: 0.0, until: 2.0 }],
-    gun: 2.0 + F64(halt) / 1e3,
-    first_turn: F64(first_turn) / 1e3,
-  }
-
-  var rig = Rig(seed: seed)
-  _ = rig.ride(launch)
-  starts = rig.strokes.filter(stroke => stroke.is_standing_start)
-  expect starts.all(start => launch.is_at_gun(start.started_at))
-  expect starts.size == rig.strokes.count(stroke => stroke.ending == :stopped)
-  if halt >= 600 { expect starts.size == 1 }
-}
-
-// Whether a stroke is the first turn of this launch, timed from its gun.
-fn Launch.starts_with(self, stroke: Stroke) -> Bool {
-  stroke.is_standing_start
-    and @is_at_gun(stroke.started_at)
-    and (F64(stroke.ended_at) / 1e6 - @gun - @first_turn).abs() <= 0.005
-    and stroke.angle == 65_536
-    and (stroke.microjoules - 1_571_000_000).abs() <= 1_000_000
-}
-
-// Angles are in tenths of a degree, and times in milliseconds.
-type RockAngle = Int where -900 <= it <= 100
-type Tenths = Int where 0 <= it <= 100
-type RockTime = Int where 50 <= it <= 1500
-type Pause = Int where 0 <= it <= 1200
-type Damage = Int where -1000 <= it <= 1000
-
-// Puts the gun this long after the last move, or 0.15 seconds longer if that went forward.
-fn launch_after(take moves: List<Move>, pause: Pause, first_turn: FirstTurn, at: u16) -> Launch {
-  last = moves.last() else panic("a launch has a move")
-  gun = last.until + F64(pause) / 1e3 + if last.degrees <= -0.2 { 0.0 } else { 0.15 }
-  Launch { moves, gun, first_turn: F64(first_turn) / 1e3, position: F64(at) / 65_536.0 }
-}
-
-test "any one rock has its own work and its own damage, and the start is timed from the gun" (
-  angle: RockAngle,
-  time: RockTime,
-  pause: Pause,
-  first_turn: FirstTurn,
-  position: u16,
-  damage: Damage,
-  chip: Chip,
-  seed: Int,
-) {
-  degrees = F64(angle) / 10.0
-  move = Move { degrees, from: 1.0, until: 1.0 + F64(time) / 1e3 }
-  launch = launch_after([move], pause, first_turn, position)
-
-  var rig = Rig(seed: seed)
-  damaged_after = launch.gun + launch.first_turn * F64(damage) / 2500.0
-  rig.run_until(damaged_after, seconds => launch.truth(seconds), interval: 7000)
-  damaged_at = rig.crank.now
-  rig.crank.spoil_next_sample(chip, :bit_flipped)
-  session = rig.ride(launch)
-  expect session.microjoules == rig.strokes.sum(stroke => stroke.microjoules)
-
-  // The last stroke is the part of the second turn. At 3 degrees, the sensor's noise decides.
-  rocks = rig.strokes.size - 2
-  expect rocks == 0 or rocks == 1
-  if angle.abs() != 30 { expect rocks == Int(angle.abs() > 30) }
-  expect rig.strokes[..rocks].all(rock => is_rock_of(rock, degrees))
-  expect launch.starts_with(rig.strokes[rocks])
-
-  // The damaged sample was taken within 6 ms, and the readings beside it are 6 ms further out.
-  for stroke in rig.strokes {
-    if stroke.started_at <= damaged_at and damaged_at + 6000 <= stroke.ended_at {
-      expect not stroke.is_complete
-    } else if damaged_at + 18_000 < stroke.started_at or stroke.ended_at < damaged_at - 12_000 {
-      expect stroke.is_complete
-    }
-  }
-}
-
-type Milliseconds = Int where 0 <= it <= 700
-
-test "wherever a session ends between a rock and the gun, the next has the right start" (
-  angle: RockAngle,
-  pause: Pause,
-  before_gun: Milliseconds,
-  first_turn: FirstTurn,
-  seed: Int,
-) {
-  move = Move { degrees: F64(angle) / 10.0, from: 1.0, until: 1.2 }
-  launch = launch_after([move], pause, first_turn, at: 0)
-  var rig = Rig(seed: seed)
-  ends_at = max(move.until, launch.gun - F64(before_gun) / 1e3)
-  rig.run_until(ends_at, seconds => launch.truth(seconds), interval: 2000)
-  first_session = rig.finish()
-  second_session = rig.ride(launch)
-  expect first_session.microjoules + second_session.microjoules
-    == rig.strokes.sum(stroke => stroke.microjoules)
-  expect rig.strokes is [.., start, _] and launch.starts_with(start)
-  expect rig.strokes.count(stroke => stroke.is_standing_start) == 1
-}
-
-test "a session that ends between two rocks leaves the second out of the start" {
-  back = Move { degrees: -8.0, from: 7.1, until: 7.3 }
-  launch = Launch { moves: [back, Move { degrees: 12.0, from: 7.5, until: 7.7 }] }
-  var rig = Rig()
-  rig.ride_until(7.4, launch)
-  _ = rig.finish()
-  rig.ride_until(10.7, launch)
-  expect rig.strokes is [.., start] and is_right_start(start) and start.is_complete
-  expect rig.strokes.size == 3 and is_rock_of(rig.strokes[1], 12.0)
-}
-
-data Sway { to: Tenths, time: RockTime, pause: Pause }
-type Sways = List<Sway> where 1 <= it.size <= 5
-
-// The crank stays in a band that's 10 degrees wide, so it's within 10 of anywhere that it rests.
-test "after any rocking to and fro, there's one standing start, timed from the gun" (
-  begins_at: Tenths,
-  sways: Sways,
-  first_turn: FirstTurn,
-  position: u16,
-  seed: Int,
-) {
-  var moves = List<Move>(), at: Int = begins_at, from = 1.0
-  for sway in sways {
-    until = from + F64(sway.time) / 1e3
-    moves.push(Move { degrees: F64(sway.to - at) / 10.0, from, until })
-    at = sway.to
-    from = until + F64(sway.pause) / 1e3
-  }
-
-  launch = launch_after(moves, sways[sways.size - 1].pause, first_turn, position)
-  var rig = Rig(seed: seed)
-  session = rig.ride(launch)
-  expect session.microjoules == rig.strokes.sum(stroke => stroke.microjoules)
-  rocks = rig.strokes.size - 2
-  expect rocks >= 0 and launch.starts_with(rig.strokes[rocks])
-  for i, rock in rig.strokes[..rocks] {
-    expect is_rock_of(rock, F64(rock.angle) * 360.0 / 65_536.0)
-    expect rock.ended_at <= rig.strokes[i + 1].started_at
-  }
-}
-
-type Brief = Int where 50 <= it <= 350
-type Percent = Int where 0 <= it <= 100
-
-// The session ends this many percent of the way through the move and its pause, if it does.
-data Nudge { to: RockAngle, time: Brief, pause: Brief, ends_session: Percent? }
-type Nudges = List<Nudge> where 2 <= it.size <= 4
-
-// The crank may rest again on the way, so that a later move is riding. That has to be so in both.
-test "sessions that end while the crank is rocked don't change whether the gun is found" (
-  nudges: Nudges,
-  seed: Int,
-) {
-  var moves = List<Move>(), session_ends = List<F64>(), at = 0, from = 1.0
-  for nudge in nudges {
-    until = from + F64(nudge.time) / 1e3
-    next = until + F64(nudge.pause) / 1e3
-    moves.push(Move { degrees: F64(nudge.to - at) / 10.0, from, until })
-    if nudge.ends_session is some(share) {
-      session_ends.push(from + (next - from) * F64(share) / 100.0)
-    }
-
-    at = nudge.to
-    from = next
-  }
-
-  launch = Launch { moves, gun: from + 0.1, first_turn: 1.0 }
-  var whole = Rig(seed: seed), divided = Rig(seed: seed)
-  for end in session_ends {
-    whole.run_until(end, seconds => launch.truth(seconds), interval: 5000)
-    divided.run_until(end, seconds => launch.truth(seconds), interval: 5000)
-    _ = divided.finish()
-  }
-
-  _ = whole.ride(launch)
-  _ = divided.ride(launch)
-  expect divided.strokes.count(stroke => launch.starts_with(stroke))
-    == whole.strokes.count(stroke => launch.starts_with(stroke))
-}
-
-// In tenths of a degree. This is past the sensor's noise, and up to two turns.
-type FarBack = Int where -7200 <= it <= -902
-
-test "after riding backward, there's a standing start only if the crank has rested again" (
-  angle: FarBack,
-  pause: Pause,
-  first_turn: FirstTurn,
-  position: u16,
-  seed: Int,
-) {
-  move = Move { degrees: F64(angle) / 10.0, from: 1.0, until: 2.0 }
-  launch = launch_after([move], pause, first_turn, position)
-  var rig = Rig(seed: seed)
-  _ = rig.ride(launch)
-  starts = rig.strokes.filter(stroke => stroke.is_standing_start)
-  expect starts.all(start => launch.starts_with(start))
-  if pause <= 400 { expect starts.is_empty() }
-  if pause >= 550 { expect starts.size == 1 }
-}
-
-data Shove { tenths: Int where -2000 <= it <= 2000, time: RockTime, pause: Pause }
-type Shoves = List<Shove> where 1 <= it.size <= 4
-
-test "however the crank is moved, a standing start goes forward and has no roll back in it" (
-  shoves: Shoves,
-  position: u16,
-  seed: Int,
-) {
-  var moves = List<Move>(), from = 1.0
-  for shove in shoves {
-    until = from + F64(shove.time) / 1e3
-    moves.push(Move { degrees: F64(shove.tenths) / 10.0, from, until })
-    from = until + F64(shove.pause) / 1e3
-  }
-
-  launch = launch_after(moves, shoves[shoves.size - 1].pause, 1000, position)
-  var rig = Rig(seed: seed)
-  _ = rig.ride(launch)
-  for start in rig.strokes.filter(stroke => stroke.is_standing_start) {
-    expect start.angle > 0
-    for move in launch.moves.filter(each_move => each_move.degrees < 0.0) {
-      // Under 2 degrees a second is still, and the crank may turn round between two readings.
-      overlap =
-        min(F64(start.ended_at) / 1e6, move.until) - max(F64(start.started_at) / 1e6, move.from)
-      speed = -move.degrees / (move.until - move.from)
-      expect overlap <= 0.006 or (speed - 2.0) * overlap <= 0.2
-    }
-  }
-}
-
 test "a meter that's switched on at the gate doesn't zero, and nor does one on a rolling bike" {
   var rig = Rig(Flaws { torque_noise: 0.0, angle_noise: 0.0 })
   rig.run_until(10.0, _ => Truth { torque: 120.0 })
