@@ -1,7 +1,7 @@
 import bytes
 import math { tau }
-import random
 import ./simulator { Crank, Flaws, Gauge, Mishap, Truth }
+import ./tests/rides { is_sprint_power, sprint }
 
 const label = Calibration {
   factory_zero: simulator.factory_zero,
@@ -41,15 +41,6 @@ fn Rig.run_until(edit self, seconds: F64, ride: fn(F64) -> Truth, interval: Micr
 }
 
 fn Rig.finish(edit self) -> Session { @meter.finish(stroke => @strokes.push(stroke)) }
-
-// 120 rpm, with a mean torque of 50 N·m, which is 628.32 W. The crank's speed ripples with the
-// torque, which adds 15.79 W. That part would be lost if the two chips weren't lined up.
-fn sprint(seconds: F64) -> Truth {
-  phase = 4.0 * tau * seconds
-  Truth { turns: 2.0 * seconds + 0.004 * phase.sin(), torque: 50.0 + 50.0 * phase.cos() }
-}
-
-fn is_sprint_power(stroke: Stroke) -> Bool { (stroke.milliwatts() - 644_110).abs() < 400 }
 
 type PartsPerMillion = Int where -20_000 <= it <= 20_000
 type Interval = Int where 2000 <= it <= 200_000
@@ -125,89 +116,6 @@ test "nothing drifts or is lost as both chips' timers wrap" {
   session = rig.finish()
   expect session.strokes == 61 and rig.meter.session() == Session {}
   expect session.microjoules == rig.strokes.sum(stroke => stroke.microjoules)
-}
-
-// A host that's late to read its clock after a latch.
-type LateClock { delay: Micros }
-
-LateClock is Board {
-  forward read
-
-  fn latch(self) -> Micros { Board.latch() + @delay }
-}
-
-test "a host that reads its clock up to half a millisecond late loses no samples" (seed: Int) {
-  var rig = Rig(), rng = random.new(seed)
-  for _ in 0..22 {
-    rig.crank.run(50_000, sprint)
-    delay = rng.below(501)
-    with Board = edit rig.crank {
-      with Board = (LateClock { delay }) { rig.meter.poll(stroke => rig.strokes.push(stroke)) }
-    }
-  }
-
-  // Both chips' samples move together, so the work is right though the times are a little off.
-  expect rig.strokes.size == 2
-  for stroke in rig.strokes {
-    expect stroke.is_complete and (stroke.microjoules - 322_055_000).abs() < 200_000
-  }
-}
-
-// In microseconds. Smaller jumps look like a host that's late to read its clock.
-type Jump = Int where 10_000 <= it <= 20_000_000
-
-test "a host clock that jumps either way is reported, and spoils only the strokes beside it" (
-  jump: Jump,
-  is_backward: Bool,
-) {
-  var rig = Rig { crank: Crank() }
-  for poll in 0..=50 {
-    delay = if (poll < 15) == is_backward { jump } else { 0 }
-    with Board = edit rig.crank {
-      with Board = (LateClock { delay }) {
-        rig.meter.poll(stroke => rig.strokes.push(stroke)) catch fault { rig.faults.push(fault) }
-      }
-    }
-
-    rig.crank.run(50_000, sprint)
-  }
-
-  expect rig.faults == [:out_of_step(:strain)]
-  expect rig.strokes.size >= 4 and not rig.strokes[1].is_complete
-  expect is_sprint_power(rig.strokes[0]) and rig.strokes[0].is_complete
-  expect rig.strokes[3..].all(stroke => stroke.is_complete and is_sprint_power(stroke))
-  expect rig.strokes.all(stroke => not stroke.is_complete or is_sprint_power(stroke))
-  session = rig.finish()
-  expect session.microjoules == rig.strokes.sum(stroke => stroke.microjoules) and session.gaps == 1
-}
-
-// The host's clock is `ahead` of the crank's.
-fn Rig.run_ahead_until(
-  edit self,
-  seconds: F64,
-  ahead: Micros,
-  ride: fn(F64) -> Truth,
-  interval: Micros = 200_000,
-) {
-  while F64(@crank.now) < seconds * 1e6 {
-    @crank.run(interval, ride)
-    with Board = edit @crank {
-      with Board = (LateClock { delay: ahead }) {
-        @meter.poll(stroke => @strokes.push(stroke)) catch fault { @faults.push(fault) }
-      }
-    }
-  }
-}
-
-// The load is 0.1 N·m more than can be taken back at once, and that much takes 2 minutes.
-test "a wrong zero gives way just as soon after the host's clock has been set back a day" {
-  ahead = each(0, 86_400_000_000)
-  var rig = Rig { crank: Crank() }
-  rig.run_ahead_until(5.0, ahead, _ => Truth { torque: 0.6 })
-  rig.run_ahead_until(115.0, 0, _ => Truth {})
-  expect rig.meter.zero() is some(wrong) and (wrong.raw_torque - 600).abs() <= 3
-  rig.run_ahead_until(140.0, 0, _ => Truth {})
-  expect rig.meter.zero() is some(right) and right.raw_torque.abs() <= 3
 }
 
 test "samples from before the first poll are cleared without a fault" {
@@ -470,56 +378,6 @@ test "the time before the first reading is no gap" {
   expect rig.finish() == Session {}
   rig.run_until(2.0, sprint)
   expect rig.finish().gaps == 0
-}
-
-// In microseconds. A smaller step may pass for a host that's late to read its clock.
-type SetBack = Int where 20_000 <= it <= 300_000
-type Upset = reset(Chip) | set_back(SetBack) | set_back_far(Jump)
-
-// The samples of the poll that fails are dropped, so the readings stop for up to 15 ms over that.
-test "samples that are dropped as out of step are a gap by how long they really took" (
-  upset: Upset,
-  interval: Interval,
-  is_ended_at_once: Bool,
-  seed: Int,
-) {
-  var rig = Rig { crank: Crank(seed: seed) }, ahead: Micros = 30_000_000
-  rig.run_ahead_until(0.5, ahead, _ => Truth {}, interval)
-  match upset {
-    :reset(chip) => rig.crank.reset(chip)
-    :set_back(micros) => ahead -= micros
-    :set_back_far(micros) => ahead -= 20_000 + micros
-  }
-
-  rig.run_ahead_until(F64(rig.crank.now + 1) / 1e6, ahead, _ => Truth {}, interval)
-  expect rig.faults is [:out_of_step(_)]
-  var sessions = List<Session>()
-  if is_ended_at_once { sessions.push(rig.finish()) }
-  rig.run_ahead_until(1.2, ahead, _ => Truth {}, interval)
-  sessions.push(rig.finish())
-  for session in sessions {
-    if interval > 41_000 { expect session == Session { gaps: 1 } }
-    if interval < 24_000 { expect session == Session {} }
-  }
-}
-
-test "a session that ends with no status is short of readings, even if the clock has gone back" {
-  var rig = Rig { crank: Crank() }
-  ahead = each(0, 600_000, 1_000_000, 30_000_000)
-  rig.run_ahead_until(1.0, ahead, _ => Truth {})
-  rig.crank.set_connected(each(Chip.all), false)
-  rig.run_ahead_until(1.4, ahead, _ => Truth {})
-  for seconds in [1.6, 1.8, 2.0] {
-    rig.run_ahead_until(seconds, 0, _ => Truth {})
-    expect rig.finish() == Session { gaps: 1 }
-  }
-}
-
-test "a step back that leaves the readings' times looking unbroken still counts as one gap" {
-  var rig = Rig { crank: Crank() }
-  rig.run_ahead_until(1.0, each(170_000, 200_000), _ => Truth {})
-  rig.run_ahead_until(2.0, 0, _ => Truth {})
-  expect rig.finish() == Session { gaps: 1 }
 }
 
 type Event =

@@ -1,7 +1,9 @@
 // Runs the meter on hosts whose clocks are coarse, unsteady or set back.
+import crank { Session }
 import random
 import crank/board { Chip }
-import crank/simulator { Flaws, Truth }
+import crank/simulator { Crank, Flaws, Truth }
+import ./rides { is_sprint_power, sprint }
 import ./rig { Rig, half_laps, is_near }
 
 // The host's time is the true time, rounded to the nearest millisecond.
@@ -119,7 +121,7 @@ test "such a host still notices a chip's reset, and which chip it was" (
 }
 
 // The crank sets off at 1 second, speeds up evenly to 200 rpm at 6, and holds that.
-fn sprint(seconds: F64) -> Truth {
+fn standing_sprint(seconds: F64) -> Truth {
   speeding = (seconds - 1.0).clamp(0.0, 5.0)
   Truth { turns: speeding.powi(2) / 3.0 + max(seconds - 6.0, 0.0) * 10.0 / 3.0, torque: 50.0 }
 }
@@ -127,9 +129,9 @@ fn sprint(seconds: F64) -> Truth {
 test "a gap ends the stroke and the effort, though the host's clock is set back by most of it" {
   (interval, step) = each((200_000, 170_000), (50_000, 30_000))
   var rig = Rig(course: half_laps, may_fail: true)
-  rig.run_until(8.0, sprint, interval)
+  rig.run_until(8.0, standing_sprint, interval)
   rig.host.ahead -= step
-  rig.run_until(16.0, sprint, interval)
+  rig.run_until(16.0, standing_sprint, interval)
   expect rig.finish().gaps == 1
   expect rig.times.efforts.map(effort => (effort.ending, effort.is_complete))
     == [(:signal_lost, false)]
@@ -165,11 +167,11 @@ data SetBack { step: Step, after: Percent, polls: Int where 1 <= it <= 3 }
 fn ride_into_gap(edit rig: Rig, overload: Overload, set_back: SetBack, interval: Interval) {
   gap_end = 2.5 + F64(overload) / 1e6
   stepped_after = 2.5 + F64(overload * set_back.after) / 1e8
-  rig.run_until(2.5, sprint)
+  rig.run_until(2.5, standing_sprint)
   var steps = 0
   while rig.seconds() < gap_end {
     rig.bike.run(interval, seconds => Truth {
-      ..sprint(seconds),
+      ..standing_sprint(seconds),
       torque: if seconds < gap_end { 900.0 } else { 50.0 },
     })
 
@@ -191,7 +193,7 @@ test "however the clock is set back in a gap, no stroke or effort goes on throug
 ) {
   var rig = Rig(seed: seed, course: half_laps, ahead: 2_000_000, may_fail: true)
   ride_into_gap(edit rig, overload, set_back, if is_ended_in_gap { 2000 } else { interval })
-  if not is_ended_in_gap { rig.run_until(3.5, sprint) }
+  if not is_ended_in_gap { rig.run_until(3.5, standing_sprint) }
   expect rig.finish().gaps == 1
 
   // The crank had made three quarters of a turn, which is 236 J.
@@ -202,4 +204,110 @@ test "however the clock is set back in a gap, no stroke or effort goes on throug
   expect rig.times.efforts.map(effort => (effort.ending, effort.ended_at, effort.microjoules))
     == [(:signal_lost, start.ended_at, start.microjoules)]
   expect rig.strokes.size == 1 or not rig.strokes[1].is_complete
+}
+
+test "a host that reads its clock up to half a millisecond late loses no samples" (seed: Int) {
+  var rig = Rig(), rng = random.new(seed)
+  for _ in 0..22 {
+    rig.bike.run(50_000, sprint)
+    rig.host.ahead = rng.below(501)
+    rig.poll()
+  }
+
+  // Both chips' samples move together, so the work is right though the times are a little off.
+  expect rig.strokes.size == 2
+  for stroke in rig.strokes {
+    expect stroke.is_complete and (stroke.microjoules - 322_055_000).abs() < 200_000
+  }
+}
+
+// In microseconds. Smaller jumps look like a host that's late to read its clock.
+type Jump = Int where 10_000 <= it <= 20_000_000
+
+test "a host clock that jumps either way is reported, and spoils only the strokes beside it" (
+  jump: Jump,
+  is_backward: Bool,
+) {
+  var rig = Rig { may_fail: true }
+  for poll in 0..=50 {
+    rig.host.ahead = if (poll < 15) == is_backward { jump } else { 0 }
+    rig.poll()
+    rig.bike.run(50_000, sprint)
+  }
+
+  expect rig.faults == [:out_of_step(:strain)]
+  expect rig.strokes.size >= 4 and not rig.strokes[1].is_complete
+  expect is_sprint_power(rig.strokes[0]) and rig.strokes[0].is_complete
+  expect rig.strokes[3..].all(stroke => stroke.is_complete and is_sprint_power(stroke))
+  expect rig.strokes.all(stroke => not stroke.is_complete or is_sprint_power(stroke))
+  session = rig.finish()
+  expect session.microjoules == rig.strokes.sum(stroke => stroke.microjoules) and session.gaps == 1
+}
+
+// The load is 0.1 N·m more than can be taken back at once, and that much takes 2 minutes.
+test "a wrong zero gives way just as soon after the host's clock has been set back a day" {
+  var rig = Rig { interval: 200_000, may_fail: true }
+  rig.host.ahead = each(0, 86_400_000_000)
+  rig.run_until(5.0, _ => Truth { torque: 0.6 })
+  rig.host.ahead = 0
+  rig.run_until(115.0, _ => Truth {})
+  expect rig.meter.zero() is some(wrong) and (wrong.raw_torque - 600).abs() <= 3
+  rig.run_until(140.0, _ => Truth {})
+  expect rig.meter.zero() is some(right) and right.raw_torque.abs() <= 3
+}
+
+// In microseconds. A smaller step may pass for a host that's late to read its clock.
+type Slip = Int where 20_000 <= it <= 300_000
+type Upset = reset(Chip) | set_back(Slip) | set_back_far(Jump)
+
+type Spacing = Int where 2000 <= it <= 200_000
+
+// The samples of the poll that fails are dropped, so the readings stop for up to 15 ms over that.
+test "samples that are dropped as out of step are a gap by how long they really took" (
+  upset: Upset,
+  interval: Spacing,
+  is_ended_at_once: Bool,
+  seed: Int,
+) {
+  var rig = Rig { bike: Crank(seed: seed), interval, may_fail: true }
+  rig.host.ahead = 30_000_000
+  rig.run_until(0.5, _ => Truth {})
+  match upset {
+    :reset(chip) => rig.bike.reset(chip)
+    :set_back(micros) => rig.host.ahead -= micros
+    :set_back_far(micros) => rig.host.ahead -= 20_000 + micros
+  }
+
+  rig.run_until(F64(rig.bike.now + 1) / 1e6, _ => Truth {})
+  expect rig.faults is [:out_of_step(_)]
+  var sessions = List<Session>()
+  if is_ended_at_once { sessions.push(rig.finish()) }
+  rig.run_until(1.2, _ => Truth {})
+  sessions.push(rig.finish())
+  for session in sessions {
+    if interval > 41_000 { expect session == Session { gaps: 1 } }
+    if interval < 24_000 { expect session == Session {} }
+  }
+}
+
+test "a session that ends with no status is short of readings, even if the clock has gone back" {
+  var rig = Rig { interval: 200_000, may_fail: true }
+  rig.host.ahead = each(0, 600_000, 1_000_000, 30_000_000)
+  rig.run_until(1.0, _ => Truth {})
+  rig.bike.set_connected(each(Chip.all), false)
+  rig.run_until(1.4, _ => Truth {})
+  rig.host.ahead = 0
+  for seconds in [1.6, 1.8, 2.0] {
+    rig.run_until(seconds, _ => Truth {})
+    expect rig.finish() == Session { gaps: 1 }
+  }
+}
+
+test "a step back that leaves the readings' times looking unbroken still counts as one gap" {
+  var rig = Rig { interval: 200_000, may_fail: true }
+  rig.host.ahead = each(170_000, 200_000)
+  rig.run_until(1.0, _ => Truth {})
+  rig.host.ahead = 0
+  rig.run_until(2.0, _ => Truth {})
+  expect rig.finish() == Session { gaps: 1 }
 }

@@ -1,5 +1,16 @@
 // What the crank does, in rides that tests on several subjects share.
+import crank { Stroke }
+import math { tau }
 import crank/simulator { Truth }
+
+// 120 rpm, with a mean torque of 50 N·m, which is 628.32 W. The crank's speed ripples with the
+// torque, which adds 15.79 W. That part would be lost if the two chips weren't lined up.
+pub fn sprint(seconds: F64) -> Truth {
+  phase = 4.0 * tau * seconds
+  Truth { turns: 2.0 * seconds + 0.004 * phase.sin(), torque: 50.0 + 50.0 * phase.cos() }
+}
+
+pub fn is_sprint_power(stroke: Stroke) -> Bool { (stroke.milliwatts() - 644_110).abs() < 400 }
 
 // The crank turns this far between two moments, at an even speed.
 pub data Move { degrees: F64, from: F64, until: F64 }
