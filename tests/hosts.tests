@@ -4,7 +4,7 @@ import random
 import crank/board { Chip }
 import crank/simulator { Crank, Flaws, Truth }
 import ./rides { is_sprint_power, sprint }
-import ./rig { Rig, half_laps, is_near }
+import ./rig { PartsPerMillion, Rig, clock_errors, half_laps, is_near }
 
 // The host's time is the true time, rounded to the nearest millisecond.
 fn run_in_milliseconds(edit rig: Rig, until: F64, ride: fn(F64) -> Truth, interval: Size = 990) {
@@ -72,8 +72,6 @@ fn run_blurred(
   }
 }
 
-type PartsPerMillion = Int where -20_000 <= it <= 20_000
-
 fn loses_nothing(flaws: Flaws, blur: Blur, polling: Polling, seed: Int) {
   var rig = Rig(flaws, seed, course: half_laps, ahead: 1000), rng = random.new(seed)
   rig.meter.request_zero()
@@ -92,11 +90,7 @@ test "a host that's right to half a millisecond loses nothing, however it polls"
   polling: Polling,
   seed: Int,
 ) {
-  flaws = Flaws {
-    strain_clock_error: F64(strain_error) / 1e6,
-    angle_clock_error: F64(angle_error) / 1e6,
-  }
-
+  flaws = clock_errors(strain_error, angle_error)
   loses_nothing(flaws, blur, polling, seed)
 }
 

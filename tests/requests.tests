@@ -2,7 +2,7 @@
 import crank { Course }
 import crank/board { Chip, Micros }
 import crank/simulator { Crank, Flaws, Mishap, Truth }
-import ./rig { Rig, Stalled }
+import ./rig { PartsPerMillion, Rig, Stalled, clock_errors }
 
 fn Rig.request_at(edit self, seconds: F64, ride: fn(F64) -> Truth) {
   @run_until(seconds, ride)
@@ -339,7 +339,6 @@ test "a request fails if the host's clock stops, however often it polls" {
   expect rig.meter.zero_request() == :failed
 }
 
-type PartsPerMillion = Int where -20_000 <= it <= 20_000
 type Interval = Int where 1000 <= it <= 200_000
 
 // At 7.8 and 15.2 seconds, the chips' timers wrap.
@@ -348,11 +347,7 @@ test "with no loss a request is done, whatever the clocks' errors and however of
   angle_error: PartsPerMillion,
   interval: Interval,
 ) {
-  flaws = Flaws {
-    strain_clock_error: F64(strain_error) / 1e6,
-    angle_clock_error: F64(angle_error) / 1e6,
-  }
-
+  flaws = clock_errors(strain_error, angle_error)
   var rig = Rig(flaws)
   for seconds in [7.3, 14.7] {
     rig.request_at(seconds, unloaded)

@@ -11,6 +11,12 @@ pub const label = Calibration {
 
 pub const half_laps = Course { rollout: 8000, split_length: 125_000, splits: 2 }
 
+pub type PartsPerMillion = Int where -20_000 <= it <= 20_000
+
+pub fn clock_errors(strain: PartsPerMillion, angle: PartsPerMillion) -> Flaws {
+  Flaws { strain_clock_error: F64(strain) / 1e6, angle_clock_error: F64(angle) / 1e6 }
+}
+
 // A meter on a simulated crank, with all that it has handed over. `Rig {}` is yet to be polled.
 pub data Rig {
   bike: Crank = Crank(),
