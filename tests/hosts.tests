@@ -3,7 +3,7 @@ import crank { Session }
 import random
 import crank/board { Chip }
 import crank/simulator { Crank, Flaws, Truth }
-import ./rides { is_sprint_power, sprint }
+import ./rides { is_sprint_power, sprint, steady_lap }
 import ./rig { PartsPerMillion, Rig, clock_errors, half_laps, is_near }
 
 // The host's time is the true time, rounded to the nearest millisecond.
@@ -304,4 +304,14 @@ test "a step back that leaves the readings' times looking unbroken still counts 
   rig.host.ahead = 0
   rig.run_until(2.0, _ => Truth {})
   expect rig.finish() == Session { gaps: 1 }
+}
+
+test "a step back that makes no gap is bridged, and the lap comes out shorter by it" {
+  var rig = Rig(course: half_laps, interval: 20_000, may_fail: true)
+  rig.run_until(9.0, steady_lap)
+  rig.host.ahead -= 10_000
+  session = rig.finish_at(18.0, steady_lap)
+  expect rig.faults == [:out_of_step(:strain)]
+  expect session.gaps == 0 and session.incomplete_strokes == 1
+  expect rig.has_finished_at(16_965_000, is_complete: false)
 }

@@ -2,8 +2,8 @@
 import crank { Session }
 import crank/board { Chip }
 import crank/simulator { Mishap, Truth }
-import ./rides { is_sprint_power, sprint }
-import ./rig { Rig }
+import ./rides { is_sprint_power, sprint, steady_lap }
+import ./rig { Rig, half_laps }
 
 test "one lost or damaged sample marks its stroke, and no other" {
   var rig = Rig()
@@ -116,6 +116,45 @@ test "the time before the first reading is no gap" {
   expect rig.finish() == Session {}
   rig.run_until(2.0, sprint)
   expect rig.finish().gaps == 0
+}
+
+test "with quick polls, one chip's reset only marks a lap, but a reset of both is a gap" {
+  are_both_reset = each(false, true)
+  var rig = Rig(course: half_laps, interval: 10_000, may_fail: true)
+  rig.run_until(9.0, steady_lap)
+  rig.bike.reset(:strain)
+  if are_both_reset { rig.bike.reset(:angle) }
+  session = rig.finish_at(18.0, steady_lap)
+  expect rig.faults == [:out_of_step(:strain)]
+  if are_both_reset {
+    expect session.gaps == 1 and rig.has_lost_signal_at(8_993_000, millimeters: 46_000)
+  } else {
+    expect session.gaps == 0 and rig.has_finished_at(16_975_000, is_complete: false)
+  }
+}
+
+test "a lap rides out one unreadable status with a poll every 125 ms, but not every 150" {
+  interval = each(125_000, 150_000)
+  var rig = Rig(course: half_laps, interval: interval, may_fail: true)
+  rig.run_until(9.0, steady_lap)
+  rig.bike.set_connected(:strain, false)
+  rig.run_until(9.001, steady_lap)
+  rig.bike.set_connected(:strain, true)
+  session = rig.finish_at(18.0, steady_lap)
+  expect rig.faults == [:no_status(:strain)] and rig.meter.dropped_samples == 0
+  if interval == 125_000 {
+    expect session.gaps == 0 and rig.has_finished_at(16_975_000, is_complete: true)
+  } else {
+    expect session.gaps == 1 and rig.has_lost_signal_at(9_250_000, millimeters: 50_000)
+  }
+}
+
+test "a read that never reaches the chip drops two samples, and marks one stroke and its lap" {
+  var rig = Rig(course: half_laps)
+  rig.run_until(9.0, steady_lap)
+  rig.bike.spoil_next_sample(:strain, :never_read)
+  expect rig.finish_at(18.0, steady_lap).incomplete_strokes == 1
+  expect rig.meter.dropped_samples == 2 and rig.has_finished_at(16_975_000, is_complete: false)
 }
 
 type Interval = Int where 2000 <= it <= 200_000

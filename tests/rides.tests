@@ -33,3 +33,6 @@ pub fn Launch.truth(self, seconds: F64) -> Truth {
 
   Truth { turns, torque: F64(@torque) }
 }
+
+// From a gun at 3 seconds, this takes until 16.975 to ride 250 m with a rollout of 8 m.
+pub fn steady_lap(seconds: F64) -> Truth { Launch { gun: 3.0, torque: 100 }.truth(seconds) }

@@ -127,6 +127,20 @@ pub fn Rig.finish_at(edit self, seconds: F64, ride: fn(F64) -> Truth) -> Session
   @finish()
 }
 
+// These two are about the only effort, whose end is right to 5 ms and to 0.1 m.
+pub fn Rig.has_finished_at(self, time: Micros, is_complete: Bool) -> Bool {
+  @times.efforts is [effort]
+    and (effort.ending, effort.is_complete) == (:finished, is_complete)
+    and is_near(effort.ended_at, time, 5000)
+}
+
+pub fn Rig.has_lost_signal_at(self, time: Micros, millimeters: Int) -> Bool {
+  @times.efforts is [effort]
+    and effort.ending == :signal_lost
+    and is_near(effort.ended_at, time, 5000)
+    and is_near(effort.millimeters, millimeters, 100)
+}
+
 pub fn is_near(value: Int, target: Int, tolerance: Int) -> Bool {
   (value - target).abs() <= tolerance
 }

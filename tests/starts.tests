@@ -2,7 +2,7 @@
 import crank { Session, Stroke }
 import math { tau }
 import crank/board { Chip, Micros }
-import ./rides { Launch, Move }
+import ./rides { Launch, Move, steady_lap }
 import ./rig { Rig, half_laps, is_near }
 
 fn Rig.ride_until(edit self, seconds: F64, launch: Launch, interval: Size? = none) {
@@ -115,6 +115,18 @@ test "a brief halt is either a stop before the right start, or neither a stop no
     or (rig.strokes is [_, stop, start]
       and stop.ending == :stopped
       and launch.is_right_start(start))
+}
+
+test "a gap just before the gun leaves a whole first turn, but no standing start or effort" {
+  var rig = Rig(course: half_laps, may_fail: true)
+  rig.run_until(2.8, steady_lap)
+  rig.bike.reset(:strain)
+  expect rig.finish_at(18.0, steady_lap).gaps == 1
+  first = rig.strokes[0]
+  expect (first.ending, first.is_complete, first.is_standing_start) == (:full_turn, true, false)
+  expect is_near(first.microjoules, 628_000_000, 1_000_000)
+  expect is_near(first.ended_at, 5_500_000, 5000)
+  expect rig.times.splits.is_empty() and rig.times.efforts.is_empty()
 }
 
 // In milliseconds. The slowest is the least brisk start that README.md gives a limit for.
@@ -467,6 +479,14 @@ test "a creep at the gate isn't timed into the start" {
   launch = after_creep(speed, gun)
   rig = launch.ride_lap(seed: 1)
   expect launch.is_timed_by(rig) and rig.times.efforts.size == 1
+}
+
+test "a long creep is reported as a rock about every 2 seconds, and begins no effort" {
+  creep = Move { degrees: 40.0, from: 3.0, until: 23.0 }
+  rig = Launch { moves: [creep], gun: 26.0, torque: 100 }.ride_lap(seed: 1, seconds: 0.0)
+  expect rig.strokes.size == 10 and rig.times.efforts.is_empty()
+  expect rig.strokes.all(stroke => is_rock(stroke) and stroke.is_complete)
+  expect 69_000_000 <= rig.strokes.sum(stroke => stroke.microjoules) <= 70_000_000
 }
 
 test "a crawl of 6 degrees a second is never a stop" {

@@ -3,7 +3,7 @@ import crank { Calibration, Meter, Slope }
 import math { tau }
 import crank/simulator { Flaws, Truth }
 import ./rides { is_sprint_power, sprint }
-import ./rig { Rig, label }
+import ./rig { Rig, is_near, label }
 
 // The finest gauge, the coarsest, and one in between.
 const other_labels = [
@@ -82,6 +82,21 @@ test "a meter that's switched on at the gate doesn't zero, and nor does one on a
   expect rig.meter.zero() is none
 }
 
+test "a damaged sample every 3 seconds keeps it from zeroing, until it's asked to" {
+  var rig = Rig(Flaws { zero_error: 2.0 })
+  for seconds in 3..=30 by 3 {
+    rig.run_until(F64(seconds), _ => Truth {})
+    rig.bike.spoil_next_sample(:strain, :bit_flipped)
+  }
+
+  rig.run_until(31.0, _ => Truth {})
+  expect rig.meter.zero() is none and rig.meter.dropped_samples == 10
+  rig.meter.request_zero()
+  rig.run_until(32.1, _ => Truth {})
+  expect rig.meter.zero_request() == :done
+  expect rig.meter.zero() is some(zero) and is_near(zero.raw_torque, 2000, 10)
+}
+
 test "two rests teach it the drift, so power stays right as the crank warms" {
   flaws = Flaws { zero_error: -1.0, zero_slope: 0.08 }
   var rig = Rig(flaws)
@@ -156,4 +171,20 @@ test "a crank that's parked at a new angle learns its slope from the rests there
   rig.run_until(22.0, seconds => half_turn(seconds, 1.0))
   rig.run_until(92.0, seconds => parked(0.75, 21.0 + min(seconds - 22.0, 60.0) / 10.0))
   expect (rig.meter.slope() - 50_000).abs() <= 2000
+}
+
+// The crank rests at this many degrees, then at 4 from 11 seconds, and then warmer at 6 from 21.
+fn three_rests(seconds: F64, first: F64) -> Truth {
+  to_second = (seconds - 10.0).clamp(0.0, 1.0)
+  to_third = (seconds - 20.0).clamp(0.0, 1.0)
+  degrees = first + (4.0 - first) * to_second + 2.0 * to_third
+  Truth { turns: degrees / 360.0, celsius: 20.0 + 6.0 * to_third }
+}
+
+test "two rests make a slope only if both are within 5 degrees of their search's first" {
+  (first, slope, tolerance) = each((0.0, 0, 0), (4.0, 80_000, 1000))
+  var rig = Rig(Flaws { zero_slope: 0.08 })
+  rig.run_until(30.0, seconds => three_rests(seconds, first))
+  expect rig.meter.zero() is some(zero) and is_near(zero.raw_torque, 480, 10)
+  expect is_near(rig.meter.slope(), slope, tolerance)
 }
