@@ -8,8 +8,8 @@ pub module
 must only panic explicitly
 
 import ./board { Board, Chip, Micros }
-import ./core/batches { Batch }
-import ./core/clocks { ChipClock, Ticks, Timing }
+import ./core/batches { Batch, Polled }
+import ./core/clocks { ChipClocks, Clocks, Timing }
 import ./core/drift
 import ./core/efforts
 import ./core/frames
@@ -62,28 +62,26 @@ Fault is Shown {
 }
 
 pub type Meter {
-  polled_at: Micros = 0,
-  strain_clock: ChipClock? = none,
-  angle_clock: ChipClock? = none,
+  clocks: Clocks = Clocks(),
   pipeline: Pipeline,
 
   // How many samples the chips have offered that were unreadable, damaged or out of range.
   pub readonly dropped_samples: Int = 0,
 
   patience: Patience = Patience(),  // with the request for a zero, if one is under way
-  is_time_unknown: Bool = false,  // the clock has gone back, and the timers haven't been read since
 
-  // These are only for proofs, and aren't stored.
-  has_clock_gone_back: ProofOnly<Bool> = proof_only(false),
-  first_asked_poll: ProofOnly<Micros?> = proof_only(none),  // the first since the latest request
+  // The time of the first poll since the latest request. It's only for proofs, and isn't stored.
+  first_asked_poll: ProofOnly<Micros?> = proof_only(none),
 }
-  claim if not @has_clock_gone_back {
-    until = @strain_clock?.latched_at else 0
-    until <= @polled_at and @pipeline.is_in_order_until(until)
+  claim if not @clocks.has_gone_back {
+    until = @clocks.chips?.latched_at() else 0
+    until <= @clocks.polled_at and @pipeline.is_in_order_until(until)
   }
-  claim if @strain_clock is some(clock) { clock.expects_only(@pipeline.next_stamp(:strain)) }
-  claim if @angle_clock is some(clock) { clock.expects_only(@pipeline.next_stamp(:angle)) }
-  claim @patience.has_counted(@first_asked_poll, @polled_at)
+  claim if @clocks.chips is some(chips) {
+    chips.strain.expects_only(@pipeline.next_stamp(:strain))
+      and chips.angle.expects_only(@pipeline.next_stamp(:angle))
+  }
+  claim @patience.has_counted(@first_asked_poll, @clocks.polled_at)
 
 // Pass the `slope` that an earlier meter learned on this crank, to start with its correction.
 pub fn Meter.new(calibration: Calibration, slope: Slope = 0) -> Meter {
@@ -131,36 +129,62 @@ pub fn Meter.poll(edit self, on_stroke: fn(Stroke), on_timed: fn(Timed) = ignore
   claim @course() == (old self).course()
   claim before Pipeline.add_strain(_, _, frame) { last frames.strain returned some(frame) }
   claim before Pipeline.add_angle(_, _, frame) { last frames.angle returned some(frame) }
-  claim last Board.latch returned now and now == @polled_at
-  claim @has_clock_gone_back == (old @has_clock_gone_back or @polled_at < old @polled_at)
+  claim last Board.latch returned now and now == @clocks.polled_at
+  claim @clocks.has_gone_back
+    == (old @clocks.has_gone_back or @clocks.polled_at < old @clocks.polled_at)
 
   // A request always ends, whatever the chips do. It has 4 seconds, or 2 if they've never answered.
   claim @first_asked_poll is some(first)
-    and first == (old @first_asked_poll else @polled_at)
+    and first == (old @first_asked_poll else @clocks.polled_at)
     and if @zero_request() == :under_way {
-      @polled_at - first < if @strain_clock is none { 2_000_000 } else { 4_000_000 }
+      @clocks.polled_at - first < if @clocks.chips is none { 2_000_000 } else { 4_000_000 }
     }
 
-  now = Board.latch()
-  @has_clock_gone_back = proof_only(@has_clock_gone_back or now < @polled_at)
-  @first_asked_poll = proof_only(@first_asked_poll else now)
-  @patience.note_poll(now - @polled_at)
-  if now < @polled_at { @is_time_unknown = true }
-  @polled_at = now
-  strain_status = @read_status(:strain)
-  angle_status = @read_status(:angle)
-  var strains = Batch(:strain, @strain_clock, now, strain_status)
-  var angles = Batch(:angle, @angle_clock, now, angle_status)
-  is_in_step = strains.window is not none and angles.window is not none
-  @is_time_unknown = false
-
-  // The samples stay queued until a coarse clock has ticked.
-  if is_in_step and @strain_clock?.is_too_soon(now) == true {
-    @end_overdue_request()
-    return
+  @note_poll(Board.latch())
+  polled = @read_chips(on_stroke, on_timed)
+  if @zero_request() == :under_way and @patience.gives_up_after(polled, @clocks) {
+    @pipeline.fail_request()
   }
 
-  // The two queues are merged by time, so only one sample from each is ever held.
+  if fault_in(polled) is some(fault) { fail fault }
+}
+
+fn Meter.note_poll(edit self, now: Micros) {
+  @first_asked_poll = proof_only(@first_asked_poll else now)
+  @patience.note_poll(now - @clocks.polled_at)
+  @clocks.note_poll(now)
+}
+
+fn Meter.read_chips(edit self, on_stroke: fn(Stroke), on_timed: fn(Timed)) -> Polled {
+  strain_status = batches.read_status(:strain) else return :no_status(:strain)
+  angle_status = batches.read_status(:angle) else return :no_status(:angle)
+  @clocks.note_answer()
+  var strains = Batch(:strain, @clocks.chips?.strain, @clocks.polled_at, strain_status)
+  var angles = Batch(:angle, @clocks.chips?.angle, @clocks.polled_at, angle_status)
+
+  // The samples stay queued until a coarse clock has ticked.
+  if strains.is_in_step() and angles.is_in_step() and @clocks.is_too_soon() { return :nothing_due }
+
+  merge(edit @pipeline, edit strains, edit angles, on_stroke, on_timed)
+  chips = ChipClocks { strain: strains.clock, angle: angles.clock }
+  elapsed = @clocks.note_read(chips) else return :nothing_due
+  @dropped_samples.add_capped(strains.dropped + angles.dropped)
+  :batches(strains, angles, elapsed)
+}
+
+// Gives the pipeline both batches in the order of their times, holding only one sample from each.
+inline fn merge(
+  edit pipeline: Pipeline,
+  edit strains: Batch,
+  edit angles: Batch,
+  on_stroke: fn(Stroke),
+  on_timed: fn(Timed),
+) {
+  proved require is_up_to_date(pipeline, :strain, strains, none, none)
+  proved require is_up_to_date(pipeline, :angle, angles, none, none)
+
+  spec latched_at = strains.clock.latched_at
+  spec was_in_order = pipeline.is_in_order_until(strains.placed_until())
   var next_strain = strains.next_strain(), next_angle = angles.next_angle()
   loop {
     decreases strains.unread
@@ -168,22 +192,22 @@ pub fn Meter.poll(edit self, on_stroke: fn(Stroke), on_timed: fn(Timed) = ignore
       + Int(next_strain is not none)
       + Int(next_angle is not none)
 
-    invariant is_up_to_date(@pipeline, :strain, strains, next_strain?.0, next_strain?.1.stamp)
-    invariant is_up_to_date(@pipeline, :angle, angles, next_angle?.0, next_angle?.1.stamp)
+    invariant is_up_to_date(pipeline, :strain, strains, next_strain?.0, next_strain?.1.stamp)
+    invariant is_up_to_date(pipeline, :angle, angles, next_angle?.0, next_angle?.1.stamp)
     invariant if next_strain is some((_, frame)) { last frames.strain returned some(frame) }
     invariant if next_angle is some((_, frame)) { last frames.angle returned some(frame) }
 
     // No sample is placed after this latch, so the readings of the next poll follow on in order.
-    invariant strains.clock.latched_at == now
+    invariant strains.clock.latched_at == latched_at
     invariant if next_strain is some((timing, _)) { timing.time == strains.placed_until() }
-    invariant if not @has_clock_gone_back { @pipeline.is_in_order_until(strains.placed_until()) }
+    invariant if was_in_order { pipeline.is_in_order_until(strains.placed_until()) }
 
     if next_strain is some((timing, frame))
         and not (next_angle is some((rival, _)) and rival.time < timing.time) {
-      @pipeline.add_strain(timing, frame)
+      pipeline.add_strain(timing, frame)
       next_strain = strains.next_strain()
     } else if next_angle is some((timing, frame)) {
-      (last, ended) = @pipeline.add_angle(timing, frame)
+      (last, ended) = pipeline.add_angle(timing, frame)
       if last is some(stroke) { on_stroke(stroke) }
       ended.hand_over(on_timed)
       next_angle = angles.next_angle()
@@ -191,42 +215,14 @@ pub fn Meter.poll(edit self, on_stroke: fn(Stroke), on_timed: fn(Timed) = ignore
       break
     }
   }
-
-  if @strain_clock is some(clock) {
-    @dropped_samples.add_capped(strains.dropped + angles.dropped)
-    if @pipeline.zeroing.zero_request() == :under_way {
-      @patience.note_status(:strain, strain_status, now - clock.latched_at)
-      @patience.note_status(:angle, angle_status, now - clock.latched_at)
-      if strains.has_missed_sample(strain_status) or angles.has_missed_sample(angle_status) {
-        @pipeline.miss_sample()
-      }
-    }
-  }
-
-  @strain_clock = strains.clock
-  @angle_clock = angles.clock
-  @end_overdue_request()
-  if strains.window is none { fail :out_of_step(:strain) }
-  if angles.window is none { fail :out_of_step(:angle) }
 }
 
-// A poll that gets no status leaves the samples queued, so none is missing until a queue overflows.
-fn Meter.read_status(edit self, chip: Chip) -> frames.Status fails Fault uses Board {
-  batches.read_status(chip) else {
-    if @angle_clock is some(clock)
-        and (@is_time_unknown or @polled_at - clock.latched_at > batches.overflow_time) {
-      @pipeline.miss_sample()
-    }
-
-    @end_overdue_request()
-    fail :no_status(chip)
-  }
-}
-
-fn Meter.end_overdue_request(edit self) {
-  if @pipeline.zeroing.zero_request() == :under_way
-      and @patience.has_run_out(has_had_answer: @strain_clock is not none) {
-    @pipeline.miss_sample()
+fn fault_in(polled: Polled) -> Fault? {
+  match polled {
+    :no_status(chip) => Fault.no_status(chip)
+    :batches(strains, _, _) if not strains.is_in_step() => Fault.out_of_step(:strain)
+    :batches(_, angles, _) if not angles.is_in_step() => Fault.out_of_step(:angle)
+    :batches(_, _, _) | :nothing_due => none
   }
 }
 
@@ -234,11 +230,14 @@ fn Meter.end_overdue_request(edit self) {
 // gets the part that's done, and so does `on_timed` of a split and its effort. A new session begins
 // there, and keeps the course and what the meter has learned.
 pub fn Meter.finish(edit self, on_stroke: fn(Stroke), on_timed: fn(Timed) = ignore) -> Session {
-  claim if result.gaps == 0 { (old self).track().is_session_unbroken_until(@polled_at) }
+  claim if result.gaps == 0 {
+    (old self).track().is_session_unbroken_until(@clocks.polled_at)
+  }
+
   claim @course() == (old self).course() and @sheet().open is none
   claim identical(@pipeline.zeroing, old @pipeline.zeroing)
 
-  (last, ended, session) = @pipeline.finish(@polled_at, @has_hidden_gap())
+  (last, ended, session) = @pipeline.finish(@clocks.polled_at, @has_hidden_gap())
   if last is some(stroke) { on_stroke(stroke) }
   ended.hand_over(on_timed)
   session
@@ -247,9 +246,8 @@ pub fn Meter.finish(edit self, on_stroke: fn(Stroke), on_timed: fn(Timed) = igno
 // Whether the readings have stopped, though the host's clock may not show it. If there's no telling
 // how long it has been, that counts as a gap.
 fn Meter.has_hidden_gap(self) -> Bool {
-  (some(strain), some(angle)) = (@strain_clock, @angle_clock) else return false
-  timers = Ticks { strain: strain.timer, angle: angle.timer }
-  @is_time_unknown or @pipeline.is_in_gap(timers, latched_ago: @polled_at - strain.latched_at)
+  @clocks.chips is some(chips)
+    and @clocks.may_be_unread_for(@pipeline.time_until_gap(chips.timers()))
 }
 
 // This session's totals so far. They leave out a stroke or a gap that's still under way.
@@ -271,7 +269,7 @@ internal spec fn Meter.sheet(self) -> Sheet { @pipeline.stopwatch.sheet }
 
 internal spec fn Meter.course(self) -> Course? { @pipeline.stopwatch.course }
 
-internal spec fn Meter.has_steady_clock(self) -> Bool { not @has_clock_gone_back }
+internal spec fn Meter.has_steady_clock(self) -> Bool { not @clocks.has_gone_back }
 
 // The pipeline has had each sample that the batch has placed, apart from the one that's in hand.
 spec fn is_up_to_date(
@@ -281,7 +279,7 @@ spec fn is_up_to_date(
   in_hand: Timing?,
   stamp: u32?,
 ) -> Bool {
-  batch.chip == chip and match (in_hand, stamp) {
+  match (in_hand, stamp) {
     (some(timing), some(held)) => (timing.follows_loss or held == pipeline.next_stamp(chip))
       and batch.clock.expects_only(held +% u32(chip.ticks_per_sample))
     else => batch.clock.expects_only(pipeline.next_stamp(chip))

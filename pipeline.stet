@@ -134,11 +134,11 @@ internal fn Pipeline.request_zero(edit self) {
   @history = proof_only(History { ..@history, asked_at: @history.entries.size })
 }
 
-internal fn Pipeline.miss_sample(edit self) { @zeroing.miss_sample() }
+internal fn Pipeline.fail_request(edit self) { @zeroing.fail_request() }
 
-// Whether the readings have stopped for over 40 ms, if the timers were latched this long ago.
-internal fn Pipeline.is_in_gap(self, timers: Ticks, latched_ago: Int) -> Bool {
-  latched_ago > longest_step - timers.micros_since(@read_at, @angle_delay)
+// How long after the timers showed these counts the readings will have stopped for 40 ms.
+internal fn Pipeline.time_until_gap(self, timers: Ticks) -> Int {
+  longest_step - timers.micros_since(@read_at, @angle_delay)
 }
 
 internal fn Pipeline.finish(

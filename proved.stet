@@ -87,7 +87,7 @@ pub type Input =
   | finish(Micros, Bool)
   | set_course(crank.Course?)
   | request_zero
-  | miss_sample
+  | fail_request
 
 spec fn Input.can_come_to(self, pipeline: Pipeline) -> Bool {
   match self {
@@ -121,9 +121,9 @@ internal fn ignores_course(edit one: Pipeline, edit other: Pipeline, input: Inpu
       one.request_zero()
       other.request_zero()
     }
-    :miss_sample => {
-      one.miss_sample()
-      other.miss_sample()
+    :fail_request => {
+      one.fail_request()
+      other.fail_request()
     }
   }
 
@@ -153,7 +153,7 @@ internal fn ignores_requests(edit asked: Pipeline, edit other: Pipeline, input: 
       other.set_course(course)
     }
     :request_zero => asked.request_zero()
-    :miss_sample => asked.miss_sample()
+    :fail_request => asked.fail_request()
   }
 
   true

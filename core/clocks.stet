@@ -97,9 +97,6 @@ pub fn ChipClock.advance(edit self, chip: Chip, now: Micros, timer: u32) -> Wind
   Window { start: min(before.latched_at, now), end: now, start_tick: before.timer, ticks }
 }
 
-// Whether the host's clock has moved on too little since the latest latch to place samples by.
-pub fn ChipClock.is_too_soon(self, now: Micros) -> Bool { now - @latched_at < shortest_window }
-
 // Returns when the chip's next sample was taken, or none if its stamp makes no sense.
 pub fn ChipClock.place(edit self, chip: Chip, edit window: Window, stamp: u32) -> Timing? {
   time = try window.place(stamp)
@@ -111,6 +108,51 @@ pub fn ChipClock.place(edit self, chip: Chip, edit window: Window, stamp: u32) -
 pub fn ChipClock.samples_in(self, chip: Chip, window: Window) -> Int {
   head_start = (window.start_tick -% (@next_stamp else window.start_tick)) % chip.ticks_per_sample
   (Int(head_start) + window.ticks) / chip.ticks_per_sample
+}
+
+// One line latches both chips, so their clocks always move on together.
+pub data ChipClocks { strain: ChipClock, angle: ChipClock }
+
+pub fn ChipClocks.latched_at(self) -> Micros { @strain.latched_at }
+
+pub fn ChipClocks.timers(self) -> Ticks { Ticks { strain: @strain.timer, angle: @angle.timer } }
+
+// The host's clock at the latest poll, and the chips' at the latest poll that read their queues.
+pub type Clocks {
+  pub readonly polled_at: Micros = 0,
+  pub readonly chips: ChipClocks? = none,
+  is_time_unknown: Bool = false,  // the host's clock has gone back since the chips last answered
+  pub readonly has_gone_back: ProofOnly<Bool> = proof_only(false),  // ever, which isn't stored
+}
+
+pub fn Clocks.new() -> Clocks { Clocks {} }
+
+// Whether any one poll has read both chips' statuses.
+pub fn Clocks.have_chips_answered(self) -> Bool { @chips is not none }
+
+pub fn Clocks.note_poll(edit self, now: Micros) {
+  @has_gone_back = proof_only(@has_gone_back or now < @polled_at)
+  if now < @polled_at { @is_time_unknown = true }
+  @polled_at = now
+}
+
+// This poll has read both chips' statuses.
+pub fn Clocks.note_answer(edit self) { @is_time_unknown = false }
+
+// This poll has read both queues too. Returns the time since the last that did, if any has.
+pub fn Clocks.note_read(edit self, chips: ChipClocks) -> Int? {
+  earlier = try replace(edit @chips, chips)
+  @polled_at - earlier.latched_at()
+}
+
+// Whether the host's clock has moved on too little since the queues were read to place samples by.
+pub fn Clocks.is_too_soon(self) -> Bool {
+  @chips is some(chips) and @polled_at - chips.latched_at() < shortest_window
+}
+
+// Whether it's been over this long since the queues were read, or there's no telling how long.
+pub fn Clocks.may_be_unread_for(self, micros: Int) -> Bool {
+  @chips is some(chips) and (@is_time_unknown or @polled_at - chips.latched_at() > micros)
 }
 
 // The time of the latest sample in the window, or its start if there's none.

@@ -1,6 +1,7 @@
-// Decides when to give up on a request for a zero, if the chips don't bring its readings.
-import ./clocks { Chip, latch_jitter }
-import ./frames { Status }
+// Decides when to give up on a request for a zero, because the chips don't bring its readings. The
+// only other way for one to fail is by a reading that can't be part of a rest, in zeroing.stet.
+import ./batches { Batch, Polled, overflow_time }
+import ./clocks { Chip, Clocks, latch_jitter }
 
 // The chips have this many microseconds to give their first answer.
 const longest_silence = 2_000_000
@@ -29,16 +30,37 @@ pub fn Patience.note_poll(edit self, elapsed: Int) {
   @waited = i32(total.clamp(-latch_jitter, longest_request))
 }
 
-// Takes a chip's status, which was latched this long after the last one that was used.
-pub fn Patience.note_status(edit self, chip: Chip, status: Status, elapsed: Int) {
+// Takes each poll that leaves a request under way, and returns whether that now fails.
+pub fn Patience.gives_up_after(edit self, polled: Polled, clocks: Clocks) -> Bool {
+  if polled is :batches(strains, angles, elapsed) {
+    @note_batch(:strain, strains, elapsed)
+    @note_batch(:angle, angles, elapsed)
+  }
+
+  has_lost_sample(polled, clocks) or @has_stalled_chip() or @is_out_of_time(clocks)
+}
+
+fn Patience.note_batch(edit self, chip: Chip, batch: Batch, elapsed: Int) {
   edit empty_for = @empty_for[Int(chip)]
-  total = if status.queued == 0 { elapsed.saturating_add(empty_for) } else { 0 }
+  total = if batch.queued == 0 { elapsed.saturating_add(empty_for) } else { 0 }
   empty_for = i16(total.clamp(0, longest_empty))
 }
 
-pub fn Patience.has_run_out(self, has_had_answer: Bool) -> Bool {
-  limit = if has_had_answer { longest_request } else { longest_silence }
-  (@waited is some(waited) and waited >= limit) or @empty_for.has(longest_empty)
+fn has_lost_sample(polled: Polled, clocks: Clocks) -> Bool {
+  match polled {
+    // The samples stay queued, so none is missing until a queue overflows.
+    :no_status(_) => clocks.may_be_unread_for(overflow_time)
+    :nothing_due => false
+    :batches(strains, angles, _) =>
+      strains.has_missed_sample(:strain) or angles.has_missed_sample(:angle)
+  }
+}
+
+fn Patience.has_stalled_chip(self) -> Bool { @empty_for.has(longest_empty) }
+
+fn Patience.is_out_of_time(self, clocks: Clocks) -> Bool {
+  limit = if clocks.have_chips_answered() { longest_request } else { longest_silence }
+  @waited is some(waited) and waited >= limit
 }
 
 // It has counted at least the time since the first poll, if there's been one, or as far as it goes.

@@ -139,8 +139,8 @@ pub fn Zeroing.request_zero(edit self) {
   @before_request = proof_only(@history)
 }
 
-// A sample has gone missing, which fails any request that's under way.
-pub fn Zeroing.miss_sample(edit self) {
+// A request that has already ended stays as it is.
+pub fn Zeroing.fail_request(edit self) {
   if @request.status == :under_way { @request.status = :failed }
 }
 

@@ -337,7 +337,7 @@ test "requests and rests give what a slow model does" (saved: Slope, happenings:
       :same_again(half_seconds) => count = 100 * half_seconds
       :loss => reading.follows_loss = true
       :missed_sample => {
-        bench.zeroing.miss_sample()
+        bench.zeroing.fail_request()
         if model.status == :under_way { model.status = :failed }
       }
     }
