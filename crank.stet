@@ -231,7 +231,7 @@ fn fault_in(polled: Polled) -> Fault? {
 // there, and keeps the course and what the meter has learned.
 pub fn Meter.finish(edit self, on_stroke: fn(Stroke), on_timed: fn(Timed) = ignore) -> Session {
   claim if result.gaps == 0 {
-    (old self).track().is_session_unbroken_until(@clocks.polled_at)
+    (old self).track().is_session_gapless_until(@clocks.polled_at)
   }
 
   claim @course() == (old self).course() and @sheet().open is none

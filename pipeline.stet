@@ -88,7 +88,7 @@ internal fn Pipeline.add_angle(edit self, timing: Timing, frame: AngleFrame) -> 
     == old @strokes.session.microjoules + (result.0?.microjoules else 0)
 
   // Whatever the host's clock says, a gap is counted, gets no work, and ends all that's under way.
-  claim if @history.ends_gap(old @history.entries.size) {
+  claim if @history.timers_show_gap(old @history.entries.size) {
     @strokes.session.gaps == old @strokes.session.gaps + 1
       and @strokes.has_lost_signal(old @strokes, result.0)
       and @stopwatch.has_lost_signal(old @stopwatch, result.1)

@@ -4,7 +4,7 @@ import ./board { Board, Chip, Micros, Register }
 import ./core/clocks { Timing }
 import ./core/drift { Correction }
 import ./core/frames { AngleFrame, StrainFrame }
-import ./core/history { marks_gaps }
+import ./core/history { marks_losses }
 import ./core/strokes { Stroke }
 import ./core/tracks { Track }
 import ./core/zeroing { Reading, Zeroing }
@@ -33,8 +33,8 @@ pub fn any_use(
   claim result.2 == meter_after.sheet().timed and meter_after.sheet().adds_up()
   claim track.reports_turns() and track.earns_nothing_by_braking()
   claim if meter_after.has_steady_clock() {
-    history.has_gaps_marked_in(result.1)
-      and history.has_gaps_marked_on(meter_after.sheet())
+    history.has_losses_marked_in(result.1)
+      and history.has_losses_marked_on(meter_after.sheet())
       and track.leaves_out_first_wait()
       and track.leaves_out_pauses()
       and track.reports_starts()
@@ -57,7 +57,7 @@ pub fn any_use(
     }
   }
 
-  proof if meter.has_steady_clock() { marks_gaps(meter.history(), meter.track(), meter.sheet()) }
+  proof if meter.has_steady_clock() { marks_losses(meter.history(), meter.track(), meter.sheet()) }
   (meter, reported, times)
 }
 

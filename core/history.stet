@@ -96,7 +96,7 @@ pub spec fn is_unbroken(from: Entry, to: Entry) -> Bool {
 }
 
 // By both chips' stamps, this reading came over 40 ms after the one before.
-pub spec fn History.ends_gap(self, at: Int) -> Bool {
+pub spec fn History.timers_show_gap(self, at: Int) -> Bool {
   from = @entries.get(at - 1) else return false
   to = @entries.get(at) else return false
   to.strain.stamp -% from.strain.stamp > 2048 and to.angle.stamp -% from.angle.stamp > 1310
@@ -109,7 +109,7 @@ pub spec fn History.notices_losses(self) -> Bool {
 }
 
 // No stroke that's called complete overlaps a missing sample, or over 40 ms without a reading.
-pub spec fn History.has_gaps_marked_in(self, strokes: [Stroke]) -> Bool {
+pub spec fn History.has_losses_marked_in(self, strokes: [Stroke]) -> Bool {
   every i in 1..@entries.size {
     from = @entries[i - 1].reading.time
     to = @entries[i].reading.time
@@ -120,7 +120,7 @@ pub spec fn History.has_gaps_marked_in(self, strokes: [Stroke]) -> Bool {
 }
 
 // And nor does any split or effort.
-pub spec fn History.has_gaps_marked_on(self, sheet: Sheet) -> Bool {
+pub spec fn History.has_losses_marked_on(self, sheet: Sheet) -> Bool {
   every i in 1..@entries.size {
     from = @entries[i - 1].reading.time
     to = @entries[i].reading.time
@@ -138,7 +138,7 @@ pub spec fn History.is_tracked_by(self, track: Track) -> Bool {
     point.time == reading.time
       and point.angle == reading.angle
       and point.torque == reading.raw_torque - @entries[i].learned.offset_at(reading.temperature)
-      and (i == 0 or point.follows_gap == @ends_gap(i))
+      and (i == 0 or point.follows_gap == @timers_show_gap(i))
       and track.samples[i].follows_loss == reading.follows_loss
   }
 }
@@ -364,10 +364,10 @@ pub spec fn History.has_readings(self, readings: [Reading]) -> Bool {
     and every i in 0..readings.size { readings[i] == @entries[i].reading }
 }
 
-pub proof fn marks_gaps(history: History, track: Track, sheet: Sheet) {
+pub proof fn marks_losses(history: History, track: Track, sheet: Sheet) {
   require history.is_tracked_by(track) and history.is_in_order() and history.notices_losses()
-  require if track.is_in_order() { track.marks_gaps() and sheet.marks_gaps_in(track) }
+  require if track.is_in_order() { track.marks_losses() and sheet.marks_losses_in(track) }
 
-  claim track.is_in_order() and history.has_gaps_marked_in(track.strokes)
-  claim history.has_gaps_marked_on(sheet)
+  claim track.is_in_order() and history.has_losses_marked_in(track.strokes)
+  claim history.has_losses_marked_on(sheet)
 }

@@ -99,8 +99,8 @@ pub spec fn Sheet.avoids(self, from: Int, to: Int) -> Bool {
   every timed in @timed { avoids(timed, from, to) }
 }
 
-pub spec fn Sheet.marks_gaps_in(self, track: Track) -> Bool {
+pub spec fn Sheet.marks_losses_in(self, track: Track) -> Bool {
   every at in 1..track.samples.size {
-    if track.ends_gap(at) { @avoids(track.time(at - 1), track.time(at)) }
+    if track.ends_loss(at) { @avoids(track.time(at - 1), track.time(at)) }
   }
 }

@@ -1,6 +1,6 @@
 // Times an effort from each standing start. It watches the strokes being made, and has no say in
 // them.
-part proofs/splits, proofs/losses
+part proofs/splits, proofs/split_losses
 
 import ./efforts { Course, Effort, Outcome, Split, SplitCount, Timed }
 import ./sheets { Card, Sheet }

@@ -1,6 +1,6 @@
 // Cuts a stream of points into strokes, and keeps the session's total.
-part proofs/steps, proofs/gaps, proofs/waits, proofs/pedaling, proofs/starts, proofs/braking
-part proofs/rolling, proofs/riding
+part proofs/steps, proofs/stroke_losses, proofs/waits, proofs/pedaling, proofs/starts
+part proofs/braking, proofs/rolling, proofs/riding
 
 import ./headway { Headway, Mark, Pace, Place, headway_angle }
 import ./tracks { Track, is_at }
@@ -193,7 +193,7 @@ fn Tracker.add(edit self, point: Point, follows_loss: Bool) -> Stroke? {
   proved require @is_sound()
 
   claim @is_sound() and @open.last == point
-  claim @steps_over_gaps(old self, follows_loss, result)
+  claim @steps_over_losses(old self, follows_loss, result)
   claim @goes_on_noticing(old self)
   claim @moves_on_from(old self, result)
   claim @goes_on_waiting(old self, result)
@@ -390,13 +390,13 @@ pub type Strokes {
   claim @track.calls_stops()
   claim @track.reports_turns()
   claim @track.earns_nothing_by_braking()
-  claim if @track.is_in_order() { @track.marks_gaps() }
+  claim if @track.is_in_order() { @track.marks_losses() }
   claim if @track.is_in_order() { @track.leaves_out_first_wait() }
   claim if @track.is_in_order() { @track.leaves_out_pauses() }
   claim if @track.is_in_order() { @track.reports_starts() }
   claim if @track.is_in_order() { @track.never_starts_late() }
   claim if @track.is_in_order() { @track.leaves_out_roll_backs() }
-  claim if @session.gaps == 0 { @track.is_session_unbroken() }
+  claim if @session.gaps == 0 { @track.is_session_gapless() }
   claim @latest() == @track.samples.last()?.point
   claim if @tracker is some(tracker) {
     tracker.is_sound() and tracker.agrees_with(@track)
@@ -458,7 +458,7 @@ pub fn Strokes.add(edit self, point: Point, follows_loss: Bool) -> Stroke? {
 
   // The prover can do without some of these, but they show why each rule goes on holding.
   proof {
-    keeps_gaps(step)
+    keeps_losses(step)
     notices_stillness(step)
     keeps_pauses(step)
     keeps_first_wait(step)
@@ -482,7 +482,7 @@ pub fn Strokes.add(edit self, point: Point, follows_loss: Bool) -> Stroke? {
 pub fn Strokes.finish(edit self, now: Micros, has_hidden_gap: Bool = false) -> (Stroke?, Session) {
   claim work_in(result.0) == (old self).unreported_work() and @unreported_work() == 0
   claim result.1.microjoules == old @session.microjoules + work_in(result.0)
-  claim if result.1.gaps == 0 { (old @track).is_session_unbroken_until(now) }
+  claim if result.1.gaps == 0 { (old @track).is_session_gapless_until(now) }
   claim @session == Session {}
   claim @track == (old @track).with_finish(result.0)
   claim if result.0?.is_standing_start == true { (old self).is_riding() }

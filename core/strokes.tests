@@ -104,7 +104,7 @@ test "the strokes add up to the work of the whole ride, uncut" (bursts: List<Bur
   expect ride.reported.sum(stroke => stroke.angle) == ride.angle
 }
 
-test "a short gap is bridged, and marks only its own stroke" {
+test "a short loss is bridged, and marks only its own stroke" {
   var ride = Ride(torque: 20_000)
   ride.pedal(150, 512, 20_000)
   ride.lose(7, 512)
@@ -114,7 +114,7 @@ test "a short gap is bridged, and marks only its own stroke" {
   expect ride.finish().incomplete_strokes == 1
 }
 
-test "a gap where two strokes meet marks both" {
+test "a loss where two strokes meet marks both" {
   var ride = Ride()
   ride.pedal(126, 512, 20_000)
   ride.lose(3, 512)
@@ -122,7 +122,7 @@ test "a gap where two strokes meet marks both" {
   expect ride.reported.map(stroke => stroke.is_complete) == [false, false, true]
 }
 
-test "a long gap ends its stroke, and no work is made up for it" {
+test "a gap ends its stroke, and no work is made up for it" {
   var ride = Ride(torque: 20_000)
   ride.pedal(64, 512, 20_000)
   ride.lose(each(8, 127, 10_000), 512)
@@ -329,7 +329,7 @@ test "a creep that slips back just as it leaves a rock's reach isn't riding" {
   expect (ride.reported[1].started_at - gun).abs() <= 50_000
 }
 
-test "a gap just after a rock turns back is in the start, and doesn't make it late" {
+test "a loss just after a rock turns back is in the start, and doesn't make it late" {
   var ride = Ride.at_gate()
   ride.rock(-1080)
   gun = ride.time

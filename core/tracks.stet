@@ -54,8 +54,8 @@ pub spec fn Track.is_in_order(self) -> Bool {
   }
 }
 
-// Samples went missing just before this one, or it came over 40 ms after the last.
-pub spec fn Track.ends_gap(self, at: Int) -> Bool {
+// Samples went missing just before this one, however few. A gap always counts as a loss too.
+pub spec fn Track.ends_loss(self, at: Int) -> Bool {
   0 < at < @samples.size and (@samples[at].follows_loss or @time(at) - @time(at - 1) > 40_000)
 }
 
@@ -64,22 +64,22 @@ pub spec fn avoids(stroke: Stroke, from: Int, to: Int) -> Bool {
   not stroke.is_complete or to <= stroke.started_at or stroke.ended_at <= from
 }
 
-pub spec fn Track.marks_gaps(self) -> Bool {
+pub spec fn Track.marks_losses(self) -> Bool {
   every at in 1..@samples.size {
-    if @ends_gap(at) {
+    if @ends_loss(at) {
       every stroke in @strokes { avoids(stroke, @time(at - 1), @time(at)) }
     }
   }
 }
 
 // Each of this session's samples came within 40 ms of the one before, unless it's the very first.
-pub spec fn Track.is_session_unbroken(self) -> Bool {
+pub spec fn Track.is_session_gapless(self) -> Bool {
   every at in max(@session_start, 1)..@samples.size { @time(at) - @time(at - 1) <= 40_000 }
 }
 
 // And nor has it been over 40 ms since the last.
-pub spec fn Track.is_session_unbroken_until(self, now: Int) -> Bool {
-  @is_session_unbroken() and if @samples.last() is some(last) { now - last.point.time <= 40_000 }
+pub spec fn Track.is_session_gapless_until(self, now: Int) -> Bool {
+  @is_session_gapless() and if @samples.last() is some(last) { now - last.point.time <= 40_000 }
 }
 
 // A still crank's angles are spread by the sensor's noise, over less than three of its steps.

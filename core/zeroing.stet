@@ -68,7 +68,7 @@ fn Lull.of(reading: Reading) -> Lull? {
 
 // Returns the lull with one more reading, or none if that reading breaks it.
 fn Lull.extended_by(self, reading: Reading) -> Lull? {
-  // A rider could have pressed during a gap.
+  // A rider could have pressed during a loss.
   if @readings == rest_readings or reading.follows_loss { return none }
   if not could_be_unloaded(reading) { return none }
   if turned(@angle, reading.angle).abs() > still_angle { return none }
@@ -231,7 +231,7 @@ spec fn Zeroing.rest_length(self, before: Zeroing) -> Int {
   if @has_just_answered(before) { 200 } else { 800 }
 }
 
-// The last `length` readings had no gaps between them, and were unloaded, still and steady.
+// The last `length` readings had no losses between them, and were unloaded, still and steady.
 pub spec fn ends_in_rest(history: [Reading], length: Int) -> Bool {
   first = history.size - length
   first >= 0 and every at in first..history.size {

@@ -55,7 +55,7 @@ proof fn keeps_ground(step: Step) {
     and step.continues_track()
     and step.before.is_sound()
     and step.after.is_sound()
-  require step.after.goes_on_forward(step.before, step.ended) and step.before.keeps_gaps_of(track)
+  require step.after.goes_on_forward(step.before, step.ended) and step.before.keeps_losses_of(track)
   require step.before.keeps_ground_of(track) and track.leaves_out_roll_backs()
 
   claim step.after.keeps_ground_of(later) and later.leaves_out_roll_backs()

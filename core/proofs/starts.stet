@@ -138,7 +138,7 @@ proof fn starts_early(step: Step) {
 
   require later.is_in_order() and step.continues_track()
   require step.after.goes_on_starting(step.before, step.ended)
-  require step.before.feels_pedaling_in(track) and step.before.keeps_gaps_of(track)
+  require step.before.feels_pedaling_in(track) and step.before.keeps_losses_of(track)
   require step.before.has_early_start_in(track) and track.never_starts_late()
 
   claim step.after.has_early_start_in(later) and later.never_starts_late()

@@ -19,7 +19,7 @@ spec fn Tracker.agrees_with(self, track: Track) -> Bool {
     and @counts_turns_of(track)
     and (not track.is_all_braking() or @has_earned_nothing())
     and if track.is_in_order() {
-      @keeps_gaps_of(track)
+      @keeps_losses_of(track)
         and @keeps_pauses_of(track)
         and @keeps_first_wait_of(track)
         and @owes_starts_of(track)

@@ -79,7 +79,7 @@ proof fn keeps_pauses(step: Step) {
   require if track.is_in_order() {
     track.leaves_out_pauses()
       and step.before.keeps_pauses_of(track)
-      and step.before.keeps_gaps_of(track)
+      and step.before.keeps_losses_of(track)
   }
 
   claim later.calls_stops()

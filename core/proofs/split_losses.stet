@@ -94,21 +94,21 @@ pub spec fn Stopwatch.finishes_past_losses(
 
 // All that's been handed over has ended by the latest point, and what's to come avoids each loss.
 pub spec fn Stopwatch.keeps_losses_of(self, track: Track) -> Bool {
-  @sheet.marks_gaps_in(track)
+  @sheet.marks_losses_in(track)
     and (every from: Micros {
       every to: Micros {
         if track.time(track.samples.size - 1) <= from { @sheet.avoids(from, to) }
       }
     })
     and every at in 1..track.samples.size {
-      if track.ends_gap(at) { @avoids(track.time(at)) }
+      if track.ends_loss(at) { @avoids(track.time(at)) }
     }
 }
 
 // If the open stroke is complete, it began after every loss.
 spec fn shows_losses(open: Open?, track: Track) -> Bool {
   every at in 1..track.samples.size {
-    if track.ends_gap(at) and open is some(stroke) and stroke.is_complete {
+    if track.ends_loss(at) and open is some(stroke) and stroke.is_complete {
       track.time(at) <= stroke.started_at
     }
   }
@@ -145,7 +145,7 @@ pub proof fn keeps_losses(
 
   keeps_avoiding(before, stroke, ended)
   prove every at in 0..track.samples.size {
-    later.time(at) == track.time(at) and later.ends_gap(at) == track.ends_gap(at)
+    later.time(at) == track.time(at) and later.ends_loss(at) == track.ends_loss(at)
   }
 
   prove if later.is_in_order() { track.is_in_order() }

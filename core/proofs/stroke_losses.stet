@@ -1,11 +1,11 @@
-// Why a stroke with a gap in it is always marked.
+// Why a stroke with a loss in it is always marked.
 part of strokes
 
-// The strokes so far have all ended by the latest point, and those to come will avoid each gap.
-spec fn Tracker.keeps_gaps_of(self, track: Track) -> Bool {
+// The strokes so far have all ended by the latest point, and those to come will avoid each loss.
+spec fn Tracker.keeps_losses_of(self, track: Track) -> Bool {
   (every stroke in track.strokes { stroke.ended_at <= @open.last.time })
     and every at in 1..track.samples.size {
-      if track.ends_gap(at) { @avoids(track.time(at - 1), track.time(at)) }
+      if track.ends_loss(at) { @avoids(track.time(at - 1), track.time(at)) }
     }
 }
 
@@ -17,8 +17,13 @@ spec fn Tracker.avoids(self, from: Int, to: Int) -> Bool {
     }
 }
 
-// A step avoids the gaps that were behind it, and is itself avoided if it's one.
-spec fn Tracker.steps_over_gaps(self, before: Tracker, follows_loss: Bool, ended: Stroke?) -> Bool {
+// A step avoids the losses that were behind it, and is itself avoided if it's one.
+spec fn Tracker.steps_over_losses(
+  self,
+  before: Tracker,
+  follows_loss: Bool,
+  ended: Stroke?,
+) -> Bool {
   opaque
   from = before.open.last.time
   to = @open.last.time
@@ -37,15 +42,15 @@ spec fn Tracker.has_avoided(self, from: Int, to: Int, ended: Stroke?) -> Bool {
   @avoids(from, to) and if ended is some(stroke) { tracks.avoids(stroke, from, to) }
 }
 
-proof fn keeps_gaps(step: Step) {
+proof fn keeps_losses(step: Step) {
   spec track = step.track
   spec later = step.later()
 
   require step.continues_track()
-  require step.after.steps_over_gaps(step.before, step.follows_loss, step.ended)
-  require if track.is_in_order() { track.marks_gaps() and step.before.keeps_gaps_of(track) }
+  require step.after.steps_over_losses(step.before, step.follows_loss, step.ended)
+  require if track.is_in_order() { track.marks_losses() and step.before.keeps_losses_of(track) }
 
-  claim if later.is_in_order() { later.marks_gaps() and step.after.keeps_gaps_of(later) }
+  claim if later.is_in_order() { later.marks_losses() and step.after.keeps_losses_of(later) }
 
   keeps_past(step)
 }
