@@ -9,7 +9,7 @@ must only panic explicitly
 
 import ./board { Board, Chip, Micros }
 import ./core/batches { Batch, Polled }
-import ./core/clocks { ChipClocks, Clocks, Timing }
+import ./core/clocks { Clocks, Timing }
 import ./core/drift
 import ./core/efforts
 import ./core/frames
@@ -74,12 +74,12 @@ pub type Meter {
   first_asked_poll: ProofOnly<Micros?> = proof_only(none),
 }
   claim if not @clocks.has_gone_back {
-    until = @clocks.chips?.latched_at() else 0
+    until = @clocks.chips?.latched_at else 0
     until <= @clocks.polled_at and @pipeline.is_in_order_until(until)
   }
   claim if @clocks.chips is some(chips) {
-    chips.strain.expects_only(@pipeline.next_stamp(:strain))
-      and chips.angle.expects_only(@pipeline.next_stamp(:angle))
+    chips.strain().expects_only(@pipeline.next_stamp(:strain))
+      and chips.angle().expects_only(@pipeline.next_stamp(:angle))
   }
   claim @patience.has_counted(@first_asked_poll, @clocks.polled_at)
 
@@ -159,15 +159,14 @@ fn Meter.read_chips(edit self, on_stroke: fn(Stroke), on_timed: fn(Timed)) -> Po
   strain_status = batches.read_status(:strain) else return :no_status(:strain)
   angle_status = batches.read_status(:angle) else return :no_status(:angle)
   @clocks.note_answer()
-  var strains = Batch(:strain, @clocks.chips?.strain, @clocks.polled_at, strain_status)
-  var angles = Batch(:angle, @clocks.chips?.angle, @clocks.polled_at, angle_status)
+  var strains = Batch(:strain, @clocks.chips?.strain(), @clocks.polled_at, strain_status)
+  var angles = Batch(:angle, @clocks.chips?.angle(), @clocks.polled_at, angle_status)
 
   // The samples stay queued until a coarse clock has ticked.
   if strains.is_in_step() and angles.is_in_step() and @clocks.is_too_soon() { return :nothing_due }
 
   merge(edit @pipeline, edit strains, edit angles, on_stroke, on_timed)
-  chips = ChipClocks { strain: strains.clock, angle: angles.clock }
-  elapsed = @clocks.note_read(chips) else return :nothing_due
+  elapsed = @clocks.note_read(strains.clock, angles.clock) else return :nothing_due
   @dropped_samples.add_capped(strains.dropped + angles.dropped)
   :batches(strains, angles, elapsed)
 }
@@ -237,17 +236,10 @@ pub fn Meter.finish(edit self, on_stroke: fn(Stroke), on_timed: fn(Timed) = igno
   claim @course() == (old self).course() and @sheet().open is none
   claim identical(@pipeline.zeroing, old @pipeline.zeroing)
 
-  (last, ended, session) = @pipeline.finish(@clocks.polled_at, @has_hidden_gap())
+  (last, ended, session) = @pipeline.finish(@clocks)
   if last is some(stroke) { on_stroke(stroke) }
   ended.hand_over(on_timed)
   session
-}
-
-// Whether the readings have stopped, though the host's clock may not show it. If there's no telling
-// how long it has been, that counts as a gap.
-fn Meter.has_hidden_gap(self) -> Bool {
-  @clocks.chips is some(chips)
-    and @clocks.may_be_unread_for(@pipeline.time_until_gap(chips.timers()))
 }
 
 // This session's totals so far. They leave out a stroke or a gap that's still under way.

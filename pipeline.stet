@@ -3,16 +3,17 @@
 //
 // This is beside crank.stet so that its methods can be `internal`. If they were `pub`, each program
 // that imports the package would have to prove their `proved require` lines again.
-import ./core/clocks { Chip, Ticks, Timing }
+import ./core/clocks { Chip, Clocks, Timing }
 import ./core/drift { Correction, Slope }
 import ./core/efforts { Course }
 import ./core/frames { AngleFrame, StrainFrame }
+import ./core/gaps { GapTimer }
 import ./core/gauge { Calibration }
 import ./core/history { Entry, History, are_apart }
 import ./core/pairing { Pairing }
 import ./core/stopwatch { Ended, Stopwatch }
-import ./core/strokes { Session, Stroke, Strokes, longest_step }
-import ./core/units { Micros, Point }
+import ./core/strokes { Session, Stroke, Strokes }
+import ./core/units { Point }
 import ./core/zeroing { Reading, Zeroing }
 
 internal type Pipeline {
@@ -21,11 +22,7 @@ internal type Pipeline {
   pub readonly zeroing: Zeroing,
   pub readonly strokes: Strokes = Strokes(),
   pub readonly stopwatch: Stopwatch = Stopwatch(),
-
-  // These say how long the readings have stopped for, whatever the host's clock does.
-  strain_stamp: u32 = 0,      // of the latest strain sample
-  read_at: Ticks = Ticks {},  // the stamps of the two samples that made the latest reading
-  angle_delay: i16 = 0,       // how long after that reading its angle sample was taken
+  gap_timer: GapTimer = GapTimer(),
 
   // These are only for proofs, and aren't stored.
   pub readonly history: ProofOnly<History>,
@@ -63,7 +60,7 @@ internal fn Pipeline.add_strain(edit self, timing: Timing, frame: StrainFrame) {
   claim if (old self).is_in_order_until(timing.time) { @is_in_order_until(timing.time) }
 
   @pairing.add_strain(timing, gauge.convert(@calibration, frame))
-  @strain_stamp = frame.stamp
+  @gap_timer.note_strain(frame.stamp)
   @arrivals = proof_only(Arrivals { ..@arrivals, strain: frame })
 }
 
@@ -105,13 +102,11 @@ internal fn Pipeline.add_angle(edit self, timing: Timing, frame: AngleFrame) -> 
   @history = proof_only(@history.followed_by(entry))
   @arrivals = proof_only(Arrivals { ..@arrivals, angle_samples: 0 })
 
-  stamps = Ticks { strain: @strain_stamp, angle: frame.stamp }
-  follows_gap = reading.follows_loss and stamps.micros_since(@read_at) > longest_step
-  @read_at = stamps
-  @angle_delay = i16(timing.time - reading.time)
+  timers_show_gap = reading.follows_loss and @gap_timer.shows_gap_at_reading(frame.stamp)
+  @gap_timer.restart(frame.stamp, angle_delay: i16(timing.time - reading.time))
 
   torque = @zeroing.torque(reading)
-  point = Point { time: reading.time, angle: reading.angle, follows_gap, torque }
+  point = Point { time: reading.time, angle: reading.angle, timers_show_gap, torque }
   open = @strokes.open()
   stroke = @strokes.add(point, reading.follows_loss)
   ended = @stopwatch.add(point, reading.follows_loss, stroke, open)
@@ -136,21 +131,14 @@ internal fn Pipeline.request_zero(edit self) {
 
 internal fn Pipeline.fail_request(edit self) { @zeroing.fail_request() }
 
-// How long after the timers showed these counts the readings will have stopped for 40 ms.
-internal fn Pipeline.time_until_gap(self, timers: Ticks) -> Int {
-  longest_step - timers.micros_since(@read_at, @angle_delay)
-}
-
-internal fn Pipeline.finish(
-  edit self,
-  now: Micros,
-  has_hidden_gap: Bool,
-) -> (Stroke?, Ended, Session) {
+// Ends the session at the latest poll.
+internal fn Pipeline.finish(edit self, clocks: Clocks) -> (Stroke?, Ended, Session) {
   claim @stopwatch.sheet == (old @stopwatch).sheet_after(result.0, result.1)
 
+  is_in_gap = @strokes.is_in_gap(clocks.polled_at, @gap_timer.shows_gap_at_poll(clocks))
   open = @strokes.open()
-  (stroke, session) = @strokes.finish(now, has_hidden_gap)
-  ended = @stopwatch.finish(now, stroke, open, has_hidden_gap)
+  (stroke, session) = @strokes.finish(is_in_gap)
+  ended = @stopwatch.finish(stroke, open, is_in_gap)
   proof stopwatch.keeps_losses_at_finish(
     old @stopwatch,
     @stopwatch,
@@ -222,22 +210,15 @@ spec fn Pipeline.matches_history(self) -> Bool {
     and (@pairing.waiting is none
       or @pairing.waiting?.strain == gauge.convert(@calibration, @arrivals.strain))
     and (@pairing.last_angle is none or @pairing.last_angle?.angle == @arrivals.angle.angle)
-    and @strain_stamp == @arrivals.strain.stamp
-    and (if entries.last() is some(last) {
-      @read_at == Ticks { strain: last.strain.stamp, angle: last.angle.stamp }
-    })
+    and @gap_timer.has_stamps(@arrivals.strain.stamp, entries.last()?.stamps())
     and @history.has_readings(@zeroing.history)
-}
-
-spec fn Pipeline.counts_like(self, other: Pipeline) -> Bool {
-  (@strain_stamp, @read_at, @angle_delay) == (other.strain_stamp, other.read_at, other.angle_delay)
 }
 
 // The two are the same, apart from their stopwatches.
 internal spec fn Pipeline.measures_like(self, other: Pipeline) -> Bool {
   @calibration == other.calibration
     and @arrivals == other.arrivals
-    and @counts_like(other)
+    and @gap_timer == other.gap_timer
     and identical(@pairing, other.pairing)
     and identical(@zeroing, other.zeroing)
     and identical(@strokes, other.strokes)
@@ -247,7 +228,7 @@ internal spec fn Pipeline.measures_like(self, other: Pipeline) -> Bool {
 internal spec fn Pipeline.runs_like(self, other: Pipeline) -> Bool {
   @calibration == other.calibration
     and @arrivals == other.arrivals
-    and @counts_like(other)
+    and @gap_timer == other.gap_timer
     and identical(@pairing, other.pairing)
     and @zeroing.rests_like(other.zeroing)
     and identical(@strokes, other.strokes)

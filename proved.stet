@@ -1,7 +1,7 @@
 // This file is only here for its proofs. Each function makes a whole series of calls to the real
 // code, and claims something about all that comes out.
 import ./board { Board, Chip, Micros, Register }
-import ./core/clocks { Timing }
+import ./core/clocks { Clocks, Timing }
 import ./core/drift { Correction }
 import ./core/frames { AngleFrame, StrainFrame }
 import ./core/history { marks_losses }
@@ -84,7 +84,7 @@ pub fn strokes_add_up(edit meter: Meter, polls: Size) -> (List<Stroke>, crank.Se
 pub type Input =
   | strain(Timing, StrainFrame)
   | angle(Timing, AngleFrame)
-  | finish(Micros, Bool)
+  | finish(Clocks)
   | set_course(crank.Course?)
   | request_zero
   | fail_request
@@ -111,9 +111,9 @@ internal fn ignores_course(edit one: Pipeline, edit other: Pipeline, input: Inpu
     }
     :angle(timing, frame) =>
       return one.add_angle(timing, frame).0 == other.add_angle(timing, frame).0
-    :finish(now, has_hidden_gap) => {
-      (stroke, _, session) = one.finish(now, has_hidden_gap)
-      (other_stroke, _, other_session) = other.finish(now, has_hidden_gap)
+    :finish(clocks) => {
+      (stroke, _, session) = one.finish(clocks)
+      (other_stroke, _, other_session) = other.finish(clocks)
       return stroke == other_stroke and session == other_session
     }
     :set_course(course) => one.set_course(course)
@@ -146,8 +146,7 @@ internal fn ignores_requests(edit asked: Pipeline, edit other: Pipeline, input: 
       other.add_strain(timing, frame)
     }
     :angle(timing, frame) => return asked.add_angle(timing, frame) == other.add_angle(timing, frame)
-    :finish(now, has_hidden_gap) =>
-      return asked.finish(now, has_hidden_gap) == other.finish(now, has_hidden_gap)
+    :finish(clocks) => return asked.finish(clocks) == other.finish(clocks)
     :set_course(course) => {
       asked.set_course(course)
       other.set_course(course)

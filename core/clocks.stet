@@ -110,12 +110,21 @@ pub fn ChipClock.samples_in(self, chip: Chip, window: Window) -> Int {
   (Int(head_start) + window.ticks) / chip.ticks_per_sample
 }
 
-// One line latches both chips, so their clocks always move on together.
-pub data ChipClocks { strain: ChipClock, angle: ChipClock }
+// Both chips' clocks. One line latches them, so they share the time of that.
+pub type ChipClocks {
+  pub readonly latched_at: Micros,
+  pub readonly timers: Ticks,
+  next_strain_stamp: u32?,
+  next_angle_stamp: u32?,
+}
 
-pub fn ChipClocks.latched_at(self) -> Micros { @strain.latched_at }
+pub fn ChipClocks.strain(self) -> ChipClock {
+  ChipClock { latched_at: @latched_at, timer: @timers.strain, next_stamp: @next_strain_stamp }
+}
 
-pub fn ChipClocks.timers(self) -> Ticks { Ticks { strain: @strain.timer, angle: @angle.timer } }
+pub fn ChipClocks.angle(self) -> ChipClock {
+  ChipClock { latched_at: @latched_at, timer: @timers.angle, next_stamp: @next_angle_stamp }
+}
 
 // The host's clock at the latest poll, and the chips' at the latest poll that read their queues.
 pub type Clocks {
@@ -140,19 +149,26 @@ pub fn Clocks.note_poll(edit self, now: Micros) {
 pub fn Clocks.note_answer(edit self) { @is_time_unknown = false }
 
 // This poll has read both queues too. Returns the time since the last that did, if any has.
-pub fn Clocks.note_read(edit self, chips: ChipClocks) -> Int? {
+pub fn Clocks.note_read(edit self, strain: ChipClock, angle: ChipClock) -> Int? {
+  chips = ChipClocks {
+    latched_at: @polled_at,
+    timers: Ticks { strain: strain.timer, angle: angle.timer },
+    next_strain_stamp: strain.next_stamp,
+    next_angle_stamp: angle.next_stamp,
+  }
+
   earlier = try replace(edit @chips, chips)
-  @polled_at - earlier.latched_at()
+  @polled_at - earlier.latched_at
 }
 
 // Whether the host's clock has moved on too little since the queues were read to place samples by.
 pub fn Clocks.is_too_soon(self) -> Bool {
-  @chips is some(chips) and @polled_at - chips.latched_at() < shortest_window
+  @chips is some(chips) and @polled_at - chips.latched_at < shortest_window
 }
 
 // Whether it's been over this long since the queues were read, or there's no telling how long.
 pub fn Clocks.may_be_unread_for(self, micros: Int) -> Bool {
-  @chips is some(chips) and (@is_time_unknown or @polled_at - chips.latched_at() > micros)
+  @chips is some(chips) and (@is_time_unknown or @polled_at - chips.latched_at > micros)
 }
 
 // The time of the latest sample in the window, or its start if there's none.

@@ -1,5 +1,6 @@
 // All that a meter has been through, and the rules that it's proved to keep. None of this is
 // compiled. The rules have their own numbers, so that a slip in the code's can't change them.
+import ./clocks { Ticks }
 import ./drift { Correction, Extreme, Zero }
 import ./frames { AngleFrame, StrainFrame }
 import ./gauge { Calibration }
@@ -23,6 +24,8 @@ pub spec data Entry {
   uptime: Int = 0,            // by the host's clock, but with at least 4.9 ms for each reading
   warming: Int = 0,           // how far the temperature had risen and fallen, from zero to zero
 }
+
+pub spec fn Entry.stamps(self) -> Ticks { Ticks { strain: @strain.stamp, angle: @angle.stamp } }
 
 // How many readings a zero has to be taken from, if this one gives it.
 pub spec fn Entry.rest_length(self) -> Int {
@@ -138,7 +141,7 @@ pub spec fn History.is_tracked_by(self, track: Track) -> Bool {
     point.time == reading.time
       and point.angle == reading.angle
       and point.torque == reading.raw_torque - @entries[i].learned.offset_at(reading.temperature)
-      and (i == 0 or point.follows_gap == @timers_show_gap(i))
+      and (i == 0 or point.timers_show_gap == @timers_show_gap(i))
       and track.samples[i].follows_loss == reading.follows_loss
   }
 }

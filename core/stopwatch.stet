@@ -4,7 +4,7 @@ part proofs/splits, proofs/split_losses
 
 import ./efforts { Course, Effort, Outcome, Split, SplitCount, Timed }
 import ./sheets { Card, Sheet }
-import ./strokes { Open, Stroke, add_work, can_join, is_gap }
+import ./strokes { Open, Stroke, add_work, can_join }
 import ./tracks { Track }
 import ./units { Micros, Point, Torque, full_turn, turned }
 import ./work
@@ -198,7 +198,7 @@ pub fn Stopwatch.add(
   claim @course == old @course and @sheet == (old self).sheet_after(stroke, result)
   claim @goes_on_timing(old self, point, stroke, open)
   claim @steps_over_losses(old self, point, follows_loss, open, result)
-  claim if point.follows_gap
+  claim if point.timers_show_gap
       and (old self).keeps_up_with(open)
       and (not (old self).has_use_for(stroke) or open?.is_cut_as(stroke) == true) {
     @has_lost_signal(old self, result)
@@ -236,13 +236,7 @@ fn Attempt.follow(edit self, point: Point, follows_loss: Bool, stroke: Stroke?) 
 }
 
 // Ends any effort with the session, given the stroke that this cut short, as for `add`.
-pub fn Stopwatch.finish(
-  edit self,
-  now: Micros,
-  stroke: Stroke?,
-  open: Open?,
-  has_hidden_gap: Bool = false,
-) -> Ended {
+pub fn Stopwatch.finish(edit self, stroke: Stroke?, open: Open?, is_in_gap: Bool) -> Ended {
   claim @course == old @course and @sheet == (old self).sheet_after(stroke, result)
   claim not @is_timing() and @finishes_past_losses(old self, open, result)
   claim if (old self).keeps_up_with(open)
@@ -252,7 +246,6 @@ pub fn Stopwatch.finish(
 
   @begin_if_started(stroke, open)
   ended = if @attempt.take() is some(attempt) {
-    is_in_gap = has_hidden_gap or is_gap(attempt.last.time, now)
     attempt.cut_short(if is_in_gap { :signal_lost } else { :session_ended })
   } else {
     Ended {}

@@ -77,9 +77,10 @@ fn Ride.pedal(edit self, steps: Int, step: Int = 2048, torque: Torque = 20_000) 
 fn Ride.finish(edit self, delay: Micros = 0) {
   time = @last().point.time
   @note_ending(time, if delay > 40_000 { :signal_lost } else { :session_ended })
+  is_in_gap = @strokes.is_in_gap(time + delay)
   open = @strokes.open()
-  (stroke, _) = @strokes.finish(time + delay)
-  ended = @stopwatch.finish(time + delay, stroke, open)
+  (stroke, _) = @strokes.finish(is_in_gap)
+  ended = @stopwatch.finish(stroke, open, is_in_gap)
   @keep(stroke, ended)
 }
 

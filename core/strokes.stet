@@ -2,14 +2,12 @@
 part proofs/steps, proofs/stroke_losses, proofs/waits, proofs/pedaling, proofs/starts
 part proofs/braking, proofs/rolling, proofs/riding
 
+import ./gaps { is_gap, is_gap_between, longest_step }
 import ./headway { Headway, Mark, Pace, Place, headway_angle }
 import ./tracks { Track, is_at }
 import ./units { Angle, Micros, Point, Torque, full_turn, turned }
 import ./work
 
-// At 600 rpm, the crank takes longer than this to go half a turn. Over a longer gap, there would be
-// no telling which way it had gone.
-pub const longest_step = 40_000
 const fastest_rpm = 600
 
 // The crank is at rest once it has stayed within 3 degrees for half a second. That leaves room for
@@ -72,8 +70,8 @@ internal fn add_work(total: Int, more: Int) -> Int {
 // Whether a straight line between two points is a fair account of what the crank did.
 internal fn can_join(from: Point, to: Point) -> Bool {
   elapsed = to.time - from.time
-  not to.follows_gap
-    and 0 < elapsed <= longest_step
+  elapsed > 0
+    and not is_gap_between(from, to)
     and turned(from.angle, to.angle).abs() * 60_000_000 <= elapsed * fastest_rpm * full_turn
 }
 
@@ -409,7 +407,10 @@ pub fn Strokes.new() -> Strokes { Strokes {} }
 // The stroke that's under way, as far as the latest point.
 pub fn Strokes.open(self) -> Open? { @tracker?.open }
 
-internal fn is_gap(from: Micros, to: Micros) -> Bool { from < to - longest_step }
+// Whether the time since the latest point is already a gap. The time before the first is never one.
+pub fn Strokes.is_in_gap(self, now: Micros, timers_show_gap: Bool = false) -> Bool {
+  @open() is some(open) and is_gap(open.last.time, now, timers_show_gap)
+}
 
 // Takes the next point, and returns the stroke that it ends, if any. `follows_loss` says that
 // samples have gone missing since the previous point.
@@ -427,7 +428,7 @@ pub fn Strokes.add(edit self, point: Point, follows_loss: Bool) -> Stroke? {
     work_in(result) + @kept_work() == (old self).kept_work() + step + lead_up
   }
 
-  claim if point.follows_gap and (old self).latest() is not none {
+  claim if point.timers_show_gap and (old self).latest() is not none {
     @session.gaps == old @session.gaps + 1 and @has_lost_signal(old self, result)
   }
 
@@ -448,7 +449,7 @@ pub fn Strokes.add(edit self, point: Point, follows_loss: Bool) -> Stroke? {
     return none
   }
 
-  if point.follows_gap or is_gap(tracker.open.last.time, point.time) { @session.gaps += 1 }
+  if is_gap_between(tracker.open.last, point) { @session.gaps += 1 }
 
   spec before = tracker
   stroke = tracker.add(point, follows_loss)
@@ -477,18 +478,16 @@ pub fn Strokes.add(edit self, point: Point, follows_loss: Bool) -> Stroke? {
 }
 
 // Ends the session, and returns its unfinished stroke, if any, and its totals. The next session
-// starts from the same point, so no work falls between the two. `now` shows whether points had
-// stopped coming before the end, unless the host's clock has been set back so that it hides a gap.
-pub fn Strokes.finish(edit self, now: Micros, has_hidden_gap: Bool = false) -> (Stroke?, Session) {
+// starts from the same point, so no work falls between the two.
+pub fn Strokes.finish(edit self, is_in_gap: Bool) -> (Stroke?, Session) {
   claim work_in(result.0) == (old self).unreported_work() and @unreported_work() == 0
   claim result.1.microjoules == old @session.microjoules + work_in(result.0)
-  claim if result.1.gaps == 0 { (old @track).is_session_gapless_until(now) }
+  claim if result.1.gaps == 0 { (old @track).is_session_gapless() and not is_in_gap }
   claim @session == Session {}
   claim @track == (old @track).with_finish(result.0)
   claim if result.0?.is_standing_start == true { (old self).is_riding() }
   claim if (old self).is_riding() { (old self).open()?.is_cut_as(result.0) == true }
 
-  is_in_gap = @open() is some(open) and (has_hidden_gap or is_gap(open.last.time, now))
   if is_in_gap { @session.gaps += 1 }
   stroke = if edit @tracker is some(tracker) { tracker.cut(is_in_gap) } else { none }
   if stroke is some(last) { @session.count(last) }

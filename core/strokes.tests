@@ -37,7 +37,7 @@ fn Ride.lose(edit self, steps: Int, step: Int) {
 }
 
 fn Ride.finish(edit self) -> Session {
-  (last, session) = @strokes.finish(@time)
+  (last, session) = @strokes.finish(@strokes.is_in_gap(@time))
   if last is some(stroke) { @reported.push(stroke) }
   session
 }

@@ -141,7 +141,7 @@ pub spec fn Track.leaves_out_first_wait(self) -> Bool {
 // 600 rpm.
 pub spec fn is_joined(from: Point, to: Point) -> Bool {
   micros = to.time - from.time
-  not to.follows_gap
+  not to.timers_show_gap
     and 0 < micros <= 40_000
     and turned(from.angle, to.angle).abs() * 100_000 <= micros * 65_536
 }

@@ -15,8 +15,7 @@ pub const full_turn = 65_536
 pub data Point {
   time: Micros,
   angle: Angle,
-  // the chips' timers put it over 40 ms after the last, whatever its time
-  follows_gap: Bool = false,
+  timers_show_gap: Bool = false,  // the chips' timers put it over 40 ms after the last
   torque: Torque,
 }
 
