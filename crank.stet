@@ -16,16 +16,16 @@ import ./core/frames
 import ./core/gauge
 import ./core/history { History }
 import ./core/patience { Patience }
+import ./core/results
 import ./core/sheets { Sheet }
-import ./core/strokes
 import ./core/tracks { Track }
 import ./core/units
 import ./core/zeroing
 import ./pipeline { Pipeline }
 
-pub type Stroke = strokes.Stroke
-pub type Ending = strokes.Ending
-pub type Session = strokes.Session
+pub type Stroke = results.Stroke
+pub type Ending = results.Ending
+pub type Session = results.Session
 pub type Course = efforts.Course
 pub type Rollout = efforts.Rollout
 pub type SplitLength = efforts.SplitLength

@@ -11,8 +11,9 @@ import ./core/gaps { GapTimer }
 import ./core/gauge { Calibration }
 import ./core/history { Entry, History, are_apart }
 import ./core/pairing { Pairing }
+import ./core/results { Session, Stroke }
 import ./core/stopwatch { Ended, Stopwatch }
-import ./core/strokes { Session, Stroke, Strokes }
+import ./core/strokes { Strokes }
 import ./core/units { Point }
 import ./core/zeroing { Reading, Zeroing }
 

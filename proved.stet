@@ -5,7 +5,7 @@ import ./core/clocks { Clocks, Timing }
 import ./core/drift { Correction }
 import ./core/frames { AngleFrame, StrainFrame }
 import ./core/history { marks_losses }
-import ./core/strokes { Stroke }
+import ./core/results { Stroke }
 import ./core/tracks { Track }
 import ./core/zeroing { Reading, Zeroing }
 import ./crank { Meter, Timed }

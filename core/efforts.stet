@@ -1,5 +1,5 @@
 // A course, and the splits and efforts that are timed over it.
-import ./strokes { Stroke }
+import ./results { Stroke }
 import ./units { Micros, Torque, full_turn }
 
 pub type Rollout = i32 where 2000 <= it <= 12_000

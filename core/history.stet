@@ -5,7 +5,7 @@ import ./drift { Correction, Extreme, Zero }
 import ./frames { AngleFrame, StrainFrame }
 import ./gauge { Calibration }
 import ./sheets { Sheet }
-import ./strokes { Stroke }
+import ./results { Stroke }
 import ./tracks { Track }
 import ./units { Angle, turned }
 import ./zeroing { Reading, ZeroRequest }

@@ -1,7 +1,7 @@
 // The splits and efforts that have been handed over, and the rules that they're proved to keep.
 // None of this is compiled.
 import ./efforts { Course, Effort, Split, Timed }
-import ./strokes { Stroke }
+import ./results { Stroke }
 import ./tracks { Track }
 
 // What's been handed over since a standing start, and the course that was set then.

@@ -3,11 +3,12 @@
 part proofs/splits, proofs/split_losses
 
 import ./efforts { Course, Effort, Outcome, Split, SplitCount, Timed }
+import ./results { Stroke }
 import ./sheets { Card, Sheet }
-import ./strokes { Open, Stroke, add_work, can_join }
+import ./strokes { Open, can_join }
 import ./tracks { Track }
 import ./units { Micros, Point, Torque, full_turn, turned }
-import ./work
+import ./work { add_work }
 
 // All that one step, or a session's end, has brought to a close.
 pub data Ended { finished: Split? = none, cut_short: Split? = none, effort: Effort? = none }

@@ -1,6 +1,6 @@
 // The points that have been cut into strokes, and the rules that those strokes are proved to keep.
 // None of this is compiled. As in history.stet, the rules have their own numbers.
-import ./strokes { Stroke }
+import ./results { Stroke }
 import ./units { Angle, Point, turned }
 
 pub spec data Sample {

@@ -19,3 +19,7 @@ pub fn between(from: Point, to: Point) -> StepWork {
   // favors neither forward nor backward pressure.
   (Int(from.torque) + to.torque) * turned(from.angle, to.angle) * 355_000 / (113 * full_turn)
 }
+
+internal fn add_work(total: Int, more: Int) -> Int {
+  total.checked_add(more) else panic("a session has less work than a century at 2 kW")
+}
