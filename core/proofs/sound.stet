@@ -23,7 +23,7 @@ spec fn Tracker.is_sound(self) -> Bool {
     and @settled.since <= @settled.mark.time <= @open.last.time
     and (@phase is :unsure | :riding or @headway.heading != :still or @open.is_standing_start)
     and (@phase != :unsure or not @open.is_standing_start)
-    and (@phase != :riding or @headway.heading != :still or not @has_stayed_at(@lingering))
+    and (@phase != :riding or @headway.heading != :still or not @has_lingered())
     and @headway.mark.distance_to(@open.last) < headway_angle
     and @pace.lead <= (12 + @lead()) * 1831
     and 0 <= @open.last.time - @headway.mark.time < 50_000

@@ -20,7 +20,7 @@ spec fn Tracker.has_noticed(self, spot: Angle, since: Int) -> Bool {
     and (@settled.mark.time < since or is_at(spot, @settled.mark.angle))
     and (is_timing_rest or is_afresh)
     and (@phase != :riding or @open.last.time < since + 540_000 or is_just_past_turn)
-    and (@phase != :unsure or not @has_stayed_at(@lingering) or @open.last.time < since + 180_000)
+    and (@phase != :unsure or not @has_lingered() or @open.last.time < since + 180_000)
 }
 
 spec fn Tracker.goes_on_noticing(self, before: Tracker) -> Bool {

@@ -27,15 +27,23 @@ type Phase =
 // Follows the crank as it starts and stops. A start can only be told from a rock once the crank has
 // gone some way. So until it's riding, the open stroke is just the latest run, which is set aside
 // whenever the crank halts, creeps or turns back.
+//
+// Four fields watch the crank, and each answers one question. Two of them end a run:
+// - `headway`: has it halted or turned back? This goes by what it gains in 50 ms, beyond noise.
+// - `pace`: is it only creeping? Noise can make a creep look like headway, but not for long.
+// The other two find a rest, which takes half a second:
+// - `lingering`: how long has it kept within 3 degrees? Leaving those also makes a wobble a rock.
+// - `settled`: how long has it kept within noise? This finds a rest that `lingering` would miss,
+//   because it's at the edge of the 3 degrees, or because only a wobble led to it.
 type Tracker {
   open: Open,
+  set_aside: Stroke? = none,  // this session's movement from the rest up to the open stroke
   phase: Phase,
   reported_angle: i16 = 0,  // how much of its movement since the rest was in earlier sessions
   pace: Pace = Pace(),
-  set_aside: Stroke? = none,  // this session's movement from the rest up to the open stroke
-  lingering: Mark,            // it has been within `rest_angle` of here ever since
-  settled: Place,
   headway: Headway,
+  lingering: Mark,
+  settled: Place,
 }
 
 fn Tracker.at(point: Point, phase: Phase) -> Tracker {
@@ -106,37 +114,52 @@ fn Tracker.advance(edit self, point: Point, follows_loss: Bool) -> Stroke? {
   require 0 < point.time - @open.last.time <= longest_step
   proved require @is_sound()
 
-  was_going_forward = @headway.heading == :forward
-  has_halted = @headway.follow(point)
-  @pace.follow(@open.last, point)
+  has_paused = @watch(point)
 
   // A standing start only goes forward. Once the crank is riding, no other begins until it stops.
   if @headway.heading == :backward { @open.is_standing_start = false }
   whole_turn = @open.extend(point, follows_loss)
-  @settled.follow(point)
-  if whole_turn is not none or @lingering.distance_to(point) > rest_angle {
-    @lingering = Mark.at(point)
-    if @phase == :unsure { @phase = :riding }
-    if @phase == :waiting { @phase = :leaving }
-  }
-
+  if whole_turn is not none or @lingering.distance_to(point) > rest_angle { @note_moving_on() }
   if whole_turn is not none { return whole_turn }
 
-  // A crank that has crawled along ever since it was first seen hasn't rested.
-  if @phase == :unsure and @has_stayed_at(@lingering) and @open.started_at > @lingering.time {
+  @note_first_rest()
+  if has_paused or @is_still_and_stopped() { return @end_run() }
+  if @has_set_off() { @ride_off() } else { none }
+}
+
+// Takes the next point, and returns whether the crank has halted or been caught creeping.
+fn Tracker.watch(edit self, point: Point) -> Bool {
+  require 0 < point.time - @open.last.time <= longest_step
+
+  was_going_forward = @headway.heading == :forward
+  has_halted = @headway.follow(point)
+  @pace.follow(@open.last, point)
+  @settled.follow(point)
+
+  // Being caught doesn't count in a step that may have just ended a run by reversing.
+  has_halted or (was_going_forward and @is_creeping() and @pace.is_caught())
+}
+
+// The crank has gone further than a wobble, so the wait for a rest begins again.
+fn Tracker.note_moving_on(edit self) {
+  @lingering = Mark.at(@open.last)
+  if @phase == :unsure { @phase = :riding }
+  if @phase == :waiting { @phase = :leaving }
+}
+
+// A run has to have ended too, since a crank that has crawled ever since it was seen hasn't rested.
+fn Tracker.note_first_rest(edit self) {
+  if @phase == :unsure and @has_lingered() and @open.started_at > @lingering.time {
     @phase = :waiting
     @open.is_standing_start = @headway.heading != :backward
   }
+}
 
-  // Being caught is like a halt, except in a step that may have just ended a run by reversing.
-  if was_going_forward and @is_creeping() and @pace.is_caught() { return @end_run() }
+// Headway may be the beginning of a start, so it puts off a stop until its run ends.
+fn Tracker.is_still_and_stopped(self) -> Bool { @headway.heading == :still and @has_stopped() }
 
-  // Otherwise a stop is never called while the crank makes headway, since that may be a start.
-  if @headway.heading != :still {
-    return if @has_outrun_rock() and not @may_have_crept_out() { @ride_off() } else { none }
-  }
-
-  if has_halted or @has_stopped() { @end_run() } else { none }
+fn Tracker.has_set_off(self) -> Bool {
+  @headway.heading != :still and @has_outrun_rock() and not @may_have_crept_out()
 }
 
 // The crank makes headway, but hasn't yet shown that it's any faster than a creep.
@@ -148,7 +171,7 @@ fn Tracker.may_have_crept_out(self) -> Bool {
     and (@headway.heading == :backward or (@headway.heading == :forward and not @pace.is_clear()))
 }
 
-fn Tracker.has_stayed_at(self, mark: Mark) -> Bool { @open.last.time - mark.time >= rest_time }
+fn Tracker.has_lingered(self) -> Bool { @open.last.time - @lingering.time >= rest_time }
 
 // How far the crank is from where it rested. This means nothing once it's riding.
 fn Tracker.angle_from_rest(self) -> Int {
@@ -166,7 +189,7 @@ fn Tracker.has_settled(self) -> Bool {
 
 // A crank that creeps out of a rock's reach hasn't set off, so that's a stop too.
 fn Tracker.has_stopped(self) -> Bool {
-  (@is_turning() and (@has_stayed_at(@lingering) or @has_settled())) or @has_outrun_rock()
+  (@is_turning() and (@has_lingered() or @has_settled())) or @has_outrun_rock()
 }
 
 fn Tracker.is_turning(self) -> Bool { @phase is :leaving | :rocking | :riding }
