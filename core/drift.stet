@@ -27,7 +27,7 @@ const max_noise = 10
 // Temperature aside, the zero moves by no more than half a newton-meter between any two rests, and
 // by another millinewton-meter every 1.2 seconds, which is 3 N·m an hour.
 const max_scatter = 500
-const creep_time = 1_200_000
+const micros_per_unit_of_drift = 1_200_000
 
 // What the gauge read during a rest, in millinewton-meters from its factory zero.
 pub data Zero { time: Micros, raw_torque: Drift, temperature: Temperature }
@@ -65,8 +65,8 @@ pub fn Correction.offset_at(self, temperature: Temperature) -> Int {
 // that a wrong zero can't shut the right ones out for good.
 fn possible_drift(from: Zero, to: Zero, watched: Micros) -> Size {
   by_warming = (Int(to.temperature) - from.temperature).abs() * max_slope / 100_000
-  by_creep = max(to.time - from.time, watched) / creep_time
-  by_warming + by_creep
+  by_time = max(to.time - from.time, watched) / micros_per_unit_of_drift
+  by_warming + by_time
 }
 
 fn Band.around(raw_torque: Drift) -> Band {

@@ -59,34 +59,35 @@ pub fn Headway.follow(edit self, point: Point) -> Bool {
 
 // A creep is slower than this many microseconds for each unit of angle, which is 3 degrees a
 // second.
-const creep_time = 1831
-const full_lead = headway_angle * creep_time
+const pacer_micros_per_unit = 1831
+const full_lead_time = headway_angle * pacer_micros_per_unit
 
-type Lead = i16 where 0 <= it <= full_lead
+type LeadTime = i16 where 0 <= it <= full_lead_time
 
 // Tells a creep from movement, which headway can't, since noise adds to it. It races the crank
 // against a pacer that makes 3 degrees a second, and is never ahead or more than noise behind. So
 // the pacer keeps catching a crank that creeps, and last does so just as a start sets off.
 pub type Pace {
-  pub readonly lead: Lead = full_lead,  // in microseconds
-  pub readonly is_slow: Bool = false,   // the crank hasn't drawn clear since it was last caught
+  pub readonly lead_time: LeadTime = full_lead_time,  // in microseconds
+  pub readonly is_slow: Bool = false,  // the crank hasn't drawn clear since it was last caught
 }
 
 pub fn Pace.new() -> Pace { Pace {} }
 
-pub fn Pace.is_caught(self) -> Bool { @lead == 0 }
+pub fn Pace.is_caught(self) -> Bool { @lead_time == 0 }
 
-pub fn Pace.is_clear(self) -> Bool { @lead == full_lead }
+pub fn Pace.is_clear(self) -> Bool { @lead_time == full_lead_time }
 
 pub fn Pace.follow(edit self, from: Point, to: Point) {
   require 0 < to.time - from.time <= 1_000_000
 
-  lead = @lead + turned(from.angle, to.angle) * creep_time - (to.time - from.time)
-  if lead >= full_lead {
+  lead_time =
+    @lead_time + turned(from.angle, to.angle) * pacer_micros_per_unit - (to.time - from.time)
+  if lead_time >= full_lead_time {
     self = Pace {}
-  } else if lead > 0 {
-    @lead = i16(lead)
+  } else if lead_time > 0 {
+    @lead_time = i16(lead_time)
   } else {
-    self = Pace { lead: 0, is_slow: true }
+    self = Pace { lead_time: 0, is_slow: true }
   }
 }

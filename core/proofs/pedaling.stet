@@ -5,7 +5,7 @@ part of strokes
 // halfway clear of the pacer. A second leaves it making headway, and clear. From then on, no run is
 // ended and none is begun.
 spec fn Tracker.is_gaining(self) -> Bool {
-  turned(@headway.mark.angle, @open.last.angle) >= 0 and @pace.lead >= 10_986
+  @angle_past_mark() >= 0 and @pace.lead_time >= pacer_time(6)
 }
 
 spec fn Tracker.is_under_way(self) -> Bool {

@@ -6,12 +6,9 @@ spec fn Tracker.is_bound_forward(self) -> Bool {
   @open.is_standing_start or (@phase == :unsure and @headway.heading != :backward)
 }
 
-// How far the crank is ahead of where it last made headway or halted.
-spec fn Tracker.lead(self) -> Int { turned(@headway.mark.angle, @open.last.angle) }
-
 // Unless the crank is heading backward, that place slips back by under 12 units in each 50 ms. So
 // with 236 units a second added, it never falls. This is in millionths, from the latest point.
-spec fn Tracker.ground(self) -> Int { 236 * @headway.mark.time - @lead() * 1_000_000 }
+spec fn Tracker.ground(self) -> Int { 236 * @headway.mark.time - @angle_past_mark() * 1_000_000 }
 
 // The same measure of a point at this time and this far ahead of the latest, less some noise.
 spec fn ground_at(time: Int, ahead: Int) -> Int { 236 * time + (ahead - 24) * 1_000_000 }
@@ -29,7 +26,7 @@ spec fn Tracker.goes_on_forward(self, before: Tracker, ended: Stroke?) -> Bool {
     and if ended is some(stroke) and stroke.is_standing_start {
       before.is_bound_forward()
         and stroke.started_at == before.open.started_at
-        and (stroke.ended_at <= last.time or before.lead() + step > -12)
+        and (stroke.ended_at <= last.time or before.angle_past_mark() + step > -12)
     }
 }
 

@@ -17,12 +17,17 @@ spec fn Tracker.goes_on_starting(self, before: Tracker, ended: Stroke?) -> Bool 
   step = turned(before.open.last.angle, @open.last.angle)
   is_riding_back = @phase == :riding
     and if before.phase == :riding {
-      before.lead() + step <= -12
+      before.angle_past_mark() + step <= -12
     } else {
       step < 0 and min(before.angle_from_rest(), 0) + step < -16_384
     }
 
-  least_lead = if before.phase == :riding { min(before.lead() + step, 0) } else { 0 }
+  least_past_mark = if before.phase == :riding {
+    min(before.angle_past_mark() + step, 0)
+  } else {
+    0
+  }
+
   (not is_start or (before.open.is_standing_start and ended?.started_at == before.open.started_at))
     and (not @may_hold_start()
       or is_same
@@ -38,7 +43,7 @@ spec fn Tracker.goes_on_starting(self, before: Tracker, ended: Stroke?) -> Bool 
           or is_riding_back
           or (@holds_start()
             and ended?.ending != :full_turn
-            and (@phase != :riding or @lead() >= least_lead)))
+            and (@phase != :riding or @angle_past_mark() >= least_past_mark)))
     })
     and if tracks.is_pedaled(before.open.last, @open.last) and @may_hold_start() {
       (not before.is_gaining() or @open.started_at < @open.last.time)
@@ -52,7 +57,8 @@ spec fn Tracker.owes_start(self, track: Track, first: Int) -> Bool {
   track.starts_from(first) > 0
     or (@holds_start()
       and track.turns_from(first) == 0
-      and (@phase != :riding or @lead() + (track.samples.last()?.riding_setback else 0) >= 0))
+      and (@phase != :riding
+        or @angle_past_mark() + (track.samples.last()?.riding_setback else 0) >= 0))
 }
 
 spec fn Tracker.owes_starts_of(self, track: Track) -> Bool {
