@@ -1,6 +1,7 @@
 // A course, and the splits and efforts that are timed over it.
 import ./results { Stroke }
 import ./units { Micros, Torque, full_turn }
+import ./work { mean_cadence, mean_power }
 
 pub type Rollout = i32 where 2000 <= it <= 12_000
 pub type SplitLength = i32 where 15_000 <= it <= 1_000_000
@@ -67,16 +68,3 @@ pub fn Effort.milliwatts(self) -> Int { mean_power(@microjoules, @ended_at - @st
 
 // The effort's mean cadence, in thousandths of a turn per minute.
 pub fn Effort.millirpm(self) -> Int { mean_cadence(@angle, @ended_at - @started_at) }
-
-fn mean_power(microjoules: Int, micros: Int) -> Int {
-  microjoules.mul_div(1000, micros, :half_even)
-    else panic("a measured effort has far less power than an Int holds")
-}
-
-// An Int would overflow here after 2,300 turns.
-fn mean_cadence(angle: Int, micros: Int) -> Int {
-  require micros > 0
-
-  Int.of(i128(angle) * 60_000_000_000 / full_turn / micros)
-    else panic("a measured effort is no faster than 600 rpm")
-}

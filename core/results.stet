@@ -1,6 +1,6 @@
 // The strokes and the totals that the meter hands over.
 import ./units { Micros, full_turn }
-import ./work { add_work }
+import ./work { add_work, mean_cadence, mean_power }
 
 pub type Ending = full_turn | stopped | signal_lost | session_ended
 
@@ -16,15 +16,10 @@ pub data Stroke {
 } where started_at < ended_at and -full_turn <= angle <= full_turn
 
 // The stroke's mean power.
-pub fn Stroke.milliwatts(self) -> Int {
-  @microjoules.mul_div(1000, @ended_at - @started_at, :half_even)
-    else panic("a measured stroke has far less power than an Int holds")
-}
+pub fn Stroke.milliwatts(self) -> Int { mean_power(@microjoules, @ended_at - @started_at) }
 
 // The stroke's mean cadence, in thousandths of a turn per minute.
-pub fn Stroke.millirpm(self) -> Int {
-  @angle * 60_000_000_000 / full_turn / (@ended_at - @started_at)
-}
+pub fn Stroke.millirpm(self) -> Int { mean_cadence(@angle, @ended_at - @started_at) }
 
 // The totals of the strokes that have been reported, and of the gaps that may have hidden others.
 pub data Session {

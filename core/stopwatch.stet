@@ -93,24 +93,22 @@ fn Attempt.cross_line(edit self, point: Point, follows_loss: Bool, stroke: Strok
 
   from = replace(edit @last, point)
   step = turned(from.angle, point.angle)
-  step_work = work.between(from, point)
   inside = @line - @whole.angle
-  work_inside = step_work * inside / step
-  reached_at = from.time + (point.time - from.time) * inside / step
-  prove from.time < reached_at <= point.time and (reached_at == point.time) == (inside == step)
-  @count(work_inside, inside, follows_loss)
+  cut = work.cut_at(from, point, inside)
+  prove from.time < cut.time <= point.time and (cut.time == point.time) == (inside == step)
+  @count(cut.work_before, inside, follows_loss)
   if inside == step { @count_reading() }
-  finished = @split_until(reached_at, :finished)
+  finished = @split_until(cut.time, :finished)
   is_last = @number == @course.splits
-  if stroke is some(turn) and not (is_last and reached_at < turn.ended_at) { @best.consider(turn) }
+  if stroke is some(turn) and not (is_last and cut.time < turn.ended_at) { @best.consider(turn) }
   if is_last {
-    return Ended { finished, effort: @effort_until(reached_at, :finished) }
+    return Ended { finished, effort: @effort_until(cut.time, :finished) }
   }
 
   @number += 1
   @line = @course.angle_at(@number)
-  @split = Tally { started_at: reached_at, peak_torque: point.torque }
-  if inside < step { @count(step_work - work_inside, step - inside, follows_loss) }
+  @split = Tally { started_at: cut.time, peak_torque: point.torque }
+  if inside < step { @count(cut.work_after, step - inside, follows_loss) }
   @count_reading()
   Ended { finished }
 }

@@ -1,5 +1,6 @@
-// The work that's done on the crank from one point to the next.
-import ./units { Point, full_turn, turned }
+// The work that's done on the crank from one point to the next, and the arithmetic that strokes,
+// splits and efforts all do with it.
+import ./units { Micros, Point, full_turn, turned }
 
 pub type StepWork = Int where -100_000_000_000 <= it <= 100_000_000_000
 
@@ -20,6 +21,38 @@ pub fn between(from: Point, to: Point) -> StepWork {
   (Int(from.torque) + to.torque) * turned(from.angle, to.angle) * 355_000 / (113 * full_turn)
 }
 
+// A step that's cut in two, where a stroke or a split ends.
+internal data Cut { time: Micros, work_before: Int, work_after: Int }
+
+// Cuts a step where the crank had turned by `angle`, and shares its time and work in proportion.
+// The second part's work isn't rounded separately, so the two add up exactly.
+internal inline fn cut_at(from: Point, to: Point, angle: Int) -> Cut {
+  require 0 < angle.abs() <= turned(from.angle, to.angle).abs()
+
+  step = turned(from.angle, to.angle).abs()
+  whole = between(from, to)
+  work_before = whole * angle.abs() / step
+  time = from.time + (to.time - from.time) * angle.abs() / step
+  Cut { time, work_before, work_after: whole - work_before }
+}
+
 internal fn add_work(total: Int, more: Int) -> Int {
   total.checked_add(more) else panic("a session has less work than a century at 2 kW")
+}
+
+// In milliwatts.
+internal fn mean_power(microjoules: Int, micros: Int) -> Int {
+  microjoules.mul_div(1000, micros, :half_even)
+    else panic("a measured ride has far less power than an Int holds")
+}
+
+// In thousandths of a turn per minute.
+internal fn mean_cadence(angle: Int, micros: Int) -> Int {
+  require micros > 0
+
+  // An Int overflows here after 2,300 turns, but is quicker until then.
+  scale = 60_000_000_000
+  if angle.checked_mul(scale) is some(scaled) { return scaled / full_turn / micros }
+  Int.of(i128(angle) * scale / full_turn / micros)
+    else panic("a measured ride is no faster than 600 rpm")
 }

@@ -41,24 +41,19 @@ fn Open.extend(edit self, point: Point, follows_loss: Bool) -> Stroke? {
 
   if follows_loss { @is_complete = false }
   @peak_torque = max(@peak_torque, point.torque)
-  step = turned(@last.angle, point.angle)
-  step_work = work.between(@last, point)
-  angle = @angle + step
+  angle = @angle + turned(@last.angle, point.angle)
   if angle.abs() < full_turn {
-    self = Open { ..self, last: point, microjoules: add_work(@microjoules, step_work), angle }
+    microjoules = add_work(@microjoules, work.between(@last, point))
+    self = Open { ..self, last: point, microjoules, angle }
     return none
   }
 
-  // The step's time and work are shared in proportion to its angle. The next stroke gets what's
-  // left of the work, and isn't rounded separately, so the two parts add up exactly.
   turn = if angle > 0 { full_turn } else { -full_turn }
-  inside = (turn - @angle).abs()
-  work_inside = step_work * inside / step.abs()
-  boundary = @last.time + (point.time - @last.time) * inside / step.abs()
+  cut = work.cut_at(@last, point, turn - @angle)
   stroke = Stroke {
     started_at: @started_at,
-    ended_at: boundary,
-    microjoules: add_work(@microjoules, work_inside),
+    ended_at: cut.time,
+    microjoules: add_work(@microjoules, cut.work_before),
     angle: turn,
     ending: :full_turn,
     is_complete: @is_complete,
@@ -66,9 +61,9 @@ fn Open.extend(edit self, point: Point, follows_loss: Bool) -> Stroke? {
   }
 
   self = Open {
-    started_at: boundary,
+    started_at: cut.time,
     last: point,
-    microjoules: step_work - work_inside,
+    microjoules: cut.work_after,
     angle: angle - turn,
     peak_torque: point.torque,
     is_complete: not follows_loss,
