@@ -1,5 +1,7 @@
 // All that a meter has been through, and the rules that it's proved to keep. None of this is
 // compiled. The rules have their own numbers, so that a slip in the code's can't change them.
+part proofs/readings, proofs/rests, proofs/loads, proofs/slopes
+
 import ./clocks { Ticks }
 import ./drift { Correction, Extreme, Zero }
 import ./frames { AngleFrame, StrainFrame }
@@ -24,8 +26,6 @@ pub spec data Entry {
   uptime: Int = 0,            // by the host's clock, but with at least 4.9 ms for each reading
   warming: Int = 0,           // how far the temperature had risen and fallen, from zero to zero
 }
-
-pub spec fn Entry.stamps(self) -> Ticks { Ticks { strain: @strain.stamp, angle: @angle.stamp } }
 
 // How many readings a zero has to be taken from, if this one gives it.
 pub spec fn Entry.rest_length(self) -> Int {
@@ -265,112 +265,4 @@ pub spec fn History.learns_slope_at_one_angle(self) -> Bool {
       any warm in first..=at { @makes_slope(cold, warm, slope) }
     }
   }
-}
-
-// What a new entry has to meet, for the rules about learning to go on holding.
-pub proof fn keeps_learning_at_rest(history: History, entry: Entry, readings: [Reading]) {
-  spec later = history.followed_by(entry)
-
-  require history.learns_only_at_rest() and later.is_true_to_frames() and later.notices_losses()
-  require later.has_readings(readings)
-  require not later.learns_at(history.entries.size)
-    or zeroing.ends_in_rest(readings, entry.rest_length())
-
-  claim later.learns_only_at_rest() and later.is_never_zeroed_by_pressing()
-
-  prove every at in 0..history.entries.size {
-    if history.ends_rest(at) { later.ends_rest(at) }
-  }
-}
-
-// The meter is held to each zero it remembers, by the reach that it had when the latest was taken.
-pub spec fn History.holds_next_zero(self, watched: Int) -> Bool {
-  if @entries.last() is some(last) {
-    taken_at = last.uptime - max(last.reading.time - (last.learned.zero()?.time else 0), watched)
-    0 <= last.remembers_from < @entries.size and every i in last.remembers_from..@entries.size {
-      if @zero_taken_at(i) is some(earlier) {
-        @entries[i].uptime <= taken_at
-          and last.learned.is_held_to(earlier.raw_torque, @entries[i].reach(last.warming, taken_at))
-      }
-    }
-  }
-}
-
-pub proof fn keeps_refusing_loads(history: History, entry: Entry, watched: Int, now_watched: Int) {
-  spec later = history.followed_by(entry)
-  spec before = history.learned_from(history.entries.size)
-  spec learns = later.learns_at(history.entries.size)
-
-  require history.refuses_light_loads() and history.holds_next_zero(watched)
-  require if entry.is_requested {
-    entry.learned.knows_one_zero(entry.reading.angle)
-  } else {
-    entry.learned.follows_from(before, watched + 4900)
-  }
-
-  require 0 <= watched and now_watched <= if learns { 0 } else { watched + 4900 }
-  require not learns or entry.learned.zero()?.time == entry.reading.time
-
-  claim later.holds_next_zero(now_watched) and later.refuses_light_loads()
-}
-
-// This reading gave that zero, within 5 degrees of this crank angle.
-spec fn History.gave(self, at: Int, extreme: Extreme, angle: Angle) -> Bool {
-  extreme.is_from(@zero_taken_at(at)) and turned(angle, @angle(at)).abs() <= 910
-}
-
-// Both ends of the search are from rests that it remembers, near the angle where it began.
-pub spec fn History.backs_search(self) -> Bool {
-  if @learned_from(@entries.size).search() is some(search) {
-    (any at in @remembers_from()..@entries.size { @gave(at, search.coldest, search.angle) })
-      and any at in @remembers_from()..@entries.size { @gave(at, search.warmest, search.angle) }
-  }
-}
-
-pub proof fn keeps_slope_to_one_angle(history: History, entry: Entry) {
-  spec later = history.followed_by(entry)
-  spec before = history.learned_from(history.entries.size)
-
-  require history.learns_slope_at_one_angle() and history.backs_search()
-  require 0 <= history.remembers_from() <= history.entries.size
-  require if entry.is_requested {
-    entry.learned.knows_one_zero(entry.reading.angle) and entry.learned.slope == before.slope
-  } else {
-    entry.learned.searches_on_from(before, entry.reading.angle)
-  }
-
-  claim later.backs_search() and later.learns_slope_at_one_angle()
-
-  prove later.backs_search()
-  prove every cold in 0..history.entries.size {
-    every warm in 0..history.entries.size {
-      every slope: Int {
-        later.makes_slope(cold, warm, slope) == history.makes_slope(cold, warm, slope)
-      }
-    }
-  }
-
-  if entry.learned.slope != before.slope and entry.learned.search() is some(search) {
-    prove every cold in 0..later.entries.size {
-      every warm in 0..later.entries.size {
-        if later.gave(cold, search.coldest, search.angle)
-            and later.gave(warm, search.warmest, search.angle) {
-          later.makes_slope(cold, warm, entry.learned.slope)
-        }
-      }
-    }
-  }
-}
-
-pub spec fn History.has_readings(self, readings: [Reading]) -> Bool {
-  readings.size == @entries.size
-    and every i in 0..readings.size { readings[i] == @entries[i].reading }
-}
-
-pub proof fn marks_losses(history: History, track: Track, sheet: Sheet) {
-  require history.is_tracked_by(track) and history.is_in_order() and history.notices_losses()
-  require if track.is_in_order() { track.marks_losses() and sheet.marks_losses_in(track) }
-
-  claim track.is_in_order() and history.has_losses_marked_in(track.strokes)
-  claim history.has_losses_marked_on(sheet)
 }

@@ -1,4 +1,4 @@
-// Each rule of a Track is proved in the same way, by a file beside this one. That says what has to
+// Each rule of a Track is proved in the same way, by another part of strokes. That says what has to
 // be true of the tracker for the rule to go on holding, what one call of `Tracker.add` does to
 // that, and then why such a step keeps both.
 part of strokes
