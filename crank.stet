@@ -165,6 +165,7 @@ fn Meter.read_chips(edit self, on_stroke: fn(Stroke), on_timed: fn(Timed)) -> Po
   // The samples stay queued until a coarse clock has ticked.
   if strains.is_in_step() and angles.is_in_step() and @clocks.is_too_soon() { return :nothing_due }
 
+  prove if not @clocks.has_gone_back { @pipeline.is_in_order_until(strains.placed_until()) }
   merge(edit @pipeline, edit strains, edit angles, on_stroke, on_timed)
   elapsed = @clocks.note_read(strains.clock, angles.clock) else return :nothing_due
   @dropped_samples.add_capped(strains.dropped + angles.dropped)
@@ -179,11 +180,15 @@ inline fn merge(
   on_stroke: fn(Stroke),
   on_timed: fn(Timed),
 ) {
+  spec latched_at = old strains.clock.latched_at
+  spec was_in_order = (old pipeline).is_in_order_until((old strains).placed_until())
+
   proved require is_up_to_date(pipeline, :strain, strains, none, none)
   proved require is_up_to_date(pipeline, :angle, angles, none, none)
 
-  spec latched_at = strains.clock.latched_at
-  spec was_in_order = pipeline.is_in_order_until(strains.placed_until())
+  claim strains.clock.latched_at == latched_at
+  claim if was_in_order { pipeline.is_in_order_until(latched_at) }
+
   var next_strain = strains.next_strain(), next_angle = angles.next_angle()
   loop {
     decreases strains.unread

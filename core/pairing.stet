@@ -41,6 +41,8 @@ pub fn Pairing.add_strain(edit self, timing: Timing, strain: Strain) {
 
 // Returns the reading that this angle completes, if a strain sample was waiting for it.
 pub fn Pairing.add_angle(edit self, timing: Timing, angle: Angle) -> Reading? {
+  claim if result is some(reading) { 0 <= timing.time - reading.time <= 10_000 }
+
   after = TimedAngle { time: timing.time, angle }
   previous = replace(edit @last_angle, after)
   if timing.follows_loss { @has_lost = true }

@@ -90,6 +90,9 @@ fn Attempt.cross_line(edit self, point: Point, follows_loss: Bool, stroke: Strok
 
   claim @goes_on_adding_up(old self, result)
   claim @steps_over_losses(old self, point, follows_loss, result)
+  claim if result.effort is none {
+    @whole.microjoules == old @whole.microjoules + work.between(old @last, point)
+  }
 
   from = replace(edit @last, point)
   step = turned(from.angle, point.angle)

@@ -1,5 +1,6 @@
 // The work that's done on the crank from one point to the next, and the arithmetic that strokes,
 // splits and efforts all do with it.
+import ./gaps { longest_step }
 import ./units { Micros, Point, full_turn, turned }
 
 pub type StepWork = Int where -100_000_000_000 <= it <= 100_000_000_000
@@ -27,7 +28,11 @@ internal data Cut { time: Micros, work_before: Int, work_after: Int }
 // Cuts a step where the crank had turned by `angle`, and shares its time and work in proportion.
 // The second part's work isn't rounded separately, so the two add up exactly.
 internal inline fn cut_at(from: Point, to: Point, angle: Int) -> Cut {
+  require 0 < to.time - from.time <= longest_step
   require 0 < angle.abs() <= turned(from.angle, to.angle).abs()
+
+  claim result.work_before + result.work_after == between(from, to)
+  claim if angle == turned(from.angle, to.angle) { result.work_after == 0 }
 
   step = turned(from.angle, to.angle).abs()
   whole = between(from, to)
